@@ -1,0 +1,19 @@
+// Helpers for the tests that run the real server on a simulated network, disk and clock.
+import json
+import server/scenarios { Reply, TestClient, anonymous, as_user }
+
+pub const curator_settings: List<Text> = ["CURATOR_NAME=cora", "CURATOR_PASSWORD=cora password"]
+
+pub fn log_in(name: Str) -> TestClient {
+  as_user(name)
+    .with_login(anonymous().post("/login", "name={name}&password={name}+password", :form))
+}
+
+// The body that files these specimens, whose barcodes have spaces between them.
+pub fn accession(barcodes: Str) -> Text {
+  specimens = barcodes.words().map(barcode => json.object().put("barcode", barcode).finish())
+  `{"specimens":[` + specimens.join(",") + "]}"
+}
+
+// Returns the status and the error's code, as in "409 barcode_taken".
+pub fn refusal(reply: Reply) -> Text { "{reply.status()} {reply.text_at("error")}" }
