@@ -1,14 +1,22 @@
-// Logging in and out. The curator's account comes from the server's settings.
-import server/http { Anyone, NoLimit, Request, Response, SignedIn }
+// Accounts. The curator's comes from the server's settings, and the curator makes the others.
+import json { Json }
+import server/account
+import server/http { Anyone, NoLimit, Request, Response, SignedIn, Staff }
 import server/members
 import server/verbs { Verbs }
 import ./state { database }
 
 pub fn add_routes(edit router: http.Router<Text>) {
   router.write("POST /logout", log_out)
+  router.read("GET /botanists", list_botanists)
+  router.write("DELETE /botanists/:id", remove_botanist)
 
   // These hash a password, so they get a longer time limit.
-  router.with(members.slow, group => { group.write("POST /login", log_in) })
+  router.with(members.slow, group => {
+    group.write("POST /login", log_in)
+    group.write("PUT /password", change_password)
+    group.write("POST /botanists", add_botanist)
+  })
 }
 
 // server/members limits the rate of this route itself.
@@ -18,4 +26,39 @@ fn log_in(_: Anyone<NoLimit>, request: Request) -> Response {
 
 fn log_out(caller: SignedIn<Text>, request: Request) -> Response {
   members.log_out(request, caller, database)
+}
+
+data NewPassword is Json { old_password: account.Password, password: account.Password }
+
+fn change_password(caller: SignedIn<Text>, request: Request, new: NewPassword) -> Response {
+  members.new_password(request, caller, new.old_password, new.password, database, (_, member) => {
+    member.to_response()
+  })
+}
+
+data Botanist is Json { id: Text, name: Text }
+data Botanists is Json { botanists: List<Botanist> }
+
+fn list_botanists(_: Staff<Text>) -> Botanists {
+  everyone = database.members().list().items
+  Botanists { botanists: everyone.map(member => Botanist { id: member.id, name: member.name }) }
+}
+
+data NewBotanist is Json { name: Text, password: Text }
+
+fn add_botanist(curator: Staff<Text>, request: Request, new: NewBotanist) -> Response {
+  hash = members.hash_password(new.password, database)
+  database.write(request, curator, (_, tx) => {
+    member = members.add_account(edit tx, new.name, hash, database)
+    http.json_of(201, Botanist { id: member.id, name: member.name })
+  })
+}
+
+// Their work stays in the checklist.
+fn remove_botanist(curator: Staff<Text>, request: Request, id: Str) -> Response {
+  permission = members.as_staff(curator)
+  database.write(request, curator, (_, tx) => {
+    members.remove_account(edit tx, id, permission, database)
+    http.empty(204)
+  })
 }

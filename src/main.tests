@@ -1,6 +1,6 @@
 // These tests run the real server on a simulated network, disk and clock.
 import server/scenarios { anonymous, kill, start }
-import ./scenes { accession, curator_settings, log_in, refusal }
+import ./scenes { accession, botanist, curator_settings, log_in, refusal }
 
 fn with_server(scene: fn()) { scenarios.run(main, settings: curator_settings, scene) }
 
@@ -18,5 +18,36 @@ test "a barcode is used once, and a batch is filed whole or not at all" with sce
     expect refusal(cora.post("/species", accession("c c"))) == "409 barcode_taken"
     expect cora.post("/species", accession("c")).int_at("species") == 2
     for bad in ["", "..", "a/b"] { expect cora.post("/species", accession(bad)).status() == 400 }
+  })
+}
+
+test "only the curator adds and removes botanists" with scenarios {
+  with_server(() => {
+    cora = log_in("cora")
+    ann = botanist(cora, "ann")
+    bo = `{"name":"bo","password":"bo password"}`
+    expect anonymous().post("/botanists", bo).status() == 401
+    expect ann.post("/botanists", bo).status() == 403
+    expect ann.post("/species", accession("a")).status() == 201
+
+    everyone = cora.get("/botanists")
+    expect everyone.text_at("botanists.1.name") == "ann"
+    expect ann.delete("/botanists/{everyone.text_at("botanists.0.id")}").status() == 403
+    expect cora.delete("/botanists/{everyone.text_at("botanists.0.id")}").status() == 403
+    expect cora.delete("/botanists/{everyone.text_at("botanists.1.id")}").status() == 204
+    expect ann.post("/species", accession("b")).status() == 401
+  })
+}
+
+test "a botanist replaces the password that the curator chose" with scenarios {
+  with_server(() => {
+    ann = botanist(log_in("cora"), "ann")
+    expect ann.put("/password", `{"old_password":"a guess","password":"her own words"}`).status()
+      == 403
+    expect ann.put("/password", `{"old_password":"ann password","password":"her own words"}`)
+        .status()
+      == 200
+    expect anonymous().post("/login", `{"name":"ann","password":"ann password"}`).status() == 401
+    expect anonymous().post("/login", `{"name":"ann","password":"her own words"}`).status() == 200
   })
 }

@@ -17,3 +17,10 @@ pub fn accession(barcodes: Str) -> Text {
 
 // Returns the status and the error's code, as in "409 barcode_taken".
 pub fn refusal(reply: Reply) -> Text { "{reply.status()} {reply.text_at("error")}" }
+
+// Has the curator make an account, and logs in to it.
+pub fn botanist(curator: TestClient, name: Str) -> TestClient {
+  login = json.object().put("name", name).put("password", "{name} password").finish()
+  expect curator.post("/botanists", login).status() == 201
+  log_in(name)
+}
