@@ -10,12 +10,14 @@ import server/http
 import server/members
 import server/saved_state
 import ./accounts
+import ./names
 import ./specimens
 import ./state { curator_role, database }
 
 fn add_routes(edit router: http.Router<Text>) {
   accounts.add_routes(edit router)
   specimens.add_routes(edit router)
+  names.add_routes(edit router)
   router.health("/healthz", () => true)
 }
 

@@ -1,6 +1,6 @@
 // These tests run the real server on a simulated network, disk and clock.
 import server/scenarios { anonymous, kill, start }
-import ./scenes { accession, botanist, curator_settings, log_in, refusal }
+import ./scenes { accession, botanist, curator_settings, log_in, look_up, new_name, refusal }
 
 fn with_server(scene: fn()) { scenarios.run(main, settings: curator_settings, scene) }
 
@@ -49,5 +49,40 @@ test "a botanist replaces the password that the curator chose" with scenarios {
       == 200
     expect anonymous().post("/login", `{"name":"ann","password":"ann password"}`).status() == 401
     expect anonymous().post("/login", `{"name":"ann","password":"her own words"}`).status() == 200
+  })
+}
+
+test "a species takes its oldest eligible name, and the others are synonyms" with scenarios {
+  with_server(() => {
+    ann = botanist(log_in("cora"), "ann")
+    _ = ann.post("/species", accession("a"))
+    expect ann.post("/species/1/specimens", accession("c b")).int_at("revision") == 2
+    expect ann.get("/species/1").json_at("name") == "null"
+
+    expect ann.post("/names", new_name("Rosa media", "1800", "a")).text_at("status") == "accepted"
+    expect ann.post("/names", new_name("Rosa prima", "1753-05", "b")).text_at("status")
+      == "accepted"
+    expect ann.post("/names", new_name("Rosa nova", "1900", "b")).text_at("status") == "synonym"
+    expect ann.post("/names", new_name("Rosa mala", "1700", "c", eligible: false)).text_at("status")
+      == "synonym"
+
+    species = ann.get("/species/1")
+    expect species.text_at("name") == "Rosa prima"
+      and species.json_at("specimens") == `["a","b","c"]`
+    expect species.json_at("synonyms") == `["Rosa mala","Rosa media","Rosa nova"]`
+    expect look_up(ann, "rosa  MEDIA").text_at("accepted_name") == "Rosa prima"
+  })
+}
+
+test "a name is registered once, with a real date and a known specimen" with scenarios {
+  with_server(() => {
+    cora = log_in("cora")
+    _ = cora.post("/species", accession("a"))
+    expect cora.post("/names", new_name("Rosa", "1800", "a")).status() == 201
+    expect refusal(cora.post("/names", new_name(" ROSA", "1700", "a"))) == "409 name_taken"
+    expect refusal(cora.post("/names", new_name("Acer", "1700", "z"))) == "422 unknown_specimen"
+    expect cora.post("/names", new_name("Acer", "1700-02-30", "a")).status() == 400
+    expect look_up(cora, "Acer").status() == 404 and cora.get("/species/2").status() == 404
+    expect cora.post("/species/2/specimens", accession("b")).status() == 404
   })
 }

@@ -64,7 +64,7 @@ fn Published.order(self) -> Int {
 pub data Exception { reason: Remark, curator: Text, recorded_at: Moment, revision: Int }
 
 // `reference` is the barcode of the name's reference specimen. A name doesn't record its species,
-// which is always that specimen's. `registered` is the checklist's revision when it was added.
+// which is always that specimen's. `registered` is how many names were registered before it.
 pub data Name {
   spelling: Spelling,
   citation: Remark,
@@ -122,7 +122,7 @@ spec fn parts(published: Published) -> (Int, Int?, Int?) {
 }
 
 // A split doesn't rename the part that keeps the accepted name's reference specimen. Only a name of
-// the very same standing could take its place, and no two are registered at one revision.
+// the very same standing could take its place, and no two are registered together.
 pub proof fn a_split_keeps_the_name(whole: [Name], part: [Name], winner: Name) {
   require accepted(whole) == some(winner), part.has(winner), every name in part { whole.has(name) }
   claim accepted(part) is some(name) and holds_against(name, winner) and holds_against(winner, name)

@@ -24,3 +24,16 @@ pub fn botanist(curator: TestClient, name: Str) -> TestClient {
   expect curator.post("/botanists", login).status() == 201
   log_in(name)
 }
+
+pub fn new_name(name: Str, published: Str, reference: Str, eligible: Bool = true) -> Text {
+  json.object()
+    .put("name", name)
+    .put("published", published)
+    .put("reference", reference)
+    .put("eligible", eligible)
+    .finish()
+}
+
+pub fn look_up(client: TestClient, name: Str) -> Reply {
+  client.get("/names/{name.percent_encode()}")
+}

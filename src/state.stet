@@ -1,6 +1,7 @@
 // The stored data, and the rules that every change to it has to follow.
 import server/saved_state { Tx }
 import server/store
+import ./priority { Name, Spelling }
 
 pub const curator_role = 1
 
@@ -13,24 +14,118 @@ pub type Barcode = Text
 
 pub type Remark = Text where it.size <= 1_000
 
+// A regrouping rewrites every specimen of the species that it touches, while other writers wait.
+pub const max_species_size = 20_000
+
 pub data Specimen { species: Int, details: Remark }
+pub data SpecimenIndexes { species: store.Index<Int> }
+
+pub SpecimenIndexes is store.Indexes<Text, Specimen> {
+  fn add_keys(edit self, _barcode: Text, specimen: Specimen) { @species.add(specimen.species) }
+}
+
+// An accepted group of specimens. `name` is worked out from the names' reference specimens, and is
+// kept here so that a list doesn't have to visit them all. It's none if no name is eligible.
+pub data Species { name: Spelling? = none }
+
+pub data NameIndexes { reference: store.Index<Text> }
+
+pub NameIndexes is store.Indexes<Text, Name> {
+  fn add_keys(edit self, _key: Text, name: Name) { @reference.add(name.reference) }
+}
 
 pub type State {
-  pub specimens: store.Table<Text, Specimen> = store.Table(),  // by barcode
+  pub revision: Int = 0,  // goes up whenever specimens, species or names change
+  // by barcode
+  pub specimens: store.Table<Text, Specimen, store.InMemory, SpecimenIndexes> = store.Table(),
+  pub species: store.Table<Int, Species> = store.Table(),
   pub last_species_id: Int = 0,
+  pub names: store.Table<Text, Name, store.InMemory, NameIndexes> = store.Table(),  // by `key_of`
 }
 
 pub State is store.Tables
 
 pub const database = saved_state.Database<State>.new()
 
+pub fn State.specimen(self, barcode: Str) -> Specimen {
+  @specimens.get(barcode) else panic("a barcode is checked when it comes in, and never removed")
+}
+
+pub fn State.accepted_species(self, id: Int) -> Species {
+  @species.get(id) else panic("every specimen's species is accepted")
+}
+
+// Returns the barcodes of a species' specimens, in order.
+pub fn State.members(self, id: Int) -> List<Text> {
+  @specimens.all_with_key(it => it.species, id).keys()
+}
+
+pub fn State.size_of(self, id: Int) -> Int { @specimens.count_by(it => it.species, id) }
+
+// Returns the names whose reference specimen is one of these.
+pub fn State.names_on(self, barcodes: [Text]) -> List<Name> {
+  barcodes.flat_map(barcode => @names.all_with_key(it => it.reference, barcode).values())
+}
+
+// Returns the accepted name of a species that has just these specimens.
+pub fn State.name_for(self, barcodes: [Text]) -> Spelling? {
+  priority.accepted(@names_on(barcodes))?.spelling
+}
+
 pub State is saved_state.Stored {
   keeps_members = true
 
   fn rules(before: State, after: State, edit tx: Tx) {
-    State { specimens, last_species_id: _ } = after
+    State { specimens, species, names, revision: _, last_species_id: _ } = after
 
-    none_is_lost = specimens.all_changes(before.specimens, (_, _, specimen) => specimen is not none)
-    tx.guard_rule("no specimen is lost", none_is_lost)
+    all_are_placed = specimens.all_changes(before.specimens, (_, _, specimen) => {
+      specimen is some(kept) and species.has(kept.species)
+    })
+
+    tx.guard_rule("a specimen is never lost, and is put in an accepted species", all_are_placed)
+
+    none_is_stranded = species.all_changes(before.species, (id, _, _) => {
+      species.has(id) or after.size_of(id) == 0
+    })
+
+    tx.guard_rule("a species stays accepted while it has a specimen", none_is_stranded)
+
+    all_have_references = names.all_changes(before.names, (_, _, name) => {
+      name is some(kept) and specimens.has(kept.reference)
+    })
+
+    tx.guard_rule("a name is never lost, and has a reference specimen", all_have_references)
+
+    names_are_right = touched_species(before, after).all(id => {
+      kept = species.get(id) else return true
+      kept.name == after.name_for(after.members(id))
+    })
+
+    tx.guard_rule("a species goes by the name that has priority in it", names_are_right)
   }
+}
+
+// Returns the species that a change edited, or that gained or lost a specimen or had a name edited.
+fn touched_species(before: State, after: State) -> Set<Int> {
+  var touched = Set<Int>()
+  _ = after.species.all_changes(before.species, (id, _, _) => {
+    touched.add(id)
+    true
+  })
+
+  _ = after.specimens.all_changes(before.specimens, (_, old_row, new_row) => {
+    if old_row?.species != new_row?.species {
+      touched.extend([old_row, new_row].filter_map(row => row?.species))
+    }
+
+    true
+  })
+
+  _ = after.names.all_changes(before.names, (_, old_row, new_row) => {
+    references = [old_row, new_row].filter_map(row => row?.reference)
+    touched.extend(references.filter_map(barcode => after.specimens.get(barcode)?.species))
+    true
+  })
+
+  touched
 }

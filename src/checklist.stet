@@ -1,0 +1,60 @@
+// The changes that botanists make to specimens and names. Each leaves every species with the name
+// that has priority in it.
+import error
+import json { Json }
+import ./priority { key_of, Name }
+import ./state { Barcode, max_species_size, Remark, Species, Specimen, State }
+
+pub data NewSpecimen is Json { barcode: Barcode, details: Remark = "" }
+
+// Files specimens as a species of their own, and returns its id.
+pub fn found_species(edit state: State, batch: [NewSpecimen]) -> Int {
+  state.last_species_id += 1
+  id = state.last_species_id
+  state.species.insert(id, Species {})
+  file_specimens(edit state, id, batch)
+  id
+}
+
+pub fn file_specimens(edit state: State, id: Int, batch: [NewSpecimen]) {
+  if not state.species.has(id) { fail error.not_found() }
+  check_species_size(state.size_of(id) + batch.size)
+
+  state.revision += 1
+  for at, new in batch {
+    if state.specimens.has(new.barcode) {
+      taken = error.conflict("That barcode is in use.", code: "barcode_taken")
+      fail error.with_field(taken, "specimens[{at}].barcode")
+    }
+
+    state.specimens.insert(new.barcode, Specimen { species: id, details: new.details })
+  }
+}
+
+pub fn check_species_size(size: Int) {
+  if size > max_species_size {
+    fail error.conflict("A species may have up to {max_species_size} specimens.", code: "too_large")
+  }
+}
+
+pub fn register_name(edit state: State, take name: Name) {
+  if state.names.has(key_of(name.spelling)) {
+    fail error.conflict("That name is registered already.", code: "name_taken")
+  }
+
+  if not state.specimens.has(name.reference) { fail unknown_specimen("reference") }
+
+  state.revision += 1
+  id = state.specimen(name.reference).species
+  state.names.insert(key_of(name.spelling), name)
+  recompute_name(edit state, id)
+}
+
+fn recompute_name(edit state: State, id: Int) {
+  name = state.name_for(state.members(id))
+  state.species.put(id, Species { ..state.accepted_species(id), name })
+}
+
+pub fn unknown_specimen(field: Str) -> error.Error {
+  error.with_field(error.new(422, "No specimen has that barcode.", code: "unknown_specimen"), field)
+}

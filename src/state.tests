@@ -1,0 +1,53 @@
+// These tests break each rule in `State.rules` on purpose. The routes never do, so nothing else
+// would notice if a rule were weakened or removed.
+import ./checklist { NewSpecimen }
+
+fn rosa(reference: Barcode) -> Name {
+  Name {
+    spelling: "Rosa",
+    citation: "",
+    published: :year(1800),
+    reference,
+    is_eligible: true,
+    registered: 0,
+  }
+}
+
+// Returns the first rule that an edit breaks, or "". Before it, species 1 has the specimens a and b
+// and is named Rosa after a, and species 2 has c.
+fn broken_by(make_edit: fn(edit State), role: Int = curator_role) -> Text {
+  var before = State {}
+  _ = checklist.found_species(edit before, [
+    NewSpecimen { barcode: "a" },
+    NewSpecimen { barcode: "b" },
+  ])
+  _ = checklist.found_species(edit before, [NewSpecimen { barcode: "c" }])
+  checklist.register_name(edit before, rosa("a"))
+
+  var after = copy before, tx = saved_state.fake_tx("ann", Moment.epoch(), role)
+  make_edit(edit after)
+  saved_state.run_rules(before, after, edit tx)
+  if tx.broken_rule is some(rule) { "{rule.text()}" } else { "" }
+}
+
+fn move(edit state: State, barcode: Str, species: Int) {
+  state.specimens.put(barcode, Specimen { ..state.specimen(barcode), species })
+}
+
+test "every specimen stays in an accepted species" {
+  expect broken_by(_ => {}) == ""
+  expect broken_by(state => state.specimens.remove("b")).contains("a specimen is never lost")
+  expect broken_by(state => move(edit state, "b", 9)).contains("put in an accepted species")
+  expect broken_by(state => state.species.remove(2)).contains("stays accepted")
+}
+
+test "a name keeps a reference specimen" {
+  expect broken_by(state => state.names.remove("rosa")).contains("a name is never lost")
+  expect broken_by(state => state.names.put("rosa", rosa("z"))).contains("has a reference specimen")
+}
+
+test "a species' name can't go stale" {
+  expect broken_by(state => state.species.put(1, Species {})).contains("has priority")
+  expect broken_by(state => state.names.put("rosa", rosa("c"))).contains("has priority")
+  expect broken_by(state => move(edit state, "a", 2)).contains("has priority")
+}
