@@ -3,6 +3,7 @@ import json { Json }
 import server/account
 import server/http { Anyone, NoLimit, Request, Response, SignedIn, Staff }
 import server/members
+import server/saved_state { Tx }
 import server/verbs { Verbs }
 import ./state { database }
 
@@ -61,4 +62,9 @@ fn remove_botanist(curator: Staff<Text>, request: Request, id: Str) -> Response 
     members.remove_account(edit tx, id, permission, database)
     http.empty(204)
   })
+}
+
+// Work is signed with this, so that it still says whose it is after the account is removed.
+pub fn name_of_caller(tx: Tx) -> Text {
+  tx.members.get(tx.user_id)?.name else panic("a signed-in caller's change has their account")
 }

@@ -50,6 +50,24 @@ pub fn register_name(edit state: State, take name: Name) {
   recompute_name(edit state, id)
 }
 
+// The curator corrects a name's facts, or records or withdraws its exception.
+pub fn revise_name(edit state: State, spelling: Str, revise: fn(edit Name)) {
+  key = key_of(spelling)
+  var name = error.found(state.names.get(key))
+  old_species = state.specimen(name.reference).species
+  revise(edit name)
+  if not state.specimens.has(name.reference) { fail unknown_specimen("reference") }
+  if name.exception is not none and not name.is_eligible {
+    fail error.conflict("Only an eligible name can have an exception.", code: "ineligible")
+  }
+
+  state.revision += 1
+  new_species = state.specimen(name.reference).species
+  state.names.put(key, name)
+  recompute_name(edit state, old_species)
+  if new_species != old_species { recompute_name(edit state, new_species) }
+}
+
 fn recompute_name(edit state: State, id: Int) {
   name = state.name_for(state.members(id))
   state.species.put(id, Species { ..state.accepted_species(id), name })

@@ -86,3 +86,46 @@ test "a name is registered once, with a real date and a known specimen" with sce
     expect cora.post("/species/2/specimens", accession("b")).status() == 404
   })
 }
+
+test "the curator's exception beats an older name until it's withdrawn" with scenarios {
+  with_server(() => {
+    cora = log_in("cora")
+    ann = botanist(cora, "ann")
+    _ = ann.post("/species", accession("a b"))
+    _ = ann.post("/names", new_name("Prima", "1753", "a"))
+    _ = ann.post("/names", new_name("Nota", "1900", "b"))
+
+    reason = `{"reason":"in wide use"}`
+    expect ann.put("/names/Nota/exception", reason).status() == 403
+    expect cora.put("/names/Nota/exception", `{"reason":" "}`).status() == 400
+    expect cora.put("/names/Nota/exception", reason).text_at("exception.curator") == "cora"
+    expect look_up(ann, "Prima").text_at("accepted_name") == "Nota"
+    expect refusal(cora.patch("/names/Nota", `{"eligible":false}`)) == "409 ineligible"
+
+    // The later of two exceptions wins.
+    expect cora.put("/names/Prima/exception", reason).text_at("status") == "accepted"
+    expect cora.delete("/names/Prima/exception").text_at("accepted_name") == "Nota"
+    expect ann.delete("/names/Nota/exception").status() == 403
+    expect cora.delete("/names/Nota/exception").text_at("accepted_name") == "Prima"
+  })
+}
+
+test "a correction renames both the species that a name leaves and the one it joins"
+    with scenarios {
+  with_server(() => {
+    cora = log_in("cora")
+    _ = cora.post("/species", accession("a"))
+    _ = cora.post("/species", accession("b"))
+    _ = cora.post("/names", new_name("Prima", "1753", "a"))
+    _ = cora.post("/names", new_name("Nova", "1900", "b"))
+
+    expect botanist(cora, "ann").patch("/names/Prima", `{"reference":"b"}`).status() == 403
+    expect refusal(cora.patch("/names/Prima", `{"reference":"z"}`)) == "422 unknown_specimen"
+    expect cora.patch("/names/Prima", `{"reference":"b"}`).int_at("species") == 2
+    expect cora.get("/species/1").json_at("name") == "null"
+    expect cora.get("/species/2").text_at("name") == "Prima"
+    expect cora.patch("/names/Prima", `{"published":"1953"}`).text_at("accepted_name") == "Nova"
+    expect cora.patch("/names/Nova", `{"eligible":false}`).text_at("accepted_name") == "Prima"
+    expect refusal(cora.put("/names/Nova/exception", `{"reason":"liked"}`)) == "409 ineligible"
+  })
+}

@@ -1,15 +1,19 @@
 // The routes for names.
 import error
 import json { Json }
-import server/http { Request, Response, SignedIn }
+import server/http { Request, Response, SignedIn, Staff }
 import server/verbs { Verbs }
+import ./accounts
 import ./checklist
-import ./priority { key_of, Name, Published, Spelling }
-import ./state { Barcode, database, Remark, State }
+import ./priority { Exception, key_of, Name, Published, Spelling }
+import ./state { Barcode, database, Reason, Remark, State }
 
 pub fn add_routes(edit router: http.Router<Text>) {
   router.read("GET /names/:name", look_up)
   router.write("POST /names", register)
+  router.write("PATCH /names/:name", correct)
+  router.write("PUT /names/:name/exception", record_exception)
+  router.write("DELETE /names/:name/exception", withdraw_exception)
 }
 
 // `species` holds the name's reference specimen, and goes by `accepted_name`.
@@ -20,11 +24,13 @@ data NameView {
   published: Published,
   reference: Text,
   eligible: Bool,
+  exception: ExceptionView?,
   status: Status,
   species: Int,
   accepted_name: Text?,
 }
 
+data ExceptionView { reason: Text, curator: Text, recorded_at: Moment }
 type Status = accepted | synonym
 NameView is Json { writes_null = true }
 
@@ -39,6 +45,13 @@ fn name_view(state: State, spelling: Str) -> NameView {
     published: name.published,
     reference: name.reference,
     eligible: name.is_eligible,
+    exception: name.exception.map(ruling => {
+      ExceptionView {
+        reason: ruling.reason,
+        curator: ruling.curator,
+        recorded_at: ruling.recorded_at,
+      }
+    }),
     status: if accepted_name == name.spelling { :accepted } else { :synonym },
     species,
     accepted_name,
@@ -69,5 +82,57 @@ fn register(caller: SignedIn<Text>, request: Request, new: NewName) -> Response 
     })
 
     http.json_of(201, name_view(state, new.name))
+  })
+}
+
+// What the curator may correct. A name's spelling is its identity, so that isn't here.
+data Facts is Json { citation: Remark, published: Published, reference: Barcode, eligible: Bool }
+
+fn correct(
+  curator: Staff<Text>,
+  request: Request,
+  name: Str,
+  patch: http.Patch<Facts>,
+) -> Response {
+  database.write(request, curator, (state, _) => {
+    Name { citation, published, reference, is_eligible, .. } =
+      error.found(state.names.get(key_of(name)))
+    facts = patch.applied_to(Facts { citation, published, reference, eligible: is_eligible })
+    checklist.revise_name(edit state, name, stored => {
+      stored.citation = facts.citation
+      stored.published = facts.published
+      stored.reference = facts.reference
+      stored.is_eligible = facts.eligible
+    })
+
+    http.json_of(200, name_view(state, name))
+  })
+}
+
+data NewException is Json { reason: Reason }
+
+fn record_exception(
+  curator: Staff<Text>,
+  request: Request,
+  name: Str,
+  new: NewException,
+) -> Response {
+  database.write(request, curator, (state, tx) => {
+    exception = Exception {
+      reason: new.reason,
+      curator: accounts.name_of_caller(tx),
+      recorded_at: tx.now,
+      revision: state.revision,
+    }
+
+    checklist.revise_name(edit state, name, stored => stored.exception = exception)
+    http.json_of(200, name_view(state, name))
+  })
+}
+
+fn withdraw_exception(curator: Staff<Text>, request: Request, name: Str) -> Response {
+  database.write(request, curator, (state, _) => {
+    checklist.revise_name(edit state, name, stored => stored.exception = none)
+    http.json_of(200, name_view(state, name))
   })
 }

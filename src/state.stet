@@ -13,6 +13,7 @@ pub type Barcode = Text
     "must be 1 to 64 letters, digits, hyphens, underscores or dots, and not begin with a dot"
 
 pub type Remark = Text where it.size <= 1_000
+pub type Reason = Remark where not it.is_blank(), "can't be blank"
 
 // A regrouping rewrites every specimen of the species that it touches, while other writers wait.
 pub const max_species_size = 20_000
@@ -77,6 +78,7 @@ pub State is saved_state.Stored {
 
   fn rules(before: State, after: State, edit tx: Tx) {
     State { specimens, species, names, revision: _, last_species_id: _ } = after
+    is_curator = tx.role >= curator_role
 
     all_are_placed = specimens.all_changes(before.specimens, (_, _, specimen) => {
       specimen is some(kept) and species.has(kept.species)
@@ -95,6 +97,15 @@ pub State is saved_state.Stored {
     })
 
     tx.guard_rule("a name is never lost, and has a reference specimen", all_have_references)
+
+    names_are_only_added = names.all_changes(before.names, (_, old_name, new_name) => {
+      old_name is none and new_name?.exception is none
+    })
+
+    tx.guard_rule(
+      "only the curator corrects a name or records an exception",
+      is_curator or names_are_only_added,
+    )
 
     names_are_right = touched_species(before, after).all(id => {
       kept = species.get(id) else return true

@@ -51,3 +51,20 @@ test "a species' name can't go stale" {
   expect broken_by(state => state.names.put("rosa", rosa("c"))).contains("has priority")
   expect broken_by(state => move(edit state, "a", 2)).contains("has priority")
 }
+
+test "only the curator corrects a name or records an exception" {
+  exception = priority.Exception {
+    reason: "",
+    curator: "ann",
+    recorded_at: Moment.epoch(),
+    revision: 9,
+  }
+
+  (role, broken) =
+    each((curator_role, ""), (0, "only the curator corrects a name or records an exception"))
+  expect broken_by(state => state.names.put("rosa", rosa("b")), role) == broken
+  expect broken_by(
+    state => checklist.register_name(edit state, Name { ..rosa("c"), spelling: "Acer", exception }),
+    role,
+  ) == broken
+}
