@@ -17,6 +17,10 @@ pub fn found_species(edit state: State, batch: [NewSpecimen]) -> Int {
 }
 
 pub fn file_specimens(edit state: State, id: Int, batch: [NewSpecimen]) {
+  if state.former_species.has(id) {
+    fail error.conflict("That species has been regrouped.", code: "superseded")
+  }
+
   if not state.species.has(id) { fail error.not_found() }
   check_species_size(state.size_of(id) + batch.size)
 

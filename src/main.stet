@@ -11,6 +11,7 @@ import server/members
 import server/saved_state
 import ./accounts
 import ./names
+import ./regroupings
 import ./specimens
 import ./state { curator_role, database }
 
@@ -18,6 +19,7 @@ fn add_routes(edit router: http.Router<Text>) {
   accounts.add_routes(edit router)
   specimens.add_routes(edit router)
   names.add_routes(edit router)
+  regroupings.add_routes(edit router)
   router.health("/healthz", () => true)
 }
 

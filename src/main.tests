@@ -1,6 +1,8 @@
 // These tests run the real server on a simulated network, disk and clock.
-import server/scenarios { anonymous, kill, start }
-import ./scenes { accession, botanist, curator_settings, log_in, look_up, new_name, refusal }
+import server/scenarios { TestClient, anonymous, kill, start }
+import ./scenes {
+  accession, botanist, curator_settings, log_in, look_up, new_name, refusal, regroup, species_at,
+}
 
 fn with_server(scene: fn()) { scenarios.run(main, settings: curator_settings, scene) }
 
@@ -127,5 +129,60 @@ test "a correction renames both the species that a name leaves and the one it jo
     expect cora.patch("/names/Prima", `{"published":"1953"}`).text_at("accepted_name") == "Nova"
     expect cora.patch("/names/Nova", `{"eligible":false}`).text_at("accepted_name") == "Prima"
     expect refusal(cora.put("/names/Nova/exception", `{"reason":"liked"}`)) == "409 ineligible"
+  })
+}
+
+// Species 1 has a, b, c and d. It's Prima after a, and Nova, after d, is its synonym. Species 2 has
+// x and y, and is Media after x. The scene is given the curator and two botanists.
+fn with_checklist(scene: fn(TestClient, TestClient, TestClient)) {
+  with_server(() => {
+    cora = log_in("cora")
+    for barcodes in ["a b c d", "x y"] {
+      expect cora.post("/species", accession(barcodes)).status() == 201
+    }
+
+    for (name, year, reference) in [
+      ("Prima", "1753", "a"),
+      ("Media", "1800", "x"),
+      ("Nova", "1900", "d"),
+    ] {
+      expect cora.post("/names", new_name(name, year, reference)).status() == 201
+    }
+
+    scene(cora, botanist(cora, "ann"), botanist(cora, "bo"))
+  })
+}
+
+test "a split revives a synonym, and a name follows its reference specimen" with scenarios {
+  with_checklist((_, ann, _) => {
+    expect species_at(regroup(ann, "c d"), "outcome") == "3 Nova, 4 Prima"
+    expect look_up(ann, "Nova").text_at("status") == "accepted"
+    expect species_at(regroup(ann, "b | a"), "outcome") == "5 unnamed, 6 Prima"
+    expect ann.get("/regroupings/2").text_at("author") == "ann"
+    expect refusal(ann.post("/species/1/specimens", accession("e"))) == "409 superseded"
+  })
+}
+
+test "combined species take the oldest name, and an exception goes with its name" with scenarios {
+  with_checklist((cora, ann, _) => {
+    expect species_at(regroup(ann, "1 2"), "outcome") == "3 Prima"
+    expect ann.get("/species/3").json_at("synonyms") == `["Media","Nova"]`
+    expect cora.put("/names/Nova/exception", `{"reason":"in wide use"}`).status() == 200
+
+    // A former species' id still means its specimens, and one that doesn't change keeps its id.
+    expect species_at(regroup(ann, "2 d"), "outcome") == "4 Nova, 5 Prima"
+    expect species_at(regroup(ann, "c b a a"), "outcome") == "5 Prima"
+  })
+}
+
+test "a regrouping that makes no sense changes nothing" with scenarios {
+  with_checklist((_, ann, _) => {
+    expect refusal(regroup(ann, "a b | b c")) == "422 groups_overlap"
+    expect refusal(regroup(ann, "a | 1")) == "422 groups_overlap"
+    expect refusal(regroup(ann, "a | z")) == "422 unknown_specimen"
+    expect refusal(regroup(ann, "a | 9")) == "422 unknown_species"
+    expect regroup(ann, "a | ").status() == 400
+    expect ann.get("/species/1").int_at("revision") == 5
+      and ann.get("/regroupings/1").status() == 404
   })
 }

@@ -37,3 +37,25 @@ pub fn new_name(name: Str, published: Str, reference: Str, eligible: Bool = true
 pub fn look_up(client: TestClient, name: Str) -> Reply {
   client.get("/names/{name.percent_encode()}")
 }
+
+// Sends a regrouping such as "a b | c", which has two groups. A number stands for a whole species.
+pub fn regroup(client: TestClient, groups: Str) -> Reply {
+  encoded = groups.split('|').map(group => {
+    json.object()
+      .put("species", group.words().filter_map(word => word.to_int()))
+      .put("specimens", group.words().filter(word => word.to_int() is none).map<Text>(word => word))
+      .finish()
+  })
+
+  client.post("/regroupings", `{"groups":[` + encoded.join(",") + "]}")
+}
+
+// Describes the species that a reply lists at `path`, as in "2 Prima, 3 unnamed".
+pub fn species_at(reply: Reply, path: Str) -> Text {
+  var described = List<Text>()
+  for species in json.parse(reply.json_at(path)).root().items() {
+    described.push("{species.at("id").int()} {species.at("name").opt_text() else "unnamed"}")
+  }
+
+  described.join(", ")
+}

@@ -1,4 +1,5 @@
 // The stored data, and the rules that every change to it has to follow.
+import json { Json }
 import server/saved_state { Tx }
 import server/store
 import ./priority { Name, Spelling }
@@ -17,6 +18,7 @@ pub type Reason = Remark where not it.is_blank(), "can't be blank"
 
 // A regrouping rewrites every specimen of the species that it touches, while other writers wait.
 pub const max_species_size = 20_000
+pub const max_regrouped = 2 * max_species_size
 
 pub data Specimen { species: Int, details: Remark }
 pub data SpecimenIndexes { species: store.Index<Int> }
@@ -29,6 +31,22 @@ pub SpecimenIndexes is store.Indexes<Text, Specimen> {
 // kept here so that a list doesn't have to visit them all. It's none if no name is eligible.
 pub data Species { name: Spelling? = none }
 
+// A species' id always means the same group. A regrouping that changes it gives new ids to the
+// results, and leaves this record of what it was.
+pub data FormerSpecies { name: Spelling?, specimens: List<Text>, ended_by: Int }
+
+// A botanist's opinion that each of `groups` is a whole species. `outcome` is what came of it.
+pub data Regrouping {
+  author: Text,
+  submitted_at: Moment,
+  note: Remark,
+  groups: List<List<Text>>,
+  outcome: List<SpeciesSummary> = [],
+}
+
+pub data SpeciesSummary { id: Int, name: Text?, size: Int }
+pub SpeciesSummary is Json { writes_null = true }
+
 pub data NameIndexes { reference: store.Index<Text> }
 
 pub NameIndexes is store.Indexes<Text, Name> {
@@ -40,8 +58,10 @@ pub type State {
   // by barcode
   pub specimens: store.Table<Text, Specimen, store.InMemory, SpecimenIndexes> = store.Table(),
   pub species: store.Table<Int, Species> = store.Table(),
+  pub former_species: store.Table<Int, FormerSpecies> = store.Table(),
   pub last_species_id: Int = 0,
   pub names: store.Table<Text, Name, store.InMemory, NameIndexes> = store.Table(),  // by `key_of`
+  pub regroupings: store.Table<Int, Regrouping> = store.Table(),
 }
 
 pub State is store.Tables
@@ -63,6 +83,28 @@ pub fn State.members(self, id: Int) -> List<Text> {
 
 pub fn State.size_of(self, id: Int) -> Int { @specimens.count_by(it => it.species, id) }
 
+pub fn State.summary(self, id: Int) -> SpeciesSummary {
+  SpeciesSummary { id, name: @accepted_species(id).name, size: @size_of(id) }
+}
+
+// Returns the species that these specimens are in, once each and in order.
+pub fn State.species_of(self, barcodes: [Text]) -> List<Int> {
+  Set.of(barcodes.map(barcode => @specimen(barcode).species)).keys().sorted()
+}
+
+// Returns the species that has just these specimens, which have to be distinct, if there is one.
+pub fn State.as_species(self, barcodes: [Text]) -> Int? {
+  id = @specimen(try barcodes.first()).species
+  is_whole =
+    @size_of(id) == barcodes.size and barcodes.all(barcode => @specimen(barcode).species == id)
+  if is_whole { id } else { none }
+}
+
+// Returns the specimens that a species has, or had when it ended.
+pub fn State.specimens_once_in(self, id: Int) -> List<Text>? {
+  if @species.has(id) { @members(id) } else { @former_species.get(id)?.specimens }
+}
+
 // Returns the names whose reference specimen is one of these.
 pub fn State.names_on(self, barcodes: [Text]) -> List<Name> {
   barcodes.flat_map(barcode => @names.all_with_key(it => it.reference, barcode).values())
@@ -77,7 +119,16 @@ pub State is saved_state.Stored {
   keeps_members = true
 
   fn rules(before: State, after: State, edit tx: Tx) {
-    State { specimens, species, names, revision: _, last_species_id: _ } = after
+    State {
+      specimens,
+      species,
+      former_species,
+      names,
+      regroupings: _,
+      revision: _,
+      last_species_id: _,
+    } = after
+
     is_curator = tx.role >= curator_role
 
     all_are_placed = specimens.all_changes(before.specimens, (_, _, specimen) => {
@@ -91,6 +142,16 @@ pub State is saved_state.Stored {
     })
 
     tx.guard_rule("a species stays accepted while it has a specimen", none_is_stranded)
+
+    ends_are_recorded = species.all_changes(before.species, (id, _, _) => {
+      species.has(id) or former_species.get(id)?.specimens == before.members(id)
+    })
+
+    history_is_kept = former_species.all_old_rows(before.former_species, _ => false)
+    tx.guard_rule(
+      "a former species keeps the list of its specimens",
+      ends_are_recorded and history_is_kept,
+    )
 
     all_have_references = names.all_changes(before.names, (_, _, name) => {
       name is some(kept) and specimens.has(kept.reference)

@@ -1,6 +1,7 @@
 // These tests break each rule in `State.rules` on purpose. The routes never do, so nothing else
 // would notice if a rule were weakened or removed.
 import ./checklist { NewSpecimen }
+import ./regroup
 
 fn rosa(reference: Barcode) -> Name {
   Name {
@@ -67,4 +68,11 @@ test "only the curator corrects a name or records an exception" {
     state => checklist.register_name(edit state, Name { ..rosa("c"), spelling: "Acer", exception }),
     role,
   ) == broken
+}
+
+test "a former species keeps the list of its specimens" {
+  expect broken_by(state => {
+    _ = regroup.redraw(edit state, [["b"]], by: 1)
+    _ = state.former_species.update(1, former => former.specimens = ["a"])
+  }).contains("keeps the list")
 }

@@ -1,0 +1,64 @@
+// Splitting and combining. Both are one operation: each of some groups of specimens becomes a
+// species, and what they leave behind of each old species stays together as another.
+import error
+import ./checklist
+import ./state { FormerSpecies, max_regrouped, Species, State }
+
+// Makes each of `groups` a species, on behalf of regrouping `by`. They mustn't share a specimen.
+// Returns the groups' species, followed by those of the specimens that were left behind.
+pub fn redraw(edit state: State, groups: [List<Text>], by: Int) -> List<Int> {
+  ending = state.species_of(
+    groups.filter(group => state.as_species(group) is none).flat_map(group => group)
+  )
+  check_regrouped(ending.sum(id => state.size_of(id)))
+  for id in ending {
+    name = state.accepted_species(id).name
+    state.former_species.insert(id, FormerSpecies {
+      name,
+      specimens: state.members(id),
+      ended_by: by,
+    })
+  }
+
+  state.revision += 1
+  var outcome = List<Int>()
+  for group in groups {
+    // One group may be all that an earlier one left of a species, which ends all the same.
+    if state.as_species(group) is some(id) and not state.former_species.has(id) {
+      outcome.push(id)
+    } else {
+      outcome.push(form_species(edit state, group))
+    }
+  }
+
+  for id in ending {
+    left_behind = state.members(id)
+    if not left_behind.is_empty() { outcome.push(form_species(edit state, left_behind)) }
+    state.species.remove(id)
+  }
+
+  outcome
+}
+
+fn form_species(edit state: State, barcodes: [Text]) -> Int {
+  checklist.check_species_size(barcodes.size)
+  state.last_species_id += 1
+  id = state.last_species_id
+  state.species.insert(id, Species { name: state.name_for(barcodes) })
+  for barcode in barcodes {
+    var specimen = state.specimen(barcode)
+    specimen.species = id
+    state.specimens.put(barcode, specimen)
+  }
+
+  id
+}
+
+pub fn check_regrouped(count: Int) {
+  if count > max_regrouped {
+    fail error.conflict(
+      "One regrouping may affect up to {max_regrouped} specimens.",
+      code: "too_large",
+    )
+  }
+}
