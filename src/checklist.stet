@@ -33,6 +33,8 @@ pub fn file_specimens(edit state: State, id: Int, batch: [NewSpecimen]) {
 
     state.specimens.insert(new.barcode, Specimen { species: id, details: new.details })
   }
+
+  state.note_use(state.accepted_species(id).name, batch.map<Text>(new => new.barcode))
 }
 
 pub fn check_species_size(size: Int) {
@@ -73,7 +75,9 @@ pub fn revise_name(edit state: State, spelling: Str, revise: fn(edit Name)) {
 }
 
 fn recompute_name(edit state: State, id: Int) {
-  name = state.name_for(state.members(id))
+  members = state.members(id)
+  name = state.name_for(members)
+  state.note_use(name, members)
   state.species.put(id, Species { ..state.accepted_species(id), name })
 }
 

@@ -186,3 +186,33 @@ test "a regrouping that makes no sense changes nothing" with scenarios {
       and ann.get("/regroupings/1").status() == 404
   })
 }
+
+test "a lookup of a divided species reports all of its successors, and no others" with scenarios {
+  with_checklist((_, ann, _) => {
+    _ = regroup(ann, "c d")
+    expect species_at(regroup(ann, "2 c"), "outcome") == "5 Media, 6 Nova"
+    expect ann.get("/species/1").text_at("status") == "superseded"
+    expect species_at(ann.get("/species/1"), "successors") == "4 Prima, 5 Media, 6 Nova"
+    expect ann.get("/species/1").int_at("successors.0.inherited") == 2
+
+    prima = look_up(ann, "Prima")
+    expect prima.int_at("species") == 4
+    expect species_at(prima, "successors") == "4 Prima, 5 Media, 6 Nova"
+    expect species_at(look_up(ann, "Nova"), "successors") == "5 Media, 6 Nova"
+
+    // Once c leaves it again, Media has nothing of species 1.
+    _ = regroup(ann, "c")
+    expect species_at(ann.get("/species/1"), "successors") == "4 Prima, 6 Nova, 7 unnamed"
+    expect species_at(look_up(ann, "Media"), "successors") == "7 unnamed, 8 Media"
+  })
+}
+
+test "the list of species has the accepted ones, a page at a time" with scenarios {
+  with_checklist((_, ann, _) => {
+    _ = regroup(ann, "d")
+    first = ann.get("/species?limit=2")
+    expect species_at(first, "species") == "2 Media, 3 Nova"
+    second = ann.get("/species?limit=2&from={first.text_at("next")}")
+    expect species_at(second, "species") == "4 Prima" and second.json_at("next") == "null"
+  })
+}

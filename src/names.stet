@@ -7,6 +7,7 @@ import ./accounts
 import ./checklist
 import ./priority { Exception, key_of, Name, Published, Spelling }
 import ./state { Barcode, database, Reason, Remark, State }
+import ./successors { Successor }
 
 pub fn add_routes(edit router: http.Router<Text>) {
   router.read("GET /names/:name", look_up)
@@ -28,6 +29,7 @@ data NameView {
   status: Status,
   species: Int,
   accepted_name: Text?,
+  successors: List<Successor>,
 }
 
 data ExceptionView { reason: Text, curator: Text, recorded_at: Moment }
@@ -55,6 +57,7 @@ fn name_view(state: State, spelling: Str) -> NameView {
     status: if accepted_name == name.spelling { :accepted } else { :synonym },
     species,
     accepted_name,
+    successors: successors.of_name(state, name),
   }
 }
 

@@ -44,7 +44,9 @@ fn form_species(edit state: State, barcodes: [Text]) -> Int {
   checklist.check_species_size(barcodes.size)
   state.last_species_id += 1
   id = state.last_species_id
-  state.species.insert(id, Species { name: state.name_for(barcodes) })
+  name = state.name_for(barcodes)
+  state.species.insert(id, Species { name })
+  state.note_use(name, barcodes)
   for barcode in barcodes {
     var specimen = state.specimen(barcode)
     specimen.species = id

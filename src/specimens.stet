@@ -4,15 +4,31 @@ import json { Json }
 import server/http { Request, Response, SignedIn }
 import server/verbs { Verbs }
 import ./checklist { NewSpecimen }
-import ./state { database, State }
+import ./paging { Paging }
+import ./state { database, SpeciesSummary, State }
+import ./successors { Successor }
 
 pub fn add_routes(edit router: http.Router<Text>) {
+  router.read("GET /species", list_species)
   router.read("GET /species/:id", show_species)
   router.write("POST /species", found_species)
   router.write("POST /species/:id/specimens", file_specimens)
 }
 
-data SpeciesView {
+data SpeciesList { revision: Int, species: List<SpeciesSummary>, next: Text? }
+SpeciesList is Json { writes_null = true }
+
+fn list_species(_: SignedIn<Text>, request: Request, paging: Paging) -> SpeciesList {
+  database.read(request, state => {
+    page = state.species.all().page(paging.from, paging.limit, (id, _) => state.summary(id))
+    SpeciesList { revision: state.revision, species: page.items, next: page.next }
+  })
+}
+
+type SpeciesView = accepted(AcceptedView) | superseded(SupersededView)
+SpeciesView is Json { tag = :member("status") }
+
+data AcceptedView {
   revision: Int,
   id: Int,
   name: Text?,
@@ -20,23 +36,45 @@ data SpeciesView {
   specimens: List<Text>,
 }
 
-SpeciesView is Json { writes_null = true }
+AcceptedView is Json { writes_null = true }
+
+data SupersededView {
+  revision: Int,
+  id: Int,
+  name: Text?,
+  ended_by: Int,
+  successors: List<Successor>,
+  specimens: List<Text>,
+}
+
+SupersededView is Json { writes_null = true }
 
 fn show_species(_: SignedIn<Text>, request: Request, id: Int) -> SpeciesView {
   database.read(request, state => species_view(state, id))
 }
 
 fn species_view(state: State, id: Int) -> SpeciesView {
+  if state.former_species.get(id) is some(former) {
+    return :superseded(SupersededView {
+      revision: state.revision,
+      id,
+      name: former.name,
+      ended_by: former.ended_by,
+      successors: successors.of_specimens(state, former.specimens),
+      specimens: former.specimens,
+    })
+  }
+
   name = error.found(state.species.get(id)).name
   specimens = state.members(id)
   synonyms = state.names_on(specimens).filter(other => name != other.spelling)
-  SpeciesView {
+  :accepted(AcceptedView {
     revision: state.revision,
     id,
     name,
     synonyms: synonyms.map<Text>(synonym => synonym.spelling).sorted(),
     specimens,
-  }
+  })
 }
 
 type Batch = List<NewSpecimen> where 1 <= it.size <= 1_000, "must have 1 to 1,000 specimens"

@@ -2,7 +2,7 @@
 import json { Json }
 import server/saved_state { Tx }
 import server/store
-import ./priority { Name, Spelling }
+import ./priority { key_of, Name, Spelling }
 
 pub const curator_role = 1
 
@@ -61,6 +61,8 @@ pub type State {
   pub former_species: store.Table<Int, FormerSpecies> = store.Table(),
   pub last_species_id: Int = 0,
   pub names: store.Table<Text, Name, store.InMemory, NameIndexes> = store.Table(),  // by `key_of`
+  // Has (a name's key, a barcode) if the specimen's species has ever gone by that name.
+  pub name_uses: store.Table<(Text, Text), ()> = store.Table(),
   pub regroupings: store.Table<Int, Regrouping> = store.Table(),
 }
 
@@ -115,6 +117,14 @@ pub fn State.name_for(self, barcodes: [Text]) -> Spelling? {
   priority.accepted(@names_on(barcodes))?.spelling
 }
 
+// Records that these specimens' species goes by `name`.
+pub fn State.note_use(edit self, name: Spelling?, barcodes: [Text]) {
+  key = key_of(name else return)
+  for barcode in barcodes {
+    if not @name_uses.has((key, barcode)) { @name_uses.insert((key, barcode), ()) }
+  }
+}
+
 pub State is saved_state.Stored {
   keeps_members = true
 
@@ -124,6 +134,7 @@ pub State is saved_state.Stored {
       species,
       former_species,
       names,
+      name_uses,
       regroupings: _,
       revision: _,
       last_species_id: _,
@@ -168,12 +179,24 @@ pub State is saved_state.Stored {
       is_curator or names_are_only_added,
     )
 
-    names_are_right = touched_species(before, after).all(id => {
+    touched = touched_species(before, after)
+    names_are_right = touched.all(id => {
       kept = species.get(id) else return true
       kept.name == after.name_for(after.members(id))
     })
 
     tx.guard_rule("a species goes by the name that has priority in it", names_are_right)
+
+    uses_are_noted = touched.all(id => {
+      key = key_of(species.get(id)?.name else return true)
+      after.members(id).all(barcode => name_uses.has((key, barcode)))
+    })
+
+    uses_are_kept = name_uses.all_old_rows(before.name_uses, _ => false)
+    tx.guard_rule(
+      "a name remembers every specimen that went by it",
+      uses_are_noted and uses_are_kept,
+    )
   }
 }
 

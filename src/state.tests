@@ -76,3 +76,8 @@ test "a former species keeps the list of its specimens" {
     _ = state.former_species.update(1, former => former.specimens = ["a"])
   }).contains("keeps the list")
 }
+
+test "a name remembers every specimen that went by it" {
+  expect broken_by(state => state.name_uses.remove(("rosa", "b"))).contains("remembers")
+  expect broken_by(state => move(edit state, "c", 1)).contains("remembers")
+}
