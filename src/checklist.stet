@@ -31,7 +31,11 @@ pub fn file_specimens(edit state: State, id: Int, batch: [NewSpecimen]) {
       fail error.with_field(taken, "specimens[{at}].barcode")
     }
 
-    state.specimens.insert(new.barcode, Specimen { species: id, details: new.details })
+    state.specimens.insert(new.barcode, Specimen {
+      species: id,
+      details: new.details,
+      filed: state.revision,
+    })
   }
 
   state.note_use(state.accepted_species(id).name, batch.map<Text>(new => new.barcode))

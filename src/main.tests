@@ -1,4 +1,5 @@
 // These tests run the real server on a simulated network, disk and clock.
+import tasks
 import server/scenarios { TestClient, anonymous, kill, start }
 import ./scenes {
   accession, botanist, curator_settings, log_in, look_up, new_name, refusal, regroup, species_at,
@@ -214,5 +215,74 @@ test "the list of species has the accepted ones, a page at a time" with scenario
     expect species_at(first, "species") == "2 Media, 3 Nova"
     second = ann.get("/species?limit=2&from={first.text_at("next")}")
     expect species_at(second, "species") == "4 Prima" and second.json_at("next") == "null"
+  })
+}
+
+test "compatible regroupings from one base are merged, in either order" with scenarios {
+  with_checklist((_, ann, bo) => {
+    (first, second) = each(("d", "2 b"), ("2 b", "d"))
+    expect regroup(ann, first, base: 5).status() == 201
+    expect regroup(bo, second, base: 5).text_at("status") == "merged"
+    expect specimens_of(ann, "Prima") == `["a","c"]` and specimens_of(ann, "Nova") == `["d"]`
+    expect specimens_of(ann, "Media") == `["b","x","y"]`
+
+    // So is one that agrees with what its author hasn't seen.
+    expect regroup(bo, first, base: 5).text_at("status") == "merged"
+  })
+}
+
+fn specimens_of(client: TestClient, name: Str) -> Text {
+  client.get("/species/{look_up(client, name).int_at("species")}").json_at("specimens")
+}
+
+test "an incompatible regrouping is kept as a rival, and changes no species" with scenarios {
+  with_checklist((_, ann, bo) => {
+    _ = regroup(ann, "c d", base: 5)
+    rival = regroup(bo, each("b d", "d", "1 2", "y | c"), base: 5)
+    expect rival.status() == 202 and rival.text_at("status") == "rival"
+    expect species_at(rival, "conflicts") == "3 Nova" and rival.int_at("conflicts.0.drawn_by") == 1
+    expect species_at(ann.get("/species"), "species") == "2 Media, 3 Nova, 4 Prima"
+
+    waiting = ann.get("/regroupings?status=rival")
+    expect waiting.int_at("regroupings.size") == 1
+      and waiting.text_at("regroupings.0.author") == "bo"
+    expect ann.get("/regroupings").int_at("regroupings.size") == 2
+    expect refusal(regroup(bo, "a", base: each(-1, 7))) == "422 unknown_revision"
+  })
+}
+
+test "once a species is disputed, only the curator regroups its specimens" with scenarios {
+  with_checklist((cora, ann, bo) => {
+    _ = regroup(ann, "b c d", base: 5)
+    _ = regroup(bo, "d", base: 5)
+    expect ann.get("/species/3").json_at("disputed") == "true"
+    expect regroup(bo, "d").text_at("status") == "rival"
+    expect regroup(cora, "d").text_at("status") == "merged"
+    expect regroup(ann, "b").text_at("status") == "rival"
+    expect regroup(ann, "y").text_at("status") == "merged"
+  })
+}
+
+test "of two incompatible regroupings that arrive together, just one is merged" with scenarios {
+  with_checklist((_, ann, bo) => {
+    (clients, opinions) = ([ann, bo], ["c d", "b d"])
+    statuses = simulate(
+      only: [],
+      () => tasks.map_index(2, i => regroup(clients[i], opinions[i], base: 5).status()),
+    )
+    expect statuses.sorted() == [201, 202]
+    expect specimens_of(ann, "Nova") == if statuses[0] == 201 { `["c","d"]` } else { `["b","d"]` }
+  })
+}
+
+test "a specimen that's filed meanwhile goes with its species, unless that's divided"
+    with scenarios {
+  with_checklist((_, ann, bo) => {
+    _ = bo.post("/species/1/specimens", accession("e"))
+    _ = bo.post("/species/2/specimens", accession("z"))
+    outcome = regroup(ann, "a b | c d x y", base: 5)
+    expect species_at(outcome, "outcome") == "3 Prima, 4 Media, 5 unnamed"
+    expect specimens_of(ann, "Media") == `["c","d","x","y","z"]`
+    expect ann.get("/species/5").json_at("specimens") == `["e"]`
   })
 }

@@ -26,14 +26,14 @@ data NameView {
   reference: Text,
   eligible: Bool,
   exception: ExceptionView?,
-  status: Status,
+  status: Standing,
   species: Int,
   accepted_name: Text?,
   successors: List<Successor>,
 }
 
 data ExceptionView { reason: Text, curator: Text, recorded_at: Moment }
-type Status = accepted | synonym
+type Standing = accepted | synonym
 NameView is Json { writes_null = true }
 
 fn name_view(state: State, spelling: Str) -> NameView {

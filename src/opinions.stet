@@ -3,7 +3,7 @@ import error
 import json { Json }
 import ./checklist
 import ./regroup
-import ./state { Barcode, Regrouping, State }
+import ./state { Barcode, Regrouping, Species, State }
 
 // One species as a botanist would have it: all the specimens of `species`, and `specimens` too.
 pub data Group is Json { species: List<Int> = [], specimens: List<Barcode> = [] }
@@ -52,11 +52,59 @@ fn barcodes_in(state: State, group: Group, field: Str) -> Set<Text> {
   barcodes
 }
 
-// Applies a regrouping, and returns its id.
-pub fn submit(edit state: State, take regrouping: Regrouping) -> Int {
+// Merges a regrouping into the checklist, or keeps it as a rival opinion. Returns its id.
+pub fn submit(edit state: State, take regrouping: Regrouping, by_curator: Bool) -> Int {
+  check_base(state, regrouping.base)
+  regroup.check_reach(state, regrouping.groups)
   id = state.regroupings.size() + 1
-  regrouping.outcome =
-    regroup.redraw(edit state, regrouping.groups, by: id).map(species => state.summary(species))
+  groups = with_newcomers(state, regrouping)
+  contested = conflicts(state, groups, regrouping.base, by_curator)
+  if contested.is_empty() {
+    regrouping.status = :merged
+    regrouping.outcome =
+      regroup.redraw(edit state, groups, by: id).map(species => state.summary(species))
+  } else {
+    regrouping.status = :rival
+    for species in contested {
+      state.species.put(species, Species { ..state.accepted_species(species), is_disputed: true })
+    }
+  }
+
   state.regroupings.insert(id, regrouping)
   id
+}
+
+fn check_base(state: State, base: Int) {
+  if not 0 <= base <= state.revision {
+    unknown = error.new(422, "The checklist has no such revision.", code: "unknown_revision")
+    fail error.with_field(unknown, "base")
+  }
+}
+
+// Returns the species that `groups` would end, and that their sender may not change.
+pub fn conflicts(state: State, groups: [List<Text>], seen: Int, by_curator: Bool) -> List<Int> {
+  regroup.species_ended_by(state, groups)
+    .filter(id => not state.accepted_species(id).may_be_changed(seen, by_curator))
+}
+
+// Returns a regrouping's groups, along with the specimens that were filed too late for its author
+// to see. Those go with their species if it all goes to one group, and otherwise stay behind.
+pub fn with_newcomers(state: State, regrouping: Regrouping) -> List<List<Text>> {
+  var groups = copy regrouping.groups, group_of = Map<Text, Int>()
+  for at, group in groups {
+    for barcode in group { group_of[barcode] = at }
+  }
+
+  for id in state.species_of(group_of.keys()) {
+    members = state.members(id)
+    known = members.filter(barcode => state.specimen(barcode).filed <= regrouping.base)
+    if known.is_empty() or not known.all(barcode => group_of.has(barcode)) { continue }
+
+    destinations = Set.of(members.filter_map(barcode => group_of.get(barcode))).keys()
+    if destinations is [only] {
+      groups[only].append(members.filter(barcode => not group_of.has(barcode)))
+    }
+  }
+
+  groups
 }

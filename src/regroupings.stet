@@ -5,27 +5,81 @@ import server/http { Request, Response, SignedIn }
 import server/verbs { Verbs }
 import ./accounts
 import ./opinions { Group }
-import ./state { database, Regrouping, Remark, SpeciesSummary, State }
+import ./paging { default_page_size, PageSize }
+import ./state { curator_role, database, Regrouping, Remark, SpeciesSummary, State, Status }
 
 pub fn add_routes(edit router: http.Router<Text>) {
+  router.read("GET /regroupings", list)
   router.read("GET /regroupings/:id", show)
   router.write("POST /regroupings", submit)
+}
+
+data Heading { id: Int, status: Status, author: Text, submitted_at: Moment, note: Text }
+data RegroupingList { regroupings: List<Heading>, next: Text? }
+RegroupingList is Json { writes_null = true }
+
+data Wanted is http.Query { status: Status?, from: Text = "", limit: PageSize = default_page_size }
+
+fn list(_: SignedIn<Text>, request: Request, wanted: Wanted) -> RegroupingList {
+  database.read(request, state => {
+    page = if wanted.status is some(status) {
+      state.regroupings
+        .all_with_key(it => it.status, status.name)
+        .page(wanted.from, wanted.limit, heading)
+    } else {
+      state.regroupings.all().page(wanted.from, wanted.limit, heading)
+    }
+
+    RegroupingList { regroupings: page.items, next: page.next }
+  })
+}
+
+fn heading(id: Int, regrouping: Regrouping) -> Heading? {
+  Regrouping { status, author, submitted_at, note, .. } = regrouping
+  Heading { id, status, author, submitted_at, note }
 }
 
 data RegroupingView is Json {
   revision: Int,
   id: Int,
+  status: Status,
   author: Text,
   submitted_at: Moment,
   note: Text,
+  base: Int,
   groups: List<List<Text>>,
   outcome: List<SpeciesSummary>,
+  conflicts: List<Conflict>,
 }
 
+// An accepted species that a rival opinion contradicts, and the regrouping that drew it.
+data Conflict { id: Int, name: Text?, drawn_by: Int? }
+Conflict is Json { writes_null = true }
+
 fn regrouping_view(state: State, id: Int) -> RegroupingView {
-  Regrouping { author, submitted_at, note, groups, outcome } =
-    error.found(state.regroupings.get(id))
-  RegroupingView { revision: state.revision, id, author, submitted_at, note, groups, outcome }
+  regrouping = error.found(state.regroupings.get(id))
+  Regrouping { status, author, submitted_at, note, base, groups, outcome } = regrouping
+  conflicts = if status is :rival { conflicts_of(state, regrouping) } else { [] }
+  RegroupingView {
+    revision: state.revision,
+    id,
+    status,
+    author,
+    submitted_at,
+    note,
+    base,
+    groups,
+    outcome,
+    conflicts,
+  }
+}
+
+fn conflicts_of(state: State, rival: Regrouping) -> List<Conflict> {
+  groups = opinions.with_newcomers(state, rival)
+  opinions.conflicts(state, groups, rival.base, by_curator: false).map(id => {
+    species = state.accepted_species(id)
+    Conflict { id, name: species.name, drawn_by: species.drawn?.regrouping }
+  })
 }
 
 fn show(_: SignedIn<Text>, request: Request, id: Int) -> RegroupingView {
@@ -33,7 +87,7 @@ fn show(_: SignedIn<Text>, request: Request, id: Int) -> RegroupingView {
 }
 
 type Groups = List<Group> where not it.is_empty(), "must have a group"
-data NewRegrouping is Json { note: Remark = "", groups: Groups }
+data NewRegrouping is Json { base: Int, note: Remark = "", groups: Groups }
 
 fn submit(caller: SignedIn<Text>, request: Request, new: NewRegrouping) -> Response {
   database.write(request, caller, (state, tx) => {
@@ -41,10 +95,12 @@ fn submit(caller: SignedIn<Text>, request: Request, new: NewRegrouping) -> Respo
       author: accounts.name_of_caller(tx),
       submitted_at: tx.now,
       note: new.note,
+      base: new.base,
       groups: opinions.spell_out(state, new.groups),
     }
 
-    id = opinions.submit(edit state, regrouping)
-    http.json_of(201, regrouping_view(state, id))
+    id = opinions.submit(edit state, regrouping, by_curator: tx.role >= curator_role)
+    view = regrouping_view(state, id)
+    http.json_of(if view.status is :rival { 202 } else { 201 }, view)
   })
 }

@@ -39,7 +39,9 @@ pub fn look_up(client: TestClient, name: Str) -> Reply {
 }
 
 // Sends a regrouping such as "a b | c", which has two groups. A number stands for a whole species.
-pub fn regroup(client: TestClient, groups: Str) -> Reply {
+// Its base is the latest revision, unless one is given.
+pub fn regroup(client: TestClient, groups: Str, base: Int? = none) -> Reply {
+  seen = base else client.get("/species").int_at("revision")
   encoded = groups.split('|').map(group => {
     json.object()
       .put("species", group.words().filter_map(word => word.to_int()))
@@ -47,7 +49,7 @@ pub fn regroup(client: TestClient, groups: Str) -> Reply {
       .finish()
   })
 
-  client.post("/regroupings", `{"groups":[` + encoded.join(",") + "]}")
+  client.post("/regroupings", `{"base":` + "{seen}" + `,"groups":[` + encoded.join(",") + "]}")
 }
 
 // Describes the species that a reply lists at `path`, as in "2 Prima, 3 unnamed".

@@ -5,7 +5,7 @@ import server/http { Request, Response, SignedIn }
 import server/verbs { Verbs }
 import ./checklist { NewSpecimen }
 import ./paging { Paging }
-import ./state { database, SpeciesSummary, State }
+import ./state { database, Species, SpeciesSummary, State }
 import ./successors { Successor }
 
 pub fn add_routes(edit router: http.Router<Text>) {
@@ -33,6 +33,7 @@ data AcceptedView {
   id: Int,
   name: Text?,
   synonyms: List<Text>,
+  disputed: Bool,
   specimens: List<Text>,
 }
 
@@ -65,7 +66,7 @@ fn species_view(state: State, id: Int) -> SpeciesView {
     })
   }
 
-  name = error.found(state.species.get(id)).name
+  Species { name, is_disputed, .. } = error.found(state.species.get(id))
   specimens = state.members(id)
   synonyms = state.names_on(specimens).filter(other => name != other.spelling)
   :accepted(AcceptedView {
@@ -73,6 +74,7 @@ fn species_view(state: State, id: Int) -> SpeciesView {
     id,
     name,
     synonyms: synonyms.map<Text>(synonym => synonym.spelling).sorted(),
+    disputed: is_disputed,
     specimens,
   })
 }

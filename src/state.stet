@@ -20,7 +20,8 @@ pub type Reason = Remark where not it.is_blank(), "can't be blank"
 pub const max_species_size = 20_000
 pub const max_regrouped = 2 * max_species_size
 
-pub data Specimen { species: Int, details: Remark }
+// `filed` is the revision at which it joined the checklist.
+pub data Specimen { species: Int, details: Remark, filed: Int }
 pub data SpecimenIndexes { species: store.Index<Int> }
 
 pub SpecimenIndexes is store.Indexes<Text, Specimen> {
@@ -29,19 +30,41 @@ pub SpecimenIndexes is store.Indexes<Text, Specimen> {
 
 // An accepted group of specimens. `name` is worked out from the names' reference specimens, and is
 // kept here so that a list doesn't have to visit them all. It's none if no name is eligible.
-pub data Species { name: Spelling? = none }
+// `is_disputed` means that a rival opinion has contested some of its specimens, at any time.
+pub data Species { name: Spelling? = none, drawn: Drawing? = none, is_disputed: Bool = false }
+
+// The latest regrouping that put a species' specimens together, and the revision that it made.
+pub data Drawing { regrouping: Int, revision: Int }
+
+// Returns whether a regrouping may break up or enlarge this species, if it comes from someone who
+// has seen the checklist up to revision `seen`.
+pub fn Species.may_be_changed(self, seen: Int, by_curator: Bool) -> Bool {
+  is_unseen = @drawn is some(drawn) and drawn.revision > seen
+  not is_unseen and (by_curator or not @is_disputed)
+}
 
 // A species' id always means the same group. A regrouping that changes it gives new ids to the
 // results, and leaves this record of what it was.
 pub data FormerSpecies { name: Spelling?, specimens: List<Text>, ended_by: Int }
 
-// A botanist's opinion that each of `groups` is a whole species. `outcome` is what came of it.
+// A botanist's opinion that each of `groups` is a whole species. `base` is the revision that they
+// worked from, and `outcome` is the species that came of it, if it was applied.
 pub data Regrouping {
   author: Text,
   submitted_at: Moment,
   note: Remark,
+  base: Int,
   groups: List<List<Text>>,
+  status: Status = :rival,
   outcome: List<SpeciesSummary> = [],
+}
+
+pub type Status = merged | rival
+
+pub data RegroupingIndexes { status: store.Index<Text> }
+
+pub RegroupingIndexes is store.Indexes<Int, Regrouping> {
+  fn add_keys(edit self, _id: Int, regrouping: Regrouping) { @status.add(regrouping.status.name) }
 }
 
 pub data SpeciesSummary { id: Int, name: Text?, size: Int }
@@ -63,7 +86,7 @@ pub type State {
   pub names: store.Table<Text, Name, store.InMemory, NameIndexes> = store.Table(),  // by `key_of`
   // Has (a name's key, a barcode) if the specimen's species has ever gone by that name.
   pub name_uses: store.Table<(Text, Text), ()> = store.Table(),
-  pub regroupings: store.Table<Int, Regrouping> = store.Table(),
+  pub regroupings: store.Table<Int, Regrouping, store.InMemory, RegroupingIndexes> = store.Table(),
 }
 
 pub State is store.Tables
@@ -135,7 +158,7 @@ pub State is saved_state.Stored {
       former_species,
       names,
       name_uses,
-      regroupings: _,
+      regroupings,
       revision: _,
       last_species_id: _,
     } = after
@@ -162,6 +185,19 @@ pub State is saved_state.Stored {
     tx.guard_rule(
       "a former species keeps the list of its specimens",
       ends_are_recorded and history_is_kept,
+    )
+
+    nothing_is_overruled = species.all_changes(before.species, (id, old_species, new_species) => {
+      ended = old_species else return true
+      if new_species is not none { return true }
+      regrouping =
+        regroupings.get(former_species.get(id)?.ended_by else return false) else return false
+      regrouping.status is :merged and ended.may_be_changed(regrouping.base, is_curator)
+    })
+
+    tx.guard_rule(
+      "a species is only ended by someone who has seen it, and may",
+      nothing_is_overruled,
     )
 
     all_have_references = names.all_changes(before.names, (_, _, name) => {

@@ -15,7 +15,8 @@ fn rosa(reference: Barcode) -> Name {
 }
 
 // Returns the first rule that an edit breaks, or "". Before it, species 1 has the specimens a and b
-// and is named Rosa after a, and species 2 has c.
+// and is named Rosa after a, and species 2 has c. Species 1 was drawn at revision 3, and is
+// disputed.
 fn broken_by(make_edit: fn(edit State), role: Int = curator_role) -> Text {
   var before = State {}
   _ = checklist.found_species(edit before, [
@@ -24,6 +25,8 @@ fn broken_by(make_edit: fn(edit State), role: Int = curator_role) -> Text {
   ])
   _ = checklist.found_species(edit before, [NewSpecimen { barcode: "c" }])
   checklist.register_name(edit before, rosa("a"))
+  drawn = Drawing { regrouping: 1, revision: 3 }
+  before.species.put(1, Species { name: "Rosa", drawn, is_disputed: true })
 
   var after = copy before, tx = saved_state.fake_tx("ann", Moment.epoch(), role)
   make_edit(edit after)
@@ -80,4 +83,27 @@ test "a former species keeps the list of its specimens" {
 test "a name remembers every specimen that went by it" {
   expect broken_by(state => state.name_uses.remove(("rosa", "b"))).contains("remembers")
   expect broken_by(state => move(edit state, "c", 1)).contains("remembers")
+}
+
+// Splits b from species 1, whatever the regrouping that's recorded says.
+fn force_split(edit state: State, base: Int, status: Status) {
+  by = state.regroupings.size() + 1
+  _ = regroup.redraw(edit state, [["b"]], by)
+  regrouping = Regrouping {
+    author: "ann",
+    submitted_at: Moment.epoch(),
+    note: "",
+    base,
+    groups: [["b"]],
+    status,
+  }
+
+  state.regroupings.insert(by, regrouping)
+}
+
+test "a species is only ended by someone who has seen it, and may" {
+  expect broken_by(state => force_split(edit state, 3, :merged)) == ""
+  expect broken_by(state => force_split(edit state, 2, :merged)).contains("has seen it")
+  expect broken_by(state => force_split(edit state, 3, :rival)).contains("has seen it")
+  expect broken_by(state => force_split(edit state, 3, :merged), role: 0).contains("has seen it")
 }
