@@ -2,7 +2,8 @@
 import tasks
 import server/scenarios { TestClient, anonymous, kill, start }
 import ./scenes {
-  accession, botanist, curator_settings, log_in, look_up, new_name, refusal, regroup, species_at,
+  accept, accession, botanist, curator_settings, log_in, look_up, new_name, refusal, regroup,
+  species_at,
 }
 
 fn with_server(scene: fn()) { scenarios.run(main, settings: curator_settings, scene) }
@@ -284,5 +285,41 @@ test "a specimen that's filed meanwhile goes with its species, unless that's div
     expect species_at(outcome, "outcome") == "3 Prima, 4 Media, 5 unnamed"
     expect specimens_of(ann, "Media") == `["c","d","x","y","z"]`
     expect ann.get("/species/5").json_at("specimens") == `["e"]`
+  })
+}
+
+test "the curator previews a rival opinion and accepts it" with scenarios {
+  with_checklist((cora, ann, bo) => {
+    _ = regroup(ann, "c d", base: 5)
+    _ = regroup(bo, "b d", base: 5)
+    preview = cora.get("/regroupings/2/preview")
+    expect preview.json_at("species.0") == `{"name":"Nova","specimens":["b","d"]}`
+    expect preview.json_at("species.1") == `{"name":null,"specimens":["c"]}`
+    expect specimens_of(ann, "Nova") == `["c","d"]`
+
+    expect accept(bo, 2, base: 6).status() == 403
+    expect refusal(accept(cora, 2, base: 5)) == "409 out_of_date"
+    expect refusal(accept(cora, 2, base: 7)) == "422 unknown_revision"
+    accepted = accept(cora, 2, base: preview.int_at("revision"))
+    expect accepted.text_at("status") == "accepted"
+      and accepted.text_at("decision.curator") == "cora"
+    expect species_at(accepted, "outcome") == "5 Nova, 6 unnamed, 7 Prima"
+
+    expect refusal(accept(cora, each(1, 2), base: 7)) == "409 not_a_rival"
+    expect regroup(ann, "c d").text_at("status") == "rival"
+  })
+}
+
+test "a rejected opinion stays on record, and can't be sent round the curator" with scenarios {
+  with_checklist((cora, ann, bo) => {
+    _ = regroup(ann, "c d", base: 5)
+    _ = regroup(bo, "b d", base: 5)
+    expect bo.post("/regroupings/2/reject", `{}`).status() == 403
+    expect cora.post("/regroupings/2/reject", `{"reason":"b is glabrous"}`).status() == 200
+    expect bo.get("/regroupings/2").text_at("decision.reason") == "b is glabrous"
+    expect cora.get("/regroupings?status=rival").int_at("regroupings.size") == 0
+    expect refusal(accept(cora, 2, base: 6)) == "409 not_a_rival"
+    expect regroup(bo, "b d").text_at("status") == "rival"
+    expect specimens_of(ann, "Nova") == `["c","d"]`
   })
 }

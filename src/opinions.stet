@@ -3,7 +3,7 @@ import error
 import json { Json }
 import ./checklist
 import ./regroup
-import ./state { Barcode, Regrouping, Species, State }
+import ./state { Barcode, Decision, Regrouping, Species, SpeciesSummary, State }
 
 // One species as a botanist would have it: all the specimens of `species`, and `specimens` too.
 pub data Group is Json { species: List<Int> = [], specimens: List<Barcode> = [] }
@@ -61,8 +61,7 @@ pub fn submit(edit state: State, take regrouping: Regrouping, by_curator: Bool) 
   contested = conflicts(state, groups, regrouping.base, by_curator)
   if contested.is_empty() {
     regrouping.status = :merged
-    regrouping.outcome =
-      regroup.redraw(edit state, groups, by: id).map(species => state.summary(species))
+    regrouping.outcome = apply(edit state, groups, by: id)
   } else {
     regrouping.status = :rival
     for species in contested {
@@ -72,6 +71,39 @@ pub fn submit(edit state: State, take regrouping: Regrouping, by_curator: Bool) 
 
   state.regroupings.insert(id, regrouping)
   id
+}
+
+fn apply(edit state: State, groups: [List<Text>], by: Int) -> List<SpeciesSummary> {
+  regroup.redraw(edit state, groups, by).map(species => state.summary(species))
+}
+
+// Applies a rival opinion, over whatever contradicts it that the curator has seen.
+pub fn accept(edit state: State, id: Int, take decision: Decision) -> List<SpeciesSummary> {
+  rival = open_rival(state, id)
+  check_base(state, decision.seen)
+  regroup.check_reach(state, rival.groups)
+  groups = with_newcomers(state, rival)
+  if not conflicts(state, groups, decision.seen, by_curator: true).is_empty() {
+    fail error.conflict("Its specimens have been regrouped since that base.", code: "out_of_date")
+  }
+
+  outcome = apply(edit state, groups, by: id)
+  state.regroupings.put(id, Regrouping { ..rival, status: :accepted, decision, outcome })
+  outcome
+}
+
+pub fn reject(edit state: State, id: Int, take decision: Decision) {
+  rival = open_rival(state, id)
+  state.regroupings.put(id, Regrouping { ..rival, status: :rejected, decision })
+}
+
+fn open_rival(state: State, id: Int) -> Regrouping {
+  regrouping = error.found(state.regroupings.get(id))
+  if regrouping.status is not :rival {
+    fail error.conflict("That regrouping is already {regrouping.status}.", code: "not_a_rival")
+  }
+
+  regrouping
 }
 
 fn check_base(state: State, base: Int) {

@@ -1,17 +1,23 @@
 // The routes for splitting and combining species.
 import error
 import json { Json }
-import server/http { Request, Response, SignedIn }
+import server/http { Request, Response, SignedIn, Staff }
+import server/saved_state { Tx }
 import server/verbs { Verbs }
 import ./accounts
 import ./opinions { Group }
 import ./paging { default_page_size, PageSize }
-import ./state { curator_role, database, Regrouping, Remark, SpeciesSummary, State, Status }
+import ./state {
+  curator_role, database, Decision, Regrouping, Remark, SpeciesSummary, State, Status,
+}
 
 pub fn add_routes(edit router: http.Router<Text>) {
   router.read("GET /regroupings", list)
   router.read("GET /regroupings/:id", show)
   router.write("POST /regroupings", submit)
+  router.read("GET /regroupings/:id/preview", preview)
+  router.write("POST /regroupings/:id/accept", accept)
+  router.write("POST /regroupings/:id/reject", reject)
 }
 
 data Heading { id: Int, status: Status, author: Text, submitted_at: Moment, note: Text }
@@ -39,7 +45,7 @@ fn heading(id: Int, regrouping: Regrouping) -> Heading? {
   Heading { id, status, author, submitted_at, note }
 }
 
-data RegroupingView is Json {
+data RegroupingView {
   revision: Int,
   id: Int,
   status: Status,
@@ -50,7 +56,11 @@ data RegroupingView is Json {
   groups: List<List<Text>>,
   outcome: List<SpeciesSummary>,
   conflicts: List<Conflict>,
+  decision: DecisionView?,
 }
+
+RegroupingView is Json { writes_null = true }
+data DecisionView { curator: Text, decided_at: Moment, reason: Text }
 
 // An accepted species that a rival opinion contradicts, and the regrouping that drew it.
 data Conflict { id: Int, name: Text?, drawn_by: Int? }
@@ -58,7 +68,7 @@ Conflict is Json { writes_null = true }
 
 fn regrouping_view(state: State, id: Int) -> RegroupingView {
   regrouping = error.found(state.regroupings.get(id))
-  Regrouping { status, author, submitted_at, note, base, groups, outcome } = regrouping
+  Regrouping { status, author, submitted_at, note, base, groups, decision, outcome } = regrouping
   conflicts = if status is :rival { conflicts_of(state, regrouping) } else { [] }
   RegroupingView {
     revision: state.revision,
@@ -71,6 +81,9 @@ fn regrouping_view(state: State, id: Int) -> RegroupingView {
     groups,
     outcome,
     conflicts,
+    decision: decision.map(made => {
+      DecisionView { curator: made.curator, decided_at: made.decided_at, reason: made.reason }
+    }),
   }
 }
 
@@ -103,4 +116,50 @@ fn submit(caller: SignedIn<Text>, request: Request, new: NewRegrouping) -> Respo
     view = regrouping_view(state, id)
     http.json_of(if view.status is :rival { 202 } else { 201 }, view)
   })
+}
+
+data Preview { revision: Int, species: List<PreviewedSpecies> }
+Preview is Json
+data PreviewedSpecies { name: Text?, specimens: List<Text> }
+PreviewedSpecies is Json { writes_null = true }
+
+// Shows the species that a rival opinion would leave, by accepting it on a copy of the checklist.
+fn preview(_: SignedIn<Text>, request: Request, id: Int) -> Preview {
+  database.read(request, state => {
+    var trial = copy state
+    decision = Decision {
+      curator: "",
+      decided_at: Moment.epoch(),
+      reason: "",
+      seen: state.revision,
+    }
+
+    // allow(lost-edit): this is a dry run.
+    outcome = opinions.accept(edit trial, id, decision)
+    species =
+      outcome.map(made => PreviewedSpecies { name: made.name, specimens: trial.members(made.id) })
+    Preview { revision: state.revision, species }
+  })
+}
+
+data Acceptance is Json { base: Int, reason: Remark = "" }
+
+fn accept(curator: Staff<Text>, request: Request, id: Int, given: Acceptance) -> Response {
+  database.write(request, curator, (state, tx) => {
+    _ = opinions.accept(edit state, id, decision_in(tx, given.reason, seen: given.base))
+    http.json_of(200, regrouping_view(state, id))
+  })
+}
+
+data Rejection is Json { reason: Remark = "" }
+
+fn reject(curator: Staff<Text>, request: Request, id: Int, given: Rejection) -> Response {
+  database.write(request, curator, (state, tx) => {
+    opinions.reject(edit state, id, decision_in(tx, given.reason, seen: state.revision))
+    http.json_of(200, regrouping_view(state, id))
+  })
+}
+
+fn decision_in(tx: Tx, reason: Remark, seen: Int) -> Decision {
+  Decision { curator: accounts.name_of_caller(tx), decided_at: tx.now, reason, seen }
 }

@@ -61,3 +61,7 @@ pub fn species_at(reply: Reply, path: Str) -> Text {
 
   described.join(", ")
 }
+
+pub fn accept(client: TestClient, id: Int, base: Int) -> Reply {
+  client.post("/regroupings/{id}/accept", json.object().put("base", base).finish())
+}

@@ -56,10 +56,14 @@ pub data Regrouping {
   base: Int,
   groups: List<List<Text>>,
   status: Status = :rival,
+  decision: Decision? = none,
   outcome: List<SpeciesSummary> = [],
 }
 
-pub type Status = merged | rival
+pub type Status = merged | rival | accepted | rejected
+
+// The curator's answer to a rival opinion. `seen` is the revision that they judged it by.
+pub data Decision { curator: Text, decided_at: Moment, reason: Remark, seen: Int }
 
 pub data RegroupingIndexes { status: store.Index<Text> }
 
@@ -192,13 +196,24 @@ pub State is saved_state.Stored {
       if new_species is not none { return true }
       regrouping =
         regroupings.get(former_species.get(id)?.ended_by else return false) else return false
-      regrouping.status is :merged and ended.may_be_changed(regrouping.base, is_curator)
+      seen = regrouping.decision?.seen else regrouping.base
+      regrouping.status is :merged | :accepted and ended.may_be_changed(seen, is_curator)
     })
 
     tx.guard_rule(
       "a species is only ended by someone who has seen it, and may",
       nothing_is_overruled,
     )
+
+    is_settled_once = regroupings.all_changes(before.regroupings, (_, old_row, new_row) => {
+      match (old_row?.status, new_row?.status) {
+        (none, some(:merged | :rival)) => true
+        (some(:rival), some(:accepted | :rejected)) => is_curator
+        else => false
+      }
+    })
+
+    tx.guard_rule("a rival opinion is kept until the curator settles it, once", is_settled_once)
 
     all_have_references = names.all_changes(before.names, (_, _, name) => {
       name is some(kept) and specimens.has(kept.reference)

@@ -16,7 +16,7 @@ fn rosa(reference: Barcode) -> Name {
 
 // Returns the first rule that an edit breaks, or "". Before it, species 1 has the specimens a and b
 // and is named Rosa after a, and species 2 has c. Species 1 was drawn at revision 3, and is
-// disputed.
+// disputed by regrouping 1.
 fn broken_by(make_edit: fn(edit State), role: Int = curator_role) -> Text {
   var before = State {}
   _ = checklist.found_species(edit before, [
@@ -27,6 +27,8 @@ fn broken_by(make_edit: fn(edit State), role: Int = curator_role) -> Text {
   checklist.register_name(edit before, rosa("a"))
   drawn = Drawing { regrouping: 1, revision: 3 }
   before.species.put(1, Species { name: "Rosa", drawn, is_disputed: true })
+
+  before.regroupings.insert(1, opinion(base: 0, status: :rival))
 
   var after = copy before, tx = saved_state.fake_tx("ann", Moment.epoch(), role)
   make_edit(edit after)
@@ -89,7 +91,11 @@ test "a name remembers every specimen that went by it" {
 fn force_split(edit state: State, base: Int, status: Status) {
   by = state.regroupings.size() + 1
   _ = regroup.redraw(edit state, [["b"]], by)
-  regrouping = Regrouping {
+  state.regroupings.insert(by, opinion(base, status))
+}
+
+fn opinion(base: Int, status: Status) -> Regrouping {
+  Regrouping {
     author: "ann",
     submitted_at: Moment.epoch(),
     note: "",
@@ -97,8 +103,6 @@ fn force_split(edit state: State, base: Int, status: Status) {
     groups: [["b"]],
     status,
   }
-
-  state.regroupings.insert(by, regrouping)
 }
 
 test "a species is only ended by someone who has seen it, and may" {
@@ -106,4 +110,13 @@ test "a species is only ended by someone who has seen it, and may" {
   expect broken_by(state => force_split(edit state, 2, :merged)).contains("has seen it")
   expect broken_by(state => force_split(edit state, 3, :rival)).contains("has seen it")
   expect broken_by(state => force_split(edit state, 3, :merged), role: 0).contains("has seen it")
+}
+
+test "a rival opinion is kept until the curator settles it, once" {
+  expect broken_by(state => state.regroupings.put(1, opinion(0, :rejected))) == ""
+  expect broken_by(state => state.regroupings.put(1, opinion(0, :rejected)), role: 0)
+    .contains("settles")
+  expect broken_by(state => state.regroupings.put(1, opinion(0, :merged))).contains("settles")
+  expect broken_by(state => state.regroupings.put(2, opinion(0, :accepted))).contains("settles")
+  expect broken_by(state => state.regroupings.remove(1)).contains("settles")
 }
