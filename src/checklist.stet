@@ -2,10 +2,10 @@
 // that has priority in it.
 import error
 import json { Json }
-import ./priority { key_of, Name }
+import ./priority { key_of, Name, Spelling }
 import ./state { Barcode, max_species_size, Remark, Species, Specimen, State }
 
-pub data NewSpecimen is Json { barcode: Barcode, details: Remark = "" }
+pub data NewSpecimen is Json { barcode: Barcode, details: Remark = "", label: Spelling? = none }
 
 // Files specimens as a species of their own, and returns its id.
 pub fn found_species(edit state: State, batch: [NewSpecimen]) -> Int {
@@ -35,6 +35,7 @@ pub fn file_specimens(edit state: State, id: Int, batch: [NewSpecimen]) {
       species: id,
       details: new.details,
       filed: state.revision,
+      label: new.label,
     })
   }
 

@@ -10,6 +10,7 @@ import server/http
 import server/members
 import server/saved_state
 import ./accounts
+import ./folders
 import ./names
 import ./regroupings
 import ./specimens
@@ -20,6 +21,7 @@ fn add_routes(edit router: http.Router<Text>) {
   specimens.add_routes(edit router)
   names.add_routes(edit router)
   regroupings.add_routes(edit router)
+  folders.add_routes(edit router)
   router.health("/healthz", () => true)
 }
 

@@ -3,7 +3,7 @@ import tasks
 import server/scenarios { TestClient, anonymous, kill, start }
 import ./scenes {
   accept, accession, botanist, curator_settings, log_in, look_up, new_name, refusal, regroup,
-  species_at,
+  relabel, relabelling, species_at,
 }
 
 fn with_server(scene: fn()) { scenarios.run(main, settings: curator_settings, scene) }
@@ -321,5 +321,26 @@ test "a rejected opinion stays on record, and can't be sent round the curator" w
     expect refusal(accept(cora, 2, base: 6)) == "409 not_a_rival"
     expect regroup(bo, "b d").text_at("status") == "rival"
     expect specimens_of(ann, "Nova") == `["c","d"]`
+  })
+}
+
+test "a folder is listed until its label is its species' accepted name" with scenarios {
+  with_checklist((_, ann, _) => {
+    _ = ann.post("/species/2/specimens", `{"specimens":[{"barcode":"z","label":"MEDIA"}]}`)
+    expect relabelling(ann) == "a Prima, b Prima, c Prima, d Prima, x Media, y Media"
+    for barcode in ["a", "b", "c", "d"] { _ = relabel(ann, barcode, "Prima") }
+    for barcode in ["x", "y"] { _ = relabel(ann, barcode, "Media") }
+    expect relabelling(ann) == ""
+
+    _ = regroup(ann, "c d | y")
+    expect relabelling(ann) == "c Nova, d Nova, y blank"
+    expect relabel(ann, "y", none).json_at("needs_label") == "false"
+
+    // The split is undone while c's new label is being written.
+    _ = regroup(ann, "1")
+    expect relabel(ann, "c", "Nova").json_at("needs_label") == "true"
+    expect relabelling(ann) == "c Prima" and ann.get("/specimens/c").text_at("label") == "Nova"
+    expect ann.put("/specimens/c/label", `{}`).status() == 400
+    expect relabel(ann, "q", "Nova").status() == 404
   })
 }

@@ -65,3 +65,23 @@ pub fn species_at(reply: Reply, path: Str) -> Text {
 pub fn accept(client: TestClient, id: Int, base: Int) -> Reply {
   client.post("/regroupings/{id}/accept", json.object().put("base", base).finish())
 }
+
+pub fn relabel(client: TestClient, barcode: Str, label: Str?) -> Reply {
+  written = if label is some(text) { json.quote(text) } else { "null" }
+  client.put("/specimens/{barcode}/label", `{"label":` + written + "}")
+}
+
+// Describes the folders that need new labels, as in "a Prima, b blank". It reads every page.
+pub fn relabelling(client: TestClient) -> Text {
+  var described = List<Text>(), cursor = ""
+  loop {
+    page = json.parse(client.get("/relabelling?limit=4&from={cursor}").body)
+    for folder in page.at("folders").items() {
+      described.push(
+        "{folder.at("barcode").text()} {folder.at("accepted_name").opt_text() else "blank"}"
+      )
+    }
+
+    cursor = page.at("next").opt_text() else return described.join(", ")
+  }
+}

@@ -20,8 +20,9 @@ pub type Reason = Remark where not it.is_blank(), "can't be blank"
 pub const max_species_size = 20_000
 pub const max_regrouped = 2 * max_species_size
 
-// `filed` is the revision at which it joined the checklist.
-pub data Specimen { species: Int, details: Remark, filed: Int }
+// `filed` is the revision at which it joined the checklist, and `label` is the name that is written
+// on its folder, if any.
+pub data Specimen { species: Int, details: Remark, filed: Int, label: Spelling? }
 pub data SpecimenIndexes { species: store.Index<Int> }
 
 pub SpecimenIndexes is store.Indexes<Text, Specimen> {
@@ -81,7 +82,7 @@ pub NameIndexes is store.Indexes<Text, Name> {
 }
 
 pub type State {
-  pub revision: Int = 0,  // goes up whenever specimens, species or names change
+  pub revision: Int = 0,  // goes up when specimens are filed or regrouped, or a name changes
   // by barcode
   pub specimens: store.Table<Text, Specimen, store.InMemory, SpecimenIndexes> = store.Table(),
   pub species: store.Table<Int, Species> = store.Table(),
