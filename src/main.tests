@@ -5,6 +5,7 @@ import ./scenes {
   accept, accession, botanist, curator_settings, log_in, look_up, new_name, refusal, regroup,
   relabel, relabelling, species_at,
 }
+import ./trial
 
 fn with_server(scene: fn()) { scenarios.run(main, settings: curator_settings, scene) }
 
@@ -342,5 +343,15 @@ test "a folder is listed until its label is its species' accepted name" with sce
     expect relabelling(ann) == "c Prima" and ann.get("/specimens/c").text_at("label") == "Nova"
     expect ann.put("/specimens/c/label", `{}`).status() == 400
     expect relabel(ann, "q", "Nova").status() == 404
+  })
+}
+
+type Steps = List<trial.Step> where it.size <= 20
+
+test "the server agrees with a plain model" (steps: Steps) with scenarios {
+  set_time_limit(5m)
+  with_server(() => {
+    cora = log_in("cora")
+    trial.run(cora, botanist(cora, "ann"), steps)
   })
 }
