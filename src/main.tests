@@ -1,5 +1,8 @@
 // These tests run the real server on a simulated network, disk and clock.
+import json
 import tasks
+import server/access_test { Customer }
+import server/request_search
 import server/scenarios { TestClient, anonymous, kill, start }
 import ./scenes {
   accept, accession, botanist, curator_settings, log_in, look_up, new_name, refusal, regroup,
@@ -253,6 +256,15 @@ test "an incompatible regrouping is kept as a rival, and changes no species" wit
   })
 }
 
+test "what's left of a grouping is still protected from those who haven't seen it" with scenarios {
+  with_checklist((_, ann, bo) => {
+    _ = regroup(ann, "1 2", base: 5)
+    _ = regroup(ann, "d", base: 6)
+    rival = regroup(bo, "x y", base: 5)
+    expect species_at(rival, "conflicts") == "5 Prima" and rival.int_at("conflicts.0.drawn_by") == 1
+  })
+}
+
 test "once a species is disputed, only the curator regroups its specimens" with scenarios {
   with_checklist((cora, ann, bo) => {
     _ = regroup(ann, "b c d", base: 5)
@@ -354,4 +366,62 @@ test "the server agrees with a plain model" (steps: Steps) with scenarios {
     cora = log_in("cora")
     trial.run(cora, botanist(cora, "ann"), steps)
   })
+}
+
+// This runs many times, each with a different crash, power loss or disk fault.
+test "whatever fails, a regrouping is saved whole, and a retry doesn't make it twice"
+    with scenarios {
+  set_time_limit(5m)
+  with_checklist((_, ann, _) => {
+    once = ann.with_header("idempotency-key", "k")
+    reply = simulate(() => regroup(once, "2 d | c", base: 5))
+
+    (untouched, regrouped) = ("1 Prima, 2 Media", "3 Media, 4 unnamed, 5 Prima")
+    species = species_at(ann.get("/species"), "species")
+    expect species == regrouped or (species == untouched and reply.end is not :status(201))
+
+    expect regroup(once, "2 d | c", base: 5).int_at("id") == 1
+    expect species_at(ann.get("/species"), "species") == regrouped
+    expect ann.get("/regroupings").int_at("regroupings.size") == 1
+  })
+}
+
+// Everyone shares one checklist, so a "customer" is just a botanist and their work.
+fn set_up_botanist(name: Str) -> Customer {
+  cora = log_in("cora")
+  (owner, spare) = (botanist(cora, name), botanist(cora, "{name}2"))
+  filed = owner.post("/species", accession("{name}-a {name}-b {name}-c"))
+  _ = owner.post("/species/{filed.int_at("species")}/specimens", accession("{name}-d"))
+  base = owner.post("/names", new_name(name, "1800", "{name}-a")).int_at("revision")
+  ids = ["a {name}-b", "b {name}-c", "a {name}-c", "a", "b"].map(
+    group => regroup(owner, "{name}-{group}", base).int_at("id")
+  )
+  _ = accept(cora, ids[1], base + 1)
+  _ = cora.post("/regroupings/{ids[2]}/reject", `{}`)
+  _ = cora.patch("/names/{name}", `{"published":"1801"}`)
+  for eligible in [false, true] {
+    _ = cora.patch("/names/{name}", json.object().put("eligible", eligible).finish())
+  }
+
+  _ = cora.put("/names/{name}/exception", `{"reason":"usage"}`)
+  _ = relabel(owner, "{name}-a", name)
+  Customer {
+    people: [cora, owner, spare],
+    refused: [
+      (owner, "/botanists/*"),
+      (owner, "PATCH PUT DELETE /names/*"),
+      (owner, "POST /regroupings/:id/*"),
+    ],
+  }
+}
+
+test "strangers can't use the checklist, and botanists can't act as the curator" with scenarios {
+  set_time_limit(5m)
+  access_test.run(with_server, set_up_botanist, [:shared("/*")])
+}
+
+// This fails if a generated request breaks a rule in state.stet, causes a panic or gets a 500.
+test "no sequence of requests breaks a rule" (seed: request_search.Seed) with scenarios {
+  set_time_limit(5m)
+  request_search.run(with_server, seed, set_up_botanist, requests: 250)
 }
