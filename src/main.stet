@@ -18,10 +18,15 @@ import ./state { curator_role, database }
 
 fn add_routes(edit router: http.Router<Text>) {
   accounts.add_routes(edit router)
-  specimens.add_routes(edit router)
-  names.add_routes(edit router)
-  regroupings.add_routes(edit router)
-  folders.add_routes(edit router)
+
+  // A request may list or rewrite the specimens of a very large species.
+  router.with(http.Options { max_body: 4 << 20, cpu: 10s }, group => {
+    specimens.add_routes(edit group)
+    names.add_routes(edit group)
+    regroupings.add_routes(edit group)
+    folders.add_routes(edit group)
+  })
+
   router.health("/healthz", () => true)
 }
 

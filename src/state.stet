@@ -195,10 +195,13 @@ pub State is saved_state.Stored {
     nothing_is_overruled = species.all_changes(before.species, (id, old_species, new_species) => {
       ended = old_species else return true
       if new_species is not none { return true }
-      regrouping =
-        regroupings.get(former_species.get(id)?.ended_by else return false) else return false
-      seen = regrouping.decision?.seen else regrouping.base
-      regrouping.status is :merged | :accepted and ended.may_be_changed(seen, is_curator)
+      ended_by = former_species.get(id)?.ended_by else return false
+
+      // `get` would copy the regrouping's groups once for each species that it ends.
+      regroupings.read(ended_by, regrouping => {
+        seen = regrouping.decision?.seen else regrouping.base
+        regrouping.status is :merged | :accepted and ended.may_be_changed(seen, is_curator)
+      }) else false
     })
 
     tx.guard_rule(

@@ -1,0 +1,107 @@
+#!/usr/bin/env python3
+"""Sends the built server the largest requests that its limits allow, and kills it once."""
+import json
+import os
+import subprocess
+import time
+import urllib.error
+import urllib.request
+
+BATCH, LARGEST_SPECIES = 1_000, 20_000
+token = ""
+
+
+def start():
+    settings = dict(os.environ, CURATOR_NAME="cora", CURATOR_PASSWORD="cora password")
+    server = subprocess.Popen([os.environ["PROGRAM"]], env=settings, stdout=subprocess.PIPE)
+    assert server.stdout.readline(), "the server didn't start"
+    return server
+
+
+def call(method, path, body=None, status=200):
+    headers = {"content-type": "application/json"}
+    if token:
+        headers["authorization"] = f"Bearer {token}"
+    data = None if body is None else json.dumps(body).encode()
+    request = urllib.request.Request(os.environ["URL"] + path, data, headers, method=method)
+    began = time.monotonic()
+    try:
+        reply = urllib.request.urlopen(request, timeout=60)
+    except urllib.error.HTTPError as refusal:
+        reply = refusal
+    text = reply.read()
+    if (took := time.monotonic() - began) > 0.1:
+        print(f"{took:.2f} s: {method} {path[:40]}", flush=True)
+    assert reply.status == status, (method, path, reply.status, text[:300])
+    return json.loads(text)
+
+
+def file_species(barcodes):
+    path = "/species"
+    for at in range(0, len(barcodes), BATCH):
+        batch = [
+            {"barcode": barcode, "details": "d" * 1_000, "label": "L" * 200}
+            for barcode in barcodes[at:at + BATCH]
+        ]
+        species = call("POST", path, {"specimens": batch}, 201)["species"]
+        path = f"/species/{species}/specimens"
+    return species
+
+
+def regroup(groups, status, base=None):
+    if base is None:
+        base = call("GET", "/species?limit=1")["revision"]
+    return call("POST", "/regroupings", {"base": base, "groups": groups}, status)
+
+
+def mislabelled():
+    """A page of large folders ends before its limit, so this goes by `next` alone."""
+    found, cursor = [], ""
+    while cursor is not None:
+        page = call("GET", f"/relabelling?limit=1000&from={cursor}")
+        found += [folder["barcode"] for folder in page["folders"]]
+        cursor = page["next"]
+    return found
+
+
+server = start()
+try:
+    token = call("POST", "/login", {"name": "cora", "password": "cora password"})["token"]
+    barcodes = [f"{n:064}" for n in range(2 * LARGEST_SPECIES)]
+    first = file_species(barcodes[:LARGEST_SPECIES])
+    second = file_species(barcodes[LARGEST_SPECIES:])
+    older, newer = "A" * 200, "B" * 200
+    for name, year, reference in [(older, "1753", barcodes[0]), (newer, "1800", barcodes[-1])]:
+        named = call("POST", "/names", {"name": name, "published": year, "reference": reference}, 201)
+    base = named["revision"]
+
+    # One specimen too many is refused, whichever way it comes.
+    extra = {"specimens": [{"barcode": "extra"}]}
+    assert call("POST", f"/species/{first}/specimens", extra, 409)["error"] == "too_large"
+    call("POST", "/species", extra, 201)
+    assert regroup([{"species": [first], "specimens": ["extra"]}], 409)["error"] == "too_large"
+    wide = [{"specimens": [barcode]} for barcode in (barcodes[0], barcodes[-1], "extra")]
+    assert regroup(wide, 409)["error"] == "too_large"
+
+    # The two species swap half of their specimens, and a rival would make each specimen a species.
+    regroup([{"specimens": barcodes[::2]}, {"specimens": barcodes[1::2]}], 201)
+    rival = regroup([{"specimens": [barcode]} for barcode in barcodes], 202, base)
+    preview = call("GET", f"/regroupings/{rival['id']}/preview")
+    assert len(preview["species"]) == len(barcodes)
+    call("PATCH", f"/names/{older}", {"reference": barcodes[1]})
+    seen = call("PUT", f"/names/{newer}/exception", {"reason": "usage"})["revision"]
+    call("POST", f"/regroupings/{rival['id']}/accept", {"base": seen})
+
+    server.kill()
+    server.wait()
+    server = start()
+    assert len(call("GET", f"/species/{first}")["successors"]) == LARGEST_SPECIES
+    assert len(call("GET", f"/names/{older}")["successors"]) == len(barcodes)
+    assert mislabelled() == barcodes
+    outcome = regroup([{"species": [first]}, {"species": [second]}], 201)["outcome"]
+    assert [species["name"] for species in outcome] == [older, newer]
+
+    server.terminate()
+    assert server.wait(timeout=30) == 0
+finally:
+    server.kill()
