@@ -13,6 +13,10 @@ pub fn species_ended_by(state: State, groups: [List<Text>]) -> List<Int> {
 // Makes each of `groups` a species, on behalf of regrouping `by`. They mustn't share a specimen.
 // Returns the groups' species, followed by those of the specimens that were left behind.
 pub fn redraw(edit state: State, groups: [List<Text>], by: Int) -> List<Int> {
+  claim state.keeps_specimens_of(old state)
+  claim if (old state).places_every_specimen() { state.places_every_specimen() }
+  claim identical(state.names, old state.names)
+
   ending = species_ended_by(state, groups)
   for id in ending {
     name = state.accepted_species(id).name
@@ -49,6 +53,19 @@ pub fn redraw(edit state: State, groups: [List<Text>], by: Int) -> List<Int> {
 }
 
 fn form_species(edit state: State, barcodes: [Text], drawn: Drawing?) -> Int {
+  claim state.keeps_specimens_of(old state)
+  claim if (old state).places_every_specimen() { state.places_every_specimen() }
+  claim identical(state.names, old state.names)
+  claim if succeeds {
+    (old state).species.row(result) is none and every barcode: Text {
+      if barcodes.has(barcode) {
+        state.holds(result, barcode)
+      } else {
+        state.specimens.row(barcode) == (old state).specimens.row(barcode)
+      }
+    }
+  }
+
   checklist.check_species_size(barcodes.size)
   state.last_species_id += 1
   id = state.last_species_id

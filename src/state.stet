@@ -106,8 +106,14 @@ pub fn State.accepted_species(self, id: Int) -> Species {
   @species.get(id) else panic("every specimen's species is accepted")
 }
 
+pub spec fn State.holds(self, id: Int, barcode: Text) -> Bool {
+  @specimens.row(barcode) is some(specimen) and specimen.species == id
+}
+
 // Returns the barcodes of a species' specimens, in order.
 pub fn State.members(self, id: Int) -> List<Text> {
+  claim every barcode: Text { result.has(barcode) == @holds(id, barcode) }
+
   @specimens.all_with_key(it => it.species, id).keys()
 }
 
@@ -137,12 +143,42 @@ pub fn State.specimens_once_in(self, id: Int) -> List<Text>? {
 
 // Returns the names whose reference specimen is one of these.
 pub fn State.names_on(self, barcodes: [Text]) -> List<Name> {
+  claim every key: Text {
+    if @names.row(key) is some(name) and barcodes.has(name.reference) { result.has(name) }
+  }
+
+  claim every name in result {
+    barcodes.has(name.reference) and any key: Text { @names.row(key) == some(name) }
+  }
+
   barcodes.flat_map(barcode => @names.all_with_key(it => it.reference, barcode).values())
 }
 
 // Returns the accepted name of a species that has just these specimens.
 pub fn State.name_for(self, barcodes: [Text]) -> Spelling? {
+  claim @is_name_of(barcodes, result)
+
   priority.accepted(@names_on(barcodes))?.spelling
+}
+
+pub spec fn State.is_name_of(self, barcodes: [Text], spelling: Spelling?) -> Bool {
+  if spelling is none {
+    return every key: Text {
+      if @names.row(key) is some(name) and barcodes.has(name.reference) { not name.is_eligible }
+    }
+  }
+
+  any own: Text {
+    @names.row(own) is some(winner)
+      and spelling == winner.spelling
+      and winner.is_eligible
+      and barcodes.has(winner.reference)
+      and every key: Text {
+        if @names.row(key) is some(name) and barcodes.has(name.reference) {
+          priority.holds_against(winner, name)
+        }
+      }
+  }
 }
 
 // Records that these specimens' species goes by `name`.
@@ -150,6 +186,21 @@ pub fn State.note_use(edit self, name: Spelling?, barcodes: [Text]) {
   key = key_of(name else return)
   for barcode in barcodes {
     if not @name_uses.has((key, barcode)) { @name_uses.insert((key, barcode), ()) }
+  }
+}
+
+// A specimen's row names one species, so this says that each is in exactly one accepted species.
+pub spec fn State.places_every_specimen(self) -> Bool {
+  every barcode: Text {
+    if @specimens.row(barcode) is some(specimen) { @species.row(specimen.species) is not none }
+  }
+}
+
+pub proof fn a_new_checklist_places_every_specimen() { claim State {}.places_every_specimen() }
+
+pub spec fn State.keeps_specimens_of(self, earlier: State) -> Bool {
+  every barcode: Text {
+    if earlier.specimens.row(barcode) is not none { @specimens.row(barcode) is not none }
   }
 }
 
@@ -223,7 +274,9 @@ pub State is saved_state.Stored {
       name is some(kept) and specimens.has(kept.reference)
     })
 
-    tx.guard_rule("a name is never lost, and has a reference specimen", all_have_references)
+    kept_all_have_references =
+      tx.keeps_rule("a name is never lost, and has a reference specimen", all_have_references)
+    proved require kept_all_have_references
 
     names_are_only_added = names.all_changes(before.names, (_, old_name, new_name) => {
       old_name is none and new_name?.exception is none
@@ -252,6 +305,11 @@ pub State is saved_state.Stored {
       "a name remembers every specimen that went by it",
       uses_are_noted and uses_are_kept,
     )
+
+    if not tx.skips_proof {
+      proved require if before.places_every_specimen() { after.places_every_specimen() }
+      proved require after.keeps_specimens_of(before)
+    }
   }
 }
 
