@@ -54,6 +54,14 @@ fn barcodes_in(state: State, group: Group, field: Str) -> Set<Text> {
 
 // Merges a regrouping into the checklist, or keeps it as a rival opinion. Returns its id.
 pub fn submit(edit state: State, take regrouping: Regrouping, by_curator: Bool) -> Int {
+  claim spares_protected(old state, state, (old regrouping).base, by_curator)
+  claim if succeeds and state.regroupings.row(result)?.status != some(:merged) {
+    state.regroupings.row(result) is some(kept)
+      and kept.status is :rival
+      and kept.groups == (old regrouping).groups
+      and identical(state.specimens, old state.specimens)
+  }
+
   check_base(state, regrouping.base)
   regroup.check_reach(state, regrouping.groups)
   id = state.regroupings.size() + 1
@@ -73,12 +81,25 @@ pub fn submit(edit state: State, take regrouping: Regrouping, by_curator: Bool) 
   id
 }
 
+// No specimen leaves or joins a species that was drawn after revision `seen`. Unless it's by the
+// curator, the same goes for one that is disputed.
+spec fn spares_protected(before: State, after: State, seen: Int, by_curator: Bool) -> Bool {
+  every id: Int {
+    if before.species.row(id) is some(species) {
+      is_unseen = species.drawn is some(drawn) and drawn.revision > seen
+      if is_unseen or (species.is_disputed and not by_curator) { after.keeps_whole(id, before) }
+    }
+  }
+}
+
 fn apply(edit state: State, groups: [List<Text>], by: Int) -> List<SpeciesSummary> {
   regroup.redraw(edit state, groups, by).map(species => state.summary(species))
 }
 
 // Applies a rival opinion, over whatever contradicts it that the curator has seen.
 pub fn accept(edit state: State, id: Int, take decision: Decision) -> List<SpeciesSummary> {
+  claim spares_protected(old state, state, (old decision).seen, by_curator: true)
+
   rival = open_rival(state, id)
   check_base(state, decision.seen)
   regroup.check_reach(state, rival.groups)

@@ -6,6 +6,14 @@ import ./state { Drawing, FormerSpecies, max_regrouped, Species, State }
 
 // Returns the species that would end if each of `groups` became one.
 pub fn species_ended_by(state: State, groups: [List<Text>]) -> List<Int> {
+  claim every group in groups {
+    if state.as_species(group) is none {
+      every barcode in group {
+        state.specimens.row(barcode) is some(specimen) and result.has(specimen.species)
+      }
+    }
+  }
+
   changing = groups.filter(group => state.as_species(group) is none)
   state.species_of(changing.flat_map(group => group))
 }
@@ -16,9 +24,13 @@ pub fn redraw(edit state: State, groups: [List<Text>], by: Int) -> List<Int> {
   claim state.keeps_specimens_of(old state)
   claim if (old state).places_every_specimen() { state.places_every_specimen() }
   claim identical(state.names, old state.names)
+  claim spares_others(old state, state, species_ended_by(old state, groups))
 
   ending = species_ended_by(state, groups)
+  unchanged = groups.map(group => state.as_species(group))
   for id in ending {
+    invariant spares_others(old state, state, ending)
+
     name = state.accepted_species(id).name
     state.former_species.insert(id, FormerSpecies {
       name,
@@ -30,9 +42,10 @@ pub fn redraw(edit state: State, groups: [List<Text>], by: Int) -> List<Int> {
   state.revision += 1
   drawn = Drawing { regrouping: by, revision: state.revision }
   var outcome = List<Int>()
-  for group in groups {
-    // One group may be all that an earlier one left of a species, which ends all the same.
-    if state.as_species(group) is some(id) and not state.former_species.has(id) {
+  for at, group in groups {
+    invariant spares_others(old state, state, ending)
+
+    if unchanged[at] is some(id) {
       state.species.put(id, Species { ..state.accepted_species(id), drawn })
       outcome.push(id)
     } else {
@@ -41,6 +54,8 @@ pub fn redraw(edit state: State, groups: [List<Text>], by: Int) -> List<Int> {
   }
 
   for id in ending {
+    invariant spares_others(old state, state, ending)
+
     left_behind = state.members(id)
     if not left_behind.is_empty() {
       outcome.push(form_species(edit state, left_behind, state.accepted_species(id).drawn))
@@ -52,10 +67,22 @@ pub fn redraw(edit state: State, groups: [List<Text>], by: Int) -> List<Int> {
   outcome
 }
 
+// Every species that isn't `ending` is still accepted, and has just the specimens that it had.
+pub spec fn spares_others(before: State, after: State, ending: [Int]) -> Bool {
+  every id: Int {
+    if before.species.row(id) is not none and not ending.has(id) { after.keeps_whole(id, before) }
+  }
+}
+
 fn form_species(edit state: State, barcodes: [Text], drawn: Drawing?) -> Int {
   claim state.keeps_specimens_of(old state)
   claim if (old state).places_every_specimen() { state.places_every_specimen() }
   claim identical(state.names, old state.names)
+  claim every id: Int {
+    if (old state).species.row(id) is not none { state.species.row(id) is not none }
+  }
+
+  claim if fails { identical(state.specimens, old state.specimens) }
   claim if succeeds {
     (old state).species.row(result) is none and every barcode: Text {
       if barcodes.has(barcode) {

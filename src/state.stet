@@ -110,6 +110,11 @@ pub spec fn State.holds(self, id: Int, barcode: Text) -> Bool {
   @specimens.row(barcode) is some(specimen) and specimen.species == id
 }
 
+pub spec fn State.keeps_whole(self, id: Int, earlier: State) -> Bool {
+  @species.row(id) is not none
+    and every barcode: Text { @holds(id, barcode) == earlier.holds(id, barcode) }
+}
+
 // Returns the barcodes of a species' specimens, in order.
 pub fn State.members(self, id: Int) -> List<Text> {
   claim every barcode: Text { result.has(barcode) == @holds(id, barcode) }
@@ -125,6 +130,10 @@ pub fn State.summary(self, id: Int) -> SpeciesSummary {
 
 // Returns the species that these specimens are in, once each and in order.
 pub fn State.species_of(self, barcodes: [Text]) -> List<Int> {
+  claim every barcode in barcodes {
+    @specimens.row(barcode) is some(specimen) and result.has(specimen.species)
+  }
+
   Set.of(barcodes.map(barcode => @specimen(barcode).species)).keys().sorted()
 }
 
@@ -268,7 +277,9 @@ pub State is saved_state.Stored {
       }
     })
 
-    tx.guard_rule("a rival opinion is kept until the curator settles it, once", is_settled_once)
+    kept_settled_once =
+      tx.keeps_rule("a rival opinion is kept until the curator settles it, once", is_settled_once)
+    proved require kept_settled_once
 
     all_have_references = names.all_changes(before.names, (_, _, name) => {
       name is some(kept) and specimens.has(kept.reference)
