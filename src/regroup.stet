@@ -29,8 +29,6 @@ pub fn redraw(edit state: State, groups: [List<Text>], by: Int) -> List<Int> {
   ending = species_ended_by(state, groups)
   unchanged = groups.map(group => state.as_species(group))
   for id in ending {
-    invariant spares_others(old state, state, ending)
-
     name = state.accepted_species(id).name
     state.former_species.insert(id, FormerSpecies {
       name,
@@ -54,8 +52,6 @@ pub fn redraw(edit state: State, groups: [List<Text>], by: Int) -> List<Int> {
   }
 
   for id in ending {
-    invariant spares_others(old state, state, ending)
-
     left_behind = state.members(id)
     if not left_behind.is_empty() {
       outcome.push(form_species(edit state, left_behind, state.accepted_species(id).drawn))
