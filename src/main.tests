@@ -3,7 +3,7 @@ import json
 import tasks
 import server/access_test { Customer }
 import server/request_search
-import server/scenarios { TestClient, anonymous, kill, start }
+import server/scenarios { TestClient, anonymous, as_user, kill, start }
 import ./scenes {
   accept, accession, botanist, curator_settings, log_in, look_up, new_name, refusal, regroup,
   relabel, relabelling, species_at,
@@ -389,7 +389,10 @@ test "whatever fails, a regrouping is saved whole, and a retry doesn't make it t
 // Everyone shares one checklist, so a "customer" is just a botanist and their work.
 fn set_up_botanist(name: Str) -> Customer {
   cora = log_in("cora")
-  (owner, spare) = (botanist(cora, name), botanist(cora, "{name}2"))
+  (owner, newcomer) = (botanist(cora, name), botanist(cora, "{name}2"))
+  passwords =
+    json.object().put("old_password", "{name}2 password").put("password", "their own words")
+  spare = as_user("{name}2").with_login(newcomer.put("/password", passwords.finish()))
   filed = owner.post("/species", accession("{name}-a {name}-b {name}-c"))
   _ = owner.post("/species/{filed.int_at("species")}/specimens", accession("{name}-d"))
   base = owner.post("/names", new_name(name, "1800", "{name}-a")).int_at("revision")
@@ -420,7 +423,7 @@ test "strangers can't use the checklist, and botanists can't act as the curator"
   access_test.run(with_server, set_up_botanist, [:shared("/*")])
 }
 
-// This fails if a generated request breaks a rule in state.stet, causes a panic or gets a 500.
+// This fails if a generated request breaks a rule in rules.stet, causes a panic or gets a 500.
 test "no sequence of requests breaks a rule" (seed: request_search.Seed) with scenarios {
   set_time_limit(5m)
   request_search.run(with_server, seed, set_up_botanist, requests: 250)
