@@ -28,3 +28,26 @@
    curator, and changes no species until the curator accepts it.
 6. A folder is on the list for new labels exactly when its label isn't its species' accepted name.
 7. Only the curator settles rival opinions, corrects names and records exceptions.
+
+## Other rules
+
+- A species with no eligible name has a null name, and its folders should be blank. An ineligible
+  name is reported as a synonym even there.
+- A name's successors are the species of its reference specimen and of every specimen whose species
+  ever went by it here. So a name that has only ever been a synonym has one.
+- A specimen that was filed after a regrouping's base, and that it doesn't list, goes with its
+  species if all the rest of that goes to one group. Otherwise it stays behind, perhaps alone.
+- A group that is already a species keeps its id and never conflicts, and counts as drawn anew.
+- What a regrouping leaves behind stays as protected as it was. A species that takes in a disputed
+  specimen is disputed.
+- A superseded species' id in a group means the specimens that it had. Filing into it gets 409.
+- Names and labels are compared without regard to case or spacing. Homonyms need their authors in the
+  name, as in "Carex alba Scop.". Barcodes are compared exactly.
+- A date of publication is written as 1753, 1753-05 or 1753-05-01.
+- Specimens and names are never deleted, and a name's spelling can't be changed. The curator makes a
+  misspelled name ineligible, and the right one is registered.
+- A removed botanist's regroupings stay, under their name.
+- A barcode has up to 64 ASCII letters, digits, hyphens, underscores and dots. A name or a label has up
+  to 200 bytes and no slash, and other text up to 1,000 bytes. A body has up to 4 MiB.
+- One request files up to 1,000 specimens, a species has up to 20,000, and one regrouping draws on
+  species that have up to 40,000 in all. The largest hold up other writers for a second or two.
