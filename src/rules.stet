@@ -28,7 +28,7 @@ pub State is saved_state.Stored {
       names,
       name_uses,
       regroupings,
-      revision: _,
+      revision,
       last_species_id: _,
     } = after
 
@@ -62,9 +62,12 @@ pub State is saved_state.Stored {
       ended_by = former_species.get(id)?.ended_by else return false
 
       // `get` would copy the regrouping's groups once for each species that it ends.
+      if before.regroupings.read(ended_by, it => it.status is not :rival) == true { return false }
       regroupings.read(ended_by, regrouping => {
         seen = regrouping.decision?.seen else regrouping.base
-        regrouping.status is :merged | :accepted and ended.may_be_changed(seen, is_curator)
+        regrouping.status is :merged | :accepted
+          and seen <= before.revision
+          and ended.may_be_changed(seen, is_curator)
       }) else false
     })
 
@@ -84,6 +87,19 @@ pub State is saved_state.Stored {
     kept_settled_once =
       tx.keeps_rule("a rival opinion is kept until the curator settles it, once", is_settled_once)
     proved require kept_settled_once
+
+    opinions_are_fixed = regroupings.all_changes(before.regroupings, (_, old_row, new_row) => {
+      sent = old_row else return true
+      new_row is some(kept)
+        and kept.groups == sent.groups
+        and kept.base == sent.base
+        and kept.author == sent.author
+        and kept.submitted_at == sent.submitted_at
+        and kept.note == sent.note
+    })
+
+    kept_opinions_fixed = tx.keeps_rule("an opinion stays as it was sent", opinions_are_fixed)
+    proved require kept_opinions_fixed
 
     all_have_references = names.all_changes(before.names, (_, _, name) => {
       name is some(kept) and specimens.has(kept.reference)
@@ -121,11 +137,70 @@ pub State is saved_state.Stored {
       uses_are_noted and uses_are_kept,
     )
 
+    // With this, no change to a group gets round the rule on who may end a species.
+    groups_are_fixed = specimens.all_changes(before.specimens, (_, old_row, new_row) => {
+      (some(was), some(now)) = (old_row, new_row) else return true
+      now.species == was.species
+        or not (species.has(was.species) or before.species.has(now.species))
+    })
+
+    tx.guard_rule("a specimen only moves from a species that ends to a new one", groups_are_fixed)
+
+    kept_revision = tx.keeps_rule("the revision never goes back", revision >= before.revision)
+    proved require kept_revision
+
+    marks_are_set = regroupings.all_changes(before.regroupings, (id, _, new_row) => {
+      regrouping = new_row else return true
+      match regrouping.status {
+        :merged | :accepted => revision > before.revision
+          and regrouping.groups.all(group => is_drawn(after, group, Drawing {
+            regrouping: id,
+            revision,
+          }))
+        :rival => regrouping.groups.any(group => {
+          group.any(barcode => species_holding(after, barcode)?.is_disputed == true)
+        })
+        :rejected => true
+      }
+    })
+
+    tx.guard_rule("a regrouping marks what it draws or disputes", marks_are_set)
+
+    marks_are_kept = species.all_changes(before.species, (_, old_row, new_row) => {
+      keeps_marks(old_row, new_row)
+    })
+
+    marks_are_handed_on = specimens.all_changes(before.specimens, (barcode, _, _) => {
+      keeps_marks(species_holding(before, barcode), species_holding(after, barcode))
+    })
+
+    tx.guard_rule("a specimen stays as protected as it was", marks_are_kept and marks_are_handed_on)
+
     if not tx.skips_proof {
       proved require if before.places_every_specimen() { after.places_every_specimen() }
       proved require after.keeps_specimens_of(before)
     }
   }
+}
+
+fn species_holding(state: State, barcode: Str) -> Species? {
+  state.species.get(try state.specimens.read(barcode, specimen => specimen.species))
+}
+
+// Returns whether these specimens are all in one species, which has that mark.
+fn is_drawn(state: State, group: [Text], drawing: Drawing) -> Bool {
+  state.species_of(group) is [id] and state.species.get(id)?.drawn == drawing
+}
+
+fn keeps_marks(earlier: Species?, later: Species?) -> Bool {
+  (some(was), some(now)) = (earlier, later) else return true
+  is_as_recent = match (was.drawn, now.drawn) {
+    (some(first), some(second)) => second.revision >= first.revision
+    (some(_), none) => false
+    (none, _) => true
+  }
+
+  is_as_recent and (now.is_disputed or not was.is_disputed)
 }
 
 // Returns the species that a change edited, or that gained or lost a specimen or had a name edited.

@@ -18,6 +18,15 @@ fn rosa(reference: Barcode) -> Name {
 // and is named Rosa after a, and species 2 has c. Species 1 was drawn at revision 3, and is
 // disputed by regrouping 1.
 fn broken_by(make_edit: fn(edit State), role: Int = curator_role) -> Text {
+  broken_after(_ => {}, make_edit, role)
+}
+
+// The same, for an edit that follows an earlier one.
+fn broken_after(
+  prepare: fn(edit State),
+  make_edit: fn(edit State),
+  role: Int = curator_role,
+) -> Text {
   var before = State {}
   _ = checklist.found_species(edit before, [
     NewSpecimen { barcode: "a" },
@@ -29,6 +38,7 @@ fn broken_by(make_edit: fn(edit State), role: Int = curator_role) -> Text {
   before.species.put(1, Species { name: "Rosa", drawn, is_disputed: true })
 
   before.regroupings.insert(1, opinion(base: 0, status: :rival))
+  prepare(edit before)
 
   var after = copy before, tx = saved_state.fake_tx("ann", Moment.epoch(), role)
   make_edit(edit after)
@@ -110,6 +120,80 @@ test "a species is only ended by someone who has seen it, and may" {
   expect broken_by(state => force_split(edit state, 2, :merged)).contains("has seen it")
   expect broken_by(state => force_split(edit state, 3, :rival)).contains("has seen it")
   expect broken_by(state => force_split(edit state, 3, :merged), role: 0).contains("has seen it")
+
+  // Nobody has seen a revision that hasn't been made, and an old regrouping can't be used again.
+  expect broken_by(state => force_split(edit state, 4, :merged)).contains("has seen it")
+  expect broken_after(
+    state => state.regroupings.insert(2, opinion(3, :merged)),
+    state => _ = regroup.redraw(edit state, [["b"]], by: 2),
+  ).contains("has seen it")
+}
+
+test "a specimen only moves from a species that ends to a new one" {
+  expect broken_by(state => move(edit state, "b", 2)).contains("only moves")
+  expect broken_by(state => {
+    state.species.insert(3, Species { ..state.accepted_species(1), name: none })
+    move(edit state, "b", 3)
+  }).contains("only moves")
+
+  // Species 2 is ended as it should be, but its specimen joins species 1.
+  expect broken_by(state => {
+    state.former_species.insert(2, FormerSpecies { name: none, specimens: ["c"], ended_by: 2 })
+    state.regroupings.insert(2, opinion(0, :merged))
+    state.species.remove(2)
+    move(edit state, "c", 1)
+    state.note_use("Rosa", ["c"])
+  }).contains("only moves")
+}
+
+test "the revision never goes back" {
+  expect broken_by(state => state.revision -= 1).contains("never goes back")
+}
+
+// Splits b off as species 3, which leaves a in species 4, and then edits one of those.
+fn split_and_edit(edit state: State, id: Int, change: fn(edit Species)) {
+  force_split(edit state, 3, :merged)
+  expect state.species.update(id, species => change(edit species))
+}
+
+test "a regrouping marks what it draws or disputes" {
+  stale = each(Drawing { regrouping: 2, revision: 3 }, Drawing { regrouping: 1, revision: 4 })
+  expect broken_by(state => split_and_edit(edit state, 3, it => it.drawn = stale)).contains("marks")
+
+  // The mark has to be later than any base that was given out before it.
+  expect broken_by(state => {
+    split_and_edit(edit state, 3, it => it.drawn = Drawing { regrouping: 2, revision: 3 })
+    state.revision = 3
+  }).contains("marks")
+
+  // The group that's recorded wasn't put together.
+  expect broken_by(state => {
+    _ = regroup.redraw(edit state, [["a"], ["b"]], by: 2)
+    state.regroupings.insert(2, Regrouping { ..opinion(3, :merged), groups: [["a", "b"]] })
+  }).contains("marks")
+
+  expect broken_by(state => state.regroupings.insert(2, opinion(0, :rival))) == ""
+  expect broken_by(state => {
+    state.regroupings.insert(2, Regrouping { ..opinion(0, :rival), groups: [["c"]] })
+  }).contains("marks")
+}
+
+fn weaken(edit species: Species, how: Int) {
+  match how {
+    0 => species.is_disputed = false
+    1 => species.drawn = none
+    else => species.drawn = Drawing { regrouping: 1, revision: 2 }
+  }
+}
+
+test "a specimen stays as protected as it was" {
+  how = each(0..3)
+  expect broken_by(state => _ = state.species.update(1, it => weaken(edit it, how)))
+    .contains("as protected")
+  expect broken_by(state => split_and_edit(edit state, 4, it => weaken(edit it, how)))
+    .contains("as protected")
+  expect broken_by(state => split_and_edit(edit state, 3, it => it.is_disputed = false))
+    .contains("as protected")
 }
 
 test "a rival opinion is kept until the curator settles it, once" {
@@ -119,4 +203,17 @@ test "a rival opinion is kept until the curator settles it, once" {
   expect broken_by(state => state.regroupings.put(1, opinion(0, :merged))).contains("settles")
   expect broken_by(state => state.regroupings.put(2, opinion(0, :accepted))).contains("settles")
   expect broken_by(state => state.regroupings.remove(1)).contains("settles")
+}
+
+test "an opinion stays as it was sent" {
+  rejected = opinion(0, :rejected)
+  rewritten = each(
+    Regrouping { ..rejected, groups: [["a"]] },
+    Regrouping { ..rejected, base: 1 },
+    Regrouping { ..rejected, author: "bo" },
+    Regrouping { ..rejected, submitted_at: Moment.epoch() + 1s },
+    Regrouping { ..rejected, note: "withdrawn" },
+  )
+
+  expect broken_by(state => state.regroupings.put(1, rewritten)).contains("as it was sent")
 }
