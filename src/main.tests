@@ -360,11 +360,11 @@ test "a folder is listed until its label is its species' accepted name" with sce
 
 type Steps = List<trial.Step> where it.size <= 20
 
-test "the server agrees with a plain model" (steps: Steps) with scenarios {
+test "the server agrees with a plain model" (has_dispute: Bool, steps: Steps) with scenarios {
   set_time_limit(5m)
   with_server(() => {
     cora = log_in("cora")
-    trial.run(cora, botanist(cora, "ann"), steps)
+    trial.run(cora, botanist(cora, "ann"), has_dispute, steps)
   })
 }
 

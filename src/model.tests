@@ -6,6 +6,7 @@ pub data Sheet {
   group: Int,  // Sheets with the same number are one species.
   filed_at: Int,
   placed_at: Int = 0,
+  placed_by: Int? = none,  // an opinion's number
   is_disputed: Bool = false,
   label: Text? = none,
   names_borne: Set<Text> = Set(),
@@ -13,13 +14,13 @@ pub data Sheet {
 
 pub data Entry {
   spelling: Text,
-  year: Int,
+  published: Text,
   reference: Text,
   is_eligible: Bool,
   excepted_at: Int? = none,
 }
 
-pub data Opinion { groups: List<List<Text>>, base: Int }
+pub data Opinion { number: Int, groups: List<List<Text>>, base: Int }
 pub data Model { now: Int = 0, sheets: List<Sheet> = [], entries: List<Entry> = [] }
 
 pub fn Model.sheet(self, barcode: Str) -> Sheet {
@@ -37,15 +38,31 @@ pub fn Model.name_of(self, barcode: Str) -> Text? {
   eligible = @entries.filter(entry => entry.is_eligible and species.has(entry.reference))
   excepted = eligible.filter(entry => entry.excepted_at is not none)
   if excepted.max_by(entry => entry.excepted_at else 0) is some(latest) { return latest.spelling }
-  oldest = try eligible.map(entry => entry.year).min()
-  eligible.first_where(entry => entry.year == oldest)?.spelling
+  oldest = try eligible.map(entry => in_full(entry.published)).min()
+  eligible.first_where(entry => in_full(entry.published) == oldest)?.spelling
 }
 
-pub fn Model.file(edit self, barcode: Str, beside: Str?) {
-  var sheet = Sheet { barcode, group: @unused_group(), filed_at: @now }
+// A month or a day that's left out sorts after any real one.
+fn in_full(date: Str) -> Text { "{date}-99-99".first_bytes(10) }
+
+pub fn Model.synonyms_of(self, barcode: Str) -> List<Text> {
+  @entries
+    .filter(entry => @species_with(barcode).has(entry.reference))
+    .filter(entry => @name_of(barcode) != entry.spelling).map<Text>(entry => entry.spelling)
+    .sorted()
+}
+
+pub fn Model.needs_label(self, sheet: Sheet) -> Bool {
+  sheet.label.map(label => plain(label)) != @name_of(sheet.barcode).map(name => plain(name))
+}
+
+fn plain(name: Str) -> Text { name.lower_ascii().words().list().join(" ") }
+
+pub fn Model.file(edit self, barcode: Str, beside: Str?, label: Text?) {
+  var sheet = Sheet { barcode, group: @unused_group(), filed_at: @now, label }
   if beside is some(other) {
-    Sheet { group, placed_at, is_disputed, .. } = @sheet(other)
-    sheet = Sheet { ..sheet, group, placed_at, is_disputed }
+    Sheet { group, placed_at, placed_by, is_disputed, .. } = @sheet(other)
+    sheet = Sheet { ..sheet, group, placed_at, placed_by, is_disputed }
   }
 
   @sheets.push(sheet)
@@ -53,16 +70,26 @@ pub fn Model.file(edit self, barcode: Str, beside: Str?) {
 
 fn Model.unused_group(self) -> Int { (@sheets.map(sheet => sheet.group).max() else 0) + 1 }
 
+// Returns the specimens whose species an opinion would change, and that are protected from someone
+// who has seen the steps up to `seen`.
+pub fn Model.contested_by(self, opinion: Opinion, seen: Int, by_curator: Bool) -> List<Text> {
+  after = @applying(opinion)
+  changed =
+    @sheets.filter(sheet => after.species_with(sheet.barcode) != @species_with(sheet.barcode))
+  protected =
+    changed.filter(sheet => sheet.placed_at > seen or (sheet.is_disputed and not by_curator))
+  protected.map<Text>(sheet => sheet.barcode)
+}
+
+// Returns the specimens of every species that an opinion mentions.
+pub fn Model.reached_by(self, opinion: Opinion) -> List<Text> {
+  opinion.groups.flat_map(group => group.flat_map(barcode => @species_with(barcode)))
+}
+
 // Returns whether it was merged.
 pub fn Model.submit(edit self, opinion: Opinion, by_curator: Bool) -> Bool {
-  after = @applying(opinion)
-  contested = @sheets
-    .filter(sheet => after.species_with(sheet.barcode) != @species_with(sheet.barcode))
-    .filter(
-      sheet => sheet.placed_at > opinion.base or (sheet.is_disputed and not by_curator)
-    ).map<Text>(sheet => sheet.barcode)
-
-  if contested.is_empty() { self = after }
+  contested = @contested_by(opinion, opinion.base, by_curator)
+  if contested.is_empty() { self = @applying(opinion) }
   for edit sheet in @sheets {
     if contested.has(sheet.barcode) { sheet.is_disputed = true }
   }
@@ -77,7 +104,13 @@ pub fn Model.applying(self, opinion: Opinion) -> Model {
     is_disputed = group.any(barcode => @sheet(barcode).is_disputed)
     for edit sheet in after.sheets {
       if group.has(sheet.barcode) or @is_carried_along(sheet.barcode, group, opinion) {
-        sheet = Sheet { ..sheet, group: number, placed_at: @now, is_disputed }
+        sheet = Sheet {
+          ..sheet,
+          group: number,
+          placed_at: @now,
+          placed_by: opinion.number,
+          is_disputed,
+        }
       }
     }
   }

@@ -1,92 +1,126 @@
 // Takes generated steps on both the server and the model, and compares all that they show.
 import json { Json }
-import server/scenarios { TestClient, kill, start }
+import server/scenarios { Reply, TestClient, kill, start }
 import ./model { Entry, Model, Opinion }
-import ./scenes { accept, accession, look_up, new_name, regroup, relabel, relabelling }
+import ./scenes { accept, look_up, new_name, refusal, regroup, relabel }
 
 // A Pick chooses among whatever there is by then.
 pub type Pick = Int where 0 <= it <= 7
 pub type Slot = stays | first | second
-pub type Year = Int where 1800 <= it <= 1802
+
+// These have ties, and the first and last days that a year or a month has to come after.
+const dates: List<Text> = [
+  "1800", "1800-12", "1800-12-31", "1800-01", "1800-01-31", "1800-02-01", "1801-01-01", "1799",
+]
+
+pub type Label = blank | right | right_in_capitals | registered(Pick)
 
 pub type Step =
-  | file(beside: Pick?)
-  | register(reference: Pick, year: Year, is_eligible: Bool)
-  | correct(name: Pick, reference: Pick, year: Year, is_eligible: Bool)
+  | file(beside: Pick?, label: Label)
+  | register(reference: Pick, date: Pick, is_eligible: Bool)
+  | correct(name: Pick, reference: Pick, date: Pick, is_eligible: Bool)
   | toggle_exception(name: Pick)
   | submit(slots: [Slot; 8], steps_behind: Pick, by_curator: Bool)
   | combine(one: Pick, other: Pick, steps_behind: Pick)
-  | settle(is_accepted: Bool)
-  | write_label(specimen: Pick)
+  | submit_ids(one: Pick, other: Pick, specimen: Pick?, are_combined: Bool, steps_behind: Pick)
+  | accept(rival: Pick, steps_behind: Pick)
+  | reject(rival: Pick)
+  | write_label(specimen: Pick, label: Label)
   | crash
+
+data Sent { opinion: Opinion, status: Text }
 
 type Trial {
   curator: TestClient,
   botanist: TestClient,
   model: Model = Model {},
   revisions: List<Int> = [0],  // the server's, after each step
-  rivals: List<(Int, Opinion)> = [],
-  species_seen: Map<Int, List<Text>> = Map(),
+  sent: List<Sent> = [],
+  species_seen: Map<Int, Species> = Map(),  // as each was when it was last accepted
+  home: Map<Text, Int> = Map(),             // the id of each specimen's species
 }
 
-pub fn run(curator: TestClient, botanist: TestClient, steps: [Step]) {
-  var trial = Trial { curator, botanist }
-  opening: List<Step> = [
-    :file(none),
-    :file(0),
-    :file(0),
-    :file(none),
-    :file(3),
-    :register(0, 1801, true),
-    :register(3, 1802, true),
-  ]
+// Two species, of three specimens and of two, each with a name.
+const opening: List<Step> = [
+  :file(none, :blank),
+  :file(0, :blank),
+  :file(0, :blank),
+  :file(none, :blank),
+  :file(3, :blank),
+  :register(0, 1, true),
+  :register(3, 3, true),
+]
 
-  for step in opening + steps {
+// A split and a rival to it. Few generated runs would get that far by themselves.
+const dispute: List<Step> = [
+  :submit([:stays, :first, :first, :stays, :stays, :stays, :stays, :stays], 0, false),
+  :submit([:first, :first, :stays, :second, :stays, :stays, :stays, :stays], 1, false),
+]
+
+pub fn run(curator: TestClient, botanist: TestClient, has_dispute: Bool, steps: [Step]) {
+  var trial = Trial { curator, botanist }
+  for step in opening + (if has_dispute { dispute } else { [] }) + steps {
     trial.model.now += 1
     trial.take_step(step)
     trial.model.remember_names()
     trial.revisions.push(botanist.get("/species").int_at("revision"))
-    trial.compare()
+    trial.compare_species()
+    trial.compare_names()
+    trial.compare_folders()
+    trial.compare_regroupings()
   }
 }
 
 fn Trial.barcode(self, pick: Pick) -> Text { @model.sheets[pick % @model.sheets.size].barcode }
 
-fn Trial.species_id(self, barcode: Str) -> Int {
-  @botanist.get("/specimens/{barcode}").int_at("species")
+// Returns the latest step that someone has seen, if they're that far behind.
+fn Trial.seen(self, steps_behind: Int) -> Int { max(@model.now - 1 - steps_behind, 0) }
+
+fn Trial.spell(self, label: Label, barcode: Str?) -> Text? {
+  match label {
+    :blank => none
+    :right => @model.name_of(try barcode)
+    :right_in_capitals => (try @model.name_of(try barcode)).upper_ascii().replace(" ", "  ")
+    :registered(pick) => "Name {pick % max(@model.entries.size, 1)}"
+  }
 }
+
+fn Trial.rival(self, pick: Pick) -> Opinion? {
+  rivals = @sent.filter(sent => sent.status == "rival")
+  if rivals.is_empty() { none } else { rivals[pick % rivals.size].opinion }
+}
+
+data NewSpecimen is Json { barcode: Text, label: Text? }
+data Accession is Json { specimens: List<NewSpecimen> }
 
 fn Trial.take_step(edit self, step: Step) {
   match step {
-    :file(pick) => {
+    :file(pick, kind) => {
       barcode = "s{@model.sheets.size.zero_pad(2)}"
       beside = pick.map(chosen => @barcode(chosen))
-      reply = if beside is some(other) {
-        @botanist.post("/species/{@species_id(other)}/specimens", accession(barcode))
-      } else {
-        @botanist.post("/species", accession(barcode))
-      }
-
+      label = @spell(kind, beside)
+      path = if beside is some(other) { "/species/{@home[other]}/specimens" } else { "/species" }
+      accession = Accession { specimens: [NewSpecimen { barcode, label }] }
+      expect @botanist.post(path, json.encode(accession)).status() == 201
+      @model.file(barcode, beside, label)
+    }
+    :register(pick, date, is_eligible) => {
+      (spelling, published, reference) = ("Name {@model.entries.size}", dates[date], @barcode(pick))
+      reply = @botanist.post("/names", new_name(spelling, published, reference, is_eligible))
       expect reply.status() == 201
-      @model.file(barcode, beside)
+      @model.entries.push(Entry { spelling, published, reference, is_eligible })
     }
-    :register(pick, year, is_eligible) => {
-      (spelling, reference) = ("Name {@model.entries.size}", @barcode(pick))
-      expect @botanist.post("/names", new_name(spelling, "{year}", reference, is_eligible)).status()
-        == 201
-      @model.entries.push(Entry { spelling, year, reference, is_eligible })
-    }
-    :correct(name, pick, year, is_eligible) => {
-      reference = @barcode(pick)
+    :correct(name, pick, date, is_eligible) => {
+      (reference, published) = (@barcode(pick), dates[date])
       edit entry = @model.entries[name % @model.entries.size]
       facts = json.object()
         .put("reference", reference)
-        .put("published", "{year}")
+        .put("published", published)
         .put("eligible", is_eligible)
       is_allowed = is_eligible or entry.excepted_at is none
       status = @curator.patch("/names/{entry.spelling.percent_encode()}", facts.finish()).status()
       expect status == if is_allowed { 200 } else { 409 }
-      if is_allowed { entry = Entry { ..entry, reference, year, is_eligible } }
+      if is_allowed { entry = Entry { ..entry, reference, published, is_eligible } }
     }
     :toggle_exception(name) => {
       edit entry = @model.entries[name % @model.entries.size]
@@ -113,18 +147,34 @@ fn Trial.take_step(edit self, step: Step) {
       both = @model.species_with(@barcode(one)) + @model.species_with(@barcode(other))
       @submit([both], steps_behind, by_curator: false)
     }
-    :settle(is_accepted) => if @rivals.pop() is some((id, opinion)) {
-      if is_accepted {
-        expect accept(@curator, id, @revisions[@model.now - 1]).status() == 200
+    :submit_ids(one, other, specimen, are_combined, steps_behind) => {
+      ids = @species_seen.keys()  // Some of these are superseded.
+      var first: List<Text> = ["{ids[one % ids.size]}"]
+      if specimen is some(pick) { first.push(@barcode(pick)) }
+      second: List<Text> = ["{ids[other % ids.size]}"]
+      @submit(if are_combined { [first + second] } else { [first, second] }, steps_behind, false)
+    }
+    :accept(pick, steps_behind) => if @rival(pick) is some(opinion) {
+      seen = @seen(steps_behind)
+      reply = accept(@curator, opinion.number, @revisions[seen])
+      if @model.contested_by(opinion, seen, by_curator: true).is_empty() {
         @model = @model.applying(opinion)
+        @sent[opinion.number - 1].status = "accepted"
+        expect reply.status() == 200
+        @compare_outcome(reply, opinion)
       } else {
-        expect @curator.post("/regroupings/{id}/reject", `{}`).status() == 200
+        expect refusal(reply) == "409 out_of_date"
       }
     }
-    :write_label(pick) => {
-      label = @model.name_of(@barcode(pick))
-      expect relabel(@botanist, @barcode(pick), label).status() == 200
+    :reject(pick) => if @rival(pick) is some(opinion) {
+      expect @curator.post("/regroupings/{opinion.number}/reject", `{}`).status() == 200
+      @sent[opinion.number - 1].status = "rejected"
+    }
+    :write_label(pick, kind) => {
+      label = @spell(kind, @barcode(pick))
+      reply = relabel(@botanist, @barcode(pick), label)
       @model.sheets[pick % @model.sheets.size].label = label
+      expect json.decode<Folder>(reply.body) == @folder(@barcode(pick))
     }
     :crash => {
       kill()
@@ -133,59 +183,207 @@ fn Trial.take_step(edit self, step: Step) {
   }
 }
 
-fn Trial.submit(edit self, groups: List<List<Text>>, steps_behind: Int, by_curator: Bool) {
-  opinion = Opinion { groups, base: max(@model.now - 1 - steps_behind, 0) }
-  written = groups.map(group => group.join(" ")).join("|")
-  reply = regroup(if by_curator { @curator } else { @botanist }, written, @revisions[opinion.base])
+// Each group has barcodes, or the ids of species.
+fn Trial.submit(edit self, written: List<List<Text>>, steps_behind: Int, by_curator: Bool) {
+  base = @seen(steps_behind)
+  text = written.map(group => group.join(" ")).join("|")
+  reply = regroup(if by_curator { @curator } else { @botanist }, text, @revisions[base])
+  groups = written.map(group => Set.of(group.flat_map(word => @meaning_of(word))).keys().sorted())
+  if groups is [first, second] and first.any(barcode => second.has(barcode)) {
+    expect refusal(reply) == "422 groups_overlap"
+    return
+  }
+
+  opinion = Opinion { number: @sent.size + 1, groups, base }
   is_merged = @model.submit(opinion, by_curator)
-  expect reply.text_at("status") == if is_merged { "merged" } else { "rival" }
-  if not is_merged { @rivals.push((reply.int_at("id"), opinion)) }
+  @sent.push(Sent { opinion, status: if is_merged { "merged" } else { "rival" } })
+  expect reply.status() == if is_merged { 201 } else { 202 }
+  if is_merged { @compare_outcome(reply, opinion) }
 }
 
-data Listed is Json { id: Int }
-data SpeciesList is Json { species: List<Listed> }
-data Found is Json { name: Text?, specimens: List<Text> = [], successors: List<Listed> = [] }
+fn Trial.meaning_of(self, word: Text) -> List<Text> {
+  if word.to_int() is some(id) { @species_seen[id].specimens } else { [word] }
+}
 
-fn Trial.compare(edit self) {
-  var home = Map<Text, Int>()
-  for Listed { id } in json.decode<SpeciesList>(@botanist.get("/species").body).species {
-    species = json.decode<Found>(@botanist.get("/species/{id}").body)
-    expect species.specimens == @model.species_with(species.specimens[0])
-    expect species.name == @model.name_of(species.specimens[0])
-    @species_seen[id] = species.specimens
+// Returns the items of a list, which is read in pages whose size changes from step to step.
+fn Trial.read_pages(self, path: Str, field: Str) -> List<Text> {
+  var items = List<Text>(), cursor = ""
+  loop {
+    page = json.parse(@botanist.get("{path}limit={@model.now % 4 + 1}&from={cursor}").body)
+    for item in page.at(field).items() { items.push(item.json()) }
+    cursor = page.at("next").opt_text() else return items
+  }
+}
+
+data Summary is Json { id: Int, name: Text?, size: Int }
+data Successor is Json { id: Int, name: Text?, inherited: Int }
+
+data Species is Json {
+  status: Text,
+  name: Text?,
+  specimens: List<Text>,
+  synonyms: List<Text> = [],
+  disputed: Bool = false,
+  successors: List<Successor> = [],
+}
+
+fn Trial.compare_species(edit self) {
+  @home.clear()
+  for item in @read_pages("/species?", "species") {
+    Summary { id, name, size } = json.decode<Summary>(item)
+    species = json.decode<Species>(@botanist.get("/species/{id}").body)
+    member = species.specimens[0]
+    expect species == Species {
+      status: "accepted",
+      name: @model.name_of(member),
+      specimens: @model.species_with(member),
+      synonyms: @model.synonyms_of(member),
+      disputed: @model.sheet(member).is_disputed,
+    }
+
+    expect name == species.name and size == species.specimens.size
+
+    // An id always means the same group, apart from the specimens that are filed in it.
+    if @species_seen.get(id) is some(earlier) {
+      expect earlier.specimens
+        == species.specimens.filter(barcode => @model.sheet(barcode).filed_at < @model.now)
+    }
+
+    @species_seen[id] = species
     for barcode in species.specimens {
-      expect not home.has(barcode)
-      home[barcode] = id
+      expect not @home.has(barcode)
+      @home[barcode] = id
     }
   }
 
-  expect home.size == @model.sheets.size
-  for id, specimens in @species_seen {
-    if not home.values().has(id) {
-      expect successors_in(@botanist.get("/species/{id}").body) == homes_of(home, specimens)
+  expect @home.size == @model.sheets.size
+  for id, last in @species_seen {
+    if @home.values().has(id) { continue }
+    expect json.decode<Species>(@botanist.get("/species/{id}").body) == Species {
+      status: "superseded",
+      name: last.name,
+      specimens: last.specimens,
+      successors: @successors_of(last.specimens),
     }
   }
+}
 
+// Returns one of these specimens from each species that they're in, in the order of its id.
+fn Trial.one_of_each(self, barcodes: [Text]) -> List<Text> {
+  Map.of(barcodes, barcode => (@home[barcode], barcode)).values().sorted_by(it => @home[it])
+}
+
+fn Trial.successors_of(self, barcodes: [Text]) -> List<Successor> {
+  @one_of_each(barcodes).map(member => {
+    inherited = barcodes.count(barcode => @model.species_with(member).has(barcode))
+    Successor { id: @home[member], name: @model.name_of(member), inherited }
+  })
+}
+
+data Name is Json {
+  published: Text,
+  status: Text,
+  species: Int,
+  accepted_name: Text?,
+  successors: List<Successor>,
+}
+
+fn Trial.compare_names(self) {
   for entry in @model.entries {
-    reply = look_up(@botanist, entry.spelling)
-    expect reply.int_at("species") == home[entry.reference]
-    expect (reply.text_at("status") == "accepted")
-      == (@model.name_of(entry.reference) == entry.spelling)
-    expect successors_in(reply.body) == homes_of(home, @model.covered_by(entry))
+    accepted_name = @model.name_of(entry.reference)
+    expect json.decode<Name>(look_up(@botanist, entry.spelling).body) == Name {
+      published: entry.published,
+      status: if accepted_name == entry.spelling { "accepted" } else { "synonym" },
+      species: @home[entry.reference],
+      accepted_name,
+      successors: @successors_of(@model.covered_by(entry)),
+    }
   }
-
-  mislabelled = @model.sheets.filter(sheet => sheet.label != @model.name_of(sheet.barcode))
-  expect relabelling(@botanist)
-    == mislabelled
-      .map(sheet => "{sheet.barcode} {@model.name_of(sheet.barcode) else "blank"}")
-      .join(", ")
-  expect @botanist.get("/regroupings?status=rival").int_at("regroupings.size") == @rivals.size
 }
 
-fn successors_in(body: Str) -> List<Int> {
-  json.decode<Found>(body).successors.map(listed => listed.id)
+data Folder is Json {
+  barcode: Text,
+  species: Int,
+  label: Text?,
+  accepted_name: Text?,
+  needs_label: Bool,
 }
 
-fn homes_of(home: Map<Text, Int>, barcodes: [Text]) -> List<Int> {
-  Set.of(barcodes.map(barcode => home[barcode])).keys().sorted()
+fn Trial.folder(self, barcode: Str) -> Folder {
+  sheet = @model.sheet(barcode)
+  Folder {
+    barcode,
+    species: @home[barcode],
+    label: sheet.label,
+    accepted_name: @model.name_of(barcode),
+    needs_label: @model.needs_label(sheet),
+  }
+}
+
+fn Trial.compare_folders(self) {
+  folders = @model.sheets.map(sheet => @folder(sheet.barcode))
+  expect @read_pages("/relabelling?", "folders").map(item => json.decode<Folder>(item))
+    == folders.filter(folder => folder.needs_label)
+
+  one = folders[@model.now % folders.size]
+  expect json.decode<Folder>(@botanist.get("/specimens/{one.barcode}").body) == one
+}
+
+data Heading is Json { id: Int, status: Text }
+data Conflict is Json { id: Int, name: Text?, drawn_by: Int? }
+
+data Regrouping is Json {
+  groups: List<List<Text>>,
+  outcome: List<Summary>,
+  conflicts: List<Conflict>,
+}
+
+data Outline is Json { name: Text?, specimens: List<Text> }
+data Preview is Json { revision: Int, species: List<Outline> }
+
+fn Trial.compare_regroupings(self) {
+  headings = @sent.map(sent => Heading { id: sent.opinion.number, status: sent.status })
+  expect @read_pages("/regroupings?", "regroupings").map(item => json.decode<Heading>(item))
+    == headings
+  expect @read_pages("/regroupings?status=rival&", "regroupings")
+      .map(item => json.decode<Heading>(item))
+    == headings.filter(heading => heading.status == "rival")
+
+  for Sent { opinion, status } in @sent {
+    shown = json.decode<Regrouping>(@botanist.get("/regroupings/{opinion.number}").body)
+    expect shown.groups == opinion.groups
+    expect shown.conflicts == if status == "rival" { @conflicts_of(opinion) } else { [] }
+    if status == "rival" {
+      preview = json.decode<Preview>(@botanist.get("/regroupings/{opinion.number}/preview").body)
+      expect preview.revision == @revisions[@model.now]
+      expect preview.species.sorted_by(species => species.specimens[0][..])
+        == outlines(@model.applying(opinion), @model.reached_by(opinion))
+    }
+  }
+}
+
+fn Trial.conflicts_of(self, rival: Opinion) -> List<Conflict> {
+  @one_of_each(@model.contested_by(rival, rival.base, by_curator: false)).map(member => {
+    drawn_by = @model.sheet(member).placed_by
+    Conflict { id: @home[member], name: @model.name_of(member), drawn_by }
+  })
+}
+
+// Returns the species that these specimens are in, in the order of their first barcodes.
+fn outlines(model: Model, barcodes: [Text]) -> List<Outline> {
+  firsts = Set.of(barcodes.map(barcode => model.species_with(barcode)[0])).keys().sorted()
+  firsts.map(first => Outline { name: model.name_of(first), specimens: model.species_with(first) })
+}
+
+// The outcome is every species that has a specimen of one that the opinion mentioned.
+fn Trial.compare_outcome(self, reply: Reply, opinion: Opinion) {
+  sources = opinion.groups.flat_map(group => group.map(barcode => @home[barcode]))
+  reached = sources.flat_map(id => @species_seen[id].specimens)
+  made = json.decode<Regrouping>(reply.body).outcome.map(summary => {
+    specimens = json.decode<Species>(@botanist.get("/species/{summary.id}").body).specimens
+    expect summary.size == specimens.size
+    Outline { name: summary.name, specimens }
+  })
+
+  expect made.sorted_by(species => species.specimens[0][..]) == outlines(@model, reached)
 }
