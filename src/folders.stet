@@ -27,6 +27,9 @@ data Folder {
 Folder is Json { writes_null = true }
 
 fn folder(state: State, barcode: Str, specimen: Specimen) -> Folder {
+  claim result.barcode == barcode and describes(state, result, specimen)
+  claim result.needs_label == not is_same_name(result.label, result.accepted_name)
+
   Specimen { species, details, label, .. } = specimen
   accepted_name = state.accepted_species(species).name
   Folder {
@@ -37,6 +40,18 @@ fn folder(state: State, barcode: Str, specimen: Specimen) -> Folder {
     accepted_name,
     needs_label: needs_label(state, specimen),
   }
+}
+
+spec fn describes(state: State, shown: Folder, specimen: Specimen) -> Bool {
+  shown.species == specimen.species
+    and shown.details == specimen.details
+    and shown.label == specimen.label
+    and state.species.row(specimen.species) is some(species)
+    and shown.accepted_name == species.name
+}
+
+spec fn is_same_name(one: Text?, other: Text?) -> Bool {
+  if (one, other) is (some(a), some(b)) { key_of(a) == key_of(b) } else { one == other }
 }
 
 // A folder in a species that has no name should have none either.
@@ -52,13 +67,32 @@ data FolderList { revision: Int, folders: List<Folder>, next: Text? }
 FolderList is Json { writes_null = true }
 
 fn list(_: SignedIn<Text>, request: Request, paging: Paging) -> FolderList {
-  database.read(request, state => {
-    page = state.specimens.all().page(paging.from, paging.limit, (barcode, specimen) => {
-      if needs_label(state, specimen) { folder(state, barcode, specimen) } else { none }
-    })
+  database.read(request, state => page_to_relabel(state, paging))
+}
 
-    FolderList { revision: state.revision, folders: page.items, next: page.next }
+fn page_to_relabel(state: State, paging: Paging) -> FolderList {
+  claim every listed in result.folders {
+    state.specimens.row(listed.barcode) is some(specimen)
+      and describes(state, listed, specimen)
+      and not is_same_name(listed.label, listed.accepted_name)
+  }
+
+  page = state.specimens.all().page(paging.from, paging.limit, (barcode, specimen) => {
+    to_relabel(state, barcode, specimen)
   })
+
+  FolderList { revision: state.revision, folders: page.items, next: page.next }
+}
+
+// Returns a specimen's entry in the list, or none if its label is right.
+fn to_relabel(state: State, barcode: Str, specimen: Specimen) -> Folder? {
+  claim state.species.row(specimen.species) is some(species)
+    and (result is none) == is_same_name(specimen.label, species.name)
+  claim if result is some(listed) {
+    listed.barcode == barcode and listed.needs_label and describes(state, listed, specimen)
+  }
+
+  if needs_label(state, specimen) { folder(state, barcode, specimen) } else { none }
 }
 
 fn show(_: SignedIn<Text>, request: Request, barcode: Str) -> Folder {
@@ -71,9 +105,25 @@ data NewLabel is Json { label: Spelling?? }
 // This takes what was written, and not just "done", since the name may have changed meanwhile.
 fn record_label(caller: SignedIn<Text>, request: Request, barcode: Str, new: NewLabel) -> Response {
   label = error.check_field("label", new.label, "is needed")
-  database.write(request, caller, (state, _) => {
-    specimen = Specimen { ..error.found(state.specimens.get(barcode)), label }
-    state.specimens.put(barcode, specimen)
-    http.json_of(200, folder(state, barcode, specimen))
-  })
+  database.write(
+    request,
+    caller,
+    (state, _) => http.json_of(200, relabel(edit state, barcode, label)),
+  )
+}
+
+fn relabel(edit state: State, barcode: Text, label: Spelling?) -> Folder {
+  claim fails == ((old state).specimens.row(barcode) is none)
+  claim identical(state, State { ..old state, specimens: state.specimens })
+  claim state.specimens.differs_only_at(old state.specimens, barcode)
+  claim if (old state).specimens.row(barcode) is some(specimen) {
+    state.specimens.row(barcode) == some(Specimen { ..specimen, label })
+  }
+
+  // Writing the name that the list gave takes the folder off it, unless that has changed since.
+  claim if succeeds and label == result.accepted_name { not result.needs_label }
+
+  specimen = Specimen { ..error.found(state.specimens.get(barcode)), label }
+  state.specimens.put(barcode, specimen)
+  folder(state, barcode, specimen)
 }
