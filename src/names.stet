@@ -37,6 +37,21 @@ type Standing = accepted | synonym
 NameView is Json { writes_null = true }
 
 fn name_view(state: State, spelling: Str) -> NameView {
+  claim fails == (state.names.row(key_of(spelling)) is none)
+  claim if state.names.row(key_of(spelling)) is some(stored) {
+    succeeds
+      and result.name == stored.spelling
+      and result.reference == stored.reference
+      and state.holds(result.species, stored.reference)
+      and successors.are_listed(state, successors.covered_by(state, stored), result.successors)
+  }
+
+  claim if succeeds {
+    state.species.row(result.species) is some(home)
+      and result.accepted_name == home.name
+      and (result.status is :accepted) == (result.accepted_name == result.name)
+  }
+
   name = error.found(state.names.get(key_of(spelling)))
   species = state.specimen(name.reference).species
   accepted_name = state.accepted_species(species).name

@@ -55,6 +55,26 @@ fn show_species(_: SignedIn<Text>, request: Request, id: Int) -> SpeciesView {
 }
 
 fn species_view(state: State, id: Int) -> SpeciesView {
+  claim fails == (state.species.row(id) is none and state.former_species.row(id) is none)
+  claim if state.former_species.row(id) is some(ended) {
+    succeeds
+      and result is :superseded(view)
+      and view.id == id
+      and view.name == ended.name
+      and view.specimens == ended.specimens
+      and successors.are_listed(state, ended.specimens, view.successors)
+  }
+
+  claim if state.former_species.row(id) is none and state.species.row(id) is some(species) {
+    succeeds
+      and result is :accepted(view)
+      and view.id == id
+      and view.name == species.name
+      and view.disputed == species.is_disputed
+      and state.is_species(id, view.specimens)
+      and are_synonyms(state, id, view)
+  }
+
   if state.former_species.get(id) is some(former) {
     return :superseded(SupersededView {
       revision: state.revision,
@@ -77,6 +97,22 @@ fn species_view(state: State, id: Int) -> SpeciesView {
     disputed: is_disputed,
     specimens,
   })
+}
+
+// A species' synonyms are all the other names whose reference specimen it has.
+spec fn are_synonyms(state: State, id: Int, view: AcceptedView) -> Bool {
+  (every key: Text {
+    if state.names.row(key) is some(name) and state.holds(id, name.reference) {
+      view.synonyms.has(name.spelling) == (view.name != name.spelling)
+    }
+  })
+    and every synonym in view.synonyms {
+      any key: Text {
+        state.names.row(key) is some(name)
+          and name.spelling == synonym
+          and state.holds(id, name.reference)
+      }
+    }
 }
 
 type Batch = List<NewSpecimen> where 1 <= it.size <= 1_000, "must have 1 to 1,000 specimens"

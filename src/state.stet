@@ -112,6 +112,12 @@ pub spec fn State.holds(self, id: Int, barcode: Text) -> Bool {
   @specimens.row(barcode) is some(specimen) and specimen.species == id
 }
 
+// Species `id` is accepted, and has these specimens and no others.
+pub spec fn State.is_species(self, id: Int, barcodes: [Text]) -> Bool {
+  @species.row(id) is not none
+    and every barcode: Text { @holds(id, barcode) == barcodes.has(barcode) }
+}
+
 pub spec fn State.keeps_whole(self, id: Int, earlier: State) -> Bool {
   @species.row(id) is not none
     and every barcode: Text { @holds(id, barcode) == earlier.holds(id, barcode) }

@@ -10,10 +10,22 @@ import ./state { State }
 pub data Successor { id: Int, name: Text?, inherited: Int }
 pub Successor is Json { writes_null = true }
 
-// Returns the species that these distinct specimens are in today, in the order of their ids.
+// `listed` has just the species that these specimens are in today, once each and in the order of
+// their ids, with their names and how many of the specimens each has.
+pub spec fn are_listed(state: State, barcodes: [Text], listed: [Successor]) -> Bool {
+  (every barcode in barcodes { listed.any(successor => state.holds(successor.id, barcode)) })
+    and (every i in 1..listed.size { listed[i - 1].id < listed[i].id })
+    and every successor in listed {
+      barcodes.any(barcode => state.holds(successor.id, barcode))
+        and successor.inherited == barcodes.count(barcode => state.holds(successor.id, barcode))
+        and state.species.row(successor.id) is some(species)
+        and successor.name == species.name
+    }
+}
+
+// Returns the species that these distinct specimens are in today.
 pub fn of_specimens(state: State, barcodes: [Text]) -> List<Successor> {
-  claim every barcode in barcodes { result.any(successor => state.holds(successor.id, barcode)) }
-  claim every successor in result { barcodes.any(barcode => state.holds(successor.id, barcode)) }
+  claim are_listed(state, barcodes, result)
 
   var counts = Map<Int, Int>()
   for at, barcode in barcodes {
@@ -22,6 +34,9 @@ pub fn of_specimens(state: State, barcodes: [Text]) -> List<Successor> {
     }
 
     invariant every id, _ in counts { barcodes.any(each_one => state.holds(id, each_one)) }
+    invariant every id: Int {
+      (counts.get(id) else 0) == barcodes[..at].count(each_one => state.holds(id, each_one))
+    }
 
     counts.increment(state.specimen(barcode).species)
   }
@@ -31,8 +46,23 @@ pub fn of_specimens(state: State, barcodes: [Text]) -> List<Successor> {
     .sorted_by(successor => successor.id)
 }
 
-// Returns where the name's reference specimen is, and every other that ever went by the name.
+// Returns the name's reference specimen, and every other that ever went by the name.
+pub fn covered_by(state: State, name: Name) -> List<Text> {
+  claim result.all_distinct(barcode => barcode)
+  claim every barcode: Text {
+    result.has(barcode)
+      == (barcode == name.reference
+        or state.name_uses.row((key_of(name.spelling), barcode)) is not none)
+  }
+
+  uses = state.name_uses.all().under(key_of(name.spelling)).keys()
+  var barcodes = uses.map<Text>(use => use.1)
+  barcodes.push_unique(name.reference)
+  barcodes
+}
+
 pub fn of_name(state: State, name: Name) -> List<Successor> {
+  claim are_listed(state, covered_by(state, name), result)
   claim result.any(successor => state.holds(successor.id, name.reference))
   claim every barcode: Text {
     if state.name_uses.row((key_of(name.spelling), barcode)) is not none {
@@ -40,8 +70,5 @@ pub fn of_name(state: State, name: Name) -> List<Successor> {
     }
   }
 
-  uses = state.name_uses.all().under(key_of(name.spelling)).keys()
-  var barcodes = uses.map<Text>(use => use.1)
-  barcodes.push_unique(name.reference)
-  of_specimens(state, barcodes)
+  of_specimens(state, covered_by(state, name))
 }
