@@ -2,7 +2,7 @@
 // species, and what they leave behind of each old species stays together as another.
 import error
 import ./checklist
-import ./state { Drawing, FormerSpecies, max_regrouped, Species, State }
+import ./state { are_apart, Drawing, FormerSpecies, lists, max_regrouped, Species, State }
 
 // Returns the species that would end if each of `groups` became one.
 pub fn species_ended_by(state: State, groups: [List<Text>]) -> List<Int> {
@@ -14,8 +14,38 @@ pub fn species_ended_by(state: State, groups: [List<Text>]) -> List<Int> {
     }
   }
 
+  claim if are_apart(groups) {
+    every id: Int { result.has(id) == would_end(state, groups, id) }
+  }
+
+  claim result.all_distinct(id => id)
+
   changing = groups.filter(group => state.as_species(group) is none)
   state.species_of(changing.flat_map(group => group))
+}
+
+// One of the groups shares a specimen with this species, without being the same.
+pub spec fn would_end(state: State, groups: [List<Text>], id: Int) -> Bool {
+  any group in groups {
+    group.any(barcode => state.holds(id, barcode)) and not state.has_just(id, group)
+  }
+}
+
+// Each group is a whole species. The other specimens are together just if they were before.
+pub spec fn is_regrouped(before: State, after: State, groups: [List<Text>]) -> Bool {
+  (every group in groups {
+    any id: Int { after.is_species(id, group) }
+  }) and keeps_the_rest(before, after, groups)
+}
+
+spec fn keeps_the_rest(before: State, after: State, groups: [List<Text>]) -> Bool {
+  every one: Text {
+    every other: Text {
+      if not lists(groups, one) and not lists(groups, other) {
+        after.are_together(one, other) == before.are_together(one, other)
+      }
+    }
+  }
 }
 
 // Makes each of `groups` a species, on behalf of regrouping `by`. They mustn't share a specimen.
@@ -25,9 +55,43 @@ pub fn redraw(edit state: State, groups: [List<Text>], by: Int) -> List<Int> {
   claim if (old state).places_every_specimen() { state.places_every_specimen() }
   claim identical(state.names, old state.names)
   claim spares_others(old state, state, species_ended_by(old state, groups))
+  claim if succeeds and are_apart(groups) and (old state).places_every_specimen() {
+    is_regrouped(old state, state, groups)
+      and result.size >= groups.size
+      and every at, group in groups { state.is_species(result[at], group) }
+  }
 
   ending = species_ended_by(state, groups)
   unchanged = groups.map(group => state.as_species(group))
+  prove if are_apart(groups) {
+    every at, group in groups {
+      if unchanged[at] is some(id) { state.has_just(id, group) and not group.is_empty() }
+    }
+  }
+
+  prove if are_apart(groups) and state.places_every_specimen() {
+    is_ready(state, groups, unchanged)
+  }
+
+  record_ends(edit state, ending, by)
+  state.revision += 1
+  drawn = Drawing { regrouping: by, revision: state.revision }
+  prove if are_apart(groups) and (old state).places_every_specimen() {
+    is_ready(state, groups, unchanged)
+  }
+
+  var outcome = draw_groups(edit state, groups, unchanged, drawn)
+  prove if are_apart(groups) and (old state).places_every_specimen() {
+    (every id in outcome { not ending.has(id) }) and keeps_the_rest(old state, state, groups)
+  }
+
+  outcome.append(end_species(edit state, ending))
+  outcome
+}
+
+fn record_ends(edit state: State, ending: [Int], by: Int) {
+  claim identical(state, State { ..old state, former_species: state.former_species })
+
   for id in ending {
     name = state.accepted_species(id).name
     state.former_species.insert(id, FormerSpecies {
@@ -36,12 +100,36 @@ pub fn redraw(edit state: State, groups: [List<Text>], by: Int) -> List<Int> {
       ended_by: by,
     })
   }
+}
 
-  state.revision += 1
-  drawn = Drawing { regrouping: by, revision: state.revision }
+// Returns the groups' species. `unchanged` has the species that each group is already, if any.
+fn draw_groups(
+  edit state: State,
+  groups: [List<Text>],
+  unchanged: [Int?],
+  drawn: Drawing,
+) -> List<Int> {
+  require unchanged.size == groups.size
+  claim state.keeps_specimens_of(old state)
+  claim if (old state).places_every_specimen() { state.places_every_specimen() }
+  claim identical(state.names, old state.names)
+  claim moves_only_changing(old state, state, groups, unchanged)
+  claim if succeeds and is_ready(old state, groups, unchanged) {
+    result.size == groups.size and has_drawn(old state, state, groups, result)
+  }
+
+  spec is_sound = is_ready(state, groups, unchanged)
   var outcome = List<Int>()
   for at, group in groups {
-    invariant spares_others(old state, state, ending)
+    invariant moves_only_changing(old state, state, groups, unchanged)
+    invariant outcome.size == at
+    invariant if (old state).places_every_specimen() { state.places_every_specimen() }
+    invariant if is_sound { has_drawn(old state, state, groups, outcome) }
+    invariant if is_sound {
+      every later in at..groups.size {
+        if unchanged[later] is some(id) { state.is_species(id, groups[later]) }
+      }
+    }
 
     if unchanged[at] is some(id) {
       state.species.put(id, Species { ..state.accepted_species(id), drawn })
@@ -51,16 +139,80 @@ pub fn redraw(edit state: State, groups: [List<Text>], by: Int) -> List<Int> {
     }
   }
 
+  outcome
+}
+
+spec fn is_ready(state: State, groups: [List<Text>], unchanged: [Int?]) -> Bool {
+  are_apart(groups)
+    and state.places_every_specimen()
+    and unchanged.size == groups.size
+    and every at, group in groups {
+      if unchanged[at] is some(id) { state.is_species(id, group) }
+    }
+}
+
+// No species is removed, and a specimen only moves to a new one, with a group that's changing.
+spec fn moves_only_changing(
+  before: State,
+  after: State,
+  groups: [List<Text>],
+  unchanged: [Int?],
+) -> Bool {
+  (every id: Int {
+    if before.species.row(id) is not none { after.species.row(id) is not none }
+  })
+    and every barcode: Text {
+      after.specimens.row(barcode) == before.specimens.row(barcode)
+        or (after.specimens.row(barcode) is some(moved)
+          and before.species.row(moved.species) is none
+          and any at, group in groups {
+            group.has(barcode) and at < unchanged.size and unchanged[at] is none
+          })
+    }
+}
+
+// The first few groups are now the species `ids`, which are new unless they were just the same
+// before.
+spec fn has_drawn(before: State, after: State, groups: [List<Text>], ids: [Int]) -> Bool {
+  ids.size <= groups.size
+    and (every at, id in ids { after.is_species(id, groups[at]) })
+    and (every at, id in ids {
+      before.species.row(id) is none or before.has_just(id, groups[at])
+    })
+}
+
+// Removes these species, and returns the new ones that are formed of what was left in them.
+fn end_species(edit state: State, ending: [Int]) -> List<Int> {
+  claim state.keeps_specimens_of(old state)
+  claim if (old state).places_every_specimen() { state.places_every_specimen() }
+  claim identical(state.names, old state.names)
+  claim if (old state).places_every_specimen() { keeps_groups(old state, state) }
+  claim spares_others(old state, state, ending)
+
+  var formed = List<Int>()
   for id in ending {
+    invariant spares_others(old state, state, ending)
+    invariant if (old state).places_every_specimen() {
+      state.places_every_specimen() and keeps_groups(old state, state)
+    }
+
     left_behind = state.members(id)
     if not left_behind.is_empty() {
-      outcome.push(form_species(edit state, left_behind, state.accepted_species(id).drawn))
+      formed.push(form_species(edit state, left_behind, state.accepted_species(id).drawn))
     }
 
     state.species.remove(id)
   }
 
-  outcome
+  formed
+}
+
+spec fn keeps_groups(before: State, after: State) -> Bool {
+  every one: Text {
+    every other: Text {
+      after.are_together(one, other) == before.are_together(one, other)
+    }
+  }
 }
 
 // Every species that isn't `ending` is still accepted, and has just the specimens that it had.

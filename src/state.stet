@@ -112,10 +112,29 @@ pub spec fn State.holds(self, id: Int, barcode: Text) -> Bool {
   @specimens.row(barcode) is some(specimen) and specimen.species == id
 }
 
-// Species `id` is accepted, and has these specimens and no others.
+pub spec fn State.has_just(self, id: Int, barcodes: [Text]) -> Bool {
+  every barcode: Text { @holds(id, barcode) == barcodes.has(barcode) }
+}
+
 pub spec fn State.is_species(self, id: Int, barcodes: [Text]) -> Bool {
-  @species.row(id) is not none
-    and every barcode: Text { @holds(id, barcode) == barcodes.has(barcode) }
+  @species.row(id) is not none and @has_just(id, barcodes)
+}
+
+pub spec fn State.are_together(self, one: Text, other: Text) -> Bool {
+  @specimens.row(one) is some(specimen) and @holds(specimen.species, other)
+}
+
+pub spec fn lists(groups: [List<Text>], barcode: Text) -> Bool {
+  any group in groups { group.has(barcode) }
+}
+
+// No specimen is listed twice, in one group or in two.
+pub spec fn are_apart(groups: [List<Text>]) -> Bool {
+  every at, group in groups {
+    group.all_distinct(barcode => barcode) and every earlier in 0..at {
+      every barcode in group { not groups[earlier].has(barcode) }
+    }
+  }
 }
 
 pub spec fn State.keeps_whole(self, id: Int, earlier: State) -> Bool {
@@ -126,6 +145,7 @@ pub spec fn State.keeps_whole(self, id: Int, earlier: State) -> Bool {
 // Returns the barcodes of a species' specimens, in order.
 pub fn State.members(self, id: Int) -> List<Text> {
   claim every barcode: Text { result.has(barcode) == @holds(id, barcode) }
+  claim result.all_distinct(barcode => barcode)
 
   @specimens.all_with_key(it => it.species, id).keys()
 }
@@ -142,15 +162,47 @@ pub fn State.species_of(self, barcodes: [Text]) -> List<Int> {
     @specimens.row(barcode) is some(specimen) and result.has(specimen.species)
   }
 
+  claim every id in result {
+    any barcode in barcodes { @holds(id, barcode) }
+  }
+
+  claim result.all_distinct(id => id)
+
   Set.of(barcodes.map(barcode => @specimen(barcode).species)).keys().sorted()
 }
 
 // Returns the species that has just these specimens, which have to be distinct, if there is one.
 pub fn State.as_species(self, barcodes: [Text]) -> Int? {
+  claim if barcodes.all_distinct(barcode => barcode) and not barcodes.is_empty() {
+    every id: Int { (result == some(id)) == @has_just(id, barcodes) }
+  }
+
+  claim if barcodes.is_empty() { result is none }
+
   id = @specimen(try barcodes.first()).species
-  is_whole =
-    @size_of(id) == barcodes.size and barcodes.all(barcode => @specimen(barcode).species == id)
+  size = @size_of(id)
+  prove if barcodes.all_distinct(barcode => barcode)
+      and barcodes.all(barcode => @holds(id, barcode)) {
+    (size == barcodes.size) == @has_just(id, barcodes)
+  } by {
+    count_members(self, id, barcodes)
+  }
+
+  is_whole = size == barcodes.size and barcodes.all(barcode => @specimen(barcode).species == id)
   if is_whole { id } else { none }
+}
+
+// If distinct specimens are all in one species, counting them shows whether they're all of it.
+proof fn count_members(state: State, id: Int, barcodes: [Text]) {
+  require barcodes.all_distinct(barcode => barcode),
+    every barcode in barcodes { state.holds(id, barcode) }
+  claim (state.specimens.rows_with(it => it.species, id).size() == barcodes.size)
+    == state.has_just(id, barcodes)
+
+  members = state.specimens.rows_with(it => it.species, id).keys()
+  prove every barcode: Text { members.has(barcode) == state.holds(id, barcode) }
+  pigeonhole(barcodes, barcode => barcode, members)
+  if state.has_just(id, barcodes) { pigeonhole(members, barcode => barcode, barcodes) }
 }
 
 // Returns the specimens that a species has, or had when it ended.
