@@ -3,7 +3,7 @@ import error
 import json { Json }
 import ./checklist
 import ./regroup
-import ./state { Barcode, Decision, Regrouping, Species, SpeciesSummary, State }
+import ./state { are_apart, Barcode, Decision, lists, Regrouping, Species, SpeciesSummary, State }
 
 // One species as a botanist would have it: all the specimens of `species`, and `specimens` too.
 pub data Group is Json { species: List<Int> = [], specimens: List<Barcode> = [] }
@@ -12,8 +12,23 @@ pub data Group is Json { species: List<Int> = [], specimens: List<Barcode> = [] 
 // Returns each group's barcodes in order. Fails unless they're all known, and no two groups share
 // one.
 pub fn spell_out(state: State, groups: [Group]) -> List<List<Text>> {
-  var lists = List<List<Text>>(), listed = Set<Text>()
+  claim if succeeds {
+    are_apart(result) and result.size == groups.size and every at, group in groups {
+      every barcode: Text { result[at].has(barcode) == means(state, group, barcode) }
+    }
+  }
+
+  var spelled = List<List<Text>>(), listed = Set<Text>()
   for at, group in groups {
+    invariant spelled.size == at and are_apart(spelled)
+    invariant every i in 0..at {
+      every barcode in spelled[i] { listed.has(barcode) }
+    }
+
+    invariant every i in 0..at {
+      every barcode: Text { spelled[i].has(barcode) == means(state, groups[i], barcode) }
+    }
+
     barcodes = barcodes_in(state, group, "groups[{at}]")
     if listed.has_any(barcodes) {
       overlap = error.new(422, "A specimen can be in only one group.", code: "groups_overlap")
@@ -22,15 +37,28 @@ pub fn spell_out(state: State, groups: [Group]) -> List<List<Text>> {
 
     listed.add_all(barcodes)
     regroup.check_regrouped(listed.size)
-    lists.push(barcodes.keys().sorted())
+    spelled.push(barcodes.keys().sorted())
   }
 
-  lists
+  spelled
+}
+
+spec fn means(state: State, group: Group, barcode: Text) -> Bool {
+  group.specimens.any(listed => listed == barcode)
+    or any id in group.species { state.once_held(id, barcode) }
 }
 
 fn barcodes_in(state: State, group: Group, field: Str) -> Set<Text> {
+  claim if succeeds {
+    every barcode: Text { result.has(barcode) == means(state, group, barcode) }
+  }
+
   var barcodes = Set<Text>()
   for at, barcode in group.specimens {
+    invariant every other: Text {
+      barcodes.has(other) == group.specimens[..at].any(listed => listed == other)
+    }
+
     if not state.specimens.has(barcode) {
       fail checklist.unknown_specimen("{field}.specimens[{at}]")
     }
@@ -38,7 +66,14 @@ fn barcodes_in(state: State, group: Group, field: Str) -> Set<Text> {
     barcodes.add(barcode)
   }
 
-  for id in Set.of(group.species) {
+  ids = Set.of(group.species).keys()
+  for done, id in ids {
+    invariant every barcode: Text {
+      barcodes.has(barcode)
+        == (group.specimens.any(listed => listed == barcode)
+          or ids[..done].any(earlier => state.once_held(earlier, barcode)))
+    }
+
     specimens = state.specimens_once_in(id) else {
       unknown = error.new(422, "There's no species {id}.", code: "unknown_species")
       fail error.with_field(unknown, "{field}.species")
@@ -143,21 +178,117 @@ pub fn conflicts(state: State, groups: [List<Text>], seen: Int, by_curator: Bool
 // Returns a regrouping's groups, along with the specimens that were filed too late for its author
 // to see. Those go with their species if it all goes to one group, and otherwise stay behind.
 pub fn with_newcomers(state: State, regrouping: Regrouping) -> List<List<Text>> {
-  var groups = copy regrouping.groups, group_of = Map<Text, Int>()
-  for at, group in groups {
-    for barcode in group { group_of[barcode] = at }
+  claim if are_apart(regrouping.groups) {
+    are_apart(result) and result.size == regrouping.groups.size
   }
 
-  for id in state.species_of(group_of.keys()) {
-    members = state.members(id)
-    known = members.filter(barcode => state.specimen(barcode).filed <= regrouping.base)
-    if known.is_empty() or not known.all(barcode => group_of.has(barcode)) { continue }
+  claim if are_apart(regrouping.groups) {
+    every at, sent in regrouping.groups {
+      every barcode: Text {
+        result[at].has(barcode)
+          == (sent.has(barcode)
+            or state.specimens.row(barcode) is some(specimen)
+              and goes_whole(state, regrouping, specimen.species, at))
+      }
+    }
+  }
 
-    destinations = Set.of(members.filter_map(barcode => group_of.get(barcode))).keys()
-    if destinations is [only] {
+  var groups = copy regrouping.groups
+  group_of = positions(groups)
+  prove every barcode: Text { group_of.has(barcode) == lists(groups, barcode) }
+  prove if are_apart(groups) {
+    every at, group in groups {
+      every barcode: Text { group.has(barcode) == (group_of.get(barcode) == some(at)) }
+    }
+  }
+
+  sources = state.species_of(group_of.keys())
+  for done, id in sources {
+    invariant groups.size == regrouping.groups.size
+    invariant if are_apart(regrouping.groups) {
+      every group in groups { group.all_distinct(barcode => barcode) }
+    }
+
+    invariant if are_apart(regrouping.groups) {
+      every at, sent in regrouping.groups {
+        every barcode: Text {
+          groups[at].has(barcode)
+            == (sent.has(barcode)
+              or state.specimens.row(barcode) is some(specimen)
+                and sources[..done].has(specimen.species)
+                and goes_whole(state, regrouping, specimen.species, at))
+        }
+      }
+    }
+
+    members = state.members(id)
+    chosen = destination(state, members, group_of, regrouping.base)
+    prove if are_apart(regrouping.groups) {
+      every at: Int {
+        (chosen == some(at)) == goes_whole(state, regrouping, id, at)
+      }
+    }
+
+    prove not sources[..done].has(id)
+    if chosen is some(only) {
       groups[only].append(members.filter(barcode => not group_of.has(barcode)))
     }
   }
 
   groups
+}
+
+// The author saw some of species `id`, and put all that they saw or listed of it in one group.
+spec fn goes_whole(state: State, regrouping: Regrouping, id: Int, at: Int) -> Bool {
+  0 <= at < regrouping.groups.size
+    and (any barcode: Text {
+      state.holds(id, barcode) and was_filed(state, barcode, regrouping.base)
+    })
+    and every barcode: Text {
+      if state.holds(id, barcode)
+          and (was_filed(state, barcode, regrouping.base) or lists(regrouping.groups, barcode)) {
+        regrouping.groups[at].has(barcode)
+      }
+    }
+}
+
+spec fn was_filed(state: State, barcode: Text, by: Int) -> Bool {
+  state.specimens.row(barcode) is some(specimen) and specimen.filed <= by
+}
+
+// Returns the position of each specimen's group.
+fn positions(groups: [List<Text>]) -> Map<Text, Int> {
+  claim every barcode, at in result { 0 <= at < groups.size and groups[at].has(barcode) }
+  claim every group in groups {
+    every barcode in group { result.has(barcode) }
+  }
+
+  var group_of = Map<Text, Int>()
+  for at, group in groups {
+    for barcode in group { group_of[barcode] = at }
+  }
+
+  group_of
+}
+
+// Returns the group that a species' specimens all go to, as far as revision `base` had them.
+fn destination(state: State, members: [Text], group_of: Map<Text, Int>, base: Int) -> Int? {
+  claim every at: Int {
+    (result == some(at))
+      == (members.any(barcode => was_filed(state, barcode, base)) and every barcode in members {
+        if was_filed(state, barcode, base) or group_of.has(barcode) {
+          group_of.get(barcode) == some(at)
+        }
+      })
+  }
+
+  known = members.filter(barcode => state.specimen(barcode).filed <= base)
+  prove every barcode in known { members.has(barcode) and was_filed(state, barcode, base) }
+  prove every barcode in members {
+    if was_filed(state, barcode, base) { known.has(barcode) }
+  }
+
+  if not known.all(barcode => group_of.has(barcode)) { return none }
+  only = try group_of.get(try known.first())
+  if members.all(barcode => (group_of.get(barcode) else only) == only) { only } else { none }
 }

@@ -207,7 +207,16 @@ proof fn count_members(state: State, id: Int, barcodes: [Text]) {
 
 // Returns the specimens that a species has, or had when it ended.
 pub fn State.specimens_once_in(self, id: Int) -> List<Text>? {
+  claim if result is some(barcodes) {
+    every barcode: Text { barcodes.has(barcode) == @once_held(id, barcode) }
+  }
+
   if @species.has(id) { @members(id) } else { @former_species.get(id)?.specimens }
+}
+
+pub spec fn State.once_held(self, id: Int, barcode: Text) -> Bool {
+  if @species.row(id) is not none { return @holds(id, barcode) }
+  @former_species.row(id) is some(former) and former.specimens.has(barcode)
 }
 
 // Returns the names whose reference specimen is one of these.
