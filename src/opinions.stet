@@ -3,7 +3,9 @@ import error
 import json { Json }
 import ./checklist
 import ./regroup
-import ./state { are_apart, Barcode, Decision, lists, Regrouping, Species, SpeciesSummary, State }
+import ./state {
+  are_apart, Barcode, Decision, lists, max_regrouped, Regrouping, Species, SpeciesSummary, State,
+}
 
 // One species as a botanist would have it: all the specimens of `species`, and `specimens` too.
 pub data Group is Json { species: List<Int> = [], specimens: List<Barcode> = [] }
@@ -97,6 +99,23 @@ pub fn submit(edit state: State, take regrouping: Regrouping, by_curator: Bool) 
       and identical(state.specimens, old state.specimens)
   }
 
+  // It's merged just if nothing contradicts it, and the species are then as it asked.
+  claim if succeeds and is_well_formed(old state, old regrouping) {
+    whole = with_newcomers(old state, old regrouping)
+    is_merged = state.regroupings.row(result)?.status == some(:merged)
+    is_merged == is_compatible(old state, whole, (old regrouping).base, by_curator)
+      and if is_merged { regroup.is_regrouped(old state, state, whole) }
+  }
+
+  claim if with_newcomers(old state, old regrouping) returns whole {
+    if 0 <= (old regrouping).base <= (old state).revision
+        and is_well_formed(old state, old regrouping)
+        and regroup.reach(old state, (old regrouping).groups) <= max_regrouped
+        and regroup.fits(old state, whole) {
+      succeeds
+    }
+  }
+
   check_base(state, regrouping.base)
   regroup.check_reach(state, regrouping.groups)
   id = state.regroupings.size() + 1
@@ -114,6 +133,28 @@ pub fn submit(edit state: State, take regrouping: Regrouping, by_curator: Bool) 
 
   state.regroupings.insert(id, regrouping)
   id
+}
+
+// Both hold of whatever a route submits or accepts.
+spec fn is_well_formed(state: State, regrouping: Regrouping) -> Bool {
+  are_apart(regrouping.groups) and state.places_every_specimen()
+}
+
+spec fn is_compatible(state: State, groups: [List<Text>], seen: Int, by_curator: Bool) -> Bool {
+  every id: Int { not is_contested(state, groups, id, seen, by_curator) }
+}
+
+spec fn is_contested(
+  state: State,
+  groups: [List<Text>],
+  id: Int,
+  seen: Int,
+  by_curator: Bool,
+) -> Bool {
+  state.species.row(id) is some(species)
+    and regroup.would_end(state, groups, id)
+    and ((species.drawn is some(drawn) and drawn.revision > seen)
+      or (species.is_disputed and not by_curator))
 }
 
 // No specimen leaves or joins a species that was drawn after revision `seen`. Unless it's by the
@@ -135,6 +176,26 @@ fn apply(edit state: State, groups: [List<Text>], by: Int) -> List<SpeciesSummar
 pub fn accept(edit state: State, id: Int, take decision: Decision) -> List<SpeciesSummary> {
   claim spares_protected(old state, state, (old decision).seen, by_curator: true)
 
+  claim if succeeds {
+    (old state).regroupings.row(id) is some(sent)
+      and sent.status is :rival
+      and state.regroupings.row(id)?.status == some(:accepted)
+      and if is_well_formed(old state, sent) {
+        regroup.is_regrouped(old state, state, with_newcomers(old state, sent))
+      }
+  }
+
+  claim if (old state).regroupings.row(id) is some(sent) and sent.status is :rival {
+    if with_newcomers(old state, sent) returns whole {
+      if 0 <= (old decision).seen <= (old state).revision
+          and is_well_formed(old state, sent)
+          and regroup.reach(old state, sent.groups) <= max_regrouped
+          and regroup.fits(old state, whole) {
+        succeeds == is_compatible(old state, whole, (old decision).seen, by_curator: true)
+      }
+    }
+  }
+
   rival = open_rival(state, id)
   check_base(state, decision.seen)
   regroup.check_reach(state, rival.groups)
@@ -149,6 +210,8 @@ pub fn accept(edit state: State, id: Int, take decision: Decision) -> List<Speci
 }
 
 pub fn reject(edit state: State, id: Int, take decision: Decision) {
+  claim identical(state, State { ..old state, regroupings: state.regroupings })
+
   rival = open_rival(state, id)
   state.regroupings.put(id, Regrouping { ..rival, status: :rejected, decision })
 }
@@ -171,6 +234,12 @@ fn check_base(state: State, base: Int) {
 
 // Returns the species that `groups` would end, and that their sender may not change.
 pub fn conflicts(state: State, groups: [List<Text>], seen: Int, by_curator: Bool) -> List<Int> {
+  claim if are_apart(groups) {
+    every id: Int {
+      result.has(id) == is_contested(state, groups, id, seen, by_curator)
+    }
+  }
+
   regroup.species_ended_by(state, groups)
     .filter(id => not state.accepted_species(id).may_be_changed(seen, by_curator))
 }

@@ -2,7 +2,9 @@
 // species, and what they leave behind of each old species stays together as another.
 import error
 import ./checklist
-import ./state { are_apart, Drawing, FormerSpecies, lists, max_regrouped, Species, State }
+import ./state {
+  are_apart, Drawing, FormerSpecies, lists, max_regrouped, max_species_size, Species, State,
+}
 
 // Returns the species that would end if each of `groups` became one.
 pub fn species_ended_by(state: State, groups: [List<Text>]) -> List<Int> {
@@ -61,6 +63,10 @@ pub fn redraw(edit state: State, groups: [List<Text>], by: Int) -> List<Int> {
       and every at, group in groups { state.is_species(result[at], group) }
   }
 
+  claim if are_apart(groups) and (old state).places_every_specimen() and fits(old state, groups) {
+    succeeds
+  }
+
   ending = species_ended_by(state, groups)
   unchanged = groups.map(group => state.as_species(group))
   prove if are_apart(groups) {
@@ -83,6 +89,18 @@ pub fn redraw(edit state: State, groups: [List<Text>], by: Int) -> List<Int> {
   var outcome = draw_groups(edit state, groups, unchanged, drawn)
   prove if are_apart(groups) and (old state).places_every_specimen() {
     (every id in outcome { not ending.has(id) }) and keeps_the_rest(old state, state, groups)
+  }
+
+  prove if (old state).places_every_specimen() {
+    every id in ending {
+      state.species.row(id) is not none and every barcode: Text {
+        if state.holds(id, barcode) { (old state).holds(id, barcode) }
+      }
+    }
+  }
+
+  prove if (old state).places_every_specimen() and fits(old state, groups) {
+    every id in ending { is_small(old state, id) and is_small(state, id) }
   }
 
   outcome.append(end_species(edit state, ending))
@@ -117,6 +135,8 @@ fn draw_groups(
   claim if succeeds and is_ready(old state, groups, unchanged) {
     result.size == groups.size and has_drawn(old state, state, groups, result)
   }
+
+  claim if groups.all(group => group.size <= max_species_size) { succeeds }
 
   spec is_sound = is_ready(state, groups, unchanged)
   var outcome = List<Int>()
@@ -189,8 +209,24 @@ fn end_species(edit state: State, ending: [Int]) -> List<Int> {
   claim if (old state).places_every_specimen() { keeps_groups(old state, state) }
   claim spares_others(old state, state, ending)
 
+  claim if (old state).places_every_specimen()
+      and ending.all_distinct(id => id)
+      and every id in ending {
+        (old state).species.row(id) is not none and is_small(old state, id)
+      } {
+    succeeds
+  }
+
   var formed = List<Int>()
-  for id in ending {
+  for done, id in ending {
+    invariant if ending.all_distinct(it => it) {
+      every later in done..ending.size {
+        if (old state).species.row(ending[later]) is not none {
+          state.keeps_whole(ending[later], old state)
+        }
+      }
+    }
+
     invariant spares_others(old state, state, ending)
     invariant if (old state).places_every_specimen() {
       state.places_every_specimen() and keeps_groups(old state, state)
@@ -230,7 +266,8 @@ fn form_species(edit state: State, barcodes: [Text], drawn: Drawing?) -> Int {
     if (old state).species.row(id) is not none { state.species.row(id) is not none }
   }
 
-  claim if fails { identical(state.specimens, old state.specimens) }
+  claim fails == (barcodes.size > max_species_size)
+  claim if fails { identical(state, old state) }
   claim if succeeds {
     (old state).species.row(result) is none and every barcode: Text {
       if barcodes.has(barcode) {
@@ -258,9 +295,25 @@ fn form_species(edit state: State, barcodes: [Text], drawn: Drawing?) -> Int {
 }
 
 // Fails if the species that `groups` draw on are too large to regroup in one change.
-pub fn check_reach(state: State, groups: [List<Text>]) {
-  sources = state.species_of(groups.flat_map(group => group))
-  check_regrouped(sources.sum(id => state.size_of(id)))
+pub fn check_reach(state: State, groups: [List<Text>]) { check_regrouped(reach(state, groups)) }
+
+pub fn reach(state: State, groups: [List<Text>]) -> Int {
+  state.species_of(groups.flat_map(group => group)).sum(id => state.size_of(id))
+}
+
+// No group has more specimens than a species may, and nor has any species.
+pub spec fn fits(state: State, groups: [List<Text>]) -> Bool {
+  (every group in groups { group.size <= max_species_size })
+    and every id: Int { is_small(state, id) }
+}
+
+spec fn is_small(state: State, id: Int) -> Bool {
+  every barcodes: List<Text> {
+    if barcodes.all_distinct(barcode => barcode)
+        and barcodes.all(barcode => state.holds(id, barcode)) {
+      barcodes.size <= max_species_size
+    }
+  }
 }
 
 pub fn check_regrouped(count: Int) {
