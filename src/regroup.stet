@@ -1,5 +1,7 @@
 // Splitting and combining. Both are one operation: each of some groups of specimens becomes a
 // species, and what they leave behind of each old species stays together as another.
+part regroup_specs
+
 import error
 import ./checklist
 import ./state {
@@ -24,30 +26,6 @@ pub fn species_ended_by(state: State, groups: [List<Text>]) -> List<Int> {
 
   changing = groups.filter(group => state.as_species(group) is none)
   state.species_of(changing.flat_map(group => group))
-}
-
-// One of the groups shares a specimen with this species, without being the same.
-pub spec fn would_end(state: State, groups: [List<Text>], id: Int) -> Bool {
-  any group in groups {
-    group.any(barcode => state.holds(id, barcode)) and not state.has_just(id, group)
-  }
-}
-
-// Each group is a whole species. The other specimens are together just if they were before.
-pub spec fn is_regrouped(before: State, after: State, groups: [List<Text>]) -> Bool {
-  (every group in groups {
-    any id: Int { after.is_species(id, group) }
-  }) and keeps_the_rest(before, after, groups)
-}
-
-spec fn keeps_the_rest(before: State, after: State, groups: [List<Text>]) -> Bool {
-  every one: Text {
-    every other: Text {
-      if not lists(groups, one) and not lists(groups, other) {
-        after.are_together(one, other) == before.are_together(one, other)
-      }
-    }
-  }
 }
 
 // Makes each of `groups` a species, on behalf of regrouping `by`. They mustn't share a specimen.
@@ -162,45 +140,6 @@ fn draw_groups(
   outcome
 }
 
-spec fn is_ready(state: State, groups: [List<Text>], unchanged: [Int?]) -> Bool {
-  are_apart(groups)
-    and state.places_every_specimen()
-    and unchanged.size == groups.size
-    and every at, group in groups {
-      if unchanged[at] is some(id) { state.is_species(id, group) }
-    }
-}
-
-// No species is removed, and a specimen only moves to a new one, with a group that's changing.
-spec fn moves_only_changing(
-  before: State,
-  after: State,
-  groups: [List<Text>],
-  unchanged: [Int?],
-) -> Bool {
-  (every id: Int {
-    if before.species.row(id) is not none { after.species.row(id) is not none }
-  })
-    and every barcode: Text {
-      after.specimens.row(barcode) == before.specimens.row(barcode)
-        or (after.specimens.row(barcode) is some(moved)
-          and before.species.row(moved.species) is none
-          and any at, group in groups {
-            group.has(barcode) and at < unchanged.size and unchanged[at] is none
-          })
-    }
-}
-
-// The first few groups are now the species `ids`, which are new unless they were just the same
-// before.
-spec fn has_drawn(before: State, after: State, groups: [List<Text>], ids: [Int]) -> Bool {
-  ids.size <= groups.size
-    and (every at, id in ids { after.is_species(id, groups[at]) })
-    and (every at, id in ids {
-      before.species.row(id) is none or before.has_just(id, groups[at])
-    })
-}
-
 // Removes these species, and returns the new ones that are formed of what was left in them.
 fn end_species(edit state: State, ending: [Int]) -> List<Int> {
   claim state.keeps_specimens_of(old state)
@@ -241,21 +180,6 @@ fn end_species(edit state: State, ending: [Int]) -> List<Int> {
   }
 
   formed
-}
-
-spec fn keeps_groups(before: State, after: State) -> Bool {
-  every one: Text {
-    every other: Text {
-      after.are_together(one, other) == before.are_together(one, other)
-    }
-  }
-}
-
-// Every species that isn't `ending` is still accepted, and has just the specimens that it had.
-pub spec fn spares_others(before: State, after: State, ending: [Int]) -> Bool {
-  every id: Int {
-    if before.species.row(id) is not none and not ending.has(id) { after.keeps_whole(id, before) }
-  }
 }
 
 fn form_species(edit state: State, barcodes: [Text], drawn: Drawing?) -> Int {
@@ -299,21 +223,6 @@ pub fn check_reach(state: State, groups: [List<Text>]) { check_regrouped(reach(s
 
 pub fn reach(state: State, groups: [List<Text>]) -> Int {
   state.species_of(groups.flat_map(group => group)).sum(id => state.size_of(id))
-}
-
-// No group has more specimens than a species may, and nor has any species.
-pub spec fn fits(state: State, groups: [List<Text>]) -> Bool {
-  (every group in groups { group.size <= max_species_size })
-    and every id: Int { is_small(state, id) }
-}
-
-spec fn is_small(state: State, id: Int) -> Bool {
-  every barcodes: List<Text> {
-    if barcodes.all_distinct(barcode => barcode)
-        and barcodes.all(barcode => state.holds(id, barcode)) {
-      barcodes.size <= max_species_size
-    }
-  }
 }
 
 pub fn check_regrouped(count: Int) {
