@@ -107,6 +107,15 @@ pub fn submit(edit state: State, take regrouping: Regrouping, by_curator: Bool) 
       and if is_merged { regroup.is_regrouped(old state, state, whole) }
   }
 
+  claim if succeeds and is_well_formed(old state, old regrouping) {
+    whole = with_newcomers(old state, old regrouping)
+    if state.regroupings.row(result)?.status == some(:merged) {
+      regroup.is_marked(old state, state, whole, result)
+    } else {
+      marks_contested(old state, state, whole, (old regrouping).base, by_curator)
+    }
+  }
+
   claim if with_newcomers(old state, old regrouping) returns whole {
     if 0 <= (old regrouping).base <= (old state).revision
         and is_well_formed(old state, old regrouping)
@@ -126,13 +135,27 @@ pub fn submit(edit state: State, take regrouping: Regrouping, by_curator: Bool) 
     regrouping.outcome = apply(edit state, groups, by: id)
   } else {
     regrouping.status = :rival
-    for species in contested {
-      state.species.put(species, Species { ..state.accepted_species(species), is_disputed: true })
-    }
+    mark_disputed(edit state, contested)
   }
 
   state.regroupings.insert(id, regrouping)
   id
+}
+
+fn mark_disputed(edit state: State, ids: [Int]) {
+  claim identical(state, State { ..old state, species: state.species })
+  claim every id: Int {
+    if ids.has(id) {
+      (old state).species.row(id) is some(species)
+        and state.species.row(id) == some(Species { ..species, is_disputed: true })
+    } else {
+      state.species.row(id) == (old state).species.row(id)
+    }
+  }
+
+  for id in ids {
+    state.species.put(id, Species { ..state.accepted_species(id), is_disputed: true })
+  }
 }
 
 // Both hold of whatever a route submits or accepts.
@@ -155,6 +178,24 @@ spec fn is_contested(
     and regroup.would_end(state, groups, id)
     and ((species.drawn is some(drawn) and drawn.revision > seen)
       or (species.is_disputed and not by_curator))
+}
+
+// The species that were contested are now disputed, and no species has changed in any other way.
+spec fn marks_contested(
+  before: State,
+  after: State,
+  groups: [List<Text>],
+  seen: Int,
+  by_curator: Bool,
+) -> Bool {
+  every id: Int {
+    if is_contested(before, groups, id, seen, by_curator) {
+      before.species.row(id) is some(species)
+        and after.species.row(id) == some(Species { ..species, is_disputed: true })
+    } else {
+      after.species.row(id) == before.species.row(id)
+    }
+  }
 }
 
 // No specimen leaves or joins a species that was drawn after revision `seen`. Unless it's by the
@@ -181,7 +222,9 @@ pub fn accept(edit state: State, id: Int, take decision: Decision) -> List<Speci
       and sent.status is :rival
       and state.regroupings.row(id)?.status == some(:accepted)
       and if is_well_formed(old state, sent) {
-        regroup.is_regrouped(old state, state, with_newcomers(old state, sent))
+        whole = with_newcomers(old state, sent)
+        regroup.is_regrouped(old state, state, whole)
+          and regroup.is_marked(old state, state, whole, id)
       }
   }
 

@@ -41,6 +41,10 @@ pub fn redraw(edit state: State, groups: [List<Text>], by: Int) -> List<Int> {
       and every at, group in groups { state.is_species(result[at], group) }
   }
 
+  claim if succeeds and are_apart(groups) and (old state).places_every_specimen() {
+    is_marked(old state, state, groups, by)
+  }
+
   claim if are_apart(groups) and (old state).places_every_specimen() and fits(old state, groups) {
     succeeds
   }
@@ -114,7 +118,12 @@ fn draw_groups(
     result.size == groups.size and has_drawn(old state, state, groups, result)
   }
 
+  claim if succeeds and is_ready(old state, groups, unchanged) {
+    has_marked(old state, state, groups, groups.size, drawn)
+  }
+
   claim if groups.all(group => group.size <= max_species_size) { succeeds }
+  claim state.revision == old state.revision
 
   spec is_sound = is_ready(state, groups, unchanged)
   var outcome = List<Int>()
@@ -123,17 +132,29 @@ fn draw_groups(
     invariant outcome.size == at
     invariant if (old state).places_every_specimen() { state.places_every_specimen() }
     invariant if is_sound { has_drawn(old state, state, groups, outcome) }
+    invariant if is_sound { has_marked(old state, state, groups, at, drawn) }
     invariant if is_sound {
       every later in at..groups.size {
         if unchanged[later] is some(id) { state.is_species(id, groups[later]) }
       }
     }
 
+    prove if is_sound {
+      every barcode in group { has_same_marks(old state, state, barcode) }
+    }
+
+    spec was = state
     if unchanged[at] is some(id) {
       state.species.put(id, Species { ..state.accepted_species(id), drawn })
       outcome.push(id)
     } else {
       outcome.push(form_species(edit state, group, drawn))
+    }
+
+    prove if is_sound { has_marks(was, state, group, drawn) }
+    prove if is_sound { has_marks(old state, state, group, drawn) }
+    prove if is_sound {
+      every barcode: Text { group.has(barcode) or has_same_marks(was, state, barcode) }
     }
   }
 
@@ -147,6 +168,10 @@ fn end_species(edit state: State, ending: [Int]) -> List<Int> {
   claim identical(state.names, old state.names)
   claim if (old state).places_every_specimen() { keeps_groups(old state, state) }
   claim spares_others(old state, state, ending)
+  claim state.revision == old state.revision
+  claim if (old state).places_every_specimen() {
+    every barcode: Text { has_same_marks(old state, state, barcode) }
+  }
 
   claim if (old state).places_every_specimen()
       and ending.all_distinct(id => id)
@@ -167,6 +192,10 @@ fn end_species(edit state: State, ending: [Int]) -> List<Int> {
     }
 
     invariant spares_others(old state, state, ending)
+    invariant if (old state).places_every_specimen() {
+      every barcode: Text { has_same_marks(old state, state, barcode) }
+    }
+
     invariant if (old state).places_every_specimen() {
       state.places_every_specimen() and keeps_groups(old state, state)
     }
@@ -200,6 +229,14 @@ fn form_species(edit state: State, barcodes: [Text], drawn: Drawing?) -> Int {
         state.specimens.row(barcode) == (old state).specimens.row(barcode)
       }
     }
+  }
+
+  claim state.revision == old state.revision
+  claim if succeeds {
+    state.species.differs_only_at(old state.species, result)
+      and state.species.row(result) is some(formed)
+      and formed.drawn == drawn
+      and formed.is_disputed == barcodes.any(barcode => (old state).is_disputed(barcode))
   }
 
   checklist.check_species_size(barcodes.size)

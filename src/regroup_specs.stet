@@ -25,6 +25,44 @@ spec fn keeps_the_rest(before: State, after: State, groups: [List<Text>]) -> Boo
   }
 }
 
+// Each group is marked as drawn by regrouping `by`, at a new revision, and is disputed just if one
+// of its specimens was. The other specimens keep their marks.
+pub spec fn is_marked(before: State, after: State, groups: [List<Text>], by: Int) -> Bool {
+  after.revision > before.revision and has_marked(before, after, groups, groups.size, Drawing {
+    regrouping: by,
+    revision: after.revision,
+  })
+}
+
+// The same, for the first `count` groups.
+spec fn has_marked(
+  before: State,
+  after: State,
+  groups: [List<Text>],
+  count: Int,
+  drawn: Drawing,
+) -> Bool {
+  (every at, group in groups {
+    if at < count { has_marks(before, after, group, drawn) }
+  })
+    and every barcode: Text {
+      (any at, group in groups { at < count and group.has(barcode) })
+        or has_same_marks(before, after, barcode)
+    }
+}
+
+spec fn has_marks(before: State, after: State, group: [Text], drawn: Drawing) -> Bool {
+  every barcode in group {
+    after.drawing_of(barcode) == some(drawn)
+      and after.is_disputed(barcode) == group.any(other => before.is_disputed(other))
+  }
+}
+
+spec fn has_same_marks(before: State, after: State, barcode: Text) -> Bool {
+  after.drawing_of(barcode) == before.drawing_of(barcode)
+    and after.is_disputed(barcode) == before.is_disputed(barcode)
+}
+
 // Every species that isn't `ending` is still accepted, and has just the specimens that it had.
 pub spec fn spares_others(before: State, after: State, ending: [Int]) -> Bool {
   every id: Int {

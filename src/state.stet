@@ -124,6 +124,17 @@ pub spec fn State.are_together(self, one: Text, other: Text) -> Bool {
   @specimens.row(one) is some(specimen) and @holds(specimen.species, other)
 }
 
+pub spec fn State.drawing_of(self, barcode: Text) -> Drawing? {
+  specimen = @specimens.row(barcode) else return none
+  @species.row(specimen.species)?.drawn
+}
+
+pub spec fn State.is_disputed(self, barcode: Text) -> Bool {
+  @specimens.row(barcode) is some(specimen)
+    and @species.row(specimen.species) is some(species)
+    and species.is_disputed
+}
+
 pub spec fn lists(groups: [List<Text>], barcode: Text) -> Bool {
   any group in groups { group.has(barcode) }
 }
