@@ -3,20 +3,29 @@
 import error
 import json { Json }
 import ./priority { key_of, Name, Spelling }
-import ./state { Barcode, max_species_size, Remark, Species, Specimen, State }
+import ./state {
+  Barcode, max_species_size, Remark, same_names_same_winner, Species, Specimen, State, stays_named,
+}
 
 pub data NewSpecimen is Json { barcode: Barcode, details: Remark = "", label: Spelling? = none }
 
 // Files specimens as a species of their own, and returns its id.
 pub fn found_species(edit state: State, batch: [NewSpecimen]) -> Int {
+  claim if succeeds and (old state).is_valid() { state.is_valid() }
+
+  spec before = state
   state.last_species_id += 1
   id = state.last_species_id
   state.species.insert(id, Species {})
+  proof stays_named(before, state)
+  prove if before.is_valid() { state.is_valid() }
   file_specimens(edit state, id, batch)
   id
 }
 
 pub fn file_specimens(edit state: State, id: Int, batch: [NewSpecimen]) {
+  claim if succeeds and (old state).is_valid() { state.is_valid() }
+
   if state.former_species.has(id) {
     fail error.conflict("That species has been regrouped.", code: "superseded")
   }
@@ -26,6 +35,13 @@ pub fn file_specimens(edit state: State, id: Int, batch: [NewSpecimen]) {
 
   state.revision += 1
   for at, new in batch {
+    invariant every barcode: Text {
+      state.specimens.row(barcode) == (old state).specimens.row(barcode)
+        or ((old state).specimens.row(barcode) is none
+          and state.holds(id, barcode)
+          and batch.any(listed => listed.barcode == barcode))
+    }
+
     if state.specimens.has(new.barcode) {
       taken = error.conflict("That barcode is in use.", code: "barcode_taken")
       fail error.with_field(taken, "specimens[{at}].barcode")
@@ -40,6 +56,21 @@ pub fn file_specimens(edit state: State, id: Int, batch: [NewSpecimen]) {
   }
 
   state.note_use(state.accepted_species(id).name, batch.map<Text>(new => new.barcode))
+  proof stays_named(old state, state)
+  prove if (old state).is_valid() {
+    every other: Int { state.has_same_names(old state, other) }
+  }
+
+  prove if (old state).is_valid() {
+    every other: Int { other == id or state.leaves_alone(old state, other) }
+  }
+
+  spec name = state.species.row(id)?.name
+  prove if (old state).is_valid() { state.goes_by(id, name) } by {
+    same_names_same_winner(old state, state, id, name)
+  }
+
+  prove if (old state).is_valid() { state.is_named(id) }
 }
 
 pub fn check_species_size(size: Int) {
@@ -49,6 +80,8 @@ pub fn check_species_size(size: Int) {
 }
 
 pub fn register_name(edit state: State, take name: Name) {
+  claim if succeeds and (old state).is_valid() { state.is_valid() }
+
   if state.names.has(key_of(name.spelling)) {
     fail error.conflict("That name is registered already.", code: "name_taken")
   }
@@ -58,11 +91,15 @@ pub fn register_name(edit state: State, take name: Name) {
   state.revision += 1
   id = state.specimen(name.reference).species
   state.names.insert(key_of(name.spelling), name)
+  proof stays_named(old state, state)
+  prove every other: Int { other == id or state.leaves_alone(old state, other) }
   recompute_name(edit state, id)
 }
 
 // The curator corrects a name's facts, or records or withdraws its exception.
 pub fn revise_name(edit state: State, spelling: Str, revise: fn(edit Name)) {
+  claim if succeeds and (old state).is_valid() { state.is_valid() }
+
   key = key_of(spelling)
   var name = error.found(state.names.get(key))
   old_species = state.specimen(name.reference).species
@@ -75,15 +112,35 @@ pub fn revise_name(edit state: State, spelling: Str, revise: fn(edit Name)) {
   state.revision += 1
   new_species = state.specimen(name.reference).species
   state.names.put(key, name)
+  proof stays_named(old state, state)
+  prove every other: Int {
+    other == old_species or other == new_species or state.leaves_alone(old state, other)
+  }
+
+  prove if (old state).is_valid() {
+    every other: Int {
+      other == old_species or other == new_species or state.is_named(other)
+    }
+  }
+
   recompute_name(edit state, old_species)
   if new_species != old_species { recompute_name(edit state, new_species) }
+  prove if (old state).is_valid() { state.names_every_species() }
 }
 
 fn recompute_name(edit state: State, id: Int) {
+  claim identical(state, State { ..old state, species: state.species, name_uses: state.name_uses })
+  claim state.is_named(id)
+  claim every other: Int {
+    if (old state).is_named(other) { state.is_named(other) }
+  }
+
   members = state.members(id)
   name = state.name_for(members)
   state.note_use(name, members)
   state.species.put(id, Species { ..state.accepted_species(id), name })
+  proof stays_named(old state, state)
+  prove every other: Int { other == id or state.leaves_alone(old state, other) }
 }
 
 pub fn unknown_specimen(field: Str) -> error.Error {

@@ -6,7 +6,7 @@ import server/http { Request, Response, SignedIn }
 import server/verbs { Verbs }
 import ./paging { Paging }
 import ./priority { key_of, Spelling }
-import ./state { database, Specimen, State }
+import ./state { database, Specimen, State, stays_named }
 
 pub fn add_routes(edit router: http.Router<Text>) {
   router.read("GET /relabelling", list)
@@ -120,10 +120,14 @@ fn relabel(edit state: State, barcode: Text, label: Spelling?) -> Folder {
     state.specimens.row(barcode) == some(Specimen { ..specimen, label })
   }
 
+  claim if (old state).is_valid() { state.is_valid() }
+
   // Writing the name that the list gave takes the folder off it, unless that has changed since.
   claim if succeeds and label == result.accepted_name { not result.needs_label }
 
   specimen = Specimen { ..error.found(state.specimens.get(barcode)), label }
   state.specimens.put(barcode, specimen)
+  proof stays_named(old state, state)
+  prove every id: Int { state.leaves_alone(old state, id) }
   folder(state, barcode, specimen)
 }

@@ -5,6 +5,7 @@ import ./checklist
 import ./regroup
 import ./state {
   are_apart, Barcode, Decision, lists, max_regrouped, Regrouping, Species, SpeciesSummary, State,
+  stays_named,
 }
 
 // One species as a botanist would have it: all the specimens of `species`, and `specimens` too.
@@ -125,6 +126,10 @@ pub fn submit(edit state: State, take regrouping: Regrouping, by_curator: Bool) 
     }
   }
 
+  claim if succeeds and are_apart((old regrouping).groups) and (old state).is_valid() {
+    state.is_valid()
+  }
+
   check_base(state, regrouping.base)
   regroup.check_reach(state, regrouping.groups)
   id = state.regroupings.size() + 1
@@ -138,7 +143,10 @@ pub fn submit(edit state: State, take regrouping: Regrouping, by_curator: Bool) 
     mark_disputed(edit state, contested)
   }
 
+  prove if are_apart(regrouping.groups) and (old state).is_valid() { state.is_valid() }
+  spec applied = state
   state.regroupings.insert(id, regrouping)
+  proof stays_named(applied, state)
   id
 }
 
@@ -153,9 +161,14 @@ fn mark_disputed(edit state: State, ids: [Int]) {
     }
   }
 
+  claim if (old state).is_valid() { state.is_valid() }
+
   for id in ids {
     state.species.put(id, Species { ..state.accepted_species(id), is_disputed: true })
   }
+
+  proof stays_named(old state, state)
+  prove every id: Int { state.leaves_alone(old state, id) }
 }
 
 // Both hold of whatever a route submits or accepts.
@@ -239,6 +252,8 @@ pub fn accept(edit state: State, id: Int, take decision: Decision) -> List<Speci
     }
   }
 
+  claim if succeeds and (old state).is_valid() { state.is_valid() }
+
   rival = open_rival(state, id)
   check_base(state, decision.seen)
   regroup.check_reach(state, rival.groups)
@@ -248,15 +263,20 @@ pub fn accept(edit state: State, id: Int, take decision: Decision) -> List<Speci
   }
 
   outcome = apply(edit state, groups, by: id)
+  prove if (old state).is_valid() { state.is_valid() }
+  spec applied = state
   state.regroupings.put(id, Regrouping { ..rival, status: :accepted, decision, outcome })
+  proof stays_named(applied, state)
   outcome
 }
 
 pub fn reject(edit state: State, id: Int, take decision: Decision) {
   claim identical(state, State { ..old state, regroupings: state.regroupings })
+  claim if (old state).is_valid() { state.is_valid() }
 
   rival = open_rival(state, id)
   state.regroupings.put(id, Regrouping { ..rival, status: :rejected, decision })
+  proof stays_named(old state, state)
 }
 
 fn open_rival(state: State, id: Int) -> Regrouping {

@@ -6,6 +6,7 @@ import error
 import ./checklist
 import ./state {
   are_apart, Drawing, FormerSpecies, lists, max_regrouped, max_species_size, Species, State,
+  stays_named,
 }
 
 // Returns the species that would end if each of `groups` became one.
@@ -45,6 +46,8 @@ pub fn redraw(edit state: State, groups: [List<Text>], by: Int) -> List<Int> {
     is_marked(old state, state, groups, by)
   }
 
+  claim if succeeds and are_apart(groups) and (old state).is_valid() { state.is_valid() }
+  claim identical(state.regroupings, old state.regroupings)
   claim if are_apart(groups) and (old state).places_every_specimen() and fits(old state, groups) {
     succeeds
   }
@@ -68,7 +71,18 @@ pub fn redraw(edit state: State, groups: [List<Text>], by: Int) -> List<Int> {
     is_ready(state, groups, unchanged)
   }
 
+  proof stays_named(old state, state)
+  prove if (old state).is_valid() { state.names_every_species() }
+  spec ready = state
   var outcome = draw_groups(edit state, groups, unchanged, drawn)
+  prove every id: Int {
+    if loses_specimens(ready, groups, unchanged, id) { ending.has(id) }
+  }
+
+  prove if are_apart(groups) and (old state).is_valid() {
+    every id: Int { ending.has(id) or state.is_named(id) }
+  }
+
   prove if are_apart(groups) and (old state).places_every_specimen() {
     (every id in outcome { not ending.has(id) }) and keeps_the_rest(old state, state, groups)
   }
@@ -122,6 +136,15 @@ fn draw_groups(
     has_marked(old state, state, groups, groups.size, drawn)
   }
 
+  claim if succeeds
+      and is_ready(old state, groups, unchanged)
+      and (old state).names_every_species() {
+    every id: Int {
+      state.is_named(id) or loses_specimens(old state, groups, unchanged, id)
+    }
+  }
+
+  claim identical(state.regroupings, old state.regroupings)
   claim if groups.all(group => group.size <= max_species_size) { succeeds }
   claim state.revision == old state.revision
 
@@ -132,6 +155,20 @@ fn draw_groups(
     invariant outcome.size == at
     invariant if (old state).places_every_specimen() { state.places_every_specimen() }
     invariant if is_sound { has_drawn(old state, state, groups, outcome) }
+    invariant if is_sound {
+      every later in at..groups.size {
+        every barcode in groups[later] {
+          state.specimens.row(barcode) == (old state).specimens.row(barcode)
+        }
+      }
+    }
+
+    invariant if is_sound and (old state).names_every_species() {
+      every id: Int {
+        state.is_named(id) or loses_specimens(old state, groups, unchanged, id)
+      }
+    }
+
     invariant if is_sound { has_marked(old state, state, groups, at, drawn) }
     invariant if is_sound {
       every later in at..groups.size {
@@ -146,8 +183,22 @@ fn draw_groups(
     spec was = state
     if unchanged[at] is some(id) {
       state.species.put(id, Species { ..state.accepted_species(id), drawn })
+      proof stays_named(was, state)
+      prove every other: Int { state.leaves_alone(was, other) }
+      prove every other: Int {
+        if was.is_named(other) { state.is_named(other) }
+      }
+
       outcome.push(id)
     } else {
+      prove if is_sound {
+        every other: Int {
+          if group.any(barcode => state.holds(other, barcode)) {
+            loses_specimens(old state, groups, unchanged, other)
+          }
+        }
+      }
+
       outcome.push(form_species(edit state, group, drawn))
     }
 
@@ -181,8 +232,12 @@ fn end_species(edit state: State, ending: [Int]) -> List<Int> {
     succeeds
   }
 
+  claim identical(state.regroupings, old state.regroupings)
+  claim if succeeds and is_named_but(old state, ending) { state.names_every_species() }
+
   var formed = List<Int>()
   for done, id in ending {
+    invariant if is_named_but(old state, ending) { is_named_but(state, ending[done..]) }
     invariant if ending.all_distinct(it => it) {
       every later in done..ending.size {
         if (old state).species.row(ending[later]) is not none {
@@ -205,7 +260,15 @@ fn end_species(edit state: State, ending: [Int]) -> List<Int> {
       formed.push(form_species(edit state, left_behind, state.accepted_species(id).drawn))
     }
 
+    prove if is_named_but(old state, ending) { is_named_but(state, ending[done..]) }
+    spec emptied = state
     state.species.remove(id)
+    proof stays_named(emptied, state)
+    prove every other: Int { state.leaves_alone(emptied, other) }
+    prove state.is_named(id)
+    prove every other: Int {
+      if emptied.is_named(other) { state.is_named(other) }
+    }
   }
 
   formed
@@ -239,6 +302,16 @@ fn form_species(edit state: State, barcodes: [Text], drawn: Drawing?) -> Int {
       and formed.is_disputed == barcodes.any(barcode => (old state).is_disputed(barcode))
   }
 
+  claim identical(state.regroupings, old state.regroupings)
+  claim if succeeds and (old state).places_every_specimen() {
+    state.is_named(result) and every other: Int {
+      if (old state).is_named(other)
+          and not barcodes.any(barcode => (old state).holds(other, barcode)) {
+        state.is_named(other)
+      }
+    }
+  }
+
   checklist.check_species_size(barcodes.size)
   state.last_species_id += 1
   id = state.last_species_id
@@ -250,6 +323,16 @@ fn form_species(edit state: State, barcodes: [Text], drawn: Drawing?) -> Int {
     var specimen = state.specimen(barcode)
     specimen.species = id
     state.specimens.put(barcode, specimen)
+  }
+
+  prove if (old state).places_every_specimen() { state.has_just(id, barcodes) }
+  prove if (old state).places_every_specimen() { state.goes_by(id, name) }
+  prove if (old state).places_every_specimen() { state.has_noted(id, name) }
+  proof stays_named(old state, state)
+  prove every other: Int {
+    other == id
+      or barcodes.any(barcode => (old state).holds(other, barcode))
+      or state.leaves_alone(old state, other)
   }
 
   id

@@ -131,3 +131,13 @@ spec fn keeps_groups(before: State, after: State) -> Bool {
     }
   }
 }
+
+spec fn loses_specimens(state: State, groups: [List<Text>], unchanged: [Int?], id: Int) -> Bool {
+  any at, group in groups {
+    at < unchanged.size and unchanged[at] is none and group.any(barcode => state.holds(id, barcode))
+  }
+}
+
+spec fn is_named_but(state: State, ending: [Int]) -> Bool {
+  state.places_every_specimen() and every id: Int { ending.has(id) or state.is_named(id) }
+}

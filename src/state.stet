@@ -1,5 +1,5 @@
 // The stored data. rules.stet has the rules that every change to it has to follow.
-part rules
+part invariants, rules
 
 import json { Json }
 import server/saved_state { Tx }
@@ -109,7 +109,10 @@ pub fn State.accepted_species(self, id: Int) -> Species {
 }
 
 pub spec fn State.holds(self, id: Int, barcode: Text) -> Bool {
-  @specimens.row(barcode) is some(specimen) and specimen.species == id
+  // A proof's text may be longer than any key can be.
+  barcode.size <= Size.max_items()
+    and @specimens.row(barcode) is some(specimen)
+    and specimen.species == id
 }
 
 pub spec fn State.has_just(self, id: Int, barcodes: [Text]) -> Bool {
@@ -274,8 +277,21 @@ pub spec fn State.is_name_of(self, barcodes: [Text], spelling: Spelling?) -> Boo
 
 // Records that these specimens' species goes by `name`.
 pub fn State.note_use(edit self, name: Spelling?, barcodes: [Text]) {
+  claim identical(self, State { ..old self, name_uses: @name_uses })
+  claim every use: (Text, Text) {
+    (@name_uses.row(use) is not none)
+      == ((old self).name_uses.row(use) is not none
+        or (name is some(used) and use.0 == key_of(used) and barcodes.has(use.1)))
+  }
+
   key = key_of(name else return)
-  for barcode in barcodes {
+  for done, barcode in barcodes {
+    invariant every use: (Text, Text) {
+      (@name_uses.row(use) is not none)
+        == ((old self).name_uses.row(use) is not none
+          or (use.0 == key and barcodes[..done].has(use.1)))
+    }
+
     if not @name_uses.has((key, barcode)) { @name_uses.insert((key, barcode), ()) }
   }
 }

@@ -1,0 +1,123 @@
+// What is true of the stored data between changes. rules.stet has every route prove that it keeps
+// this, and none of it runs.
+part of state
+
+pub spec fn State.is_valid(self) -> Bool {
+  opaque
+
+  @places_every_specimen()
+    and @has_every_reference()
+    and @has_groups_apart()
+    and @names_every_species()
+}
+
+pub proof fn a_new_checklist_is_valid() { claim State {}.is_valid() }
+
+pub spec fn State.has_every_reference(self) -> Bool {
+  every key: Text {
+    if @names.row(key) is some(name) { @specimens.row(name.reference) is not none }
+  }
+}
+
+pub spec fn State.has_groups_apart(self) -> Bool {
+  every id: Int {
+    if @regroupings.row(id) is some(regrouping) { are_apart(regrouping.groups) }
+  }
+}
+
+pub spec fn State.names_every_species(self) -> Bool {
+  every id: Int { @is_named(id) }
+}
+
+// If this species is accepted, its stored name is the right one, and each of its specimens is on
+// record as having gone by that name.
+pub spec fn State.is_named(self, id: Int) -> Bool {
+  opaque
+
+  // A proof's Int may be larger than any key can be.
+  if Int.min_value() <= id <= Int.max_value() and @species.row(id) is some(species) {
+    @goes_by(id, species.name) and @has_noted(id, species.name)
+  }
+}
+
+// The same rule as `is_name_of`, for whichever specimens a species has.
+pub spec fn State.goes_by(self, id: Int, spelling: Spelling?) -> Bool {
+  if spelling is none {
+    return every key: Text {
+      if @names.row(key) is some(name) and @holds(id, name.reference) { not name.is_eligible }
+    }
+  }
+
+  any own: Text {
+    @names.row(own) is some(winner)
+      and spelling == winner.spelling
+      and winner.is_eligible
+      and @holds(id, winner.reference)
+      and every key: Text {
+        if @names.row(key) is some(name) and @holds(id, name.reference) {
+          priority.holds_against(winner, name)
+        }
+      }
+  }
+}
+
+pub spec fn State.has_noted(self, id: Int, spelling: Spelling?) -> Bool {
+  if spelling is some(name) and key_of(name) returns key {
+    every barcode: Text {
+      if @holds(id, barcode) { @name_uses.row((key, barcode)) is not none }
+    }
+  }
+}
+
+pub spec fn State.keeps_uses_of(self, earlier: State) -> Bool {
+  every use: (Text, Text) {
+    if earlier.name_uses.row(use) is not none { @name_uses.row(use) is not none }
+  }
+}
+
+// Species `id` has the names that it had, and no others.
+pub spec fn State.has_same_names(self, earlier: State, id: Int) -> Bool {
+  every key: Text { @name_in(id, key) == earlier.name_in(id, key) }
+}
+
+pub spec fn State.name_in(self, id: Int, key: Text) -> Name? {
+  if @names.row(key) is some(name) and @holds(id, name.reference) { some(name) } else { none }
+}
+
+pub proof fn same_names_same_winner(before: State, after: State, id: Int, spelling: Spelling?) {
+  require before.goes_by(id, spelling), after.has_same_names(before, id)
+  claim after.goes_by(id, spelling)
+
+  prove every key: Text {
+    if before.names.row(key) is some(name) and before.holds(id, name.reference) {
+      after.name_in(id, key) == some(name)
+    }
+  }
+
+  prove every key: Text {
+    if after.names.row(key) is some(name) and after.holds(id, name.reference) {
+      before.name_in(id, key) == some(name)
+    }
+  }
+}
+
+// A change leaves a species rightly named if it leaves its specimens, names and name alone.
+pub proof fn stays_named(before: State, after: State) {
+  require after.keeps_uses_of(before)
+  claim every id: Int {
+    if before.is_named(id) and after.leaves_alone(before, id) { after.is_named(id) }
+  } by {
+    if before.species.row(id) is some(species) and after.species.row(id) is not none {
+      same_names_same_winner(before, after, id, species.name)
+    }
+  }
+}
+
+pub spec fn State.leaves_alone(self, earlier: State, id: Int) -> Bool {
+  if @species.row(id) is some(now) {
+    earlier.species.row(id) is some(was)
+      and now.name == was.name
+      and @has_same_names(earlier, id)
+      and every barcode: Text { @holds(id, barcode) == earlier.holds(id, barcode) }
+  }
+}
