@@ -11,7 +11,7 @@ pub data NewSpecimen is Json { barcode: Barcode, details: Remark = "", label: Sp
 
 // Files specimens as a species of their own, and returns its id.
 pub fn found_species(edit state: State, batch: [NewSpecimen]) -> Int {
-  claim if succeeds and (old state).is_valid() { state.is_valid() }
+  claim if succeeds and (old state).is_valid() { state.follows(old state) }
 
   spec before = state
   state.last_species_id += 1
@@ -24,7 +24,7 @@ pub fn found_species(edit state: State, batch: [NewSpecimen]) -> Int {
 }
 
 pub fn file_specimens(edit state: State, id: Int, batch: [NewSpecimen]) {
-  claim if succeeds and (old state).is_valid() { state.is_valid() }
+  claim if succeeds and (old state).is_valid() { state.follows(old state) }
 
   if state.former_species.has(id) {
     fail error.conflict("That species has been regrouped.", code: "superseded")
@@ -80,7 +80,7 @@ pub fn check_species_size(size: Int) {
 }
 
 pub fn register_name(edit state: State, take name: Name) {
-  claim if succeeds and (old state).is_valid() { state.is_valid() }
+  claim if succeeds and (old state).is_valid() { state.follows(old state) }
 
   if state.names.has(key_of(name.spelling)) {
     fail error.conflict("That name is registered already.", code: "name_taken")
@@ -98,7 +98,7 @@ pub fn register_name(edit state: State, take name: Name) {
 
 // The curator corrects a name's facts, or records or withdraws its exception.
 pub fn revise_name(edit state: State, spelling: Str, revise: fn(edit Name)) {
-  claim if succeeds and (old state).is_valid() { state.is_valid() }
+  claim if succeeds and (old state).is_valid() { state.follows(old state) }
 
   key = key_of(spelling)
   var name = error.found(state.names.get(key))

@@ -120,7 +120,7 @@ fn relabel(edit state: State, barcode: Text, label: Spelling?) -> Folder {
     state.specimens.row(barcode) == some(Specimen { ..specimen, label })
   }
 
-  claim if (old state).is_valid() { state.is_valid() }
+  claim if (old state).is_valid() { state.follows(old state) }
 
   // Writing the name that the list gave takes the folder off it, unless that has changed since.
   claim if succeeds and label == result.accepted_name { not result.needs_label }

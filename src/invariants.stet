@@ -9,6 +9,7 @@ pub spec fn State.is_valid(self) -> Bool {
     and @has_every_reference()
     and @has_groups_apart()
     and @names_every_species()
+    and @has_fresh_ids()
 }
 
 pub proof fn a_new_checklist_is_valid() { claim State {}.is_valid() }
@@ -23,6 +24,69 @@ pub spec fn State.has_groups_apart(self) -> Bool {
   every id: Int {
     if @regroupings.row(id) is some(regrouping) { are_apart(regrouping.groups) }
   }
+}
+
+// No id is used twice, so a species is never both accepted and superseded.
+pub spec fn State.has_fresh_ids(self) -> Bool {
+  @has_no_later_ids()
+    and every id: Int { @species.row(id) is none or @former_species.row(id) is none }
+}
+
+pub spec fn State.has_no_later_ids(self) -> Bool {
+  every id: Int {
+    if id > @last_species_id { @species.row(id) is none and @former_species.row(id) is none }
+  }
+}
+
+// A species keeps its specimens and gains only new ones, or else it ends, and leaves a record of
+// just what it was. No record is ever changed.
+pub spec fn State.keeps_history_of(self, earlier: State) -> Bool {
+  every id: Int {
+    (earlier.former_species.row(id) is none
+        or @former_species.row(id) == earlier.former_species.row(id))
+      and if earlier.species.row(id) is not none {
+        if @species.row(id) is none {
+          @former_species.row(id) is some(former) and earlier.is_recorded_by(id, former)
+        } else {
+          every barcode: Text {
+            earlier.specimens.row(barcode) is none
+              or @holds(id, barcode) == earlier.holds(id, barcode)
+          }
+        }
+      }
+  }
+}
+
+pub spec fn State.is_recorded_by(self, id: Int, former: FormerSpecies) -> Bool {
+  Int.min_value() <= id <= Int.max_value()
+    and @species.row(id) is some(species)
+    and former.name == species.name
+    and former.specimens.all_distinct(barcode => barcode)
+    and @has_just(id, former.specimens)
+}
+
+// A specimen is only put on record as having gone by the name that its species has now.
+pub spec fn State.notes_true_uses(self, earlier: State) -> Bool {
+  every use: (Text, Text) {
+    if earlier.name_uses.row(use) is not none {
+      @name_uses.row(use) is not none
+    } else if @name_uses.row(use) is not none {
+      @name_over(use.1) is some(name) and if key_of(name) returns key { key == use.0 }
+    }
+  }
+}
+
+pub spec fn State.name_over(self, barcode: Text) -> Spelling? {
+  if barcode.size > Size.max_items() { return none }
+  specimen = @specimens.row(barcode) else return none
+  @species.row(specimen.species)?.name
+}
+
+// What every change does to a valid state.
+pub spec fn State.follows(self, earlier: State) -> Bool {
+  opaque
+
+  @is_valid() and @keeps_history_of(earlier) and @notes_true_uses(earlier)
 }
 
 pub spec fn State.names_every_species(self) -> Bool {

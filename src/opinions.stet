@@ -127,7 +127,7 @@ pub fn submit(edit state: State, take regrouping: Regrouping, by_curator: Bool) 
   }
 
   claim if succeeds and are_apart((old regrouping).groups) and (old state).is_valid() {
-    state.is_valid()
+    state.follows(old state)
   }
 
   check_base(state, regrouping.base)
@@ -161,7 +161,7 @@ fn mark_disputed(edit state: State, ids: [Int]) {
     }
   }
 
-  claim if (old state).is_valid() { state.is_valid() }
+  claim if (old state).is_valid() { state.follows(old state) }
 
   for id in ids {
     state.species.put(id, Species { ..state.accepted_species(id), is_disputed: true })
@@ -252,7 +252,7 @@ pub fn accept(edit state: State, id: Int, take decision: Decision) -> List<Speci
     }
   }
 
-  claim if succeeds and (old state).is_valid() { state.is_valid() }
+  claim if succeeds and (old state).is_valid() { state.follows(old state) }
 
   rival = open_rival(state, id)
   check_base(state, decision.seen)
@@ -272,7 +272,7 @@ pub fn accept(edit state: State, id: Int, take decision: Decision) -> List<Speci
 
 pub fn reject(edit state: State, id: Int, take decision: Decision) {
   claim identical(state, State { ..old state, regroupings: state.regroupings })
-  claim if (old state).is_valid() { state.is_valid() }
+  claim if (old state).is_valid() { state.follows(old state) }
 
   rival = open_rival(state, id)
   state.regroupings.put(id, Regrouping { ..rival, status: :rejected, decision })

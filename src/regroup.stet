@@ -46,7 +46,7 @@ pub fn redraw(edit state: State, groups: [List<Text>], by: Int) -> List<Int> {
     is_marked(old state, state, groups, by)
   }
 
-  claim if succeeds and are_apart(groups) and (old state).is_valid() { state.is_valid() }
+  claim if succeeds and are_apart(groups) and (old state).is_valid() { state.follows(old state) }
   claim identical(state.regroupings, old state.regroupings)
   claim if are_apart(groups) and (old state).places_every_specimen() and fits(old state, groups) {
     succeeds
@@ -73,6 +73,10 @@ pub fn redraw(edit state: State, groups: [List<Text>], by: Int) -> List<Int> {
 
   proof stays_named(old state, state)
   prove if (old state).is_valid() { state.names_every_species() }
+  prove if (old state).is_valid() {
+    state.has_no_later_ids() and ending.all(id => id <= state.last_species_id)
+  }
+
   spec ready = state
   var outcome = draw_groups(edit state, groups, unchanged, drawn)
   prove every id: Int {
@@ -99,12 +103,43 @@ pub fn redraw(edit state: State, groups: [List<Text>], by: Int) -> List<Int> {
     every id in ending { is_small(old state, id) and is_small(state, id) }
   }
 
+  spec is_valid = are_apart(groups) and (old state).is_valid()
+  prove if is_valid {
+    ending.all(id => id <= ready.last_species_id)
+      and is_ready_to_end(state, ending)
+      and notes_uses_in_new(ready, state)
+  }
+
+  spec grouped = state
   outcome.append(end_species(edit state, ending))
+  prove if are_apart(groups) and (old state).places_every_specimen() {
+    every at, group in groups { state.is_species(outcome[at], group) }
+  }
+
+  prove if is_valid { spares_later(grouped, state, ready.last_species_id) }
+  prove if is_valid { notes_uses_in_new(ready, state) } by {
+    new_uses_add_up(ready, grouped, state)
+  }
+
+  prove if is_valid { state.notes_true_uses(old state) }
+  prove if is_valid { state.has_fresh_ids() }
+  prove if is_valid { state.keeps_history_of(old state) }
+  prove if is_valid { state.is_valid() }
   outcome
 }
 
 fn record_ends(edit state: State, ending: [Int], by: Int) {
   claim identical(state, State { ..old state, former_species: state.former_species })
+  claim every id: Int {
+    if ending.has(id) {
+      (old state).former_species.row(id) is none
+        and state.former_species.row(id) is some(former)
+        and former.ended_by == by
+        and (old state).is_recorded_by(id, former)
+    } else {
+      state.former_species.row(id) == (old state).former_species.row(id)
+    }
+  }
 
   for id in ending {
     name = state.accepted_species(id).name
@@ -144,7 +179,11 @@ fn draw_groups(
     }
   }
 
-  claim identical(state.regroupings, old state.regroupings)
+  claim adds_species(old state, state)
+  claim if succeeds and is_ready(old state, groups, unchanged) and (old state).has_no_later_ids() {
+    notes_uses_in_new(old state, state)
+  }
+
   claim if groups.all(group => group.size <= max_species_size) { succeeds }
   claim state.revision == old state.revision
 
@@ -153,6 +192,8 @@ fn draw_groups(
   for at, group in groups {
     invariant moves_only_changing(old state, state, groups, unchanged)
     invariant outcome.size == at
+    invariant adds_species(old state, state)
+    invariant if is_sound and (old state).has_no_later_ids() { notes_uses_in_new(old state, state) }
     invariant if (old state).places_every_specimen() { state.places_every_specimen() }
     invariant if is_sound { has_drawn(old state, state, groups, outcome) }
     invariant if is_sound {
@@ -202,6 +243,17 @@ fn draw_groups(
       outcome.push(form_species(edit state, group, drawn))
     }
 
+    prove notes_uses_in_new(was, state)
+    prove if is_sound and (old state).has_no_later_ids() {
+      spares_later(was, state, (old state).last_species_id)
+    }
+
+    prove if is_sound and (old state).has_no_later_ids() {
+      notes_uses_in_new(old state, state)
+    } by {
+      new_uses_add_up(old state, was, state)
+    }
+
     prove if is_sound { has_marks(was, state, group, drawn) }
     prove if is_sound { has_marks(old state, state, group, drawn) }
     prove if is_sound {
@@ -232,7 +284,18 @@ fn end_species(edit state: State, ending: [Int]) -> List<Int> {
     succeeds
   }
 
-  claim identical(state.regroupings, old state.regroupings)
+  claim adds_species(old state, state)
+  claim if succeeds and ending.all(id => id <= (old state).last_species_id) {
+    every id in ending { state.species.row(id) is none }
+  }
+
+  claim if succeeds and is_ready_to_end(old state, ending) { notes_uses_in_new(old state, state) }
+  claim every id: Int {
+    if not ending.has(id) and (old state).species.row(id) is not none {
+      state.species.row(id) == (old state).species.row(id)
+    }
+  }
+
   claim if succeeds and is_named_but(old state, ending) { state.names_every_species() }
 
   var formed = List<Int>()
@@ -247,6 +310,12 @@ fn end_species(edit state: State, ending: [Int]) -> List<Int> {
     }
 
     invariant spares_others(old state, state, ending)
+    invariant adds_species(old state, state)
+    invariant if ending.all(it => it <= (old state).last_species_id) {
+      every i in 0..done { state.species.row(ending[i]) is none }
+    }
+
+    invariant if is_ready_to_end(old state, ending) { notes_uses_in_new(old state, state) }
     invariant if (old state).places_every_specimen() {
       every barcode: Text { has_same_marks(old state, state, barcode) }
     }
@@ -255,6 +324,7 @@ fn end_species(edit state: State, ending: [Int]) -> List<Int> {
       state.places_every_specimen() and keeps_groups(old state, state)
     }
 
+    spec was = state
     left_behind = state.members(id)
     if not left_behind.is_empty() {
       formed.push(form_species(edit state, left_behind, state.accepted_species(id).drawn))
@@ -266,6 +336,15 @@ fn end_species(edit state: State, ending: [Int]) -> List<Int> {
     proof stays_named(emptied, state)
     prove every other: Int { state.leaves_alone(emptied, other) }
     prove state.is_named(id)
+    prove if is_ready_to_end(old state, ending) { notes_uses_in_new(was, state) }
+    prove if is_ready_to_end(old state, ending) {
+      spares_later(was, state, (old state).last_species_id)
+    }
+
+    prove if is_ready_to_end(old state, ending) { notes_uses_in_new(old state, state) } by {
+      new_uses_add_up(old state, was, state)
+    }
+
     prove every other: Int {
       if emptied.is_named(other) { state.is_named(other) }
     }
@@ -302,7 +381,13 @@ fn form_species(edit state: State, barcodes: [Text], drawn: Drawing?) -> Int {
       and formed.is_disputed == barcodes.any(barcode => (old state).is_disputed(barcode))
   }
 
-  claim identical(state.regroupings, old state.regroupings)
+  claim adds_species(old state, state)
+  claim if succeeds {
+    result == state.last_species_id
+      and result > old state.last_species_id
+      and notes_uses_in_new(old state, state)
+  }
+
   claim if succeeds and (old state).places_every_specimen() {
     state.is_named(result) and every other: Int {
       if (old state).is_named(other)

@@ -141,3 +141,47 @@ spec fn loses_specimens(state: State, groups: [List<Text>], unchanged: [Int?], i
 spec fn is_named_but(state: State, ending: [Int]) -> Bool {
   state.places_every_specimen() and every id: Int { ending.has(id) or state.is_named(id) }
 }
+
+// Any new species has a new id, and the history is left alone.
+spec fn adds_species(before: State, after: State) -> Bool {
+  identical(after.regroupings, before.regroupings)
+    and identical(after.former_species, before.former_species)
+    and after.last_species_id >= before.last_species_id
+    and every id: Int {
+      if before.species.row(id) is none and after.species.row(id) is not none {
+        before.last_species_id < id <= after.last_species_id
+      }
+    }
+}
+
+// The new uses of names are true, and are in new species, which no later step will change.
+spec fn notes_uses_in_new(before: State, after: State) -> Bool {
+  opaque
+
+  after.notes_true_uses(before) and every use: (Text, Text) {
+    if before.name_uses.row(use) is none and after.name_uses.row(use) is not none {
+      after.specimens.row(use.1) is some(specimen) and specimen.species > before.last_species_id
+    }
+  }
+}
+
+spec fn is_ready_to_end(state: State, ending: [Int]) -> Bool {
+  state.places_every_specimen() and ending.all(id => id <= state.last_species_id)
+}
+
+// The specimens of the species after `last_id` are where they were, under the same name.
+spec fn spares_later(before: State, after: State, last_id: Int) -> Bool {
+  every barcode: Text {
+    if before.specimens.row(barcode) is some(specimen) and specimen.species > last_id {
+      after.holds(specimen.species, barcode)
+        and after.name_over(barcode) == before.name_over(barcode)
+    }
+  }
+}
+
+proof fn new_uses_add_up(first: State, second: State, third: State) {
+  require notes_uses_in_new(first, second), notes_uses_in_new(second, third)
+  require second.last_species_id >= first.last_species_id,
+    spares_later(second, third, first.last_species_id)
+  claim notes_uses_in_new(first, third)
+}

@@ -179,7 +179,7 @@ pub State is saved_state.Stored {
     if not tx.skips_proof {
       proved require if before.places_every_specimen() { after.places_every_specimen() }
       proved require after.keeps_specimens_of(before)
-      proved require if before.is_valid() { after.is_valid() }
+      proved require if before.is_valid() { after.follows(before) }
     }
   }
 }
