@@ -35,6 +35,7 @@ pub fn file_specimens(edit state: State, id: Int, batch: [NewSpecimen]) {
 
   state.revision += 1
   for at, new in batch {
+    invariant every i in 0..at { state.holds(id, batch[i].barcode) }
     invariant every barcode: Text {
       state.specimens.row(barcode) == (old state).specimens.row(barcode)
         or ((old state).specimens.row(barcode) is none
@@ -71,6 +72,12 @@ pub fn file_specimens(edit state: State, id: Int, batch: [NewSpecimen]) {
   }
 
   prove if (old state).is_valid() { state.is_named(id) }
+  prove if (old state).is_valid() { state.names_every_species() }
+  prove if (old state).is_valid() { state.is_valid() }
+  prove if (old state).is_valid() { state.keeps_history_of(old state) }
+  prove if (old state).is_valid() { state.keeps_marks_of(old state) }
+  prove every new in batch { state.holds(id, new.barcode) }
+  prove if (old state).is_valid() { state.notes_true_uses(old state) }
 }
 
 pub fn check_species_size(size: Int) {

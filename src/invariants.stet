@@ -10,6 +10,7 @@ pub spec fn State.is_valid(self) -> Bool {
     and @has_groups_apart()
     and @names_every_species()
     and @has_fresh_ids()
+    and @has_past_marks()
 }
 
 pub proof fn a_new_checklist_is_valid() { claim State {}.is_valid() }
@@ -76,17 +77,56 @@ pub spec fn State.notes_true_uses(self, earlier: State) -> Bool {
   }
 }
 
-pub spec fn State.name_over(self, barcode: Text) -> Spelling? {
-  if barcode.size > Size.max_items() { return none }
-  specimen = @specimens.row(barcode) else return none
-  @species.row(specimen.species)?.name
+pub spec fn State.name_over(self, barcode: Text) -> Spelling? { @species_with(barcode)?.name }
+
+pub spec fn State.has_past_marks(self) -> Bool {
+  every id: Int {
+    if @species.row(id)?.drawn is some(drawn) { drawn.revision <= @revision }
+  }
+}
+
+// Whichever species a specimen goes to, it stays disputed, and drawn at least as recently.
+pub spec fn State.keeps_marks_of(self, earlier: State) -> Bool {
+  every barcode: Text {
+    (@is_disputed(barcode) or not earlier.is_disputed(barcode))
+      and if earlier.drawing_of(barcode) is some(was) {
+        @drawing_of(barcode) is some(now) and now.revision >= was.revision
+      }
+  }
+}
+
+// A species only ends by a regrouping that's applied in this change, for someone who had seen it
+// drawn. If it's disputed, that has to be the curator.
+pub spec fn State.overrules_nobody(self, earlier: State, by_curator: Bool) -> Bool {
+  every id: Int {
+    if earlier.species.row(id) is some(ended) and @species.row(id) is none {
+      (by_curator or not ended.is_disputed)
+        and @former_species.row(id) is some(former)
+        and earlier.regroupings.row(former.ended_by)?.status is none | some(:rival)
+        and @regroupings.row(former.ended_by) is some(applied)
+        and was_seen(ended, applied)
+    }
+  }
+}
+
+pub spec fn was_seen(species: Species, by: Regrouping) -> Bool {
+  seen = match (by.status, by.decision) {
+    (:merged, _) => by.base
+    (:accepted, some(decision)) => decision.seen
+    else => return false
+  }
+
+  if species.drawn is some(drawn) { drawn.revision <= seen }
 }
 
 // What every change does to a valid state.
 pub spec fn State.follows(self, earlier: State) -> Bool {
   opaque
 
-  @is_valid() and @keeps_history_of(earlier) and @notes_true_uses(earlier)
+  @is_valid()
+    and @keeps_history_of(earlier)
+    and @notes_true_uses(earlier)
+    and @keeps_marks_of(earlier)
 }
 
 pub spec fn State.names_every_species(self) -> Bool {

@@ -130,6 +130,8 @@ pub fn submit(edit state: State, take regrouping: Regrouping, by_curator: Bool) 
     state.follows(old state)
   }
 
+  claim if succeeds { state.overrules_nobody(old state, by_curator) }
+
   check_base(state, regrouping.base)
   regroup.check_reach(state, regrouping.groups)
   id = state.regroupings.size() + 1
@@ -253,6 +255,8 @@ pub fn accept(edit state: State, id: Int, take decision: Decision) -> List<Speci
   }
 
   claim if succeeds and (old state).is_valid() { state.follows(old state) }
+
+  claim if succeeds { state.overrules_nobody(old state, by_curator: true) }
 
   rival = open_rival(state, id)
   check_base(state, decision.seen)

@@ -47,6 +47,14 @@ pub fn redraw(edit state: State, groups: [List<Text>], by: Int) -> List<Int> {
   }
 
   claim if succeeds and are_apart(groups) and (old state).is_valid() { state.follows(old state) }
+  claim if succeeds {
+    every id: Int {
+      if (old state).species.row(id) is not none and state.species.row(id) is none {
+        state.former_species.row(id)?.ended_by == some(by)
+      }
+    }
+  }
+
   claim identical(state.regroupings, old state.regroupings)
   claim if are_apart(groups) and (old state).places_every_specimen() and fits(old state, groups) {
     succeeds
@@ -124,6 +132,9 @@ pub fn redraw(edit state: State, groups: [List<Text>], by: Int) -> List<Int> {
   prove if is_valid { state.notes_true_uses(old state) }
   prove if is_valid { state.has_fresh_ids() }
   prove if is_valid { state.keeps_history_of(old state) }
+  prove if is_valid { state.has_past_marks() }
+  prove if is_valid { is_marked(old state, state, groups, by) }
+  prove if is_valid { state.keeps_marks_of(old state) }
   prove if is_valid { state.is_valid() }
   outcome
 }
@@ -184,6 +195,10 @@ fn draw_groups(
     notes_uses_in_new(old state, state)
   }
 
+  claim if (old state).has_past_marks() and drawn.revision <= state.revision {
+    state.has_past_marks()
+  }
+
   claim if groups.all(group => group.size <= max_species_size) { succeeds }
   claim state.revision == old state.revision
 
@@ -192,6 +207,10 @@ fn draw_groups(
   for at, group in groups {
     invariant moves_only_changing(old state, state, groups, unchanged)
     invariant outcome.size == at
+    invariant if (old state).has_past_marks() and drawn.revision <= state.revision {
+      state.has_past_marks()
+    }
+
     invariant adds_species(old state, state)
     invariant if is_sound and (old state).has_no_later_ids() { notes_uses_in_new(old state, state) }
     invariant if (old state).places_every_specimen() { state.places_every_specimen() }
@@ -296,6 +315,7 @@ fn end_species(edit state: State, ending: [Int]) -> List<Int> {
     }
   }
 
+  claim if (old state).has_past_marks() { state.has_past_marks() }
   claim if succeeds and is_named_but(old state, ending) { state.names_every_species() }
 
   var formed = List<Int>()
@@ -310,6 +330,7 @@ fn end_species(edit state: State, ending: [Int]) -> List<Int> {
     }
 
     invariant spares_others(old state, state, ending)
+    invariant if (old state).has_past_marks() { state.has_past_marks() }
     invariant adds_species(old state, state)
     invariant if ending.all(it => it <= (old state).last_species_id) {
       every i in 0..done { state.species.row(ending[i]) is none }

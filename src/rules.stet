@@ -180,6 +180,7 @@ pub State is saved_state.Stored {
       proved require if before.places_every_specimen() { after.places_every_specimen() }
       proved require after.keeps_specimens_of(before)
       proved require if before.is_valid() { after.follows(before) }
+      proved require if before.is_valid() { after.overrules_nobody(before, is_curator) }
     }
   }
 }

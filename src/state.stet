@@ -127,15 +127,16 @@ pub spec fn State.are_together(self, one: Text, other: Text) -> Bool {
   @specimens.row(one) is some(specimen) and @holds(specimen.species, other)
 }
 
-pub spec fn State.drawing_of(self, barcode: Text) -> Drawing? {
+pub spec fn State.species_with(self, barcode: Text) -> Species? {
+  if barcode.size > Size.max_items() { return none }
   specimen = @specimens.row(barcode) else return none
-  @species.row(specimen.species)?.drawn
+  @species.row(specimen.species)
 }
 
+pub spec fn State.drawing_of(self, barcode: Text) -> Drawing? { @species_with(barcode)?.drawn }
+
 pub spec fn State.is_disputed(self, barcode: Text) -> Bool {
-  @specimens.row(barcode) is some(specimen)
-    and @species.row(specimen.species) is some(species)
-    and species.is_disputed
+  @species_with(barcode) is some(species) and species.is_disputed
 }
 
 pub spec fn lists(groups: [List<Text>], barcode: Text) -> Bool {
