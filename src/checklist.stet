@@ -89,6 +89,13 @@ pub fn check_species_size(size: Int) {
 pub fn register_name(edit state: State, take name: Name) {
   claim if succeeds and (old state).is_valid() { state.follows(old state) }
 
+  claim if succeeds {
+    key = key_of((old name).spelling)
+    (old state).names.row(key) is none
+      and state.names.row(key) == some(old name)
+      and state.names.differs_only_at(old state.names, key)
+  }
+
   if state.names.has(key_of(name.spelling)) {
     fail error.conflict("That name is registered already.", code: "name_taken")
   }

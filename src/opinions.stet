@@ -131,6 +131,7 @@ pub fn submit(edit state: State, take regrouping: Regrouping, by_curator: Bool) 
   }
 
   claim if succeeds { state.overrules_nobody(old state, by_curator) }
+  claim regroup.keeps_folders(old state, state)
 
   check_base(state, regrouping.base)
   regroup.check_reach(state, regrouping.groups)
@@ -257,6 +258,7 @@ pub fn accept(edit state: State, id: Int, take decision: Decision) -> List<Speci
   claim if succeeds and (old state).is_valid() { state.follows(old state) }
 
   claim if succeeds { state.overrules_nobody(old state, by_curator: true) }
+  claim regroup.keeps_folders(old state, state)
 
   rival = open_rival(state, id)
   check_base(state, decision.seen)

@@ -32,7 +32,7 @@ pub fn species_ended_by(state: State, groups: [List<Text>]) -> List<Int> {
 // Makes each of `groups` a species, on behalf of regrouping `by`. They mustn't share a specimen.
 // Returns the groups' species, followed by those of the specimens that were left behind.
 pub fn redraw(edit state: State, groups: [List<Text>], by: Int) -> List<Int> {
-  claim state.keeps_specimens_of(old state)
+  claim state.keeps_specimens_of(old state) and keeps_folders(old state, state)
   claim if (old state).places_every_specimen() { state.places_every_specimen() }
   claim identical(state.names, old state.names)
   claim spares_others(old state, state, species_ended_by(old state, groups))
@@ -170,7 +170,7 @@ fn draw_groups(
   drawn: Drawing,
 ) -> List<Int> {
   require unchanged.size == groups.size
-  claim state.keeps_specimens_of(old state)
+  claim state.keeps_specimens_of(old state) and keeps_folders(old state, state)
   claim if (old state).places_every_specimen() { state.places_every_specimen() }
   claim identical(state.names, old state.names)
   claim moves_only_changing(old state, state, groups, unchanged)
@@ -206,7 +206,7 @@ fn draw_groups(
   var outcome = List<Int>()
   for at, group in groups {
     invariant moves_only_changing(old state, state, groups, unchanged)
-    invariant outcome.size == at
+    invariant outcome.size == at and keeps_folders(old state, state)
     invariant if (old state).has_past_marks() and drawn.revision <= state.revision {
       state.has_past_marks()
     }
@@ -285,7 +285,7 @@ fn draw_groups(
 
 // Removes these species, and returns the new ones that are formed of what was left in them.
 fn end_species(edit state: State, ending: [Int]) -> List<Int> {
-  claim state.keeps_specimens_of(old state)
+  claim state.keeps_specimens_of(old state) and keeps_folders(old state, state)
   claim if (old state).places_every_specimen() { state.places_every_specimen() }
   claim identical(state.names, old state.names)
   claim if (old state).places_every_specimen() { keeps_groups(old state, state) }
@@ -329,7 +329,7 @@ fn end_species(edit state: State, ending: [Int]) -> List<Int> {
       }
     }
 
-    invariant spares_others(old state, state, ending)
+    invariant spares_others(old state, state, ending) and keeps_folders(old state, state)
     invariant if (old state).has_past_marks() { state.has_past_marks() }
     invariant adds_species(old state, state)
     invariant if ending.all(it => it <= (old state).last_species_id) {
@@ -375,7 +375,7 @@ fn end_species(edit state: State, ending: [Int]) -> List<Int> {
 }
 
 fn form_species(edit state: State, barcodes: [Text], drawn: Drawing?) -> Int {
-  claim state.keeps_specimens_of(old state)
+  claim state.keeps_specimens_of(old state) and keeps_folders(old state, state)
   claim if (old state).places_every_specimen() { state.places_every_specimen() }
   claim identical(state.names, old state.names)
   claim every id: Int {

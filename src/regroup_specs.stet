@@ -63,6 +63,19 @@ spec fn has_same_marks(before: State, after: State, barcode: Text) -> Bool {
     and after.is_disputed(barcode) == before.is_disputed(barcode)
 }
 
+// Nothing about a specimen changes but its species. In particular, its folder isn't taken to have
+// been relabelled.
+pub spec fn keeps_folders(before: State, after: State) -> Bool {
+  every barcode: Text {
+    match (before.specimens.row(barcode), after.specimens.row(barcode)) {
+      (some(was), some(now)) =>
+        now.label == was.label and now.details == was.details and now.filed == was.filed
+      (none, none) => true
+      else => false
+    }
+  }
+}
+
 // Every species that isn't `ending` is still accepted, and has just the specimens that it had.
 pub spec fn spares_others(before: State, after: State, ending: [Int]) -> Bool {
   every id: Int {

@@ -113,10 +113,12 @@ pub State is saved_state.Stored {
       old_name is none and new_name?.exception is none
     })
 
-    tx.guard_rule(
+    kept_names_curated = tx.keeps_rule(
       "only the curator corrects a name or records an exception",
       is_curator or names_are_only_added,
     )
+
+    proved require kept_names_curated
 
     touched = touched_species(before, after)
     names_are_right = touched.all(id => {
