@@ -120,7 +120,8 @@ pub State is saved_state.Stored {
 
     proved require kept_names_curated
 
-    touched = touched_species(before, after)
+    moves = moves_between(before, after)
+    touched = touched_species(before, after, moves)
     names_are_right = touched.all(id => {
       kept = species.get(id) else return true
       kept.name == after.name_for(after.members(id))
@@ -140,10 +141,9 @@ pub State is saved_state.Stored {
     )
 
     // With this, no change to a group gets round the rule on who may end a species.
-    groups_are_fixed = specimens.all_changes(before.specimens, (_, old_row, new_row) => {
-      (some(was), some(now)) = (old_row, new_row) else return true
-      now.species == was.species
-        or not (species.has(was.species) or before.species.has(now.species))
+    groups_are_fixed = moves.all(moved => {
+      source = moved.source else return true
+      not species.has(source) and not before.species.has(moved.target)
     })
 
     tx.guard_rule("a specimen only moves from a species that ends to a new one", groups_are_fixed)
@@ -160,7 +160,7 @@ pub State is saved_state.Stored {
             revision,
           }))
         :rival => regrouping.groups.any(group => {
-          group.any(barcode => species_holding(after, barcode)?.is_disputed == true)
+          after.species_of(group).any(source => species.get(source)?.is_disputed == true)
         })
         :rejected => true
       }
@@ -172,8 +172,8 @@ pub State is saved_state.Stored {
       keeps_marks(old_row, new_row)
     })
 
-    marks_are_handed_on = specimens.all_changes(before.specimens, (barcode, _, _) => {
-      keeps_marks(species_holding(before, barcode), species_holding(after, barcode))
+    marks_are_handed_on = moves.all(moved => {
+      keeps_marks(before.species.get(moved.source else return true), species.get(moved.target))
     })
 
     tx.guard_rule("a specimen stays as protected as it was", marks_are_kept and marks_are_handed_on)
@@ -185,10 +185,6 @@ pub State is saved_state.Stored {
       proved require if before.is_valid() { after.overrules_nobody(before, is_curator) }
     }
   }
-}
-
-fn species_holding(state: State, barcode: Str) -> Species? {
-  state.species.get(try state.specimens.read(barcode, specimen => specimen.species))
 }
 
 // Returns whether these specimens are all in one species, which has that mark.
@@ -207,21 +203,35 @@ fn keeps_marks(earlier: Species?, later: Species?) -> Bool {
   is_as_recent and (now.is_disputed or not was.is_disputed)
 }
 
+// Some specimens went to species `target`. They have no `source` if they're new.
+data Move { source: Int?, target: Int }
+
+// A pass over the changed specimens is slow in a large regrouping, so several rules share this one.
+fn moves_between(before: State, after: State) -> Set<Move> {
+  var moves = Set<Move>()
+  _ = after.specimens.all_changes(before.specimens, (_, old_row, new_row) => {
+    if new_row is some(now) and old_row?.species != now.species {
+      moves.add(Move { source: old_row?.species, target: now.species })
+    }
+
+    true
+  })
+
+  moves
+}
+
 // Returns the species that a change edited, or that gained or lost a specimen or had a name edited.
-fn touched_species(before: State, after: State) -> Set<Int> {
+fn touched_species(before: State, after: State, moves: Set<Move>) -> Set<Int> {
   var touched = Set<Int>()
   _ = after.species.all_changes(before.species, (id, _, _) => {
     touched.add(id)
     true
   })
 
-  _ = after.specimens.all_changes(before.specimens, (_, old_row, new_row) => {
-    if old_row?.species != new_row?.species {
-      touched.extend([old_row, new_row].filter_map(row => row?.species))
-    }
-
-    true
-  })
+  for moved in moves {
+    touched.add(moved.target)
+    if moved.source is some(id) { touched.add(id) }
+  }
 
   _ = after.names.all_changes(before.names, (_, old_row, new_row) => {
     references = [old_row, new_row].filter_map(row => row?.reference)
