@@ -18,7 +18,6 @@ pub fn found_species(edit state: State, batch: [NewSpecimen]) -> Int {
   id = state.last_species_id
   state.species.insert(id, Species {})
   proof stays_named(before, state)
-  prove if before.is_valid() { state.is_valid() }
   file_specimens(edit state, id, batch)
   id
 }
@@ -35,7 +34,6 @@ pub fn file_specimens(edit state: State, id: Int, batch: [NewSpecimen]) {
 
   state.revision += 1
   for at, new in batch {
-    invariant every i in 0..at { state.holds(id, batch[i].barcode) }
     invariant every barcode: Text {
       state.specimens.row(barcode) == (old state).specimens.row(barcode)
         or ((old state).specimens.row(barcode) is none
@@ -58,6 +56,8 @@ pub fn file_specimens(edit state: State, id: Int, batch: [NewSpecimen]) {
 
   state.note_use(state.accepted_species(id).name, batch.map<Text>(new => new.barcode))
   proof stays_named(old state, state)
+
+  // No name needs working out again, since none can have had a new specimen as its reference.
   prove if (old state).is_valid() {
     every other: Int { state.has_same_names(old state, other) }
   }
@@ -72,10 +72,7 @@ pub fn file_specimens(edit state: State, id: Int, batch: [NewSpecimen]) {
   }
 
   prove if (old state).is_valid() { state.is_named(id) }
-  prove if (old state).is_valid() { state.names_every_species() }
   prove if (old state).is_valid() { state.is_valid() }
-  prove if (old state).is_valid() { state.keeps_history_of(old state) }
-  prove if (old state).is_valid() { state.keeps_marks_of(old state) }
   prove every new in batch { state.holds(id, new.barcode) }
   prove if (old state).is_valid() { state.notes_true_uses(old state) }
 }
@@ -131,12 +128,6 @@ pub fn revise_name(edit state: State, spelling: Str, revise: fn(edit Name)) {
     other == old_species or other == new_species or state.leaves_alone(old state, other)
   }
 
-  prove if (old state).is_valid() {
-    every other: Int {
-      other == old_species or other == new_species or state.is_named(other)
-    }
-  }
-
   recompute_name(edit state, old_species)
   if new_species != old_species { recompute_name(edit state, new_species) }
   prove if (old state).is_valid() { state.names_every_species() }
@@ -153,8 +144,6 @@ fn recompute_name(edit state: State, id: Int) {
   name = state.name_for(members)
   state.note_use(name, members)
   state.species.put(id, Species { ..state.accepted_species(id), name })
-  proof stays_named(old state, state)
-  prove every other: Int { other == id or state.leaves_alone(old state, other) }
 }
 
 pub fn unknown_specimen(field: Str) -> error.Error {

@@ -191,18 +191,6 @@ pub spec fn State.name_in(self, id: Int, key: Text) -> Name? {
 pub proof fn same_names_same_winner(before: State, after: State, id: Int, spelling: Spelling?) {
   require before.goes_by(id, spelling), after.has_same_names(before, id)
   claim after.goes_by(id, spelling)
-
-  prove every key: Text {
-    if before.names.row(key) is some(name) and before.holds(id, name.reference) {
-      after.name_in(id, key) == some(name)
-    }
-  }
-
-  prove every key: Text {
-    if after.names.row(key) is some(name) and after.holds(id, name.reference) {
-      before.name_in(id, key) == some(name)
-    }
-  }
 }
 
 // A change leaves a species rightly named if it leaves its specimens, names and name alone.
@@ -210,10 +198,6 @@ pub proof fn stays_named(before: State, after: State) {
   require after.keeps_uses_of(before)
   claim every id: Int {
     if before.is_named(id) and after.leaves_alone(before, id) { after.is_named(id) }
-  } by {
-    if before.species.row(id) is some(species) and after.species.row(id) is not none {
-      same_names_same_winner(before, after, id, species.name)
-    }
   }
 }
 

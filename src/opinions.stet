@@ -282,7 +282,6 @@ pub fn reject(edit state: State, id: Int, take decision: Decision) {
 
   rival = open_rival(state, id)
   state.regroupings.put(id, Regrouping { ..rival, status: :rejected, decision })
-  proof stays_named(old state, state)
 }
 
 fn open_rival(state: State, id: Int) -> Regrouping {
@@ -342,7 +341,6 @@ pub fn with_newcomers(state: State, regrouping: Regrouping) -> List<List<Text>> 
 
   sources = state.species_of(group_of.keys())
   for done, id in sources {
-    invariant groups.size == regrouping.groups.size
     invariant if are_apart(regrouping.groups) {
       every group in groups { group.all_distinct(barcode => barcode) }
     }

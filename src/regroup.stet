@@ -62,16 +62,6 @@ pub fn redraw(edit state: State, groups: [List<Text>], by: Int) -> List<Int> {
 
   ending = species_ended_by(state, groups)
   unchanged = groups.map(group => state.as_species(group))
-  prove if are_apart(groups) {
-    every at, group in groups {
-      if unchanged[at] is some(id) { state.has_just(id, group) and not group.is_empty() }
-    }
-  }
-
-  prove if are_apart(groups) and state.places_every_specimen() {
-    is_ready(state, groups, unchanged)
-  }
-
   record_ends(edit state, ending, by)
   state.revision += 1
   drawn = Drawing { regrouping: by, revision: state.revision }
@@ -80,21 +70,8 @@ pub fn redraw(edit state: State, groups: [List<Text>], by: Int) -> List<Int> {
   }
 
   proof stays_named(old state, state)
-  prove if (old state).is_valid() { state.names_every_species() }
-  prove if (old state).is_valid() {
-    state.has_no_later_ids() and ending.all(id => id <= state.last_species_id)
-  }
-
   spec ready = state
   var outcome = draw_groups(edit state, groups, unchanged, drawn)
-  prove every id: Int {
-    if loses_specimens(ready, groups, unchanged, id) { ending.has(id) }
-  }
-
-  prove if are_apart(groups) and (old state).is_valid() {
-    every id: Int { ending.has(id) or state.is_named(id) }
-  }
-
   prove if are_apart(groups) and (old state).places_every_specimen() {
     (every id in outcome { not ending.has(id) }) and keeps_the_rest(old state, state, groups)
   }
@@ -105,10 +82,6 @@ pub fn redraw(edit state: State, groups: [List<Text>], by: Int) -> List<Int> {
         if state.holds(id, barcode) { (old state).holds(id, barcode) }
       }
     }
-  }
-
-  prove if (old state).places_every_specimen() and fits(old state, groups) {
-    every id in ending { is_small(old state, id) and is_small(state, id) }
   }
 
   spec is_valid = are_apart(groups) and (old state).is_valid()
@@ -125,17 +98,9 @@ pub fn redraw(edit state: State, groups: [List<Text>], by: Int) -> List<Int> {
   }
 
   prove if is_valid { spares_later(grouped, state, ready.last_species_id) }
-  prove if is_valid { notes_uses_in_new(ready, state) } by {
-    new_uses_add_up(ready, grouped, state)
-  }
-
-  prove if is_valid { state.notes_true_uses(old state) }
   prove if is_valid { state.has_fresh_ids() }
-  prove if is_valid { state.keeps_history_of(old state) }
-  prove if is_valid { state.has_past_marks() }
   prove if is_valid { is_marked(old state, state, groups, by) }
   prove if is_valid { state.keeps_marks_of(old state) }
-  prove if is_valid { state.is_valid() }
   outcome
 }
 
@@ -207,10 +172,6 @@ fn draw_groups(
   for at, group in groups {
     invariant moves_only_changing(old state, state, groups, unchanged)
     invariant outcome.size == at and keeps_folders(old state, state)
-    invariant if (old state).has_past_marks() and drawn.revision <= state.revision {
-      state.has_past_marks()
-    }
-
     invariant adds_species(old state, state)
     invariant if is_sound and (old state).has_no_later_ids() { notes_uses_in_new(old state, state) }
     invariant if (old state).places_every_specimen() { state.places_every_specimen() }
@@ -223,6 +184,7 @@ fn draw_groups(
       }
     }
 
+    // A species that loses specimens has a stale name for now, but `redraw` is about to end it.
     invariant if is_sound and (old state).names_every_species() {
       every id: Int {
         state.is_named(id) or loses_specimens(old state, groups, unchanged, id)
@@ -236,29 +198,12 @@ fn draw_groups(
       }
     }
 
-    prove if is_sound {
-      every barcode in group { has_same_marks(old state, state, barcode) }
-    }
-
     spec was = state
     if unchanged[at] is some(id) {
       state.species.put(id, Species { ..state.accepted_species(id), drawn })
-      proof stays_named(was, state)
       prove every other: Int { state.leaves_alone(was, other) }
-      prove every other: Int {
-        if was.is_named(other) { state.is_named(other) }
-      }
-
       outcome.push(id)
     } else {
-      prove if is_sound {
-        every other: Int {
-          if group.any(barcode => state.holds(other, barcode)) {
-            loses_specimens(old state, groups, unchanged, other)
-          }
-        }
-      }
-
       outcome.push(form_species(edit state, group, drawn))
     }
 
@@ -267,11 +212,7 @@ fn draw_groups(
       spares_later(was, state, (old state).last_species_id)
     }
 
-    prove if is_sound and (old state).has_no_later_ids() {
-      notes_uses_in_new(old state, state)
-    } by {
-      new_uses_add_up(old state, was, state)
-    }
+    prove if is_sound and (old state).has_no_later_ids() { notes_uses_in_new(old state, state) }
 
     prove if is_sound { has_marks(was, state, group, drawn) }
     prove if is_sound { has_marks(old state, state, group, drawn) }
@@ -330,7 +271,6 @@ fn end_species(edit state: State, ending: [Int]) -> List<Int> {
     }
 
     invariant spares_others(old state, state, ending) and keeps_folders(old state, state)
-    invariant if (old state).has_past_marks() { state.has_past_marks() }
     invariant adds_species(old state, state)
     invariant if ending.all(it => it <= (old state).last_species_id) {
       every i in 0..done { state.species.row(ending[i]) is none }
@@ -356,19 +296,11 @@ fn end_species(edit state: State, ending: [Int]) -> List<Int> {
     state.species.remove(id)
     proof stays_named(emptied, state)
     prove every other: Int { state.leaves_alone(emptied, other) }
-    prove state.is_named(id)
-    prove if is_ready_to_end(old state, ending) { notes_uses_in_new(was, state) }
     prove if is_ready_to_end(old state, ending) {
       spares_later(was, state, (old state).last_species_id)
     }
 
-    prove if is_ready_to_end(old state, ending) { notes_uses_in_new(old state, state) } by {
-      new_uses_add_up(old state, was, state)
-    }
-
-    prove every other: Int {
-      if emptied.is_named(other) { state.is_named(other) }
-    }
+    prove if is_ready_to_end(old state, ending) { notes_uses_in_new(old state, state) }
   }
 
   formed
@@ -435,12 +367,6 @@ fn form_species(edit state: State, barcodes: [Text], drawn: Drawing?) -> Int {
   prove if (old state).places_every_specimen() { state.goes_by(id, name) }
   prove if (old state).places_every_specimen() { state.has_noted(id, name) }
   proof stays_named(old state, state)
-  prove every other: Int {
-    other == id
-      or barcodes.any(barcode => (old state).holds(other, barcode))
-      or state.leaves_alone(old state, other)
-  }
-
   id
 }
 

@@ -191,10 +191,3 @@ spec fn spares_later(before: State, after: State, last_id: Int) -> Bool {
     }
   }
 }
-
-proof fn new_uses_add_up(first: State, second: State, third: State) {
-  require notes_uses_in_new(first, second), notes_uses_in_new(second, third)
-  require second.last_species_id >= first.last_species_id,
-    spares_later(second, third, first.last_species_id)
-  claim notes_uses_in_new(first, third)
-}

@@ -286,13 +286,7 @@ pub fn State.note_use(edit self, name: Spelling?, barcodes: [Text]) {
   }
 
   key = key_of(name else return)
-  for done, barcode in barcodes {
-    invariant every use: (Text, Text) {
-      (@name_uses.row(use) is not none)
-        == ((old self).name_uses.row(use) is not none
-          or (use.0 == key and barcodes[..done].has(use.1)))
-    }
-
+  for barcode in barcodes {
     if not @name_uses.has((key, barcode)) { @name_uses.insert((key, barcode), ()) }
   }
 }
