@@ -91,24 +91,59 @@ code, a `message` and often a `field`. A write that repeats an `Idempotency-Key`
 
 ## What's proved, and what isn't
 
-Proved, taking the store's library on trust:
-- No route loses a specimen, or leaves one outside an accepted species. None loses a name, or gives
-  it a reference specimen that doesn't exist.
-- The name that is worked out for a set of specimens has its reference specimen among them. It's the
-  one with the latest exception, or else the oldest eligible one, and there's none only if none is
-  eligible.
-- The successors that are worked out for a list of specimens are just the species that hold them
-  today. A name's include the species of every specimen that is recorded as having gone by it.
-- A regrouping moves no specimen into or out of a species that is marked as drawn after its base, or,
-  unless it's the curator's, as disputed. One that isn't merged is kept as a rival, and moves nothing.
-- No route removes a rival opinion, and only the curator settles it, once.
+The proofs take the store's library on trust, and are about calls that don't panic. They start from
+an empty checklist, and follow each change from there.
 
-Checked on every change, which saves nothing if it fails:
-- Each species' stored name is the one that is worked out for its specimens.
-- A superseded species keeps its list of specimens, and a name its record of those that went by it.
-- Only the curator corrects a name or records an exception.
+**Proved of every route** (src/rules.stet and src/invariants.stet):
+- No specimen is lost, or left outside an accepted species. No name is lost, or given a reference
+  specimen that doesn't exist.
+- Each species' stored name has its reference specimen in that species. It's the one with the latest
+  exception, or else the oldest eligible one, and there's none only if none is eligible.
+- A species keeps its specimens and gains only newly filed ones, or else it's superseded, and leaves
+  an exact list of them that never changes. No id is used twice.
+- A name's record has just the specimens whose species has gone by it.
+- A species is only superseded by a regrouping whose base, or whose acceptance's, is no earlier than
+  its mark as drawn. If it's marked as disputed, only the curator supersedes it.
+- Wherever a specimen goes, it stays disputed, and drawn at least as recently.
+- No regrouping is removed, or has its groups, base, author, time or note rewritten. Only the curator
+  settles a rival, once, and only the curator corrects a name or records an exception.
 
-Only tested, mostly against a plain model (src/model.tests): that compatible regroupings are merged
-and give the groups that were asked for, the marking of species as drawn or disputed, the list of
-folders, and what replies say. Other tests cover accounts, simultaneous regroupings, crashes and disk
-faults, and the largest requests (test/largest.py).
+**Proved of submitting and accepting a regrouping** (src/opinions.stet and src/regroup.stet):
+- Its groups have just the specimens that were asked for, and those filed since that go with them.
+- It's merged exactly when it would change no species that was drawn after its base, or, unless it's
+  the curator's, that is disputed. Otherwise it's kept as a rival, no specimen moves, and just those
+  species are marked as disputed.
+- Once it's merged or accepted, each group is a whole species, which is marked as drawn, and is
+  disputed just if one of its specimens was. The other specimens are together exactly if they were
+  before, and keep their marks. No label changes.
+- Once its groups have been read, it isn't refused if its base exists and it's within the limits on
+  size. Nor is an acceptance, unless a species that it would change was drawn after its base.
+
+**Proved of the lookups** (src/names.stet, src/specimens.stet and src/folders.stet):
+- A name is shown in the species that holds its reference specimen, with that species' name. An
+  accepted species is shown with just its specimens and synonyms. Neither lookup is refused for a
+  name or an id that exists.
+- The successors of a superseded species, or of a name, are just the species that hold its specimens
+  today, once each, with the right `name` and `inherited`.
+- A folder is picked for the list exactly when its label isn't its species' name, and a page shows
+  only those, as they're stored. Recording a label changes that label and nothing else.
+
+**Where the proofs stop,** so that these are only tested:
+- Reading a request, passing its values to the functions above, and writing their answers as JSON.
+- That the pages of a list leave nothing out.
+- Which spellings count as the same name (`key_of`), and how a date is read.
+- That a specimen, a name and an exception are stamped with the right revision or order when they're
+  added, which decides ties and what counts as filed since.
+- That filing specimens, correcting a name and rejecting a rival save what was sent, and that valid
+  requests for those, or to register a name, are accepted.
+- The limits on size, the check of a regrouping's barcodes and ids, and what a regrouping's reply
+  shows: `outcome`, `conflicts` and the preview.
+
+The store also checks most of the rules for every route on each change, and saves nothing if one
+fails. src/state.tests breaks each of those checks on purpose. That a regrouping sets its marks is
+proved of today's routes by the claims above, and for a new route would only be checked.
+
+The main test takes generated steps on both the server and a plain model (src/model.tests), and
+compares species, names, successors, folders, conflicts and previews after each. Other tests cover
+accounts, simultaneous regroupings, crashes and disk faults, and the largest requests
+(test/largest.py).
