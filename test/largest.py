@@ -83,6 +83,12 @@ try:
     wide = [{"specimens": [barcode]} for barcode in (barcodes[0], barcodes[-1], "extra")]
     assert regroup(wide, 409)["error"] == "too_large"
 
+    # The two species swap their reference specimens, so that every other specimen gets a new name.
+    swapped = [barcodes[-1], *barcodes[1:-1], barcodes[0]]
+    halves = [swapped[:LARGEST_SPECIES], swapped[LARGEST_SPECIES:]]
+    outcome = regroup([{"specimens": half} for half in halves], 201)["outcome"]
+    assert [species["name"] for species in outcome] == [newer, older]
+
     # The two species swap half of their specimens, and a rival would make each specimen a species.
     regroup([{"specimens": barcodes[::2]}, {"specimens": barcodes[1::2]}], 201)
     rival = regroup([{"specimens": [barcode]} for barcode in barcodes], 202, base)
