@@ -1,57 +1,6 @@
 #!/usr/bin/env python3
 """Sends the built server the largest requests that its limits allow, and kills it once."""
-import json
-import os
-import subprocess
-import time
-import urllib.error
-import urllib.request
-
-BATCH, LARGEST_SPECIES = 1_000, 20_000
-token = ""
-
-
-def start():
-    settings = dict(os.environ, CURATOR_NAME="cora", CURATOR_PASSWORD="cora password")
-    server = subprocess.Popen([os.environ["PROGRAM"]], env=settings, stdout=subprocess.PIPE)
-    assert server.stdout.readline(), "the server didn't start"
-    return server
-
-
-def call(method, path, body=None, status=200):
-    headers = {"content-type": "application/json"}
-    if token:
-        headers["authorization"] = f"Bearer {token}"
-    data = None if body is None else json.dumps(body).encode()
-    request = urllib.request.Request(os.environ["URL"] + path, data, headers, method=method)
-    began = time.monotonic()
-    try:
-        reply = urllib.request.urlopen(request, timeout=60)
-    except urllib.error.HTTPError as refusal:
-        reply = refusal
-    text = reply.read()
-    if (took := time.monotonic() - began) > 0.1:
-        print(f"{took:.2f} s: {method} {path[:40]}", flush=True)
-    assert reply.status == status, (method, path, reply.status, text[:300])
-    return json.loads(text)
-
-
-def file_species(barcodes):
-    path = "/species"
-    for at in range(0, len(barcodes), BATCH):
-        batch = [
-            {"barcode": barcode, "details": "d" * 1_000, "label": "L" * 200}
-            for barcode in barcodes[at:at + BATCH]
-        ]
-        species = call("POST", path, {"specimens": batch}, 201)["species"]
-        path = f"/species/{species}/specimens"
-    return species
-
-
-def regroup(groups, status, base=None):
-    if base is None:
-        base = call("GET", "/species?limit=1")["revision"]
-    return call("POST", "/regroupings", {"base": base, "groups": groups}, status)
+from client import LARGEST_SPECIES, call, file_species, log_in, regroup, start
 
 
 def mislabelled():
@@ -66,7 +15,7 @@ def mislabelled():
 
 server = start()
 try:
-    token = call("POST", "/login", {"name": "cora", "password": "cora password"})["token"]
+    log_in()
     barcodes = [f"{n:064}" for n in range(2 * LARGEST_SPECIES)]
     first = file_species(barcodes[:LARGEST_SPECIES])
     second = file_species(barcodes[LARGEST_SPECIES:])

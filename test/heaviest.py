@@ -1,0 +1,56 @@
+#!/usr/bin/env python3
+"""A regrouping within the limits in NOTES.md is saved, however much it has to write.
+
+Every field is as long as it may be, and every specimen is a name's reference. So the regroupings
+here end, form and rename as many species and specimens as one can, each with the largest row.
+"""
+from concurrent.futures import ThreadPoolExecutor
+
+from client import LARGEST_SPECIES, call, file_species, log_in, regroup, start
+
+barcodes = [f"{n:064}" for n in range(2 * LARGEST_SPECIES)]
+
+# The last character takes three times the bytes in a name's key, which is as much as any does.
+names = [f"Aus{n:05}" + "\U0001d160" * 48 for n in range(len(barcodes))]
+
+
+def register(n):
+    facts = {"citation": "c" * 1_000, "published": "1800", "reference": barcodes[n]}
+    call("POST", "/names", {"name": names[n], **facts}, 201)
+
+
+def groups_of(size):
+    return [{"specimens": barcodes[at:at + size]} for at in range(0, len(barcodes), size)]
+
+
+def check_species(outcome, size):
+    assert [species["size"] for species in outcome] == [size] * (len(barcodes) // size)
+    for at, species in enumerate(outcome):
+        assert species["name"] in names[at * size:(at + 1) * size]
+
+
+server = start()
+try:
+    log_in()
+    file_species(barcodes[:LARGEST_SPECIES])
+    file_species(barcodes[LARGEST_SPECIES:])
+    regroup(groups_of(20), 201)
+    with ThreadPoolExecutor(16) as pool:
+        list(pool.map(register, range(len(barcodes))))
+
+    # Each specimen becomes a species, nearly always under a name that's new to it. Accepting a
+    # rival writes its groups again too, and a key has the store keep the reply.
+    rival = regroup(groups_of(1), 202, base=0)
+    path, acceptance = f"/regroupings/{rival['id']}/accept", {"base": rival["revision"]}
+    check_species(call("POST", path, acceptance, key="once")["outcome"], 1)
+
+    # All of those species end, and their specimens are renamed again.
+    check_species(regroup(groups_of(LARGEST_SPECIES), 201)["outcome"], LARGEST_SPECIES)
+
+    server.kill()
+    server.wait()
+    server = start()
+    check_species(call("GET", "/species")["species"], LARGEST_SPECIES)
+    check_species(regroup(groups_of(1), 201)["outcome"], 1)
+finally:
+    server.kill()
