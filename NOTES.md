@@ -50,4 +50,4 @@
 - A barcode has up to 64 ASCII letters, digits, hyphens, underscores and dots. A name or a label has up
   to 200 bytes and no slash, and other text up to 1,000 bytes. A body has up to 4 MiB.
 - One request files up to 1,000 specimens, a species has up to 20,000, and one regrouping draws on
-  species that have up to 40,000 in all. The largest hold up other writers for a second or two.
+  species that have up to 40,000 in all. The largest hold up other writers for about three seconds.

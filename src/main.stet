@@ -14,7 +14,7 @@ import ./folders
 import ./names
 import ./regroupings
 import ./specimens
-import ./state { curator_role, database }
+import ./state { curator_role, database, max_regrouped }
 
 fn add_routes(edit router: http.Router<Text>) {
   accounts.add_routes(edit router)
@@ -40,9 +40,12 @@ fn main() {
   port = settings.port("PORT") else 8080
   http_config = http.Config { max_body: 65_536, staff_role: curator_role, logged_params: ["id"] }
 
+  // A regrouping is saved whole, and may write up to about 3 KB for each specimen that it affects.
+  store_options = saved_state.Options { max_change_bytes: max_regrouped * 4_096 }
+
   // Check the settings first, since opening the data may upgrade it, and that can't be undone.
   http_config.validate(host)
-  with saved_state.Store = database.open() {
+  with saved_state.Store = database.open(store_options) {
     members.add_admin_from_env("CURATOR_NAME", "CURATOR_PASSWORD", database, role: curator_role)
     cores.each(config.core_count(port), _ => {
       http.serve(
