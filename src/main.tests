@@ -95,6 +95,17 @@ test "a name is registered once, with a real date and a known specimen" with sce
   })
 }
 
+// Text that's copied from a typeset page often has a soft hyphen.
+test "a name or a label can't hide an invisible character" with scenarios {
+  with_server(() => {
+    cora = log_in("cora")
+    _ = cora.post("/species", accession("a"))
+    copied = "Quer\u{ad}cus robur"
+    expect cora.post("/names", new_name(copied, "1753", "a")).status() == 400
+    expect relabel(cora, "a", copied).status() == 400
+  })
+}
+
 test "the curator's exception beats an older name until it's withdrawn" with scenarios {
   with_server(() => {
     cora = log_in("cora")
