@@ -1,6 +1,7 @@
 // These tests run the real server on a simulated network, disk and clock.
 import json
 import tasks
+import unicode
 import server/access_test { Customer }
 import server/request_search
 import server/scenarios { TestClient, anonymous, as_user, kill, start }
@@ -103,6 +104,34 @@ test "a name or a label can't hide an invisible character" with scenarios {
     copied = "Quer\u{ad}cus robur"
     expect cora.post("/names", new_name(copied, "1753", "a")).status() == 400
     expect relabel(cora, "a", copied).status() == 400
+  })
+}
+
+// A reader can't tell these from "Rosa alba", so the checklist mustn't either.
+test "a spelling that looks like a name is taken for it, or else refused" with scenarios {
+  ranges = ["Default_Ignorable_Code_Point", "White_Space", "Cc"].flat_map(property => {
+    unicode.property_ranges(property) else panic("Unicode has that property")
+  })
+
+  with_server(() => {
+    cora = log_in("cora")
+    _ = cora.post("/species", accession("a"))
+    _ = cora.post("/names", new_name("Rosa alba", "1753", "a"))
+    for at, code in ranges {
+      unseen = Char.of(u32(code)) else panic("those have no surrogates")
+      for place, spelling in ["{unseen}Rosa alba", "Rosa{unseen} alba", "Rosa alba{unseen}"] {
+        expect cora.post("/names", new_name(spelling, "1753", "a")).status() is 400 | 409
+
+        written = relabel(cora, "a", spelling)
+        expect written.status() == 400 or written.json_at("needs_label") == "false"
+
+        specimen = json.object().put("barcode", "b{at}-{place}").put("label", spelling).finish()
+        filed = cora.post("/species/1/specimens", `{"specimens":[` + specimen + "]}")
+        expect filed.status() is 201 | 400
+      }
+    }
+
+    expect relabelling(cora) == ""
   })
 }
 
