@@ -47,7 +47,9 @@
 - Specimens and names are never deleted, and a name's spelling can't be changed. The curator makes a
   misspelled name ineligible, and the right one is registered.
 - A removed botanist's regroupings stay, under their name.
-- A barcode has up to 64 ASCII letters, digits, hyphens, underscores and dots. A name or a label has up
-  to 200 bytes and no slash, and other text up to 1,000 bytes. A body has up to 4 MiB.
+- A barcode has up to 64 ASCII letters, digits, hyphens, underscores and dots. Other text has up to
+  1,000 bytes, and a body up to 4 MiB.
+- A name or a label has up to 200 bytes, and needs a letter. It can't have a slash, or a control or
+  invisible character, such as a soft hyphen.
 - One request files up to 1,000 specimens, a species has up to 20,000, and one regrouping draws on
   species that have up to 40,000 in all. The largest hold up other writers for about three seconds.

@@ -2,12 +2,12 @@
 // that has priority in it.
 import error
 import json { Json }
-import ./priority { key_of, Name, Spelling }
+import ./priority { key_of, Name, NewSpelling }
 import ./state {
   Barcode, max_species_size, Remark, same_names_same_winner, Species, Specimen, State, stays_named,
 }
 
-pub data NewSpecimen is Json { barcode: Barcode, details: Remark = "", label: Spelling? = none }
+pub data NewSpecimen is Json { barcode: Barcode, details: Remark = "", label: NewSpelling? = none }
 
 // Files specimens as a species of their own, and returns its id.
 pub fn found_species(edit state: State, batch: [NewSpecimen]) -> Int {

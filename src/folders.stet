@@ -5,7 +5,7 @@ import json { Json }
 import server/http { Request, Response, SignedIn }
 import server/verbs { Verbs }
 import ./paging { Paging }
-import ./priority { key_of, Spelling }
+import ./priority { key_of, NewSpelling, Spelling }
 import ./state { database, Specimen, State, stays_named }
 
 pub fn add_routes(edit router: http.Router<Text>) {
@@ -100,7 +100,7 @@ fn show(_: SignedIn<Text>, request: Request, barcode: Str) -> Folder {
 }
 
 // `label` has to be sent, and is null for a folder that is now blank.
-data NewLabel is Json { label: Spelling?? }
+data NewLabel is Json { label: NewSpelling?? }
 
 // This takes what was written, and not just "done", since the name may have changed meanwhile.
 fn record_label(caller: SignedIn<Text>, request: Request, barcode: Str, new: NewLabel) -> Response {

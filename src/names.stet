@@ -5,7 +5,7 @@ import server/http { Request, Response, SignedIn, Staff }
 import server/verbs { Verbs }
 import ./accounts
 import ./checklist
-import ./priority { Exception, key_of, Name, Published, Spelling }
+import ./priority { Exception, key_of, Name, NewSpelling, Published }
 import ./state { Barcode, database, Reason, Remark, State }
 import ./successors { Successor }
 
@@ -81,7 +81,7 @@ fn look_up(_: SignedIn<Text>, request: Request, name: Str) -> NameView {
 }
 
 data NewName is Json {
-  name: Spelling,
+  name: NewSpelling,
   citation: Remark = "",
   published: Published,
   reference: Barcode,

@@ -13,6 +13,12 @@ fn is_spelling(text: Str) -> Bool {
     and text.chars.all(c => c != '/' and not c.is_unsafe_to_print())
 }
 
+// What a request may give as a name or a label. This is apart from Spelling so that it can be
+// narrowed without making saved rows unreadable.
+pub type NewSpelling = Spelling
+  where it.chars.all(c => not unicode.is_default_ignorable(c)),
+    "can't have an invisible character, such as a soft hyphen or a zero-width space"
+
 // Two spellings are the same name if they have the same key, which ignores case, spacing and how
 // an accent was typed.
 pub fn key_of(spelling: Str) -> Text {
