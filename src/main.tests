@@ -135,6 +135,16 @@ test "a spelling that looks like a name is taken for it, or else refused" with s
   })
 }
 
+test "a name that a path can't hold isn't registered" with scenarios {
+  with_server(() => {
+    cora = log_in("cora")
+    _ = cora.post("/species", accession("a"))
+    name = each("Rosa alba L;.", `Rosa alba L\.`)
+    expect look_up(cora, name).status() == 400
+    expect cora.post("/names", new_name(name, "1753", "a")).status() == 400
+  })
+}
+
 test "the curator's exception beats an older name until it's withdrawn" with scenarios {
   with_server(() => {
     cora = log_in("cora")
