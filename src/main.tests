@@ -145,6 +145,32 @@ test "a name that a path can't hold isn't registered" with scenarios {
   })
 }
 
+// The server itself says which paths it can read, by looking for what isn't there yet.
+test "a name is registered just if it can be reached, and no barcode is out of reach"
+    with scenarios {
+  set_time_limit(2m)
+  with_server(() => {
+    cora = log_in("cora")
+    _ = cora.post("/species", accession("a"))
+    for mark in (` !"#$%&'()*+,-./:;<=>?@[\]^_{|}~` + "`×").chars {
+      for text in ["{mark}b", "c{mark}", "d{mark}.", "..{mark}e", "f{mark}.{mark}g", "h{mark}..."] {
+        path = "/names/{text.percent_encode()}"
+        is_reachable = not text.contains("/") and cora.get(path).status() == 404
+        status = cora.post("/names", new_name(text, "1753", "a")).status()
+        expect status == if is_reachable { 201 } else { 400 }
+        if is_reachable {
+          expect cora.patch(path, `{"eligible":false}`).text_at("name") == text
+        }
+
+        specimen = json.object().put("barcode", text).finish()
+        if cora.post("/species", `{"specimens":[` + specimen + "]}").status() != 400 {
+          expect cora.get("/specimens/{text.percent_encode()}").text_at("barcode") == text
+        }
+      }
+    }
+  })
+}
+
 test "the curator's exception beats an older name until it's withdrawn" with scenarios {
   with_server(() => {
     cora = log_in("cora")
