@@ -50,6 +50,7 @@
 - A barcode has up to 64 ASCII letters, digits, hyphens, underscores and dots. Other text has up to
   1,000 bytes, and a body up to 4 MiB.
 - A name or a label has up to 200 bytes, and needs a letter. It can't have a slash, or a control or
-  invisible character, such as a soft hyphen.
+  invisible character, such as a soft hyphen. Nor can it have just `.` or `..` before or after a
+  semicolon or a backslash, since no path could then reach it.
 - One request files up to 1,000 specimens, a species has up to 20,000, and one regrouping draws on
   species that have up to 40,000 in all. The largest hold up other writers for about three seconds.

@@ -17,7 +17,15 @@ fn is_spelling(text: Str) -> Bool {
 // narrowed without making saved rows unreadable.
 pub type NewSpelling = Spelling
   where it.chars.all(c => not unicode.is_default_ignorable(c)),
-    "can't have an invisible character, such as a soft hyphen or a zero-width space"
+    "can't have an invisible character, such as a soft hyphen or a zero-width space",
+    fits_in_path(it), "can't have just . or .. before or after a semicolon or a backslash"
+
+const segment_ends = ascii_set(`;\`)
+
+// The server refuses a path that has . or .. as a segment, and takes these to end one too.
+fn fits_in_path(text: Str) -> Bool {
+  text.split_in(segment_ends).all(segment => segment != "." and segment != "..")
+}
 
 // Two spellings are the same name if they have the same key, which ignores case, spacing and how
 // an accent was typed.
