@@ -8,6 +8,15 @@
 - **May a botanist revise a grouping that they have seen?** Here they may, until a rival opinion has
   disputed it. From then on only the curator regroups those specimens, or a botanist could get round
   the curator by sending a rival opinion again.
+- **Should a dispute ever end?** Here it doesn't, even when the curator rejects the rival. So with two
+  requests, any botanist can leave up to 40,000 specimens for the curator alone to regroup. Settling
+  the last rival could lift the mark instead.
+- **Is filing a new species a grouping that rule 5 protects?** Here it isn't, and only a regrouping
+  is. So one from an earlier base that lists a specimen of the new species divides it, and is merged.
+  It could be kept as a rival instead, but then so would a botanist's own that had a stale base.
+- **Does a species' id in a group mean what its author saw?** Here it also takes in specimens that were
+  filed there after the base. If someone has since split one of those off, the regrouping is a rival,
+  though it would be merged if it listed the barcodes that its author saw.
 - **What makes a name eligible?** Here whoever registers it says so, and the curator can correct it.
   The service applies no rule of the botanical code, not even its starting year.
 - **Which of two equally old names wins?** Here the one that was registered first. A date with no
@@ -15,7 +24,17 @@
 - **How far does an exception reach?** Here it goes with its name, and beats every other name in
   whichever species holds the reference specimen. If two meet, the later one wins. An ineligible name
   can't have one.
+- **Which spellings are one name?** Here only case and the amount of space between words are ignored.
+  So "Hook.f." and "Hook. f.", or "Mentha ×piperita" and "Mentha × piperita", can both be registered,
+  and one doesn't find the other. Joining them needs a rule for any pairs that are already stored.
+- **Should a correction erase what a mistake did?** Here it doesn't. If a name is registered on the
+  wrong specimen and wins there, that species stays among its successors after the curator corrects
+  it. The correction could clear that record instead, but would clear true history too.
 - **Who may read the checklist?** Here only those whom the curator has given an account.
+- **How is a curator replaced?** Here a start with a new `CURATOR_NAME` adds a second, and neither can
+  remove the other. So a curator who has left keeps their access.
+- **How much may one botanist store?** Here there's no quota, and nothing is deleted. A regrouping keeps
+  every barcode of its groups, so a 60-byte request that names the largest species stores 2.6 MB.
 
 ## Rules that must always hold
 
@@ -41,14 +60,14 @@
 - What a regrouping leaves behind stays as protected as it was. A species that takes in a disputed
   specimen is disputed.
 - A superseded species' id in a group means the specimens that it had. Filing into it gets 409.
-- Names and labels are compared without regard to case or spacing. Homonyms need their authors in the
-  name, as in "Carex alba Scop.". Barcodes are compared exactly.
+- Names and labels are compared without regard to case, or to how much space is between words.
+  Homonyms need their authors in the name, as in "Carex alba Scop.". Barcodes are compared exactly.
 - A date of publication is written as 1753, 1753-05 or 1753-05-01.
 - Specimens and names are never deleted, and a name's spelling can't be changed. The curator makes a
   misspelled name ineligible, and the right one is registered.
 - A removed botanist's regroupings stay, under their name.
-- A barcode has up to 64 ASCII letters, digits, hyphens, underscores and dots. Other text has up to
-  1,000 bytes, and a body up to 4 MiB.
+- A barcode has up to 64 ASCII letters, digits, hyphens, underscores and dots, and doesn't begin with
+  a dot. Other text has up to 1,000 bytes, and a body up to 4 MiB.
 - A name or a label has up to 200 bytes, and needs a letter. It can't have a slash, or a control or
   invisible character, such as a soft hyphen. Nor can it have just `.` or `..` before or after a
   semicolon or a backslash, since no path could then reach it.

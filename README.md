@@ -48,7 +48,7 @@ the specimens of its `species`. Whatever is left of an old species stays togethe
 `base` is the `revision` of the checklist that you worked from, which species and names are sent
 with. The regrouping is `merged` (201), unless it would change a species that was drawn by a
 regrouping after `base`, or one that is disputed. Then all of it is kept as a `rival` (202), whose
-`conflicts` are those species.
+`conflicts` are those species. They're `disputed` from then on, and only the curator can change them.
 
 A species that a regrouping changes is `superseded`, and the results get new ids. The old id still
 gives its specimens and its `successors`.
@@ -87,7 +87,8 @@ These are for the curator alone:
 
 The lists of species, regroupings and folders take `?limit=` (100, or up to 1,000) and `?from=`, which
 is the last page's `next`. A page may be short, so go on until `next` is null. An error has an `error`
-code, a `message` and often a `field`. A write that repeats an `Idempotency-Key` header is made once.
+code, a `message` and often a `field`. A write that repeats an `Idempotency-Key` header within a day
+is made once.
 
 ## What's proved, and what isn't
 
@@ -103,7 +104,8 @@ an empty checklist, and follow each change from there.
   an exact list of them that never changes. No id is used twice.
 - A name's record has just the specimens whose species has gone by it.
 - A species is only superseded by a regrouping whose base, or whose acceptance's, is no earlier than
-  its mark as drawn. If it's marked as disputed, only the curator supersedes it.
+  its mark as drawn. If it's marked as disputed, only the curator supersedes it. A species that has
+  only been filed has neither mark.
 - Wherever a specimen goes, it stays disputed, and drawn at least as recently.
 - No regrouping is removed, or has its groups, base, author, time or note rewritten. Only the curator
   settles a rival, once, and only the curator corrects a name or records an exception.
@@ -130,6 +132,8 @@ an empty checklist, and follow each change from there.
 
 **Where the proofs stop,** so that these are only tested:
 - Reading a request, passing its values to the functions above, and writing their answers as JSON.
+  That includes whether a path can reach every name.
+- That the largest regroupings fit the server's limits on time, memory and the size of a change.
 - That the pages of a list leave nothing out.
 - Which spellings count as the same name (`key_of`), and how a date is read.
 - That a specimen, a name and an exception are stamped with the right revision or order when they're
@@ -146,4 +150,4 @@ proved of today's routes by the claims above, and for a new route would only be 
 The main test takes generated steps on both the server and a plain model (src/model.tests), and
 compares species, names, successors, folders, conflicts and previews after each. Other tests cover
 accounts, simultaneous regroupings, crashes and disk faults, and the largest requests
-(test/largest.py).
+(test/largest.py and test/heaviest.py).
