@@ -48,7 +48,7 @@ the specimens of its `species`. Whatever is left of an old species stays togethe
 `base` is the `revision` of the checklist that you worked from, which species and names are sent
 with. The regrouping is `merged` (201), unless it would change a species that was drawn by a
 regrouping after `base`, or one that is disputed. Then all of it is kept as a `rival` (202), whose
-`conflicts` are those species. They're `disputed` from then on, and only the curator can change them.
+`conflicts` are those species. They're `disputed` from then on, and only the curator regroups them.
 
 A species that a regrouping changes is `superseded`, and the results get new ids. The old id still
 gives its specimens and its `successors`.
