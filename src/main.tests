@@ -7,7 +7,7 @@ import server/request_search
 import server/scenarios { TestClient, anonymous, as_user, kill, start }
 import ./scenes {
   accept, accession, botanist, curator_settings, log_in, look_up, new_name, refusal, regroup,
-  relabel, relabelling, species_at,
+  groupings, reject, relabel, relabelling, species_at,
 }
 import ./trial
 
@@ -410,6 +410,62 @@ test "a rejected opinion stays on record, and can't be sent round the curator" w
     expect refusal(accept(cora, 2, base: 6)) == "409 not_a_rival"
     expect regroup(bo, "b d").text_at("status") == "rival"
     expect specimens_of(ann, "Nova") == `["c","d"]`
+  })
+}
+
+// Ann has split off K3 and K4 at revision 2, and Bob's regrouping 2 is a rival to that. The scene
+// is given the curator, Ann and Bob.
+fn with_dispute(scene: fn(TestClient, TestClient, TestClient)) {
+  with_server(() => {
+    cora = log_in("cora")
+    (ann, bob) = (botanist(cora, "ann"), botanist(cora, "bob"))
+    _ = ann.post("/species", accession("K1 K2 K3 K4"))
+    expect regroup(ann, "K3 K4", base: 1).status() == 201
+    expect regroup(bob, "K2 K3", base: 1).status() == 202
+    expect groupings(ann) == "K1 K2 | K3 K4 (disputed)"
+    scene(cora, ann, bob)
+  })
+}
+
+test "rejecting a rival ends its dispute, but a grouping still has to be seen" with scenarios {
+  with_dispute((cora, ann, bob) => {
+    expect reject(cora, 2).status() == 200
+    expect groupings(ann) == "K1 K2 | K3 K4"
+    kill()
+    start([])
+    expect groupings(ann) == "K1 K2 | K3 K4"
+
+    expect regroup(bob, "K4", base: 1).status() == 202
+    expect reject(cora, 3).status() == 200
+    expect regroup(ann, "K4").status() == 201
+  })
+}
+
+test "accepting a rival ends its dispute" with scenarios {
+  with_dispute((cora, ann, _) => {
+    expect accept(cora, 2, base: 2).status() == 200
+    expect groupings(ann) == "K1 | K2 K3 | K4"
+    expect regroup(ann, "K1 K4").status() == 201
+  })
+}
+
+test "a species is disputed until the last of its rivals is settled" with scenarios {
+  with_dispute((cora, ann, _) => {
+    expect regroup(ann, "K4").status() == 202
+    expect reject(cora, 2).status() == 200
+    expect groupings(ann) == "K1 K2 | K3 K4 (disputed)"
+    expect accept(cora, 3, base: 2).status() == 200
+    expect groupings(ann) == "K1 K2 | K3 | K4"
+  })
+}
+
+test "a dispute passes to new species, and ends in all of them" with scenarios {
+  with_dispute((cora, ann, _) => {
+    _ = ann.post("/species", accession("L1"))
+    expect regroup(cora, "K4 L1").status() == 201
+    expect groupings(ann) == "K1 K2 | K3 (disputed) | K4 L1 (disputed)"
+    expect reject(cora, 2).status() == 200
+    expect groupings(ann) == "K1 K2 | K3 | K4 L1"
   })
 }
 

@@ -66,6 +66,22 @@ pub fn accept(client: TestClient, id: Int, base: Int) -> Reply {
   client.post("/regroupings/{id}/accept", json.object().put("base", base).finish())
 }
 
+pub fn reject(client: TestClient, id: Int) -> Reply {
+  client.post("/regroupings/{id}/reject", `{}`)
+}
+
+// Describes every species by its specimens, as in "a b | c (disputed)".
+pub fn groupings(client: TestClient) -> Text {
+  var described = List<Text>()
+  for summary in json.parse(client.get("/species").body).at("species").items() {
+    species = json.parse(client.get("/species/{summary.at("id").int()}").body)
+    barcodes = species.at("specimens").decode<List<Text>>().join(" ")
+    described.push(if species.at("disputed").bool() { "{barcodes} (disputed)" } else { barcodes })
+  }
+
+  described.sorted().join(" | ")
+}
+
 pub fn relabel(client: TestClient, barcode: Str, label: Str?) -> Reply {
   written = if label is some(text) { json.quote(text) } else { "null" }
   client.put("/specimens/{barcode}/label", `{"label":` + written + "}")
