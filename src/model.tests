@@ -6,8 +6,8 @@ pub data Sheet {
   group: Int,  // Sheets with the same number are one species.
   filed_at: Int,
   placed_at: Int = 0,
-  placed_by: Int? = none,  // an opinion's number
-  is_disputed: Bool = false,
+  placed_by: Int? = none,       // an opinion's number
+  disputed_by: List<Int> = [],  // the numbers of rivals that are waiting
   label: Text? = none,
   names_borne: Set<Text> = Set(),
 }
@@ -22,6 +22,8 @@ pub data Entry {
 
 pub data Opinion { number: Int, groups: List<List<Text>>, base: Int }
 pub data Model { now: Int = 0, sheets: List<Sheet> = [], entries: List<Entry> = [] }
+
+pub fn Sheet.is_disputed(self) -> Bool { not @disputed_by.is_empty() }
 
 pub fn Model.sheet(self, barcode: Str) -> Sheet {
   @sheets.first_where(sheet => sheet.barcode == barcode) else panic("it was filed")
@@ -61,8 +63,8 @@ fn plain(name: Str) -> Text { name.lower_ascii().words().list().join(" ") }
 pub fn Model.file(edit self, barcode: Str, beside: Str?, label: Text?) {
   var sheet = Sheet { barcode, group: @unused_group(), filed_at: @now, label }
   if beside is some(other) {
-    Sheet { group, placed_at, placed_by, is_disputed, .. } = @sheet(other)
-    sheet = Sheet { ..sheet, group, placed_at, placed_by, is_disputed }
+    Sheet { group, placed_at, placed_by, disputed_by, .. } = @sheet(other)
+    sheet = Sheet { ..sheet, group, placed_at, placed_by, disputed_by }
   }
 
   @sheets.push(sheet)
@@ -77,7 +79,7 @@ pub fn Model.contested_by(self, opinion: Opinion, seen: Int, by_curator: Bool) -
   changed =
     @sheets.filter(sheet => after.species_with(sheet.barcode) != @species_with(sheet.barcode))
   protected =
-    changed.filter(sheet => sheet.placed_at > seen or (sheet.is_disputed and not by_curator))
+    changed.filter(sheet => sheet.placed_at > seen or (sheet.is_disputed() and not by_curator))
   protected.map<Text>(sheet => sheet.barcode)
 }
 
@@ -91,17 +93,22 @@ pub fn Model.submit(edit self, opinion: Opinion, by_curator: Bool) -> Bool {
   contested = @contested_by(opinion, opinion.base, by_curator)
   if contested.is_empty() { self = @applying(opinion) }
   for edit sheet in @sheets {
-    if contested.has(sheet.barcode) { sheet.is_disputed = true }
+    if contested.has(sheet.barcode) { sheet.disputed_by.push(opinion.number) }
   }
 
   contested.is_empty()
+}
+
+// The curator has accepted or rejected this rival.
+pub fn Model.settle(edit self, rival: Opinion) {
+  for edit sheet in @sheets { sheet.disputed_by.retain(number => number != rival.number) }
 }
 
 pub fn Model.applying(self, opinion: Opinion) -> Model {
   var after = copy self
   for group in opinion.groups {
     number = after.unused_group()
-    is_disputed = group.any(barcode => @sheet(barcode).is_disputed)
+    disputed_by = Set.of(group.flat_map(barcode => @sheet(barcode).disputed_by)).keys()
     for edit sheet in after.sheets {
       if group.has(sheet.barcode) or @is_carried_along(sheet.barcode, group, opinion) {
         sheet = Sheet {
@@ -109,7 +116,7 @@ pub fn Model.applying(self, opinion: Opinion) -> Model {
           group: number,
           placed_at: @now,
           placed_by: opinion.number,
-          is_disputed,
+          disputed_by,
         }
       }
     }

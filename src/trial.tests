@@ -2,7 +2,7 @@
 import json { Json }
 import server/scenarios { Reply, TestClient, kill, start }
 import ./model { Entry, Model, Opinion }
-import ./scenes { accept, look_up, new_name, refusal, regroup, relabel }
+import ./scenes { accept, look_up, new_name, refusal, regroup, reject, relabel }
 
 // A Pick chooses among whatever there is by then.
 pub type Pick = Int where 0 <= it <= 7
@@ -59,16 +59,25 @@ const dispute: List<Step> = [
 
 pub fn run(curator: TestClient, botanist: TestClient, has_dispute: Bool, steps: [Step]) {
   var trial = Trial { curator, botanist }
-  for step in opening + (if has_dispute { dispute } else { [] }) + steps {
-    trial.model.now += 1
-    trial.take_step(step)
-    trial.model.remember_names()
-    trial.revisions.push(botanist.get("/species").int_at("revision"))
-    trial.compare_species()
-    trial.compare_names()
-    trial.compare_folders()
-    trial.compare_regroupings()
-  }
+  for step in opening + (if has_dispute { dispute } else { [] }) + steps { trial.check_step(step) }
+
+  // Settling the rivals one at a time shows which of them each species' disputes belong to.
+  while trial.rival(0) is not none { trial.check_step(:reject(steps.size % 8)) }
+
+  // Whatever the model says, nothing is left to the curator once no rival is waiting.
+  expect trial.home.values().all(id => not trial.species_seen[id].disputed)
+  expect regroup(botanist, trial.home.keys().join("|")).status() == 201
+}
+
+fn Trial.check_step(edit self, step: Step) {
+  @model.now += 1
+  @take_step(step)
+  @model.remember_names()
+  @revisions.push(@botanist.get("/species").int_at("revision"))
+  @compare_species()
+  @compare_names()
+  @compare_folders()
+  @compare_regroupings()
 }
 
 fn Trial.barcode(self, pick: Pick) -> Text { @model.sheets[pick % @model.sheets.size].barcode }
@@ -159,6 +168,7 @@ fn Trial.take_step(edit self, step: Step) {
       reply = accept(@curator, opinion.number, @revisions[seen])
       if @model.contested_by(opinion, seen, by_curator: true).is_empty() {
         @model = @model.applying(opinion)
+        @model.settle(opinion)
         @sent[opinion.number - 1].status = "accepted"
         expect reply.status() == 200
         @compare_outcome(reply, opinion)
@@ -167,7 +177,8 @@ fn Trial.take_step(edit self, step: Step) {
       }
     }
     :reject(pick) => if @rival(pick) is some(opinion) {
-      expect @curator.post("/regroupings/{opinion.number}/reject", `{}`).status() == 200
+      expect reject(@curator, opinion.number).status() == 200
+      @model.settle(opinion)
       @sent[opinion.number - 1].status = "rejected"
     }
     :write_label(pick, kind) => {
@@ -238,7 +249,7 @@ fn Trial.compare_species(edit self) {
       name: @model.name_of(member),
       specimens: @model.species_with(member),
       synonyms: @model.synonyms_of(member),
-      disputed: @model.sheet(member).is_disputed,
+      disputed: @model.sheet(member).is_disputed(),
     }
 
     expect name == species.name and size == species.specimens.size
