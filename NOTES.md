@@ -5,12 +5,6 @@
 - **When are two groupings incompatible?** Here, when they have groups that share a specimen without
   being the same. So if two botanists each add a different specimen to one species, neither having
   seen the other's work, the second is kept as a rival.
-- **May a botanist revise a grouping that they have seen?** Here they may, until a rival opinion has
-  disputed it. From then on only the curator regroups those specimens, or a botanist could get round
-  the curator by sending a rival opinion again.
-- **Should a dispute ever end?** Here it doesn't, even when the curator rejects the rival. So with two
-  requests, any botanist can leave up to 40,000 specimens for the curator alone to regroup. Settling
-  the last rival could lift the mark instead.
 - **Is filing a new species a grouping that rule 5 protects?** Here it isn't, and only a regrouping
   is. So one from an earlier base that lists a specimen of the new species divides it, and is merged.
   It could be kept as a rival instead, but then so would a botanist's own that had a stale base.
@@ -43,10 +37,12 @@
 3. A species goes by its oldest eligible name, unless the curator has recorded an exception.
 4. Looking up a species that was divided, by name or by number, shows every species that its
    specimens are in today.
-5. Nobody's grouping is undone by someone who hadn't seen it. The later opinion is kept for the
-   curator, and changes no species until the curator accepts it.
+5. Nobody's grouping is undone by someone who hadn't seen it, even once its dispute has ended. The
+   later opinion is kept for the curator, and changes no species until the curator accepts it.
 6. A folder is on the list for new labels exactly when its label isn't its species' accepted name.
 7. Only the curator settles rival opinions, corrects names and records exceptions.
+8. A species is disputed exactly while a rival that raised one of its disputes is waiting, and
+   meanwhile only the curator regroups it.
 
 ## Other rules
 
@@ -58,7 +54,9 @@
   species if all the rest of that goes to one group. Otherwise it stays behind, perhaps alone.
 - A group that is already a species keeps its id and never conflicts, and counts as drawn anew.
 - What a regrouping leaves behind stays as protected as it was. A species that takes in a disputed
-  specimen is disputed.
+  specimen has all of that specimen's disputes.
+- Disputes that were saved without their rivals belong to all the rivals that were waiting at the
+  upgrade. They end together when the last of those is settled, or at once if there were none.
 - A superseded species' id in a group means the specimens that it had. Filing into it gets 409.
 - Names and labels are compared without regard to case, or to how much space is between words.
   Homonyms need their authors in the name, as in "Carex alba Scop.". Barcodes are compared exactly.
@@ -73,3 +71,5 @@
   semicolon or a backslash, since no path could then reach it.
 - One request files up to 1,000 specimens, a species has up to 20,000, and one regrouping draws on
   species that have up to 40,000 in all. The largest hold up other writers for about three seconds.
+- Each species stores its open disputes. So a regrouping that would hand hundreds of them to each of
+  tens of thousands of new species gets 413, until the curator has settled some of those rivals.

@@ -48,7 +48,12 @@ the specimens of its `species`. Whatever is left of an old species stays togethe
 `base` is the `revision` of the checklist that you worked from, which species and names are sent
 with. The regrouping is `merged` (201), unless it would change a species that was drawn by a
 regrouping after `base`, or one that is disputed. Then all of it is kept as a `rival` (202), whose
-`conflicts` are those species. They're `disputed` from then on, and only the curator regroups them.
+`conflicts` are those species.
+
+A rival raises a dispute over those species, which passes to any species that takes in their
+specimens, and ends everywhere when the rival is accepted or rejected. A species is `disputed` while
+any of its disputes lasts, and meanwhile only the curator regroups it. After that, anyone who has
+seen it may, even by sending a rejected opinion again.
 
 A species that a regrouping changes is `superseded`, and the results get new ids. The old id still
 gives its specimens and its `successors`.
@@ -104,9 +109,10 @@ an empty checklist, and follow each change from there.
   an exact list of them that never changes. No id is used twice.
 - A name's record has just the specimens whose species has gone by it.
 - A species is only superseded by a regrouping whose base, or whose acceptance's, is no earlier than
-  its mark as drawn. If it's marked as disputed, only the curator supersedes it. A species that has
-  only been filed has neither mark.
-- Wherever a specimen goes, it stays disputed, and drawn at least as recently.
+  its mark as drawn. While one of its disputes has a rival waiting, only the curator supersedes it.
+  A species that has only been filed has no mark.
+- Wherever a specimen goes, it keeps each dispute until that one's rival is settled, and stays drawn
+  at least as recently. A new rival's dispute is its own, and no species had it before.
 - No regrouping is removed, or has its groups, base, author, time or note rewritten. Only the curator
   settles a rival, once, and only the curator corrects a name or records an exception.
 
@@ -114,17 +120,18 @@ an empty checklist, and follow each change from there.
 - Its groups have just the specimens that were asked for, and those filed since that go with them.
 - It's merged exactly when it would change no species that was drawn after its base, or, unless it's
   the curator's, that is disputed. Otherwise it's kept as a rival, no specimen moves, and just those
-  species are marked as disputed.
-- Once it's merged or accepted, each group is a whole species, which is marked as drawn, and is
-  disputed just if one of its specimens was. The other specimens are together exactly if they were
-  before, and keep their marks. No label changes.
+  species get its dispute.
+- Once it's merged or accepted, each group is a whole species, which is marked as drawn, and has just
+  those of its specimens' disputes that still last. The other specimens are together exactly if they
+  were before, and keep their marks. No label changes.
+- Accepting or rejecting a rival ends its own dispute everywhere, and no other rival's own.
 - Once its groups have been read, it isn't refused if its base exists and it's within the limits on
   size. Nor is an acceptance, unless a species that it would change was drawn after its base.
 
 **Proved of the lookups** (src/names.stet, src/specimens.stet and src/folders.stet):
 - A name is shown in the species that holds its reference specimen, with that species' name. An
-  accepted species is shown with just its specimens and synonyms. Neither lookup is refused for a
-  name or an id that exists.
+  accepted species is shown with just its specimens and synonyms, and as `disputed` exactly if one of
+  its disputes has a rival waiting. Neither lookup is refused for a name or an id that exists.
 - The successors of a superseded species, or of a name, are just the species that hold its specimens
   today, once each, with the right `name` and `inherited`.
 - A folder is picked for the list exactly when its label isn't its species' name, and a page shows
@@ -134,6 +141,7 @@ an empty checklist, and follow each change from there.
 - Reading a request, passing its values to the functions above, and writing their answers as JSON.
   That includes whether a path can reach every name.
 - That the largest regroupings fit the server's limits on time, memory and the size of a change.
+- Opening the data of an earlier version (test/upgrade.py).
 - That the pages of a list leave nothing out.
 - Which spellings count as the same name (`key_of`), and how a date is read.
 - That a specimen, a name and an exception are stamped with the right revision or order when they're

@@ -11,6 +11,7 @@ pub spec fn State.is_valid(self) -> Bool {
     and @names_every_species()
     and @has_fresh_ids()
     and @has_past_marks()
+    and @has_own_disputes()
 }
 
 pub proof fn a_new_checklist_is_valid() { claim State {}.is_valid() }
@@ -24,6 +25,14 @@ pub spec fn State.has_every_reference(self) -> Bool {
 pub spec fn State.has_groups_apart(self) -> Bool {
   every id: Int {
     if @regroupings.row(id) is some(regrouping) { are_apart(regrouping.groups) }
+  }
+}
+
+pub spec fn State.has_own_disputes(self) -> Bool {
+  every id: Int {
+    if @regroupings.row(id) is some(rival) {
+      rival.dispute == id or rival.dispute == unattributed_dispute
+    }
   }
 }
 
@@ -79,16 +88,26 @@ pub spec fn State.notes_true_uses(self, earlier: State) -> Bool {
 
 pub spec fn State.name_over(self, barcode: Text) -> Spelling? { @species_with(barcode)?.name }
 
+// No species is marked with a revision or a dispute that's still to come, so a new rival never
+// brings back a dispute that has ended.
 pub spec fn State.has_past_marks(self) -> Bool {
   every id: Int {
-    if @species.row(id)?.drawn is some(drawn) { drawn.revision <= @revision }
+    if @species.row(id) is some(species) {
+      (if species.drawn is some(drawn) { drawn.revision <= @revision })
+        and every dispute in species.disputes { dispute <= @regroupings.size() }
+    }
   }
 }
 
-// Whichever species a specimen goes to, it stays disputed, and drawn at least as recently.
+// Whichever species a specimen goes to, it keeps each dispute for as long as that has a rival
+// waiting, and stays drawn at least as recently.
 pub spec fn State.keeps_marks_of(self, earlier: State) -> Bool {
   every barcode: Text {
-    (@is_disputed(barcode) or not earlier.is_disputed(barcode))
+    (every dispute: Int {
+      if earlier.is_under(barcode, dispute) and @has_waiting_rival(dispute) {
+        @is_under(barcode, dispute)
+      }
+    })
       and if earlier.drawing_of(barcode) is some(was) {
         @drawing_of(barcode) is some(now) and now.revision >= was.revision
       }
@@ -100,7 +119,7 @@ pub spec fn State.keeps_marks_of(self, earlier: State) -> Bool {
 pub spec fn State.overrules_nobody(self, earlier: State, by_curator: Bool) -> Bool {
   every id: Int {
     if earlier.species.row(id) is some(ended) and @species.row(id) is none {
-      (by_curator or not ended.is_disputed)
+      (by_curator or not earlier.awaits_curator(ended))
         and @former_species.row(id) is some(former)
         and earlier.regroupings.row(former.ended_by)?.status is none | some(:rival)
         and @regroupings.row(former.ended_by) is some(applied)

@@ -395,11 +395,11 @@ test "the curator previews a rival opinion and accepts it" with scenarios {
     expect species_at(accepted, "outcome") == "5 Nova, 6 unnamed, 7 Prima"
 
     expect refusal(accept(cora, each(1, 2), base: 7)) == "409 not_a_rival"
-    expect regroup(ann, "c d").text_at("status") == "rival"
+    expect regroup(ann, "c d", base: 6).text_at("status") == "rival"
   })
 }
 
-test "a rejected opinion stays on record, and can't be sent round the curator" with scenarios {
+test "a rejected opinion stays on record, and may be sent again from a later base" with scenarios {
   with_checklist((cora, ann, bo) => {
     _ = regroup(ann, "c d", base: 5)
     _ = regroup(bo, "b d", base: 5)
@@ -408,8 +408,9 @@ test "a rejected opinion stays on record, and can't be sent round the curator" w
     expect bo.get("/regroupings/2").text_at("decision.reason") == "b is glabrous"
     expect cora.get("/regroupings?status=rival").int_at("regroupings.size") == 0
     expect refusal(accept(cora, 2, base: 6)) == "409 not_a_rival"
-    expect regroup(bo, "b d").text_at("status") == "rival"
     expect specimens_of(ann, "Nova") == `["c","d"]`
+    expect regroup(bo, "b d").text_at("status") == "merged"
+    expect bo.get("/regroupings/2").text_at("status") == "rejected"
   })
 }
 

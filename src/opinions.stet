@@ -5,7 +5,7 @@ import ./checklist
 import ./regroup
 import ./state {
   are_apart, Barcode, Decision, lists, max_regrouped, Regrouping, Species, SpeciesSummary, State,
-  stays_named,
+  stays_named, unattributed_dispute,
 }
 
 // One species as a botanist would have it: all the specimens of `species`, and `specimens` too.
@@ -97,6 +97,7 @@ pub fn submit(edit state: State, take regrouping: Regrouping, by_curator: Bool) 
     state.regroupings.row(result) is some(kept)
       and kept.status is :rival
       and kept.groups == (old regrouping).groups
+      and kept.dispute == result
       and identical(state.specimens, old state.specimens)
   }
 
@@ -113,7 +114,7 @@ pub fn submit(edit state: State, take regrouping: Regrouping, by_curator: Bool) 
     if state.regroupings.row(result)?.status == some(:merged) {
       regroup.is_marked(old state, state, whole, result)
     } else {
-      marks_contested(old state, state, whole, (old regrouping).base, by_curator)
+      marks_contested(old state, state, whole, (old regrouping).base, by_curator, result)
     }
   }
 
@@ -136,42 +137,67 @@ pub fn submit(edit state: State, take regrouping: Regrouping, by_curator: Bool) 
   check_base(state, regrouping.base)
   regroup.check_reach(state, regrouping.groups)
   id = state.regroupings.size() + 1
+  regrouping.dispute = id
   groups = with_newcomers(state, regrouping)
   contested = conflicts(state, groups, regrouping.base, by_curator)
-  if contested.is_empty() {
-    regrouping.status = :merged
-    regrouping.outcome = apply(edit state, groups, by: id)
-  } else {
-    regrouping.status = :rival
-    mark_disputed(edit state, contested)
+  spec is_valid = are_apart(regrouping.groups) and state.is_valid()
+  if not contested.is_empty() {
+    state.regroupings.insert(id, Regrouping { ..regrouping, status: :rival })
+    proof stays_named(old state, state)
+    prove state.regroupings.size() == id
+    prove if (old state).is_valid() { state.has_past_marks() }
+    prove if is_valid { state.is_valid() }
+    mark_disputed(edit state, contested, id)
+    prove if is_valid { state.is_valid() }
+    prove if is_valid { state.keeps_marks_of(old state) }
+    return id
   }
 
-  prove if are_apart(regrouping.groups) and (old state).is_valid() { state.is_valid() }
+  outcome = apply(edit state, groups, by: id)
+  prove if is_valid { state.is_valid() }
   spec applied = state
-  state.regroupings.insert(id, regrouping)
+  state.regroupings.insert(id, Regrouping { ..regrouping, status: :merged, outcome })
   proof stays_named(applied, state)
+  prove every dispute: Int {
+    state.has_waiting_rival(dispute) == applied.has_waiting_rival(dispute)
+  }
+
   id
 }
 
-fn mark_disputed(edit state: State, ids: [Int]) {
+fn mark_disputed(edit state: State, ids: [Int], dispute: Int) {
   claim identical(state, State { ..old state, species: state.species })
   claim every id: Int {
     if ids.has(id) {
-      (old state).species.row(id) is some(species)
-        and state.species.row(id) == some(Species { ..species, is_disputed: true })
+      gains_dispute(old state, state, id, dispute)
     } else {
       state.species.row(id) == (old state).species.row(id)
     }
   }
 
-  claim if (old state).is_valid() { state.follows(old state) }
+  claim if (old state).is_valid() and dispute <= state.regroupings.size() {
+    state.follows(old state)
+  }
 
   for id in ids {
-    state.species.put(id, Species { ..state.accepted_species(id), is_disputed: true })
+    disputes = state.disputes_of([id]) + [dispute]
+    state.species.put(id, Species { ..state.accepted_species(id), disputes })
   }
 
   proof stays_named(old state, state)
   prove every id: Int { state.leaves_alone(old state, id) }
+}
+
+// Species `id` has this dispute and those of its own that last, and is otherwise as it was.
+spec fn gains_dispute(before: State, after: State, id: Int, raised: Int) -> Bool {
+  before.species.row(id) is some(was)
+    and after.species.row(id) is some(now)
+    and now.name == was.name
+    and now.drawn == was.drawn
+    and every dispute: Int {
+      now.disputes.has(dispute)
+        == (dispute == raised or (was.disputes.has(dispute) and after.has_waiting_rival(dispute)))
+    }
 }
 
 // Both hold of whatever a route submits or accepts.
@@ -193,21 +219,22 @@ spec fn is_contested(
   state.species.row(id) is some(species)
     and regroup.would_end(state, groups, id)
     and ((species.drawn is some(drawn) and drawn.revision > seen)
-      or (species.is_disputed and not by_curator))
+      or (state.awaits_curator(species) and not by_curator))
 }
 
-// The species that were contested are now disputed, and no species has changed in any other way.
+// The species that were contested now have this dispute, and no species has changed in any other
+// way.
 spec fn marks_contested(
   before: State,
   after: State,
   groups: [List<Text>],
   seen: Int,
   by_curator: Bool,
+  dispute: Int,
 ) -> Bool {
   every id: Int {
     if is_contested(before, groups, id, seen, by_curator) {
-      before.species.row(id) is some(species)
-        and after.species.row(id) == some(Species { ..species, is_disputed: true })
+      gains_dispute(before, after, id, dispute)
     } else {
       after.species.row(id) == before.species.row(id)
     }
@@ -220,7 +247,9 @@ spec fn spares_protected(before: State, after: State, seen: Int, by_curator: Boo
   every id: Int {
     if before.species.row(id) is some(species) {
       is_unseen = species.drawn is some(drawn) and drawn.revision > seen
-      if is_unseen or (species.is_disputed and not by_curator) { after.keeps_whole(id, before) }
+      if is_unseen or (before.awaits_curator(species) and not by_curator) {
+        after.keeps_whole(id, before)
+      }
     }
   }
 }
@@ -256,6 +285,7 @@ pub fn accept(edit state: State, id: Int, take decision: Decision) -> List<Speci
   }
 
   claim if succeeds and (old state).is_valid() { state.follows(old state) }
+  claim if succeeds and (old state).has_own_disputes() { ends_dispute(old state, state, id) }
 
   claim if succeeds { state.overrules_nobody(old state, by_curator: true) }
   claim regroup.keeps_folders(old state, state)
@@ -268,20 +298,36 @@ pub fn accept(edit state: State, id: Int, take decision: Decision) -> List<Speci
     fail error.conflict("Its specimens have been regrouped since that base.", code: "out_of_date")
   }
 
+  spec is_sound = is_well_formed(state, rival)
   outcome = apply(edit state, groups, by: id)
   prove if (old state).is_valid() { state.is_valid() }
   spec applied = state
   state.regroupings.put(id, Regrouping { ..rival, status: :accepted, decision, outcome })
   proof stays_named(applied, state)
+  prove every dispute: Int {
+    if state.has_waiting_rival(dispute) { applied.has_waiting_rival(dispute) }
+  }
+
+  prove if is_sound { regroup.is_marked(old state, state, groups, id) }
   outcome
 }
 
 pub fn reject(edit state: State, id: Int, take decision: Decision) {
   claim identical(state, State { ..old state, regroupings: state.regroupings })
   claim if (old state).is_valid() { state.follows(old state) }
+  claim if succeeds and (old state).has_own_disputes() { ends_dispute(old state, state, id) }
 
   rival = open_rival(state, id)
   state.regroupings.put(id, Regrouping { ..rival, status: :rejected, decision })
+}
+
+// Of the disputes that belong to one rival, just rival `id`'s has ended, wherever it had spread to.
+spec fn ends_dispute(before: State, after: State, id: Int) -> Bool {
+  every dispute: Int {
+    if dispute != unattributed_dispute {
+      after.has_waiting_rival(dispute) == (before.has_waiting_rival(dispute) and dispute != id)
+    }
+  }
 }
 
 fn open_rival(state: State, id: Int) -> Regrouping {
@@ -309,7 +355,7 @@ pub fn conflicts(state: State, groups: [List<Text>], seen: Int, by_curator: Bool
   }
 
   regroup.species_ended_by(state, groups)
-    .filter(id => not state.accepted_species(id).may_be_changed(seen, by_curator))
+    .filter(id => not state.may_change(state.accepted_species(id), seen, by_curator))
 }
 
 // Returns a regrouping's groups, along with the specimens that were filed too late for its author

@@ -331,7 +331,10 @@ fn form_species(edit state: State, barcodes: [Text], drawn: Drawing?) -> Int {
     state.species.differs_only_at(old state.species, result)
       and state.species.row(result) is some(formed)
       and formed.drawn == drawn
-      and formed.is_disputed == barcodes.any(barcode => (old state).is_disputed(barcode))
+      and every dispute: Int {
+        formed.disputes.has(dispute)
+          == barcodes.any(barcode => (old state).is_under(barcode, dispute))
+      }
   }
 
   claim adds_species(old state, state)
@@ -354,8 +357,8 @@ fn form_species(edit state: State, barcodes: [Text], drawn: Drawing?) -> Int {
   state.last_species_id += 1
   id = state.last_species_id
   name = state.name_for(barcodes)
-  is_disputed = state.species_of(barcodes).any(source => state.accepted_species(source).is_disputed)
-  state.species.insert(id, Species { name, drawn, is_disputed })
+  disputes = state.disputes_of(state.species_of(barcodes))
+  state.species.insert(id, Species { name, drawn, disputes })
   state.note_use(name, barcodes)
   for barcode in barcodes {
     var specimen = state.specimen(barcode)

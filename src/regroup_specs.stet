@@ -25,8 +25,8 @@ spec fn keeps_the_rest(before: State, after: State, groups: [List<Text>]) -> Boo
   }
 }
 
-// Each group is marked as drawn by regrouping `by`, at a new revision, and is disputed just if one
-// of its specimens was. The other specimens keep their marks.
+// Each group is marked as drawn by regrouping `by`, at a new revision, and has just the disputes
+// of its specimens that still last. The other specimens keep their marks.
 pub spec fn is_marked(before: State, after: State, groups: [List<Text>], by: Int) -> Bool {
   after.revision > before.revision and has_marked(before, after, groups, groups.size, Drawing {
     regrouping: by,
@@ -53,14 +53,19 @@ spec fn has_marked(
 
 spec fn has_marks(before: State, after: State, group: [Text], drawn: Drawing) -> Bool {
   every barcode in group {
-    after.drawing_of(barcode) == some(drawn)
-      and after.is_disputed(barcode) == group.any(other => before.is_disputed(other))
+    after.drawing_of(barcode) == some(drawn) and every dispute: Int {
+      after.is_under(barcode, dispute)
+        == (after.has_waiting_rival(dispute)
+          and group.any(other => before.is_under(other, dispute)))
+    }
   }
 }
 
 spec fn has_same_marks(before: State, after: State, barcode: Text) -> Bool {
-  after.drawing_of(barcode) == before.drawing_of(barcode)
-    and after.is_disputed(barcode) == before.is_disputed(barcode)
+  after.drawing_of(barcode) == before.drawing_of(barcode) and every dispute: Int {
+    after.is_under(barcode, dispute)
+      == (after.has_waiting_rival(dispute) and before.is_under(barcode, dispute))
+  }
 }
 
 // Nothing about a specimen changes but its species. In particular, its folder isn't taken to have

@@ -68,7 +68,8 @@ Conflict is Json { writes_null = true }
 
 fn regrouping_view(state: State, id: Int) -> RegroupingView {
   regrouping = error.found(state.regroupings.get(id))
-  Regrouping { status, author, submitted_at, note, base, groups, decision, outcome } = regrouping
+  Regrouping { status, author, submitted_at, note, base, groups, decision, outcome, dispute: _ } =
+    regrouping
   conflicts = if status is :rival { conflicts_of(state, regrouping) } else { [] }
   RegroupingView {
     revision: state.revision,

@@ -67,7 +67,7 @@ pub State is saved_state.Stored {
         seen = regrouping.decision?.seen else regrouping.base
         regrouping.status is :merged | :accepted
           and seen <= before.revision
-          and ended.may_be_changed(seen, is_curator)
+          and before.may_change(ended, seen, is_curator)
       }) else false
     })
 
@@ -96,10 +96,18 @@ pub State is saved_state.Stored {
         and kept.author == sent.author
         and kept.submitted_at == sent.submitted_at
         and kept.note == sent.note
+        and kept.dispute == sent.dispute
     })
 
     kept_opinions_fixed = tx.keeps_rule("an opinion stays as it was sent", opinions_are_fixed)
     proved require kept_opinions_fixed
+
+    disputes_are_own = regroupings.all_changes(before.regroupings, (id, old_row, new_row) => {
+      old_row is not none or new_row?.dispute == id
+    })
+
+    kept_disputes_own = tx.keeps_rule("a new rival's dispute is its own", disputes_are_own)
+    proved require kept_disputes_own
 
     all_have_references = names.all_changes(before.names, (_, _, name) => {
       name is some(kept) and specimens.has(kept.reference)
@@ -160,7 +168,7 @@ pub State is saved_state.Stored {
             revision,
           }))
         :rival => regrouping.groups.any(group => {
-          after.species_of(group).any(source => species.get(source)?.is_disputed == true)
+          after.species_of(group).any(source => species.get(source)?.disputes.has(id) == true)
         })
         :rejected => true
       }
@@ -169,11 +177,15 @@ pub State is saved_state.Stored {
     tx.guard_rule("a regrouping marks what it draws or disputes", marks_are_set)
 
     marks_are_kept = species.all_changes(before.species, (_, old_row, new_row) => {
-      keeps_marks(old_row, new_row)
+      keeps_marks(after, old_row, new_row)
     })
 
     marks_are_handed_on = moves.all(moved => {
-      keeps_marks(before.species.get(moved.source else return true), species.get(moved.target))
+      keeps_marks(
+        after,
+        before.species.get(moved.source else return true),
+        species.get(moved.target),
+      )
     })
 
     tx.guard_rule("a specimen stays as protected as it was", marks_are_kept and marks_are_handed_on)
@@ -192,7 +204,7 @@ fn is_drawn(state: State, group: [Text], drawing: Drawing) -> Bool {
   state.species_of(group) is [id] and state.species.get(id)?.drawn == drawing
 }
 
-fn keeps_marks(earlier: Species?, later: Species?) -> Bool {
+fn keeps_marks(after: State, earlier: Species?, later: Species?) -> Bool {
   (some(was), some(now)) = (earlier, later) else return true
   is_as_recent = match (was.drawn, now.drawn) {
     (some(first), some(second)) => second.revision >= first.revision
@@ -200,7 +212,8 @@ fn keeps_marks(earlier: Species?, later: Species?) -> Bool {
     (none, _) => true
   }
 
-  is_as_recent and (now.is_disputed or not was.is_disputed)
+  is_as_recent
+    and was.disputes.all(dispute => now.disputes.has(dispute) or not after.lasts(dispute))
 }
 
 // Some specimens went to species `target`. They have no `source` if they're new.

@@ -5,7 +5,7 @@ import server/http { Request, Response, SignedIn }
 import server/verbs { Verbs }
 import ./checklist { NewSpecimen }
 import ./paging { Paging }
-import ./state { database, Species, SpeciesSummary, State }
+import ./state { database, SpeciesSummary, State }
 import ./successors { Successor }
 
 pub fn add_routes(edit router: http.Router<Text>) {
@@ -70,7 +70,7 @@ fn species_view(state: State, id: Int) -> SpeciesView {
       and result is :accepted(view)
       and view.id == id
       and view.name == species.name
-      and view.disputed == species.is_disputed
+      and view.disputed == state.awaits_curator(species)
       and state.is_species(id, view.specimens)
       and are_synonyms(state, id, view)
   }
@@ -86,15 +86,15 @@ fn species_view(state: State, id: Int) -> SpeciesView {
     })
   }
 
-  Species { name, is_disputed, .. } = error.found(state.species.get(id))
+  species = error.found(state.species.get(id))
   specimens = state.members(id)
-  synonyms = state.names_on(specimens).filter(other => name != other.spelling)
+  synonyms = state.names_on(specimens).filter(other => species.name != other.spelling)
   :accepted(AcceptedView {
     revision: state.revision,
     id,
-    name,
+    name: species.name,
     synonyms: synonyms.map<Text>(synonym => synonym.spelling).sorted(),
-    disputed: is_disputed,
+    disputed: state.is_disputed(species),
     specimens,
   })
 }

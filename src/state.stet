@@ -33,17 +33,79 @@ pub SpecimenIndexes is store.Indexes<Text, Specimen> {
 
 // An accepted group of specimens. `name` is worked out from the names' reference specimens, and is
 // kept here so that a list doesn't have to visit them all. It's none if no name is eligible.
-// `is_disputed` means that a rival opinion has contested some of its specimens, at any time.
-pub data Species { name: Spelling? = none, drawn: Drawing? = none, is_disputed: Bool = false }
+// `disputes` are those that rival opinions have raised over its specimens. Settling a rival edits
+// no species, however many its dispute has spread to, so some of these may have ended.
+pub data Species { name: Spelling? = none, drawn: Drawing? = none, disputes: List<Int> = [] }
+
+pub Species is store.Row {
+  version = 2
+
+  fn upgrade(take old: SpeciesV1) -> Species {
+    disputes: List<Int> = if old.is_disputed { [unattributed_dispute] } else { [] }
+    Species { name: old.name, drawn: old.drawn, disputes }
+  }
+}
+
+data SpeciesV1 { name: Spelling? = none, drawn: Drawing? = none, is_disputed: Bool = false }
+pub SpeciesV1 is store.Row
+
+// A dispute's number is the id of the rival that raised it. Version 1 didn't record that, so its
+// disputes count as this one, which belongs to every rival that it saved.
+pub const unattributed_dispute = 0
 
 // The latest regrouping that put a species' specimens together, and the revision that it made.
 pub data Drawing { regrouping: Int, revision: Int }
 
 // Returns whether a regrouping may break up or enlarge this species, if it comes from someone who
 // has seen the checklist up to revision `seen`.
-pub fn Species.may_be_changed(self, seen: Int, by_curator: Bool) -> Bool {
-  is_unseen = @drawn is some(drawn) and drawn.revision > seen
-  not is_unseen and (by_curator or not @is_disputed)
+pub fn State.may_change(self, species: Species, seen: Int, by_curator: Bool) -> Bool {
+  is_unseen = species.drawn is some(drawn) and drawn.revision > seen
+  not is_unseen and (by_curator or not @is_disputed(species))
+}
+
+pub fn State.is_disputed(self, species: Species) -> Bool {
+  claim result == @awaits_curator(species)
+
+  species.disputes.any(dispute => @lasts(dispute))
+}
+
+pub fn State.lasts(self, dispute: Int) -> Bool {
+  claim result == @has_waiting_rival(dispute)
+
+  @regroupings.count_by(it => it.open_dispute, dispute) > 0
+}
+
+// Returns the disputes of these species that still last, once each.
+pub fn State.disputes_of(self, ids: [Int]) -> List<Int> {
+  claim every dispute: Int {
+    result.has(dispute)
+      == (@has_waiting_rival(dispute) and ids.any(id => @is_marked_with(id, dispute)))
+  }
+
+  var disputes = Set<Int>()
+  for done, id in ids {
+    invariant every dispute: Int {
+      disputes.has(dispute) == ids[..done].any(earlier => @is_marked_with(earlier, dispute))
+    }
+
+    disputes.extend(@accepted_species(id).disputes)
+  }
+
+  disputes.keys().filter(dispute => @lasts(dispute))
+}
+
+pub spec fn State.is_marked_with(self, id: Int, dispute: Int) -> Bool {
+  @species.row(id) is some(species) and species.disputes.has(dispute)
+}
+
+pub spec fn State.awaits_curator(self, species: Species) -> Bool {
+  any dispute in species.disputes { @has_waiting_rival(dispute) }
+}
+
+pub spec fn State.has_waiting_rival(self, dispute: Int) -> Bool {
+  any id: Int {
+    @regroupings.row(id) is some(rival) and rival.status is :rival and rival.dispute == dispute
+  }
 }
 
 // A species' id always means the same group. A regrouping that changes it gives new ids to the
@@ -51,7 +113,8 @@ pub fn Species.may_be_changed(self, seen: Int, by_curator: Bool) -> Bool {
 pub data FormerSpecies { name: Spelling?, specimens: List<Text>, ended_by: Int }
 
 // A botanist's opinion that each of `groups` is a whole species. `base` is the revision that they
-// worked from, and `outcome` is the species that came of it, if it was applied.
+// worked from, and `outcome` is the species that came of it, if it was applied. `dispute` is the
+// one that lasts while it's waiting as a rival.
 pub data Regrouping {
   author: Text,
   submitted_at: Moment,
@@ -61,6 +124,7 @@ pub data Regrouping {
   status: Status = :rival,
   decision: Decision? = none,
   outcome: List<SpeciesSummary> = [],
+  dispute: Int = unattributed_dispute,
 }
 
 pub type Status = merged | rival | accepted | rejected
@@ -68,10 +132,13 @@ pub type Status = merged | rival | accepted | rejected
 // The curator's answer to a rival opinion. `seen` is the revision that they judged it by.
 pub data Decision { curator: Text, decided_at: Moment, reason: Remark, seen: Int }
 
-pub data RegroupingIndexes { status: store.Index<Text> }
+pub data RegroupingIndexes { status: store.Index<Text>, open_dispute: store.Index<Int> }
 
 pub RegroupingIndexes is store.Indexes<Int, Regrouping> {
-  fn add_keys(edit self, _id: Int, regrouping: Regrouping) { @status.add(regrouping.status.name) }
+  fn add_keys(edit self, _id: Int, regrouping: Regrouping) {
+    @status.add(regrouping.status.name)
+    if regrouping.status is :rival { @open_dispute.add(regrouping.dispute) }
+  }
 }
 
 pub data SpeciesSummary { id: Int, name: Text?, size: Int }
@@ -135,8 +202,11 @@ pub spec fn State.species_with(self, barcode: Text) -> Species? {
 
 pub spec fn State.drawing_of(self, barcode: Text) -> Drawing? { @species_with(barcode)?.drawn }
 
-pub spec fn State.is_disputed(self, barcode: Text) -> Bool {
-  @species_with(barcode) is some(species) and species.is_disputed
+// This specimen's species has that dispute, and it lasts.
+pub spec fn State.is_under(self, barcode: Text, dispute: Int) -> Bool {
+  @species_with(barcode) is some(species)
+    and species.disputes.has(dispute)
+    and @has_waiting_rival(dispute)
 }
 
 pub spec fn lists(groups: [List<Text>], barcode: Text) -> Bool {

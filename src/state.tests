@@ -35,9 +35,9 @@ fn broken_after(
   _ = checklist.found_species(edit before, [NewSpecimen { barcode: "c" }])
   checklist.register_name(edit before, rosa("a"))
   drawn = Drawing { regrouping: 1, revision: 3 }
-  before.species.put(1, Species { name: "Rosa", drawn, is_disputed: true })
+  before.species.put(1, Species { name: "Rosa", drawn, disputes: [1] })
 
-  before.regroupings.insert(1, opinion(base: 0, status: :rival))
+  before.regroupings.insert(1, opinion(1, base: 0, status: :rival))
   prepare(edit before)
 
   var after = copy before, tx = saved_state.fake_tx("ann", Moment.epoch(), role)
@@ -101,10 +101,10 @@ test "a name remembers every specimen that went by it" {
 fn force_split(edit state: State, base: Int, status: Status) {
   by = state.regroupings.size() + 1
   _ = regroup.redraw(edit state, [["b"]], by)
-  state.regroupings.insert(by, opinion(base, status))
+  state.regroupings.insert(by, opinion(by, base, status))
 }
 
-fn opinion(base: Int, status: Status) -> Regrouping {
+fn opinion(id: Int, base: Int, status: Status) -> Regrouping {
   Regrouping {
     author: "ann",
     submitted_at: Moment.epoch(),
@@ -112,6 +112,7 @@ fn opinion(base: Int, status: Status) -> Regrouping {
     base,
     groups: [["b"]],
     status,
+    dispute: id,
   }
 }
 
@@ -124,7 +125,7 @@ test "a species is only ended by someone who has seen it, and may" {
   // Nobody has seen a revision that hasn't been made, and an old regrouping can't be used again.
   expect broken_by(state => force_split(edit state, 4, :merged)).contains("has seen it")
   expect broken_after(
-    state => state.regroupings.insert(2, opinion(3, :merged)),
+    state => state.regroupings.insert(2, opinion(2, 3, :merged)),
     state => _ = regroup.redraw(edit state, [["b"]], by: 2),
   ).contains("has seen it")
 }
@@ -139,7 +140,7 @@ test "a specimen only moves from a species that ends to a new one" {
   // Species 2 is ended as it should be, but its specimen joins species 1.
   expect broken_by(state => {
     state.former_species.insert(2, FormerSpecies { name: none, specimens: ["c"], ended_by: 2 })
-    state.regroupings.insert(2, opinion(0, :merged))
+    state.regroupings.insert(2, opinion(2, 0, :merged))
     state.species.remove(2)
     move(edit state, "c", 1)
     state.note_use("Rosa", ["c"])
@@ -169,18 +170,32 @@ test "a regrouping marks what it draws or disputes" {
   // The group that's recorded wasn't put together.
   expect broken_by(state => {
     _ = regroup.redraw(edit state, [["a"], ["b"]], by: 2)
-    state.regroupings.insert(2, Regrouping { ..opinion(3, :merged), groups: [["a", "b"]] })
+    state.regroupings.insert(2, Regrouping { ..opinion(2, 3, :merged), groups: [["a", "b"]] })
   }).contains("marks")
 
-  expect broken_by(state => state.regroupings.insert(2, opinion(0, :rival))) == ""
-  expect broken_by(state => {
-    state.regroupings.insert(2, Regrouping { ..opinion(0, :rival), groups: [["c"]] })
-  }).contains("marks")
+  rival = opinion(2, 0, :rival)
+  expect broken_by(state => raise(edit state, rival)) == ""
+  expect broken_by(state => raise(edit state, Regrouping { ..rival, groups: [["c"]] }))
+    .contains("marks")
+
+  // It isn't enough that another rival disputes the species.
+  expect broken_by(state => state.regroupings.insert(2, rival)).contains("marks")
+}
+
+// Keeps this as regrouping 2, and gives species 1 the dispute of that number.
+fn raise(edit state: State, rival: Regrouping) {
+  state.regroupings.insert(2, rival)
+  expect state.species.update(1, species => species.disputes.push(2))
+}
+
+test "a new rival's dispute is its own" {
+  rival = Regrouping { ..opinion(2, 0, :rival), dispute: each(unattributed_dispute, 1, 3) }
+  expect broken_by(state => raise(edit state, rival)).contains("its own")
 }
 
 fn weaken(edit species: Species, how: Int) {
   match how {
-    0 => species.is_disputed = false
+    0 => species.disputes = []
     1 => species.drawn = none
     else => species.drawn = Drawing { regrouping: 1, revision: 2 }
   }
@@ -192,27 +207,37 @@ test "a specimen stays as protected as it was" {
     .contains("as protected")
   expect broken_by(state => split_and_edit(edit state, 4, it => weaken(edit it, how)))
     .contains("as protected")
-  expect broken_by(state => split_and_edit(edit state, 3, it => it.is_disputed = false))
+  expect broken_by(state => split_and_edit(edit state, 3, it => it.disputes = []))
     .contains("as protected")
 }
 
+test "a species keeps each of its disputes until that one's rival is settled" {
+  (status, broken) =
+    each((Status.rival, "a specimen stays as protected as it was"), (Status.rejected, ""))
+  expect broken_after(
+    state => raise(edit state, opinion(2, 0, status)),
+    state => _ = state.species.update(1, it => it.disputes = [1]),
+  ) == broken
+}
+
 test "a rival opinion is kept until the curator settles it, once" {
-  expect broken_by(state => state.regroupings.put(1, opinion(0, :rejected))) == ""
-  expect broken_by(state => state.regroupings.put(1, opinion(0, :rejected)), role: 0)
+  expect broken_by(state => state.regroupings.put(1, opinion(1, 0, :rejected))) == ""
+  expect broken_by(state => state.regroupings.put(1, opinion(1, 0, :rejected)), role: 0)
     .contains("settles")
-  expect broken_by(state => state.regroupings.put(1, opinion(0, :merged))).contains("settles")
-  expect broken_by(state => state.regroupings.put(2, opinion(0, :accepted))).contains("settles")
+  expect broken_by(state => state.regroupings.put(1, opinion(1, 0, :merged))).contains("settles")
+  expect broken_by(state => state.regroupings.put(2, opinion(2, 0, :accepted))).contains("settles")
   expect broken_by(state => state.regroupings.remove(1)).contains("settles")
 }
 
 test "an opinion stays as it was sent" {
-  rejected = opinion(0, :rejected)
+  rejected = opinion(1, 0, :rejected)
   rewritten = each(
     Regrouping { ..rejected, groups: [["a"]] },
     Regrouping { ..rejected, base: 1 },
     Regrouping { ..rejected, author: "bo" },
     Regrouping { ..rejected, submitted_at: Moment.epoch() + 1s },
     Regrouping { ..rejected, note: "withdrawn" },
+    Regrouping { ..rejected, dispute: 2 },
   )
 
   expect broken_by(state => state.regroupings.put(1, rewritten)).contains("as it was sent")

@@ -1,4 +1,4 @@
-"""What the scripts share: starting the built server, and calling it as the curator."""
+"""What the scripts share: starting the built server, and calling it as whoever logged in last."""
 import json
 import os
 import subprocess
@@ -10,16 +10,23 @@ BATCH, LARGEST_SPECIES = 1_000, 20_000
 token = ""
 
 
-def start():
-    settings = dict(os.environ, CURATOR_NAME="cora", CURATOR_PASSWORD="cora password")
+def start(curator="cora"):
+    settings = dict(os.environ, CURATOR_NAME=curator, CURATOR_PASSWORD=f"{curator} password")
     server = subprocess.Popen([os.environ["PROGRAM"]], env=settings, stdout=subprocess.PIPE)
     assert server.stdout.readline(), "the server didn't start"
     return server
 
 
-def log_in():
+def restart(server, curator="cora"):
+    server.kill()
+    server.wait()
+    return start(curator)
+
+
+def log_in(name="cora"):
     global token
-    token = call("POST", "/login", {"name": "cora", "password": "cora password"})["token"]
+    token = ""
+    token = call("POST", "/login", {"name": name, "password": f"{name} password"})["token"]
 
 
 def call(method, path, body=None, status=200, key=None):
@@ -39,7 +46,7 @@ def call(method, path, body=None, status=200, key=None):
     if (took := time.monotonic() - began) > 0.1:
         print(f"{took:.2f} s: {method} {path[:40]}", flush=True)
     assert reply.status == status, (method, path, reply.status, text[:300])
-    return json.loads(text)
+    return json.loads(text) if text else None
 
 
 def file_species(barcodes):

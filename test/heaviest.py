@@ -6,8 +6,9 @@ here end, form and rename as many species and specimens as one can, each with th
 """
 from concurrent.futures import ThreadPoolExecutor
 
-from client import LARGEST_SPECIES, call, file_species, log_in, regroup, start
+from client import LARGEST_SPECIES, call, file_species, log_in, regroup, restart, start
 
+WAITING_RIVALS = 50
 barcodes = [f"{n:064}" for n in range(2 * LARGEST_SPECIES)]
 
 # The last character takes three times the bytes in a name's key, which is as much as any does.
@@ -34,6 +35,12 @@ try:
     log_in()
     file_species(barcodes[:LARGEST_SPECIES])
     file_species(barcodes[LARGEST_SPECIES:])
+
+    # Every species that comes of those two has all of these disputes in its row.
+    regroup(groups_of(LARGEST_SPECIES), 201)
+    for _ in range(WAITING_RIVALS):
+        regroup([{"specimens": [barcodes[0], barcodes[-1]]}], 202, base=0)
+
     regroup(groups_of(20), 201)
     with ThreadPoolExecutor(16) as pool:
         list(pool.map(register, range(len(barcodes))))
@@ -47,9 +54,7 @@ try:
     # All of those species end, and their specimens are renamed again.
     check_species(regroup(groups_of(LARGEST_SPECIES), 201)["outcome"], LARGEST_SPECIES)
 
-    server.kill()
-    server.wait()
-    server = start()
+    server = restart(server)
     check_species(call("GET", "/species")["species"], LARGEST_SPECIES)
     check_species(regroup(groups_of(1), 201)["outcome"], 1)
 finally:

@@ -1,6 +1,6 @@
 #!/usr/bin/env python3
 """Sends the built server the largest requests that its limits allow, and kills it once."""
-from client import LARGEST_SPECIES, call, file_species, log_in, regroup, start
+from client import LARGEST_SPECIES, call, file_species, log_in, regroup, restart, start
 
 
 def mislabelled():
@@ -47,9 +47,7 @@ try:
     seen = call("PUT", f"/names/{newer}/exception", {"reason": "usage"})["revision"]
     call("POST", f"/regroupings/{rival['id']}/accept", {"base": seen})
 
-    server.kill()
-    server.wait()
-    server = start()
+    server = restart(server)
     assert len(call("GET", f"/species/{first}")["successors"]) == LARGEST_SPECIES
     assert len(call("GET", f"/names/{older}")["successors"]) == len(barcodes)
     assert mislabelled() == barcodes

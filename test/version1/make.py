@@ -1,0 +1,45 @@
+"""How the state.* files here were made, for ../upgrade.py. The gate doesn't run this.
+
+PROGRAM was a build of commit c4c58ea, and test/ was on PYTHONPATH. The files are those of its data
+folder, without state.room, which is only reserved space.
+"""
+from client import call, log_in, regroup, restart, start
+
+
+def file_species(*barcodes):
+    call("POST", "/species", {"specimens": [{"barcode": barcode} for barcode in barcodes]}, 201)
+
+
+def register(name, published, reference):
+    call("POST", "/names", {"name": name, "published": published, "reference": reference}, 201)
+
+
+server = start("cora")
+try:
+    server = restart(server, "cleo")
+    log_in("cora")
+    call("POST", "/botanists", {"name": "ann", "password": "ann password"}, 201)
+
+    # Regroupings 2, 4 and 6 are rivals over {A2, A3}, {B2, B3} and {C2, C3}. The last is rejected.
+    log_in("ann")
+    for letter in "ABC":
+        file_species(f"{letter}1", f"{letter}2", f"{letter}3")
+        regroup([{"specimens": [f"{letter}2", f"{letter}3"]}], 201)
+        regroup([{"specimens": [f"{letter}3"]}], 202, base=0)
+    log_in("cora")
+    call("POST", "/regroupings/6/reject", {})
+
+    # Two pairs of names that differ only in a space. K2 has gone by the first, and so has L2 by
+    # the second.
+    for letter, name, published in [
+        ("K", "Poa alba Hook. f.", "1850"),
+        ("L", "Poa alba Hook.f.", "1840"),
+        ("M", "Mentha ×piperita", "1753"),
+        ("N", "Mentha × piperita", "1753"),
+    ]:
+        file_species(f"{letter}1", f"{letter}2")
+        register(name, published, f"{letter}1")
+    regroup([{"specimens": ["K2"]}, {"specimens": ["L2"]}], 201)
+finally:
+    server.terminate()
+    server.wait()
