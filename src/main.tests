@@ -214,6 +214,61 @@ test "a correction renames both the species that a name leaves and the one it jo
   })
 }
 
+// Quercus robur was meant for Q1, but is registered on C2, where it beats Carex alba. The scene is
+// given the curator and a botanist.
+fn with_mistyped_reference(scene: fn(TestClient, TestClient)) {
+  with_server(() => {
+    cora = log_in("cora")
+    ann = botanist(cora, "ann")
+    for barcodes in ["Q1 Q2", "C1 C2"] { _ = ann.post("/species", accession(barcodes)) }
+    _ = ann.post("/names", new_name("Carex alba", "1772", "C1"))
+    expect ann.post("/names", new_name("Quercus robur", "1753", "C2")).text_at("status")
+      == "accepted"
+    scene(cora, ann)
+  })
+}
+
+test "a name whose reference was mistaken begins its history again" with scenarios {
+  with_mistyped_reference((cora, ann) => {
+    (path, correction) = ("/names/Quercus%20robur", `{"reference":"Q1","mistaken":true}`)
+    expect ann.patch(path, correction).status() == 403
+    expect cora.patch(path, correction).status() == 200
+    expect look_up(ann, "Quercus robur").json_at("successors")
+      == `[{"id":1,"name":"Quercus robur","inherited":2}]`
+    expect look_up(ann, "Carex alba").json_at("successors")
+      == `[{"id":2,"name":"Carex alba","inherited":2}]`
+
+    expect species_at(regroup(ann, "Q2"), "outcome") == "3 unnamed, 4 Quercus robur"
+    expect species_at(look_up(ann, "Quercus robur"), "successors") == "3 unnamed, 4 Quercus robur"
+  })
+}
+
+test "a name keeps its history through any other change of reference" with scenarios {
+  with_mistyped_reference((cora, ann) => {
+    correction = each(`{"reference":"Q1"}`, `{"reference":"Q1","mistaken":false}`)
+    expect cora.patch("/names/Quercus%20robur", correction).status() == 200
+    _ = regroup(ann, "Q2")
+    expect species_at(look_up(ann, "Quercus robur"), "successors")
+      == "2 Carex alba, 3 unnamed, 4 Quercus robur"
+  })
+}
+
+test "a mistaken reference has to be replaced, or nothing changes" with scenarios {
+  with_mistyped_reference((cora, _) => {
+    before = look_up(cora, "Quercus robur").body
+    for (correction, status) in [
+      (`{"mistaken":true}`, 400),
+      (`{"reference":"C2","mistaken":true}`, 400),
+      (`{"published":"1800","mistaken":true}`, 400),
+      (`{"reference":"Q1","mistaken":null}`, 400),
+      (`{"reference":"Z1","mistaken":true}`, 422),
+    ] {
+      expect cora.patch("/names/Quercus%20robur", correction).status() == status
+      expect look_up(cora, "Quercus robur").body == before
+    }
+  })
+}
+
 // Species 1 has a, b, c and d. It's Prima after a, and Nova, after d, is its synonym. Species 2 has
 // x and y, and is Media after x. The scene is given the curator and two botanists.
 fn with_checklist(scene: fn(TestClient, TestClient, TestClient)) {
