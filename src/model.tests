@@ -138,6 +138,10 @@ pub fn Model.remember_names(edit self) {
   }
 }
 
+pub fn Model.forget(edit self, name: Text) {
+  for edit sheet in @sheets { sheet.names_borne.retain(borne => borne != name) }
+}
+
 // Returns the specimens whose species a lookup of this name should report.
 pub fn Model.covered_by(self, entry: Entry) -> List<Text> {
   @sheets

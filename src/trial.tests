@@ -18,7 +18,7 @@ pub type Label = blank | right | right_in_capitals | registered(Pick)
 pub type Step =
   | file(beside: Pick?, label: Label)
   | register(reference: Pick, date: Pick, is_eligible: Bool)
-  | correct(name: Pick, reference: Pick, date: Pick, is_eligible: Bool)
+  | correct(name: Pick, reference: Pick, date: Pick, is_eligible: Bool, is_mistaken: Bool)
   | toggle_exception(name: Pick)
   | submit(slots: [Slot; 8], steps_behind: Pick, by_curator: Bool)
   | combine(one: Pick, other: Pick, steps_behind: Pick)
@@ -119,17 +119,28 @@ fn Trial.take_step(edit self, step: Step) {
       expect reply.status() == 201
       @model.entries.push(Entry { spelling, published, reference, is_eligible })
     }
-    :correct(name, pick, date, is_eligible) => {
+    :correct(name, pick, date, is_eligible, is_mistaken) => {
       (reference, published) = (@barcode(pick), dates[date])
       edit entry = @model.entries[name % @model.entries.size]
       facts = json.object()
         .put("reference", reference)
         .put("published", published)
         .put("eligible", is_eligible)
-      is_allowed = is_eligible or entry.excepted_at is none
+        .put("mistaken", is_mistaken)
+      expected = if is_mistaken and reference == entry.reference {
+        400
+      } else if not is_eligible and entry.excepted_at is not none {
+        409
+      } else {
+        200
+      }
+
       status = @curator.patch("/names/{entry.spelling.percent_encode()}", facts.finish()).status()
-      expect status == if is_allowed { 200 } else { 409 }
-      if is_allowed { entry = Entry { ..entry, reference, published, is_eligible } }
+      expect status == expected
+      if status == 200 {
+        entry = Entry { ..entry, reference, published, is_eligible }
+        if is_mistaken { @model.forget(copy entry.spelling) }
+      }
     }
     :toggle_exception(name) => {
       edit entry = @model.entries[name % @model.entries.size]
