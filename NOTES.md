@@ -21,9 +21,6 @@
 - **Which spellings are one name?** Here only case and the amount of space between words are ignored.
   So "Hook.f." and "Hook. f.", or "Mentha ×piperita" and "Mentha × piperita", can both be registered,
   and one doesn't find the other. Joining them needs a rule for any pairs that are already stored.
-- **Should a correction erase what a mistake did?** Here it doesn't. If a name is registered on the
-  wrong specimen and wins there, that species stays among its successors after the curator corrects
-  it. The correction could clear that record instead, but would clear true history too.
 - **Who may read the checklist?** Here only those whom the curator has given an account.
 - **How is a curator replaced?** Here a start with a new `CURATOR_NAME` adds a second, and neither can
   remove the other. So a curator who has left keeps their access.
@@ -43,13 +40,14 @@
 7. Only the curator settles rival opinions, corrects names and records exceptions.
 8. A species is disputed exactly while a rival that raised one of its disputes is waiting, and
    meanwhile only the curator regroups it.
+9. A name forgets specimens only when the curator says that its reference was mistaken.
 
 ## Other rules
 
 - A species with no eligible name has a null name, and its folders should be blank. An ineligible
   name is reported as a synonym even there.
 - A name's successors are the species of its reference specimen and of every specimen whose species
-  ever went by it here. So a name that has only ever been a synonym has one.
+  has gone by it here, since any mistaken reference. So a name that has only been a synonym has one.
 - A specimen that was filed after a regrouping's base, and that it doesn't list, goes with its
   species if all the rest of that goes to one group. Otherwise it stays behind, perhaps alone.
 - A group that is already a species keeps its id and never conflicts, and counts as drawn anew.

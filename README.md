@@ -87,8 +87,14 @@ These are for the curator alone:
 | `POST /regroupings/:id/accept` | `base`, `reason?` | Applies a rival. It's 409 if a species that it would change was drawn after `base` |
 | `POST /regroupings/:id/reject` | `reason?` | Turns it down, and keeps it on record |
 | `PUT /names/:name/exception` | `reason` | Makes the name beat older ones. `DELETE` withdraws that |
-| `PATCH /names/:name` | Any of `published`, `reference`, `citation`, `eligible` | Corrects a name |
+| `PATCH /names/:name` | Any of `published`, `reference`, `citation`, `eligible`, `mistaken` | Corrects a name |
 | `POST /botanists` | `name`, `password` | Adds an account. `GET` lists them, and `DELETE /botanists/:id` removes one |
+
+A name that gets a new `reference` keeps its history, so its old species stays among its successors.
+If the old one was a slip, send `"mistaken": true` too. The name then forgets every specimen that has
+gone by it, and begins again from the corrected checklist. **Its true history goes as well, and can't
+be brought back.** Other names and superseded species keep theirs. It's 400 unless `reference` differs
+from the current one.
 
 The lists of species, regroupings and folders take `?limit=` (100, or up to 1,000) and `?from=`, which
 is the last page's `next`. A page may be short, so go on until `next` is null. An error has an `error`
@@ -107,7 +113,8 @@ an empty checklist, and follow each change from there.
   exception, or else the oldest eligible one, and there's none only if none is eligible.
 - A species keeps its specimens and gains only newly filed ones, or else it's superseded, and leaves
   an exact list of them that never changes. No id is used twice.
-- A name's record has just the specimens whose species has gone by it.
+- A name's record has every specimen whose species goes by it, and gains no others. It only loses any
+  as the curator changes that name's reference specimen.
 - A species is only superseded by a regrouping whose base, or whose acceptance's, is no earlier than
   its mark as drawn. While one of its disputes has a rival waiting, only the curator supersedes it.
   A species that has only been filed has no mark.
@@ -127,6 +134,10 @@ an empty checklist, and follow each change from there.
 - Accepting or rejecting a rival ends its own dispute everywhere, and no other rival's own.
 - Once its groups have been read, it isn't refused if its base exists and it's within the limits on
   size. Nor is an acceptance, unless a species that it would change was drawn after its base.
+
+**Proved of correcting a name** (src/checklist.stet):
+- No name forgets a specimen, unless the reference is said to be mistaken. Then that name's record has
+  just the specimens that go by it now, and the other names forget nothing.
 
 **Proved of the lookups** (src/names.stet, src/specimens.stet and src/folders.stet):
 - A name is shown in the species that holds its reference specimen, with that species' name. An

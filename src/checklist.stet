@@ -107,30 +107,74 @@ pub fn register_name(edit state: State, take name: Name) {
   recompute_name(edit state, id)
 }
 
-// The curator corrects a name's facts, or records or withdraws its exception.
-pub fn revise_name(edit state: State, spelling: Str, revise: fn(edit Name)) {
+// The curator corrects a name's facts, or records or withdraws its exception. `was_mistaken`
+// means that the name never belonged with its old reference specimen.
+pub fn revise_name(edit state: State, spelling: Str, was_mistaken: Bool, revise: fn(edit Name)) {
   claim if succeeds and (old state).is_valid() { state.follows(old state) }
+  claim if not was_mistaken { state.keeps_uses_of(old state) }
+  claim if succeeds and was_mistaken and (old state).is_valid() {
+    begins_again(old state, state, key_of(spelling))
+  }
 
   key = key_of(spelling)
   var name = error.found(state.names.get(key))
-  old_species = state.specimen(name.reference).species
+  old_reference = copy name.reference
+  old_species = state.specimen(old_reference).species
   revise(edit name)
+  if was_mistaken and name.reference == old_reference {
+    fail error.with_field(
+      error.bad_request("A mistaken reference needs a different one."),
+      "reference",
+    )
+  }
+
   if not state.specimens.has(name.reference) { fail unknown_specimen("reference") }
   if name.exception is not none and not name.is_eligible {
     fail error.conflict("Only an eligible name can have an exception.", code: "ineligible")
   }
 
+  if was_mistaken { forget_uses(edit state, key) }
+  spec forgotten = state
   state.revision += 1
   new_species = state.specimen(name.reference).species
   state.names.put(key, name)
-  proof stays_named(old state, state)
+  proof stays_named(forgotten, state)
   prove every other: Int {
-    other == old_species or other == new_species or state.leaves_alone(old state, other)
+    other == old_species or other == new_species or state.leaves_alone(forgotten, other)
   }
 
   recompute_name(edit state, old_species)
   if new_species != old_species { recompute_name(edit state, new_species) }
   prove if (old state).is_valid() { state.names_every_species() }
+}
+
+// The name's record has only specimens that go by it now, and no other name has forgotten any.
+// `follows` says that it has all of those.
+spec fn begins_again(before: State, after: State, key: Text) -> Bool {
+  every use: (Text, Text) {
+    if use.0 == key {
+      if after.name_uses.row(use) is not none { after.is_in_use(use) }
+    } else if before.name_uses.row(use) is not none {
+      after.name_uses.row(use) is not none
+    }
+  }
+}
+
+// The species that holds this name's reference specimen has to have its name recomputed afterward.
+fn forget_uses(edit state: State, key: Text) {
+  claim identical(state, State { ..old state, name_uses: state.name_uses })
+  claim every use: (Text, Text) {
+    (state.name_uses.row(use) is not none)
+      == ((old state).name_uses.row(use) is not none and use.0 != key)
+  }
+
+  claim if (old state).has_right_keys() and state.names.row(key) is some(name) {
+    every id: Int {
+      if (old state).is_named(id) and not state.holds(id, name.reference) { state.is_named(id) }
+    }
+  }
+
+  _ = state.name_uses.remove_range(:under(key))
 }
 
 fn recompute_name(edit state: State, id: Int) {

@@ -7,6 +7,7 @@ pub spec fn State.is_valid(self) -> Bool {
 
   @places_every_specimen()
     and @has_every_reference()
+    and @has_right_keys()
     and @has_groups_apart()
     and @names_every_species()
     and @has_fresh_ids()
@@ -19,6 +20,12 @@ pub proof fn a_new_checklist_is_valid() { claim State {}.is_valid() }
 pub spec fn State.has_every_reference(self) -> Bool {
   every key: Text {
     if @names.row(key) is some(name) { @specimens.row(name.reference) is not none }
+  }
+}
+
+pub spec fn State.has_right_keys(self) -> Bool {
+  every key: Text {
+    if @names.row(key) is some(name) and key_of(name.spelling) returns own { own == key }
   }
 }
 
@@ -75,15 +82,21 @@ pub spec fn State.is_recorded_by(self, id: Int, former: FormerSpecies) -> Bool {
     and @has_just(id, former.specimens)
 }
 
-// A specimen is only put on record as having gone by the name that its species has now.
+// A specimen is only put on record as having gone by the name that its species has now. It
+// only comes off that record as the name gets a new reference specimen.
 pub spec fn State.notes_true_uses(self, earlier: State) -> Bool {
   every use: (Text, Text) {
     if earlier.name_uses.row(use) is not none {
       @name_uses.row(use) is not none
+        or @names.row(use.0)?.reference != earlier.names.row(use.0)?.reference
     } else if @name_uses.row(use) is not none {
-      @name_over(use.1) is some(name) and if key_of(name) returns key { key == use.0 }
+      @is_in_use(use)
     }
   }
+}
+
+pub spec fn State.is_in_use(self, use: (Text, Text)) -> Bool {
+  @name_over(use.1) is some(name) and if key_of(name) returns key { key == use.0 }
 }
 
 pub spec fn State.name_over(self, barcode: Text) -> Spelling? { @species_with(barcode)?.name }

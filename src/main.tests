@@ -590,6 +590,13 @@ fn set_up_botanist(name: Str) -> Customer {
   _ = accept(cora, ids[1], base + 1)
   _ = cora.post("/regroupings/{ids[2]}/reject", `{}`)
   _ = cora.patch("/names/{name}", `{"published":"1801"}`)
+  for reference in ["{name}-d", "{name}-a"] {
+    _ = cora.patch(
+      "/names/{name}",
+      json.object().put("reference", reference).put("mistaken", true).finish(),
+    )
+  }
+
   for eligible in [false, true] {
     _ = cora.patch("/names/{name}", json.object().put("eligible", eligible).finish())
   }

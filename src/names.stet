@@ -104,7 +104,14 @@ fn register(caller: SignedIn<Text>, request: Request, new: NewName) -> Response 
 }
 
 // What the curator may correct. A name's spelling is its identity, so that isn't here.
-data Facts is Json { citation: Remark, published: Published, reference: Barcode, eligible: Bool }
+// `mistaken` isn't stored, and says why `reference` is changing.
+data Facts is Json {
+  citation: Remark,
+  published: Published,
+  reference: Barcode,
+  eligible: Bool,
+  mistaken: Bool = false,
+}
 
 fn correct(
   curator: Staff<Text>,
@@ -116,7 +123,7 @@ fn correct(
     Name { citation, published, reference, is_eligible, .. } =
       error.found(state.names.get(key_of(name)))
     facts = patch.applied_to(Facts { citation, published, reference, eligible: is_eligible })
-    checklist.revise_name(edit state, name, stored => {
+    checklist.revise_name(edit state, name, was_mistaken: facts.mistaken, stored => {
       stored.citation = facts.citation
       stored.published = facts.published
       stored.reference = facts.reference
@@ -143,14 +150,19 @@ fn record_exception(
       revision: state.revision,
     }
 
-    checklist.revise_name(edit state, name, stored => stored.exception = exception)
+    checklist.revise_name(
+      edit state,
+      name,
+      was_mistaken: false,
+      stored => stored.exception = exception,
+    )
     http.json_of(200, name_view(state, name))
   })
 }
 
 fn withdraw_exception(curator: Staff<Text>, request: Request, name: Str) -> Response {
   database.write(request, curator, (state, _) => {
-    checklist.revise_name(edit state, name, stored => stored.exception = none)
+    checklist.revise_name(edit state, name, was_mistaken: false, stored => stored.exception = none)
     http.json_of(200, name_view(state, name))
   })
 }

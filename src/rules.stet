@@ -142,9 +142,13 @@ pub State is saved_state.Stored {
       after.members(id).all(barcode => name_uses.has((key, barcode)))
     })
 
-    uses_are_kept = name_uses.all_old_rows(before.name_uses, _ => false)
+    retied = names_with_new_references(before, after)
+    uses_are_kept = name_uses.all_changes(before.name_uses, ((key, _), _, new_row) => {
+      new_row is not none or retied.has(key)
+    })
+
     tx.guard_rule(
-      "a name remembers every specimen that went by it",
+      "a name remembers every specimen that went by it, unless its reference changes",
       uses_are_noted and uses_are_kept,
     )
 
@@ -231,6 +235,16 @@ fn moves_between(before: State, after: State) -> Set<Move> {
   })
 
   moves
+}
+
+fn names_with_new_references(before: State, after: State) -> Set<Text> {
+  var keys = Set<Text>()
+  _ = after.names.all_changes(before.names, (key, old_row, new_row) => {
+    if old_row?.reference != new_row?.reference { keys.add(key) }
+    true
+  })
+
+  keys
 }
 
 // Returns the species that a change edited, or that gained or lost a specimen or had a name edited.

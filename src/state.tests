@@ -97,6 +97,34 @@ test "a name remembers every specimen that went by it" {
   expect broken_by(state => move(edit state, "c", 1)).contains("remembers")
 }
 
+test "a name only forgets as the curator changes its reference" {
+  expect broken_by(state => move_rosa(edit state, "c")) == ""
+  expect broken_by(state => move_rosa(edit state, "c"), role: 0).contains("only the curator")
+
+  // It still has to know the specimens that go by it now.
+  expect broken_by(state => {
+    move_rosa(edit state, "c")
+    state.name_uses.remove(("rosa", "c"))
+  }).contains("remembers")
+
+  // c has gone by Rosa too. Neither a new citation nor another name's new reference may erase that.
+  key = each("rosa", "acer")
+  expect broken_after(
+    state => {
+      state.note_use("Rosa", ["c"])
+      checklist.register_name(edit state, Name { ..rosa("b"), spelling: "Acer", registered: 1 })
+    },
+    state => {
+      expect state.names.update(key, name => name = Name { ..name, citation: "L.", reference: "a" })
+      state.name_uses.remove(("rosa", "c"))
+    },
+  ).contains("remembers")
+}
+
+fn move_rosa(edit state: State, reference: Barcode) {
+  checklist.revise_name(edit state, "Rosa", was_mistaken: true, name => name.reference = reference)
+}
+
 // Splits b from species 1, whatever the regrouping that's recorded says.
 fn force_split(edit state: State, base: Int, status: Status) {
   by = state.regroupings.size() + 1

@@ -54,6 +54,10 @@ try:
     outcome = regroup([{"species": [first]}, {"species": [second]}], 201)["outcome"]
     assert [species["name"] for species in outcome] == [older, newer]
 
+    # Every specimen has gone by the older name, which now forgets them all.
+    corrected = call("PATCH", f"/names/{older}", {"reference": barcodes[0], "mistaken": True})
+    assert [species["inherited"] for species in corrected["successors"]] == [LARGEST_SPECIES]
+
     server.terminate()
     assert server.wait(timeout=30) == 0
 finally:
