@@ -96,6 +96,25 @@ test "a name is registered once, with a real date and a known specimen" with sce
   })
 }
 
+test "a space beside a hybrid sign doesn't make another name, but the letter x does"
+    with scenarios {
+  with_server(() => {
+    cora = log_in("cora")
+    _ = cora.post(
+      "/species",
+      `{"specimens":[{"barcode":"M1","label":"Mentha × piperita"},`
+        + `{"barcode":"M2","label":"Mentha x piperita"}]}`,
+    )
+    expect cora.post("/names", new_name("Mentha ×piperita", "1753", "M1")).status() == 201
+    found = look_up(cora, "mentha × piperita")
+    expect found.status() == 200 and found.text_at("name") == "Mentha ×piperita"
+    expect refusal(cora.post("/names", new_name("Mentha × piperita", "1753", "M1")))
+      == "409 name_taken"
+    expect relabelling(cora) == "M2 Mentha ×piperita"
+    expect cora.get("/specimens/M1").text_at("label") == "Mentha × piperita"
+  })
+}
+
 // Text that's copied from a typeset page often has a soft hyphen.
 test "a name or a label can't hide an invisible character" with scenarios {
   with_server(() => {

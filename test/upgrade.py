@@ -2,6 +2,7 @@
 """Starts the built server on data that its first version saved. version1/make.py says what's there."""
 import shutil
 from pathlib import Path
+from urllib.parse import quote
 
 from client import call, log_in, regroup, restart, start
 
@@ -35,10 +36,46 @@ def check_disputes():
     regroup([{"specimens": ["A2", "A3"]}], 201)
 
 
+def path_of(name):
+    return f"/names/{quote(name)}"
+
+
+def check_names():
+    """Saved names that are now the same all stay, and any new spelling reaches the first of them."""
+    log_in("cora")
+    for name, reference, successors, other_spellings in [
+        ("Poa alba Hook. f.", "K1", 2, ["poa  alba hook.  F.", "Poa alba Hook .f.", "Poa alba Hook . f ."]),
+        ("Poa alba Hook.f.", "L1", 2, ["POA ALBA HOOK.F. "]),
+        ("Mentha ×piperita", "M1", 1, ["Mentha×piperita", "Mentha× piperita"]),
+        ("Mentha × piperita", "N1", 1, ["mentha  ×  piperita"]),
+    ]:
+        for spelling in [name, *other_spellings]:
+            found = call("GET", path_of(spelling))
+            assert (found["name"], found["reference"]) == (name, reference), (spelling, found)
+            assert len(found["successors"]) == successors
+            assert call("GET", f"/species/{found['species']}")["name"] == name
+            assert call("PATCH", path_of(spelling), {"citation": spelling})["name"] == name
+            assert call("GET", path_of(name))["citation"] == spelling
+            again = {"name": spelling, "published": "1700", "reference": "A1"}
+            assert call("POST", "/names", again, 409)["error"] == "name_taken"
+
+    # In one species, the older is accepted, and a label may have either spelling.
+    regroup([{"specimens": ["K1", "L1"]}], 201)
+    assert call("GET", path_of("Poa alba Hook. f."))["accepted_name"] == "Poa alba Hook.f."
+    assert call("GET", path_of("Poa alba Hook. f."))["status"] == "synonym"
+    assert not call("PUT", "/specimens/K1/label", {"label": "Poa alba Hook. f."})["needs_label"]
+
+    # Each has a history of its own, so one forgets without the other.
+    mistaken = {"reference": "A1", "mistaken": True}
+    assert len(call("PATCH", path_of("Poa alba Hook .f."), mistaken)["successors"]) == 1
+    assert len(call("GET", path_of("Poa alba Hook.f."))["successors"]) == 2
+
+
 saved = Path(__file__).parent / "version1"
 shutil.copytree(saved, "data", ignore=shutil.ignore_patterns("*.py"))
 server = start()
 try:
     check_disputes()
+    check_names()
 finally:
     server.kill()
