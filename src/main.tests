@@ -5,6 +5,7 @@ import unicode
 import server/access_test { Customer }
 import server/request_search
 import server/scenarios { TestClient, anonymous, as_user, kill, start }
+import ./model
 import ./scenes {
   accept, accession, botanist, curator_settings, log_in, look_up, new_name, refusal, regroup,
   groupings, reject, relabel, relabelling, species_at,
@@ -112,6 +113,29 @@ test "a space beside a hybrid sign doesn't make another name, but the letter x d
       == "409 name_taken"
     expect relabelling(cora) == "M2 Mentha ×piperita"
     expect cora.get("/specimens/M1").text_at("label") == "Mentha × piperita"
+  })
+}
+
+test "spellings are one name just if the model says so, wherever they're compared" with scenarios {
+  set_time_limit(2m)
+  parts: List<Text> = ["", " ", "\u{a0}", ".", "×", "x", "-"]
+  spellings = parts.flat_map(a => parts.flat_map(b => parts.map(c => "Aus{a}{b}{c}bus")))
+  with_server(() => {
+    cora = log_in("cora")
+    var first = Map<Text, (Text, Text)>()  // each name's spelling and reference specimen
+    for at, spelling in spellings {
+      _ = cora.post("/species", accession("s{at}"))
+      is_new = not first.has(model.plain(spelling))
+      expect look_up(cora, spelling).status() == if is_new { 404 } else { 200 }
+      expect cora.post("/names", new_name(spelling, "1753", "s{at}")).status()
+        == if is_new { 201 } else { 409 }
+      if is_new { first[model.plain(spelling)] = (spelling, "s{at}") }
+
+      (name, reference) = first[model.plain(spelling)]
+      expect look_up(cora, spelling).text_at("name") == name
+      expect relabel(cora, reference, spelling).json_at("needs_label") == "false"
+      expect relabel(cora, "s0", spelling).json_at("needs_label") == "{reference != "s0"}"
+    }
   })
 }
 

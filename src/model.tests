@@ -58,7 +58,11 @@ pub fn Model.needs_label(self, sheet: Sheet) -> Bool {
   sheet.label.map(label => plain(label)) != @name_of(sheet.barcode).map(name => plain(name))
 }
 
-fn plain(name: Str) -> Text { name.lower_ascii().words().list().join(" ") }
+// Two spellings are one name if this is the same for both.
+pub fn plain(name: Str) -> Text {
+  spaced_out = name.replace("\u{a0}", " ").replace(".", " . ").replace("×", " × ")
+  spaced_out.lower_ascii().words().list().join(" ")
+}
 
 pub fn Model.file(edit self, barcode: Str, beside: Str?, label: Text?) {
   var sheet = Sheet { barcode, group: @unused_group(), filed_at: @now, label }

@@ -13,7 +13,7 @@ const dates: List<Text> = [
   "1800", "1800-12", "1800-12-31", "1800-01", "1800-01-31", "1800-02-01", "1801-01-01", "1799",
 ]
 
-pub type Label = blank | right | right_in_capitals | registered(Pick)
+pub type Label = blank | right | right_respelled | registered(Pick)
 
 pub type Step =
   | file(beside: Pick?, label: Label)
@@ -89,9 +89,26 @@ fn Trial.spell(self, label: Label, barcode: Str?) -> Text? {
   match label {
     :blank => none
     :right => @model.name_of(try barcode)
-    :right_in_capitals => (try @model.name_of(try barcode)).upper_ascii().replace(" ", "  ")
-    :registered(pick) => "Name {pick % max(@model.entries.size, 1)}"
+    :right_respelled => @respelled(try @model.name_of(try barcode))
+    :registered(pick) => nth_name(pick % max(@model.entries.size, 1))
   }
+}
+
+fn nth_name(n: Int) -> Text { "Name ×hybrid {n} Hook. f." }
+
+// Returns the same name, in a spelling that changes from step to step.
+fn Trial.respelled(self, name: Str) -> Text {
+  match @model.now % 4 {
+    0 => name.upper_ascii().replace(" ", "  ")
+    1 => name.replace(" ×", "× ")
+    2 => name.replace(". ", ".").replace("×", "× ")
+    else => name.replace(".", " .").replace(" ×", "×")
+  }
+}
+
+fn Trial.path_of(self, name: Pick) -> Text {
+  spelling = @respelled(@model.entries[name % @model.entries.size].spelling)
+  "/names/{spelling.percent_encode()}"
 }
 
 fn Trial.rival(self, pick: Pick) -> Opinion? {
@@ -114,13 +131,17 @@ fn Trial.take_step(edit self, step: Step) {
       @model.file(barcode, beside, label)
     }
     :register(pick, date, is_eligible) => {
-      (spelling, published, reference) = ("Name {@model.entries.size}", dates[date], @barcode(pick))
+      (spelling, published, reference) =
+        (nth_name(@model.entries.size), dates[date], @barcode(pick))
       reply = @botanist.post("/names", new_name(spelling, published, reference, is_eligible))
       expect reply.status() == 201
+      again = new_name(@respelled(spelling), published, reference)
+      expect refusal(@botanist.post("/names", again)) == "409 name_taken"
       @model.entries.push(Entry { spelling, published, reference, is_eligible })
     }
     :correct(name, pick, date, is_eligible, is_mistaken) => {
       (reference, published) = (@barcode(pick), dates[date])
+      path = @path_of(name)
       edit entry = @model.entries[name % @model.entries.size]
       facts = json.object()
         .put("reference", reference)
@@ -135,7 +156,7 @@ fn Trial.take_step(edit self, step: Step) {
         200
       }
 
-      status = @curator.patch("/names/{entry.spelling.percent_encode()}", facts.finish()).status()
+      status = @curator.patch(path, facts.finish()).status()
       expect status == expected
       if status == 200 {
         entry = Entry { ..entry, reference, published, is_eligible }
@@ -143,8 +164,8 @@ fn Trial.take_step(edit self, step: Step) {
       }
     }
     :toggle_exception(name) => {
+      path = "{@path_of(name)}/exception"
       edit entry = @model.entries[name % @model.entries.size]
-      path = "/names/{entry.spelling.percent_encode()}/exception"
       if entry.excepted_at is not none {
         expect @curator.delete(path).status() == 200
         entry.excepted_at = none
@@ -303,6 +324,7 @@ fn Trial.successors_of(self, barcodes: [Text]) -> List<Successor> {
 }
 
 data Name is Json {
+  name: Text,
   published: Text,
   status: Text,
   species: Int,
@@ -313,7 +335,8 @@ data Name is Json {
 fn Trial.compare_names(self) {
   for entry in @model.entries {
     accepted_name = @model.name_of(entry.reference)
-    expect json.decode<Name>(look_up(@botanist, entry.spelling).body) == Name {
+    expect json.decode<Name>(look_up(@botanist, @respelled(entry.spelling)).body) == Name {
+      name: entry.spelling,
       published: entry.published,
       status: if accepted_name == entry.spelling { "accepted" } else { "synonym" },
       species: @home[entry.reference],
