@@ -18,9 +18,6 @@
 - **How far does an exception reach?** Here it goes with its name, and beats every other name in
   whichever species holds the reference specimen. If two meet, the later one wins. An ineligible name
   can't have one.
-- **Which spellings are one name?** Here only case and the amount of space between words are ignored.
-  So "Hook.f." and "Hook. f.", or "Mentha ×piperita" and "Mentha × piperita", can both be registered,
-  and one doesn't find the other. Joining them needs a rule for any pairs that are already stored.
 - **Who may read the checklist?** Here only those whom the curator has given an account.
 - **How is a curator replaced?** Here a start with a new `CURATOR_NAME` adds a second, and neither can
   remove the other. So a curator who has left keeps their access.
@@ -40,7 +37,8 @@
 7. Only the curator settles rival opinions, corrects names and records exceptions.
 8. A species is disputed exactly while a rival that raised one of its disputes is waiting, and
    meanwhile only the curator regroups it.
-9. A name forgets specimens only when the curator says that its reference was mistaken.
+9. No saved name is lost or put out of reach, and a name forgets specimens only when the curator says
+   that its reference was mistaken.
 
 ## Other rules
 
@@ -56,8 +54,13 @@
 - Disputes that were saved without their rivals belong to all the rivals that were waiting at the
   upgrade. They end together when the last of those is settled, or at once if there were none.
 - A superseded species' id in a group means the specimens that it had. Filing into it gets 409.
-- Names and labels are compared without regard to case, or to how much space is between words.
-  Homonyms need their authors in the name, as in "Carex alba Scop.". Barcodes are compared exactly.
+- Names and labels are compared without regard to case, to how much space is between words, or to
+  space before or after a full stop or the sign ×. The letter x isn't that sign. They're shown as they
+  were written. Homonyms need their authors in the name, as in "Carex alba Scop.". Barcodes are
+  compared exactly.
+- Older data may have several names that differ only in space beside a full stop or ×. Each keeps its
+  facts and history, and is reached by a spelling that has spaces just where it does. Any other
+  spelling reaches the one that was registered first. As a label, any of them is right for all.
 - A date of publication is written as 1753, 1753-05 or 1753-05-01.
 - Specimens and names are never deleted, and a name's spelling can't be changed. The curator makes a
   misspelled name ineligible, and the right one is registered.

@@ -139,7 +139,9 @@ an empty checklist, and follow each change from there.
 - No name forgets a specimen, unless the reference is said to be mistaken. Then that name's record has
   just the specimens that go by it now, and the other names forget nothing.
 
-**Proved of the lookups** (src/names.stet, src/specimens.stet and src/folders.stet):
+**Proved of the lookups** (src/state.stet, src/names.stet, src/specimens.stet and src/folders.stet):
+- Each saved name is reached by its own spelling. A spelling that isn't a name's own reaches the first
+  to be registered of those that count as the same, if there are any, and then can't be registered.
 - A name is shown in the species that holds its reference specimen, with that species' name. An
   accepted species is shown with just its specimens and synonyms, and as `disputed` exactly if one of
   its disputes has a rival waiting. Neither lookup is refused for a name or an id that exists.
@@ -154,7 +156,7 @@ an empty checklist, and follow each change from there.
 - That the largest regroupings fit the server's limits on time, memory and the size of a change.
 - Opening the data of an earlier version (test/upgrade.py).
 - That the pages of a list leave nothing out.
-- Which spellings count as the same name (`key_of`), and how a date is read.
+- Which spellings count as the same name (`plain_form` and `key_of`), and how a date is read.
 - That a specimen, a name and an exception are stamped with the right revision or order when they're
   added, which decides ties and what counts as filed since.
 - That filing specimens, correcting a name and rejecting a rival save what was sent, and that valid

@@ -2,7 +2,7 @@
 // that has priority in it.
 import error
 import json { Json }
-import ./priority { key_of, Name, NewSpelling }
+import ./priority { key_of, Name, NewSpelling, plain_form }
 import ./state {
   Barcode, max_species_size, Remark, same_names_same_winner, Species, Specimen, State, stays_named,
 }
@@ -88,12 +88,13 @@ pub fn register_name(edit state: State, take name: Name) {
 
   claim if succeeds {
     key = key_of((old name).spelling)
-    (old state).names.row(key) is none
+    not (old state).has_name(plain_form((old name).spelling))
+      and (old state).names.row(key) is none
       and state.names.row(key) == some(old name)
       and state.names.differs_only_at(old state.names, key)
   }
 
-  if state.names.has(key_of(name.spelling)) {
+  if state.find_name(name.spelling) is not none {
     fail error.conflict("That name is registered already.", code: "name_taken")
   }
 
@@ -113,11 +114,11 @@ pub fn revise_name(edit state: State, spelling: Str, was_mistaken: Bool, revise:
   claim if succeeds and (old state).is_valid() { state.follows(old state) }
   claim if not was_mistaken { state.keeps_uses_of(old state) }
   claim if succeeds and was_mistaken and (old state).is_valid() {
-    begins_again(old state, state, key_of(spelling))
+    (old state).find_name(spelling) is some(key) and begins_again(old state, state, key)
   }
 
-  key = key_of(spelling)
-  var name = error.found(state.names.get(key))
+  key = error.found(state.find_name(spelling))
+  var name = state.name(key)
   old_reference = copy name.reference
   old_species = state.specimen(old_reference).species
   revise(edit name)

@@ -5,7 +5,7 @@ import json { Json }
 import server/http { Request, Response, SignedIn }
 import server/verbs { Verbs }
 import ./paging { Paging }
-import ./priority { key_of, NewSpelling, Spelling }
+import ./priority { NewSpelling, plain_form, Spelling }
 import ./state { database, Specimen, State, stays_named }
 
 pub fn add_routes(edit router: http.Router<Text>) {
@@ -51,13 +51,13 @@ spec fn describes(state: State, shown: Folder, specimen: Specimen) -> Bool {
 }
 
 spec fn is_same_name(one: Text?, other: Text?) -> Bool {
-  if (one, other) is (some(a), some(b)) { key_of(a) == key_of(b) } else { one == other }
+  if (one, other) is (some(a), some(b)) { plain_form(a) == plain_form(b) } else { one == other }
 }
 
 // A folder in a species that has no name should have none either.
 fn needs_label(state: State, specimen: Specimen) -> Bool {
   match (specimen.label, state.accepted_species(specimen.species).name) {
-    (some(label), some(name)) => label != name and key_of(label) != key_of(name)
+    (some(label), some(name)) => label != name and plain_form(label) != plain_form(name)
     (none, none) => false
     (some(_), none) | (none, some(_)) => true
   }

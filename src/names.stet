@@ -5,7 +5,7 @@ import server/http { Request, Response, SignedIn, Staff }
 import server/verbs { Verbs }
 import ./accounts
 import ./checklist
-import ./priority { Exception, key_of, Name, NewSpelling, Published }
+import ./priority { Exception, Name, NewSpelling, Published }
 import ./state { Barcode, database, Reason, Remark, State }
 import ./successors { Successor }
 
@@ -37,8 +37,8 @@ type Standing = accepted | synonym
 NameView is Json { writes_null = true }
 
 fn name_view(state: State, spelling: Str) -> NameView {
-  claim fails == (state.names.row(key_of(spelling)) is none)
-  claim if state.names.row(key_of(spelling)) is some(stored) {
+  claim fails == (state.find_name(spelling) is none)
+  claim if state.find_name(spelling) is some(key) and state.names.row(key) is some(stored) {
     succeeds
       and result.name == stored.spelling
       and result.reference == stored.reference
@@ -52,7 +52,7 @@ fn name_view(state: State, spelling: Str) -> NameView {
       and (result.status is :accepted) == (result.accepted_name == result.name)
   }
 
-  name = error.found(state.names.get(key_of(spelling)))
+  name = state.name(error.found(state.find_name(spelling)))
   species = state.specimen(name.reference).species
   accepted_name = state.accepted_species(species).name
   NameView {
@@ -121,7 +121,7 @@ fn correct(
 ) -> Response {
   database.write(request, curator, (state, _) => {
     Name { citation, published, reference, is_eligible, .. } =
-      error.found(state.names.get(key_of(name)))
+      state.name(error.found(state.find_name(name)))
     facts = patch.applied_to(Facts { citation, published, reference, eligible: is_eligible })
     checklist.revise_name(edit state, name, was_mistaken: facts.mistaken, stored => {
       stored.citation = facts.citation

@@ -27,8 +27,22 @@ fn fits_in_path(text: Str) -> Bool {
   text.split_in(segment_ends).all(segment => segment != "." and segment != "..")
 }
 
-// Two spellings are the same name if they have the same key, which ignores case, spacing and how
-// an accent was typed.
+// Two spellings are the same name if this is the same for both. It ignores all that `key_of` does,
+// and any space beside a full stop or a hybrid sign.
+pub fn plain_form(spelling: Str) -> Text {
+  var plain = ""
+  for word in key_of(spelling).words() {
+    is_beside_sign = [".", "×"].any(sign => plain.ends_with(sign) or word.starts_with(sign))
+    if not plain.is_empty() and not is_beside_sign { plain.push(' ') }
+    plain.add(word)
+  }
+
+  plain
+}
+
+// The key that a name is stored under, which ignores case, how much space is between words and how
+// an accent was typed. It isn't `plain_form`, since older data may have several names with one of
+// those.
 pub fn key_of(spelling: Str) -> Text {
   var spaced = ""
   for c in spelling.chars {

@@ -48,6 +48,9 @@ test "what isn't a date is refused" {
 
 expect key_of(" Quercus\u{a0} ROBUR ") == "quercus robur"
 expect key_of("Isoe\u{308}tes") == key_of("Isoëtes")
+
+// A Greek sigma's lower case can depend on what follows it.
+expect plain_form("Aus ΟΣ.Α") == plain_form("Aus ΟΣ. Α")
 expect Spelling.of("Mentha × piperita L.") is not none
 
 test "what can't be a path segment isn't a name" {

@@ -117,6 +117,13 @@ pub State is saved_state.Stored {
       tx.keeps_rule("a name is never lost, and has a reference specimen", all_have_references)
     proved require kept_all_have_references
 
+    names_are_new = names.all_changes(before.names, (_, old_name, new_name) => {
+      (none, some(added)) = (old_name, new_name) else return true
+      names.count_by(it => it.plain_form, plain_form(added.spelling)) == 1
+    })
+
+    tx.guard_rule("a name isn't registered again in another spelling", names_are_new)
+
     names_are_only_added = names.all_changes(before.names, (_, old_name, new_name) => {
       old_name is none and new_name?.exception is none
     })

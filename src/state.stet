@@ -4,7 +4,7 @@ part invariants, rules
 import json { Json }
 import server/saved_state { Tx }
 import server/store
-import ./priority { key_of, Name, Spelling }
+import ./priority { key_of, Name, plain_form, Spelling }
 
 pub const curator_role = 1
 
@@ -144,10 +144,13 @@ pub RegroupingIndexes is store.Indexes<Int, Regrouping> {
 pub data SpeciesSummary { id: Int, name: Text?, size: Int }
 pub SpeciesSummary is Json { writes_null = true }
 
-pub data NameIndexes { reference: store.Index<Text> }
+pub data NameIndexes { reference: store.Index<Text>, plain_form: store.Index<Text> }
 
 pub NameIndexes is store.Indexes<Text, Name> {
-  fn add_keys(edit self, _key: Text, name: Name) { @reference.add(name.reference) }
+  fn add_keys(edit self, _key: Text, name: Name) {
+    @reference.add(name.reference)
+    @plain_form.add(plain_form(name.spelling))
+  }
 }
 
 pub type State {
@@ -173,6 +176,10 @@ pub fn State.specimen(self, barcode: Str) -> Specimen {
 
 pub fn State.accepted_species(self, id: Int) -> Species {
   @species.get(id) else panic("every specimen's species is accepted")
+}
+
+pub fn State.name(self, key: Str) -> Name {
+  @names.get(key) else panic("a name's key comes from `find_name`")
 }
 
 pub spec fn State.holds(self, id: Int, barcode: Text) -> Bool {
@@ -302,6 +309,38 @@ pub fn State.specimens_once_in(self, id: Int) -> List<Text>? {
 pub spec fn State.once_held(self, id: Int, barcode: Text) -> Bool {
   if @species.row(id) is not none { return @holds(id, barcode) }
   @former_species.row(id) is some(former) and former.specimens.has(barcode)
+}
+
+// Returns the key of the name that a spelling reaches. Where older data has several names that are
+// now the same, that's the one with the spelling's own key, or else the first to be registered.
+pub fn State.find_name(self, spelling: Str) -> Text? {
+  claim if result is some(key) { @names.row(key) is not none }
+  claim if @names.row(key_of(spelling)) is not none {
+    result == some(key_of(spelling))
+  } else if result is some(found) {
+    @names.row(found) is some(first)
+      and is_spelled(first, plain_form(spelling))
+      and every key: Text {
+        if @names.row(key) is some(name) and is_spelled(name, plain_form(spelling)) {
+          first.registered <= name.registered
+        }
+      }
+  } else {
+    not @has_name(plain_form(spelling))
+  }
+
+  key = key_of(spelling)
+  if @names.has(key) { return key }
+  same = @names.all_with_key(it => it.plain_form, plain_form(spelling)).to_list()
+  same.min_by(((_, name)) => name.registered)?.0
+}
+
+pub spec fn State.has_name(self, form: Text) -> Bool {
+  any key: Text { @names.row(key) is some(name) and is_spelled(name, form) }
+}
+
+spec fn is_spelled(name: Name, form: Text) -> Bool {
+  if plain_form(name.spelling) returns own { own == form }
 }
 
 // Returns the names whose reference specimen is one of these.

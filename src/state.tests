@@ -62,6 +62,16 @@ test "a name keeps a reference specimen" {
   expect broken_by(state => state.names.put("rosa", rosa("z"))).contains("has a reference specimen")
 }
 
+test "a name isn't registered again in another spelling" {
+  (spelling, broken) =
+    each(("Rosa x alba", ""), ("Rosa × alba", "a name isn't registered again in another spelling"))
+  hybrid = Name { ..rosa("a"), spelling: "Rosa ×alba", is_eligible: false }
+  expect broken_after(
+    state => checklist.register_name(edit state, hybrid),
+    state => state.names.insert(key_of(spelling), Name { ..hybrid, spelling }),
+  ) == broken
+}
+
 test "a species' name can't go stale" {
   expect broken_by(state => state.species.put(1, Species {})).contains("has priority")
   expect broken_by(state => state.names.put("rosa", rosa("c"))).contains("has priority")
