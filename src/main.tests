@@ -8,11 +8,13 @@ import server/scenarios { TestClient, anonymous, as_user, kill, start }
 import ./model
 import ./scenes {
   accept, accession, botanist, curator_settings, log_in, look_up, new_name, refusal, regroup,
-  groupings, reject, relabel, relabelling, species_at,
+  groupings, reject, relabel, relabelling, species_at, try_login,
 }
 import ./trial
 
-fn with_server(scene: fn()) { scenarios.run(main, settings: curator_settings, scene) }
+fn with_server(scene: fn()) {
+  scenarios.run(main, settings: curator_settings("cora"), scene)
+}
 
 test "a barcode is used once, and a batch is filed whole or not at all" with scenarios {
   with_server(() => {
@@ -565,6 +567,25 @@ test "a dispute passes to new species, and ends in all of them" with scenarios {
     expect groupings(ann) == "K1 K2 | K3 (disputed) | K4 L1 (disputed)"
     expect reject(cora, 2).status() == 200
     expect groupings(ann) == "K1 K2 | K3 | K4 L1"
+  })
+}
+
+test "a new curator removes one who has left, whose rulings stay" with scenarios {
+  with_dispute((cora, ann, _) => {
+    _ = reject(cora, 2)
+    _ = ann.post("/names", new_name("Rosa", "1753", "K1"))
+    _ = cora.put("/names/Rosa/exception", `{"reason":"in wide use"}`)
+    kill()
+    start(curator_settings("dora"))
+
+    dora = log_in("dora")
+    (cora_id, dora_id) = (try_login("cora").text_at("id"), try_login("dora").text_at("id"))
+    expect cora.delete("/botanists/{dora_id}").status() == 403
+    expect dora.delete("/botanists/{dora_id}").status() == 403
+    expect dora.delete("/botanists/{cora_id}").status() == 204
+    expect cora.get("/species").status() == 401 and try_login("cora").status() == 401
+    expect dora.get("/regroupings/2").text_at("decision.curator") == "cora"
+    expect look_up(dora, "Rosa").text_at("exception.curator") == "cora"
   })
 }
 

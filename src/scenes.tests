@@ -2,12 +2,15 @@
 import json
 import server/scenarios { Reply, TestClient, anonymous, as_user }
 
-pub const curator_settings: List<Text> = ["CURATOR_NAME=cora", "CURATOR_PASSWORD=cora password"]
-
-pub fn log_in(name: Str) -> TestClient {
-  as_user(name)
-    .with_login(anonymous().post("/login", "name={name}&password={name}+password", :form))
+pub fn curator_settings(name: Str) -> List<Text> {
+  ["CURATOR_NAME={name}", "CURATOR_PASSWORD={name} password"]
 }
+
+pub fn try_login(name: Str) -> Reply {
+  anonymous().post("/login", "name={name}&password={name}+password", :form)
+}
+
+pub fn log_in(name: Str) -> TestClient { as_user(name).with_login(try_login(name)) }
 
 // The body that files these specimens, whose barcodes have spaces between them.
 pub fn accession(barcodes: Str) -> Text {

@@ -71,11 +71,27 @@ def check_names():
     assert len(call("GET", path_of("Poa alba Hook.f."))["successors"]) == 2
 
 
+def check_curators():
+    """The two saved curators count as added together, and before any new one."""
+    global server
+    ids = {account["name"]: account["id"] for account in call("GET", "/botanists")["botanists"]}
+    for one, other in [("cora", "cleo"), ("cleo", "cora")]:
+        log_in(one)
+        call("DELETE", f"/botanists/{ids[other]}", status=403)
+
+    server = restart(server, "dora")
+    log_in("dora")
+    for name in ["cora", "cleo"]:
+        call("DELETE", f"/botanists/{ids[name]}", status=204)
+    assert call("GET", "/regroupings/6")["decision"]["curator"] == "cora"
+
+
 saved = Path(__file__).parent / "version1"
 shutil.copytree(saved, "data", ignore=shutil.ignore_patterns("*.py"))
 server = start()
 try:
     check_disputes()
     check_names()
+    check_curators()
 finally:
     server.kill()
