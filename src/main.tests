@@ -589,6 +589,52 @@ test "a new curator removes one who has left, whose rulings stay" with scenarios
   })
 }
 
+type Person = cora | dora | edith | flora
+data Account { person: Person, id: Text, client: TestClient }
+type Starts = List<Person> where it.size <= 5
+
+// After each start, `remover` tries to remove every curator. A name may come again in `starts`,
+// even one that has been removed.
+test "a curator removes just those who were added earlier" (starts: Starts, remover: [Person; 5])
+    with scenarios {
+  set_time_limit(2m)
+  with_server(() => {
+    var added = List<Account>(), removed = List<Person>()  // `added` is in order.
+    for at, person in [Person.cora] + starts {
+      kill()
+      start(curator_settings(person.name))
+      if not added.any(account => account.person == person) {
+        added.push(Account {
+          person,
+          id: try_login(person.name).text_at("id"),
+          client: log_in(person.name),
+        })
+      }
+
+      rank = added.find_where(account => account.person == remover[at % 5]) else continue
+      for other, target in added {
+        status = added[rank].client.delete("/botanists/{target.id}").status()
+        if removed.has(added[rank].person) {
+          expect status == 401
+        } else if removed.has(target.person) {
+          expect status == 404
+        } else {
+          expect status == if other < rank { 204 } else { 403 }
+          if status == 204 { removed.push(target.person) }
+        }
+      }
+    }
+
+    // Those who are left, and there's always one, can still act as the curator.
+    expect removed.size < added.size
+    for account in added {
+      (listing, login) = (account.client.get("/botanists"), try_login(account.person.name))
+      expected = if removed.has(account.person) { 401 } else { 200 }
+      expect listing.status() == expected and login.status() == expected
+    }
+  })
+}
+
 test "a folder is listed until its label is its species' accepted name" with scenarios {
   with_checklist((_, ann, _) => {
     _ = ann.post("/species/2/specimens", `{"specimens":[{"barcode":"z","label":"MEDIA"}]}`)
