@@ -19,8 +19,6 @@
   whichever species holds the reference specimen. If two meet, the later one wins. An ineligible name
   can't have one.
 - **Who may read the checklist?** Here only those whom the curator has given an account.
-- **How is a curator replaced?** Here a start with a new `CURATOR_NAME` adds a second, and neither can
-  remove the other. So a curator who has left keeps their access.
 - **How much may one botanist store?** Here there's no quota, and nothing is deleted. A regrouping keeps
   every barcode of its groups, so a 60-byte request that names the largest species stores 2.6 MB.
 
@@ -65,6 +63,8 @@
 - Specimens and names are never deleted, and a name's spelling can't be changed. The curator makes a
   misspelled name ineligible, and the right one is registered.
 - A removed botanist's regroupings stay, under their name.
+- Curators who were saved before one could remove another count as added together, so only a later
+  one can remove them.
 - A barcode has up to 64 ASCII letters, digits, hyphens, underscores and dots, and doesn't begin with
   a dot. Other text has up to 1,000 bytes, and a body up to 4 MiB.
 - A name or a label has up to 200 bytes, and needs a letter. It can't have a slash, or a control or

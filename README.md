@@ -34,6 +34,14 @@ The first start makes the curator's account. The server listens on `HOST` and `P
     api /regroupings/2/preview
     api /regroupings/2/accept --json '{"base": 4}'
 
+To replace a curator, start the server with a new `CURATOR_NAME` and `CURATOR_PASSWORD`. The name must
+be one that no account has, and that no curator has had. The new curator logs in, finds the old one's
+id with `GET /botanists`, and sends `DELETE /botanists/:id`. That ends the old one's sessions, and
+their decisions and exceptions stay. Removing yourself or a later curator gets 403, so one always
+remains. A login's `role` is 0 for a botanist, 1 for the first curator, and higher for each later one.
+
+Back up `DATA` before you start a new version on it, since an earlier one can't open it afterward.
+
 ## Regrouping
 
 A regrouping has `groups`, each of which is to be a whole species. A group is its `specimens` and all
@@ -154,6 +162,7 @@ an empty checklist, and follow each change from there.
 - Reading a request, passing its values to the functions above, and writing their answers as JSON.
   That includes whether a path can reach every name.
 - That the largest regroupings fit the server's limits on time, memory and the size of a change.
+- Who may remove an account, and that this ends its sessions.
 - Opening the data of an earlier version (test/upgrade.py).
 - That the pages of a list leave nothing out.
 - Which spellings count as the same name (`plain_form` and `key_of`), and how a date is read.

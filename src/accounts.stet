@@ -1,11 +1,11 @@
-// Accounts. The curator's comes from the server's settings, and the curator makes the others.
+// Accounts. A curator's comes from the server's settings, and a curator makes the others.
 import json { Json }
 import server/account
 import server/http { Anyone, NoLimit, Request, Response, SignedIn, Staff }
 import server/members
 import server/saved_state { Tx }
 import server/verbs { Verbs }
-import ./state { database }
+import ./state { curator_role, database }
 
 pub fn add_routes(edit router: http.Router<Text>) {
   router.write("POST /logout", log_out)
@@ -18,6 +18,24 @@ pub fn add_routes(edit router: http.Router<Text>) {
     group.write("PUT /password", change_password)
     group.write("POST /botanists", add_botanist)
   })
+}
+
+pub fn add_curator_from_env() {
+  // A name that's in use adds nobody, but asking for a higher role than it has would log a warning.
+  saved = database.members()
+  is_new = Env.get("CURATOR_NAME") is some(name) and saved.by_name(name) is none
+  role = if is_new { next_curator_role(saved.list().items) } else { curator_role }
+  members.add_admin_from_env("CURATOR_NAME", "CURATOR_PASSWORD", database, role)
+}
+
+// Staff may only remove an account with a lower role than their own, so each new curator gets a
+// higher one than everyone before.
+fn next_curator_role(everyone: [members.Member]) -> Int {
+  claim result >= curator_role and every member in everyone { member.role < result }
+
+  var role = curator_role
+  for member in everyone { role = max(role, member.role + 1) }
+  role
 }
 
 // server/members limits the rate of this route itself.

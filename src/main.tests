@@ -4,7 +4,7 @@ import tasks
 import unicode
 import server/access_test { Customer }
 import server/request_search
-import server/scenarios { TestClient, anonymous, as_user, kill, start }
+import server/scenarios { TestClient, anonymous, as_user, checkpoint, kill, start }
 import ./model
 import ./scenes {
   accept, accession, botanist, curator_settings, log_in, look_up, new_name, refusal, regroup,
@@ -586,6 +586,20 @@ test "a new curator removes one who has left, whose rulings stay" with scenarios
     expect cora.get("/species").status() == 401 and try_login("cora").status() == 401
     expect dora.get("/regroupings/2").text_at("decision.curator") == "cora"
     expect look_up(dora, "Rosa").text_at("exception.curator") == "cora"
+  })
+}
+
+test "a start only warns about the curator's name if that isn't a curator's" with scenarios {
+  with_server(() => {
+    _ = botanist(log_in("cora"), "ann")
+    for (name, warns) in [("cora", false), ("dora", false), ("cora", false), ("ann", true)] {
+      kill()
+      since = checkpoint()
+      start(curator_settings(name))
+      expect since.was_logged("no working admin") == warns
+    }
+
+    expect log_in("ann").get("/botanists").status() == 403
   })
 }
 

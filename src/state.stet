@@ -6,7 +6,7 @@ import server/saved_state { Tx }
 import server/store
 import ./priority { key_of, Name, plain_form, Spelling }
 
-pub const curator_role = 1
+pub const curator_role = 1  // or any higher one
 
 const barcode_bytes = ascii_set_where(c => c is 'a'..='z' | 'A'..='Z' | '0'..='9' | '-' | '_' | '.')
 
