@@ -2,25 +2,9 @@
 
 ## Open questions about the spec
 
-- **When are two groupings incompatible?** Here, when they have groups that share a specimen without
-  being the same. So if two botanists each add a different specimen to one species, neither having
-  seen the other's work, the second is kept as a rival.
-- **Is filing a new species a grouping that rule 5 protects?** Here it isn't, and only a regrouping
-  is. So one from an earlier base that lists a specimen of the new species divides it, and is merged.
-  It could be kept as a rival instead, but then so would a botanist's own that had a stale base.
-- **Does a species' id in a group mean what its author saw?** Here it also takes in specimens that were
-  filed there after the base. If someone has since split one of those off, the regrouping is a rival,
-  though it would be merged if it listed the barcodes that its author saw.
-- **What makes a name eligible?** Here whoever registers it says so, and the curator can correct it.
-  The service applies no rule of the botanical code, not even its starting year.
-- **Which of two equally old names wins?** Here the one that was registered first. A date with no
-  day, or no month, comes after every fuller date in that month or year.
-- **How far does an exception reach?** Here it goes with its name, and beats every other name in
-  whichever species holds the reference specimen. If two meet, the later one wins. An ineligible name
-  can't have one.
-- **Who may read the checklist?** Here only those whom the curator has given an account.
-- **How much may one botanist store?** Here there's no quota, and nothing is deleted. A regrouping keeps
-  every barcode of its groups, so a 60-byte request that names the largest species stores 2.6 MB.
+- **Should there be a limit on the rivals that wait over one species?** Here there's none, and each
+  species stores its open disputes. So a regrouping that would hand several hundred of them to each of
+  tens of thousands of new species gets 413, and saves nothing, until some of those rivals are settled.
 
 ## Rules that must always hold
 
@@ -40,10 +24,25 @@
 
 ## Other rules
 
+- Only those whom the curator has given an account may read the checklist.
+- Whoever registers a name says whether it's eligible, and the curator can correct that. The service
+  applies no rule of the botanical code, not even its starting year.
+- Of two equally old names, the one that was registered first wins. A date with no day, or no month,
+  comes after every fuller date in that month or year.
+- An exception goes with its name, and beats every other name in whichever species holds the reference
+  specimen. If two meet, the later one wins. An ineligible name can't have one.
 - A species with no eligible name has a null name, and its folders should be blank. An ineligible
   name is reported as a synonym even there.
 - A name's successors are the species of its reference specimen and of every specimen whose species
   has gone by it here, since any mistaken reference. So a name that has only been a synonym has one.
+- Two groupings are incompatible when they have groups that share a specimen without being the same.
+  So if two botanists each add a different specimen to one species, neither having seen the other's
+  work, the second is kept as a rival.
+- Rule 5 protects a regrouping, and not the filing of a new species. So a regrouping from an earlier
+  base that lists a specimen of the new species divides it, and is merged.
+- An accepted species' id in a group also takes in the specimens that were filed there after the base.
+  If someone has since split one of those off, the regrouping is a rival, though it would be merged if
+  it listed the barcodes that its author saw.
 - A specimen that was filed after a regrouping's base, and that it doesn't list, goes with its
   species if all the rest of that goes to one group. Otherwise it stays behind, perhaps alone.
 - A group that is already a species keeps its id and never conflicts, and counts as drawn anew.
@@ -72,5 +71,5 @@
   semicolon or a backslash, since no path could then reach it.
 - One request files up to 1,000 specimens, a species has up to 20,000, and one regrouping draws on
   species that have up to 40,000 in all. The largest hold up other writers for about three seconds.
-- Each species stores its open disputes. So a regrouping that would hand hundreds of them to each of
-  tens of thousands of new species gets 413, until the curator has settled some of those rivals.
+- There's no quota, and nothing is deleted. A regrouping keeps every barcode of its groups, so a
+  60-byte request that names the largest species stores 2.6 MB.
