@@ -34,11 +34,11 @@ The first start makes the curator's account. The server listens on `HOST` and `P
     api /regroupings/2/preview
     api /regroupings/2/accept --json '{"base": 4}'
 
-To replace a curator, start the server with a new `CURATOR_NAME` and `CURATOR_PASSWORD`. The name must
-be one that no account has, and that no curator has had. The new curator logs in, finds the old one's
-id with `GET /botanists`, and sends `DELETE /botanists/:id`. That ends the old one's sessions, and
-their decisions and exceptions stay. Removing yourself or a later curator gets 403, so one always
-remains. A login's `role` is 0 for a botanist, 1 for the first curator, and higher for each later one.
+To replace a curator, start the server with a new `CURATOR_NAME`, which no account has had, and its
+`CURATOR_PASSWORD`. The new curator logs in, finds the old one's id with `GET /botanists`, and sends
+`DELETE /botanists/:id`. That ends the old one's sessions, and their decisions and exceptions stay.
+Removing yourself or a later curator gets 403, so one always remains. A login's `role` is 0 for a
+botanist, 1 for the first curator, and higher for each later one.
 
 Back up `DATA` before you start a new version on it, since an earlier one can't open it afterward.
 
@@ -127,15 +127,15 @@ an empty checklist, and follow each change from there.
   its mark as drawn. While one of its disputes has a rival waiting, only the curator supersedes it.
   A species that has only been filed has no mark.
 - Wherever a specimen goes, it keeps each dispute until that one's rival is settled, and stays drawn
-  at least as recently. A new rival's dispute is its own, and no species had it before.
+  at least as recently. A new rival's dispute is its own.
 - No regrouping is removed, or has its groups, base, author, time or note rewritten. Only the curator
   settles a rival, once, and only the curator corrects a name or records an exception.
 
-**Proved of submitting and accepting a regrouping** (src/opinions.stet and src/regroup.stet):
+**Proved of submitting and settling a regrouping** (src/opinions.stet and src/regroup.stet):
 - Its groups have just the specimens that were asked for, and those filed since that go with them.
 - It's merged exactly when it would change no species that was drawn after its base, or, unless it's
   the curator's, that is disputed. Otherwise it's kept as a rival, no specimen moves, and just those
-  species get its dispute.
+  species get its dispute, which no species had before.
 - Once it's merged or accepted, each group is a whole species, which is marked as drawn, and has just
   those of its specimens' disputes that still last. The other specimens are together exactly if they
   were before, and keep their marks. No label changes.

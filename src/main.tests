@@ -560,6 +560,18 @@ test "a species is disputed until the last of its rivals is settled" with scenar
   })
 }
 
+test "a regrouping that arrives with a rejection is merged, or else raises its own dispute"
+    with scenarios {
+  with_dispute((cora, ann, _) => {
+    (rejected, sent) = simulate(only: [], () => {
+      tasks.all(() => reject(cora, 2).status(), () => regroup(ann, "K4", base: 2).status())
+    })
+
+    expect rejected == 200
+    expect (sent, groupings(ann)) is (201, "K1 K2 | K3 | K4") | (202, "K1 K2 | K3 K4 (disputed)")
+  })
+}
+
 test "a dispute passes to new species, and ends in all of them" with scenarios {
   with_dispute((cora, ann, _) => {
     _ = ann.post("/species", accession("L1"))

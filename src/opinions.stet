@@ -131,6 +131,11 @@ pub fn submit(edit state: State, take regrouping: Regrouping, by_curator: Bool) 
     state.follows(old state)
   }
 
+  // So a new rival doesn't bring back a dispute that had ended.
+  claim if succeeds and (old state).has_past_marks() {
+    every id: Int { not (old state).is_marked_with(id, result) }
+  }
+
   claim if succeeds { state.overrules_nobody(old state, by_curator) }
   claim regroup.keeps_folders(old state, state)
 
