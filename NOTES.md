@@ -2,9 +2,7 @@
 
 ## Open questions about the spec
 
-- **Should there be a limit on the rivals that wait over one species?** Here there's none, and each
-  species stores its open disputes. So a regrouping that would hand several hundred of them to each of
-  tens of thousands of new species gets 413, and saves nothing, until some of those rivals are settled.
+None.
 
 ## Rules that must always hold
 
@@ -14,13 +12,19 @@
 4. Looking up a species that was divided, by name or by number, shows every species that its
    specimens are in today.
 5. Nobody's grouping is undone by someone who hadn't seen it, even once its dispute has ended. The
-   later opinion is kept for the curator, and changes no species until the curator accepts it.
+   later opinion is kept for the curator, and changes no species until the curator accepts it. The
+   one exception is that a move may supersede a species that an unseen move had changed.
 6. A folder is on the list for new labels exactly when its label isn't its species' accepted name.
 7. Only the curator settles rival opinions, corrects names and records exceptions.
 8. A species is disputed exactly while a rival that raised one of its disputes is waiting, and
    meanwhile only the curator regroups it.
 9. No saved name is lost or put out of reach, and a name forgets specimens only when the curator says
    that its reference was mistaken.
+10. A move takes just its `specimens` elsewhere. All others are together exactly if they were before.
+11. Nobody who hadn't seen a move parts its specimens from their `with`, and no move changes a species
+    drawn by `groups` that its sender hadn't seen, unless the curator accepts that.
+12. Within the limits on size, two botanists' moves that would each merge alone both merge, in either
+    order and with the same grouping, if neither has in `specimens` a specimen that the other lists.
 
 ## Other rules
 
@@ -36,18 +40,28 @@
 - A name's successors are the species of its reference specimen and of every specimen whose species
   has gone by it here, since any mistaken reference. So a name that has only been a synonym has one.
 - Two groupings are incompatible when they have groups that share a specimen without being the same.
-  So if two botanists each add a different specimen to one species, neither having seen the other's
-  work, the second is kept as a rival.
+  So if two botanists each add a different specimen to one species by `groups`, neither having seen
+  the other's work, the second is kept as a rival. By `moves`, both are merged.
 - Rule 5 protects a regrouping, and not the filing of a new species. So a regrouping from an earlier
   base that lists a specimen of the new species divides it, and is merged.
 - An accepted species' id in a group also takes in the specimens that were filed there after the base.
   If someone has since split one of those off, the regrouping is a rival, though it would be merged if
   it listed the barcodes that its author saw.
-- A specimen that was filed after a regrouping's base, and that it doesn't list, goes with its
-  species if all the rest of that goes to one group. Otherwise it stays behind, perhaps alone.
+- A specimen that was filed after the base of some `groups`, and that they don't list, goes with its
+  species if all the rest of that goes to one group. Otherwise it stays behind, perhaps alone. A move
+  never takes it along.
 - A group that is already a species keeps its id and never conflicts, and counts as drawn anew.
 - What a regrouping leaves behind stays as protected as it was. A species that takes in a disputed
   specimen has all of that specimen's disputes.
+- Against `groups`, the species of each `with` counts as drawn by the move, even if it didn't change.
+  Against moves, it counts as drawn by just the `groups` that it did before, whatever joins it. Saved
+  regroupings are all `groups`.
+- A specimen that's already with its `with` changes no species and never conflicts, but both count as
+  listed anew. A barcode may be repeated within one move's `specimens`.
+- A rival's `conflicts` are worked out from its base whenever it's shown. For the curator's own moves,
+  they leave out a species that is only disputed. For the curator's own `groups`, they have it.
+- The `outcome` of moves has the species of each `with`, once and in the order sent, and then what's
+  left of the others that lost specimens.
 - Disputes that were saved without their rivals belong to all the rivals that were waiting at the
   upgrade. They end together when the last of those is settled, or at once if there were none.
 - A superseded species' id in a group means the specimens that it had. Filing into it gets 409.
@@ -70,6 +84,11 @@
   invisible character, such as a soft hyphen. Nor can it have just `.` or `..` before or after a
   semicolon or a backslash, since no path could then reach it.
 - One request files up to 1,000 specimens, a species has up to 20,000, and one regrouping draws on
-  species that have up to 40,000 in all. The largest hold up other writers for about three seconds.
+  species that have up to 40,000 in all, counting the species of each `with`. Moves that are past
+  either of those get 409, even if they would be a rival. The largest regroupings hold up other
+  writers for about three seconds.
+- There's no limit on waiting rivals, and each species stores its open disputes. So a regrouping that
+  would hand several hundred of them to each of tens of thousands of new species gets 413, and saves
+  nothing, until some of those rivals are settled.
 - There's no quota, and nothing is deleted. A regrouping keeps every barcode of its groups, so a
   60-byte request that names the largest species stores 2.6 MB.
