@@ -135,8 +135,8 @@ pub State is saved_state.Stored {
 
     proved require kept_names_curated
 
-    moves = moves_between(before, after)
-    touched = touched_species(before, after, moves)
+    transfers = transfers_between(before, after)
+    touched = touched_species(before, after, transfers)
     names_are_right = touched.all(id => {
       kept = species.get(id) else return true
       kept.name == after.name_for(after.members(id))
@@ -160,9 +160,9 @@ pub State is saved_state.Stored {
     )
 
     // With this, no change to a group gets round the rule on who may end a species.
-    groups_are_fixed = moves.all(moved => {
-      source = moved.source else return true
-      not species.has(source) and not before.species.has(moved.target)
+    groups_are_fixed = transfers.all(transfer => {
+      source = transfer.source else return true
+      not species.has(source) and not before.species.has(transfer.target)
     })
 
     tx.guard_rule("a specimen only moves from a species that ends to a new one", groups_are_fixed)
@@ -191,11 +191,11 @@ pub State is saved_state.Stored {
       keeps_marks(after, old_row, new_row)
     })
 
-    marks_are_handed_on = moves.all(moved => {
+    marks_are_handed_on = transfers.all(transfer => {
       keeps_marks(
         after,
-        before.species.get(moved.source else return true),
-        species.get(moved.target),
+        before.species.get(transfer.source else return true),
+        species.get(transfer.target),
       )
     })
 
@@ -228,20 +228,20 @@ fn keeps_marks(after: State, earlier: Species?, later: Species?) -> Bool {
 }
 
 // Some specimens went to species `target`. They have no `source` if they're new.
-data Move { source: Int?, target: Int }
+data Transfer { source: Int?, target: Int }
 
 // A pass over the changed specimens is slow in a large regrouping, so several rules share this one.
-fn moves_between(before: State, after: State) -> Set<Move> {
-  var moves = Set<Move>()
+fn transfers_between(before: State, after: State) -> Set<Transfer> {
+  var transfers = Set<Transfer>()
   _ = after.specimens.all_changes(before.specimens, (_, old_row, new_row) => {
     if new_row is some(now) and old_row?.species != now.species {
-      moves.add(Move { source: old_row?.species, target: now.species })
+      transfers.add(Transfer { source: old_row?.species, target: now.species })
     }
 
     true
   })
 
-  moves
+  transfers
 }
 
 fn names_with_new_references(before: State, after: State) -> Set<Text> {
@@ -255,16 +255,16 @@ fn names_with_new_references(before: State, after: State) -> Set<Text> {
 }
 
 // Returns the species that a change edited, or that gained or lost a specimen or had a name edited.
-fn touched_species(before: State, after: State, moves: Set<Move>) -> Set<Int> {
+fn touched_species(before: State, after: State, transfers: Set<Transfer>) -> Set<Int> {
   var touched = Set<Int>()
   _ = after.species.all_changes(before.species, (id, _, _) => {
     touched.add(id)
     true
   })
 
-  for moved in moves {
-    touched.add(moved.target)
-    if moved.source is some(id) { touched.add(id) }
+  for transfer in transfers {
+    touched.add(transfer.target)
+    if transfer.source is some(id) { touched.add(id) }
   }
 
   _ = after.names.all_changes(before.names, (_, old_row, new_row) => {
