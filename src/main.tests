@@ -8,7 +8,7 @@ import server/scenarios { TestClient, anonymous, as_user, checkpoint, kill, star
 import ./model
 import ./scenes {
   accept, accession, botanist, curator_settings, log_in, look_up, new_name, refusal, regroup,
-  groupings, reject, relabel, relabelling, species_at, try_login,
+  groupings, reject, relabel, relabelling, send_moves, species_at, try_login, moves_json,
 }
 import ./trial
 
@@ -658,6 +658,108 @@ test "a curator removes just those who were added earlier" (starts: Starts, remo
       expected = if removed.has(account.person) { 401 } else { 200 }
       expect listing.status() == expected and login.status() == expected
     }
+  })
+}
+
+// Species 1 to 3 are {A1, A2}, {B1, B2, B3} and {C1, C2}, each named after its first specimen and
+// labelled so, at revision 6. The scene is given the curator, Ann, Bob and Cyd.
+fn with_grasses(scene: fn(TestClient, TestClient, TestClient, TestClient)) {
+  with_server(() => {
+    cora = log_in("cora")
+    grasses = [
+      ("A1 A2", "Poa alba", "1800"),
+      ("B1 B2 B3", "Poa bella", "1810"),
+      ("C1 C2", "Poa cana", "1820"),
+    ]
+
+    for (barcodes, name, _) in grasses {
+      _ = cora.post("/species", accession(barcodes))
+      for barcode in barcodes.words() { _ = relabel(cora, barcode, name) }
+    }
+
+    for (barcodes, name, year) in grasses {
+      _ = cora.post("/names", new_name(name, year, barcodes[..2]))
+    }
+
+    expect cora.get("/species").int_at("revision") == 6
+    scene(cora, botanist(cora, "ann"), botanist(cora, "bob"), botanist(cora, "cyd"))
+  })
+}
+
+test "a move leaves behind a specimen that was filed since its base" with scenarios {
+  with_grasses((_, ann, _, _) => {
+    _ = ann.post("/species/3/specimens", accession("C3"))
+    moved = send_moves(ann, "C1 C2 with A1", base: 6)
+    expect moved.status() == 201 and species_at(moved, "outcome") == "4 Poa alba, 5 unnamed"
+    expect groupings(ann) == "A1 A2 C1 C2 | B1 B2 B3 | C3"
+    expect ann.get("/species/4").json_at("synonyms") == `["Poa cana"]`
+    expect ann.get("/species/3").json_at("specimens") == `["C1","C2","C3"]`
+    expect species_at(ann.get("/species/3"), "successors") == "4 Poa alba, 5 unnamed"
+  })
+}
+
+test "moves are shown as sent, and their outcome has each species once" with scenarios {
+  with_grasses((_, ann, _, _) => {
+    sent = "B3 B2 B3 with A2 | C2 with B1 | C1 with A1"
+    moved = send_moves(ann, sent, base: 6)
+    expect moved.json_at("moves") == moves_json(sent) and moved.json_at("groups") == "[]"
+    expect species_at(moved, "outcome") == "4 Poa alba, 5 Poa bella"
+    expect groupings(ann) == "A1 A2 B2 B3 C1 | B1 C2"
+    expect regroup(ann, "A2").json_at("moves") == "[]"
+  })
+}
+
+test "several moves are one revision, and are applied whole or not at all" with scenarios {
+  with_grasses((cora, ann, bob, _) => {
+    swap = send_moves(ann, "A2 with B1 | B2 with A1", base: 6)
+    expect swap.status() == 201 and swap.int_at("revision") == 7
+    expect groupings(ann) == "A1 B2 | A2 B1 B3 | C1 C2"
+
+    expect send_moves(bob, "C2 with B1 | B2 with C1", base: 6).status() == 202
+    expect cora.get("/regroupings/2/preview").json_at("species")
+      == `[{"name":"Poa bella","specimens":["A2","B1","B3","C2"]},`
+        + `{"name":"Poa cana","specimens":["B2","C1"]},{"name":"Poa alba","specimens":["A1"]}]`
+    shown = bob.get("/regroupings/2")
+    expect shown.json_at("groups") == "[]"
+    expect shown.json_at("moves")
+      == `[{"specimens":["C2"],"with":"B1"},{"specimens":["B2"],"with":"C1"}]`
+
+    expect accept(cora, 2, base: 7).status() == 200
+    expect groupings(ann) == "A1 | A2 B1 B3 C2 | B2 C1"
+  })
+}
+
+test "moves that make no sense change nothing" with scenarios {
+  with_grasses((_, ann, _, _) => {
+    for fields in [
+      `,"groups":[{"specimens":["B2"]}],"moves":[{"specimens":["B2"],"with":"A1"}]`,
+      `,"groups":[],"moves":[{"specimens":["B2"],"with":"A1"}]`,
+      `,"groups":[{"specimens":["B2"]}],"moves":[]`,
+      "",
+      `,"moves":[]`,
+      `,"moves":[{"specimens":["B2"]}]`,
+      `,"moves":[{"with":"A1"}]`,
+      `,"moves":[{"specimens":[],"with":"A1"}]`,
+    ] {
+      expect ann.post("/regroupings", `{"base":6` + fields + "}").status() == 400
+    }
+
+    for (moves, code, field) in [
+      ("Z9 with A1", "unknown_specimen", "moves[0].specimens[0]"),
+      ("B2 with Z9", "unknown_specimen", "moves[0].with"),
+      ("B2 with B2", "moves_overlap", "moves[0].with"),
+      ("B2 with A1 | B2 with C1", "moves_overlap", "moves[1].specimens"),
+      ("B2 with A1 | B2 with A1", "moves_overlap", "moves[1].specimens"),
+      ("B2 with A1 | C2 with B2", "moves_overlap", "moves[1].with"),
+      ("C2 with B2 | B2 with A1", "moves_overlap", "moves[0].with"),
+    ] {
+      refused = send_moves(ann, moves, base: 6)
+      expect refusal(refused) == "422 {code}" and refused.text_at("field") == field
+    }
+
+    expect refusal(send_moves(ann, "B2 with A1", base: 7)) == "422 unknown_revision"
+    expect ann.get("/species").int_at("revision") == 6
+    expect ann.get("/regroupings").int_at("regroupings.size") == 0
   })
 }
 

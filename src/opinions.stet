@@ -2,6 +2,7 @@
 import error
 import json { Json }
 import ./checklist
+import ./moves
 import ./regroup
 import ./state {
   are_apart, Barcode, Decision, lists, max_regrouped, Regrouping, Species, SpeciesSummary, State,
@@ -103,14 +104,14 @@ pub fn submit(edit state: State, take regrouping: Regrouping, by_curator: Bool) 
 
   // It's merged just if nothing contradicts it, and the species are then as it asked.
   claim if succeeds and is_well_formed(old state, old regrouping) {
-    whole = with_newcomers(old state, old regrouping)
+    whole = groups_for(old state, old regrouping)
     is_merged = state.regroupings.row(result)?.status == some(:merged)
     is_merged == is_compatible(old state, whole, (old regrouping).base, by_curator)
       and if is_merged { regroup.is_regrouped(old state, state, whole) }
   }
 
   claim if succeeds and is_well_formed(old state, old regrouping) {
-    whole = with_newcomers(old state, old regrouping)
+    whole = groups_for(old state, old regrouping)
     if state.regroupings.row(result)?.status == some(:merged) {
       regroup.is_marked(old state, state, whole, result)
     } else {
@@ -118,10 +119,10 @@ pub fn submit(edit state: State, take regrouping: Regrouping, by_curator: Bool) 
     }
   }
 
-  claim if with_newcomers(old state, old regrouping) returns whole {
+  claim if groups_for(old state, old regrouping) returns whole {
     if 0 <= (old regrouping).base <= (old state).revision
         and is_well_formed(old state, old regrouping)
-        and regroup.reach(old state, (old regrouping).groups) <= max_regrouped
+        and regroup.reach(old state, old regrouping) <= max_regrouped
         and regroup.fits(old state, whole) {
       succeeds
     }
@@ -140,10 +141,16 @@ pub fn submit(edit state: State, take regrouping: Regrouping, by_curator: Bool) 
   claim regroup.keeps_folders(old state, state)
 
   check_base(state, regrouping.base)
-  regroup.check_reach(state, regrouping.groups)
+  regroup.check_reach(state, regrouping)
   id = state.regroupings.size() + 1
   regrouping.dispute = id
-  groups = with_newcomers(state, regrouping)
+  groups = groups_for(state, regrouping)
+
+  // The size of a group that was sent as one was checked as it was read.
+  if not regrouping.moves.is_empty() {
+    for group in groups { checklist.check_species_size(group.size) }
+  }
+
   contested = conflicts(state, groups, regrouping.base, by_curator)
   spec is_valid = are_apart(regrouping.groups) and state.is_valid()
   if not contested.is_empty() {
@@ -272,17 +279,17 @@ pub fn accept(edit state: State, id: Int, take decision: Decision) -> List<Speci
       and sent.status is :rival
       and state.regroupings.row(id)?.status == some(:accepted)
       and if is_well_formed(old state, sent) {
-        whole = with_newcomers(old state, sent)
+        whole = groups_for(old state, sent)
         regroup.is_regrouped(old state, state, whole)
           and regroup.is_marked(old state, state, whole, id)
       }
   }
 
   claim if (old state).regroupings.row(id) is some(sent) and sent.status is :rival {
-    if with_newcomers(old state, sent) returns whole {
+    if groups_for(old state, sent) returns whole {
       if 0 <= (old decision).seen <= (old state).revision
           and is_well_formed(old state, sent)
-          and regroup.reach(old state, sent.groups) <= max_regrouped
+          and regroup.reach(old state, sent) <= max_regrouped
           and regroup.fits(old state, whole) {
         succeeds == is_compatible(old state, whole, (old decision).seen, by_curator: true)
       }
@@ -297,8 +304,8 @@ pub fn accept(edit state: State, id: Int, take decision: Decision) -> List<Speci
 
   rival = open_rival(state, id)
   check_base(state, decision.seen)
-  regroup.check_reach(state, rival.groups)
-  groups = with_newcomers(state, rival)
+  regroup.check_reach(state, rival)
+  groups = groups_for(state, rival)
   if not conflicts(state, groups, decision.seen, by_curator: true).is_empty() {
     fail error.conflict("Its specimens have been regrouped since that base.", code: "out_of_date")
   }
@@ -363,9 +370,18 @@ pub fn conflicts(state: State, groups: [List<Text>], seen: Int, by_curator: Bool
     .filter(id => not state.may_change(state.accepted_species(id), seen, by_curator))
 }
 
+// Returns the whole species that a regrouping would draw, if it were applied now.
+pub fn groups_for(state: State, regrouping: Regrouping) -> List<List<Text>> {
+  if regrouping.moves.is_empty() {
+    with_newcomers(state, regrouping)
+  } else {
+    moves.groups_after(state, regrouping.moves)
+  }
+}
+
 // Returns a regrouping's groups, along with the specimens that were filed too late for its author
 // to see. Those go with their species if it all goes to one group, and otherwise stay behind.
-pub fn with_newcomers(state: State, regrouping: Regrouping) -> List<List<Text>> {
+fn with_newcomers(state: State, regrouping: Regrouping) -> List<List<Text>> {
   claim if are_apart(regrouping.groups) {
     are_apart(result) and result.size == regrouping.groups.size
   }

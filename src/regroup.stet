@@ -5,8 +5,8 @@ part regroup_specs
 import error
 import ./checklist
 import ./state {
-  are_apart, Drawing, FormerSpecies, lists, max_regrouped, max_species_size, Species, State,
-  stays_named,
+  are_apart, Drawing, FormerSpecies, lists, max_regrouped, max_species_size, Regrouping, Species,
+  State, stays_named,
 }
 
 // Returns the species that would end if each of `groups` became one.
@@ -373,11 +373,13 @@ fn form_species(edit state: State, barcodes: [Text], drawn: Drawing?) -> Int {
   id
 }
 
-// Fails if the species that `groups` draw on are too large to regroup in one change.
-pub fn check_reach(state: State, groups: [List<Text>]) { check_regrouped(reach(state, groups)) }
+// Fails if the species that a regrouping draws on are too large to regroup in one change.
+pub fn check_reach(state: State, regrouping: Regrouping) {
+  check_regrouped(reach(state, regrouping))
+}
 
-pub fn reach(state: State, groups: [List<Text>]) -> Int {
-  state.species_of(groups.flat_map(group => group)).sum(id => state.size_of(id))
+pub fn reach(state: State, regrouping: Regrouping) -> Int {
+  state.species_of(regrouping.listed()).sum(id => state.size_of(id))
 }
 
 pub fn check_regrouped(count: Int) {

@@ -1,14 +1,15 @@
-// The routes for splitting and combining species.
+// The routes for splitting and combining species, and for moving specimens between them.
 import error
 import json { Json }
 import server/http { Request, Response, SignedIn, Staff }
 import server/saved_state { Tx }
 import server/verbs { Verbs }
 import ./accounts
+import ./moves
 import ./opinions { Group }
 import ./paging { default_page_size, PageSize }
 import ./state {
-  curator_role, database, Decision, Regrouping, Remark, SpeciesSummary, State, Status,
+  curator_role, database, Decision, Move, Regrouping, Remark, SpeciesSummary, State, Status,
 }
 
 pub fn add_routes(edit router: http.Router<Text>) {
@@ -54,6 +55,7 @@ data RegroupingView {
   note: Text,
   base: Int,
   groups: List<List<Text>>,
+  moves: List<Move>,
   outcome: List<SpeciesSummary>,
   conflicts: List<Conflict>,
   decision: DecisionView?,
@@ -68,7 +70,7 @@ Conflict is Json { writes_null = true }
 
 fn regrouping_view(state: State, id: Int) -> RegroupingView {
   regrouping = error.found(state.regroupings.get(id))
-  Regrouping { status, author, submitted_at, note, base, groups, decision, outcome, dispute: _ } =
+  Regrouping { status, author, submitted_at, note, base, groups, decision, outcome, .. } =
     regrouping
   conflicts = if status is :rival { conflicts_of(state, regrouping) } else { [] }
   RegroupingView {
@@ -80,6 +82,7 @@ fn regrouping_view(state: State, id: Int) -> RegroupingView {
     note,
     base,
     groups,
+    moves: regrouping.moves,
     outcome,
     conflicts,
     decision: decision.map(made => {
@@ -89,7 +92,7 @@ fn regrouping_view(state: State, id: Int) -> RegroupingView {
 }
 
 fn conflicts_of(state: State, rival: Regrouping) -> List<Conflict> {
-  groups = opinions.with_newcomers(state, rival)
+  groups = opinions.groups_for(state, rival)
   opinions.conflicts(state, groups, rival.base, by_curator: false).map(id => {
     species = state.accepted_species(id)
     Conflict { id, name: species.name, drawn_by: species.drawn?.regrouping }
@@ -101,7 +104,10 @@ fn show(_: SignedIn<Text>, request: Request, id: Int) -> RegroupingView {
 }
 
 type Groups = List<Group> where not it.is_empty(), "must have a group"
-data NewRegrouping is Json { base: Int, note: Remark = "", groups: Groups }
+type Moves = List<Move> where not it.is_empty(), "must have a move"
+
+data NewRegrouping is Json { base: Int, note: Remark = "", groups: Groups?, moves: Moves? }
+  where (groups is none) != (moves is none), "must have either groups or moves"
 
 fn submit(caller: SignedIn<Text>, request: Request, new: NewRegrouping) -> Response {
   database.write(request, caller, (state, tx) => {
@@ -110,9 +116,11 @@ fn submit(caller: SignedIn<Text>, request: Request, new: NewRegrouping) -> Respo
       submitted_at: tx.now,
       note: new.note,
       base: new.base,
-      groups: opinions.spell_out(state, new.groups),
+      groups: if new.groups is some(sent) { opinions.spell_out(state, sent) } else { [] },
+      moves: if new.moves is some(sent) { sent } else { [] },
     }
 
+    moves.check_barcodes(state, regrouping.moves)
     id = opinions.submit(edit state, regrouping, by_curator: tx.role >= curator_role)
     view = regrouping_view(state, id)
     http.json_of(if view.status is :rival { 202 } else { 201 }, view)

@@ -92,6 +92,7 @@ pub State is saved_state.Stored {
       sent = old_row else return true
       new_row is some(kept)
         and kept.groups == sent.groups
+        and kept.moves == sent.moves
         and kept.base == sent.base
         and kept.author == sent.author
         and kept.submitted_at == sent.submitted_at
@@ -172,15 +173,13 @@ pub State is saved_state.Stored {
 
     marks_are_set = regroupings.all_changes(before.regroupings, (id, _, new_row) => {
       regrouping = new_row else return true
+      drawing = Drawing { regrouping: id, revision }
       match regrouping.status {
         :merged | :accepted => revision > before.revision
-          and regrouping.groups.all(group => is_drawn(after, group, Drawing {
-            regrouping: id,
-            revision,
-          }))
-        :rival => regrouping.groups.any(group => {
-          after.species_of(group).any(source => species.get(source)?.disputes.has(id) == true)
-        })
+          and regrouping.groups.all(group => is_drawn(after, group, drawing))
+          and regrouping.moves.all(move => is_drawn(after, move.listed(), drawing))
+        :rival => after.species_of(regrouping.listed())
+          .any(source => species.get(source)?.disputes.has(id) == true)
         :rejected => true
       }
     })

@@ -55,6 +55,23 @@ pub fn regroup(client: TestClient, groups: Str, base: Int? = none) -> Reply {
   client.post("/regroupings", `{"base":` + "{seen}" + `,"groups":[` + encoded.join(",") + "]}")
 }
 
+// Writes moves such as "a b with c | d with e" as JSON.
+pub fn moves_json(moves: Str) -> Text {
+  encoded = moves.split('|').map(move => {
+    (specimens, anchor) = move.cut_text(" with ")
+    json.object()
+      .put("specimens", specimens.words().map<Text>(word => word))
+      .put("with", (anchor else panic("a move has a `with`")).trim())
+      .finish()
+  })
+
+  "[" + encoded.join(",") + "]"
+}
+
+pub fn send_moves(client: TestClient, moves: Str, base: Int) -> Reply {
+  client.post("/regroupings", `{"base":` + "{base}" + `,"moves":` + moves_json(moves) + "}")
+}
+
 // Describes the species that a reply lists at `path`, as in "2 Prima, 3 unnamed".
 pub fn species_at(reply: Reply, path: Str) -> Text {
   var described = List<Text>()

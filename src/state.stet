@@ -112,20 +112,36 @@ pub spec fn State.has_waiting_rival(self, dispute: Int) -> Bool {
 // results, and leaves this record of what it was.
 pub data FormerSpecies { name: Spelling?, specimens: List<Text>, ended_by: Int }
 
-// A botanist's opinion that each of `groups` is a whole species. `base` is the revision that they
-// worked from, and `outcome` is the species that came of it, if it was applied. `dispute` is the
-// one that lasts while it's waiting as a rival.
+// A botanist's opinion that each of `groups` is a whole species, or else that `moves` should be
+// made. The other list is empty. `base` is the revision that they worked from, and `outcome` is the
+// species that came of it, if it was applied. `dispute` is the one that lasts while it's waiting as
+// a rival.
 pub data Regrouping {
   author: Text,
   submitted_at: Moment,
   note: Remark,
   base: Int,
   groups: List<List<Text>>,
+  moves: List<Move> = [],
   status: Status = :rival,
   decision: Decision? = none,
   outcome: List<SpeciesSummary> = [],
   dispute: Int = unattributed_dispute,
 }
+
+// Returns every barcode that it was sent with. Some may come more than once.
+pub fn Regrouping.listed(self) -> List<Text> {
+  @groups.flat_map(group => group) + @moves.flat_map(move => move.listed())
+}
+
+// `specimens` are to join whichever species holds the specimen `anchor`.
+pub data Move { specimens: List<Barcode>, anchor: Barcode }
+  where not specimens.is_empty(), "must have a specimen"
+
+pub Move is Json { anchor as "with" }
+
+pub fn Move.barcodes(self) -> List<Text> { @specimens.map<Text>(barcode => barcode) }
+pub fn Move.listed(self) -> List<Text> { @barcodes() + [@anchor] }
 
 pub type Status = merged | rival | accepted | rejected
 

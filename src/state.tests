@@ -154,6 +154,15 @@ fn opinion(id: Int, base: Int, status: Status) -> Regrouping {
   }
 }
 
+// Returns regrouping 2, which was merged, and has one move.
+fn moving(barcode: Barcode, anchor: Barcode, base: Int) -> Regrouping {
+  Regrouping {
+    ..opinion(2, base, :merged),
+    groups: [],
+    moves: [Move { specimens: [barcode], anchor }],
+  }
+}
+
 test "a species is only ended by someone who has seen it, and may" {
   expect broken_by(state => force_split(edit state, 3, :merged)) == ""
   expect broken_by(state => force_split(edit state, 2, :merged)).contains("has seen it")
@@ -209,6 +218,12 @@ test "a regrouping marks what it draws or disputes" {
   expect broken_by(state => {
     _ = regroup.redraw(edit state, [["a"], ["b"]], by: 2)
     state.regroupings.insert(2, Regrouping { ..opinion(2, 3, :merged), groups: [["a", "b"]] })
+  }).contains("marks")
+
+  // Nor did the specimen that's recorded as moved join its anchor.
+  expect broken_by(state => {
+    _ = regroup.redraw(edit state, [["b"]], by: 2)
+    state.regroupings.insert(2, moving("b", "c", base: 3))
   }).contains("marks")
 
   rival = opinion(2, 0, :rival)
@@ -271,6 +286,7 @@ test "an opinion stays as it was sent" {
   rejected = opinion(1, 0, :rejected)
   rewritten = each(
     Regrouping { ..rejected, groups: [["a"]] },
+    Regrouping { ..rejected, moves: [Move { specimens: ["b"], anchor: "c" }] },
     Regrouping { ..rejected, base: 1 },
     Regrouping { ..rejected, author: "bo" },
     Regrouping { ..rejected, submitted_at: Moment.epoch() + 1s },

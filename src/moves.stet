@@ -1,0 +1,40 @@
+// Regroupings that are sent as moves, each of which has some specimens join another's species.
+import error
+import ./checklist
+import ./state { Move, State }
+
+// Fails unless every barcode is known, no specimen is in two moves, and no anchor is moved.
+pub fn check_barcodes(state: State, moves: [Move]) {
+  var moving = Set<Text>()
+  for at, move in moves {
+    if move.specimens.find_where(barcode => not state.specimens.has(barcode)) is some(unknown) {
+      fail checklist.unknown_specimen("moves[{at}].specimens[{unknown}]")
+    }
+
+    if not state.specimens.has(move.anchor) { fail checklist.unknown_specimen("moves[{at}].with") }
+    if move.specimens.any(barcode => moving.has(barcode)) {
+      overlap = error.new(422, "A specimen can be in only one move.", code: "moves_overlap")
+      fail error.with_field(overlap, "moves[{at}].specimens")
+    }
+
+    moving.extend(move.barcodes())
+  }
+
+  if moves.find_where(move => moving.has(move.anchor)) is some(at) {
+    moved = error.new(422, "A specimen can't both move and be joined.", code: "moves_overlap")
+    fail error.with_field(moved, "moves[{at}].with")
+  }
+}
+
+// Returns what the species of each anchor would have after these moves.
+pub fn groups_after(state: State, moves: [Move]) -> List<List<Text>> {
+  var moving = Set<Text>(), arrivals = Map<Int, Set<Text>>()
+  for move in moves {
+    moving.extend(move.barcodes())
+    arrivals.get_or_insert(state.specimen(move.anchor).species, Set()).extend(move.barcodes())
+  }
+
+  arrivals.map((id, joining) => {
+    state.members(id).filter(barcode => not moving.has(barcode)) + joining.keys()
+  })
+}
