@@ -1,7 +1,7 @@
 // Regroupings that are sent as moves, each of which has some specimens join another's species.
 import error
 import ./checklist
-import ./state { Move, State }
+import ./state { Drawing, Move, State }
 
 // Fails unless every barcode is known, no specimen is in two moves, and no anchor is moved.
 pub fn check_barcodes(state: State, moves: [Move]) {
@@ -26,7 +26,12 @@ pub fn check_barcodes(state: State, moves: [Move]) {
   }
 }
 
-// Returns what the species of each anchor would have after these moves.
+// Returns the species of the anchors, once each and in the order that they were sent.
+pub fn targets(state: State, moves: [Move]) -> List<Int> {
+  Set.of(moves.map(move => state.specimen(move.anchor).species)).keys()
+}
+
+// Returns the specimens that each of `targets` would have after these moves.
 pub fn groups_after(state: State, moves: [Move]) -> List<List<Text>> {
   var moving = Set<Text>(), arrivals = Map<Int, Set<Text>>()
   for move in moves {
@@ -34,7 +39,15 @@ pub fn groups_after(state: State, moves: [Move]) -> List<List<Text>> {
     arrivals.get_or_insert(state.specimen(move.anchor).species, Set()).extend(move.barcodes())
   }
 
-  arrivals.map((id, joining) => {
-    state.members(id).filter(barcode => not moving.has(barcode)) + joining.keys()
+  targets(state, moves).map(id => {
+    state.members(id).filter(barcode => not moving.has(barcode)) + arrivals[id].keys()
   })
+}
+
+// Records that these moves were made, even those whose specimens were already in place.
+pub fn note_made(edit state: State, moves: [Move], by: Drawing) {
+  for move in moves {
+    for barcode in move.listed() { state.last_listed.put(barcode, by) }
+    for barcode in move.barcodes() { state.last_moved.put(barcode, by) }
+  }
 }

@@ -5,8 +5,8 @@ import ./checklist
 import ./moves
 import ./regroup
 import ./state {
-  are_apart, Barcode, Decision, lists, max_regrouped, Regrouping, Species, SpeciesSummary, State,
-  stays_named, unattributed_dispute,
+  are_apart, Barcode, Decision, Drawing, lists, max_regrouped, Move, Regrouping, Species,
+  SpeciesSummary, State, stays_named, unattributed_dispute,
 }
 
 // One species as a botanist would have it: all the specimens of `species`, and `specimens` too.
@@ -165,7 +165,7 @@ pub fn submit(edit state: State, take regrouping: Regrouping, by_curator: Bool) 
     return id
   }
 
-  outcome = apply(edit state, groups, by: id)
+  outcome = apply(edit state, groups, regrouping.moves, by: id)
   prove if is_valid { state.is_valid() }
   spec applied = state
   state.regroupings.insert(id, Regrouping { ..regrouping, status: :merged, outcome })
@@ -266,8 +266,11 @@ spec fn spares_protected(before: State, after: State, seen: Int, by_curator: Boo
   }
 }
 
-fn apply(edit state: State, groups: [List<Text>], by: Int) -> List<SpeciesSummary> {
-  regroup.redraw(edit state, groups, by).map(species => state.summary(species))
+// `groups` come from `groups_for`, and `sent` is the moves that they came of, if any.
+fn apply(edit state: State, groups: [List<Text>], sent: [Move], by: Int) -> List<SpeciesSummary> {
+  outcome = regroup.redraw(edit state, groups, by, moves.targets(state, sent))
+  moves.note_made(edit state, sent, Drawing { regrouping: by, revision: state.revision })
+  outcome.map(species => state.summary(species))
 }
 
 // Applies a rival opinion, over whatever contradicts it that the curator has seen.
@@ -311,7 +314,7 @@ pub fn accept(edit state: State, id: Int, take decision: Decision) -> List<Speci
   }
 
   spec is_sound = is_well_formed(state, rival)
-  outcome = apply(edit state, groups, by: id)
+  outcome = apply(edit state, groups, rival.moves, by: id)
   prove if (old state).is_valid() { state.is_valid() }
   spec applied = state
   state.regroupings.put(id, Regrouping { ..rival, status: :accepted, decision, outcome })

@@ -31,7 +31,9 @@ pub fn species_ended_by(state: State, groups: [List<Text>]) -> List<Int> {
 
 // Makes each of `groups` a species, on behalf of regrouping `by`. They mustn't share a specimen.
 // Returns the groups' species, followed by those of the specimens that were left behind.
-pub fn redraw(edit state: State, groups: [List<Text>], by: Int) -> List<Int> {
+// If the groups come of moves, `targets` has the species whose `grouped` mark each one keeps.
+pub fn redraw(edit state: State, groups: [List<Text>], by: Int, targets: [Int] = []) -> List<Int> {
+  require targets.is_empty() or targets.size == groups.size
   claim state.keeps_specimens_of(old state) and keeps_folders(old state, state)
   claim if (old state).places_every_specimen() { state.places_every_specimen() }
   claim identical(state.names, old state.names)
@@ -65,13 +67,19 @@ pub fn redraw(edit state: State, groups: [List<Text>], by: Int) -> List<Int> {
   record_ends(edit state, ending, by)
   state.revision += 1
   drawn = Drawing { regrouping: by, revision: state.revision }
+  grouped: List<Drawing?> = if targets.is_empty() {
+    List.filled(groups.size, some(drawn))
+  } else {
+    targets.map(id => state.accepted_species(id).grouped)
+  }
+
   prove if are_apart(groups) and (old state).places_every_specimen() {
     is_ready(state, groups, unchanged)
   }
 
   proof stays_named(old state, state)
   spec ready = state
-  var outcome = draw_groups(edit state, groups, unchanged, drawn)
+  var outcome = draw_groups(edit state, groups, unchanged, drawn, grouped)
   prove if are_apart(groups) and (old state).places_every_specimen() {
     (every id in outcome { not ending.has(id) }) and keeps_the_rest(old state, state, groups)
   }
@@ -91,13 +99,13 @@ pub fn redraw(edit state: State, groups: [List<Text>], by: Int) -> List<Int> {
       and notes_uses_in_new(ready, state)
   }
 
-  spec grouped = state
+  spec with_groups = state
   outcome.append(end_species(edit state, ending))
   prove if are_apart(groups) and (old state).places_every_specimen() {
     every at, group in groups { state.is_species(outcome[at], group) }
   }
 
-  prove if is_valid { spares_later(grouped, state, ready.last_species_id) }
+  prove if is_valid { spares_later(with_groups, state, ready.last_species_id) }
   prove if is_valid { state.has_fresh_ids() }
   prove if is_valid { is_marked(old state, state, groups, by) }
   prove if is_valid { state.keeps_marks_of(old state) }
@@ -133,8 +141,9 @@ fn draw_groups(
   groups: [List<Text>],
   unchanged: [Int?],
   drawn: Drawing,
+  grouped: [Drawing?],
 ) -> List<Int> {
-  require unchanged.size == groups.size
+  require unchanged.size == groups.size and grouped.size == groups.size
   claim state.keeps_specimens_of(old state) and keeps_folders(old state, state)
   claim if (old state).places_every_specimen() { state.places_every_specimen() }
   claim identical(state.names, old state.names)
@@ -200,11 +209,11 @@ fn draw_groups(
 
     spec was = state
     if unchanged[at] is some(id) {
-      state.species.put(id, Species { ..state.accepted_species(id), drawn })
+      state.species.put(id, Species { ..state.accepted_species(id), drawn, grouped: grouped[at] })
       prove every other: Int { state.leaves_alone(was, other) }
       outcome.push(id)
     } else {
-      outcome.push(form_species(edit state, group, drawn))
+      outcome.push(form_species(edit state, group, drawn, grouped[at]))
     }
 
     prove notes_uses_in_new(was, state)
@@ -288,7 +297,8 @@ fn end_species(edit state: State, ending: [Int]) -> List<Int> {
     spec was = state
     left_behind = state.members(id)
     if not left_behind.is_empty() {
-      formed.push(form_species(edit state, left_behind, state.accepted_species(id).drawn))
+      Species { drawn, grouped, .. } = state.accepted_species(id)
+      formed.push(form_species(edit state, left_behind, drawn, grouped))
     }
 
     prove if is_named_but(old state, ending) { is_named_but(state, ending[done..]) }
@@ -306,7 +316,7 @@ fn end_species(edit state: State, ending: [Int]) -> List<Int> {
   formed
 }
 
-fn form_species(edit state: State, barcodes: [Text], drawn: Drawing?) -> Int {
+fn form_species(edit state: State, barcodes: [Text], drawn: Drawing?, grouped: Drawing?) -> Int {
   claim state.keeps_specimens_of(old state) and keeps_folders(old state, state)
   claim if (old state).places_every_specimen() { state.places_every_specimen() }
   claim identical(state.names, old state.names)
@@ -358,7 +368,7 @@ fn form_species(edit state: State, barcodes: [Text], drawn: Drawing?) -> Int {
   id = state.last_species_id
   name = state.name_for(barcodes)
   disputes = state.disputes_of(state.species_of(barcodes))
-  state.species.insert(id, Species { name, drawn, disputes })
+  state.species.insert(id, Species { name, drawn, grouped, disputes })
   state.note_use(name, barcodes)
   for barcode in barcodes {
     var specimen = state.specimen(barcode)

@@ -28,6 +28,8 @@ pub State is saved_state.Stored {
       names,
       name_uses,
       regroupings,
+      last_listed,
+      last_moved,
       revision,
       last_species_id: _,
     } = after
@@ -177,7 +179,7 @@ pub State is saved_state.Stored {
       match regrouping.status {
         :merged | :accepted => revision > before.revision
           and regrouping.groups.all(group => is_drawn(after, group, drawing))
-          and regrouping.moves.all(move => is_drawn(after, move.listed(), drawing))
+          and regrouping.moves.all(move => is_made(after, move, drawing))
         :rival => after.species_of(regrouping.listed())
           .any(source => species.get(source)?.disputes.has(id) == true)
         :rejected => true
@@ -200,6 +202,25 @@ pub State is saved_state.Stored {
 
     tx.guard_rule("a specimen stays as protected as it was", marks_are_kept and marks_are_handed_on)
 
+    // A specimen that a move takes elsewhere leaves this mark behind. Any other keeps it.
+    groupings_are_kept = species.all_changes(before.species, (id, old_row, new_row) => {
+      mark = old_row?.grouped else return true
+      if new_row is some(kept) { return is_as_recent(kept.grouped, mark) }
+      before.members(id).all(barcode => {
+        last_moved.get(barcode)?.revision == revision
+          or is_as_recent(species.get(after.specimen(barcode).species)?.grouped, mark)
+      })
+    })
+
+    moves_are_kept = last_listed.all_changes(
+      before.last_listed,
+      (_, was, now) => is_as_recent(now, was),
+    ) and last_moved.all_changes(before.last_moved, (_, was, now) => is_as_recent(now, was))
+    tx.guard_rule(
+      "a specimen stays as protected against moves as it was",
+      groupings_are_kept and moves_are_kept,
+    )
+
     if not tx.skips_proof {
       proved require if before.places_every_specimen() { after.places_every_specimen() }
       proved require after.keeps_specimens_of(before)
@@ -211,18 +232,28 @@ pub State is saved_state.Stored {
 
 // Returns whether these specimens are all in one species, which has that mark.
 fn is_drawn(state: State, group: [Text], drawing: Drawing) -> Bool {
-  state.species_of(group) is [id] and state.species.get(id)?.drawn == drawing
+  state.species_of(group) is [id]
+    and state.species.get(id) is some(species)
+    and species.drawn == drawing
+    and species.grouped == drawing
+}
+
+// Returns whether a move's specimens are with its anchor, and they all have that mark.
+fn is_made(state: State, move: Move, drawing: Drawing) -> Bool {
+  state.species_of(move.listed()) is [id]
+    and state.species.get(id)?.drawn == drawing
+    and move.listed().all(barcode => state.last_listed.get(barcode) == drawing)
+    and move.barcodes().all(barcode => state.last_moved.get(barcode) == drawing)
+}
+
+fn is_as_recent(later: Drawing?, earlier: Drawing?) -> Bool {
+  first = earlier else return true
+  later is some(second) and second.revision >= first.revision
 }
 
 fn keeps_marks(after: State, earlier: Species?, later: Species?) -> Bool {
   (some(was), some(now)) = (earlier, later) else return true
-  is_as_recent = match (was.drawn, now.drawn) {
-    (some(first), some(second)) => second.revision >= first.revision
-    (some(_), none) => false
-    (none, _) => true
-  }
-
-  is_as_recent
+  is_as_recent(now.drawn, was.drawn)
     and was.disputes.all(dispute => now.disputes.has(dispute) or not after.lasts(dispute))
 }
 

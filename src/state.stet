@@ -35,14 +35,30 @@ pub SpecimenIndexes is store.Indexes<Text, Specimen> {
 // kept here so that a list doesn't have to visit them all. It's none if no name is eligible.
 // `disputes` are those that rival opinions have raised over its specimens. Settling a rival edits
 // no species, however many its dispute has spread to, so some of these may have ended.
-pub data Species { name: Spelling? = none, drawn: Drawing? = none, disputes: List<Int> = [] }
+pub data Species {
+  name: Spelling? = none,
+  drawn: Drawing? = none,    // by groups or by a move, which protects it against groups
+  grouped: Drawing? = none,  // by groups, which protects it against moves
+  disputes: List<Int> = [],
+}
 
 pub Species is store.Row {
+  version = 3
+
+  fn upgrade(take old: SpeciesV2) -> Species {
+    Species { name: old.name, drawn: old.drawn, grouped: old.drawn, disputes: old.disputes }
+  }
+}
+
+// There were no moves yet.
+data SpeciesV2 { name: Spelling? = none, drawn: Drawing? = none, disputes: List<Int> = [] }
+
+pub SpeciesV2 is store.Row {
   version = 2
 
-  fn upgrade(take old: SpeciesV1) -> Species {
+  fn upgrade(take old: SpeciesV1) -> SpeciesV2 {
     disputes: List<Int> = if old.is_disputed { [unattributed_dispute] } else { [] }
-    Species { name: old.name, drawn: old.drawn, disputes }
+    SpeciesV2 { name: old.name, drawn: old.drawn, disputes }
   }
 }
 
@@ -53,7 +69,7 @@ pub SpeciesV1 is store.Row
 // disputes count as this one, which belongs to every rival that it saved.
 pub const unattributed_dispute = 0
 
-// The latest regrouping that put a species' specimens together, and the revision that it made.
+// The latest regrouping that put some specimens together, and the revision that it made.
 pub data Drawing { regrouping: Int, revision: Int }
 
 // Returns whether a regrouping may break up or enlarge this species, if it comes from someone who
@@ -180,6 +196,9 @@ pub type State {
   // Has (a name's key, a barcode) if the specimen's species has ever gone by that name.
   pub name_uses: store.Table<(Text, Text), ()> = store.Table(),
   pub regroupings: store.Table<Int, Regrouping, store.InMemory, RegroupingIndexes> = store.Table(),
+  // By barcode, the latest move that had it in its `specimens` or as its anchor.
+  pub last_listed: store.Table<Text, Drawing> = store.Table(),
+  pub last_moved: store.Table<Text, Drawing> = store.Table(),  // the same, for `specimens` alone
 }
 
 pub State is store.Tables

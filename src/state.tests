@@ -1,6 +1,7 @@
 // These tests break each rule in `State.rules` on purpose. The routes never do, so nothing else
 // would notice if a rule were weakened or removed.
 import ./checklist { NewSpecimen }
+import ./moves
 import ./regroup
 
 fn rosa(reference: Barcode) -> Name {
@@ -35,7 +36,7 @@ fn broken_after(
   _ = checklist.found_species(edit before, [NewSpecimen { barcode: "c" }])
   checklist.register_name(edit before, rosa("a"))
   drawn = Drawing { regrouping: 1, revision: 3 }
-  before.species.put(1, Species { name: "Rosa", drawn, disputes: [1] })
+  before.species.put(1, Species { name: "Rosa", drawn, grouped: drawn, disputes: [1] })
 
   before.regroupings.insert(1, opinion(1, base: 0, status: :rival))
   prepare(edit before)
@@ -163,6 +164,19 @@ fn moving(barcode: Barcode, anchor: Barcode, base: Int) -> Regrouping {
   }
 }
 
+fn record(edit state: State, regrouping: Regrouping) {
+  moves.note_made(edit state, regrouping.moves, Drawing { regrouping: 2, revision: state.revision })
+  state.regroupings.insert(2, regrouping)
+}
+
+// Makes a move at revision 4, whether or not it would be merged. The anchor's is then species 3.
+fn force_move(edit state: State, barcode: Barcode, anchor: Barcode, base: Int) {
+  sent = moving(barcode, anchor, base)
+  groups = moves.groups_after(state, sent.moves)
+  _ = regroup.redraw(edit state, groups, by: 2, moves.targets(state, sent.moves))
+  record(edit state, sent)
+}
+
 test "a species is only ended by someone who has seen it, and may" {
   expect broken_by(state => force_split(edit state, 3, :merged)) == ""
   expect broken_by(state => force_split(edit state, 2, :merged)).contains("has seen it")
@@ -208,6 +222,9 @@ test "a regrouping marks what it draws or disputes" {
   stale = each(Drawing { regrouping: 2, revision: 3 }, Drawing { regrouping: 1, revision: 4 })
   expect broken_by(state => split_and_edit(edit state, 3, it => it.drawn = stale)).contains("marks")
 
+  expect broken_by(state => split_and_edit(edit state, 3, it => it.grouped = stale))
+    .contains("marks")
+
   // The mark has to be later than any base that was given out before it.
   expect broken_by(state => {
     split_and_edit(edit state, 3, it => it.drawn = Drawing { regrouping: 2, revision: 3 })
@@ -223,7 +240,7 @@ test "a regrouping marks what it draws or disputes" {
   // Nor did the specimen that's recorded as moved join its anchor.
   expect broken_by(state => {
     _ = regroup.redraw(edit state, [["b"]], by: 2)
-    state.regroupings.insert(2, moving("b", "c", base: 3))
+    record(edit state, moving("b", "c", base: 3))
   }).contains("marks")
 
   rival = opinion(2, 0, :rival)
@@ -233,6 +250,21 @@ test "a regrouping marks what it draws or disputes" {
 
   // It isn't enough that another rival disputes the species.
   expect broken_by(state => state.regroupings.insert(2, rival)).contains("marks")
+}
+
+test "a move marks its specimens, its anchor and their species" {
+  expect broken_by(state => force_move(edit state, "b", "c", 3)) == ""
+
+  omission = each(0..4)
+  expect broken_by(state => {
+    force_move(edit state, "b", "c", 3)
+    match omission {
+      0 => state.last_listed.remove("b")
+      1 => state.last_listed.remove("c")
+      2 => state.last_moved.remove("b")
+      else => _ = state.species.update(3, it => it.drawn = Drawing { regrouping: 1, revision: 4 })
+    }
+  }).contains("marks")
 }
 
 // Keeps this as regrouping 2, and gives species 1 the dispute of that number.
@@ -262,6 +294,27 @@ test "a specimen stays as protected as it was" {
     .contains("as protected")
   expect broken_by(state => split_and_edit(edit state, 3, it => it.disputes = []))
     .contains("as protected")
+}
+
+test "a specimen stays as protected against moves as it was" {
+  older = each(none, some(Drawing { regrouping: 1, revision: 2 }))
+  expect broken_by(state => _ = state.species.update(1, it => it.grouped = older))
+    .contains("against moves")
+  expect broken_by(state => split_and_edit(edit state, 4, it => it.grouped = older))
+    .contains("against moves")
+  expect broken_by(state => {
+    force_move(edit state, "c", "a", 3)
+    _ = state.species.update(3, it => it.grouped = older)
+  }).contains("against moves")
+
+  is_listing = each(true, false)
+  expect broken_after(
+    state => force_move(edit state, "b", "c", 3),
+    state => {
+      edit marks = if is_listing { state.last_listed } else { state.last_moved }
+      if older is some(mark) { marks.put("b", mark) } else { marks.remove("b") }
+    },
+  ).contains("against moves")
 }
 
 test "a species keeps each of its disputes until that one's rival is settled" {
