@@ -51,3 +51,32 @@ pub fn note_made(edit state: State, moves: [Move], by: Drawing) {
     for barcode in move.barcodes() { state.last_moved.put(barcode, by) }
   }
 }
+
+// Returns the species that these moves would change against a regrouping that was applied after
+// revision `seen`, each with the latest such regrouping.
+pub fn clashes(state: State, moves: [Move], seen: Int) -> Map<Int, Drawing> {
+  var found = Map<Int, Drawing>()
+  for move in moves {
+    target = state.specimen(move.anchor).species
+    against_gain = later(state.accepted_species(target).grouped, state.last_moved.get(move.anchor))
+    for barcode in move.barcodes() {
+      source = state.specimen(barcode).species
+      if source == target { continue }
+      against_loss = later(state.accepted_species(source).grouped, state.last_listed.get(barcode))
+      note_clash(edit found, source, against_loss, seen)
+      note_clash(edit found, target, against_gain, seen)
+    }
+  }
+
+  found
+}
+
+fn note_clash(edit found: Map<Int, Drawing>, id: Int, mark: Drawing?, seen: Int) {
+  if later(found.get(id), mark) is some(latest) and latest.revision > seen { found[id] = latest }
+}
+
+// A rival may be accepted long after it was sent, so the ids of regroupings don't give their order.
+fn later(one: Drawing?, other: Drawing?) -> Drawing? {
+  (some(first), some(second)) = (one, other) else return one else other
+  if first.revision >= second.revision { first } else { second }
+}

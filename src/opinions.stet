@@ -144,6 +144,7 @@ pub fn submit(edit state: State, take regrouping: Regrouping, by_curator: Bool) 
   regroup.check_reach(state, regrouping)
   id = state.regroupings.size() + 1
   regrouping.dispute = id
+  regrouping.is_curators_move = by_curator and not regrouping.moves.is_empty()
   groups = groups_for(state, regrouping)
 
   // The size of a group that was sent as one was checked as it was read.
@@ -151,7 +152,7 @@ pub fn submit(edit state: State, take regrouping: Regrouping, by_curator: Bool) 
     for group in groups { checklist.check_species_size(group.size) }
   }
 
-  contested = conflicts(state, groups, regrouping.base, by_curator)
+  contested = conflicts(state, groups, regrouping.moves, regrouping.base, by_curator)
   spec is_valid = are_apart(regrouping.groups) and state.is_valid()
   if not contested.is_empty() {
     state.regroupings.insert(id, Regrouping { ..regrouping, status: :rival })
@@ -309,7 +310,7 @@ pub fn accept(edit state: State, id: Int, take decision: Decision) -> List<Speci
   check_base(state, decision.seen)
   regroup.check_reach(state, rival)
   groups = groups_for(state, rival)
-  if not conflicts(state, groups, decision.seen, by_curator: true).is_empty() {
+  if not conflicts(state, groups, rival.moves, decision.seen, by_curator: true).is_empty() {
     fail error.conflict("Its specimens have been regrouped since that base.", code: "out_of_date")
   }
 
@@ -361,16 +362,27 @@ fn check_base(state: State, base: Int) {
   }
 }
 
-// Returns the species that `groups` would end, and that their sender may not change.
-pub fn conflicts(state: State, groups: [List<Text>], seen: Int, by_curator: Bool) -> List<Int> {
+// Returns the species that `groups` would end, and that their sender may not change. `sent` is the
+// moves that they came of, if any.
+pub fn conflicts(
+  state: State,
+  groups: [List<Text>],
+  sent: [Move],
+  seen: Int,
+  by_curator: Bool,
+) -> List<Int> {
   claim if are_apart(groups) {
     every id: Int {
       result.has(id) == is_contested(state, groups, id, seen, by_curator)
     }
   }
 
-  regroup.species_ended_by(state, groups)
-    .filter(id => not state.may_change(state.accepted_species(id), seen, by_curator))
+  clashes = moves.clashes(state, sent, seen)
+  regroup.species_ended_by(state, groups).filter(id => {
+    species = state.accepted_species(id)
+    mark = if sent.is_empty() { species.drawn } else { clashes.get(id) }
+    not state.may_change(species, mark, seen, by_curator)
+  })
 }
 
 // Returns the whole species that a regrouping would draw, if it were applied now.

@@ -64,7 +64,8 @@ data RegroupingView {
 RegroupingView is Json { writes_null = true }
 data DecisionView { curator: Text, decided_at: Moment, reason: Text }
 
-// An accepted species that a rival opinion contradicts, and the regrouping that drew it.
+// An accepted species that a rival opinion contradicts, and the latest regrouping that its moves
+// clash with there, or else the one that drew it.
 data Conflict { id: Int, name: Text?, drawn_by: Int? }
 Conflict is Json { writes_null = true }
 
@@ -93,9 +94,10 @@ fn regrouping_view(state: State, id: Int) -> RegroupingView {
 
 fn conflicts_of(state: State, rival: Regrouping) -> List<Conflict> {
   groups = opinions.groups_for(state, rival)
-  opinions.conflicts(state, groups, rival.base, by_curator: false).map(id => {
+  clashes = moves.clashes(state, rival.moves, rival.base)
+  opinions.conflicts(state, groups, rival.moves, rival.base, rival.is_curators_move).map(id => {
     species = state.accepted_species(id)
-    Conflict { id, name: species.name, drawn_by: species.drawn?.regrouping }
+    Conflict { id, name: species.name, drawn_by: (clashes.get(id) else species.drawn)?.regrouping }
   })
 }
 

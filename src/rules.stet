@@ -67,9 +67,10 @@ pub State is saved_state.Stored {
       if before.regroupings.read(ended_by, it => it.status is not :rival) == true { return false }
       regroupings.read(ended_by, regrouping => {
         seen = regrouping.decision?.seen else regrouping.base
+        mark = if regrouping.moves.is_empty() { ended.drawn } else { ended.grouped }
         regrouping.status is :merged | :accepted
           and seen <= before.revision
-          and before.may_change(ended, seen, is_curator)
+          and before.may_change(ended, mark, seen, is_curator)
       }) else false
     })
 
@@ -77,6 +78,15 @@ pub State is saved_state.Stored {
       "a species is only ended by someone who has seen it, and may",
       nothing_is_overruled,
     )
+
+    no_move_is_overruled = regroupings.all_changes(before.regroupings, (_, _, new_row) => {
+      regrouping = new_row else return true
+      seen = regrouping.decision?.seen else regrouping.base
+      regrouping.status is :rival | :rejected
+        or regrouping.moves.all(move => respects_unseen_moves(before, move, seen))
+    })
+
+    tx.guard_rule("a move is only crossed by someone who has seen it", no_move_is_overruled)
 
     is_settled_once = regroupings.all_changes(before.regroupings, (_, old_row, new_row) => {
       match (old_row?.status, new_row?.status) {
@@ -100,6 +110,7 @@ pub State is saved_state.Stored {
         and kept.submitted_at == sent.submitted_at
         and kept.note == sent.note
         and kept.dispute == sent.dispute
+        and kept.is_curators_move == sent.is_curators_move
     })
 
     kept_opinions_fixed = tx.keeps_rule("an opinion stays as it was sent", opinions_are_fixed)
@@ -228,6 +239,14 @@ pub State is saved_state.Stored {
       proved require if before.is_valid() { after.overrules_nobody(before, is_curator) }
     }
   }
+}
+
+fn respects_unseen_moves(state: State, move: Move, seen: Int) -> Bool {
+  target = state.specimen(move.anchor).species
+  crossing = move.barcodes().filter(barcode => state.specimen(barcode).species != target)
+  crossing.is_empty()
+    or (not is_unseen(state.last_moved.get(move.anchor), seen)
+      and not crossing.any(barcode => is_unseen(state.last_listed.get(barcode), seen)))
 }
 
 // Returns whether these specimens are all in one species, which has that mark.

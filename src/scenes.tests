@@ -82,6 +82,19 @@ pub fn species_at(reply: Reply, path: Str) -> Text {
   described.join(", ")
 }
 
+// Describes a rival's conflicts by their specimens and `drawn_by`, as in "a b by 1 | c by nobody".
+pub fn conflicts(client: TestClient, rival: Reply) -> Text {
+  expect rival.status() == 202
+  var described = List<Text>()
+  for conflict in json.parse(rival.body).at("conflicts").items() {
+    species = json.parse(client.get("/species/{conflict.at("id").int()}").body)
+    drawn_by = conflict.at("drawn_by").opt_int().map(id => "{id}") else "nobody"
+    described.push("{species.at("specimens").decode<List<Text>>().join(" ")} by {drawn_by}")
+  }
+
+  described.sorted().join(" | ")
+}
+
 pub fn accept(client: TestClient, id: Int, base: Int) -> Reply {
   client.post("/regroupings/{id}/accept", json.object().put("base", base).finish())
 }

@@ -73,11 +73,18 @@ pub const unattributed_dispute = 0
 pub data Drawing { regrouping: Int, revision: Int }
 
 // Returns whether a regrouping may break up or enlarge this species, if it comes from someone who
-// has seen the checklist up to revision `seen`.
-pub fn State.may_change(self, species: Species, seen: Int, by_curator: Bool) -> Bool {
-  is_unseen = species.drawn is some(drawn) and drawn.revision > seen
-  not is_unseen and (by_curator or not @is_disputed(species))
+// has seen the checklist up to revision `seen`. `mark` is what protects it against that regrouping.
+pub fn State.may_change(
+  self,
+  species: Species,
+  mark: Drawing?,
+  seen: Int,
+  by_curator: Bool,
+) -> Bool {
+  not is_unseen(mark, seen) and (by_curator or not @is_disputed(species))
 }
+
+fn is_unseen(mark: Drawing?, seen: Int) -> Bool { mark is some(drawn) and drawn.revision > seen }
 
 pub fn State.is_disputed(self, species: Species) -> Bool {
   claim result == @awaits_curator(species)
@@ -143,6 +150,7 @@ pub data Regrouping {
   decision: Decision? = none,
   outcome: List<SpeciesSummary> = [],
   dispute: Int = unattributed_dispute,
+  is_curators_move: Bool = false,  // so that a dispute alone isn't among its conflicts
 }
 
 // Returns every barcode that it was sent with. Some may come more than once.

@@ -191,6 +191,40 @@ test "a species is only ended by someone who has seen it, and may" {
   ).contains("has seen it")
 }
 
+test "a move only changes what groups drew, or what's disputed, if its sender may" {
+  (barcode, anchor) = each(("b", "c"), ("c", "b"))
+  expect broken_by(state => force_move(edit state, barcode, anchor, 2)).contains("has seen it")
+  expect broken_by(state => force_move(edit state, barcode, anchor, 3), role: 0)
+    .contains("has seen it")
+  expect broken_after(
+    state => _ = state.species.update(1, it => it.grouped = none),
+    state => force_move(edit state, barcode, anchor, 2),
+  ) == ""
+}
+
+test "a move is only crossed by someone who has seen it" {
+  crossed = "a move is only crossed by someone who has seen it"
+
+  // Each has what an earlier move listed and what it moved, and then a new move.
+  (listed, moved, barcode, anchor, base, broken) = each(
+    ("b", "z", "b", "c", 2, crossed),
+    ("b", "z", "b", "c", 3, ""),
+    ("b", "b", "b", "a", 2, ""),
+    ("c", "c", "b", "c", 2, crossed),
+    ("c", "c", "b", "c", 3, ""),
+    ("c", "z", "b", "c", 2, ""),
+  )
+
+  expect broken_after(
+    state => {
+      _ = state.species.update(1, it => it.grouped = none)
+      state.last_listed.put(listed, Drawing { regrouping: 1, revision: 3 })
+      state.last_moved.put(moved, Drawing { regrouping: 1, revision: 3 })
+    },
+    state => force_move(edit state, barcode, anchor, base),
+  ) == broken
+}
+
 test "a specimen only moves from a species that ends to a new one" {
   expect broken_by(state => move(edit state, "b", 2)).contains("only moves")
   expect broken_by(state => {
@@ -345,6 +379,7 @@ test "an opinion stays as it was sent" {
     Regrouping { ..rejected, submitted_at: Moment.epoch() + 1s },
     Regrouping { ..rejected, note: "withdrawn" },
     Regrouping { ..rejected, dispute: 2 },
+    Regrouping { ..rejected, is_curators_move: true },
   )
 
   expect broken_by(state => state.regroupings.put(1, rewritten)).contains("as it was sent")
