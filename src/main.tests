@@ -926,6 +926,17 @@ test "the server agrees with a plain model" (has_dispute: Bool, steps: Steps) wi
   })
 }
 
+type Regroupings = List<trial.Regrouper> where it.size <= 12
+
+test "the server agrees with the model over a run of moves and groups" (sent: Regroupings)
+    with scenarios {
+  set_time_limit(5m)
+  with_server(() => {
+    cora = log_in("cora")
+    trial.run(cora, botanist(cora, "ann"), has_dispute: false, sent.map(it => it.step()))
+  })
+}
+
 // This runs many times, each with a different crash, power loss or disk fault.
 test "whatever fails, a regrouping is saved whole, and a retry doesn't make it twice"
     with scenarios {
@@ -959,6 +970,10 @@ fn set_up_botanist(name: Str) -> Customer {
   )
   _ = accept(cora, ids[1], base + 1)
   _ = cora.post("/regroupings/{ids[2]}/reject", `{}`)
+  for anchor in ["a", "b"] {
+    _ = send_moves(owner, "{name}-d with {name}-{anchor}", base + 2)
+  }
+
   _ = cora.patch("/names/{name}", `{"published":"1801"}`)
   for reference in ["{name}-d", "{name}-a"] {
     _ = cora.patch(

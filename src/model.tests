@@ -7,6 +7,7 @@ pub data Sheet {
   filed_at: Int,
   placed_at: Int = 0,
   placed_by: Int? = none,       // an opinion's number
+  grouped: Applied? = none,     // the latest groups that its species counts as drawn by
   disputed_by: List<Int> = [],  // the numbers of rivals that are waiting
   label: Text? = none,
   names_borne: Set<Text> = Set(),
@@ -20,8 +21,23 @@ pub data Entry {
   excepted_at: Int? = none,
 }
 
-pub data Opinion { number: Int, groups: List<List<Text>>, base: Int }
-pub data Model { now: Int = 0, sheets: List<Sheet> = [], entries: List<Entry> = [] }
+pub data Move { specimens: List<Text>, anchor: Text }
+pub data Opinion { number: Int, groups: List<List<Text>> = [], moves: List<Move> = [], base: Int }
+pub data Applied { at: Int, opinion: Opinion }
+
+pub data Model {
+  now: Int = 0,
+  sheets: List<Sheet> = [],
+  entries: List<Entry> = [],
+  history: List<Applied> = [],  // what has been merged or accepted, in order
+}
+
+pub fn Opinion.moved(self) -> List<Text> { @moves.flat_map(move => move.specimens) }
+pub fn Opinion.anchors(self) -> List<Text> { @moves.map<Text>(move => move.anchor) }
+
+pub fn Opinion.listed(self) -> List<Text> {
+  @groups.flat_map(group => group) + @moved() + @anchors()
+}
 
 pub fn Sheet.is_disputed(self) -> Bool { not @disputed_by.is_empty() }
 
@@ -67,8 +83,8 @@ pub fn plain(name: Str) -> Text {
 pub fn Model.file(edit self, barcode: Str, beside: Str?, label: Text?) {
   var sheet = Sheet { barcode, group: @unused_group(), filed_at: @now, label }
   if beside is some(other) {
-    Sheet { group, placed_at, placed_by, disputed_by, .. } = @sheet(other)
-    sheet = Sheet { ..sheet, group, placed_at, placed_by, disputed_by }
+    Sheet { group, placed_at, placed_by, grouped, disputed_by, .. } = @sheet(other)
+    sheet = Sheet { ..sheet, group, placed_at, placed_by, grouped, disputed_by }
   }
 
   @sheets.push(sheet)
@@ -82,14 +98,44 @@ pub fn Model.contested_by(self, opinion: Opinion, seen: Int, by_curator: Bool) -
   after = @applying(opinion)
   changed =
     @sheets.filter(sheet => after.species_with(sheet.barcode) != @species_with(sheet.barcode))
-  protected =
-    changed.filter(sheet => sheet.placed_at > seen or (sheet.is_disputed() and not by_curator))
+  protected = changed.filter(sheet => {
+    is_unseen = if opinion.moves.is_empty() {
+      sheet.placed_at > seen
+    } else {
+      @latest_clash(opinion, sheet, seen) is not none
+    }
+
+    is_unseen or (sheet.is_disputed() and not by_curator)
+  })
+
   protected.map<Text>(sheet => sheet.barcode)
+}
+
+// Returns the number of the last regrouping after step `seen` that an opinion's moves clash with in
+// this sheet's species, which they would change.
+pub fn Model.latest_clash(self, opinion: Opinion, sheet: Sheet, seen: Int) -> Int? {
+  if opinion.moves.is_empty() { return none }
+  species = @species_with(sheet.barcode)
+  lost = opinion.moves
+    .filter(move => not species.has(move.anchor))
+    .flat_map(move => move.specimens.filter(barcode => species.has(barcode)))
+  gaining = opinion.moves.filter(move => {
+    species.has(move.anchor) and not move.specimens.all(barcode => species.has(barcode))
+  })
+
+  clash = @history.last_where(later => {
+    later.at > seen
+      and (sheet.grouped == later
+        or lost.any(barcode => (later.opinion.moved() + later.opinion.anchors()).has(barcode))
+        or gaining.any(move => later.opinion.moved().has(move.anchor)))
+  })
+
+  clash?.opinion.number
 }
 
 // Returns the specimens of every species that an opinion mentions.
 pub fn Model.reached_by(self, opinion: Opinion) -> List<Text> {
-  opinion.groups.flat_map(group => group.flat_map(barcode => @species_with(barcode)))
+  opinion.listed().flat_map(barcode => @species_with(barcode))
 }
 
 // Returns whether it was merged.
@@ -110,6 +156,25 @@ pub fn Model.settle(edit self, rival: Opinion) {
 
 pub fn Model.applying(self, opinion: Opinion) -> Model {
   var after = copy self
+  applied = Applied { at: @now, opinion }
+  after.history.push(applied)
+  for move in opinion.moves {
+    Sheet { group, grouped, .. } = @sheet(move.anchor)
+    for edit sheet in after.sheets {
+      if move.specimens.has(sheet.barcode) { sheet = Sheet { ..sheet, group, grouped } }
+    }
+  }
+
+  for anchor in opinion.anchors() {
+    species = after.species_with(anchor)
+    disputed_by = Set.of(species.flat_map(barcode => @sheet(barcode).disputed_by)).keys()
+    for edit sheet in after.sheets {
+      if species.has(sheet.barcode) {
+        sheet = Sheet { ..sheet, placed_at: @now, placed_by: opinion.number, disputed_by }
+      }
+    }
+  }
+
   for group in opinion.groups {
     number = after.unused_group()
     disputed_by = Set.of(group.flat_map(barcode => @sheet(barcode).disputed_by)).keys()
@@ -120,6 +185,7 @@ pub fn Model.applying(self, opinion: Opinion) -> Model {
           group: number,
           placed_at: @now,
           placed_by: opinion.number,
+          grouped: applied,
           disputed_by,
         }
       }

@@ -1,8 +1,8 @@
 // Takes generated steps on both the server and the model, and compares all that they show.
 import json { Json }
 import server/scenarios { Reply, TestClient, kill, start }
-import ./model { Entry, Model, Opinion }
-import ./scenes { accept, look_up, new_name, refusal, regroup, reject, relabel }
+import ./model { Entry, Model, Move, Opinion }
+import ./scenes { accept, look_up, new_name, refusal, regroup, reject, relabel, send_moves }
 
 // A Pick chooses among whatever there is by then.
 pub type Pick = Int where 0 <= it <= 7
@@ -15,6 +15,9 @@ const dates: List<Text> = [
 
 pub type Label = blank | right | right_respelled | registered(Pick)
 
+// A move of one specimen or two.
+pub data Refiling { specimen: Pick, another: Pick?, anchor: Pick }
+
 pub type Step =
   | file(beside: Pick?, label: Label)
   | register(reference: Pick, date: Pick, is_eligible: Bool)
@@ -23,12 +26,14 @@ pub type Step =
   | submit(slots: [Slot; 8], steps_behind: Pick, by_curator: Bool)
   | combine(one: Pick, other: Pick, steps_behind: Pick)
   | submit_ids(one: Pick, other: Pick, specimen: Pick?, are_combined: Bool, steps_behind: Pick)
+  | move(specimen: Pick, anchor: Pick, steps_behind: Pick)
+  | moves(first: Refiling, second: Refiling?, steps_behind: Pick, by_curator: Bool)
   | accept(rival: Pick, steps_behind: Pick)
   | reject(rival: Pick)
   | write_label(specimen: Pick, label: Label)
   | crash
 
-data Sent { opinion: Opinion, status: Text }
+data Sent { opinion: Opinion, status: Text, is_curators_move: Bool = false }
 
 type Trial {
   curator: TestClient,
@@ -67,6 +72,27 @@ pub fn run(curator: TestClient, botanist: TestClient, has_dispute: Bool, steps: 
   // Whatever the model says, nothing is left to the curator once no rival is waiting.
   expect trial.home.values().all(id => not trial.species_seen[id].disputed)
   expect regroup(botanist, trial.home.keys().join("|")).status() == 201
+}
+
+// Few of all the steps are regroupings, and a move's protection only shows after several of them.
+pub type Regrouper =
+  | move(Refiling, steps_behind: Pick)
+  | group(one: Pick, other: Pick, steps_behind: Pick)
+  | accept(steps_behind: Pick)
+  | reject
+
+pub fn Regrouper.step(self) -> Step {
+  match self {
+    :move(refiling, steps_behind) => :moves(refiling, none, steps_behind, by_curator: false)
+    :group(one, other, steps_behind) => {
+      var slots = [Slot.stays; 8]
+      slots[one % 5] = :first
+      slots[other % 5] = :first
+      :submit(slots, steps_behind, by_curator: false)
+    }
+    :accept(steps_behind) => :accept(0, steps_behind)
+    :reject => :reject(0)
+  }
 }
 
 fn Trial.check_step(edit self, step: Step) {
@@ -195,6 +221,10 @@ fn Trial.take_step(edit self, step: Step) {
       second: List<Text> = ["{ids[other % ids.size]}"]
       @submit(if are_combined { [first + second] } else { [first, second] }, steps_behind, false)
     }
+    :move(specimen, anchor, steps_behind) =>
+      @submit_moves([Refiling { specimen, another: none, anchor }], steps_behind, by_curator: false)
+    :moves(first, second, steps_behind, by_curator) =>
+      @submit_moves([some(first), second].filter_map(it => it), steps_behind, by_curator)
     :accept(pick, steps_behind) => if @rival(pick) is some(opinion) {
       seen = @seen(steps_behind)
       reply = accept(@curator, opinion.number, @revisions[seen])
@@ -237,9 +267,38 @@ fn Trial.submit(edit self, written: List<List<Text>>, steps_behind: Int, by_cura
     return
   }
 
-  opinion = Opinion { number: @sent.size + 1, groups, base }
+  @compare_submission(reply, Opinion { number: @sent.size + 1, groups, base }, by_curator)
+}
+
+fn Trial.submit_moves(edit self, refilings: [Refiling], steps_behind: Int, by_curator: Bool) {
+  base = @seen(steps_behind)
+  moves = refilings.map(it => Move {
+    specimens: [some(it.specimen), it.another].filter_map(pick => @barcode(try pick)),
+    anchor: @barcode(it.anchor),
+  })
+
+  text = moves.map(move => "{move.specimens.join(" ")} with {move.anchor}").join("|")
+  reply = send_moves(if by_curator { @curator } else { @botanist }, text, @revisions[base])
+  opinion = Opinion { number: @sent.size + 1, moves, base }
+  makes_no_sense = opinion.moved().any(barcode => {
+    opinion.anchors().has(barcode) or moves.count(move => move.specimens.has(barcode)) > 1
+  })
+
+  if makes_no_sense {
+    expect refusal(reply) == "422 moves_overlap"
+  } else {
+    @compare_submission(reply, opinion, by_curator)
+  }
+}
+
+fn Trial.compare_submission(edit self, reply: Reply, opinion: Opinion, by_curator: Bool) {
   is_merged = @model.submit(opinion, by_curator)
-  @sent.push(Sent { opinion, status: if is_merged { "merged" } else { "rival" } })
+  @sent.push(Sent {
+    opinion,
+    status: if is_merged { "merged" } else { "rival" },
+    is_curators_move: by_curator and not opinion.moves.is_empty(),
+  })
+
   expect reply.status() == if is_merged { 201 } else { 202 }
   if is_merged { @compare_outcome(reply, opinion) }
 }
@@ -377,8 +436,12 @@ fn Trial.compare_folders(self) {
 data Heading is Json { id: Int, status: Text }
 data Conflict is Json { id: Int, name: Text?, drawn_by: Int? }
 
+data ShownMove { specimens: List<Text>, anchor: Text }
+ShownMove is Json { anchor as "with" }
+
 data Regrouping is Json {
   groups: List<List<Text>>,
+  moves: List<ShownMove>,
   outcome: List<Summary>,
   conflicts: List<Conflict>,
 }
@@ -394,10 +457,13 @@ fn Trial.compare_regroupings(self) {
       .map(item => json.decode<Heading>(item))
     == headings.filter(heading => heading.status == "rival")
 
-  for Sent { opinion, status } in @sent {
+  for Sent { opinion, status, is_curators_move } in @sent {
     shown = json.decode<Regrouping>(@botanist.get("/regroupings/{opinion.number}").body)
     expect shown.groups == opinion.groups
-    expect shown.conflicts == if status == "rival" { @conflicts_of(opinion) } else { [] }
+    expect shown.moves.map(it => Move { specimens: it.specimens, anchor: it.anchor })
+      == opinion.moves
+    expect shown.conflicts
+      == if status == "rival" { @conflicts_of(opinion, is_curators_move) } else { [] }
     if status == "rival" {
       preview = json.decode<Preview>(@botanist.get("/regroupings/{opinion.number}/preview").body)
       expect preview.revision == @revisions[@model.now]
@@ -407,9 +473,10 @@ fn Trial.compare_regroupings(self) {
   }
 }
 
-fn Trial.conflicts_of(self, rival: Opinion) -> List<Conflict> {
-  @one_of_each(@model.contested_by(rival, rival.base, by_curator: false)).map(member => {
-    drawn_by = @model.sheet(member).placed_by
+fn Trial.conflicts_of(self, rival: Opinion, by_curator: Bool) -> List<Conflict> {
+  @one_of_each(@model.contested_by(rival, rival.base, by_curator)).map(member => {
+    sheet = @model.sheet(member)
+    drawn_by = @model.latest_clash(rival, sheet, rival.base) else sheet.placed_by
     Conflict { id: @home[member], name: @model.name_of(member), drawn_by }
   })
 }
@@ -422,7 +489,7 @@ fn outlines(model: Model, barcodes: [Text]) -> List<Outline> {
 
 // The outcome is every species that has a specimen of one that the opinion mentioned.
 fn Trial.compare_outcome(self, reply: Reply, opinion: Opinion) {
-  sources = opinion.groups.flat_map(group => group.map(barcode => @home[barcode]))
+  sources = opinion.listed().map(barcode => @home[barcode])
   reached = sources.flat_map(id => @species_seen[id].specimens)
   made = json.decode<Regrouping>(reply.body).outcome.map(summary => {
     specimens = json.decode<Species>(@botanist.get("/species/{summary.id}").body).specimens
