@@ -65,3 +65,11 @@ def regroup(groups, status, base=None):
     if base is None:
         base = call("GET", "/species?limit=1")["revision"]
     return call("POST", "/regroupings", {"base": base, "groups": groups}, status)
+
+
+def move(moves, status, base=None):
+    """Each of `moves` is some barcodes, and the one that they're to join."""
+    if base is None:
+        base = call("GET", "/species?limit=1")["revision"]
+    sent = [{"specimens": specimens, "with": anchor} for specimens, anchor in moves]
+    return call("POST", "/regroupings", {"base": base, "moves": sent}, status)

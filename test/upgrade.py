@@ -1,10 +1,10 @@
 #!/usr/bin/env python3
-"""Starts the built server on data that its first version saved. version1/make.py says what's there."""
+"""Starts the built server on data that earlier versions saved. Each folder's make.py says what's there."""
 import shutil
 from pathlib import Path
 from urllib.parse import quote
 
-from client import call, log_in, regroup, restart, start
+from client import call, log_in, move, regroup, restart, start
 
 
 def disputed():
@@ -86,12 +86,33 @@ def check_curators():
     assert call("GET", "/regroupings/6")["decision"]["curator"] == "cora"
 
 
-saved = Path(__file__).parent / "version1"
-shutil.copytree(saved, "data", ignore=shutil.ignore_patterns("*.py"))
-server = start()
-try:
-    check_disputes()
-    check_names()
-    check_curators()
-finally:
-    server.kill()
+def check_first_groups():
+    """What the first version drew is protected against moves too."""
+    assert [it["drawn_by"] for it in move([(["B1"], "B2")], 202, base=0)["conflicts"]] == [3]
+
+
+def check_moves():
+    """A regrouping that was saved before there were moves counts as groups."""
+    log_in("bob")
+    saved = call("GET", "/regroupings/1")
+    assert (saved["groups"], saved["moves"]) == ([["B1", "B2"]], [])
+    rival = move([(["A2"], "B1")], 202, base=6)
+    log_in("cora")
+    call("POST", f"/regroupings/{rival['id']}/reject", {})
+    log_in("bob")
+    move([(["A2"], "B1")], 201, base=7)
+
+
+for version, checks in [
+    ("version1", [check_disputes, check_names, check_curators, check_first_groups]),
+    ("version2", [check_moves]),
+]:
+    shutil.copytree(Path(__file__).parent / version, "data", ignore=shutil.ignore_patterns("*.py"))
+    server = start()
+    try:
+        for check in checks:
+            check()
+    finally:
+        server.kill()
+        server.wait()
+    shutil.rmtree("data")
