@@ -6,7 +6,7 @@ here end, form and rename as many species and specimens as one can, each with th
 """
 from concurrent.futures import ThreadPoolExecutor
 
-from client import LARGEST_SPECIES, call, file_species, log_in, regroup, restart, start
+from client import LARGEST_SPECIES, call, file_species, log_in, move, regroup, restart, start
 
 WAITING_RIVALS = 50
 barcodes = [f"{n:064}" for n in range(2 * LARGEST_SPECIES)]
@@ -57,5 +57,14 @@ try:
     server = restart(server)
     check_species(call("GET", "/species")["species"], LARGEST_SPECIES)
     check_species(regroup(groups_of(1), 201)["outcome"], 1)
+
+    # Moves end all of those species too. They make as many new ones as they can, and then as few.
+    pairs = [([barcodes[at + 1]], barcodes[at]) for at in range(0, len(barcodes), 2)]
+    rival = move(pairs, 202, base=0)
+    path, acceptance = f"/regroupings/{rival['id']}/accept", {"base": rival["revision"]}
+    check_species(call("POST", path, acceptance, key="twice")["outcome"], 2)
+
+    halves = [(barcodes[at + 1:at + LARGEST_SPECIES], barcodes[at]) for at in (0, LARGEST_SPECIES)]
+    check_species(move(halves, 201)["outcome"], LARGEST_SPECIES)
 finally:
     server.kill()

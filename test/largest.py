@@ -1,6 +1,6 @@
 #!/usr/bin/env python3
 """Sends the built server the largest requests that its limits allow, and kills it once."""
-from client import LARGEST_SPECIES, call, file_species, log_in, regroup, restart, start
+from client import LARGEST_SPECIES, call, file_species, log_in, move, regroup, restart, start
 
 
 def mislabelled():
@@ -32,6 +32,9 @@ try:
     wide = [{"specimens": [barcode]} for barcode in (barcodes[0], barcodes[-1], "extra")]
     assert regroup(wide, 409)["error"] == "too_large"
 
+    assert move([(["extra"], barcodes[0])], 409)["error"] == "too_large"
+    assert move([(barcodes[:1], "extra"), ([barcodes[-2]], barcodes[-1])], 409)["error"] == "too_large"
+
     # The two species swap their reference specimens, so that every other specimen gets a new name.
     swapped = [barcodes[-1], *barcodes[1:-1], barcodes[0]]
     halves = [swapped[:LARGEST_SPECIES], swapped[LARGEST_SPECIES:]]
@@ -57,6 +60,24 @@ try:
     # Every specimen has gone by the older name, which now forgets them all.
     corrected = call("PATCH", f"/names/{older}", {"reference": barcodes[0], "mistaken": True})
     assert [species["inherited"] for species in corrected["successors"]] == [LARGEST_SPECIES]
+
+    # Moves are refused for their size even if they would be a rival, but a full species may swap.
+    ours, theirs = barcodes[:LARGEST_SPECIES], barcodes[LARGEST_SPECIES:]
+    assert move([(["extra"], ours[0])], 409, base)["error"] == "too_large"
+    outcome = move([(theirs[1:], ours[0]), (ours[1:], theirs[0])], 201)["outcome"]
+    assert [species["size"] for species in outcome] == [LARGEST_SPECIES] * 2
+
+    # As many moves as a body can hold, as a rival.
+    pairs = list(zip(ours[1:], theirs[1:]))[:13_000]
+    back = [it for one, other in pairs for it in [([one], ours[0]), ([other], theirs[0])]]
+    rival = move(back, 202, base)
+    assert len(rival["moves"]) == len(back) and len(rival["conflicts"]) == 2
+    assert len(call("GET", f"/regroupings/{rival['id']}/preview")["species"]) == 2
+    call("POST", f"/regroupings/{rival['id']}/accept", {"base": rival["revision"]})
+
+    # One barcode, as many times as a body can hold it.
+    call("POST", "/species", {"specimens": [{"barcode": "a", "details": "d" * 1_000}]}, 201)
+    assert len(move([(["a"] * 830_000, "extra")], 201)["moves"][0]["specimens"]) == 830_000
 
     server.terminate()
     assert server.wait(timeout=30) == 0
