@@ -8,11 +8,12 @@ pub spec fn State.is_valid(self) -> Bool {
   @places_every_specimen()
     and @has_every_reference()
     and @has_right_keys()
-    and @has_groups_apart()
+    and @has_consistent_opinions()
     and @names_every_species()
     and @has_fresh_ids()
     and @has_past_marks()
     and @has_own_disputes()
+    and @has_drawn_listings()
 }
 
 pub proof fn a_new_checklist_is_valid() { claim State {}.is_valid() }
@@ -29,9 +30,9 @@ pub spec fn State.has_right_keys(self) -> Bool {
   }
 }
 
-pub spec fn State.has_groups_apart(self) -> Bool {
+pub spec fn State.has_consistent_opinions(self) -> Bool {
   every id: Int {
-    if @regroupings.row(id) is some(regrouping) { are_apart(regrouping.groups) }
+    if @regroupings.row(id) is some(regrouping) { regrouping.is_consistent() }
   }
 }
 
@@ -112,6 +113,39 @@ pub spec fn State.has_past_marks(self) -> Bool {
   }
 }
 
+// So groups can't change the species of a specimen that an unseen move listed.
+pub spec fn State.has_drawn_listings(self) -> Bool {
+  every barcode: Text {
+    if @last_listed.row(barcode) is some(listed) {
+      @drawing_of(barcode) is some(drawn) and drawn.revision >= listed.revision
+    }
+  }
+}
+
+// Any two specimens that were together, and that moves listed after revision `seen`, still are.
+pub spec fn State.spares_unseen_moves(self, earlier: State, seen: Int) -> Bool {
+  every one: Text {
+    every other: Text {
+      if earlier.are_together(one, other)
+          and is_after(earlier.last_listed.row(one), seen)
+          and is_after(earlier.last_listed.row(other), seen) {
+        @are_together(one, other)
+      }
+    }
+  }
+}
+
+// Nothing that protects a specimen against moves has changed.
+pub spec fn State.has_move_marks_of(self, earlier: State) -> Bool {
+  identical(@last_listed, earlier.last_listed)
+    and identical(@last_moved, earlier.last_moved)
+    and every id: Int {
+      if earlier.species.row(id) is some(was) {
+        @species.row(id) is some(now) and now.grouped == was.grouped
+      }
+    }
+}
+
 // Whichever species a specimen goes to, it keeps each dispute for as long as that has a rival
 // waiting, and stays drawn at least as recently.
 pub spec fn State.keeps_marks_of(self, earlier: State) -> Bool {
@@ -128,7 +162,8 @@ pub spec fn State.keeps_marks_of(self, earlier: State) -> Bool {
 }
 
 // A species only ends by a regrouping that's applied in this change, for someone who had seen it
-// drawn. If it's disputed, that has to be the curator.
+// drawn. Moves only need to have seen the groups that drew it. If it's disputed, that has to be the
+// curator.
 pub spec fn State.overrules_nobody(self, earlier: State, by_curator: Bool) -> Bool {
   every id: Int {
     if earlier.species.row(id) is some(ended) and @species.row(id) is none {
@@ -148,7 +183,11 @@ pub spec fn was_seen(species: Species, by: Regrouping) -> Bool {
     else => return false
   }
 
-  if species.drawn is some(drawn) { drawn.revision <= seen }
+  not is_after(species.mark_against(by.moves), seen)
+}
+
+pub spec fn Species.mark_against(self, moves: [Move]) -> Drawing? {
+  if moves.is_empty() { @drawn } else { @grouped }
 }
 
 // What every change does to a valid state.

@@ -5,8 +5,8 @@ import ./checklist
 import ./moves
 import ./regroup
 import ./state {
-  are_apart, Barcode, Decision, Drawing, lists, max_regrouped, Move, Regrouping, Species,
-  SpeciesSummary, State, stays_named, unattributed_dispute,
+  are_apart, are_independent, Barcode, Decision, Drawing, is_after, lists, max_regrouped, Move,
+  Regrouping, Species, SpeciesSummary, State, stays_named, unattributed_dispute,
 }
 
 // One species as a botanist would have it: all the specimens of `species`, and `specimens` too.
@@ -93,11 +93,15 @@ fn barcodes_in(state: State, group: Group, field: Str) -> Set<Text> {
 
 // Merges a regrouping into the checklist, or keeps it as a rival opinion. Returns its id.
 pub fn submit(edit state: State, take regrouping: Regrouping, by_curator: Bool) -> Int {
-  claim spares_protected(old state, state, (old regrouping).base, by_curator)
+  claim if are_independent((old regrouping).moves) {
+    spares_protected(old state, state, (old regrouping).moves, (old regrouping).base, by_curator)
+  }
+
   claim if succeeds and state.regroupings.row(result)?.status != some(:merged) {
     state.regroupings.row(result) is some(kept)
       and kept.status is :rival
       and kept.groups == (old regrouping).groups
+      and kept.moves == (old regrouping).moves
       and kept.dispute == result
       and identical(state.specimens, old state.specimens)
   }
@@ -106,16 +110,29 @@ pub fn submit(edit state: State, take regrouping: Regrouping, by_curator: Bool) 
   claim if succeeds and is_well_formed(old state, old regrouping) {
     whole = groups_for(old state, old regrouping)
     is_merged = state.regroupings.row(result)?.status == some(:merged)
-    is_merged == is_compatible(old state, whole, (old regrouping).base, by_curator)
-      and if is_merged { regroup.is_regrouped(old state, state, whole) }
+    is_merged == is_compatible(
+      old state,
+      whole,
+      (old regrouping).moves,
+      (old regrouping).base,
+      by_curator,
+    ) and if is_merged { regroup.is_regrouped(old state, state, whole) }
   }
 
   claim if succeeds and is_well_formed(old state, old regrouping) {
     whole = groups_for(old state, old regrouping)
     if state.regroupings.row(result)?.status == some(:merged) {
-      regroup.is_marked(old state, state, whole, result)
+      is_marked(old state, state, whole, (old regrouping).moves, result)
     } else {
-      marks_contested(old state, state, whole, (old regrouping).base, by_curator, result)
+      marks_contested(
+        old state,
+        state,
+        whole,
+        (old regrouping).moves,
+        (old regrouping).base,
+        by_curator,
+        result,
+      )
     }
   }
 
@@ -128,7 +145,7 @@ pub fn submit(edit state: State, take regrouping: Regrouping, by_curator: Bool) 
     }
   }
 
-  claim if succeeds and are_apart((old regrouping).groups) and (old state).is_valid() {
+  claim if succeeds and (old regrouping).is_consistent() and (old state).is_valid() {
     state.follows(old state)
   }
 
@@ -137,7 +154,10 @@ pub fn submit(edit state: State, take regrouping: Regrouping, by_curator: Bool) 
     every id: Int { not (old state).is_marked_with(id, result) }
   }
 
-  claim if succeeds { state.overrules_nobody(old state, by_curator) }
+  claim if succeeds and are_independent((old regrouping).moves) {
+    state.overrules_nobody(old state, by_curator)
+  }
+
   claim regroup.keeps_folders(old state, state)
 
   check_base(state, regrouping.base)
@@ -153,7 +173,7 @@ pub fn submit(edit state: State, take regrouping: Regrouping, by_curator: Bool) 
   }
 
   contested = conflicts(state, groups, regrouping.moves, regrouping.base, by_curator)
-  spec is_valid = are_apart(regrouping.groups) and state.is_valid()
+  spec is_valid = regrouping.is_consistent() and state.is_valid()
   if not contested.is_empty() {
     state.regroupings.insert(id, Regrouping { ..regrouping, status: :rival })
     proof stays_named(old state, state)
@@ -207,6 +227,7 @@ spec fn gains_dispute(before: State, after: State, id: Int, raised: Int) -> Bool
     and after.species.row(id) is some(now)
     and now.name == was.name
     and now.drawn == was.drawn
+    and now.grouped == was.grouped
     and every dispute: Int {
       now.disputes.has(dispute)
         == (dispute == raised or (was.disputes.has(dispute) and after.has_waiting_rival(dispute)))
@@ -215,24 +236,34 @@ spec fn gains_dispute(before: State, after: State, id: Int, raised: Int) -> Bool
 
 // Both hold of whatever a route submits or accepts.
 spec fn is_well_formed(state: State, regrouping: Regrouping) -> Bool {
-  are_apart(regrouping.groups) and state.places_every_specimen()
+  regrouping.is_consistent() and state.places_every_specimen()
 }
 
-spec fn is_compatible(state: State, groups: [List<Text>], seen: Int, by_curator: Bool) -> Bool {
-  every id: Int { not is_contested(state, groups, id, seen, by_curator) }
+spec fn is_compatible(
+  state: State,
+  groups: [List<Text>],
+  sent: [Move],
+  seen: Int,
+  by_curator: Bool,
+) -> Bool {
+  every id: Int { not is_contested(state, groups, sent, id, seen, by_curator) }
 }
 
 spec fn is_contested(
   state: State,
   groups: [List<Text>],
+  sent: [Move],
   id: Int,
   seen: Int,
   by_curator: Bool,
 ) -> Bool {
   state.species.row(id) is some(species)
     and regroup.would_end(state, groups, id)
-    and ((species.drawn is some(drawn) and drawn.revision > seen)
-      or (state.awaits_curator(species) and not by_curator))
+    and ((if sent.is_empty() {
+      is_after(species.drawn, seen)
+    } else {
+      moves.would_clash(state, sent, id, seen)
+    }) or (state.awaits_curator(species) and not by_curator))
 }
 
 // The species that were contested now have this dispute, and no species has changed in any other
@@ -241,12 +272,13 @@ spec fn marks_contested(
   before: State,
   after: State,
   groups: [List<Text>],
+  sent: [Move],
   seen: Int,
   by_curator: Bool,
   dispute: Int,
 ) -> Bool {
   every id: Int {
-    if is_contested(before, groups, id, seen, by_curator) {
+    if is_contested(before, groups, sent, id, seen, by_curator) {
       gains_dispute(before, after, id, dispute)
     } else {
       after.species.row(id) == before.species.row(id)
@@ -254,29 +286,94 @@ spec fn marks_contested(
   }
 }
 
-// No specimen leaves or joins a species that was drawn after revision `seen`. Unless it's by the
-// curator, the same goes for one that is disputed.
-spec fn spares_protected(before: State, after: State, seen: Int, by_curator: Bool) -> Bool {
+// No specimen leaves or joins a species that was drawn after revision `seen`, or for moves, that
+// was drawn by groups since then. Unless it's by the curator, the same goes for one that is
+// disputed.
+spec fn spares_protected(
+  before: State,
+  after: State,
+  sent: [Move],
+  seen: Int,
+  by_curator: Bool,
+) -> Bool {
   every id: Int {
-    if before.species.row(id) is some(species) {
-      is_unseen = species.drawn is some(drawn) and drawn.revision > seen
-      if is_unseen or (before.awaits_curator(species) and not by_curator) {
-        after.keeps_whole(id, before)
-      }
-    }
+    if is_protected(before, id, sent, seen, by_curator) { after.keeps_whole(id, before) }
   }
+}
+
+spec fn is_protected(state: State, id: Int, sent: [Move], seen: Int, by_curator: Bool) -> Bool {
+  state.species.row(id) is some(species)
+    and (is_after(species.mark_against(sent), seen)
+      or (state.awaits_curator(species) and not by_curator))
+}
+
+// The groups have their marks, and so do the specimens of the moves that they came of.
+spec fn is_marked(
+  before: State,
+  after: State,
+  groups: [List<Text>],
+  sent: [Move],
+  by: Int,
+) -> Bool {
+  (if moves.targets(before, sent) returns targets {
+    regroup.is_marked(before, after, groups, targets, by)
+  }) and moves.is_noted(before, after, sent, Drawing { regrouping: by, revision: after.revision })
 }
 
 // `groups` come from `groups_for`, and `sent` is the moves that they came of, if any.
 fn apply(edit state: State, groups: [List<Text>], sent: [Move], by: Int) -> List<SpeciesSummary> {
+  claim state.keeps_specimens_of(old state) and regroup.keeps_folders(old state, state)
+  claim if (old state).places_every_specimen() { state.places_every_specimen() }
+  claim identical(state.names, old state.names)
+    and identical(state.regroupings, old state.regroupings)
+  claim regroup.spares_others(old state, state, regroup.species_ended_by(old state, groups))
+  claim if succeeds and are_apart(groups) and (old state).places_every_specimen() {
+    regroup.is_regrouped(old state, state, groups) and is_marked(old state, state, groups, sent, by)
+  }
+
+  claim if succeeds
+      and are_apart(groups)
+      and (old state).is_valid()
+      and moves.are_within(sent, groups) {
+    state.follows(old state)
+  }
+
+  claim if succeeds {
+    every id: Int {
+      if (old state).species.row(id) is not none and state.species.row(id) is none {
+        state.former_species.row(id)?.ended_by == some(by)
+      }
+    }
+  }
+
+  claim if are_apart(groups)
+      and (old state).places_every_specimen()
+      and regroup.fits(old state, groups) {
+    succeeds
+  }
+
   outcome = regroup.redraw(edit state, groups, by, moves.targets(state, sent))
+  spec redrawn = state
   moves.note_made(edit state, sent, Drawing { regrouping: by, revision: state.revision })
+  proof stays_named(redrawn, state)
+  spec is_valid = are_apart(groups) and (old state).is_valid() and moves.are_within(sent, groups)
+  prove if is_valid { redrawn.is_valid() }
+  prove if is_valid { state.has_drawn_listings() }
+  prove every id: Int { state.leaves_alone(redrawn, id) }
+  prove if is_valid { state.names_every_species() }
+  prove if is_valid { state.is_valid() }
   outcome.map(species => state.summary(species))
 }
 
 // Applies a rival opinion, over whatever contradicts it that the curator has seen.
 pub fn accept(edit state: State, id: Int, take decision: Decision) -> List<SpeciesSummary> {
-  claim spares_protected(old state, state, (old decision).seen, by_curator: true)
+  claim if (old state).regroupings.row(id) is some(sent) {
+    if are_independent(sent.moves) {
+      spares_protected(old state, state, sent.moves, (old decision).seen, by_curator: true)
+    }
+  } else {
+    identical(state, old state)
+  }
 
   claim if succeeds {
     (old state).regroupings.row(id) is some(sent)
@@ -285,7 +382,7 @@ pub fn accept(edit state: State, id: Int, take decision: Decision) -> List<Speci
       and if is_well_formed(old state, sent) {
         whole = groups_for(old state, sent)
         regroup.is_regrouped(old state, state, whole)
-          and regroup.is_marked(old state, state, whole, id)
+          and is_marked(old state, state, whole, sent.moves, id)
       }
   }
 
@@ -295,7 +392,8 @@ pub fn accept(edit state: State, id: Int, take decision: Decision) -> List<Speci
           and is_well_formed(old state, sent)
           and regroup.reach(old state, sent) <= max_regrouped
           and regroup.fits(old state, whole) {
-        succeeds == is_compatible(old state, whole, (old decision).seen, by_curator: true)
+        succeeds
+          == is_compatible(old state, whole, sent.moves, (old decision).seen, by_curator: true)
       }
     }
   }
@@ -303,7 +401,10 @@ pub fn accept(edit state: State, id: Int, take decision: Decision) -> List<Speci
   claim if succeeds and (old state).is_valid() { state.follows(old state) }
   claim if succeeds and (old state).has_own_disputes() { ends_dispute(old state, state, id) }
 
-  claim if succeeds { state.overrules_nobody(old state, by_curator: true) }
+  claim if succeeds and (old state).has_consistent_opinions() {
+    state.overrules_nobody(old state, by_curator: true)
+  }
+
   claim regroup.keeps_folders(old state, state)
 
   rival = open_rival(state, id)
@@ -315,6 +416,7 @@ pub fn accept(edit state: State, id: Int, take decision: Decision) -> List<Speci
   }
 
   spec is_sound = is_well_formed(state, rival)
+  spec sent = rival.moves
   outcome = apply(edit state, groups, rival.moves, by: id)
   prove if (old state).is_valid() { state.is_valid() }
   spec applied = state
@@ -324,7 +426,7 @@ pub fn accept(edit state: State, id: Int, take decision: Decision) -> List<Speci
     if state.has_waiting_rival(dispute) { applied.has_waiting_rival(dispute) }
   }
 
-  prove if is_sound { regroup.is_marked(old state, state, groups, id) }
+  prove if is_sound { is_marked(old state, state, groups, sent, id) }
   outcome
 }
 
@@ -373,7 +475,13 @@ pub fn conflicts(
 ) -> List<Int> {
   claim if are_apart(groups) {
     every id: Int {
-      result.has(id) == is_contested(state, groups, id, seen, by_curator)
+      result.has(id) == is_contested(state, groups, sent, id, seen, by_curator)
+    }
+  }
+
+  claim if stand_for(state, groups, sent) {
+    every id in regroup.species_ended_by(state, groups) {
+      result.has(id) or not is_protected(state, id, sent, seen, by_curator)
     }
   }
 
@@ -385,8 +493,22 @@ pub fn conflicts(
   })
 }
 
+// If there are any moves, these groups are what they would make of their anchors' species.
+spec fn stand_for(state: State, groups: [List<Text>], sent: [Move]) -> Bool {
+  sent.is_empty()
+    or (are_apart(groups)
+      and moves.are_within(sent, groups)
+      and (if moves.targets(state, sent) returns ids { moves.come_of(state, sent, ids, groups) })
+      and every id: Int {
+        regroup.would_end(state, groups, id) == moves.would_change(state, sent, id)
+      })
+}
+
 // Returns the whole species that a regrouping would draw, if it were applied now.
 pub fn groups_for(state: State, regrouping: Regrouping) -> List<List<Text>> {
+  claim if regrouping.is_consistent() { are_apart(result) }
+  claim if are_independent(regrouping.moves) { stand_for(state, result, regrouping.moves) }
+
   if regrouping.moves.is_empty() {
     with_newcomers(state, regrouping)
   } else {

@@ -45,7 +45,7 @@ pub fn redraw(edit state: State, groups: [List<Text>], by: Int, targets: [Int] =
   }
 
   claim if succeeds and are_apart(groups) and (old state).places_every_specimen() {
-    is_marked(old state, state, groups, by)
+    is_marked(old state, state, groups, targets, by)
   }
 
   claim if succeeds and are_apart(groups) and (old state).is_valid() { state.follows(old state) }
@@ -67,19 +67,13 @@ pub fn redraw(edit state: State, groups: [List<Text>], by: Int, targets: [Int] =
   record_ends(edit state, ending, by)
   state.revision += 1
   drawn = Drawing { regrouping: by, revision: state.revision }
-  grouped: List<Drawing?> = if targets.is_empty() {
-    List.filled(groups.size, some(drawn))
-  } else {
-    targets.map(id => state.accepted_species(id).grouped)
-  }
-
   prove if are_apart(groups) and (old state).places_every_specimen() {
     is_ready(state, groups, unchanged)
   }
 
   proof stays_named(old state, state)
   spec ready = state
-  var outcome = draw_groups(edit state, groups, unchanged, drawn, grouped)
+  var outcome = draw_groups(edit state, groups, unchanged, drawn, targets)
   prove if are_apart(groups) and (old state).places_every_specimen() {
     (every id in outcome { not ending.has(id) }) and keeps_the_rest(old state, state, groups)
   }
@@ -107,7 +101,7 @@ pub fn redraw(edit state: State, groups: [List<Text>], by: Int, targets: [Int] =
 
   prove if is_valid { spares_later(with_groups, state, ready.last_species_id) }
   prove if is_valid { state.has_fresh_ids() }
-  prove if is_valid { is_marked(old state, state, groups, by) }
+  prove if is_valid { is_marked(old state, state, groups, targets, by) }
   prove if is_valid { state.keeps_marks_of(old state) }
   outcome
 }
@@ -141,9 +135,9 @@ fn draw_groups(
   groups: [List<Text>],
   unchanged: [Int?],
   drawn: Drawing,
-  grouped: [Drawing?],
+  targets: [Int],
 ) -> List<Int> {
-  require unchanged.size == groups.size and grouped.size == groups.size
+  require unchanged.size == groups.size, targets.is_empty() or targets.size == groups.size
   claim state.keeps_specimens_of(old state) and keeps_folders(old state, state)
   claim if (old state).places_every_specimen() { state.places_every_specimen() }
   claim identical(state.names, old state.names)
@@ -153,7 +147,7 @@ fn draw_groups(
   }
 
   claim if succeeds and is_ready(old state, groups, unchanged) {
-    has_marked(old state, state, groups, groups.size, drawn)
+    has_marked(old state, state, groups, targets, groups.size, drawn)
   }
 
   claim if succeeds
@@ -175,6 +169,12 @@ fn draw_groups(
 
   claim if groups.all(group => group.size <= max_species_size) { succeeds }
   claim state.revision == old state.revision
+
+  grouped: List<Drawing?> = if targets.is_empty() {
+    List.filled(groups.size, some(drawn))
+  } else {
+    targets.map(id => state.accepted_species(id).grouped)
+  }
 
   spec is_sound = is_ready(state, groups, unchanged)
   var outcome = List<Int>()
@@ -200,7 +200,7 @@ fn draw_groups(
       }
     }
 
-    invariant if is_sound { has_marked(old state, state, groups, at, drawn) }
+    invariant if is_sound { has_marked(old state, state, groups, targets, at, drawn) }
     invariant if is_sound {
       every later in at..groups.size {
         if unchanged[later] is some(id) { state.is_species(id, groups[later]) }
@@ -223,8 +223,8 @@ fn draw_groups(
 
     prove if is_sound and (old state).has_no_later_ids() { notes_uses_in_new(old state, state) }
 
-    prove if is_sound { has_marks(was, state, group, drawn) }
-    prove if is_sound { has_marks(old state, state, group, drawn) }
+    prove if is_sound { has_marks(was, state, group, drawn, grouped[at]) }
+    prove if is_sound { has_marks(old state, state, group, drawn, grouped[at]) }
     prove if is_sound {
       every barcode: Text { group.has(barcode) or has_same_marks(was, state, barcode) }
     }
@@ -341,6 +341,7 @@ fn form_species(edit state: State, barcodes: [Text], drawn: Drawing?, grouped: D
     state.species.differs_only_at(old state.species, result)
       and state.species.row(result) is some(formed)
       and formed.drawn == drawn
+      and formed.grouped == grouped
       and every dispute: Int {
         formed.disputes.has(dispute)
           == barcodes.any(barcode => (old state).is_under(barcode, dispute))

@@ -26,12 +26,20 @@ spec fn keeps_the_rest(before: State, after: State, groups: [List<Text>]) -> Boo
 }
 
 // Each group is marked as drawn by regrouping `by`, at a new revision, and has just the disputes
-// of its specimens that still last. The other specimens keep their marks.
-pub spec fn is_marked(before: State, after: State, groups: [List<Text>], by: Int) -> Bool {
-  after.revision > before.revision and has_marked(before, after, groups, groups.size, Drawing {
-    regrouping: by,
-    revision: after.revision,
-  })
+// of its specimens that still last. It's marked as grouped by the same, unless it keeps the mark of
+// one of `targets`. The other specimens keep their marks.
+pub spec fn is_marked(
+  before: State,
+  after: State,
+  groups: [List<Text>],
+  targets: [Int],
+  by: Int,
+) -> Bool {
+  after.revision > before.revision
+    and has_marked(before, after, groups, targets, groups.size, Drawing {
+      regrouping: by,
+      revision: after.revision,
+    })
 }
 
 // The same, for the first `count` groups.
@@ -39,11 +47,13 @@ spec fn has_marked(
   before: State,
   after: State,
   groups: [List<Text>],
+  targets: [Int],
   count: Int,
   drawn: Drawing,
 ) -> Bool {
   (every at, group in groups {
-    if at < count { has_marks(before, after, group, drawn) }
+    grouped = if at < targets.size { before.species.row(targets[at])?.grouped } else { some(drawn) }
+    if at < count { has_marks(before, after, group, drawn, grouped) }
   })
     and every barcode: Text {
       (any at, group in groups { at < count and group.has(barcode) })
@@ -51,21 +61,31 @@ spec fn has_marked(
     }
 }
 
-spec fn has_marks(before: State, after: State, group: [Text], drawn: Drawing) -> Bool {
+spec fn has_marks(
+  before: State,
+  after: State,
+  group: [Text],
+  drawn: Drawing,
+  grouped: Drawing?,
+) -> Bool {
   every barcode in group {
-    after.drawing_of(barcode) == some(drawn) and every dispute: Int {
-      after.is_under(barcode, dispute)
-        == (after.has_waiting_rival(dispute)
-          and group.any(other => before.is_under(other, dispute)))
-    }
+    after.drawing_of(barcode) == some(drawn)
+      and after.grouping_of(barcode) == grouped
+      and every dispute: Int {
+        after.is_under(barcode, dispute)
+          == (after.has_waiting_rival(dispute)
+            and group.any(other => before.is_under(other, dispute)))
+      }
   }
 }
 
 spec fn has_same_marks(before: State, after: State, barcode: Text) -> Bool {
-  after.drawing_of(barcode) == before.drawing_of(barcode) and every dispute: Int {
-    after.is_under(barcode, dispute)
-      == (after.has_waiting_rival(dispute) and before.is_under(barcode, dispute))
-  }
+  after.drawing_of(barcode) == before.drawing_of(barcode)
+    and after.grouping_of(barcode) == before.grouping_of(barcode)
+    and every dispute: Int {
+      after.is_under(barcode, dispute)
+        == (after.has_waiting_rival(dispute) and before.is_under(barcode, dispute))
+    }
 }
 
 // Nothing about a specimen changes but its species. In particular, its folder isn't taken to have

@@ -237,6 +237,9 @@ pub State is saved_state.Stored {
       proved require after.keeps_specimens_of(before)
       proved require if before.is_valid() { after.follows(before) }
       proved require if before.is_valid() { after.overrules_nobody(before, is_curator) }
+      proved require if identical(regroupings, before.regroupings) {
+        after.has_move_marks_of(before)
+      }
     }
   }
 }

@@ -164,8 +164,38 @@ pub data Move { specimens: List<Barcode>, anchor: Barcode }
 
 pub Move is Json { anchor as "with" }
 
-pub fn Move.barcodes(self) -> List<Text> { @specimens.map<Text>(barcode => barcode) }
+pub fn Move.barcodes(self) -> List<Text> {
+  claim every barcode: Text { result.has(barcode) == @takes(barcode) }
+
+  @specimens.map<Text>(barcode => barcode)
+}
+
 pub fn Move.listed(self) -> List<Text> { @barcodes() + [@anchor] }
+
+pub spec fn Move.takes(self, barcode: Text) -> Bool {
+  any own in @specimens { own == barcode }
+}
+
+pub spec fn takes(moves: [Move], barcode: Text) -> Bool {
+  any move in moves { move.takes(barcode) }
+}
+
+pub spec fn anchors(moves: [Move], barcode: Text) -> Bool {
+  any move in moves { move.anchor == barcode }
+}
+
+// No specimen is in two moves, and no anchor is in any.
+pub spec fn are_independent(moves: [Move]) -> Bool {
+  every at, move in moves {
+    not takes(moves, move.anchor) and every earlier in 0..at {
+      every barcode: Text { not move.takes(barcode) or not moves[earlier].takes(barcode) }
+    }
+  }
+}
+
+pub spec fn Regrouping.is_consistent(self) -> Bool {
+  are_apart(@groups) and are_independent(@moves)
+}
 
 pub type Status = merged | rival | accepted | rejected
 
@@ -251,6 +281,18 @@ pub spec fn State.species_with(self, barcode: Text) -> Species? {
 }
 
 pub spec fn State.drawing_of(self, barcode: Text) -> Drawing? { @species_with(barcode)?.drawn }
+
+pub spec fn State.grouping_of(self, barcode: Text) -> Drawing? { @species_with(barcode)?.grouped }
+
+pub spec fn is_after(mark: Drawing?, seen: Int) -> Bool {
+  mark is some(drawn) and drawn.revision > seen
+}
+
+pub spec fn State.has_specimens_of(self, moves: [Move]) -> Bool {
+  every barcode: Text {
+    if takes(moves, barcode) or anchors(moves, barcode) { @specimens.row(barcode) is not none }
+  }
+}
 
 // This specimen's species has that dispute, and it lasts.
 pub spec fn State.is_under(self, barcode: Text, dispute: Int) -> Bool {
