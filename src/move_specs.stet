@@ -93,10 +93,30 @@ pub spec fn is_noted(before: State, after: State, moves: [Move], by: Drawing) ->
   }
 }
 
-// Only a specimen that's moved can have a different mark from groups, and then it's its anchor's.
-pub spec fn keeps_groupings(before: State, after: State, moves: [Move]) -> Bool {
-  every barcode: Text {
-    takes(moves, barcode) or after.grouping_of(barcode) == before.grouping_of(barcode)
+// Regrouping `by` has made these moves, and has done nothing else to the specimens' places and
+// marks.
+pub spec fn are_made(before: State, after: State, moves: [Move], by: Int) -> Bool {
+  is_refiled(before, after, moves) and is_marked(before, after, moves, by)
+}
+
+// The species of each anchor is marked as drawn. Only a specimen that moves can have a new mark
+// from groups, and a species has just the disputes that its specimens brought.
+spec fn is_marked(before: State, after: State, moves: [Move], by: Int) -> Bool {
+  drawn = Drawing { regrouping: by, revision: after.revision }
+  is_noted(before, after, moves, drawn)
+    and (every move in moves { after.drawing_of(move.anchor) == some(drawn) })
+    and (every barcode: Text {
+      takes(moves, barcode) or after.grouping_of(barcode) == before.grouping_of(barcode)
+    })
+    and every barcode: Text { has_brought_disputes(before, after, barcode) }
+}
+
+spec fn has_brought_disputes(before: State, after: State, barcode: Text) -> Bool {
+  every dispute: Int {
+    after.is_under(barcode, dispute)
+      == (after.has_waiting_rival(dispute) and any other: Text {
+        after.are_together(barcode, other) and before.is_under(other, dispute)
+      })
   }
 }
 
@@ -130,4 +150,124 @@ pub proof fn refiling_spares_unseen(before: State, after: State, moves: [Move], 
   require are_independent(moves), is_refiled(before, after, moves)
   require every id: Int { not would_clash(before, moves, id, seen) }
   claim after.spares_unseen_moves(before, seen)
+}
+
+pub proof fn regrouping_marks(
+  before: State,
+  after: State,
+  moves: [Move],
+  ids: [Int],
+  groups: [List<Text>],
+  by: Int,
+) {
+  require are_independent(moves),
+    come_of(before, moves, ids, groups),
+    before.places_every_specimen()
+  require regroup.is_regrouped(before, after, groups),
+    regroup.is_marked(before, after, groups, ids, by)
+  require is_noted(before, after, moves, Drawing { regrouping: by, revision: after.revision })
+  claim is_marked(before, after, moves, by)
+
+  prove every group in groups {
+    every barcode in group {
+      every other: Text { after.are_together(barcode, other) == group.has(other) }
+    }
+  }
+
+  prove every barcode: Text {
+    if lists(groups, barcode) { has_brought_disputes(before, after, barcode) }
+  }
+
+  prove every barcode: Text {
+    every other: Text {
+      if not lists(groups, barcode) and after.are_together(barcode, other) {
+        not lists(groups, other) and before.are_together(barcode, other)
+      }
+    }
+  }
+
+  prove every barcode: Text {
+    if not lists(groups, barcode) { has_brought_disputes(before, after, barcode) }
+  }
+}
+
+// Rule 12 of NOTES.md. If the `first` moves are merged, and neither request moves a specimen that
+// the other lists, the `second` can still be merged if it could before.
+pub proof fn independent_moves_merge(
+  before: State,
+  after: State,
+  first: [Move],
+  second: [Move],
+  by: Int,
+  first_seen: Int,
+  seen: Int,
+) {
+  require are_independent(first), are_independent(second), are_unrelated(first, second)
+  require before.places_every_specimen(), after.places_every_specimen()
+  require before.has_specimens_of(first), before.has_specimens_of(second)
+  require would_merge(before, first, first_seen), would_merge(before, second, seen)
+  require are_made(before, after, first, by)
+  claim would_merge(after, second, seen)
+
+  is_free_if_it_would_merge(before, first, first_seen)
+  is_free_if_it_would_merge(before, second, seen)
+  is_free_if_it_would_merge(after, second, seen)
+  prove every barcode: Text {
+    every dispute: Int {
+      if after.is_under(barcode, dispute) { before.is_under(barcode, dispute) }
+    }
+  }
+}
+
+proof fn is_free_if_it_would_merge(state: State, moves: [Move], seen: Int) {
+  require state.places_every_specimen(), state.has_specimens_of(moves)
+  claim would_merge(state, moves, seen) == every move in moves {
+    every barcode: Text {
+      if crosses(state, move, barcode) { is_free(state, barcode, move.anchor, seen) }
+    }
+  }
+}
+
+spec fn is_free(state: State, barcode: Text, anchor: Text, seen: Int) -> Bool {
+  not is_after(state.grouping_of(barcode), seen)
+    and not is_after(state.grouping_of(anchor), seen)
+    and not is_after(state.last_listed.row(barcode), seen)
+    and not is_after(state.last_moved.row(anchor), seen)
+    and every dispute: Int {
+      not state.is_under(barcode, dispute) and not state.is_under(anchor, dispute)
+    }
+}
+
+// And the grouping is the same whichever comes first.
+pub proof fn independent_moves_commute(
+  start: State,
+  one: [Move],
+  other: [Move],
+  after_one: State,
+  after_other: State,
+  one_way: State,
+  other_way: State,
+) {
+  require are_independent(one), are_independent(other), are_unrelated(one, other)
+  require is_refiled(start, after_one, one), is_refiled(after_one, one_way, other)
+  require is_refiled(start, after_other, other), is_refiled(after_other, other_way, one)
+  claim every a: Text {
+    every b: Text { one_way.are_together(a, b) == other_way.are_together(a, b) }
+  }
+}
+
+spec fn are_unrelated(one: [Move], other: [Move]) -> Bool {
+  every barcode: Text {
+    (if takes(one, barcode) { not takes(other, barcode) and not anchors(other, barcode) })
+      and if takes(other, barcode) { not anchors(one, barcode) }
+  }
+}
+
+// A botanist who has seen revision `seen` may make these moves.
+pub spec fn would_merge(state: State, moves: [Move], seen: Int) -> Bool {
+  every id: Int {
+    if would_change(state, moves, id) and state.species.row(id) is some(species) {
+      not would_clash(state, moves, id, seen) and not state.awaits_curator(species)
+    }
+  }
 }

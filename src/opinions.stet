@@ -136,6 +136,19 @@ pub fn submit(edit state: State, take regrouping: Regrouping, by_curator: Bool) 
     }
   }
 
+  claim if succeeds
+      and is_well_formed(old state, old regrouping)
+      and not (old regrouping).moves.is_empty() {
+    Regrouping { moves: sent, base, .. } = old regrouping
+    is_merged = state.regroupings.row(result)?.status == some(:merged)
+    (by_curator or is_merged == moves.would_merge(old state, sent, base))
+      and if is_merged { moves.are_made(old state, state, sent, result) }
+  }
+
+  claim if succeeds and (old regrouping).is_consistent() and (old state).is_valid() {
+    state.spares_unseen_moves(old state, (old regrouping).base)
+  }
+
   claim if groups_for(old state, old regrouping) returns whole {
     if 0 <= (old regrouping).base <= (old state).revision
         and is_well_formed(old state, old regrouping)
@@ -193,6 +206,17 @@ pub fn submit(edit state: State, take regrouping: Regrouping, by_curator: Bool) 
   proof stays_named(applied, state)
   prove every dispute: Int {
     state.has_waiting_rival(dispute) == applied.has_waiting_rival(dispute)
+  }
+
+  proof if is_valid {
+    unseen_moves_stand(
+      old state,
+      state,
+      groups,
+      (old regrouping).moves,
+      (old regrouping).base,
+      by_curator,
+    )
   }
 
   id
@@ -307,6 +331,29 @@ spec fn is_protected(state: State, id: Int, sent: [Move], seen: Int, by_curator:
       or (state.awaits_curator(species) and not by_curator))
 }
 
+proof fn unseen_moves_stand(
+  before: State,
+  after: State,
+  groups: [List<Text>],
+  sent: [Move],
+  seen: Int,
+  by_curator: Bool,
+) {
+  require before.is_valid(), are_independent(sent), stand_for(before, groups, sent)
+  require is_compatible(before, groups, sent, seen, by_curator)
+  require if sent.is_empty() {
+    spares_protected(before, after, sent, seen, by_curator)
+  } else {
+    moves.is_refiled(before, after, sent)
+  }
+
+  claim after.spares_unseen_moves(before, seen)
+
+  prove before.places_every_specimen() and before.has_drawn_listings()
+
+  if not sent.is_empty() { moves.refiling_spares_unseen(before, after, sent, seen) }
+}
+
 // The groups have their marks, and so do the specimens of the moves that they came of.
 spec fn is_marked(
   before: State,
@@ -332,6 +379,14 @@ fn apply(edit state: State, groups: [List<Text>], sent: [Move], by: Int) -> List
   }
 
   claim if succeeds
+      and not sent.is_empty()
+      and are_independent(sent)
+      and stand_for(old state, groups, sent)
+      and (old state).places_every_specimen() {
+    moves.are_made(old state, state, sent, by)
+  }
+
+  claim if succeeds
       and are_apart(groups)
       and (old state).is_valid()
       and moves.are_within(sent, groups) {
@@ -352,7 +407,8 @@ fn apply(edit state: State, groups: [List<Text>], sent: [Move], by: Int) -> List
     succeeds
   }
 
-  outcome = regroup.redraw(edit state, groups, by, moves.targets(state, sent))
+  targets = moves.targets(state, sent)
+  outcome = regroup.redraw(edit state, groups, by, targets)
   spec redrawn = state
   moves.note_made(edit state, sent, Drawing { regrouping: by, revision: state.revision })
   proof stays_named(redrawn, state)
@@ -362,6 +418,14 @@ fn apply(edit state: State, groups: [List<Text>], sent: [Move], by: Int) -> List
   prove every id: Int { state.leaves_alone(redrawn, id) }
   prove if is_valid { state.names_every_species() }
   prove if is_valid { state.is_valid() }
+  proof if not sent.is_empty()
+      and are_independent(sent)
+      and stand_for(old state, groups, sent)
+      and (old state).places_every_specimen() {
+    moves.regrouping_refiles(old state, state, sent, targets, groups)
+    moves.regrouping_marks(old state, state, sent, targets, groups, by)
+  }
+
   outcome.map(species => state.summary(species))
 }
 
@@ -398,7 +462,16 @@ pub fn accept(edit state: State, id: Int, take decision: Decision) -> List<Speci
     }
   }
 
-  claim if succeeds and (old state).is_valid() { state.follows(old state) }
+  claim if succeeds and (old state).regroupings.row(id) is some(sent) {
+    if is_well_formed(old state, sent) and not sent.moves.is_empty() {
+      moves.are_made(old state, state, sent.moves, id)
+    }
+  }
+
+  claim if succeeds and (old state).is_valid() {
+    state.follows(old state) and state.spares_unseen_moves(old state, (old decision).seen)
+  }
+
   claim if succeeds and (old state).has_own_disputes() { ends_dispute(old state, state, id) }
 
   claim if succeeds and (old state).has_consistent_opinions() {
@@ -427,6 +500,10 @@ pub fn accept(edit state: State, id: Int, take decision: Decision) -> List<Speci
   }
 
   prove if is_sound { is_marked(old state, state, groups, sent, id) }
+  proof if (old state).is_valid() {
+    unseen_moves_stand(old state, state, groups, sent, (old decision).seen, true)
+  }
+
   outcome
 }
 
