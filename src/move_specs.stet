@@ -210,7 +210,6 @@ pub proof fn independent_moves_merge(
   claim would_merge(after, second, seen)
 
   is_free_if_it_would_merge(before, first, first_seen)
-  is_free_if_it_would_merge(before, second, seen)
   is_free_if_it_would_merge(after, second, seen)
   prove every barcode: Text {
     every dispute: Int {

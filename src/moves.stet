@@ -108,9 +108,7 @@ pub fn note_made(edit state: State, moves: [Move], by: Drawing) {
 
   claim is_noted(old state, state, moves, by)
 
-  for at, move in moves {
-    invariant is_noted(old state, state, moves[..at], by)
-
+  for move in moves {
     state.last_listed.put(move.anchor, by)
     barcodes = move.barcodes()
     spec was = state
@@ -125,12 +123,6 @@ pub fn note_made(edit state: State, moves: [Move], by: Drawing) {
       state.last_listed.put(barcode, by)
       state.last_moved.put(barcode, by)
     }
-
-    prove every barcode: Text {
-      takes(moves[..at + 1], barcode) == (takes(moves[..at], barcode) or move.takes(barcode))
-        and anchors(moves[..at + 1], barcode)
-          == (anchors(moves[..at], barcode) or move.anchor == barcode)
-    }
   }
 }
 
@@ -142,14 +134,12 @@ pub fn clashes(state: State, moves: [Move], seen: Int) -> Map<Int, Drawing> {
 
   var found = Map<Int, Drawing>()
   for at, move in moves {
-    invariant every _, clash in found { clash.revision > seen }
     invariant every id: Int { found.has(id) == would_clash(state, moves[..at], id, seen) }
 
     target = state.specimen(move.anchor).species
     against_gain = later(state.accepted_species(target).grouped, state.last_moved.get(move.anchor))
     barcodes = move.barcodes()
     for done, barcode in barcodes {
-      invariant every _, clash in found { clash.revision > seen }
       invariant every id: Int {
         found.has(id)
           == (would_clash(state, moves[..at], id, seen)

@@ -349,8 +349,6 @@ proof fn unseen_moves_stand(
 
   claim after.spares_unseen_moves(before, seen)
 
-  prove before.places_every_specimen() and before.has_drawn_listings()
-
   if not sent.is_empty() { moves.refiling_spares_unseen(before, after, sent, seen) }
 }
 
@@ -413,11 +411,8 @@ fn apply(edit state: State, groups: [List<Text>], sent: [Move], by: Int) -> List
   moves.note_made(edit state, sent, Drawing { regrouping: by, revision: state.revision })
   proof stays_named(redrawn, state)
   spec is_valid = are_apart(groups) and (old state).is_valid() and moves.are_within(sent, groups)
-  prove if is_valid { redrawn.is_valid() }
   prove if is_valid { state.has_drawn_listings() }
   prove every id: Int { state.leaves_alone(redrawn, id) }
-  prove if is_valid { state.names_every_species() }
-  prove if is_valid { state.is_valid() }
   proof if not sent.is_empty()
       and are_independent(sent)
       and stand_for(old state, groups, sent)
