@@ -34,6 +34,9 @@ The first start makes the curator's account. The server listens on `HOST` and `P
     api /regroupings/2/preview
     api /regroupings/2/accept --json '{"base": 4}'
 
+    # Refiling one sheet is a move. K2 goes back to the species that has K1.
+    api /regroupings --json '{"base": 5, "moves": [{"specimens": ["K2"], "with": "K1"}]}'
+
 To replace a curator, start the server with a new `CURATOR_NAME`, which no account has had, and its
 `CURATOR_PASSWORD`. The new curator logs in, finds the old one's id with `GET /botanists`, and sends
 `DELETE /botanists/:id`. That ends the old one's sessions, and their decisions and exceptions stay.
@@ -44,19 +47,31 @@ Back up `DATA` before you start a new version on it, since an earlier one can't 
 
 ## Regrouping
 
-A regrouping has `groups`, each of which is to be a whole species. A group is its `specimens` and all
-the specimens of its `species`. Whatever is left of an old species stays together.
+A regrouping has either `moves` or `groups`, and is applied whole or not at all.
 
-| To | Send as `groups` |
+| To | Send |
 |-|-|
-| Split two specimens off | `[{"specimens": ["K2", "K3"]}]` |
-| Combine two species | `[{"species": [4, 7]}]` |
-| Move a specimen to a species | `[{"species": [4], "specimens": ["K2"]}]` |
+| Refile a sheet in the species that has K1 | `"moves": [{"specimens": ["K2"], "with": "K1"}]` |
+| Split two specimens off | `"groups": [{"specimens": ["K2", "K3"]}]` |
+| Combine two species | `"groups": [{"species": [4, 7]}]` |
+
+A move's `specimens` join the species that now holds the specimen `with`, and no other specimen
+moves. It's 422 if a specimen is in two moves, or a `with` is in any move's `specimens`.
+
+Each group is to be a whole species, and has its `specimens` and all the specimens of its `species`.
+Whatever is left of an old species stays together.
 
 `base` is the `revision` of the checklist that you worked from, which species and names are sent
-with. The regrouping is `merged` (201), unless it would change a species that was drawn by a
-regrouping after `base`, or one that is disputed. Then all of it is kept as a `rival` (202), whose
-`conflicts` are those species.
+with. A later regrouping is one that was merged or accepted after that. Yours is `merged` (201),
+unless it would change a species that is disputed, or that clashes with a later one:
+- For `groups`, a species clashes if any later regrouping drew it. A move draws the species of its
+  `with`.
+- For `moves`, it clashes if later `groups` drew it, if it would lose a specimen that a later move
+  listed (in `specimens` or as `with`), or if it would gain one through a `with` that a later move had
+  in its `specimens`. So several botanists can move different sheets into one species.
+
+Otherwise all of it is kept as a `rival` (202), whose `conflicts` are those species. A conflict's
+`drawn_by` is the latest regrouping that it clashes with, or else the one that drew the species.
 
 A rival raises a dispute over those species, which passes to any species that takes in their
 specimens, and ends everywhere when the rival is accepted or rejected. A species is `disputed` while
@@ -78,9 +93,9 @@ All but /login and /healthz need a token. Bodies are JSON, and `?` marks a field
 | `GET /species/:id` | | Shows its name and specimens, and its synonyms or its successors |
 | `POST /names` | `name`, `published`, `reference`, `citation?`, `eligible?` | Registers a name. It's eligible unless you say not |
 | `GET /names/:name` | | Shows its `status`, `species`, `accepted_name` and `successors` |
-| `POST /regroupings` | `base`, `groups`, `note?` | Splits and combines |
+| `POST /regroupings` | `base`, either `moves` or `groups`, `note?` | Refiles, splits and combines |
 | `GET /regroupings` | | Lists them. `?status=` is `rival`, `merged`, `accepted` or `rejected` |
-| `GET /regroupings/:id` | | Shows one, with its `outcome` or its `conflicts` |
+| `GET /regroupings/:id` | | Shows its `groups` and `moves`, one of them empty, and its `outcome` or its `conflicts` |
 | `GET /regroupings/:id/preview` | | Shows the species that accepting a rival would leave |
 | `GET /relabelling` | | Lists the folders whose `label` isn't their `accepted_name` |
 | `GET /specimens/:barcode` | | Shows a specimen's species and label |
@@ -92,7 +107,7 @@ These are for the curator alone:
 
 | Route | Body | Does |
 |-|-|-|
-| `POST /regroupings/:id/accept` | `base`, `reason?` | Applies a rival. It's 409 if a species that it would change was drawn after `base` |
+| `POST /regroupings/:id/accept` | `base`, `reason?` | Applies a rival to the specimens where they are now. It's 409 if it clashes with a regrouping after this `base` |
 | `POST /regroupings/:id/reject` | `reason?` | Turns it down, and keeps it on record |
 | `PUT /names/:name/exception` | `reason` | Makes the name beat older ones. `DELETE` withdraws that |
 | `PATCH /names/:name` | Any of `published`, `reference`, `citation`, `eligible`, `mistaken` | Corrects a name |
@@ -124,24 +139,35 @@ an empty checklist, and follow each change from there.
 - A name's record has every specimen whose species goes by it, and gains no others. It only loses any
   as the curator changes that name's reference specimen.
 - A species is only superseded by a regrouping whose base, or whose acceptance's, is no earlier than
-  its mark as drawn. While one of its disputes has a rival waiting, only the curator supersedes it.
-  A species that has only been filed has no mark.
+  its mark as drawn. For moves, that's its mark as drawn by `groups`. While one of its disputes has a
+  rival waiting, only the curator supersedes it. A species that has only been filed has no mark.
 - Wherever a specimen goes, it keeps each dispute until that one's rival is settled, and stays drawn
-  at least as recently. A new rival's dispute is its own.
-- No regrouping is removed, or has its groups, base, author, time or note rewritten. Only the curator
-  settles a rival, once, and only the curator corrects a name or records an exception.
+  at least as recently against `groups`. A new rival's dispute is its own.
+- What protects a specimen against moves only changes as a regrouping is submitted or settled.
+- No regrouping is removed, or has its groups, moves, base, author, time or note rewritten. Only the
+  curator settles a rival, once, and only the curator corrects a name or records an exception.
 
-**Proved of submitting and settling a regrouping** (src/opinions.stet and src/regroup.stet):
+**Proved of submitting and settling a regrouping** (src/opinions.stet, src/regroup.stet,
+src/moves.stet and src/move_specs.stet):
 - Its groups have just the specimens that were asked for, and those filed since that go with them.
-- It's merged exactly when it would change no species that was drawn after its base, or, unless it's
-  the curator's, that is disputed. Otherwise it's kept as a rival, no specimen moves, and just those
-  species get its dispute, which no species had before.
+- Moves pass the check of their barcodes exactly if all are known, none is in two moves, and no `with`
+  is moved.
+- It's merged exactly when it would change no species that clashes with a later regrouping, or, unless
+  it's the curator's, that is disputed. Otherwise it's kept as a rival, no specimen moves, and just
+  those species get its dispute, which no species had before.
 - Once it's merged or accepted, each group is a whole species, which is marked as drawn, and has just
   those of its specimens' disputes that still last. The other specimens are together exactly if they
   were before, and keep their marks. No label changes.
+- Once moves are merged or accepted, their `specimens` are with their `with`, and all others are
+  together exactly if they were before. Just the specimens that they list are marked as listed or
+  moved. The species of each `with` is marked as drawn, and keeps the mark that it had from `groups`.
+- No regrouping parts two specimens that moves listed after its base, or its acceptance's. No move
+  changes a species that `groups` drew after that.
+- If two botanists' moves would each merge alone, and neither moves a specimen that the other lists,
+  then both merge, in either order and with the same grouping, unless one is refused for its size.
 - Accepting or rejecting a rival ends its own dispute everywhere, and no other rival's own.
-- Once its groups have been read, it isn't refused if its base exists and it's within the limits on
-  size. Nor is an acceptance, unless a species that it would change was drawn after its base.
+- Once its groups or moves have been read, it isn't refused if its base exists and it's within the
+  limits on size. Nor is an acceptance, unless it clashes with a regrouping after its base.
 
 **Proved of correcting a name** (src/checklist.stet):
 - No name forgets a specimen, unless the reference is said to be mistaken. Then that name's record has
@@ -170,14 +196,15 @@ an empty checklist, and follow each change from there.
   added, which decides ties and what counts as filed since.
 - That filing specimens, correcting a name and rejecting a rival save what was sent, and that valid
   requests for those, or to register a name, are accepted.
-- The limits on size, the check of a regrouping's barcodes and ids, and what a regrouping's reply
-  shows: `outcome`, `conflicts` and the preview.
+- The limits on size, the check of the barcodes and ids in `groups`, and what a regrouping's reply
+  shows: `outcome`, `conflicts` with their `drawn_by`, and the preview.
 
 The store also checks most of the rules for every route on each change, and saves nothing if one
-fails. src/state.tests breaks each of those checks on purpose. That a regrouping sets its marks is
-proved of today's routes by the claims above, and for a new route would only be checked.
+fails. src/state.tests breaks each of those checks on purpose. That a regrouping sets its marks, keeps
+those against moves and respects an unseen move is proved of today's routes by the claims above, and
+for a new route would only be checked.
 
 The main test takes generated steps on both the server and a plain model (src/model.tests), and
 compares species, names, successors, folders, conflicts and previews after each. Other tests cover
-accounts, simultaneous regroupings, crashes and disk faults, and the largest requests
-(test/largest.py and test/heaviest.py).
+generated histories of moves (src/moves.tests), accounts, simultaneous regroupings, crashes and disk
+faults, and the largest requests (test/largest.py and test/heaviest.py).

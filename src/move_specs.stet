@@ -93,8 +93,7 @@ pub spec fn is_noted(before: State, after: State, moves: [Move], by: Drawing) ->
   }
 }
 
-// Regrouping `by` has made these moves, and has done nothing else to the specimens' places and
-// marks.
+// Regrouping `by` has made these moves, and set their marks.
 pub spec fn are_made(before: State, after: State, moves: [Move], by: Int) -> Bool {
   is_refiled(before, after, moves) and is_marked(before, after, moves, by)
 }
