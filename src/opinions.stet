@@ -578,6 +578,7 @@ spec fn stand_for(state: State, groups: [List<Text>], sent: [Move]) -> Bool {
 
 // Returns the whole species that a regrouping would draw, if it were applied now.
 pub fn groups_for(state: State, regrouping: Regrouping) -> List<List<Text>> {
+  claim if regrouping.moves.is_empty() { result == with_newcomers(state, regrouping) }
   claim if regrouping.is_consistent() { are_apart(result) }
   claim if are_independent(regrouping.moves) { stand_for(state, result, regrouping.moves) }
 
