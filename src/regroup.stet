@@ -93,6 +93,11 @@ pub fn redraw(edit state: State, groups: [List<Text>], by: Int, targets: [Int] =
       and notes_uses_in_new(ready, state)
   }
 
+  // Without this step, the same at the end needs a much longer search.
+  prove if are_apart(groups) and (old state).places_every_specimen() {
+    is_marked(old state, state, groups, targets, by)
+  }
+
   spec with_groups = state
   outcome.append(end_species(edit state, ending))
   prove if are_apart(groups) and (old state).places_every_specimen() {
