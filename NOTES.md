@@ -2,7 +2,10 @@
 
 ## Open questions about the spec
 
-None.
+- The ticket for undo doesn't say what happens if the species have been regrouped or disputed since.
+  Putting them back regardless would break rules 5, 8 and 11, so such an undo is kept as a rival
+  (202). As with any stale `base`, that's so even if the later work is the caller's own, as when they
+  undo two regroupings of one species, the last one first. Should their own work count as seen?
 
 ## Rules that must always hold
 
@@ -25,6 +28,9 @@ None.
     drawn by `groups` that its sender hadn't seen, unless the curator accepts that.
 12. Within the limits on size, two botanists' moves that would each merge alone both merge, in either
     order and with the same grouping, if neither has in `specimens` a specimen that the other lists.
+13. An undo brings back just the species that its regrouping superseded, apart from specimens filed
+    since.
+14. Only a regrouping's author or the curator undoes it, and both regroupings stay on record.
 
 ## Other rules
 
@@ -58,8 +64,15 @@ None.
   regroupings are all `groups`.
 - A specimen that's already with its `with` changes no species and never conflicts, but both count as
   listed anew. A barcode may be repeated within one move's `specimens`.
-- A rival's `conflicts` are worked out from its base whenever it's shown. For the curator's own moves,
-  they leave out a species that is only disputed. For the curator's own `groups`, they have it.
+- A rival's `conflicts` are worked out from its base whenever it's shown, and alike whoever sent it.
+  So the curator's own list a species that is only disputed, though they raise no dispute over it.
+- Whoever undoes a regrouping, even the curator, counts as having seen the checklist just as that
+  left it. So the undo's `base` is the revision that the regrouping made, and "filed since" means
+  after that. A species that is already back keeps the id that it has.
+- Regroupings that were saved before there was undo have no record of their revision, so it's read
+  from the marks that they left. If later work has replaced all of those, the undo can't be merged,
+  and its `base` is the earliest revision that the regrouping could have made. If that's too early, a
+  specimen that was filed in between counts as filed since, which the rival's preview shows.
 - The `outcome` of moves has the species of each `with`, once and in the order sent, and then what's
   left of the others that lost specimens.
 - Disputes that were saved without their rivals belong to all the rivals that were waiting at the
@@ -75,7 +88,8 @@ None.
 - A date of publication is written as 1753, 1753-05 or 1753-05-01.
 - Specimens and names are never deleted, and a name's spelling can't be changed. The curator makes a
   misspelled name ineligible, and the right one is registered.
-- A removed botanist's regroupings stay, under their name.
+- A removed botanist's regroupings stay, under their name. A later account with that name isn't
+  their author. For regroupings from before there was undo, that goes by when the account was made.
 - Curators who were saved before one could remove another count as added together, so only a later
   one can remove them.
 - A barcode has up to 64 ASCII letters, digits, hyphens, underscores and dots, and doesn't begin with
