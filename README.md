@@ -76,7 +76,8 @@ Otherwise all of it is kept as a `rival` (202), whose `conflicts` are those spec
 A rival raises a dispute over those species, which passes to any species that takes in their
 specimens, and ends everywhere when the rival is accepted or rejected. A species is `disputed` while
 any of its disputes lasts, and meanwhile only the curator regroups it. After that, anyone who has
-seen it may, even by sending a rejected opinion again.
+seen it may, even by sending a rejected opinion again. The curator's own rivals list the same
+`conflicts` as anyone's, but only dispute the species that clash.
 
 A species that a regrouping changes is `superseded`, and the results get new ids. The old id still
 gives its specimens and its `successors`.

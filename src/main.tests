@@ -770,12 +770,26 @@ test "a moved specimen leaves behind the protection that groups gave it" with sc
   })
 }
 
-test "a dispute alone isn't a conflict for the curator's moves" with scenarios {
+test "a dispute alone doesn't hold up the curator's moves" with scenarios {
   with_grasses((cora, ann, bob, _) => {
     _ = send_moves(ann, "B2 with A1 | C2 with C1", base: 6)
     _ = send_moves(bob, "B2 with B1", base: 6)
-    expect conflicts(cora, send_moves(cora, "C2 with A1", base: 6)) == "C1 C2 by 1"
+    expect conflicts(cora, send_moves(cora, "C2 with A1", base: 6)) == "A1 A2 B2 by 1 | C1 C2 by 1"
     expect send_moves(cora, "B3 with A1", base: 6).status() == 201
+  })
+}
+
+test "the curator's rival moves list a disputed species, but raise no dispute over it"
+    with scenarios {
+  with_grasses((cora, ann, bob, cyd) => {
+    _ = send_moves(ann, "B2 with A1", base: 6)
+    expect send_moves(bob, "B2 with C1", base: 6).status() == 202
+    _ = regroup(cyd, "C1", base: 7)
+    expect conflicts(cora, send_moves(cora, "A2 with C1", base: 7)) == "A1 A2 B2 by 1 | C1 by 3"
+
+    _ = reject(cora, 2)
+    expect groupings(ann) == "A1 A2 B2 | B1 B3 | C1 (disputed) | C2"
+    expect species_at(ann.get("/regroupings/4"), "conflicts") == "6 Poa cana"
   })
 }
 

@@ -177,7 +177,6 @@ pub fn submit(edit state: State, take regrouping: Regrouping, by_curator: Bool) 
   regroup.check_reach(state, regrouping)
   id = state.regroupings.size() + 1
   regrouping.dispute = id
-  regrouping.is_curators_move = by_curator and not regrouping.moves.is_empty()
   groups = groups_for(state, regrouping)
 
   // The size of a group that was sent as one was checked as it was read.

@@ -95,7 +95,7 @@ fn regrouping_view(state: State, id: Int) -> RegroupingView {
 fn conflicts_of(state: State, rival: Regrouping) -> List<Conflict> {
   groups = opinions.groups_for(state, rival)
   clashes = moves.clashes(state, rival.moves, rival.base)
-  opinions.conflicts(state, groups, rival.moves, rival.base, rival.is_curators_move).map(id => {
+  opinions.conflicts(state, groups, rival.moves, rival.base, by_curator: false).map(id => {
     species = state.accepted_species(id)
     Conflict { id, name: species.name, drawn_by: (clashes.get(id) else species.drawn)?.regrouping }
   })

@@ -110,7 +110,6 @@ pub State is saved_state.Stored {
         and kept.submitted_at == sent.submitted_at
         and kept.note == sent.note
         and kept.dispute == sent.dispute
-        and kept.is_curators_move == sent.is_curators_move
     })
 
     kept_opinions_fixed = tx.keeps_rule("an opinion stays as it was sent", opinions_are_fixed)

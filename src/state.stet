@@ -150,8 +150,9 @@ pub data Regrouping {
   decision: Decision? = none,
   outcome: List<SpeciesSummary> = [],
   dispute: Int = unattributed_dispute,
-  is_curators_move: Bool = false,  // so that a dispute alone isn't among its conflicts
 }
+
+pub Regrouping is store.Row { removed = ["is_curators_move"] }
 
 // Returns every barcode that it was sent with. Some may come more than once.
 pub fn Regrouping.listed(self) -> List<Text> {

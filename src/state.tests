@@ -379,7 +379,6 @@ test "an opinion stays as it was sent" {
     Regrouping { ..rejected, submitted_at: Moment.epoch() + 1s },
     Regrouping { ..rejected, note: "withdrawn" },
     Regrouping { ..rejected, dispute: 2 },
-    Regrouping { ..rejected, is_curators_move: true },
   )
 
   expect broken_by(state => state.regroupings.put(1, rewritten)).contains("as it was sent")

@@ -33,7 +33,7 @@ pub type Step =
   | write_label(specimen: Pick, label: Label)
   | crash
 
-data Sent { opinion: Opinion, status: Text, is_curators_move: Bool = false }
+data Sent { opinion: Opinion, status: Text }
 
 type Trial {
   curator: TestClient,
@@ -293,12 +293,7 @@ fn Trial.submit_moves(edit self, refilings: [Refiling], steps_behind: Int, by_cu
 
 fn Trial.compare_submission(edit self, reply: Reply, opinion: Opinion, by_curator: Bool) {
   is_merged = @model.submit(opinion, by_curator)
-  @sent.push(Sent {
-    opinion,
-    status: if is_merged { "merged" } else { "rival" },
-    is_curators_move: by_curator and not opinion.moves.is_empty(),
-  })
-
+  @sent.push(Sent { opinion, status: if is_merged { "merged" } else { "rival" } })
   expect reply.status() == if is_merged { 201 } else { 202 }
   if is_merged { @compare_outcome(reply, opinion) }
 }
@@ -457,13 +452,12 @@ fn Trial.compare_regroupings(self) {
       .map(item => json.decode<Heading>(item))
     == headings.filter(heading => heading.status == "rival")
 
-  for Sent { opinion, status, is_curators_move } in @sent {
+  for Sent { opinion, status } in @sent {
     shown = json.decode<Regrouping>(@botanist.get("/regroupings/{opinion.number}").body)
     expect shown.groups == opinion.groups
     expect shown.moves.map(it => Move { specimens: it.specimens, anchor: it.anchor })
       == opinion.moves
-    expect shown.conflicts
-      == if status == "rival" { @conflicts_of(opinion, is_curators_move) } else { [] }
+    expect shown.conflicts == if status == "rival" { @conflicts_of(opinion) } else { [] }
     if status == "rival" {
       preview = json.decode<Preview>(@botanist.get("/regroupings/{opinion.number}/preview").body)
       expect preview.revision == @revisions[@model.now]
@@ -473,8 +467,8 @@ fn Trial.compare_regroupings(self) {
   }
 }
 
-fn Trial.conflicts_of(self, rival: Opinion, by_curator: Bool) -> List<Conflict> {
-  @one_of_each(@model.contested_by(rival, rival.base, by_curator)).map(member => {
+fn Trial.conflicts_of(self, rival: Opinion) -> List<Conflict> {
+  @one_of_each(@model.contested_by(rival, rival.base, by_curator: false)).map(member => {
     sheet = @model.sheet(member)
     drawn_by = @model.latest_clash(rival, sheet, rival.base) else sheet.placed_by
     Conflict { id: @home[member], name: @model.name_of(member), drawn_by }
