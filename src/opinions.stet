@@ -201,7 +201,14 @@ pub fn submit(edit state: State, take regrouping: Regrouping, by_curator: Bool) 
   outcome = apply(edit state, groups, regrouping.moves, by: id)
   prove if is_valid { state.is_valid() }
   spec applied = state
-  state.regroupings.insert(id, Regrouping { ..regrouping, status: :merged, outcome })
+  merged_revision = state.revision
+  state.regroupings.insert(id, Regrouping {
+    ..regrouping,
+    status: :merged,
+    outcome,
+    merged_revision,
+  })
+
   proof stays_named(applied, state)
   prove every dispute: Int {
     state.has_waiting_rival(dispute) == applied.has_waiting_rival(dispute)

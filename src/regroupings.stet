@@ -115,6 +115,7 @@ fn submit(caller: SignedIn<Text>, request: Request, new: NewRegrouping) -> Respo
   database.write(request, caller, (state, tx) => {
     regrouping = Regrouping {
       author: accounts.name_of_caller(tx),
+      author_id: tx.user_id,
       submitted_at: tx.now,
       note: new.note,
       base: new.base,

@@ -107,6 +107,7 @@ pub State is saved_state.Stored {
         and kept.moves == sent.moves
         and kept.base == sent.base
         and kept.author == sent.author
+        and kept.author_id == sent.author_id
         and kept.submitted_at == sent.submitted_at
         and kept.note == sent.note
         and kept.dispute == sent.dispute
@@ -230,6 +231,18 @@ pub State is saved_state.Stored {
       "a specimen stays as protected against moves as it was",
       groupings_are_kept and moves_are_kept,
     )
+
+    origins_are_noted = regroupings.all_changes(before.regroupings, (_, old_row, new_row) => {
+      (none, some(added)) = (old_row, new_row) else return true
+      added.author_id == tx.user_id
+        and (added.status is not :merged or added.merged_revision == revision)
+    })
+
+    kept_origins_noted = tx.keeps_rule(
+      "a regrouping has its sender's account, and the revision that it made",
+      origins_are_noted,
+    )
+    proved require kept_origins_noted
 
     if not tx.skips_proof {
       proved require if before.places_every_specimen() { after.places_every_specimen() }

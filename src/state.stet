@@ -138,7 +138,7 @@ pub data FormerSpecies { name: Spelling?, specimens: List<Text>, ended_by: Int }
 // A botanist's opinion that each of `groups` is a whole species, or else that `moves` should be
 // made. The other list is empty. `base` is the revision that they worked from, and `outcome` is the
 // species that came of it, if it was applied. `dispute` is the one that lasts while it's waiting as
-// a rival.
+// a rival. Those that were saved before there was undo have no `author_id` or `merged_revision`.
 pub data Regrouping {
   author: Text,
   submitted_at: Moment,
@@ -150,6 +150,8 @@ pub data Regrouping {
   decision: Decision? = none,
   outcome: List<SpeciesSummary> = [],
   dispute: Int = unattributed_dispute,
+  author_id: Text? = none,       // since a removed account's name may be given to someone else
+  merged_revision: Int? = none,  // the revision that it made, if it was merged
 }
 
 pub Regrouping is store.Row { removed = ["is_curators_move"] }

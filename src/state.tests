@@ -146,12 +146,14 @@ fn force_split(edit state: State, base: Int, status: Status) {
 fn opinion(id: Int, base: Int, status: Status) -> Regrouping {
   Regrouping {
     author: "ann",
+    author_id: "ann",
     submitted_at: Moment.epoch(),
     note: "",
     base,
     groups: [["b"]],
     status,
     dispute: id,
+    merged_revision: if status is :merged { 4 } else { none },
   }
 }
 
@@ -369,6 +371,21 @@ test "a rival opinion is kept until the curator settles it, once" {
   expect broken_by(state => state.regroupings.remove(1)).contains("settles")
 }
 
+test "a regrouping has its sender's account, and the revision that it made" {
+  merged = opinion(2, 3, :merged)
+  wrong = each(
+    Regrouping { ..merged, author_id: "bo" },
+    Regrouping { ..merged, author_id: none },
+    Regrouping { ..merged, merged_revision: 5 },
+    Regrouping { ..merged, merged_revision: none },
+  )
+
+  expect broken_by(state => {
+    _ = regroup.redraw(edit state, [["b"]], by: 2)
+    state.regroupings.insert(2, wrong)
+  }).contains("its sender's account")
+}
+
 test "an opinion stays as it was sent" {
   rejected = opinion(1, 0, :rejected)
   rewritten = each(
@@ -376,6 +393,7 @@ test "an opinion stays as it was sent" {
     Regrouping { ..rejected, moves: [Move { specimens: ["b"], anchor: "c" }] },
     Regrouping { ..rejected, base: 1 },
     Regrouping { ..rejected, author: "bo" },
+    Regrouping { ..rejected, author_id: "bo" },
     Regrouping { ..rejected, submitted_at: Moment.epoch() + 1s },
     Regrouping { ..rejected, note: "withdrawn" },
     Regrouping { ..rejected, dispute: 2 },
