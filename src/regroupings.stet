@@ -11,11 +11,13 @@ import ./paging { default_page_size, PageSize }
 import ./state {
   curator_role, database, Decision, Move, Regrouping, Remark, SpeciesSummary, State, Status,
 }
+import ./undo
 
 pub fn add_routes(edit router: http.Router<Text>) {
   router.read("GET /regroupings", list)
   router.read("GET /regroupings/:id", show)
   router.write("POST /regroupings", submit)
+  router.write("POST /regroupings/:id/undo", take_back)
   router.read("GET /regroupings/:id/preview", preview)
   router.write("POST /regroupings/:id/accept", accept)
   router.write("POST /regroupings/:id/reject", reject)
@@ -125,8 +127,28 @@ fn submit(caller: SignedIn<Text>, request: Request, new: NewRegrouping) -> Respo
 
     moves.check_barcodes(state, regrouping.moves)
     id = opinions.submit(edit state, regrouping, by_curator: tx.role >= curator_role)
-    view = regrouping_view(state, id)
-    http.json_of(if view.status is :rival { 202 } else { 201 }, view)
+    submitted(state, id)
+  })
+}
+
+fn submitted(state: State, id: Int) -> Response {
+  view = regrouping_view(state, id)
+  http.json_of(if view.status is :rival { 202 } else { 201 }, view)
+}
+
+data Undoing is Json { note: Remark = "" }
+
+fn take_back(caller: SignedIn<Text>, request: Request, id: Int, given: Undoing) -> Response {
+  database.write(request, caller, (state, tx) => {
+    undo_id = undo.submit(edit state, id, undo.Request {
+      account: tx.user_id,
+      name: accounts.name_of_caller(tx),
+      is_curator: tx.role >= curator_role,
+      sent_at: tx.now,
+      note: given.note,
+    })
+
+    submitted(state, undo_id)
   })
 }
 

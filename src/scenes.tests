@@ -103,6 +103,8 @@ pub fn reject(client: TestClient, id: Int) -> Reply {
   client.post("/regroupings/{id}/reject", `{}`)
 }
 
+pub fn undo(client: TestClient, id: Int) -> Reply { client.post("/regroupings/{id}/undo", `{}`) }
+
 // Describes every species by its specimens, as in "a b | c (disputed)".
 pub fn groupings(client: TestClient) -> Text {
   var described = List<Text>()

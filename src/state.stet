@@ -134,6 +134,11 @@ pub spec fn State.has_waiting_rival(self, dispute: Int) -> Bool {
 // A species' id always means the same group. A regrouping that changes it gives new ids to the
 // results, and leaves this record of what it was.
 pub data FormerSpecies { name: Spelling?, specimens: List<Text>, ended_by: Int }
+pub data FormerSpeciesIndexes { ended_by: store.Index<Int> }
+
+pub FormerSpeciesIndexes is store.Indexes<Int, FormerSpecies> {
+  fn add_keys(edit self, _id: Int, former: FormerSpecies) { @ended_by.add(former.ended_by) }
+}
 
 // A botanist's opinion that each of `groups` is a whole species, or else that `moves` should be
 // made. The other list is empty. `base` is the revision that they worked from, and `outcome` is the
@@ -231,7 +236,8 @@ pub type State {
   // by barcode
   pub specimens: store.Table<Text, Specimen, store.InMemory, SpecimenIndexes> = store.Table(),
   pub species: store.Table<Int, Species> = store.Table(),
-  pub former_species: store.Table<Int, FormerSpecies> = store.Table(),
+  pub former_species: store.Table<Int, FormerSpecies, store.InMemory, FormerSpeciesIndexes> =
+    store.Table(),
   pub last_species_id: Int = 0,
   pub names: store.Table<Text, Name, store.InMemory, NameIndexes> = store.Table(),  // by `key_of`
   // Has (a name's key, a barcode) if the specimen's species has ever gone by that name.

@@ -1,0 +1,44 @@
+// Taking a regrouping back, by submitting the species that it superseded as groups.
+import error
+import ./opinions { Group }
+import ./regroup
+import ./state { Regrouping, Remark, State }
+
+// A request to undo a regrouping, and the account that it came from.
+pub data Request { account: Text, name: Text, is_curator: Bool, sent_at: Moment, note: Remark }
+
+// Submits the undo of regrouping `id`, and returns the undo's own id. It's based on the revision
+// that the original made, so it's kept as a rival if it would change anyone's later work.
+pub fn submit(edit state: State, id: Int, request: Request) -> Int {
+  original = error.found(state.regroupings.get(id))
+  if not request.is_curator and original.author_id != request.account {
+    fail error.forbidden("Only its author or the curator may undo a regrouping.")
+  }
+
+  if original.status is not :merged {
+    fail error.conflict("Only a merged regrouping can be undone.", code: "not_merged")
+  }
+
+  undo = Regrouping {
+    author: request.name,
+    author_id: request.account,
+    submitted_at: request.sent_at,
+    note: request.note,
+    base: original.merged_revision else (original.base + 1),
+    groups: superseded_by(state, id),
+  }
+
+  // The size comes first, since `groups_for` visits every species that the groups draw on.
+  regroup.check_reach(state, undo)
+  if regroup.species_ended_by(state, opinions.groups_for(state, undo)).is_empty() {
+    fail error.conflict("There's nothing to put back.", code: "nothing_to_undo")
+  }
+
+  opinions.submit(edit state, undo, request.is_curator)
+}
+
+// Returns the specimens of each species that regrouping `id` ended, in the order of their ids.
+fn superseded_by(state: State, id: Int) -> List<List<Text>> {
+  ended = state.former_species.all_with_key(it => it.ended_by, id).keys()
+  opinions.spell_out(state, ended.map(species => Group { species: [species] }))
+}
