@@ -86,3 +86,10 @@ fn remove_botanist(curator: Staff<Text>, request: Request, id: Str) -> Response 
 pub fn name_of_caller(tx: Tx) -> Text {
   tx.members.get(tx.user_id)?.name else panic("a signed-in caller's change has their account")
 }
+
+// Returns when an account was made, in whole milliseconds as `tx.now` is. The library's id for it
+// is a letter, and then that time in microseconds as 14 hex digits.
+pub fn made_at(id: Str) -> Moment {
+  micros = id.slice(1, 15)?.parse_digits(16) else panic("an account's id shows when it was made")
+  Moment.from_ms(Int(micros) / 1_000)
+}

@@ -67,6 +67,10 @@ def regroup(groups, status, base=None):
     return call("POST", "/regroupings", {"base": base, "groups": groups}, status)
 
 
+def undo(id, status):
+    return call("POST", f"/regroupings/{id}/undo", {}, status)
+
+
 def move(moves, status, base=None):
     """Each of `moves` is some barcodes, and the one that they're to join."""
     if base is None:

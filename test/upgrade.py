@@ -4,7 +4,7 @@ import shutil
 from pathlib import Path
 from urllib.parse import quote
 
-from client import call, log_in, move, regroup, restart, start
+from client import call, log_in, move, regroup, restart, start, undo
 
 
 def disputed():
@@ -103,9 +103,50 @@ def check_moves():
     move([(["A2"], "B1")], 201, base=7)
 
 
+def species_with(barcode):
+    return call("GET", f"/species/{call('GET', f'/specimens/{barcode}')['species']}")
+
+
+def check_first_undo():
+    """What the first version merged is undone by its author."""
+    log_in("ann")
+    assert undo(5, 202)["groups"] == [["C1", "C2", "C3"]]
+    undo(7, 403)
+
+
+def check_undo():
+    """Regroupings that were saved without their account or revision are undone like any others."""
+    log_in("bob")
+    undo(1, 403)
+    log_in("ann")
+    assert undo(1, 201)["base"] == 7
+    for barcodes, name, synonyms in [(["A1", "A2"], "Poa alba", []), (["B1", "B2", "B3"], "Poa dura", ["Poa bella"])]:
+        species = species_with(barcodes[0])
+        assert (species["specimens"], species["name"], species["synonyms"]) == (barcodes, name, synonyms)
+
+    # Bob's earlier move is no conflict, and E3, which was filed since, stays behind.
+    assert undo(3, 201)["base"] == 13
+    assert species_with("D1")["specimens"] == ["D1", "D2", "D3", "F2"]
+    assert species_with("E1")["specimens"] == ["E1", "E2"]
+
+    # His later group is a conflict. H1 wasn't filed since, so accepting the undo divides his species.
+    rival = undo(4, 202)
+    assert (rival["base"], [it["drawn_by"] for it in rival["conflicts"]]) == (17, [5])
+    log_in("cora")
+    call("POST", f"/regroupings/{rival['id']}/accept", {"base": rival["revision"]})
+    assert species_with("G1")["specimens"] == ["G1", "G2"]
+
+    log_in("cyd")
+    undo(6, 403)
+    undo(7, 201)
+    log_in("cora")
+    undo(6, 201)
+
+
 for version, checks in [
-    ("version1", [check_disputes, check_names, check_curators, check_first_groups]),
+    ("version1", [check_disputes, check_first_undo, check_names, check_curators, check_first_groups]),
     ("version2", [check_moves]),
+    ("version3", [check_undo]),
 ]:
     shutil.copytree(Path(__file__).parent / version, "data", ignore=shutil.ignore_patterns("*.py"))
     server = start()

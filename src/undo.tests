@@ -1,0 +1,128 @@
+// Undo, tried on generated histories. These tests ask what happens to the species and to people's
+// work, and know nothing of how a clash is found.
+import ./checklist { NewSpecimen }
+import ./state { Barcode, Move }
+
+type Pick = Int where 0 <= it <= 7
+type Picks = List<Pick> where 1 <= it.size <= 3
+type Action = move(Pick, Pick) | group(Picks) | file(beside: Pick?) | other_change | undo(Pick)
+data Step { action: Action, behind: Pick }
+type History = List<Step> where it.size <= 10
+
+const by_curator = Request {
+  account: "cora",
+  name: "cora",
+  is_curator: true,
+  sent_at: Moment.epoch(),
+  note: "",
+}
+
+// The checklist just before a regrouping was merged, and just after.
+data Merge { id: Int, before: State, after: State }
+
+fn State.barcodes(self) -> List<Text> { @specimens.all().keys() }
+
+fn State.pick(self, pick: Pick) -> Barcode { @barcodes()[pick % @specimens.size()] }
+
+fn State.species_around(self, barcode: Str) -> List<Text> { @members(@specimen(barcode).species) }
+
+fn State.status(self, id: Int) -> Text { @regroupings.get(id)?.status.name else "none" }
+
+// Returns the undo's id, or none if it's refused.
+fn try_undo(edit state: State, id: Int) -> Int? {
+  submit(edit state, id, by_curator) catch error.Error { status: 404 | 409, .. } { return none }
+}
+
+fn file(edit state: State, beside: Pick?) {
+  batch = [NewSpecimen { barcode: "s{state.specimens.size()}" }]
+  if beside is some(pick) {
+    checklist.file_specimens(edit state, state.specimen(state.pick(pick)).species, batch)
+  } else {
+    _ = checklist.found_species(edit state, batch)
+  }
+}
+
+// Returns the id of the regrouping that the step submitted, if any.
+fn take_step(edit state: State, step: Step) -> Int? {
+  base = max(state.revision - step.behind % 4, 0)
+  var sent = Regrouping { author: "ann", submitted_at: Moment.epoch(), note: "", base, groups: [] }
+  match step.action {
+    :move(one, other) => {
+      if state.pick(one) == state.pick(other) { return none }
+      sent.moves = [Move { specimens: [state.pick(one)], anchor: state.pick(other) }]
+    }
+    :group(picks) => sent.groups = [Set.of(picks.map<Text>(it => state.pick(it))).keys()]
+    :file(beside) => {
+      file(edit state, beside)
+      return none
+    }
+    :other_change => {
+      state.revision += 1  // as when a name is corrected, which leaves no trace of when
+      return none
+    }
+    :undo(pick) => return try_undo(edit state, state.regroupings.size() - pick % 3)
+  }
+
+  opinions.submit(edit state, sent, by_curator: true)
+}
+
+// Begins with three species of two specimens each.
+fn play(history: History) -> (State, List<Merge>) {
+  var state = State {}, merges = List<Merge>()
+  for first in [0, 2, 4] {
+    file(edit state, beside: none)
+    file(edit state, beside: first)
+  }
+
+  for step in history {
+    before = copy state
+    id = take_step(edit state, step) else continue
+    if state.status(id) == "merged" { merges.push(Merge { id, before, after: copy state }) }
+  }
+
+  (state, merges)
+}
+
+test "an undo brings back just what was superseded, and nothing that was done since is lost" (
+  history: History,
+) {
+  (state, merges) = play(history)
+  for at, Merge { id, before, after } in merges {
+    var undone = copy state
+    undo = try_undo(edit undone, id) else continue
+    expect undone.regroupings.get(id) == state.regroupings.get(id)
+    if undone.status(undo) == "rival" {
+      expect at < merges.size - 1
+      expect state.barcodes().all(it => undone.species_around(it) == state.species_around(it))
+      continue
+    }
+
+    for barcode in before.barcodes() {
+      was_superseded = not after.species.has(before.specimen(barcode).species)
+      expected = (if was_superseded { before } else { state }).species_around(barcode)
+      expect undone.species_around(barcode).filter(it => before.specimens.has(it))
+        == expected.filter(it => before.specimens.has(it))
+    }
+
+    for later in merges[at + 1..] {
+      regrouping = state.regroupings.get(later.id) else panic("it was saved")
+      expect regrouping.listed().all(it => undone.species_around(it) == state.species_around(it))
+    }
+  }
+}
+
+test "a regrouping that was saved without its revision is undone alike, or else isn't merged" (
+  history: History,
+) {
+  (state, merges) = play(history)
+  for Merge { id, after, .. } in merges {
+    var undone = copy state, older = copy state
+    expect older.regroupings.update(id, it => it.merged_revision = none)
+    recovered = recover_revision(older, id, older.regroupings.get(id) else panic("it was saved"))
+    expect recovered <= after.revision
+    if recovered < after.revision {
+      expect try_undo(edit undone, id).map(it => undone.status(it)) != "merged"
+      expect try_undo(edit older, id).map(it => older.status(it)) != "merged"
+    }
+  }
+}

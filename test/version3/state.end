@@ -1,0 +1,2 @@
+
+894439581 17210 44 2 5050

@@ -1,0 +1,1 @@
+;ЌhSУ7Нл—§IXokёРвЎНвѓФnдд®‘
