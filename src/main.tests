@@ -1106,9 +1106,9 @@ test "the server agrees with a plain model" (has_dispute: Bool, steps: Steps) wi
   })
 }
 
-type Regroupings = List<trial.Regrouper> where it.size <= 12
+type Regroupings = List<trial.Regrouper> where it.size <= 18
 
-test "the server agrees with the model over a run of moves and groups" (sent: Regroupings)
+test "the server agrees with the model over a run of moves, groups and undos" (sent: Regroupings)
     with scenarios {
   set_time_limit(5m)
   with_server(() => {

@@ -111,6 +111,13 @@ pub fn Model.contested_by(self, opinion: Opinion, seen: Int, by_curator: Bool) -
   protected.map<Text>(sheet => sheet.barcode)
 }
 
+// Returns the species that an opinion would supersede.
+pub fn Model.superseded_by(self, opinion: Opinion) -> List<List<Text>> {
+  after = @applying(opinion)
+  species = Set.of(@sheets.map(sheet => @species_with(sheet.barcode))).keys()
+  species.filter(members => after.species_with(members[0]) != members)
+}
+
 // Returns the number of the last regrouping after step `seen` that an opinion's moves clash with in
 // this sheet's species, which they would change.
 pub fn Model.latest_clash(self, opinion: Opinion, sheet: Sheet, seen: Int) -> Int? {

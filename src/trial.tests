@@ -2,7 +2,7 @@
 import json { Json }
 import server/scenarios { Reply, TestClient, kill, start }
 import ./model { Entry, Model, Move, Opinion }
-import ./scenes { accept, look_up, new_name, refusal, regroup, reject, relabel, send_moves }
+import ./scenes { accept, look_up, new_name, refusal, regroup, reject, relabel, send_moves, undo }
 
 // A Pick chooses among whatever there is by then.
 pub type Pick = Int where 0 <= it <= 7
@@ -30,10 +30,19 @@ pub type Step =
   | moves(first: Refiling, second: Refiling?, steps_behind: Pick, by_curator: Bool)
   | accept(rival: Pick, steps_behind: Pick)
   | reject(rival: Pick)
+  | undo(from_last: Pick, by_curator: Bool)
   | write_label(specimen: Pick, label: Label)
   | crash
 
-data Sent { opinion: Opinion, status: Text }
+// `superseded` has the species that it would have ended when it was sent, in the order of their
+// ids.
+data Sent {
+  opinion: Opinion,
+  status: Text,
+  by_curator: Bool,
+  at: Int,
+  superseded: List<List<Text>>,
+}
 
 type Trial {
   curator: TestClient,
@@ -80,6 +89,8 @@ pub type Regrouper =
   | group(one: Pick, other: Pick, steps_behind: Pick)
   | accept(steps_behind: Pick)
   | reject
+  | undo(from_last: Pick)
+  | file(beside: Pick)
 
 pub fn Regrouper.step(self) -> Step {
   match self {
@@ -92,6 +103,8 @@ pub fn Regrouper.step(self) -> Step {
     }
     :accept(steps_behind) => :accept(0, steps_behind)
     :reject => :reject(0)
+    :undo(from_last) => :undo(from_last % 3, by_curator: false)
+    :file(beside) => :file(beside, :blank)
   }
 }
 
@@ -243,6 +256,7 @@ fn Trial.take_step(edit self, step: Step) {
       @model.settle(opinion)
       @sent[opinion.number - 1].status = "rejected"
     }
+    :undo(from_last, by_curator) => @undo(from_last, by_curator)
     :write_label(pick, kind) => {
       label = @spell(kind, @barcode(pick))
       reply = relabel(@botanist, @barcode(pick), label)
@@ -291,9 +305,32 @@ fn Trial.submit_moves(edit self, refilings: [Refiling], steps_behind: Int, by_cu
   }
 }
 
+fn Trial.undo(edit self, from_last: Int, by_curator: Bool) {
+  client = if by_curator { @curator } else { @botanist }
+  if @sent.is_empty() {
+    expect undo(client, 1).status() == 404
+    return
+  }
+
+  original = @sent[@sent.size - 1 - from_last % @sent.size]
+  reply = undo(client, original.opinion.number)
+  opinion = Opinion { number: @sent.size + 1, groups: original.superseded, base: original.at }
+  if original.by_curator and not by_curator {
+    expect reply.status() == 403
+  } else if original.status != "merged" {
+    expect refusal(reply) == "409 not_merged"
+  } else if @model.superseded_by(opinion).is_empty() {
+    expect refusal(reply) == "409 nothing_to_undo"
+  } else {
+    @compare_submission(reply, opinion, by_curator)
+  }
+}
+
 fn Trial.compare_submission(edit self, reply: Reply, opinion: Opinion, by_curator: Bool) {
+  superseded = @model.superseded_by(opinion).sorted_by(species => @home[species[0]])
   is_merged = @model.submit(opinion, by_curator)
-  @sent.push(Sent { opinion, status: if is_merged { "merged" } else { "rival" } })
+  status = if is_merged { "merged" } else { "rival" }
+  @sent.push(Sent { opinion, status, by_curator, at: @model.now, superseded })
   expect reply.status() == if is_merged { 201 } else { 202 }
   if is_merged { @compare_outcome(reply, opinion) }
 }
@@ -452,7 +489,7 @@ fn Trial.compare_regroupings(self) {
       .map(item => json.decode<Heading>(item))
     == headings.filter(heading => heading.status == "rival")
 
-  for Sent { opinion, status } in @sent {
+  for Sent { opinion, status, .. } in @sent {
     shown = json.decode<Regrouping>(@botanist.get("/regroupings/{opinion.number}").body)
     expect shown.groups == opinion.groups
     expect shown.moves.map(it => Move { specimens: it.specimens, anchor: it.anchor })
