@@ -6,7 +6,7 @@ here end, form and rename as many species and specimens as one can, each with th
 """
 from concurrent.futures import ThreadPoolExecutor
 
-from client import LARGEST_SPECIES, call, file_species, log_in, move, regroup, restart, start
+from client import LARGEST_SPECIES, call, file_species, log_in, move, regroup, restart, start, undo
 
 WAITING_RIVALS = 50
 barcodes = [f"{n:064}" for n in range(2 * LARGEST_SPECIES)]
@@ -52,7 +52,13 @@ try:
     check_species(call("POST", path, acceptance, key="once")["outcome"], 1)
 
     # All of those species end, and their specimens are renamed again.
-    check_species(regroup(groups_of(LARGEST_SPECIES), 201)["outcome"], LARGEST_SPECIES)
+    combined = regroup(groups_of(LARGEST_SPECIES), 201)
+    check_species(combined["outcome"], LARGEST_SPECIES)
+
+    # An undo brings them all back, and undoing that ends them all again.
+    undone = undo(combined["id"], 201)
+    check_species(undone["outcome"], 1)
+    check_species(undo(undone["id"], 201)["outcome"], LARGEST_SPECIES)
 
     server = restart(server)
     check_species(call("GET", "/species")["species"], LARGEST_SPECIES)

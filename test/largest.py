@@ -1,6 +1,6 @@
 #!/usr/bin/env python3
 """Sends the built server the largest requests that its limits allow, and kills it once."""
-from client import LARGEST_SPECIES, call, file_species, log_in, move, regroup, restart, start
+from client import LARGEST_SPECIES, call, file_species, log_in, move, regroup, restart, start, undo
 
 
 def mislabelled():
@@ -78,6 +78,15 @@ try:
     # One barcode, as many times as a body can hold it.
     call("POST", "/species", {"specimens": [{"barcode": "a", "details": "d" * 1_000}]}, 201)
     assert len(move([(["a"] * 830_000, "extra")], 201)["moves"][0]["specimens"]) == 830_000
+
+    # Specimens that were filed since can take an undo past either limit, which saves nothing.
+    for split, limit in [([ours[0], theirs[0]], "One regrouping"), ([ours[1]], "A species")]:
+        made = regroup([{"specimens": [barcode]} for barcode in split], 201)
+        late = {"specimens": [{"barcode": f"late{made['id']}-{n}"} for n in range(2)]}
+        revision = call("POST", f"/species/{made['outcome'][0]['id']}/specimens", late, 201)["revision"]
+        refusal = undo(made["id"], 409)
+        assert refusal["error"] == "too_large" and refusal["message"].startswith(limit)
+        assert call("GET", "/species?limit=1")["revision"] == revision
 
     server.terminate()
     assert server.wait(timeout=30) == 0
