@@ -106,6 +106,20 @@ pub fn submit(edit state: State, take regrouping: Regrouping, by_curator: Bool) 
       and identical(state.specimens, old state.specimens)
   }
 
+  claim if succeeds {
+    (old state).regroupings.row(result) is none
+      and state.regroupings.differs_only_at(old state.regroupings, result)
+      and state.regroupings.row(result) is some(kept)
+      and kept == Regrouping {
+        ..old regrouping,
+        status: kept.status,
+        outcome: kept.outcome,
+        dispute: result,
+        merged_revision: kept.merged_revision,
+      }
+      and if kept.status is :merged { kept.merged_revision == some(state.revision) }
+  }
+
   // It's merged just if nothing contradicts it, and the species are then as it asked.
   claim if succeeds and is_well_formed(old state, old regrouping) {
     whole = groups_for(old state, old regrouping)
@@ -585,6 +599,10 @@ spec fn stand_for(state: State, groups: [List<Text>], sent: [Move]) -> Bool {
 // Returns the whole species that a regrouping would draw, if it were applied now.
 pub fn groups_for(state: State, regrouping: Regrouping) -> List<List<Text>> {
   claim if regrouping.moves.is_empty() { result == with_newcomers(state, regrouping) }
+  claim if regrouping.moves.is_empty() and are_apart(regrouping.groups) {
+    adds_only_newcomers(state, regrouping.groups, result, regrouping.base)
+  }
+
   claim if regrouping.is_consistent() { are_apart(result) }
   claim if are_independent(regrouping.moves) { stand_for(state, result, regrouping.moves) }
 
@@ -592,6 +610,26 @@ pub fn groups_for(state: State, regrouping: Regrouping) -> List<List<Text>> {
     with_newcomers(state, regrouping)
   } else {
     moves.groups_after(state, regrouping.moves)
+  }
+}
+
+// Each of `whole` is the group that was sent, and perhaps specimens of the same species that were
+// filed after `base`.
+pub spec fn adds_only_newcomers(
+  state: State,
+  sent: [List<Text>],
+  whole: [List<Text>],
+  base: Int,
+) -> Bool {
+  whole.size == sent.size and every at, group in sent {
+    every barcode: Text {
+      if group.has(barcode) {
+        whole[at].has(barcode)
+      } else if whole[at].has(barcode) {
+        state.is_filed_since(barcode, base)
+          and any other in group { state.are_together(barcode, other) }
+      }
+    }
   }
 }
 

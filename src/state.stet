@@ -283,6 +283,10 @@ pub spec fn State.are_together(self, one: Text, other: Text) -> Bool {
   @specimens.row(one) is some(specimen) and @holds(specimen.species, other)
 }
 
+pub spec fn State.is_filed_since(self, barcode: Text, revision: Int) -> Bool {
+  @specimens.row(barcode) is some(specimen) and specimen.filed > revision
+}
+
 pub spec fn State.species_with(self, barcode: Text) -> Species? {
   if barcode.size > Size.max_items() { return none }
   specimen = @specimens.row(barcode) else return none

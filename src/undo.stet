@@ -1,9 +1,11 @@
 // Taking a regrouping back, by submitting the species that it superseded as groups.
+part undo_specs
+
 import error
 import ./accounts
 import ./opinions { Group }
 import ./regroup
-import ./state { Regrouping, Remark, State }
+import ./state { are_apart, is_after, lists, Regrouping, Remark, Species, State }
 
 // A request to undo a regrouping, and the account that it came from.
 pub data Request { account: Text, name: Text, is_curator: Bool, sent_at: Moment, note: Remark }
@@ -11,6 +13,41 @@ pub data Request { account: Text, name: Text, is_curator: Bool, sent_at: Moment,
 // Submits the undo of regrouping `id`, and returns the undo's own id. It's based on the revision
 // that the original made, so it's kept as a rival if it would change anyone's later work.
 pub fn submit(edit state: State, id: Int, request: Request) -> Int {
+  claim if succeeds {
+    (old state).regroupings.row(id) is some(original)
+      and original.status is :merged
+      and (request.is_curator or is_author(request, original))
+  }
+
+  // Both stay on record.
+  claim if succeeds {
+    (old state).regroupings.row(result) is none
+      and state.regroupings.differs_only_at(old state.regroupings, result)
+      and state.regroupings.row(result) is some(undo)
+      and undo.author == request.name
+      and undo.note == request.note
+      and undo.moves.is_empty()
+      and if (old state).regroupings.row(id)?.merged_revision is some(made) { undo.base == made }
+  }
+
+  claim if succeeds and (old state).is_valid() and state.regroupings.row(result) is some(undo) {
+    if undo.status is :merged {
+      brings_back(old state, state, id, undo.base)
+    } else {
+      undo.status is :rival
+        and identical(state.specimens, old state.specimens)
+        and meets_protected(old state, undo.groups, undo.base, request.is_curator)
+    }
+  }
+
+  claim if succeeds and state.regroupings.row(result) is some(undo) {
+    spares_later_work(old state, state, undo.base, request.is_curator)
+  }
+
+  claim if succeeds and (old state).is_valid() {
+    state.follows(old state) and state.overrules_nobody(old state, request.is_curator)
+  }
+
   original = error.found(state.regroupings.get(id))
   if not request.is_curator and not is_from_author(request, original) {
     fail error.forbidden("Only its author or the curator may undo a regrouping.")
@@ -31,11 +68,23 @@ pub fn submit(edit state: State, id: Int, request: Request) -> Int {
 
   // The size comes first, since `groups_for` visits every species that the groups draw on.
   regroup.check_reach(state, undo)
-  if regroup.species_ended_by(state, opinions.groups_for(state, undo)).is_empty() {
+  whole = opinions.groups_for(state, undo)
+  if regroup.species_ended_by(state, whole).is_empty() {
     fail error.conflict("There's nothing to put back.", code: "nothing_to_undo")
   }
 
-  opinions.submit(edit state, undo, request.is_curator)
+  spec sent = undo
+  undo_id = opinions.submit(edit state, undo, request.is_curator)
+  proof if regroup.is_regrouped(old state, state, whole) {
+    regrouping_brings_back(old state, state, id, sent.groups, whole, sent.base)
+  }
+
+  prove if (old state).is_valid() and state.regroupings.row(undo_id)?.status != some(:merged) {
+    meets_protected(old state, whole, sent.base, request.is_curator)
+  }
+
+  proof newcomers_meet_nothing(old state, sent.groups, whole, sent.base, request.is_curator)
+  undo_id
 }
 
 fn is_from_author(request: Request, regrouping: Regrouping) -> Bool {
@@ -64,6 +113,8 @@ fn recover_revision(state: State, id: Int, merged: Regrouping) -> Int {
 
 // Returns the specimens of each species that regrouping `id` ended, in the order of their ids.
 fn superseded_by(state: State, id: Int) -> List<List<Text>> {
+  claim if succeeds { are_apart(result) and are_superseded(state, id, result) }
+
   ended = state.former_species.all_with_key(it => it.ended_by, id).keys()
   opinions.spell_out(state, ended.map(species => Group { species: [species] }))
 }
