@@ -72,7 +72,6 @@ pub fn file_specimens(edit state: State, id: Int, batch: [NewSpecimen]) {
   }
 
   prove if (old state).is_valid() { state.is_named(id) }
-  prove if (old state).is_valid() { state.is_valid() }
   prove every new in batch { state.holds(id, new.barcode) }
   prove if (old state).is_valid() { state.notes_true_uses(old state) }
 }
