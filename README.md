@@ -37,6 +37,9 @@ The first start makes the curator's account. The server listens on `HOST` and `P
     # Refiling one sheet is a move. K2 goes back to the species that has K1.
     api /regroupings --json '{"base": 5, "moves": [{"specimens": ["K2"], "with": "K1"}]}'
 
+    # That was regrouping 3, and a slip. Undoing it puts back {K2, K3} and {K1}, under new ids.
+    api /regroupings/3/undo --json '{"note": "wrong sheet"}'
+
 To replace a curator, start the server with a new `CURATOR_NAME`, which no account has had, and its
 `CURATOR_PASSWORD`. The new curator logs in, finds the old one's id with `GET /botanists`, and sends
 `DELETE /botanists/:id`. That ends the old one's sessions, and their decisions and exceptions stay.
@@ -82,6 +85,21 @@ seen it may, even by sending a rejected opinion again. The curator's own rivals 
 A species that a regrouping changes is `superseded`, and the results get new ids. The old id still
 gives its specimens and its `successors`.
 
+### Undoing one
+
+`POST /regroupings/:id/undo` puts back the species that a merged regrouping superseded, whether it had
+`groups` or `moves`. Each is whole again, under a new id. A specimen that was filed since goes with
+its species if all the rest of that goes to one group, and otherwise stays behind.
+
+The undo is a new regrouping of yours, with those species as its `groups`, in the order of their old
+ids, and it can be undone in turn. The original stays `merged`. The undo's `base` is the revision that
+the original made. So it's kept as a `rival` (202) if it would change a species that was drawn after
+that, even by you, or, unless you're the curator, one that is disputed.
+
+It's 404 for an unknown id, and 403 unless you're the regrouping's author or the curator. Then it's
+409 if the regrouping isn't `merged` (`not_merged`), if it superseded no species or the undo would
+change none (`nothing_to_undo`), or if the undo is past the limits on size (`too_large`).
+
 ## Routes
 
 All but /login and /healthz need a token. Bodies are JSON, and `?` marks a field that may be left out.
@@ -95,6 +113,7 @@ All but /login and /healthz need a token. Bodies are JSON, and `?` marks a field
 | `POST /names` | `name`, `published`, `reference`, `citation?`, `eligible?` | Registers a name. It's eligible unless you say not |
 | `GET /names/:name` | | Shows its `status`, `species`, `accepted_name` and `successors` |
 | `POST /regroupings` | `base`, either `moves` or `groups`, `note?` | Refiles, splits and combines |
+| `POST /regroupings/:id/undo` | `note?` | Puts back the species that it superseded, for its author or the curator |
 | `GET /regroupings` | | Lists them. `?status=` is `rival`, `merged`, `accepted` or `rejected` |
 | `GET /regroupings/:id` | | Shows its `groups` and `moves`, one of them empty, and its `outcome` or its `conflicts` |
 | `GET /regroupings/:id/preview` | | Shows the species that accepting a rival would leave |
@@ -147,6 +166,7 @@ an empty checklist, and follow each change from there.
 - What protects a specimen against moves only changes as a regrouping is submitted or settled.
 - No regrouping is removed, or has its groups, moves, base, author, time or note rewritten. Only the
   curator settles a rival, once, and only the curator corrects a name or records an exception.
+- A new regrouping records its sender's account and, if it's merged, the revision that it made.
 
 **Proved of submitting and settling a regrouping** (src/opinions.stet, src/regroup.stet,
 src/moves.stet and src/move_specs.stet):
@@ -169,6 +189,18 @@ src/moves.stet and src/move_specs.stet):
 - Accepting or rejecting a rival ends its own dispute everywhere, and no other rival's own.
 - Once its groups or moves have been read, it isn't refused if its base exists and it's within the
   limits on size. Nor is an acceptance, unless it clashes with a regrouping after its base.
+
+**Proved of an undo** (src/undo.stet and src/undo_specs.stet):
+- Only a merged regrouping is undone, and only by the curator or from its author's account. For one
+  that was saved before there was undo, what's proved is that the caller has the author's name.
+- It's recorded as one new regrouping, with the name and note of whoever asked. The original and all
+  the others stay as they were. Its base is the revision that the original made, if that's on record.
+- If it's merged, each species that the original superseded is whole again, with no other specimens
+  but some that were filed after that base. The older specimens of other species are together exactly
+  if they were before.
+- Otherwise it's a rival, and no specimen moves. That only happens if one of its specimens is in a
+  species that was drawn after its base, or, unless it's the curator's, that is disputed. It never
+  changes such a species.
 
 **Proved of correcting a name** (src/checklist.stet):
 - No name forgets a specimen, unless the reference is said to be mistaken. Then that name's record has
@@ -197,6 +229,9 @@ src/moves.stet and src/move_specs.stet):
   added, which decides ties and what counts as filed since.
 - That filing specimens, correcting a name and rejecting a rival save what was sent, and that valid
   requests for those, or to register a name, are accepted.
+- That a valid undo isn't refused, which refusal another gets, and the order of an undo's groups.
+- For a regrouping that was saved before there was undo, working out the revision that it made, and
+  telling its author from a later account with the same name.
 - The limits on size, the check of the barcodes and ids in `groups`, and what a regrouping's reply
   shows: `outcome`, `conflicts` with their `drawn_by`, and the preview.
 
@@ -207,5 +242,5 @@ for a new route would only be checked.
 
 The main test takes generated steps on both the server and a plain model (src/model.tests), and
 compares species, names, successors, folders, conflicts and previews after each. Other tests cover
-generated histories of moves (src/moves.tests), accounts, simultaneous regroupings, crashes and disk
-faults, and the largest requests (test/largest.py and test/heaviest.py).
+generated histories of moves and undos (src/moves.tests and src/undo.tests), accounts, simultaneous
+regroupings, crashes and disk faults, and the largest requests (test/largest.py and test/heaviest.py).
