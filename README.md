@@ -149,6 +149,10 @@ is made once.
 The proofs take the store's library on trust, and are about calls that don't panic. They start from
 an empty checklist, and follow each change from there.
 
+Below, a regrouping *draws* the species that its groups become, or the species of each `with`. Filing
+draws nothing, so a species that has only been filed isn't protected. A regrouping has *seen* what was
+done up to its `base`, or for an accepted rival, up to the `base` of the acceptance.
+
 **Proved of every route** (src/rules.stet and src/invariants.stet):
 - No specimen is lost, or left outside an accepted species. No name is lost, or given a reference
   specimen that doesn't exist.
@@ -156,14 +160,13 @@ an empty checklist, and follow each change from there.
   exception, or else the oldest eligible one, and there's none only if none is eligible.
 - A species keeps its specimens and gains only newly filed ones, or else it's superseded, and leaves
   an exact list of them that never changes. No id is used twice.
-- A name's record has every specimen whose species goes by it, and gains no others. It only loses any
-  as the curator changes that name's reference specimen.
-- A species is only superseded by a regrouping whose base, or whose acceptance's, is no earlier than
-  its mark as drawn. For moves, that's its mark as drawn by `groups`. While one of its disputes has a
-  rival waiting, only the curator supersedes it. A species that has only been filed has no mark.
-- Wherever a specimen goes, it keeps each dispute until that one's rival is settled, and stays drawn
-  at least as recently against `groups`. A new rival's dispute is its own.
-- What protects a specimen against moves only changes as a regrouping is submitted or settled.
+- A name remembers just the specimens whose species has gone by it. It can only forget them when the
+  curator changes its reference specimen.
+- A species is only superseded by a regrouping that has seen it drawn. Moves only need to have seen the
+  last `groups` that drew it. While it's disputed, only the curator supersedes it.
+- Wherever a specimen goes, it stays as protected against `groups` as it was, and keeps each dispute
+  until the rival that raised it is settled. Each new rival raises a dispute of its own.
+- A specimen's protection against moves only changes when a regrouping is submitted or settled.
 - No regrouping is removed, or has its groups, moves, base, author, time or note rewritten. Only the
   curator settles a rival, once, and only the curator corrects a name or records an exception.
 - A new regrouping records its sender's account and, if it's merged, the revision that it made.
@@ -171,24 +174,23 @@ an empty checklist, and follow each change from there.
 **Proved of submitting and settling a regrouping** (src/opinions.stet, src/regroup.stet,
 src/moves.stet and src/move_specs.stet):
 - Its groups have just the specimens that were asked for, and those filed since that go with them.
-- Moves pass the check of their barcodes exactly if all are known, none is in two moves, and no `with`
-  is moved.
-- It's merged exactly when it would change no species that clashes with a later regrouping, or, unless
-  it's the curator's, that is disputed. Otherwise it's kept as a rival, no specimen moves, and just
-  those species get its dispute, which no species had before.
-- Once it's merged or accepted, each group is a whole species, which is marked as drawn, and has just
-  those of its specimens' disputes that still last. The other specimens are together exactly if they
-  were before, and keep their marks. No label changes.
-- Once moves are merged or accepted, their `specimens` are with their `with`, and all others are
-  together exactly if they were before. Just the specimens that they list are marked as listed or
-  moved. The species of each `with` is marked as drawn, and keeps the mark that it had from `groups`.
-- No regrouping parts two specimens that moves listed after its base, or its acceptance's. No move
-  changes a species that `groups` drew after that.
+- Moves are refused for their barcodes exactly if one is unknown, a specimen is in two moves, or a
+  `with` is moved.
+- It's a rival exactly when it would change a species that clashes with a later regrouping, or a
+  botanist's would change one that's disputed. Then no specimen moves, and just those species get its
+  dispute. Otherwise it's merged.
+- Once groups are merged or accepted, each is a whole species, with just the open disputes that its
+  specimens had. Once moves are, their `specimens` are with their `with`. Either way, all other
+  specimens are together exactly if they were before, and no label changes.
+- A merged or accepted regrouping protects what it drew, and the specimens that its moves listed, as
+  [Regrouping](#regrouping) describes. So no regrouping parts two specimens that unseen moves listed,
+  and no move changes a species that unseen `groups` drew.
 - If two botanists' moves would each merge alone, and neither moves a specimen that the other lists,
   then both merge, in either order and with the same grouping, unless one is refused for its size.
-- Accepting or rejecting a rival ends its own dispute everywhere, and no other rival's own.
-- Once its groups or moves have been read, it isn't refused if its base exists and it's within the
-  limits on size. Nor is an acceptance, unless it clashes with a regrouping after its base.
+- Accepting or rejecting a rival ends its dispute everywhere, and no other rival's.
+- The checklist's rules don't refuse valid groups or moves whose base exists, within the limits on
+  size. Nor do they refuse to accept such a rival, unless it clashes with a regrouping that the curator
+  hasn't seen. The server may still refuse a very large change, as below.
 
 **Proved of an undo** (src/undo.stet and src/undo_specs.stet):
 - Only a merged regrouping is undone, and only by the curator or from its author's account. For one
@@ -198,17 +200,17 @@ src/moves.stet and src/move_specs.stet):
 - If it's merged, each species that the original superseded is whole again, with no other specimens
   but some that were filed after that base. The older specimens of other species are together exactly
   if they were before.
-- Otherwise it's a rival, and no specimen moves. That only happens if one of its specimens is in a
-  species that was drawn after its base, or, unless it's the curator's, that is disputed. It never
-  changes such a species.
+- It changes no species that was drawn after its base, and a botanist's changes none that's disputed.
+  It's only kept as a rival if one of its specimens is in such a species, and then no specimen moves.
+  That accepting this rival brings back the original's species is only tested.
 
 **Proved of correcting a name** (src/checklist.stet):
-- No name forgets a specimen, unless the reference is said to be mistaken. Then that name's record has
+- No name forgets a specimen, unless the reference is said to be mistaken. Then that name remembers
   just the specimens that go by it now, and the other names forget nothing.
 
 **Proved of the lookups** (src/state.stet, src/names.stet, src/specimens.stet and src/folders.stet):
-- Each saved name is reached by its own spelling. A spelling that isn't a name's own reaches the first
-  to be registered of those that count as the same, if there are any, and then can't be registered.
+- Each saved name is reached by its own spelling. Another spelling of it reaches it too, and can't be
+  registered. If older data has several such names, that spelling reaches the first to be registered.
 - A name is shown in the species that holds its reference specimen, with that species' name. An
   accepted species is shown with just its specimens and synonyms, and as `disputed` exactly if one of
   its disputes has a rival waiting. Neither lookup is refused for a name or an id that exists.
@@ -219,8 +221,10 @@ src/moves.stet and src/move_specs.stet):
 
 **Where the proofs stop,** so that these are only tested:
 - Reading a request, passing its values to the functions above, and writing their answers as JSON.
-  That includes whether a path can reach every name.
-- That the largest regroupings fit the server's limits on time, memory and the size of a change.
+  That includes whether a path can reach every name, and telling an undo who its caller is and whether
+  they're the curator.
+- That the largest regroupings fit the server's limits on time, memory and the size of a change. With
+  hundreds of rivals waiting over their species, they may not, and get 413.
 - Who may remove an account, and that this ends its sessions.
 - Opening the data of an earlier version (test/upgrade.py).
 - That the pages of a list leave nothing out.
@@ -231,14 +235,15 @@ src/moves.stet and src/move_specs.stet):
   requests for those, or to register a name, are accepted.
 - That a valid undo isn't refused, which refusal another gets, and the order of an undo's groups.
 - For a regrouping that was saved before there was undo, working out the revision that it made, and
-  telling its author from a later account with the same name.
+  telling its author from a later account with the same name. That revision can come out too early, so
+  that older specimens count as filed since ([REVIEWS.md](REVIEWS.md)).
 - The limits on size, the check of the barcodes and ids in `groups`, and what a regrouping's reply
   shows: `outcome`, `conflicts` with their `drawn_by`, and the preview.
 
 The store also checks most of the rules for every route on each change, and saves nothing if one
-fails. src/state.tests breaks each of those checks on purpose. That a regrouping sets its marks, keeps
-those against moves and respects an unseen move is proved of today's routes by the claims above, and
-for a new route would only be checked.
+fails. src/state.tests breaks each of those checks on purpose. Three things are proved of today's
+routes, but for a new route would only be checked: that a regrouping protects what it drew, keeps
+specimens protected against moves, and respects an unseen move.
 
 The main test takes generated steps on both the server and a plain model (src/model.tests), and
 compares species, names, successors, folders, conflicts and previews after each. Other tests cover
