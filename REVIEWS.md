@@ -73,3 +73,72 @@ Each is as NOTES.md says, and was seen on the built server.
 - A data file cut short. After a clean stop the server refuses it, and after a kill it logs the loss.
 
 README.md's section on proofs was checked against the claims, and is corrected in the next commit.
+
+## 2027-01-08, of 030eb2b (a second look at the same code)
+
+This one looked at names, labels, accounts, storage and scale. It found one minor bug, which needs
+data from the first version. The two bugs above are still open. Examples begin from the ticket's three
+species at revision 6, unless they file their own.
+
+### Bug
+
+**A folder can be listed for a label that the server refuses to record.** It needs an accepted name
+that was saved before invisible characters were refused (f72804e).
+
+1. On a build of 7f1e1fe, file K1 with the label "Quercus robur". Register `"Quercus ro\u00adbur"` on
+   it, with a soft hyphen, as when a name is pasted from a PDF.
+2. Start today's build on that data. `GET /relabelling` lists K1, with that `accepted_name`.
+3. Send that very text to `PUT /specimens/K1/label`.
+
+- Right: 200, and K1 leaves the list, since its folder now has its species' accepted name (rule 6).
+- Seen: 400, "can't have an invisible character". The label "Quercus robur" gets 200, but K1 stays
+  listed, with a `label` and an `accepted_name` that look the same. The curator can get round it by
+  making the name ineligible and registering the plain spelling.
+
+A saved name such as "Poa alba;.." from that version also gets 400 when it's looked up by its own
+spelling, though it's found if a space is added.
+
+### For the owner to decide
+
+Each was seen on the built server, and is allowed by README.md and NOTES.md, or not mentioned there.
+
+- **Should a slip that has been put right stay in a name's successors?** "Poa nova" is registered on B3
+  with the year 1190, and the curator corrects that to 1910. Once B3 is split off, the name has
+  {B1, B2} as a successor too. `mistaken` only applies to a wrong reference. The order of entry does the
+  same: if a species' synonym is registered just before its older name, the synonym has every part of
+  a later split as a successor, and if just after, only its own.
+- **Should the curator be able to correct a name's capitals?** Once "Poa Dura" is registered, the list
+  asks for that on folders. NOTES.md's cure for a misspelling fails, since "Poa dura" gets 409
+  `name_taken` even after the first is made ineligible.
+- **Should a regrouping that was sent twice be harder to undo?** Ann sends the move of B2 with A1
+  twice, with no `Idempotency-Key`, and both get 201. Undoing the second gets 409 `nothing_to_undo`.
+  Undoing the first is a rival, and disputes {A1, A2, B2}, though nothing has changed since.
+- **Is a species that was filed apart, and then combined, just "filed since"?** {D1, D2} is filed, and
+  Bob combines it with {A1, A2} from base 7. Ann's group {A1, A2} from base 6 gets 201 `merged`, but the
+  species still has all four, and the curator never sees that they differ. Bob's undo is then a rival.
+- **Should an acceptance be refused if names have changed since the preview?** A rival's preview at
+  revision 7 shows {B2, B3} with no name. "Poa vetus" is registered on B3, and accepting from base 7 gets
+  200 and makes a species of that name. A specimen that's filed in between can join it too.
+- **Should marks that look alike make different names?** With "Poa dura L'Hér." registered, the same
+  with a curly apostrophe gets 404, and a folder so labelled is listed. Such pairs can both be
+  registered, as can "Capsella bursa-pastoris" with each of three kinds of hyphen.
+- **Is the cost of a move in a large species acceptable?** Moving one sheet between two species of
+  19,000 takes a quarter of a second, and keeps about 2 MB of memory for good. With two species of
+  5,000 and `STET_MEMORY` at 512 MiB, the 854th such move got 507.
+- **Should `/healthz` fail when nothing can be saved?** It answered 200 while filing got 507 at a limit
+  on file size, and 503 after the data folder was removed or replaced. When the folder was swapped for a
+  backup under the running server, one more filing got 201 first, and wasn't there after a restart.
+
+### What else was tried, and was right
+
+- 4,000 random steps against a separate model of partial dates, ties, corrections, mistaken references,
+  exceptions, other spellings, successors and the paged list of folders, with a kill in each run.
+- Fifteen stops and kills under eight writers. All 3,843 finished rounds of filing, naming, splitting
+  and labelling were there afterward. Acceptances raced with rejections, and eight registrations of one
+  name raced, and just one won each time.
+- A million specimens with 30,000 names: paging, the largest regroupings while others previewed and
+  labelled, 40 moves at once, and a restart after a kill (4 seconds).
+- Odd `PATCH` bodies, queries, labels and account names. Sessions after a new password, a logout and a
+  kill. Starting with a botanist's or a removed curator's name as `CURATOR_NAME`.
+- A second server on the same data (refused), data reached through a link, and a data file that
+  couldn't grow (just the acknowledged batches were kept).
