@@ -1075,6 +1075,53 @@ test "of an undo and a regrouping that arrive together, neither overrules the ot
   })
 }
 
+test "a name whose year was mistaken begins its history again, if the curator says so"
+    with scenarios {
+  with_grasses((cora, ann, _, _) => {
+    (correction, inherited, successors) = each(
+      (`{"published":"1910","mistaken":true}`, 1, "4 Poa nova"),
+      (`{"published":"1910"}`, 3, "4 Poa nova, 5 Poa bella"),
+    )
+
+    _ = ann.post("/names", new_name("Poa nova", "1190", "B3"))
+    expect ann.patch("/names/Poa%20nova", correction).status() == 403
+    corrected = cora.patch("/names/Poa%20nova", correction)
+    expect corrected.status() == 200 and corrected.text_at("status") == "synonym"
+    expect species_at(corrected, "successors") == "2 Poa bella"
+    expect corrected.int_at("successors.0.inherited") == inherited
+
+    _ = regroup(ann, "B3")
+    expect successors_of(ann, "Poa nova") == successors
+    kill()
+    start([])
+    expect successors_of(ann, "Poa nova") == successors
+    expect successors_of(ann, "Poa bella") == "4 Poa nova, 5 Poa bella"
+  })
+}
+
+fn successors_of(client: TestClient, name: Str) -> Text {
+  species_at(look_up(client, name), "successors")
+}
+
+test "a name can be mistaken with nothing to correct, and no other forgets" with scenarios {
+  with_grasses((cora, ann, _, _) => {
+    _ = ann.post("/species", accession("D1 D2 D3"))
+    _ = ann.post("/names", new_name("Poa nova", "1900", "D3"))
+    _ = ann.post("/names", new_name("Poa dura", "1830", "D1"))
+    _ = regroup(ann, "D3")
+    both = "5 Poa nova, 6 Poa dura"
+    expect successors_of(ann, "Poa nova") == both and successors_of(ann, "Poa dura") == both
+
+    expect cora.patch("/names/Poa%20nova", `{"mistaken":true}`).status() == 200
+    expect successors_of(ann, "Poa nova") == "5 Poa nova" and successors_of(ann, "Poa dura") == both
+    expect species_at(ann.get("/species/4"), "successors") == both
+
+    expect cora.patch("/names/Poa%20dura", `{"reference":"D1","mistaken":true}`).status() == 200
+    expect look_up(ann, "Poa dura").json_at("successors")
+      == `[{"id":6,"name":"Poa dura","inherited":2}]`
+  })
+}
+
 test "a folder is listed until its label is its species' accepted name" with scenarios {
   with_checklist((_, ann, _) => {
     _ = ann.post("/species/2/specimens", `{"specimens":[{"barcode":"z","label":"MEDIA"}]}`)
