@@ -22,6 +22,7 @@ pub type Step =
   | file(beside: Pick?, label: Label)
   | register(reference: Pick, date: Pick, is_eligible: Bool)
   | correct(name: Pick, reference: Pick, date: Pick, is_eligible: Bool, is_mistaken: Bool)
+  | call_mistaken(name: Pick)
   | toggle_exception(name: Pick)
   | submit(slots: [Slot; 8], steps_behind: Pick, by_curator: Bool)
   | combine(one: Pick, other: Pick, steps_behind: Pick)
@@ -187,20 +188,17 @@ fn Trial.take_step(edit self, step: Step) {
         .put("published", published)
         .put("eligible", is_eligible)
         .put("mistaken", is_mistaken)
-      expected = if is_mistaken and reference == entry.reference {
-        400
-      } else if not is_eligible and entry.excepted_at is not none {
-        409
-      } else {
-        200
-      }
-
+      expected = if not is_eligible and entry.excepted_at is not none { 409 } else { 200 }
       status = @curator.patch(path, facts.finish()).status()
       expect status == expected
       if status == 200 {
         entry = Entry { ..entry, reference, published, is_eligible }
         if is_mistaken { @model.forget(copy entry.spelling) }
       }
+    }
+    :call_mistaken(name) => {
+      expect @curator.patch(@path_of(name), `{"mistaken":true}`).status() == 200
+      @model.forget(copy @model.entries[name % @model.entries.size].spelling)
     }
     :toggle_exception(name) => {
       path = "{@path_of(name)}/exception"
