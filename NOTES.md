@@ -21,8 +21,8 @@
 7. Only the curator settles rival opinions, corrects names and records exceptions.
 8. A species is disputed exactly while a rival that raised one of its disputes is waiting, and
    meanwhile only the curator regroups it.
-9. No saved name is lost or put out of reach, and a name forgets specimens only when the curator says
-   that its reference was mistaken.
+9. No saved name is lost or put out of reach, and a name forgets specimens only when the curator sends
+   `mistaken` for that name.
 10. A move takes just its `specimens` elsewhere. All others are together exactly if they were before.
 11. Nobody who hadn't seen a move parts its specimens from their `with`, and no move changes a species
     drawn by `groups` that its sender hadn't seen, unless the curator accepts that.
@@ -44,7 +44,7 @@
 - A species with no eligible name has a null name, and its folders should be blank. An ineligible
   name is reported as a synonym even there.
 - A name's successors are the species of its reference specimen and of every specimen whose species
-  has gone by it here, since any mistaken reference. So a name that has only been a synonym has one.
+  has gone by it here, since it was last `mistaken`. So a name that has only been a synonym has one.
 - Two groupings are incompatible when they have groups that share a specimen without being the same.
   So if two botanists each add a different specimen to one species by `groups`, neither having seen
   the other's work, the second is kept as a rival. By `moves`, both are merged.

@@ -133,11 +133,14 @@ These are for the curator alone:
 | `PATCH /names/:name` | Any of `published`, `reference`, `citation`, `eligible`, `mistaken` | Corrects a name |
 | `POST /botanists` | `name`, `password` | Adds an account. `GET` lists them, and `DELETE /botanists/:id` removes one |
 
-A name that gets a new `reference` keeps its history, so its old species stays among its successors.
-If the old one was a slip, send `"mistaken": true` too. The name then forgets every specimen that has
-gone by it, and begins again from the corrected checklist. **Its true history goes as well, and can't
-be brought back.** Other names and superseded species keep theirs. It's 400 unless `reference` differs
-from the current one.
+Register a species' oldest name first. A synonym that's registered before it is the accepted name for
+a moment, and so has every part of a later split among its successors.
+
+A corrected name keeps its history, so the specimens that went by it still count for its successors.
+If they did so through a slip, such as a wrong reference or year, or that order of entry, send
+`"mistaken": true`, alone or with any correction. The name then forgets every specimen that has gone by
+it, and begins again from the corrected checklist. **Its true history goes as well, and can't be
+brought back.** Other names and superseded species keep theirs.
 
 The lists of species, regroupings and folders take `?limit=` (100, or up to 1,000) and `?from=`, which
 is the last page's `next`. A page may be short, so go on until `next` is null. An error has an `error`
@@ -161,7 +164,7 @@ done up to its `base`, or for an accepted rival, up to the `base` of the accepta
 - A species keeps its specimens and gains only newly filed ones, or else it's superseded, and leaves
   an exact list of them that never changes. No id is used twice.
 - A name remembers just the specimens whose species has gone by it. It can only forget them when the
-  curator changes its reference specimen.
+  curator marks that name as mistaken.
 - A species is only superseded by a regrouping that has seen it drawn. Moves only need to have seen the
   last `groups` that drew it. While it's disputed, only the curator supersedes it.
 - Wherever a specimen goes, it stays as protected against `groups` as it was, and keeps each dispute
@@ -205,8 +208,8 @@ src/moves.stet and src/move_specs.stet):
   That accepting this rival brings back the original's species is only tested.
 
 **Proved of correcting a name** (src/checklist.stet):
-- No name forgets a specimen, unless the reference is said to be mistaken. Then that name remembers
-  just the specimens that go by it now, and the other names forget nothing.
+- No name forgets a specimen, unless it's said to be mistaken. Then that name remembers just
+  the specimens that go by it now, and the other names forget nothing.
 
 **Proved of the lookups** (src/state.stet, src/names.stet, src/specimens.stet and src/folders.stet):
 - Each saved name is reached by its own spelling. Another spelling of it reaches it too, and can't be

@@ -108,7 +108,7 @@ pub fn register_name(edit state: State, take name: Name) {
 }
 
 // The curator corrects a name's facts, or records or withdraws its exception. `was_mistaken`
-// means that the name never belonged with its old reference specimen.
+// means that specimens have gone by the name through a slip, so its history has to begin again.
 pub fn revise_name(edit state: State, spelling: Str, was_mistaken: Bool, revise: fn(edit Name)) {
   claim if succeeds and (old state).is_valid() { state.follows(old state) }
   claim if not was_mistaken { state.keeps_uses_of(old state) }
@@ -118,22 +118,18 @@ pub fn revise_name(edit state: State, spelling: Str, was_mistaken: Bool, revise:
 
   key = error.found(state.find_name(spelling))
   var name = state.name(key)
-  old_reference = copy name.reference
-  old_species = state.specimen(old_reference).species
+  old_species = state.specimen(name.reference).species
   revise(edit name)
-  if was_mistaken and name.reference == old_reference {
-    fail error.with_field(
-      error.bad_request("A mistaken reference needs a different one."),
-      "reference",
-    )
-  }
-
   if not state.specimens.has(name.reference) { fail unknown_specimen("reference") }
   if name.exception is not none and not name.is_eligible {
     fail error.conflict("Only an eligible name can have an exception.", code: "ineligible")
   }
 
-  if was_mistaken { forget_uses(edit state, key) }
+  if was_mistaken {
+    name.times_mistaken += 1
+    forget_uses(edit state, key)
+  }
+
   spec forgotten = state
   state.revision += 1
   new_species = state.specimen(name.reference).species

@@ -84,12 +84,12 @@ pub spec fn State.is_recorded_by(self, id: Int, former: FormerSpecies) -> Bool {
 }
 
 // A specimen is only put on record as having gone by the name that its species has now. It
-// only comes off that record as the name gets a new reference specimen.
+// only comes off that record as the name is said to be mistaken.
 pub spec fn State.notes_true_uses(self, earlier: State) -> Bool {
   every use: (Text, Text) {
     if earlier.name_uses.row(use) is not none {
       @name_uses.row(use) is not none
-        or @names.row(use.0)?.reference != earlier.names.row(use.0)?.reference
+        or @names.row(use.0)?.times_mistaken != earlier.names.row(use.0)?.times_mistaken
     } else if @name_uses.row(use) is not none {
       @is_in_use(use)
     }

@@ -299,13 +299,12 @@ test "a name keeps its history through any other change of reference" with scena
   })
 }
 
-test "a mistaken reference has to be replaced, or nothing changes" with scenarios {
+test "a mistaken name forgets nothing if its correction is refused" with scenarios {
   with_mistyped_reference((cora, _) => {
+    _ = regroup(cora, "C1")
     before = look_up(cora, "Quercus robur").body
     for (correction, status) in [
-      (`{"mistaken":true}`, 400),
-      (`{"reference":"C2","mistaken":true}`, 400),
-      (`{"published":"1800","mistaken":true}`, 400),
+      (`{"published":"180","mistaken":true}`, 400),
       (`{"reference":"Q1","mistaken":null}`, 400),
       (`{"reference":"Z1","mistaken":true}`, 422),
     ] {

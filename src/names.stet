@@ -104,7 +104,7 @@ fn register(caller: SignedIn<Text>, request: Request, new: NewName) -> Response 
 }
 
 // What the curator may correct. A name's spelling is its identity, so that isn't here.
-// `mistaken` isn't stored, and says why `reference` is changing.
+// `mistaken` has the name forget the specimens that have gone by it.
 data Facts is Json {
   citation: Remark,
   published: Published,

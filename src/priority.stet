@@ -92,7 +92,8 @@ fn Published.order(self) -> Int {
 pub data Exception { reason: Remark, curator: Text, recorded_at: Moment, revision: Int }
 
 // `reference` is the barcode of the name's reference specimen. A name doesn't record its species,
-// which is always that specimen's. `registered` is how many names were registered before it.
+// which is always that specimen's. `registered` is how many names were registered before it. It
+// can only forget specimens in a change that raises `times_mistaken`.
 pub data Name {
   spelling: Spelling,
   citation: Remark,
@@ -101,6 +102,7 @@ pub data Name {
   is_eligible: Bool,
   registered: Int,
   exception: Exception? = none,
+  times_mistaken: Int = 0,
 }
 
 // Returns the accepted name of a species whose specimens are the references of `names`.

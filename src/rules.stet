@@ -163,13 +163,13 @@ pub State is saved_state.Stored {
       after.members(id).all(barcode => name_uses.has((key, barcode)))
     })
 
-    retied = names_with_new_references(before, after)
+    mistaken = names_called_mistaken(before, after)
     uses_are_kept = name_uses.all_changes(before.name_uses, ((key, _), _, new_row) => {
-      new_row is not none or retied.has(key)
+      new_row is not none or mistaken.has(key)
     })
 
     tx.guard_rule(
-      "a name remembers every specimen that went by it, unless its reference changes",
+      "a name remembers every specimen that went by it, unless it's said to be mistaken",
       uses_are_noted and uses_are_kept,
     )
 
@@ -308,10 +308,10 @@ fn transfers_between(before: State, after: State) -> Set<Transfer> {
   transfers
 }
 
-fn names_with_new_references(before: State, after: State) -> Set<Text> {
+fn names_called_mistaken(before: State, after: State) -> Set<Text> {
   var keys = Set<Text>()
   _ = after.names.all_changes(before.names, (key, old_row, new_row) => {
-    if old_row?.reference != new_row?.reference { keys.add(key) }
+    if old_row?.times_mistaken != new_row?.times_mistaken { keys.add(key) }
     true
   })
 

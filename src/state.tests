@@ -108,7 +108,7 @@ test "a name remembers every specimen that went by it" {
   expect broken_by(state => move(edit state, "c", 1)).contains("remembers")
 }
 
-test "a name only forgets as the curator changes its reference" {
+test "a name only forgets as the curator says that it was mistaken" {
   expect broken_by(state => move_rosa(edit state, "c")) == ""
   expect broken_by(state => move_rosa(edit state, "c"), role: 0).contains("only the curator")
 
@@ -118,18 +118,25 @@ test "a name only forgets as the curator changes its reference" {
     state.name_uses.remove(("rosa", "c"))
   }).contains("remembers")
 
-  // c has gone by Rosa too. Neither a new citation nor another name's new reference may erase that.
-  key = each("rosa", "acer")
-  expect broken_after(
+  // c has gone by Rosa too. Neither a plain correction nor another name's mistake may erase that.
+  (spelling, was_mistaken, may_forget) =
+    each(("Rosa", true, true), ("Rosa", false, false), ("Acer", true, false))
+  reference: Barcode = each("a", "b")
+  broken = broken_after(
     state => {
       state.note_use("Rosa", ["c"])
       checklist.register_name(edit state, Name { ..rosa("b"), spelling: "Acer", registered: 1 })
     },
     state => {
-      expect state.names.update(key, name => name = Name { ..name, citation: "L.", reference: "a" })
+      checklist.revise_name(edit state, spelling, was_mistaken, name => {
+        name = Name { ..name, citation: "L.", reference }
+      })
+
       state.name_uses.remove(("rosa", "c"))
     },
-  ).contains("remembers")
+  )
+
+  expect if may_forget { broken == "" } else { broken.contains("remembers") }
 }
 
 fn move_rosa(edit state: State, reference: Barcode) {
