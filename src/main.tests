@@ -1041,6 +1041,20 @@ test "an undo keeps what was merged between the original's base and the original
   })
 }
 
+test "a specimen that was filed between the original's base and the original wasn't filed since"
+    with scenarios {
+  with_grasses((cora, ann, bob, cyd) => {
+    _ = regroup(cyd, "C2")
+    _ = cyd.post("/species", accession("H1 H2"))
+    _ = regroup(ann, "B3", base: 6)
+    for groups in ["A1 A2 B1 B2 B3", "A1 A2 | B1 B2 H1 H2 | B3"] { _ = regroup(bob, groups) }
+    rival = undo(ann, 2)
+    expect rival.status() == 202 and rival.int_at("base") == 9
+    expect accept(cora, 5, base: 11).status() == 200
+    expect groupings(ann) == "A1 A2 | B1 B2 B3 | C1 | C2 | H1 H2"
+  })
+}
+
 test "while a species is disputed, only the curator's undo of it is merged" with scenarios {
   with_dispute((cora, ann, _) => {
     expect conflicts(ann, undo(ann, 1)) == "K3 K4 by 1"

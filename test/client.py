@@ -61,6 +61,26 @@ def file_species(barcodes):
     return species
 
 
+def file(barcodes, label=None):
+    call("POST", "/species", {"specimens": [{"barcode": it, "label": label} for it in barcodes.split()]}, 201)
+
+
+def register(name, published, reference):
+    call("POST", "/names", {"name": name, "published": published, "reference": reference}, 201)
+
+
+def set_up_grasses():
+    """Adds three botanists, and three named and labelled species, which makes revision 6."""
+    log_in()
+    for name in ["ann", "bob", "cyd"]:
+        call("POST", "/botanists", {"name": name, "password": f"{name} password"}, 201)
+    grasses = [("A1 A2", "Poa alba", "1800"), ("B1 B2 B3", "Poa bella", "1810"), ("C1 C2", "Poa cana", "1820")]
+    for barcodes, name, _ in grasses:
+        file(barcodes, name)
+    for barcodes, name, year in grasses:
+        register(name, year, barcodes[:2])
+
+
 def regroup(groups, status, base=None):
     if base is None:
         base = call("GET", "/species?limit=1")["revision"]

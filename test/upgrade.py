@@ -143,10 +143,28 @@ def check_undo():
     undo(6, 201)
 
 
+def check_too_old():
+    """Nothing shows whether H1 and H2 were filed before Ann's regrouping, so it isn't undone."""
+    log_in("bob")
+    before = [call("GET", path) for path in ["/species", "/regroupings"]]
+    undo(2, 403)
+    for name in ["ann", "cora"]:
+        log_in(name)
+        assert undo(2, 409)["error"] == "too_old"
+    assert [call("GET", path) for path in ["/species", "/regroupings"]] == before
+    assert disputed() == []
+
+    log_in("cyd")
+    assert undo(1, 201)["base"] == 7
+    assert species_with("C1")["specimens"] == ["C1", "C2"]
+
+
 for version, checks in [
     ("version1", [check_disputes, check_first_undo, check_names, check_curators, check_first_groups]),
     ("version2", [check_moves]),
     ("version3", [check_undo]),
+    ("regrouped-once", [check_too_old]),
+    ("regrouped-twice", [check_too_old]),
 ]:
     shutil.copytree(Path(__file__).parent / version, "data", ignore=shutil.ignore_patterns("*.py"))
     server = start()

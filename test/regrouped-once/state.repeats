@@ -1,0 +1,3 @@
+3“!¹‚‡—
+2‘<9`©tÈjfc×br
+êLh#O¯bT
