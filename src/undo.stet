@@ -5,7 +5,7 @@ import error
 import ./accounts
 import ./opinions { Group }
 import ./regroup
-import ./state { are_apart, is_after, lists, Regrouping, Remark, Species, State }
+import ./state { are_apart, Drawing, is_after, lists, Regrouping, Remark, Species, State }
 
 // A request to undo a regrouping, and the account that it came from.
 pub data Request { account: Text, name: Text, is_curator: Bool, sent_at: Moment, note: Remark }
@@ -27,7 +27,7 @@ pub fn submit(edit state: State, id: Int, request: Request) -> Int {
       and undo.author == request.name
       and undo.note == request.note
       and undo.moves.is_empty()
-      and if (old state).regroupings.row(id)?.merged_revision is some(made) { undo.base == made }
+      and is_known_to_have_made(old state, id, undo.base)
   }
 
   claim if succeeds and (old state).is_valid() and state.regroupings.row(result) is some(undo) {

@@ -111,18 +111,46 @@ test "an undo brings back just what was superseded, and nothing that was done si
   }
 }
 
-test "a regrouping that was saved without its revision is undone alike, or else isn't merged" (
-  history: History,
-) {
+// Returns the undo as it was recorded, or else the code that it was refused with.
+fn answer_to_undo(state: State, id: Int) -> (Regrouping?, Text) {
+  var undone = copy state
+  undo = submit(edit undone, id, by_curator) catch error.Error(e) { return (none, e.client_code()) }
+  (undone.regroupings.get(undo), "")
+}
+
+fn State.has_mark_of(self, id: Int) -> Bool {
+  @species.all().values().any(it => it.drawn?.regrouping == id or it.grouped?.regrouping == id)
+    or @barcodes().any(it => {
+      @last_listed.get(it)?.regrouping == id or @last_moved.get(it)?.regrouping == id
+    })
+}
+
+fn check_undos_without_revisions(history: History) {
   (state, merges) = play(history)
-  for Merge { id, after, .. } in merges {
-    var undone = copy state, older = copy state
+  for Merge { id, .. } in merges {
+    var older = copy state
     expect older.regroupings.update(id, it => it.merged_revision = none)
-    recovered = recover_revision(older, id, older.regroupings.get(id) else panic("it was saved"))
-    expect recovered <= after.revision
-    if recovered < after.revision {
-      expect try_undo(edit undone, id).map(it => undone.status(it)) != "merged"
-      expect try_undo(edit older, id).map(it => older.status(it)) != "merged"
+    if state.has_mark_of(id) {
+      expect answer_to_undo(older, id) == answer_to_undo(state, id)
+    } else {
+      expect answer_to_undo(older, id).1 == "too_old"
     }
   }
+}
+
+test "a regrouping that was saved without its revision is undone alike, while it has a mark" (
+  history: History,
+) {
+  check_undos_without_revisions(history)
+}
+
+test "any one mark gives a regrouping's revision, wherever it's left" {
+  actions: List<Action> = match each(0..4) {
+    0 => [:move(2, 0), :move(2, 4), :move(0, 4)]  // `drawn`, on s1 alone
+    1 => [:group([0]), :move(2, 0), :group([0])]  // `grouped`, on s2 alone
+    2 => [:move(2, 0), :move(2, 1)]               // `last_listed`, on s0
+    else => [:move(2, 0), :move(0, 2)]            // `last_moved`, on s2
+  }
+
+  check_undos_without_revisions(actions.map(action => Step { action, behind: 0 }))
 }

@@ -10,6 +10,23 @@ spec fn is_author(request: Request, regrouping: Regrouping) -> Bool {
   }
 }
 
+// Regrouping `id` has this revision on record, or else a mark that it left has.
+spec fn is_known_to_have_made(state: State, id: Int, revision: Int) -> Bool {
+  if state.regroupings.row(id)?.merged_revision is some(made) { return revision == made }
+  any mark: Drawing {
+    has_mark(state, mark) and mark.regrouping == id and mark.revision == revision
+  }
+}
+
+spec fn has_mark(state: State, mark: Drawing) -> Bool {
+  (any id: Int {
+    state.species.row(id) is some(species) and (species.drawn == mark or species.grouped == mark)
+  })
+    or any barcode: Text {
+      state.last_listed.row(barcode) == mark or state.last_moved.row(barcode) == mark
+    }
+}
+
 // Each species that regrouping `id` superseded is whole again, and has no other specimens but some
 // that were filed after revision `made`. Older specimens of other species are together just if they
 // were before.
