@@ -70,9 +70,8 @@
   left it. So the undo's `base` is the revision that the regrouping made, and "filed since" means
   after that. A species that is already back keeps the id that it has.
 - Regroupings that were saved before there was undo have no record of their revision, so it's read
-  from the marks that they left. If later work has replaced all of those, the undo can't be merged,
-  and its `base` is the earliest revision that the regrouping could have made. If that's too early, a
-  specimen that was filed in between counts as filed since, which the rival's preview shows.
+  from any mark that they left on a species or a specimen, even on a species that no longer has a
+  specimen that they listed. It's never guessed.
 - The `outcome` of moves has the species of each `with`, once and in the order sent, and then what's
   left of the others that lost specimens.
 - Disputes that were saved without their rivals belong to all the rivals that were waiting at the

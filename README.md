@@ -97,8 +97,13 @@ the original made. So it's kept as a `rival` (202) if it would change a species 
 that, even by you, or, unless you're the curator, one that is disputed.
 
 It's 404 for an unknown id, and 403 unless you're the regrouping's author or the curator. Then it's
-409 if the regrouping isn't `merged` (`not_merged`), if it superseded no species or the undo would
-change none (`nothing_to_undo`), or if the undo is past the limits on size (`too_large`).
+409 if the regrouping isn't `merged` (`not_merged`), if it's `too_old`, if it superseded no species or
+the undo would change none (`nothing_to_undo`), or if the undo is past the limits on size
+(`too_large`).
+
+Only a regrouping that was saved before there was undo can be `too_old`. Its revision is read from the
+marks that protect what it drew or moved, so it can't be undone once later work has replaced them all.
+You can still send the ids of the species that it superseded as `groups`.
 
 ## Routes
 
@@ -199,7 +204,8 @@ src/moves.stet and src/move_specs.stet):
 - Only a merged regrouping is undone, and only by the curator or from its author's account. For one
   that was saved before there was undo, what's proved is that the caller has the author's name.
 - It's recorded as one new regrouping, with the name and note of whoever asked. The original and all
-  the others stay as they were. Its base is the revision that the original made, if that's on record.
+  the others stay as they were. Its base is the revision on the original's record or, if that has
+  none, on a mark that the original left. If any such mark is left, one is found.
 - If it's merged, each species that the original superseded is whole again, with no other specimens
   but some that were filed after that base. The older specimens of other species are together exactly
   if they were before.
@@ -237,9 +243,8 @@ src/moves.stet and src/move_specs.stet):
 - That filing specimens, correcting a name and rejecting a rival save what was sent, and that valid
   requests for those, or to register a name, are accepted.
 - That a valid undo isn't refused, which refusal another gets, and the order of an undo's groups.
-- For a regrouping that was saved before there was undo, working out the revision that it made, and
-  telling its author from a later account with the same name. That revision can come out too early, so
-  that older specimens count as filed since ([REVIEWS.md](REVIEWS.md)).
+- For a regrouping that was saved before there was undo, that its marks have the revision that it
+  made, and telling its author from a later account with the same name.
 - The limits on size, the check of the barcodes and ids in `groups`, and what a regrouping's reply
   shows: `outcome`, `conflicts` with their `drawn_by`, and the preview.
 

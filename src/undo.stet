@@ -57,12 +57,15 @@ pub fn submit(edit state: State, id: Int, request: Request) -> Int {
     fail error.conflict("Only a merged regrouping can be undone.", code: "not_merged")
   }
 
+  base = (original.merged_revision else recover_revision(state, id, original))
+    else fail error.conflict("Nothing shows any more which revision that made.", code: "too_old")
+
   undo = Regrouping {
     author: request.name,
     author_id: request.account,
     submitted_at: request.sent_at,
     note: request.note,
-    base: original.merged_revision else recover_revision(state, id, original),
+    base,
     groups: superseded_by(state, id),
   }
 
@@ -94,21 +97,29 @@ fn is_from_author(request: Request, regrouping: Regrouping) -> Bool {
   request.name == regrouping.author and accounts.made_at(request.account) <= regrouping.submitted_at
 }
 
-// Returns the revision that regrouping `id` made, if it was saved without that, or else an earlier
-// one. A later one would let its undo overrule work that came after it.
-fn recover_revision(state: State, id: Int, merged: Regrouping) -> Int {
+// Returns the revision that regrouping `id` made, unless later work has replaced all of its marks.
+fn recover_revision(state: State, id: Int, merged: Regrouping) -> Int? {
+  claim if result is some(revision) {
+    has_mark(state, Drawing { regrouping: id, revision })
+  } else {
+    every mark: Drawing { mark.regrouping != id or not has_mark(state, mark) }
+  }
+
   listed = merged.listed()
   species = state.species_of(listed).map(it => state.accepted_species(it))
   marks = species.filter_map(it => it.grouped) + listed.filter_map(it => state.last_listed.get(it))
   if marks.first_where(mark => mark.regrouping == id) is some(own) { return own.revision }
 
-  // All that it listed has been drawn again, so its undo will be a rival. It came after its base
-  // and after its specimens were filed, and didn't share a revision with any filing.
-  var filings = Set<Int>(), revision = merged.base + 1
-  for row in state.specimens.all() { filings.add(row.value().filed) }
-  for barcode in listed { revision = max(revision, state.specimen(barcode).filed) }
-  while filings.has(revision) { revision += 1 }
-  revision
+  // Those are the usual places. But a mark can also outlast them, as on what's left of a species
+  // after all the listed specimens have gone.
+  for row in state.species.all() {
+    Species { drawn, grouped, .. } = row.value()
+    if drawn is some(mark) and mark.regrouping == id { return mark.revision }
+    if grouped is some(mark) and mark.regrouping == id { return mark.revision }
+  }
+
+  of_moves = state.last_listed.all().values() + state.last_moved.all().values()
+  of_moves.first_where(mark => mark.regrouping == id)?.revision
 }
 
 // Returns the specimens of each species that regrouping `id` ended, in the order of their ids.

@@ -129,12 +129,8 @@ def check_undo():
     assert species_with("D1")["specimens"] == ["D1", "D2", "D3", "F2"]
     assert species_with("E1")["specimens"] == ["E1", "E2"]
 
-    # His later group is a conflict. H1 wasn't filed since, so accepting the undo divides his species.
-    rival = undo(4, 202)
-    assert (rival["base"], [it["drawn_by"] for it in rival["conflicts"]]) == (17, [5])
-    log_in("cora")
-    call("POST", f"/regroupings/{rival['id']}/accept", {"base": rival["revision"]})
-    assert species_with("G1")["specimens"] == ["G1", "G2"]
+    # His later group has replaced the only mark of her next regrouping.
+    assert undo(4, 409)["error"] == "too_old"
 
     log_in("cyd")
     undo(6, 403)
