@@ -9,7 +9,7 @@ import ./model
 import ./scenes {
   accept, accession, botanist, curator_settings, log_in, look_up, new_name, refusal, regroup,
   groupings, reject, relabel, relabelling, send_moves, species_at, try_login, moves_json, conflicts,
-  undo,
+  respell, undo,
 }
 import ./trial
 
@@ -1132,6 +1132,60 @@ test "a name can be mistaken with nothing to correct, and no other forgets" with
     expect cora.patch("/names/Poa%20dura", `{"reference":"D1","mistaken":true}`).status() == 200
     expect look_up(ann, "Poa dura").json_at("successors")
       == `[{"id":6,"name":"Poa dura","inherited":2}]`
+  })
+}
+
+test "a respelled name keeps its history, and labels and superseded species stay as they were"
+    with scenarios {
+  with_grasses((cora, ann, _, _) => {
+    (slip, right) = ("  Poa   Dura Hook.f. ", "Poa dura Hook. f.")
+    _ = ann.post("/species", accession("D1 D2 D3"))
+    _ = relabel(ann, "D1", "Poa Dura Hook.f.")
+    _ = ann.post("/names", new_name(slip, "1830", "D1"))
+    _ = regroup(ann, "D3")
+    expect respell(ann, slip, right).status() == 403
+    expect respell(cora, slip, right).status() == 200
+    if each(false, true) {
+      kill()
+      start([])
+    }
+
+    for spelling in [slip, right] {
+      expect look_up(ann, spelling).text_at("name") == right
+      expect successors_of(ann, spelling) == "5 unnamed, 6 {right}"
+    }
+
+    expect ann.get("/species/6").text_at("name") == right
+    expect ann.get("/species/4").text_at("name") == slip
+    expect relabelling(ann) == "D2 {right}"
+    expect ann.get("/specimens/D1").text_at("label") == "Poa Dura Hook.f."
+
+    // What goes by the new spelling joins the same history.
+    _ = ann.post("/species/6/specimens", accession("D4"))
+    _ = regroup(ann, "D4")
+    expect successors_of(ann, slip) == "5 unnamed, 7 unnamed, 8 {right}"
+  })
+}
+
+test "a respelling has to be valid and reach the same name, or nothing changes" with scenarios {
+  with_grasses((cora, _, _, _) => {
+    before = cora.post("/names", new_name("Poa dura Hook. f.", "1830", "B2")).body
+    for correction in [
+      `{"name":"Poa durra Hook. f.","published":"1700"}`,
+      `{"name":"Poa alba"}`,
+      `{"name":"Poa alba","reference":"Z1"}`,
+      `{"name":"Poa\tdura Hook. f."}`,
+      `{"name":""}`,
+      `{"name":null}`,
+    ] {
+      refused = cora.patch("/names/Poa%20dura%20Hook.f.", correction)
+      expect refused.status() == 400 and refused.text_at("field") == "name"
+      expect look_up(cora, "Poa dura Hook. f.").body == before
+    }
+
+    // No path could hold this one without its space.
+    _ = cora.post("/names", new_name("Poa mala; .", "1900", "B2"))
+    expect respell(cora, "Poa mala; .", "Poa mala;.").status() == 400
   })
 }
 

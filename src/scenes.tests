@@ -41,6 +41,10 @@ pub fn look_up(client: TestClient, name: Str) -> Reply {
   client.get("/names/{name.percent_encode()}")
 }
 
+pub fn respell(client: TestClient, name: Str, spelling: Str) -> Reply {
+  client.patch("/names/{name.percent_encode()}", json.object().put("name", spelling).finish())
+}
+
 // Sends a regrouping such as "a b | c", which has two groups. A number stands for a whole species.
 // Its base is the latest revision, unless one is given.
 pub fn regroup(client: TestClient, groups: Str, base: Int? = none) -> Reply {

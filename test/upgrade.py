@@ -155,12 +155,31 @@ def check_too_old():
     assert species_with("C1")["specimens"] == ["C1", "C2"]
 
 
+def check_respelling():
+    """Of two saved names that are now the same, neither takes a spelling that reaches the other."""
+    first, second = "Poa dura Hook. f.", "Poa dura Hook.f."
+    call("PATCH", path_of(first), {"name": second}, 400)
+    for spelling in [first, "Poa dura Hook .f."]:
+        call("PATCH", path_of(second), {"name": spelling}, 400)
+
+    for name, spelling, species in [(first, "Poa dura Hook .f.", 1), (second, "Poa dura HOOK.f.", 2)]:
+        assert call("PATCH", path_of(name), {"name": spelling})["name"] == spelling
+        assert call("GET", f"/species/{species}")["synonyms"] == [spelling]
+    for spelling in [first, "Poa dura Hook .f.", "Poa dura Hook . f ."]:
+        assert call("GET", path_of(spelling))["reference"] == "A2"
+    assert call("GET", path_of(second))["reference"] == "B2"
+
+    # The first one's old spelling is still its own.
+    call("PATCH", path_of(second), {"name": first}, 400)
+
+
 for version, checks in [
     ("version1", [check_disputes, check_first_undo, check_names, check_curators, check_first_groups]),
     ("version2", [check_moves]),
     ("version3", [check_undo]),
     ("regrouped-once", [check_too_old]),
     ("regrouped-twice", [check_too_old]),
+    ("alike-names", [check_respelling]),
 ]:
     shutil.copytree(Path(__file__).parent / version, "data", ignore=shutil.ignore_patterns("*.py"))
     server = start()

@@ -1,0 +1,2 @@
+
+689689712 7372 18 2 4574

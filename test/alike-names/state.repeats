@@ -1,0 +1,1 @@
+xzΦ»ΰiας€wΛ­‹­έβjƒ‡½νΧy<ƒιώ”o:Bƒo
