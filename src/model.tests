@@ -215,6 +215,14 @@ pub fn Model.remember_names(edit self) {
   }
 }
 
+pub fn Model.respell(edit self, entry: Int, spelling: Text) {
+  was = replace(edit @entries[entry].spelling, spelling)
+  for edit sheet in @sheets {
+    sheet.names_borne =
+      Set.of(sheet.names_borne.map<Text>(it => if it == was { spelling } else { it }))
+  }
+}
+
 pub fn Model.forget(edit self, name: Text) {
   for edit sheet in @sheets { sheet.names_borne.retain(borne => borne != name) }
 }

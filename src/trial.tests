@@ -23,6 +23,7 @@ pub type Step =
   | register(reference: Pick, date: Pick, is_eligible: Bool)
   | correct(name: Pick, reference: Pick, date: Pick, is_eligible: Bool, is_mistaken: Bool)
   | call_mistaken(name: Pick)
+  | respell(name: Pick, like: Pick?, is_mistaken: Bool)
   | toggle_exception(name: Pick)
   | submit(slots: [Slot; 8], steps_behind: Pick, by_curator: Bool)
   | combine(one: Pick, other: Pick, steps_behind: Pick)
@@ -55,7 +56,7 @@ type Trial {
   home: Map<Text, Int> = Map(),             // the id of each specimen's species
 }
 
-// Two species, of three specimens and of two, each with a name.
+// Two species, of three specimens and of two, each with a name. The first name is respelled.
 const opening: List<Step> = [
   :file(none, :blank),
   :file(0, :blank),
@@ -63,6 +64,7 @@ const opening: List<Step> = [
   :file(none, :blank),
   :file(3, :blank),
   :register(0, 1, true),
+  :respell(0, none, false),
   :register(3, 3, true),
 ]
 
@@ -199,6 +201,17 @@ fn Trial.take_step(edit self, step: Step) {
     :call_mistaken(name) => {
       expect @curator.patch(@path_of(name), `{"mistaken":true}`).status() == 200
       @model.forget(copy @model.entries[name % @model.entries.size].spelling)
+    }
+    :respell(name, like, is_mistaken) => {
+      (own, other) = (name % @model.entries.size, (like else name) % @model.entries.size)
+      spelling = @respelled(nth_name(other))
+      facts = json.object().put("name", spelling).put("mistaken", is_mistaken)
+      status = @curator.patch(@path_of(name), facts.finish()).status()
+      expect status == if own == other { 200 } else { 400 }
+      if status == 200 {
+        @model.respell(own, spelling)
+        if is_mistaken { @model.forget(spelling) }
+      }
     }
     :toggle_exception(name) => {
       path = "{@path_of(name)}/exception"
