@@ -6,6 +6,8 @@
   Putting them back regardless would break rules 5, 8 and 11, so such an undo is kept as a rival
   (202). As with any stale `base`, that's so even if the later work is the caller's own, as when they
   undo two regroupings of one species, the last one first. Should their own work count as seen?
+- Should a respelling reach a regrouping's `outcome`? That's a record of the names and sizes that its
+  species had at the time, which no other correction changes, so it keeps the old spelling too.
 
 ## Rules that must always hold
 
@@ -31,6 +33,8 @@
 13. An undo brings back just the species that its regrouping superseded, apart from specimens filed
     since.
 14. Only a regrouping's author or the curator undoes it, and both regroupings stay on record.
+15. Respelling a name changes no name's species, status or successors, and every spelling reaches the
+    same name as before.
 
 ## Other rules
 
@@ -82,11 +86,12 @@
   were written. Homonyms need their authors in the name, as in "Carex alba Scop.". Barcodes are
   compared exactly.
 - Older data may have several names that differ only in space beside a full stop or ×. Each keeps its
-  facts and history, and is reached by a spelling that has spaces just where it does. Any other
-  spelling reaches the one that was registered first. As a label, any of them is right for all.
+  facts and history, and is reached by a spelling that has spaces just where it did when it was
+  registered. Any other spelling reaches the one that was registered first. As a label, any of them is
+  right for all.
 - A date of publication is written as 1753, 1753-05 or 1753-05-01.
-- Specimens and names are never deleted, and a name's spelling can't be changed. The curator makes a
-  misspelled name ineligible, and the right one is registered.
+- Specimens and names are never deleted. If a misspelled name has the wrong letters, so that it can't
+  be respelled, the curator makes it ineligible, and the right one is registered.
 - A removed botanist's regroupings stay, under their name. A later account with that name isn't
   their author. For regroupings from before there was undo, that goes by when the account was made.
 - Curators who were saved before one could remove another count as added together, so only a later

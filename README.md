@@ -135,7 +135,7 @@ These are for the curator alone:
 | `POST /regroupings/:id/accept` | `base`, `reason?` | Applies a rival to the specimens where they are now. It's 409 if it clashes with a regrouping after this `base` |
 | `POST /regroupings/:id/reject` | `reason?` | Turns it down, and keeps it on record |
 | `PUT /names/:name/exception` | `reason` | Makes the name beat older ones. `DELETE` withdraws that |
-| `PATCH /names/:name` | Any of `published`, `reference`, `citation`, `eligible`, `mistaken` | Corrects a name |
+| `PATCH /names/:name` | Any of `name`, `published`, `reference`, `citation`, `eligible`, `mistaken` | Corrects a name |
 | `POST /botanists` | `name`, `password` | Adds an account. `GET` lists them, and `DELETE /botanists/:id` removes one |
 
 Register a species' oldest name first. A synonym that's registered before it is the accepted name for
@@ -146,6 +146,11 @@ If they did so through a slip, such as a wrong reference or year, or that order 
 `"mistaken": true`, alone or with any correction. The name then forgets every specimen that has gone by
 it, and begins again from the corrected checklist. **Its true history goes as well, and can't be
 brought back.** Other names and superseded species keep theirs.
+
+To correct a name's capitals or spaces, send the right spelling as `name`. It's 400, and nothing
+changes, unless that's valid as a new name and already reaches this same name. The name is then shown
+that way, and its other spellings still reach it. Superseded species, the `outcome` of past regroupings
+and labels keep the spelling that they had.
 
 The lists of species, regroupings and folders take `?limit=` (100, or up to 1,000) and `?from=`, which
 is the last page's `next`. A page may be short, so go on until `next` is null. An error has an `error`

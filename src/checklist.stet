@@ -4,7 +4,8 @@ import error
 import json { Json }
 import ./priority { key_of, Name, NewSpelling, plain_form }
 import ./state {
-  Barcode, max_species_size, Remark, same_names_same_winner, Species, Specimen, State, stays_named,
+  Barcode, keys_stay_right, max_species_size, Remark, same_names_same_winner, Species, Specimen,
+  State, stays_named,
 }
 
 pub data NewSpecimen is Json { barcode: Barcode, details: Remark = "", label: NewSpelling? = none }
@@ -102,13 +103,18 @@ pub fn register_name(edit state: State, take name: Name) {
   state.revision += 1
   id = state.specimen(name.reference).species
   state.names.insert(key_of(name.spelling), name)
+  proof if (old state).has_right_keys() {
+    keys_stay_right(old state, state, key_of((old name).spelling), old name)
+  }
+
   proof stays_named(old state, state)
   prove every other: Int { other == id or state.leaves_alone(old state, other) }
   recompute_name(edit state, id)
 }
 
-// The curator corrects a name's facts, or records or withdraws its exception. `was_mistaken`
-// means that specimens have gone by the name through a slip, so its history has to begin again.
+// The curator corrects a name's spelling or facts, or records or withdraws its exception.
+// `was_mistaken` means that specimens have gone by the name through a slip, so its history has to
+// begin again.
 pub fn revise_name(edit state: State, spelling: Str, was_mistaken: Bool, revise: fn(edit Name)) {
   claim if succeeds and (old state).is_valid() { state.follows(old state) }
   claim if not was_mistaken { state.keeps_uses_of(old state) }
@@ -120,6 +126,10 @@ pub fn revise_name(edit state: State, spelling: Str, was_mistaken: Bool, revise:
   var name = state.name(key)
   old_species = state.specimen(name.reference).species
   revise(edit name)
+  if state.find_name(name.spelling) != key {
+    fail error.with_field(error.bad_request("must be another spelling of the same name"), "name")
+  }
+
   if not state.specimens.has(name.reference) { fail unknown_specimen("reference") }
   if name.exception is not none and not name.is_eligible {
     fail error.conflict("Only an eligible name can have an exception.", code: "ineligible")
@@ -133,7 +143,9 @@ pub fn revise_name(edit state: State, spelling: Str, was_mistaken: Bool, revise:
   spec forgotten = state
   state.revision += 1
   new_species = state.specimen(name.reference).species
+  spec revised = name
   state.names.put(key, name)
+  proof if (old state).has_right_keys() { keys_stay_right(old state, state, key, revised) }
   proof stays_named(forgotten, state)
   prove every other: Int {
     other == old_species or other == new_species or state.leaves_alone(forgotten, other)
@@ -142,6 +154,7 @@ pub fn revise_name(edit state: State, spelling: Str, was_mistaken: Bool, revise:
   recompute_name(edit state, old_species)
   if new_species != old_species { recompute_name(edit state, new_species) }
   prove if (old state).is_valid() { state.names_every_species() }
+  prove state.notes_true_uses(forgotten)
 }
 
 // The name's record has only specimens that go by it now, and no other name has forgotten any.
@@ -179,6 +192,8 @@ fn recompute_name(edit state: State, id: Int) {
   claim every other: Int {
     if (old state).is_named(other) { state.is_named(other) }
   }
+
+  claim state.notes_true_uses(old state)
 
   members = state.members(id)
   name = state.name_for(members)

@@ -43,7 +43,7 @@ fn name_view(state: State, spelling: Str) -> NameView {
       and result.name == stored.spelling
       and result.reference == stored.reference
       and state.holds(result.species, stored.reference)
-      and successors.are_listed(state, successors.covered_by(state, stored), result.successors)
+      and successors.are_listed(state, successors.covered_by(state, key, stored), result.successors)
   }
 
   claim if succeeds {
@@ -52,7 +52,8 @@ fn name_view(state: State, spelling: Str) -> NameView {
       and (result.status is :accepted) == (result.accepted_name == result.name)
   }
 
-  name = state.name(error.found(state.find_name(spelling)))
+  key = error.found(state.find_name(spelling))
+  name = state.name(key)
   species = state.specimen(name.reference).species
   accepted_name = state.accepted_species(species).name
   NameView {
@@ -72,7 +73,7 @@ fn name_view(state: State, spelling: Str) -> NameView {
     status: if accepted_name == name.spelling { :accepted } else { :synonym },
     species,
     accepted_name,
-    successors: successors.of_name(state, name),
+    successors: successors.of_name(state, key, name),
   }
 }
 
@@ -103,15 +104,18 @@ fn register(caller: SignedIn<Text>, request: Request, new: NewName) -> Response 
   })
 }
 
-// What the curator may correct. A name's spelling is its identity, so that isn't here.
-// `mistaken` has the name forget the specimens that have gone by it.
-data Facts is Json {
+// What the curator may correct. `name` is none unless it's sent, since a saved spelling needn't be
+// valid as a new one. `mistaken` has the name forget the specimens that have gone by it.
+data Facts {
+  name: NewSpelling? = none,
   citation: Remark,
   published: Published,
   reference: Barcode,
   eligible: Bool,
   mistaken: Bool = false,
 }
+
+Facts is Json { null_is_none = false }
 
 fn correct(
   curator: Staff<Text>,
@@ -124,6 +128,7 @@ fn correct(
       state.name(error.found(state.find_name(name)))
     facts = patch.applied_to(Facts { citation, published, reference, eligible: is_eligible })
     checklist.revise_name(edit state, name, was_mistaken: facts.mistaken, stored => {
+      if facts.name is some(spelling) { stored.spelling = spelling }
       stored.citation = facts.citation
       stored.published = facts.published
       stored.reference = facts.reference

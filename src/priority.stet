@@ -40,9 +40,9 @@ pub fn plain_form(spelling: Str) -> Text {
   plain
 }
 
-// The key that a name is stored under, which ignores case, how much space is between words and how
-// an accent was typed. It isn't `plain_form`, since older data may have several names with one of
-// those.
+// The key that a new name is stored under, and keeps if it's respelled. It ignores case, how much
+// space is between words and how an accent was typed. It isn't `plain_form`, since older data may
+// have several names with one of those.
 pub fn key_of(spelling: Str) -> Text {
   var spaced = ""
   for c in spelling.chars {

@@ -138,6 +138,13 @@ pub State is saved_state.Stored {
 
     tx.guard_rule("a name isn't registered again in another spelling", names_are_new)
 
+    respellings_reach = names.all_changes(before.names, (key, old_name, new_name) => {
+      (some(_), some(kept)) = (old_name, new_name) else return true
+      before.find_name(kept.spelling) == key
+    })
+
+    tx.guard_rule("a name only takes a spelling that already reached it", respellings_reach)
+
     names_are_only_added = names.all_changes(before.names, (_, old_name, new_name) => {
       old_name is none and new_name?.exception is none
     })
@@ -159,7 +166,7 @@ pub State is saved_state.Stored {
     tx.guard_rule("a species goes by the name that has priority in it", names_are_right)
 
     uses_are_noted = touched.all(id => {
-      key = key_of(species.get(id)?.name else return true)
+      key = after.key_spelled(species.get(id)?.name else return true) else return false
       after.members(id).all(barcode => name_uses.has((key, barcode)))
     })
 

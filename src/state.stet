@@ -222,11 +222,16 @@ pub RegroupingIndexes is store.Indexes<Int, Regrouping> {
 pub data SpeciesSummary { id: Int, name: Text?, size: Int }
 pub SpeciesSummary is Json { writes_null = true }
 
-pub data NameIndexes { reference: store.Index<Text>, plain_form: store.Index<Text> }
+pub data NameIndexes {
+  reference: store.Index<Text>,
+  spelling: store.Index<Text>,
+  plain_form: store.Index<Text>,
+}
 
 pub NameIndexes is store.Indexes<Text, Name> {
   fn add_keys(edit self, _key: Text, name: Name) {
     @reference.add(name.reference)
+    @spelling.add_unique(name.spelling)
     @plain_form.add(plain_form(name.spelling))
   }
 }
@@ -239,7 +244,8 @@ pub type State {
   pub former_species: store.Table<Int, FormerSpecies, store.InMemory, FormerSpeciesIndexes> =
     store.Table(),
   pub last_species_id: Int = 0,
-  pub names: store.Table<Text, Name, store.InMemory, NameIndexes> = store.Table(),  // by `key_of`
+  // by `key_of` the spelling that each was registered with
+  pub names: store.Table<Text, Name, store.InMemory, NameIndexes> = store.Table(),
   // Has (a name's key, a barcode) if the specimen's species has ever gone by that name.
   pub name_uses: store.Table<(Text, Text), ()> = store.Table(),
   pub regroupings: store.Table<Int, Regrouping, store.InMemory, RegroupingIndexes> = store.Table(),
@@ -433,6 +439,15 @@ pub fn State.find_name(self, spelling: Str) -> Text? {
   same.min_by(((_, name)) => name.registered)?.0
 }
 
+// Returns the key of the name that's shown just like this.
+fn State.key_spelled(self, spelling: Spelling) -> Text? {
+  claim every key: Text { (result == some(key)) == (@spelling_of(key) == spelling) }
+
+  @names.find(it => it.spelling, spelling)?.0
+}
+
+pub spec fn State.spelling_of(self, key: Text) -> Spelling? { @names.row(key)?.spelling }
+
 pub spec fn State.has_name(self, form: Text) -> Bool {
   any key: Text { @names.row(key) is some(name) and is_spelled(name, form) }
 }
@@ -489,10 +504,10 @@ pub fn State.note_use(edit self, name: Spelling?, barcodes: [Text]) {
   claim every use: (Text, Text) {
     (@name_uses.row(use) is not none)
       == ((old self).name_uses.row(use) is not none
-        or (name is some(used) and use.0 == key_of(used) and barcodes.has(use.1)))
+        or (name is not none and @spelling_of(use.0) == name and barcodes.has(use.1)))
   }
 
-  key = key_of(name else return)
+  key = @key_spelled(name else return) else panic("a species goes by a registered name")
   for barcode in barcodes {
     if not @name_uses.has((key, barcode)) { @name_uses.insert((key, barcode), ()) }
   }

@@ -73,6 +73,16 @@ test "a name isn't registered again in another spelling" {
   ) == broken
 }
 
+test "a name only takes a spelling that already reached it" {
+  rule = "a name only takes a spelling that already reached it"
+  (spelling, broken) = each(("ROSA × alba", ""), ("Rosa x alba", rule), ("ROSA", rule))
+  hybrid = Name { ..rosa("a"), spelling: "Rosa ×alba", is_eligible: false }
+  expect broken_after(
+    state => checklist.register_name(edit state, hybrid),
+    state => state.names.put(key_of(hybrid.spelling), Name { ..hybrid, spelling }),
+  ) == broken
+}
+
 test "a species' name can't go stale" {
   expect broken_by(state => state.species.put(1, Species {})).contains("has priority")
   expect broken_by(state => state.names.put("rosa", rosa("c"))).contains("has priority")

@@ -3,7 +3,7 @@
 // This follows specimens, and not a chain of regroupings. If A is combined with B and they're
 // later split again, the chain would make B a successor of A, though it has none of A's specimens.
 import json { Json }
-import ./priority { key_of, Name }
+import ./priority { Name }
 import ./state { State }
 
 // An accepted species that has `inherited` of the specimens in question.
@@ -47,28 +47,27 @@ pub fn of_specimens(state: State, barcodes: [Text]) -> List<Successor> {
 }
 
 // Returns the name's reference specimen, and every other that ever went by the name.
-pub fn covered_by(state: State, name: Name) -> List<Text> {
+pub fn covered_by(state: State, key: Text, name: Name) -> List<Text> {
   claim result.all_distinct(barcode => barcode)
   claim every barcode: Text {
     result.has(barcode)
-      == (barcode == name.reference
-        or state.name_uses.row((key_of(name.spelling), barcode)) is not none)
+      == (barcode == name.reference or state.name_uses.row((key, barcode)) is not none)
   }
 
-  uses = state.name_uses.all().under(key_of(name.spelling)).keys()
+  uses = state.name_uses.all().under(key).keys()
   var barcodes = uses.map<Text>(use => use.1)
   barcodes.push_unique(name.reference)
   barcodes
 }
 
-pub fn of_name(state: State, name: Name) -> List<Successor> {
-  claim are_listed(state, covered_by(state, name), result)
+pub fn of_name(state: State, key: Text, name: Name) -> List<Successor> {
+  claim are_listed(state, covered_by(state, key, name), result)
   claim result.any(successor => state.holds(successor.id, name.reference))
   claim every barcode: Text {
-    if state.name_uses.row((key_of(name.spelling), barcode)) is not none {
+    if state.name_uses.row((key, barcode)) is not none {
       result.any(successor => state.holds(successor.id, barcode))
     }
   }
 
-  of_specimens(state, covered_by(state, name))
+  of_specimens(state, covered_by(state, key, name))
 }

@@ -157,6 +157,7 @@ def check_too_old():
 
 def check_respelling():
     """Of two saved names that are now the same, neither takes a spelling that reaches the other."""
+    log_in("cora")
     first, second = "Poa dura Hook. f.", "Poa dura Hook.f."
     call("PATCH", path_of(first), {"name": second}, 400)
     for spelling in [first, "Poa dura Hook .f."]:
