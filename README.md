@@ -221,6 +221,9 @@ src/moves.stet and src/move_specs.stet):
 **Proved of correcting a name** (src/checklist.stet):
 - No name forgets a specimen, unless it's said to be mistaken. Then that name remembers just
   the specimens that go by it now, and the other names forget nothing.
+- No specimen or label changes, and every spelling reaches the same name as before.
+- Respelling alone leaves each name the accepted name of just the specimens that it was, with the same
+  history. That supposes that no two names, or exceptions, are stamped as added together.
 
 **Proved of the lookups** (src/state.stet, src/names.stet, src/specimens.stet and src/folders.stet):
 - Each saved name is reached by its own spelling. Another spelling of it reaches it too, and can't be

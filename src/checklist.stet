@@ -1,5 +1,7 @@
 // The changes that botanists make to specimens and names. Each leaves every species with the name
 // that has priority in it.
+part checklist_specs
+
 import error
 import json { Json }
 import ./priority { key_of, Name, NewSpelling, plain_form }
@@ -122,6 +124,16 @@ pub fn revise_name(edit state: State, spelling: Str, was_mistaken: Bool, revise:
     (old state).find_name(spelling) is some(key) and begins_again(old state, state, key)
   }
 
+  claim if succeeds and (old state).is_valid() { reach_the_same(old state, state) }
+
+  claim identical(state.specimens, old state.specimens)
+  claim if succeeds
+      and (old state).is_valid()
+      and only_respells(old state, state)
+      and has_no_ties(old state) {
+    keeps_standings(old state, state)
+  }
+
   key = error.found(state.find_name(spelling))
   var name = state.name(key)
   old_species = state.specimen(name.reference).species
@@ -155,16 +167,11 @@ pub fn revise_name(edit state: State, spelling: Str, was_mistaken: Bool, revise:
   if new_species != old_species { recompute_name(edit state, new_species) }
   prove if (old state).is_valid() { state.names_every_species() }
   prove state.notes_true_uses(forgotten)
-}
-
-// The name's record has only specimens that go by it now, and no other name has forgotten any.
-// `follows` says that it has all of those.
-spec fn begins_again(before: State, after: State, key: Text) -> Bool {
-  every use: (Text, Text) {
-    if use.0 == key {
-      if after.name_uses.row(use) is not none { after.is_in_use(use) }
-    } else if before.name_uses.row(use) is not none {
-      after.name_uses.row(use) is not none
+  prove if (old state).is_valid() { state.follows(old state) }
+  proof if (old state).is_valid() {
+    spellings_reach_the_same(old state, state, key, revised)
+    if only_respells(old state, state) and has_no_ties(old state) {
+      respelling_keeps_standings(old state, state)
     }
   }
 }
