@@ -174,6 +174,27 @@ def check_respelling():
     call("PATCH", path_of(second), {"name": first}, 400)
 
 
+def check_refused_names():
+    """A saved name that couldn't be registered today is a label for just its own species."""
+    global server
+    log_in("ann")
+    listed = {it["barcode"]: it["accepted_name"] for it in call("GET", "/relabelling")["folders"]}
+    assert listed == {"K1": "Quercus ro\u00adbur", "K2": "Poa alba;.."}
+    for barcode, name in listed.items():
+        assert call("PUT", f"/specimens/{barcode}/label", {"label": name})["label"] == name
+        for other, label in [("A1", name), ("Z9", name), (barcode, name.upper())]:
+            assert call("PUT", f"/specimens/{other}/label", {"label": label}, 400)["field"] == "label"
+    assert call("GET", "/relabelling")["folders"] == []
+    server = restart(server)
+    assert call("GET", "/relabelling")["folders"] == []
+
+    # It can still be corrected, though its own spelling can't be sent as a new one.
+    log_in("cora")
+    for barcode, path in [("K1", "/names/Quercus%20ro%C2%ADbur"), ("K2", "/names/Poa%20alba;%20..")]:
+        assert call("PATCH", path, {"citation": "L."})["name"] == listed[barcode]
+        call("PATCH", path, {"name": listed[barcode]}, 400)
+
+
 for version, checks in [
     ("version1", [check_disputes, check_first_undo, check_names, check_curators, check_first_groups]),
     ("version2", [check_moves]),
@@ -181,6 +202,7 @@ for version, checks in [
     ("regrouped-once", [check_too_old]),
     ("regrouped-twice", [check_too_old]),
     ("alike-names", [check_respelling]),
+    ("refused-names", [check_refused_names]),
 ]:
     shutil.copytree(Path(__file__).parent / version, "data", ignore=shutil.ignore_patterns("*.py"))
     server = start()

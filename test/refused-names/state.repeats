@@ -1,0 +1,1 @@
+Ä[(	Þ½@{Þ;ES™àØR\cáø\ö>‚.•§fËˆRBfJ
