@@ -100,7 +100,7 @@ fn show(_: SignedIn<Text>, request: Request, barcode: Str) -> Folder {
 }
 
 // `label` has to be sent, and is null for a folder that is now blank.
-data NewLabel is Json { label: NewSpelling?? }
+data NewLabel is Json { label: Spelling?? }
 
 // This takes what was written, and not just "done", since the name may have changed meanwhile.
 fn record_label(caller: SignedIn<Text>, request: Request, barcode: Str, new: NewLabel) -> Response {
@@ -113,10 +113,16 @@ fn record_label(caller: SignedIn<Text>, request: Request, barcode: Str, new: New
 }
 
 fn relabel(edit state: State, barcode: Text, label: Spelling?) -> Folder {
-  claim fails == ((old state).specimens.row(barcode) is none)
+  claim succeeds
+    == ((old state).specimens.row(barcode) is not none
+      and if label is some(text) {
+        label == (old state).name_over(barcode) or NewSpelling.of(text) is not none
+      })
+
   claim identical(state, State { ..old state, specimens: state.specimens })
   claim state.specimens.differs_only_at(old state.specimens, barcode)
-  claim if (old state).specimens.row(barcode) is some(specimen) {
+  claim if fails { identical(state, old state) }
+  claim if succeeds and (old state).specimens.row(barcode) is some(specimen) {
     state.specimens.row(barcode) == some(Specimen { ..specimen, label })
   }
 
@@ -125,6 +131,7 @@ fn relabel(edit state: State, barcode: Text, label: Spelling?) -> Folder {
   // Writing the name that the list gave takes the folder off it, unless that has changed since.
   claim if succeeds and label == result.accepted_name { not result.needs_label }
 
+  if label is some(text) { priority.check_new("label", text) }
   specimen = Specimen { ..error.found(state.specimens.get(barcode)), label }
   state.specimens.put(barcode, specimen)
   proof stays_named(old state, state)

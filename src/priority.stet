@@ -1,4 +1,5 @@
 // Names, and the rule that says which of a species' names is the accepted one.
+import error
 import time
 import unicode
 import ./state { Barcode, Remark }
@@ -19,6 +20,22 @@ pub type NewSpelling = Spelling
   where it.chars.all(c => not unicode.is_default_ignorable(c)),
     "can't have an invisible character, such as a soft hyphen or a zero-width space",
     fits_in_path(it), "can't have just . or .. before or after a semicolon or a backslash"
+
+// Fails just as reading `field` as a NewSpelling would.
+pub fn check_new(field: Str, spelling: Spelling) {
+  claim succeeds == (NewSpelling.of(spelling) is not none)
+
+  if NewSpelling.of(spelling) is not none { return }
+  refusal = if spelling.chars.any(c => unicode.is_default_ignorable(c)) {
+    error.bad_request(
+      "can't have an invisible character, such as a soft hyphen or a zero-width space"
+    )
+  } else {
+    error.bad_request("can't have just . or .. before or after a semicolon or a backslash")
+  }
+
+  fail error.with_field(refusal, field)
+}
 
 const segment_ends = ascii_set(`;\`)
 
