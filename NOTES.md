@@ -35,6 +35,8 @@
 14. Only a regrouping's author or the curator undoes it, and both regroupings stay on record.
 15. Respelling a name changes no name's species, status or successors, and every spelling reaches the
     same name as before.
+16. Recording the name that the list gives always takes a folder off it, unless that name has changed
+    since.
 
 ## Other rules
 
@@ -100,7 +102,8 @@
   a dot. Other text has up to 1,000 bytes, and a body up to 4 MiB.
 - A name or a label has up to 200 bytes, and needs a letter. It can't have a slash, or a control or
   invisible character, such as a soft hyphen. Nor can it have just `.` or `..` before or after a
-  semicolon or a backslash, since no path could then reach it.
+  semicolon or a backslash, since no path could then reach it. The first version may have saved such
+  a name. It can be recorded as its own folders' label, but not given as a label while filing.
 - One request files up to 1,000 specimens, a species has up to 20,000, and one regrouping draws on
   species that have up to 40,000 in all, counting the species of each `with`. Moves that are past
   either of those get 409, even if they would be a rival. The largest regroupings hold up other

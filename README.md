@@ -152,6 +152,11 @@ changes, unless that's valid as a new name and already reaches this same name. T
 that way, and its other spellings still reach it. Superseded species, the `outcome` of past regroupings
 and labels keep the spelling that they had.
 
+The first version took some names that can't be registered now, such as one with a soft hyphen.
+`PUT /specimens/:barcode/label` still takes such a text if it's exactly the folder's `accepted_name`.
+A path can't have just `.` or `..` beside a semicolon or a backslash, so to look up or correct an old
+name such as "Poa alba;..", put a space next to those dots: `GET /names/Poa%20alba;%20..`.
+
 The lists of species, regroupings and folders take `?limit=` (100, or up to 1,000) and `?from=`, which
 is the last page's `next`. A page may be short, so go on until `next` is null. An error has an `error`
 code, a `message` and often a `field`. A write that repeats an `Idempotency-Key` header within a day
@@ -235,6 +240,8 @@ src/moves.stet and src/move_specs.stet):
   today, once each, with the right `name` and `inherited`.
 - A folder is picked for the list exactly when its label isn't its species' name, and a page shows
   only those, as they're stored. Recording a label changes that label and nothing else.
+- Recording a folder's exact accepted name is never refused, and takes it off the list. Other text is
+  taken just if it's valid as a new name.
 
 **Where the proofs stop,** so that these are only tested:
 - Reading a request, passing its values to the functions above, and writing their answers as JSON.

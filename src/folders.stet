@@ -131,7 +131,10 @@ fn relabel(edit state: State, barcode: Text, label: Spelling?) -> Folder {
   // Writing the name that the list gave takes the folder off it, unless that has changed since.
   claim if succeeds and label == result.accepted_name { not result.needs_label }
 
-  if label is some(text) { priority.check_new("label", text) }
+  // The accepted name may have been saved before today's checks on a spelling.
+  accepted_name = state.specimens.get(barcode).map(it => state.accepted_species(it.species))?.name
+  if label is some(text) and label != accepted_name { priority.check_new("label", text) }
+
   specimen = Specimen { ..error.found(state.specimens.get(barcode)), label }
   state.specimens.put(barcode, specimen)
   proof stays_named(old state, state)
