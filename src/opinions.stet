@@ -5,8 +5,9 @@ import ./checklist
 import ./moves
 import ./regroup
 import ./state {
-  are_apart, are_independent, Barcode, Decision, Drawing, is_after, lists, max_regrouped, Move,
-  Regrouping, Species, SpeciesSummary, State, stays_named, unattributed_dispute,
+  are_apart, are_independent, Barcode, Decision, Drawing, is_after, lists, max_regrouped,
+  max_species_size, Move, Regrouping, Species, SpeciesSummary, State, stays_named,
+  unattributed_dispute,
 }
 
 // One species as a botanist would have it: all the specimens of `species`, and `specimens` too.
@@ -161,6 +162,11 @@ pub fn submit(edit state: State, take regrouping: Regrouping, by_curator: Bool) 
 
   claim if succeeds and (old regrouping).is_consistent() and (old state).is_valid() {
     state.spares_unseen_moves(old state, (old regrouping).base)
+  }
+
+  // Not even a rival is kept if it would make a species that's too large.
+  claim if succeeds {
+    every group in groups_for(old state, old regrouping) { group.size <= max_species_size }
   }
 
   claim if groups_for(old state, old regrouping) returns whole {
