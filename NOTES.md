@@ -105,9 +105,10 @@
   semicolon or a backslash, since no path could then reach it. The first version may have saved such
   a name. It can be recorded as its own folders' label, but not given as a label while filing.
 - One request files up to 1,000 specimens, a species has up to 20,000, and one regrouping draws on
-  species that have up to 40,000 in all, counting the species of each `with`. Moves that are past
-  either of those get 409, even if they would be a rival. The largest regroupings hold up other
-  writers for about three seconds.
+  species that have up to 40,000 in all, counting the species of each `with`. A regrouping or an undo
+  that's past either of those, counting specimens filed since, gets 409, even if it would be a rival.
+  A rival that only becomes too large later goes on waiting, but can't be previewed or accepted while
+  it is. The largest regroupings hold up other writers for about three seconds.
 - There's no limit on waiting rivals, and each species stores its open disputes. So a regrouping that
   would hand several hundred of them to each of tens of thousands of new species gets 413, and saves
   nothing, until some of those rivals are settled.

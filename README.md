@@ -205,6 +205,8 @@ src/moves.stet and src/move_specs.stet):
   and no move changes a species that unseen `groups` drew.
 - If two botanists' moves would each merge alone, and neither moves a specimen that the other lists,
   then both merge, in either order and with the same grouping, unless one is refused for its size.
+- It isn't saved, even as a rival, if one of its groups would then have over 20,000 specimens, counting
+  those filed since.
 - Accepting or rejecting a rival ends its dispute everywhere, and no other rival's.
 - The checklist's rules don't refuse valid groups or moves whose base exists, within the limits on
   size. Nor do they refuse to accept such a rival, unless it clashes with a regrouping that the curator
@@ -260,8 +262,8 @@ src/moves.stet and src/move_specs.stet):
 - That a valid undo isn't refused, which refusal another gets, and the order of an undo's groups.
 - For a regrouping that was saved before there was undo, that its marks have the revision that it
   made, and telling its author from a later account with the same name.
-- The limits on size, the check of the barcodes and ids in `groups`, and what a regrouping's reply
-  shows: `outcome`, `conflicts` with their `drawn_by`, and the preview.
+- The other limits on size, the check of the barcodes and ids in `groups`, and what a regrouping's
+  reply shows: `outcome`, `conflicts` with their `drawn_by`, and the preview.
 
 The store also checks most of the rules for every route on each change, and saves nothing if one
 fails. src/state.tests breaks each of those checks on purpose. Three things are proved of today's

@@ -198,11 +198,7 @@ pub fn submit(edit state: State, take regrouping: Regrouping, by_curator: Bool) 
   id = state.regroupings.size() + 1
   regrouping.dispute = id
   groups = groups_for(state, regrouping)
-
-  // The size of a group that was sent as one was checked as it was read.
-  if not regrouping.moves.is_empty() {
-    for group in groups { checklist.check_species_size(group.size) }
-  }
+  for group in groups { checklist.check_species_size(group.size) }
 
   contested = conflicts(state, groups, regrouping.moves, regrouping.base, by_curator)
   spec is_valid = regrouping.is_consistent() and state.is_valid()
