@@ -1189,6 +1189,20 @@ test "a respelling has to be valid and reach the same name, or nothing changes" 
   })
 }
 
+test "a respelling, a split and a label that arrive together all take effect" with scenarios {
+  with_grasses((cora, ann, bob, _) => {
+    _ = ann.post("/names", new_name("Poa Dura Hook.f.", "1790", "C1"))
+    statuses = simulate(only: [], () => tasks.map_index(3, i => match i {
+      0 => respell(cora, "Poa Dura Hook.f.", "Poa dura Hook. f.").status()
+      1 => regroup(ann, "C2", base: 7).status()
+      else => relabel(bob, "C1", "Poa Dura Hook.f.").status()
+    }))
+
+    expect statuses == [200, 201, 200] and relabelling(ann) == "C2 blank"
+    expect successors_of(ann, "Poa Dura Hook.f.") == "4 unnamed, 5 Poa dura Hook. f."
+  })
+}
+
 test "a folder is listed until its label is its species' accepted name" with scenarios {
   with_checklist((_, ann, _) => {
     _ = ann.post("/species/2/specimens", `{"specimens":[{"barcode":"z","label":"MEDIA"}]}`)

@@ -61,6 +61,12 @@ try:
     corrected = call("PATCH", f"/names/{older}", {"reference": barcodes[0], "mistaken": True})
     assert [species["inherited"] for species in corrected["successors"]] == [LARGEST_SPECIES]
 
+    # The other is respelled with its history whole, and then forgets with nothing to correct.
+    successors = call("PATCH", f"/names/{newer}", {"name": newer.lower()})["successors"]
+    assert [species["name"] for species in successors] == [older, newer.lower()]
+    assert call("PATCH", f"/names/{newer}", {"mistaken": True})["successors"] == successors[1:]
+    assert not call("PUT", f"/specimens/{barcodes[-1]}/label", {"label": newer.lower()})["needs_label"]
+
     # Moves are refused for their size even if they would be a rival, but a full species may swap.
     ours, theirs = barcodes[:LARGEST_SPECIES], barcodes[LARGEST_SPECIES:]
     assert move([(["extra"], ours[0])], 409, base)["error"] == "too_large"
