@@ -273,4 +273,5 @@ specimens protected against moves, and respects an unseen move.
 The main test takes generated steps on both the server and a plain model (src/model.tests), and
 compares species, names, successors, folders, conflicts and previews after each. Other tests cover
 generated histories of moves and undos (src/moves.tests and src/undo.tests), accounts, simultaneous
-regroupings, crashes and disk faults, and the largest requests (test/largest.py and test/heaviest.py).
+regroupings, crashes and disk faults, and the largest requests (test/largest.py, test/oversize.py
+and slow/heaviest.py, which is run by hand).

@@ -3,6 +3,11 @@
 
 Every field is as long as it may be, and every specimen is a name's reference. So the regroupings
 here end, form and rename as many species and specimens as one can, each with the largest row.
+
+This takes about two minutes, so the gate leaves it out. After `stet build`, run it from an empty
+folder, with TOP set to the project's:
+
+    PROGRAM=$TOP/tmp/main PORT=8099 URL=http://127.0.0.1:8099 PYTHONPATH=$TOP/test $TOP/slow/heaviest.py
 """
 from concurrent.futures import ThreadPoolExecutor
 
