@@ -2,10 +2,6 @@
 
 ## Open questions about the spec
 
-- The ticket for undo doesn't say what happens if the species have been regrouped or disputed since.
-  Putting them back regardless would break rules 5, 8 and 11, so such an undo is kept as a rival
-  (202). As with any stale `base`, that's so even if the later work is the caller's own, as when they
-  undo two regroupings of one species, the last one first. Should their own work count as seen?
 - Should a respelling reach a regrouping's `outcome`? That's a record of the names and sizes that its
   species had at the time, which no other correction changes, so it keeps the old spelling too.
 
@@ -61,7 +57,7 @@
   it listed the barcodes that its author saw.
 - A specimen that was filed after the base of some `groups`, and that they don't list, goes with its
   species if all the rest of that goes to one group. Otherwise it stays behind, perhaps alone. A move
-  never takes it along.
+  never takes it along. That's so even if it was filed apart, and combined with that species later.
 - A group that is already a species keeps its id and never conflicts, and counts as drawn anew.
 - What a regrouping leaves behind stays as protected as it was. A species that takes in a disputed
   specimen has all of that specimen's disputes.
@@ -75,6 +71,9 @@
 - Whoever undoes a regrouping, even the curator, counts as having seen the checklist just as that
   left it. So the undo's `base` is the revision that the regrouping made, and "filed since" means
   after that. A species that is already back keeps the id that it has.
+- An undo doesn't count the caller's own later work as seen, since that work may have been right. So
+  if a regrouping was sent twice, undoing the first is a rival.
+- Accepting a rival isn't refused because names have changed, or specimens been filed, since its preview.
 - Regroupings that were saved before there was undo have no record of their revision, so it's read
   from any mark that they left on a species or a specimen, even on a species that no longer has a
   specimen that they listed. It's never guessed.
@@ -86,7 +85,7 @@
 - Names and labels are compared without regard to case, to how much space is between words, or to
   space before or after a full stop or the sign ×. The letter x isn't that sign. They're shown as they
   were written. Homonyms need their authors in the name, as in "Carex alba Scop.". Barcodes are
-  compared exactly.
+  compared exactly. Marks that look alike, such as straight and curly apostrophes, make different names.
 - Older data may have several names that differ only in space beside a full stop or ×. Each keeps its
   facts and history, and is reached by a spelling that has spaces just where it did when it was
   registered. Any other spelling reaches the one that was registered first. As a label, any of them is
@@ -114,3 +113,4 @@
   nothing, until some of those rivals are settled.
 - There's no quota, and nothing is deleted. A regrouping keeps every barcode of its groups, so a
   60-byte request that names the largest species stores 2.6 MB.
+- /healthz only says that the server is running, so it gives 200 even while nothing can be saved.
