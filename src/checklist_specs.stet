@@ -84,8 +84,6 @@ proof fn respelling_keeps_standings(before: State, after: State) {
 
   prove every use: (Text, Text) {
     if before.is_in_use(use) { before.name_uses.row(use) is not none }
-  } by {
-    in_use_if_first(before, use)
   }
 }
 
