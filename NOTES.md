@@ -1,10 +1,5 @@
 # Notes
 
-## Open questions about the spec
-
-- Should a respelling reach a regrouping's `outcome`? That's a record of the names and sizes that its
-  species had at the time, which no other correction changes, so it keeps the old spelling too.
-
 ## Rules that must always hold
 
 1. Every specimen is in exactly one accepted species, and no regrouping loses one.
@@ -14,25 +9,22 @@
    specimens are in today.
 5. Nobody's grouping is undone by someone who hadn't seen it, even once its dispute has ended. The
    later opinion is kept for the curator, and changes no species until the curator accepts it. The
-   one exception is that a move may supersede a species that an unseen move had changed.
-6. A folder is on the list for new labels exactly when its label isn't its species' accepted name.
+   one exception is that a move may supersede a species that an unseen move had changed, if no unseen
+   `groups` drew it and the unseen move's specimens aren't parted from their `with`.
+6. A folder is on the list for new labels exactly when its label isn't its species' accepted name, and
+   that name can always be recorded as its label.
 7. Only the curator settles rival opinions, corrects names and records exceptions.
 8. A species is disputed exactly while a rival that raised one of its disputes is waiting, and
    meanwhile only the curator regroups it.
-9. No saved name is lost or put out of reach, and a name forgets specimens only when the curator sends
-   `mistaken` for that name.
+9. No saved name is lost, and every spelling that reached it still does. A name forgets specimens only
+   when the curator sends `mistaken` for it, and respelling one changes no name's species, status or
+   successors.
 10. A move takes just its `specimens` elsewhere. All others are together exactly if they were before.
-11. Nobody who hadn't seen a move parts its specimens from their `with`, and no move changes a species
-    drawn by `groups` that its sender hadn't seen, unless the curator accepts that.
-12. Within the limits on size, two botanists' moves that would each merge alone both merge, in either
+11. Within the limits on size, two botanists' moves that would each merge alone both merge, in either
     order and with the same grouping, if neither has in `specimens` a specimen that the other lists.
-13. An undo brings back just the species that its regrouping superseded, apart from specimens filed
+12. An undo brings back just the species that its regrouping superseded, apart from specimens filed
     since.
-14. Only a regrouping's author or the curator undoes it, and both regroupings stay on record.
-15. Respelling a name changes no name's species, status or successors, and every spelling reaches the
-    same name as before.
-16. Recording the name that the list gives always takes a folder off it, unless that name has changed
-    since.
+13. Only a regrouping's author or the curator undoes it, and both regroupings stay on record.
 
 ## Other rules
 

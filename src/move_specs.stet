@@ -190,7 +190,7 @@ pub proof fn regrouping_marks(
   }
 }
 
-// Rule 12 of NOTES.md. If the `first` moves are merged, and neither request moves a specimen that
+// Rule 11 of NOTES.md. If the `first` moves are merged, and neither request moves a specimen that
 // the other lists, the `second` can still be merged if it could before.
 pub proof fn independent_moves_merge(
   before: State,

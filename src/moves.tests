@@ -1,4 +1,4 @@
-// Rules 11 and 12 of NOTES.md, tried on generated histories. These tests ask what happens to
+// Rules 5 and 11 of NOTES.md, tried on generated histories. These tests ask what happens to
 // people's work, and know nothing of how a clash is found.
 import ./checklist { NewSpecimen }
 import ./opinions
