@@ -9,13 +9,10 @@ import ./model
 import ./scenes {
   accept, accession, botanist, curator_settings, log_in, look_up, new_name, refusal, regroup,
   groupings, reject, relabel, relabelling, send_moves, species_at, try_login, moves_json, conflicts,
-  respell, undo,
+  respell, undo, specimens_of, successors_of, with_server, with_checklist, with_grasses,
+  with_dispute, with_mistyped_reference,
 }
 import ./trial
-
-fn with_server(scene: fn()) {
-  scenarios.run(main, settings: curator_settings("cora"), scene)
-}
 
 test "a barcode is used once, and a batch is filed whole or not at all" with scenarios {
   with_server(() => {
@@ -38,9 +35,9 @@ test "only the curator adds and removes botanists" with scenarios {
   with_server(() => {
     cora = log_in("cora")
     ann = botanist(cora, "ann")
-    bo = `{"name":"bo","password":"bo password"}`
-    expect anonymous().post("/botanists", bo).status() == 401
-    expect ann.post("/botanists", bo).status() == 403
+    bob = `{"name":"bob","password":"bob password"}`
+    expect anonymous().post("/botanists", bob).status() == 401
+    expect ann.post("/botanists", bob).status() == 403
     expect ann.post("/species", accession("a")).status() == 201
 
     everyone = cora.get("/botanists")
@@ -260,20 +257,6 @@ test "a correction renames both the species that a name leaves and the one it jo
   })
 }
 
-// Quercus robur was meant for Q1, but is registered on C2, where it beats Carex alba. The scene is
-// given the curator and a botanist.
-fn with_mistyped_reference(scene: fn(TestClient, TestClient)) {
-  with_server(() => {
-    cora = log_in("cora")
-    ann = botanist(cora, "ann")
-    for barcodes in ["Q1 Q2", "C1 C2"] { _ = ann.post("/species", accession(barcodes)) }
-    _ = ann.post("/names", new_name("Carex alba", "1772", "C1"))
-    expect ann.post("/names", new_name("Quercus robur", "1753", "C2")).text_at("status")
-      == "accepted"
-    scene(cora, ann)
-  })
-}
-
 test "a name whose reference was mistaken begins its history again" with scenarios {
   with_mistyped_reference((cora, ann) => {
     (path, correction) = ("/names/Quercus%20robur", `{"reference":"Q1","mistaken":true}`)
@@ -311,27 +294,6 @@ test "a mistaken name forgets nothing if its correction is refused" with scenari
       expect cora.patch("/names/Quercus%20robur", correction).status() == status
       expect look_up(cora, "Quercus robur").body == before
     }
-  })
-}
-
-// Species 1 has a, b, c and d. It's Prima after a, and Nova, after d, is its synonym. Species 2 has
-// x and y, and is Media after x. The scene is given the curator and two botanists.
-fn with_checklist(scene: fn(TestClient, TestClient, TestClient)) {
-  with_server(() => {
-    cora = log_in("cora")
-    for barcodes in ["a b c d", "x y"] {
-      expect cora.post("/species", accession(barcodes)).status() == 201
-    }
-
-    for (name, year, reference) in [
-      ("Prima", "1753", "a"),
-      ("Media", "1800", "x"),
-      ("Nova", "1900", "d"),
-    ] {
-      expect cora.post("/names", new_name(name, year, reference)).status() == 201
-    }
-
-    scene(cora, botanist(cora, "ann"), botanist(cora, "bo"))
   })
 }
 
@@ -400,53 +362,49 @@ test "the list of species has the accepted ones, a page at a time" with scenario
 }
 
 test "compatible regroupings from one base are merged, in either order" with scenarios {
-  with_checklist((_, ann, bo) => {
+  with_checklist((_, ann, bob) => {
     (first, second) = each(("d", "2 b"), ("2 b", "d"))
     expect regroup(ann, first, base: 5).status() == 201
-    expect regroup(bo, second, base: 5).text_at("status") == "merged"
+    expect regroup(bob, second, base: 5).text_at("status") == "merged"
     expect specimens_of(ann, "Prima") == `["a","c"]` and specimens_of(ann, "Nova") == `["d"]`
     expect specimens_of(ann, "Media") == `["b","x","y"]`
 
     // So is one that agrees with what its author hasn't seen.
-    expect regroup(bo, first, base: 5).text_at("status") == "merged"
+    expect regroup(bob, first, base: 5).text_at("status") == "merged"
   })
 }
 
-fn specimens_of(client: TestClient, name: Str) -> Text {
-  client.get("/species/{look_up(client, name).int_at("species")}").json_at("specimens")
-}
-
 test "an incompatible regrouping is kept as a rival, and changes no species" with scenarios {
-  with_checklist((_, ann, bo) => {
+  with_checklist((_, ann, bob) => {
     _ = regroup(ann, "c d", base: 5)
-    rival = regroup(bo, each("b d", "d", "1 2", "y | c"), base: 5)
+    rival = regroup(bob, each("b d", "d", "1 2", "y | c"), base: 5)
     expect rival.status() == 202 and rival.text_at("status") == "rival"
     expect species_at(rival, "conflicts") == "3 Nova" and rival.int_at("conflicts.0.drawn_by") == 1
     expect species_at(ann.get("/species"), "species") == "2 Media, 3 Nova, 4 Prima"
 
     waiting = ann.get("/regroupings?status=rival")
     expect waiting.int_at("regroupings.size") == 1
-      and waiting.text_at("regroupings.0.author") == "bo"
+      and waiting.text_at("regroupings.0.author") == "bob"
     expect ann.get("/regroupings").int_at("regroupings.size") == 2
-    expect refusal(regroup(bo, "a", base: each(-1, 7))) == "422 unknown_revision"
+    expect refusal(regroup(bob, "a", base: each(-1, 7))) == "422 unknown_revision"
   })
 }
 
 test "what's left of a grouping is still protected from those who haven't seen it" with scenarios {
-  with_checklist((_, ann, bo) => {
+  with_checklist((_, ann, bob) => {
     _ = regroup(ann, "1 2", base: 5)
     _ = regroup(ann, "d", base: 6)
-    rival = regroup(bo, "x y", base: 5)
+    rival = regroup(bob, "x y", base: 5)
     expect species_at(rival, "conflicts") == "5 Prima" and rival.int_at("conflicts.0.drawn_by") == 1
   })
 }
 
 test "once a species is disputed, only the curator regroups its specimens" with scenarios {
-  with_checklist((cora, ann, bo) => {
+  with_checklist((cora, ann, bob) => {
     _ = regroup(ann, "b c d", base: 5)
-    _ = regroup(bo, "d", base: 5)
+    _ = regroup(bob, "d", base: 5)
     expect ann.get("/species/3").json_at("disputed") == "true"
-    expect regroup(bo, "d").text_at("status") == "rival"
+    expect regroup(bob, "d").text_at("status") == "rival"
     expect regroup(cora, "d").text_at("status") == "merged"
     expect regroup(ann, "b").text_at("status") == "rival"
     expect regroup(ann, "y").text_at("status") == "merged"
@@ -454,8 +412,8 @@ test "once a species is disputed, only the curator regroups its specimens" with 
 }
 
 test "of two incompatible regroupings that arrive together, just one is merged" with scenarios {
-  with_checklist((_, ann, bo) => {
-    (clients, opinions) = ([ann, bo], ["c d", "b d"])
+  with_checklist((_, ann, bob) => {
+    (clients, opinions) = ([ann, bob], ["c d", "b d"])
     statuses = simulate(
       only: [],
       () => tasks.map_index(2, i => regroup(clients[i], opinions[i], base: 5).status()),
@@ -467,9 +425,9 @@ test "of two incompatible regroupings that arrive together, just one is merged" 
 
 test "a specimen that's filed meanwhile goes with its species, unless that's divided"
     with scenarios {
-  with_checklist((_, ann, bo) => {
-    _ = bo.post("/species/1/specimens", accession("e"))
-    _ = bo.post("/species/2/specimens", accession("z"))
+  with_checklist((_, ann, bob) => {
+    _ = bob.post("/species/1/specimens", accession("e"))
+    _ = bob.post("/species/2/specimens", accession("z"))
     outcome = regroup(ann, "a b | c d x y", base: 5)
     expect species_at(outcome, "outcome") == "3 Prima, 4 Media, 5 unnamed"
     expect specimens_of(ann, "Media") == `["c","d","x","y","z"]`
@@ -478,15 +436,15 @@ test "a specimen that's filed meanwhile goes with its species, unless that's div
 }
 
 test "the curator previews a rival opinion and accepts it" with scenarios {
-  with_checklist((cora, ann, bo) => {
+  with_checklist((cora, ann, bob) => {
     _ = regroup(ann, "c d", base: 5)
-    _ = regroup(bo, "b d", base: 5)
+    _ = regroup(bob, "b d", base: 5)
     preview = cora.get("/regroupings/2/preview")
     expect preview.json_at("species.0") == `{"name":"Nova","specimens":["b","d"]}`
     expect preview.json_at("species.1") == `{"name":null,"specimens":["c"]}`
     expect specimens_of(ann, "Nova") == `["c","d"]`
 
-    expect accept(bo, 2, base: 6).status() == 403
+    expect accept(bob, 2, base: 6).status() == 403
     expect refusal(accept(cora, 2, base: 5)) == "409 out_of_date"
     expect refusal(accept(cora, 2, base: 7)) == "422 unknown_revision"
     accepted = accept(cora, 2, base: preview.int_at("revision"))
@@ -500,31 +458,17 @@ test "the curator previews a rival opinion and accepts it" with scenarios {
 }
 
 test "a rejected opinion stays on record, and may be sent again from a later base" with scenarios {
-  with_checklist((cora, ann, bo) => {
+  with_checklist((cora, ann, bob) => {
     _ = regroup(ann, "c d", base: 5)
-    _ = regroup(bo, "b d", base: 5)
-    expect bo.post("/regroupings/2/reject", `{}`).status() == 403
+    _ = regroup(bob, "b d", base: 5)
+    expect bob.post("/regroupings/2/reject", `{}`).status() == 403
     expect cora.post("/regroupings/2/reject", `{"reason":"b is glabrous"}`).status() == 200
-    expect bo.get("/regroupings/2").text_at("decision.reason") == "b is glabrous"
+    expect bob.get("/regroupings/2").text_at("decision.reason") == "b is glabrous"
     expect cora.get("/regroupings?status=rival").int_at("regroupings.size") == 0
     expect refusal(accept(cora, 2, base: 6)) == "409 not_a_rival"
     expect specimens_of(ann, "Nova") == `["c","d"]`
-    expect regroup(bo, "b d").text_at("status") == "merged"
-    expect bo.get("/regroupings/2").text_at("status") == "rejected"
-  })
-}
-
-// Ann has split off K3 and K4 at revision 2, and Bob's regrouping 2 is a rival to that. The scene
-// is given the curator, Ann and Bob.
-fn with_dispute(scene: fn(TestClient, TestClient, TestClient)) {
-  with_server(() => {
-    cora = log_in("cora")
-    (ann, bob) = (botanist(cora, "ann"), botanist(cora, "bob"))
-    _ = ann.post("/species", accession("K1 K2 K3 K4"))
-    expect regroup(ann, "K3 K4", base: 1).status() == 201
-    expect regroup(bob, "K2 K3", base: 1).status() == 202
-    expect groupings(ann) == "K1 K2 | K3 K4 (disputed)"
-    scene(cora, ann, bob)
+    expect regroup(bob, "b d").text_at("status") == "merged"
+    expect bob.get("/regroupings/2").text_at("status") == "rejected"
   })
 }
 
@@ -658,31 +602,6 @@ test "a curator removes just those who were added earlier" (starts: Starts, remo
       expected = if removed.has(account.person) { 401 } else { 200 }
       expect listing.status() == expected and login.status() == expected
     }
-  })
-}
-
-// Species 1 to 3 are {A1, A2}, {B1, B2, B3} and {C1, C2}, each named after its first specimen and
-// labelled so, at revision 6. The scene is given the curator, Ann, Bob and Cyd.
-fn with_grasses(scene: fn(TestClient, TestClient, TestClient, TestClient)) {
-  with_server(() => {
-    cora = log_in("cora")
-    grasses = [
-      ("A1 A2", "Poa alba", "1800"),
-      ("B1 B2 B3", "Poa bella", "1810"),
-      ("C1 C2", "Poa cana", "1820"),
-    ]
-
-    for (barcodes, name, _) in grasses {
-      _ = cora.post("/species", accession(barcodes))
-      for barcode in barcodes.words() { _ = relabel(cora, barcode, name) }
-    }
-
-    for (barcodes, name, year) in grasses {
-      _ = cora.post("/names", new_name(name, year, barcodes[..2]))
-    }
-
-    expect cora.get("/species").int_at("revision") == 6
-    scene(cora, botanist(cora, "ann"), botanist(cora, "bob"), botanist(cora, "cyd"))
   })
 }
 
@@ -1110,10 +1029,6 @@ test "a name whose year was mistaken begins its history again, if the curator sa
     expect successors_of(ann, "Poa nova") == successors
     expect successors_of(ann, "Poa bella") == "4 Poa nova, 5 Poa bella"
   })
-}
-
-fn successors_of(client: TestClient, name: Str) -> Text {
-  species_at(look_up(client, name), "successors")
 }
 
 test "a name can be mistaken with nothing to correct, and no other forgets" with scenarios {

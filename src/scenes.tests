@@ -1,6 +1,86 @@
-// Helpers for the tests that run the real server on a simulated network, disk and clock.
+// Helpers for the tests that run the real server on a simulated network, disk and clock. The scenes
+// that a test can start from come first, and then its requests and ways to describe the replies.
 import json
 import server/scenarios { Reply, TestClient, anonymous, as_user }
+import ./main
+
+pub fn with_server(scene: fn()) {
+  scenarios.run(main.main, settings: curator_settings("cora"), scene)
+}
+
+// Species 1 has a, b, c and d. It's Prima after a, and Nova, after d, is its synonym. Species 2 has
+// x and y, and is Media after x. The scene is given the curator, Ann and Bob.
+pub fn with_checklist(scene: fn(TestClient, TestClient, TestClient)) {
+  with_server(() => {
+    cora = log_in("cora")
+    for barcodes in ["a b c d", "x y"] {
+      expect cora.post("/species", accession(barcodes)).status() == 201
+    }
+
+    for (name, year, reference) in [
+      ("Prima", "1753", "a"),
+      ("Media", "1800", "x"),
+      ("Nova", "1900", "d"),
+    ] {
+      expect cora.post("/names", new_name(name, year, reference)).status() == 201
+    }
+
+    scene(cora, botanist(cora, "ann"), botanist(cora, "bob"))
+  })
+}
+
+// Species 1 to 3 are {A1, A2}, {B1, B2, B3} and {C1, C2}, each named after its first specimen and
+// labelled so, at revision 6. The scene is given the curator, Ann, Bob and Cyd.
+pub fn with_grasses(scene: fn(TestClient, TestClient, TestClient, TestClient)) {
+  with_server(() => {
+    cora = log_in("cora")
+    grasses = [
+      ("A1 A2", "Poa alba", "1800"),
+      ("B1 B2 B3", "Poa bella", "1810"),
+      ("C1 C2", "Poa cana", "1820"),
+    ]
+
+    for (barcodes, name, _) in grasses {
+      _ = cora.post("/species", accession(barcodes))
+      for barcode in barcodes.words() { _ = relabel(cora, barcode, name) }
+    }
+
+    for (barcodes, name, year) in grasses {
+      _ = cora.post("/names", new_name(name, year, barcodes[..2]))
+    }
+
+    expect cora.get("/species").int_at("revision") == 6
+    scene(cora, botanist(cora, "ann"), botanist(cora, "bob"), botanist(cora, "cyd"))
+  })
+}
+
+// Ann has split off K3 and K4 at revision 2, and Bob's regrouping 2 is a rival to that. The scene
+// is given the curator, Ann and Bob.
+pub fn with_dispute(scene: fn(TestClient, TestClient, TestClient)) {
+  with_server(() => {
+    cora = log_in("cora")
+    (ann, bob) = (botanist(cora, "ann"), botanist(cora, "bob"))
+    _ = ann.post("/species", accession("K1 K2 K3 K4"))
+    expect regroup(ann, "K3 K4", base: 1).status() == 201
+    expect regroup(bob, "K2 K3", base: 1).status() == 202
+    expect groupings(ann) == "K1 K2 | K3 K4 (disputed)"
+    scene(cora, ann, bob)
+  })
+}
+
+// Quercus robur was meant for Q1, but is registered on C2, where it beats Carex alba. The scene is
+// given the curator and Ann.
+pub fn with_mistyped_reference(scene: fn(TestClient, TestClient)) {
+  with_server(() => {
+    cora = log_in("cora")
+    ann = botanist(cora, "ann")
+    for barcodes in ["Q1 Q2", "C1 C2"] { _ = ann.post("/species", accession(barcodes)) }
+    _ = ann.post("/names", new_name("Carex alba", "1772", "C1"))
+    expect ann.post("/names", new_name("Quercus robur", "1753", "C2")).text_at("status")
+      == "accepted"
+    scene(cora, ann)
+  })
+}
 
 pub fn curator_settings(name: Str) -> List<Text> {
   ["CURATOR_NAME={name}", "CURATOR_PASSWORD={name} password"]
@@ -84,6 +164,14 @@ pub fn species_at(reply: Reply, path: Str) -> Text {
   }
 
   described.join(", ")
+}
+
+pub fn specimens_of(client: TestClient, name: Str) -> Text {
+  client.get("/species/{look_up(client, name).int_at("species")}").json_at("specimens")
+}
+
+pub fn successors_of(client: TestClient, name: Str) -> Text {
+  species_at(look_up(client, name), "successors")
 }
 
 // Describes a rival's conflicts by their specimens and `drawn_by`, as in "a b by 1 | c by nobody".

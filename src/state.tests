@@ -391,7 +391,7 @@ test "a rival opinion is kept until the curator settles it, once" {
 test "a regrouping has its sender's account, and the revision that it made" {
   merged = opinion(2, 3, :merged)
   wrong = each(
-    Regrouping { ..merged, author_id: "bo" },
+    Regrouping { ..merged, author_id: "bob" },
     Regrouping { ..merged, author_id: none },
     Regrouping { ..merged, merged_revision: 5 },
     Regrouping { ..merged, merged_revision: none },
@@ -409,8 +409,8 @@ test "an opinion stays as it was sent" {
     Regrouping { ..rejected, groups: [["a"]] },
     Regrouping { ..rejected, moves: [Move { specimens: ["b"], anchor: "c" }] },
     Regrouping { ..rejected, base: 1 },
-    Regrouping { ..rejected, author: "bo" },
-    Regrouping { ..rejected, author_id: "bo" },
+    Regrouping { ..rejected, author: "bob" },
+    Regrouping { ..rejected, author_id: "bob" },
     Regrouping { ..rejected, submitted_at: Moment.epoch() + 1s },
     Regrouping { ..rejected, note: "withdrawn" },
     Regrouping { ..rejected, dispute: 2 },
