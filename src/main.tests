@@ -1,301 +1,16 @@
-// These tests run the real server on a simulated network, disk and clock.
+// Tests of the server as a whole, on a simulated network, disk and clock. Those of a single subject
+// are in api/.
 import json
 import tasks
-import unicode
 import server/access_test { Customer }
 import server/request_search
-import server/scenarios { TestClient, anonymous, as_user, checkpoint, kill, start }
-import ./model
+import server/scenarios { anonymous, as_user, kill, start }
 import ./scenes {
-  accept, accession, botanist, curator_settings, log_in, look_up, new_name, refusal, regroup,
-  groupings, reject, relabel, relabelling, send_moves, species_at, try_login, moves_json, conflicts,
-  respell, undo, specimens_of, successors_of, with_server, with_checklist, with_grasses,
-  with_dispute, with_mistyped_reference,
+  accept, accession, botanist, conflicts, groupings, log_in, look_up, moves_json, new_name, refusal,
+  regroup, reject, relabel, relabelling, send_moves, species_at, specimens_of, try_login, undo,
+  with_checklist, with_dispute, with_grasses, with_server,
 }
 import ./trial
-
-test "a barcode is used once, and a batch is filed whole or not at all" with scenarios {
-  with_server(() => {
-    cora = log_in("cora")
-    expect anonymous().post("/species", accession("a")).status() == 401
-    expect cora.post("/species", accession("a b")).int_at("species") == 1
-
-    kill()
-    start([])
-    taken = cora.post("/species", accession("c a"))
-    expect refusal(taken) == "409 barcode_taken"
-      and taken.text_at("field") == "specimens[1].barcode"
-    expect refusal(cora.post("/species", accession("c c"))) == "409 barcode_taken"
-    expect cora.post("/species", accession("c")).int_at("species") == 2
-    for bad in ["", "..", "a/b"] { expect cora.post("/species", accession(bad)).status() == 400 }
-  })
-}
-
-test "only the curator adds and removes botanists" with scenarios {
-  with_server(() => {
-    cora = log_in("cora")
-    ann = botanist(cora, "ann")
-    bob = `{"name":"bob","password":"bob password"}`
-    expect anonymous().post("/botanists", bob).status() == 401
-    expect ann.post("/botanists", bob).status() == 403
-    expect ann.post("/species", accession("a")).status() == 201
-
-    everyone = cora.get("/botanists")
-    expect everyone.text_at("botanists.1.name") == "ann"
-    expect ann.delete("/botanists/{everyone.text_at("botanists.0.id")}").status() == 403
-    expect cora.delete("/botanists/{everyone.text_at("botanists.0.id")}").status() == 403
-    expect cora.delete("/botanists/{everyone.text_at("botanists.1.id")}").status() == 204
-    expect ann.post("/species", accession("b")).status() == 401
-  })
-}
-
-test "a botanist replaces the password that the curator chose" with scenarios {
-  with_server(() => {
-    ann = botanist(log_in("cora"), "ann")
-    expect ann.put("/password", `{"old_password":"a guess","password":"her own words"}`).status()
-      == 403
-    expect ann.put("/password", `{"old_password":"ann password","password":"her own words"}`)
-        .status()
-      == 200
-    expect anonymous().post("/login", `{"name":"ann","password":"ann password"}`).status() == 401
-    expect anonymous().post("/login", `{"name":"ann","password":"her own words"}`).status() == 200
-  })
-}
-
-test "a species takes its oldest eligible name, and the others are synonyms" with scenarios {
-  with_server(() => {
-    ann = botanist(log_in("cora"), "ann")
-    _ = ann.post("/species", accession("a"))
-    expect ann.post("/species/1/specimens", accession("c b")).int_at("revision") == 2
-    expect ann.get("/species/1").json_at("name") == "null"
-
-    expect ann.post("/names", new_name("Rosa media", "1800", "a")).text_at("status") == "accepted"
-    expect ann.post("/names", new_name("Rosa prima", "1753-05", "b")).text_at("status")
-      == "accepted"
-    expect ann.post("/names", new_name("Rosa nova", "1900", "b")).text_at("status") == "synonym"
-    expect ann.post("/names", new_name("Rosa mala", "1700", "c", eligible: false)).text_at("status")
-      == "synonym"
-
-    species = ann.get("/species/1")
-    expect species.text_at("name") == "Rosa prima"
-      and species.json_at("specimens") == `["a","b","c"]`
-    expect species.json_at("synonyms") == `["Rosa mala","Rosa media","Rosa nova"]`
-    expect look_up(ann, "rosa  MEDIA").text_at("accepted_name") == "Rosa prima"
-  })
-}
-
-test "a name is registered once, with a real date and a known specimen" with scenarios {
-  with_server(() => {
-    cora = log_in("cora")
-    _ = cora.post("/species", accession("a"))
-    expect cora.post("/names", new_name("Rosa", "1800", "a")).status() == 201
-    expect refusal(cora.post("/names", new_name(" ROSA", "1700", "a"))) == "409 name_taken"
-    expect refusal(cora.post("/names", new_name("Acer", "1700", "z"))) == "422 unknown_specimen"
-    expect cora.post("/names", new_name("Acer", "1700-02-30", "a")).status() == 400
-    expect look_up(cora, "Acer").status() == 404 and cora.get("/species/2").status() == 404
-    expect cora.post("/species/2/specimens", accession("b")).status() == 404
-  })
-}
-
-test "a space beside a hybrid sign doesn't make another name, but the letter x does"
-    with scenarios {
-  with_server(() => {
-    cora = log_in("cora")
-    _ = cora.post(
-      "/species",
-      `{"specimens":[{"barcode":"M1","label":"Mentha × piperita"},`
-        + `{"barcode":"M2","label":"Mentha x piperita"}]}`,
-    )
-    expect cora.post("/names", new_name("Mentha ×piperita", "1753", "M1")).status() == 201
-    found = look_up(cora, "mentha × piperita")
-    expect found.status() == 200 and found.text_at("name") == "Mentha ×piperita"
-    expect refusal(cora.post("/names", new_name("Mentha × piperita", "1753", "M1")))
-      == "409 name_taken"
-    expect relabelling(cora) == "M2 Mentha ×piperita"
-    expect cora.get("/specimens/M1").text_at("label") == "Mentha × piperita"
-  })
-}
-
-test "spellings are one name just if the model says so, wherever they're compared" with scenarios {
-  set_time_limit(2m)
-  parts: List<Text> = ["", " ", "\u{a0}", ".", "×", "x", "-"]
-  spellings = parts.flat_map(a => parts.flat_map(b => parts.map(c => "Aus{a}{b}{c}bus")))
-  with_server(() => {
-    cora = log_in("cora")
-    var first = Map<Text, (Text, Text)>()  // each name's spelling and reference specimen
-    for at, spelling in spellings {
-      _ = cora.post("/species", accession("s{at}"))
-      is_new = not first.has(model.plain(spelling))
-      expect look_up(cora, spelling).status() == if is_new { 404 } else { 200 }
-      expect cora.post("/names", new_name(spelling, "1753", "s{at}")).status()
-        == if is_new { 201 } else { 409 }
-      if is_new { first[model.plain(spelling)] = (spelling, "s{at}") }
-
-      (name, reference) = first[model.plain(spelling)]
-      expect look_up(cora, spelling).text_at("name") == name
-      expect relabel(cora, reference, spelling).json_at("needs_label") == "false"
-      expect relabel(cora, "s0", spelling).json_at("needs_label") == "{reference != "s0"}"
-    }
-  })
-}
-
-// Text that's copied from a typeset page often has a soft hyphen.
-test "a name or a label can't hide an invisible character" with scenarios {
-  with_server(() => {
-    cora = log_in("cora")
-    _ = cora.post("/species", accession("a"))
-    copied = "Quer\u{ad}cus robur"
-    expect cora.post("/names", new_name(copied, "1753", "a")).status() == 400
-    expect relabel(cora, "a", copied).status() == 400
-  })
-}
-
-// A reader can't tell these from "Rosa alba", so the checklist mustn't either.
-test "a spelling that looks like a name is taken for it, or else refused" with scenarios {
-  ranges = ["Default_Ignorable_Code_Point", "White_Space", "Cc"].flat_map(property => {
-    unicode.property_ranges(property) else panic("Unicode has that property")
-  })
-
-  with_server(() => {
-    cora = log_in("cora")
-    _ = cora.post("/species", accession("a"))
-    _ = cora.post("/names", new_name("Rosa alba", "1753", "a"))
-    for at, code in ranges {
-      unseen = Char.of(u32(code)) else panic("those have no surrogates")
-      for place, spelling in ["{unseen}Rosa alba", "Rosa{unseen} alba", "Rosa alba{unseen}"] {
-        expect cora.post("/names", new_name(spelling, "1753", "a")).status() is 400 | 409
-
-        written = relabel(cora, "a", spelling)
-        expect written.status() == 400 or written.json_at("needs_label") == "false"
-
-        specimen = json.object().put("barcode", "b{at}-{place}").put("label", spelling).finish()
-        filed = cora.post("/species/1/specimens", `{"specimens":[` + specimen + "]}")
-        expect filed.status() is 201 | 400
-      }
-    }
-
-    expect relabelling(cora) == ""
-  })
-}
-
-test "a name that a path can't hold isn't registered" with scenarios {
-  with_server(() => {
-    cora = log_in("cora")
-    _ = cora.post("/species", accession("a"))
-    name = each("Rosa alba L;.", `Rosa alba L\.`)
-    expect look_up(cora, name).status() == 400
-    expect cora.post("/names", new_name(name, "1753", "a")).status() == 400
-  })
-}
-
-// The server itself says which paths it can read, by looking for what isn't there yet.
-test "a name is registered just if it can be reached, and no barcode is out of reach"
-    with scenarios {
-  set_time_limit(2m)
-  with_server(() => {
-    cora = log_in("cora")
-    _ = cora.post("/species", accession("a"))
-    for mark in (` !"#$%&'()*+,-./:;<=>?@[\]^_{|}~` + "`×").chars {
-      for text in ["{mark}b", "c{mark}", "d{mark}.", "..{mark}e", "f{mark}.{mark}g", "h{mark}..."] {
-        path = "/names/{text.percent_encode()}"
-        is_reachable = not text.contains("/") and cora.get(path).status() == 404
-        status = cora.post("/names", new_name(text, "1753", "a")).status()
-        expect status == if is_reachable { 201 } else { 400 }
-        if is_reachable {
-          expect cora.patch(path, `{"eligible":false}`).text_at("name") == text
-        }
-
-        specimen = json.object().put("barcode", text).finish()
-        if cora.post("/species", `{"specimens":[` + specimen + "]}").status() != 400 {
-          expect cora.get("/specimens/{text.percent_encode()}").text_at("barcode") == text
-        }
-      }
-    }
-  })
-}
-
-test "the curator's exception beats an older name until it's withdrawn" with scenarios {
-  with_server(() => {
-    cora = log_in("cora")
-    ann = botanist(cora, "ann")
-    _ = ann.post("/species", accession("a b"))
-    _ = ann.post("/names", new_name("Prima", "1753", "a"))
-    _ = ann.post("/names", new_name("Nota", "1900", "b"))
-
-    reason = `{"reason":"in wide use"}`
-    expect ann.put("/names/Nota/exception", reason).status() == 403
-    expect cora.put("/names/Nota/exception", `{"reason":" "}`).status() == 400
-    expect cora.put("/names/Nota/exception", reason).text_at("exception.curator") == "cora"
-    expect look_up(ann, "Prima").text_at("accepted_name") == "Nota"
-    expect refusal(cora.patch("/names/Nota", `{"eligible":false}`)) == "409 ineligible"
-
-    // The later of two exceptions wins.
-    expect cora.put("/names/Prima/exception", reason).text_at("status") == "accepted"
-    expect cora.delete("/names/Prima/exception").text_at("accepted_name") == "Nota"
-    expect ann.delete("/names/Nota/exception").status() == 403
-    expect cora.delete("/names/Nota/exception").text_at("accepted_name") == "Prima"
-  })
-}
-
-test "a correction renames both the species that a name leaves and the one it joins"
-    with scenarios {
-  with_server(() => {
-    cora = log_in("cora")
-    _ = cora.post("/species", accession("a"))
-    _ = cora.post("/species", accession("b"))
-    _ = cora.post("/names", new_name("Prima", "1753", "a"))
-    _ = cora.post("/names", new_name("Nova", "1900", "b"))
-
-    expect botanist(cora, "ann").patch("/names/Prima", `{"reference":"b"}`).status() == 403
-    expect refusal(cora.patch("/names/Prima", `{"reference":"z"}`)) == "422 unknown_specimen"
-    expect cora.patch("/names/Prima", `{"reference":"b"}`).int_at("species") == 2
-    expect cora.get("/species/1").json_at("name") == "null"
-    expect cora.get("/species/2").text_at("name") == "Prima"
-    expect cora.patch("/names/Prima", `{"published":"1953"}`).text_at("accepted_name") == "Nova"
-    expect cora.patch("/names/Nova", `{"eligible":false}`).text_at("accepted_name") == "Prima"
-    expect refusal(cora.put("/names/Nova/exception", `{"reason":"liked"}`)) == "409 ineligible"
-  })
-}
-
-test "a name whose reference was mistaken begins its history again" with scenarios {
-  with_mistyped_reference((cora, ann) => {
-    (path, correction) = ("/names/Quercus%20robur", `{"reference":"Q1","mistaken":true}`)
-    expect ann.patch(path, correction).status() == 403
-    expect cora.patch(path, correction).status() == 200
-    expect look_up(ann, "Quercus robur").json_at("successors")
-      == `[{"id":1,"name":"Quercus robur","inherited":2}]`
-    expect look_up(ann, "Carex alba").json_at("successors")
-      == `[{"id":2,"name":"Carex alba","inherited":2}]`
-
-    expect species_at(regroup(ann, "Q2"), "outcome") == "3 unnamed, 4 Quercus robur"
-    expect species_at(look_up(ann, "Quercus robur"), "successors") == "3 unnamed, 4 Quercus robur"
-  })
-}
-
-test "a name keeps its history through any other change of reference" with scenarios {
-  with_mistyped_reference((cora, ann) => {
-    correction = each(`{"reference":"Q1"}`, `{"reference":"Q1","mistaken":false}`)
-    expect cora.patch("/names/Quercus%20robur", correction).status() == 200
-    _ = regroup(ann, "Q2")
-    expect species_at(look_up(ann, "Quercus robur"), "successors")
-      == "2 Carex alba, 3 unnamed, 4 Quercus robur"
-  })
-}
-
-test "a mistaken name forgets nothing if its correction is refused" with scenarios {
-  with_mistyped_reference((cora, _) => {
-    _ = regroup(cora, "C1")
-    before = look_up(cora, "Quercus robur").body
-    for (correction, status) in [
-      (`{"published":"180","mistaken":true}`, 400),
-      (`{"reference":"Q1","mistaken":null}`, 400),
-      (`{"reference":"Z1","mistaken":true}`, 422),
-    ] {
-      expect cora.patch("/names/Quercus%20robur", correction).status() == status
-      expect look_up(cora, "Quercus robur").body == before
-    }
-  })
-}
 
 test "a split revives a synonym, and a name follows its reference specimen" with scenarios {
   with_checklist((_, ann, _) => {
@@ -348,16 +63,6 @@ test "a lookup of a divided species reports all of its successors, and no others
     _ = regroup(ann, "c")
     expect species_at(ann.get("/species/1"), "successors") == "4 Prima, 6 Nova, 7 unnamed"
     expect species_at(look_up(ann, "Media"), "successors") == "7 unnamed, 8 Media"
-  })
-}
-
-test "the list of species has the accepted ones, a page at a time" with scenarios {
-  with_checklist((_, ann, _) => {
-    _ = regroup(ann, "d")
-    first = ann.get("/species?limit=2")
-    expect species_at(first, "species") == "2 Media, 3 Nova"
-    second = ann.get("/species?limit=2&from={first.text_at("next")}")
-    expect species_at(second, "species") == "4 Prima" and second.json_at("next") == "null"
   })
 }
 
@@ -523,85 +228,6 @@ test "a dispute passes to new species, and ends in all of them" with scenarios {
     expect groupings(ann) == "K1 K2 | K3 (disputed) | K4 L1 (disputed)"
     expect reject(cora, 2).status() == 200
     expect groupings(ann) == "K1 K2 | K3 | K4 L1"
-  })
-}
-
-test "a new curator removes one who has left, whose rulings stay" with scenarios {
-  with_dispute((cora, ann, _) => {
-    _ = reject(cora, 2)
-    _ = ann.post("/names", new_name("Rosa", "1753", "K1"))
-    _ = cora.put("/names/Rosa/exception", `{"reason":"in wide use"}`)
-    kill()
-    start(curator_settings("dora"))
-
-    dora = log_in("dora")
-    (cora_id, dora_id) = (try_login("cora").text_at("id"), try_login("dora").text_at("id"))
-    expect cora.delete("/botanists/{dora_id}").status() == 403
-    expect dora.delete("/botanists/{dora_id}").status() == 403
-    expect dora.delete("/botanists/{cora_id}").status() == 204
-    expect cora.get("/species").status() == 401 and try_login("cora").status() == 401
-    expect dora.get("/regroupings/2").text_at("decision.curator") == "cora"
-    expect look_up(dora, "Rosa").text_at("exception.curator") == "cora"
-  })
-}
-
-test "a start only warns about the curator's name if that isn't a curator's" with scenarios {
-  with_server(() => {
-    _ = botanist(log_in("cora"), "ann")
-    for (name, warns) in [("cora", false), ("dora", false), ("cora", false), ("ann", true)] {
-      kill()
-      since = checkpoint()
-      start(curator_settings(name))
-      expect since.was_logged("no working admin") == warns
-    }
-
-    expect log_in("ann").get("/botanists").status() == 403
-  })
-}
-
-type Person = cora | dora | edith | flora
-data Account { person: Person, id: Text, client: TestClient }
-type Starts = List<Person> where it.size <= 5
-
-// After each start, `remover` tries to remove every curator. A name may come again in `starts`,
-// even one that has been removed.
-test "a curator removes just those who were added earlier" (starts: Starts, remover: [Person; 5])
-    with scenarios {
-  set_time_limit(2m)
-  with_server(() => {
-    var added = List<Account>(), removed = List<Person>()  // `added` is in order.
-    for at, person in [Person.cora] + starts {
-      kill()
-      start(curator_settings(person.name))
-      if not added.any(account => account.person == person) {
-        added.push(Account {
-          person,
-          id: try_login(person.name).text_at("id"),
-          client: log_in(person.name),
-        })
-      }
-
-      rank = added.find_where(account => account.person == remover[at % 5]) else continue
-      for other, target in added {
-        status = added[rank].client.delete("/botanists/{target.id}").status()
-        if removed.has(added[rank].person) {
-          expect status == 401
-        } else if removed.has(target.person) {
-          expect status == 404
-        } else {
-          expect status == if other < rank { 204 } else { 403 }
-          if status == 204 { removed.push(target.person) }
-        }
-      }
-    }
-
-    // Those who are left, and there's always one, can still act as the curator.
-    expect removed.size < added.size
-    for account in added {
-      (listing, login) = (account.client.get("/botanists"), try_login(account.person.name))
-      expected = if removed.has(account.person) { 401 } else { 200 }
-      expect listing.status() == expected and login.status() == expected
-    }
   })
 }
 
@@ -1004,138 +630,6 @@ test "of an undo and a regrouping that arrive together, neither overrules the ot
       (202, 201) => "A1 B1 B3 | A2 B2 (disputed) | C1 C2"
       else => "one of them is a rival"
     }
-  })
-}
-
-test "a name whose year was mistaken begins its history again, if the curator says so"
-    with scenarios {
-  with_grasses((cora, ann, _, _) => {
-    (correction, inherited, successors) = each(
-      (`{"published":"1910","mistaken":true}`, 1, "4 Poa nova"),
-      (`{"published":"1910"}`, 3, "4 Poa nova, 5 Poa bella"),
-    )
-
-    _ = ann.post("/names", new_name("Poa nova", "1190", "B3"))
-    expect ann.patch("/names/Poa%20nova", correction).status() == 403
-    corrected = cora.patch("/names/Poa%20nova", correction)
-    expect corrected.status() == 200 and corrected.text_at("status") == "synonym"
-    expect species_at(corrected, "successors") == "2 Poa bella"
-    expect corrected.int_at("successors.0.inherited") == inherited
-
-    _ = regroup(ann, "B3")
-    expect successors_of(ann, "Poa nova") == successors
-    kill()
-    start([])
-    expect successors_of(ann, "Poa nova") == successors
-    expect successors_of(ann, "Poa bella") == "4 Poa nova, 5 Poa bella"
-  })
-}
-
-test "a name can be mistaken with nothing to correct, and no other forgets" with scenarios {
-  with_grasses((cora, ann, _, _) => {
-    _ = ann.post("/species", accession("D1 D2 D3"))
-    _ = ann.post("/names", new_name("Poa nova", "1900", "D3"))
-    _ = ann.post("/names", new_name("Poa dura", "1830", "D1"))
-    _ = regroup(ann, "D3")
-    both = "5 Poa nova, 6 Poa dura"
-    expect successors_of(ann, "Poa nova") == both and successors_of(ann, "Poa dura") == both
-
-    expect cora.patch("/names/Poa%20nova", `{"mistaken":true}`).status() == 200
-    expect successors_of(ann, "Poa nova") == "5 Poa nova" and successors_of(ann, "Poa dura") == both
-    expect species_at(ann.get("/species/4"), "successors") == both
-
-    expect cora.patch("/names/Poa%20dura", `{"reference":"D1","mistaken":true}`).status() == 200
-    expect look_up(ann, "Poa dura").json_at("successors")
-      == `[{"id":6,"name":"Poa dura","inherited":2}]`
-  })
-}
-
-test "a respelled name keeps its history, and labels and superseded species stay as they were"
-    with scenarios {
-  with_grasses((cora, ann, _, _) => {
-    (slip, right) = ("  Poa   Dura Hook.f. ", "Poa dura Hook. f.")
-    _ = ann.post("/species", accession("D1 D2 D3"))
-    _ = relabel(ann, "D1", "Poa Dura Hook.f.")
-    _ = ann.post("/names", new_name(slip, "1830", "D1"))
-    _ = regroup(ann, "D3")
-    expect respell(ann, slip, right).status() == 403
-    expect respell(cora, slip, right).status() == 200
-    if each(false, true) {
-      kill()
-      start([])
-    }
-
-    for spelling in [slip, right] {
-      expect look_up(ann, spelling).text_at("name") == right
-      expect successors_of(ann, spelling) == "5 unnamed, 6 {right}"
-    }
-
-    expect ann.get("/species/6").text_at("name") == right
-    expect ann.get("/species/4").text_at("name") == slip
-    expect relabelling(ann) == "D2 {right}"
-    expect ann.get("/specimens/D1").text_at("label") == "Poa Dura Hook.f."
-
-    // What goes by the new spelling joins the same history.
-    _ = ann.post("/species/6/specimens", accession("D4"))
-    _ = regroup(ann, "D4")
-    expect successors_of(ann, slip) == "5 unnamed, 7 unnamed, 8 {right}"
-  })
-}
-
-test "a respelling has to be valid and reach the same name, or nothing changes" with scenarios {
-  with_grasses((cora, _, _, _) => {
-    before = cora.post("/names", new_name("Poa dura Hook. f.", "1830", "B2")).body
-    for correction in [
-      `{"name":"Poa durra Hook. f.","published":"1700"}`,
-      `{"name":"Poa alba"}`,
-      `{"name":"Poa alba","reference":"Z1"}`,
-      `{"name":"Poa\tdura Hook. f."}`,
-      `{"name":""}`,
-      `{"name":null}`,
-    ] {
-      refused = cora.patch("/names/Poa%20dura%20Hook.f.", correction)
-      expect refused.status() == 400 and refused.text_at("field") == "name"
-      expect look_up(cora, "Poa dura Hook. f.").body == before
-    }
-
-    // No path could hold this one without its space.
-    _ = cora.post("/names", new_name("Poa mala; .", "1900", "B2"))
-    expect respell(cora, "Poa mala; .", "Poa mala;.").status() == 400
-  })
-}
-
-test "a respelling, a split and a label that arrive together all take effect" with scenarios {
-  with_grasses((cora, ann, bob, _) => {
-    _ = ann.post("/names", new_name("Poa Dura Hook.f.", "1790", "C1"))
-    statuses = simulate(only: [], () => tasks.map_index(3, i => match i {
-      0 => respell(cora, "Poa Dura Hook.f.", "Poa dura Hook. f.").status()
-      1 => regroup(ann, "C2", base: 7).status()
-      else => relabel(bob, "C1", "Poa Dura Hook.f.").status()
-    }))
-
-    expect statuses == [200, 201, 200] and relabelling(ann) == "C2 blank"
-    expect successors_of(ann, "Poa Dura Hook.f.") == "4 unnamed, 5 Poa dura Hook. f."
-  })
-}
-
-test "a folder is listed until its label is its species' accepted name" with scenarios {
-  with_checklist((_, ann, _) => {
-    _ = ann.post("/species/2/specimens", `{"specimens":[{"barcode":"z","label":"MEDIA"}]}`)
-    expect relabelling(ann) == "a Prima, b Prima, c Prima, d Prima, x Media, y Media"
-    for barcode in ["a", "b", "c", "d"] { _ = relabel(ann, barcode, "Prima") }
-    for barcode in ["x", "y"] { _ = relabel(ann, barcode, "Media") }
-    expect relabelling(ann) == ""
-
-    _ = regroup(ann, "c d | y")
-    expect relabelling(ann) == "c Nova, d Nova, y blank"
-    expect relabel(ann, "y", none).json_at("needs_label") == "false"
-
-    // The split is undone while c's new label is being written.
-    _ = regroup(ann, "1")
-    expect relabel(ann, "c", "Nova").json_at("needs_label") == "true"
-    expect relabelling(ann) == "c Prima" and ann.get("/specimens/c").text_at("label") == "Nova"
-    expect ann.put("/specimens/c/label", `{}`).status() == 400
-    expect relabel(ann, "q", "Nova").status() == 404
   })
 }
 
