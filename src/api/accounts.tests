@@ -2,7 +2,7 @@
 import server/scenarios { TestClient, anonymous, checkpoint, kill, start }
 import ../scenes {
   accession, botanist, curator_settings, log_in, look_up, new_name, reject, try_login, with_dispute,
-  with_server,
+  with_grasses, with_server,
 }
 
 test "only the curator adds and removes botanists" with scenarios {
@@ -33,6 +33,22 @@ test "a botanist replaces the password that the curator chose" with scenarios {
       == 200
     expect anonymous().post("/login", `{"name":"ann","password":"ann password"}`).status() == 401
     expect anonymous().post("/login", `{"name":"ann","password":"her own words"}`).status() == 200
+  })
+}
+
+test "logging out ends just that session, even after a restart" with scenarios {
+  with_grasses((_, first, _, _) => {
+    second = log_in("ann")
+    expect first.post("/logout", "").status() == 204
+    for restarts in [false, true] {
+      if restarts {
+        kill()
+        start([])
+      }
+
+      expect first.get("/species").status() == 401 and anonymous().get("/species").status() == 401
+      expect second.get("/species").status() == 200 and anonymous().get("/healthz").status() == 200
+    }
   })
 }
 

@@ -228,3 +228,14 @@ test "moves that make no sense change nothing" with scenarios {
     expect ann.get("/regroupings").int_at("regroupings.size") == 0
   })
 }
+
+test "a sheet is moved back after later work, and that work stays" with scenarios {
+  with_grasses((_, ann, bob, _) => {
+    expect send_moves(ann, "B2 with A1", base: 6).status() == 201
+    expect send_moves(bob, "C2 with A1", base: 7).status() == 201
+    expect send_moves(ann, "B2 with B1", base: 8).status() == 201
+    expect groupings(ann) == "A1 A2 C2 | B1 B2 B3 | C1" and relabelling(ann) == "C2 Poa alba"
+    expect look_up(ann, "Poa alba").json_at("successors")
+      == `[{"id":8,"name":"Poa bella","inherited":1},{"id":9,"name":"Poa alba","inherited":3}]`
+  })
+}

@@ -2,8 +2,8 @@
 import tasks
 import server/scenarios { kill, start }
 import ../scenes {
-  accept, accession, groupings, refusal, regroup, reject, species_at, specimens_of, with_checklist,
-  with_dispute,
+  accept, accession, groupings, new_name, refusal, regroup, reject, relabelling, species_at,
+  specimens_of, with_checklist, with_dispute, with_grasses,
 }
 
 test "an incompatible regrouping is kept as a rival, and changes no species" with scenarios {
@@ -143,5 +143,39 @@ test "a dispute passes to new species, and ends in all of them" with scenarios {
     expect groupings(ann) == "K1 K2 | K3 (disputed) | K4 L1 (disputed)"
     expect reject(cora, 2).status() == 200
     expect groupings(ann) == "K1 K2 | K3 | K4 L1"
+  })
+}
+
+test "a rival is accepted though a name was registered since its preview" with scenarios {
+  with_grasses((cora, ann, bob, _) => {
+    _ = regroup(ann, "B3")
+    expect regroup(bob, "B2 B3", base: 6).status() == 202
+    preview = cora.get("/regroupings/2/preview")
+    expect preview.int_at("revision") == 7
+    expect preview.json_at("species")
+      == `[{"name":null,"specimens":["B2","B3"]},{"name":"Poa bella","specimens":["B1"]}]`
+
+    _ = ann.post("/names", new_name("Poa vetus", "1790", "B3"))
+    expect accept(cora, 2, base: 7).status() == 200
+    expect relabelling(ann) == "B2 Poa vetus, B3 Poa vetus"
+  })
+}
+
+test "regroupings are listed by status, and a rival with no conflicts left still disputes"
+    with scenarios {
+  with_grasses((cora, ann, bob, _) => {
+    _ = regroup(ann, "B3")
+    for _ in 0..3 { expect regroup(bob, "B2 B3", base: 6).status() == 202 }
+    expect reject(cora, 2).status() == 200 and accept(cora, 3, base: 7).status() == 200
+    for (status, id) in [("merged", 1), ("rejected", 2), ("accepted", 3), ("rival", 4)] {
+      listed = ann.get("/regroupings?status={status}")
+      expect listed.int_at("regroupings.size") == 1 and listed.int_at("regroupings.0.id") == id
+    }
+
+    expect ann.get("/regroupings/4").json_at("conflicts") == "[]"
+    expect groupings(ann) == "A1 A2 | B1 | B2 B3 (disputed) | C1 C2"
+    for query in ["status=waiting", "limit=0", "limit=1001"] {
+      expect ann.get("/regroupings?{query}").status() == 400
+    }
   })
 }

@@ -193,3 +193,42 @@ test "a respelling, a split and a label that arrive together all take effect" wi
     expect successors_of(ann, "Poa Dura Hook.f.") == "4 unnamed, 5 Poa dura Hook. f."
   })
 }
+
+test "a regrouping's outcome keeps the spelling that it had" with scenarios {
+  with_grasses((cora, ann, _, _) => {
+    _ = regroup(ann, "B3")
+    expect respell(cora, "Poa bella", "Poa Bella").status() == 200
+    expect ann.get("/species/5").text_at("name") == "Poa Bella"
+    expect ann.get("/species/2").text_at("name") == "Poa bella"
+    expect ann.get("/regroupings/1").json_at("outcome")
+      == `[{"id":4,"name":null,"size":1},{"id":5,"name":"Poa bella","size":2}]`
+    expect relabelling(ann) == "B3 blank"
+  })
+}
+
+test "straight and curly apostrophes make different names" with scenarios {
+  with_grasses((_, ann, _, _) => {
+    (straight, curly) = ("Poa dura L'Hér.", "Poa dura L\u{2019}Hér.")
+    specimen = json.object().put("barcode", "D1").put("label", curly).finish()
+    expect ann.post("/species", `{"specimens":[` + specimen + "]}").int_at("species") == 4
+    expect ann.post("/names", new_name(straight, "1790", "D1")).status() == 201
+    expect look_up(ann, curly).status() == 404 and relabelling(ann) == "D1 {straight}"
+
+    expect ann.post("/names", new_name(curly, "1900", "D1")).status() == 201
+    species = ann.get("/species/4")
+    expect species.int_at("synonyms.size") == 1 and species.text_at("synonyms.0") == curly
+  })
+}
+
+test "a label is refused in the same words as a new name" with scenarios {
+  invisible = "can't have an invisible character, such as a soft hyphen or a zero-width space"
+  dots = "can't have just . or .. before or after a semicolon or a backslash"
+  with_grasses((_, ann, _, _) => {
+    for (text, why) in [("Po\u{ad}a", invisible), ("Poa;..", dots), ("Po\u{ad}a;..", invisible)] {
+      as_name = ann.post("/names", new_name(text, "1753", "A1"))
+      as_label = relabel(ann, "A1", text)
+      expect as_label.status() == 400 and as_label.text_at("message").ends_with(why)
+      expect as_label.body == as_name.body.replace("name", "label")
+    }
+  })
+}

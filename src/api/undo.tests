@@ -184,3 +184,29 @@ test "of an undo and a regrouping that arrive together, neither overrules the ot
     }
   })
 }
+
+test "undoing the earlier of one's own two regroupings needs the curator" with scenarios {
+  with_grasses((cora, ann, _, _) => {
+    for group in ["A1 A2 B1 B2 B3", "A1 A2 B1 B2 B3 C1 C2"] { _ = regroup(ann, group) }
+    undone = undo(ann, 2)
+    expect undone.status() == 201 and undone.int_at("base") == 8
+    rival = undo(ann, 1)
+    expect rival.int_at("base") == 7 and conflicts(ann, rival) == "A1 A2 B1 B2 B3 by 3"
+
+    expect accept(cora, 4, base: 9).status() == 200
+    expect groupings(ann) == "A1 A2 | B1 B2 B3 | C1 C2" and relabelling(ann) == ""
+  })
+}
+
+test "undoing a move that was sent twice needs the curator" with scenarios {
+  with_grasses((_, ann, _, _) => {
+    for _ in 0..2 {
+      expect send_moves(ann, "B2 with A1", base: 6).status() == 201
+    }
+
+    expect ann.get("/species").int_at("revision") == 8
+    expect refusal(undo(ann, 2)) == "409 nothing_to_undo"
+    expect conflicts(ann, undo(ann, 1)) == "A1 A2 B2 by 2"
+    expect groupings(ann) == "A1 A2 B2 (disputed) | B1 B3 | C1 C2"
+  })
+}
