@@ -1,13 +1,12 @@
 // Undo, tried on generated histories. These tests ask what happens to the species and to people's
 // work, and know nothing of how a clash is found.
 import ./checklist { NewSpecimen }
-import ./state { Barcode, Move }
+import ./histories {
+  Pick, Picks, Step, barcodes, grouping, is_merged, moving, picked, revision_seen, species_around,
+}
 
-type Pick = Int where 0 <= it <= 7
-type Picks = List<Pick> where 1 <= it.size <= 3
 type Action = move(Pick, Pick) | group(Picks) | file(beside: Pick?) | other_change | undo(Pick)
-data Step { action: Action, behind: Pick }
-type History = List<Step> where it.size <= 10
+type History = List<Step<Action>> where it.size <= 10
 
 const by_curator = Request {
   account: "cora",
@@ -20,38 +19,27 @@ const by_curator = Request {
 // The checklist just before a regrouping was merged, and just after.
 data Merge { id: Int, before: State, after: State }
 
-fn State.barcodes(self) -> List<Text> { @specimens.all().keys() }
-
-fn State.pick(self, pick: Pick) -> Barcode { @barcodes()[pick % @specimens.size()] }
-
-fn State.species_around(self, barcode: Str) -> List<Text> { @members(@specimen(barcode).species) }
-
-fn State.status(self, id: Int) -> Text { @regroupings.get(id)?.status.name else "none" }
-
 // Returns the undo's id, or none if it's refused.
 fn try_undo(edit state: State, id: Int) -> Int? {
   submit(edit state, id, by_curator) catch error.Error { status: 404 | 409, .. } { return none }
 }
 
+// Files the next of s0, s1 and so on, in another specimen's species or else in a new one.
 fn file(edit state: State, beside: Pick?) {
   batch = [NewSpecimen { barcode: "s{state.specimens.size()}" }]
   if beside is some(pick) {
-    checklist.file_specimens(edit state, state.specimen(state.pick(pick)).species, batch)
+    checklist.file_specimens(edit state, state.specimen(picked(state, pick)).species, batch)
   } else {
     _ = checklist.found_species(edit state, batch)
   }
 }
 
 // Returns the id of the regrouping that the step submitted, if any.
-fn take_step(edit state: State, step: Step) -> Int? {
-  base = max(state.revision - step.behind % 4, 0)
-  var sent = Regrouping { author: "ann", submitted_at: Moment.epoch(), note: "", base, groups: [] }
-  match step.action {
-    :move(one, other) => {
-      if state.pick(one) == state.pick(other) { return none }
-      sent.moves = [Move { specimens: [state.pick(one)], anchor: state.pick(other) }]
-    }
-    :group(picks) => sent.groups = [Set.of(picks.map<Text>(it => state.pick(it))).keys()]
+fn act_as_curator(edit state: State, step: Step<Action>) -> Int? {
+  base = revision_seen(state, step.behind % 4)
+  regrouping = match step.action {
+    :move(one, anchor) => try moving(state, [(one, anchor)], base)
+    :group(picks) => grouping(state, picks, base)
     :file(beside) => {
       file(edit state, beside)
       return none
@@ -63,7 +51,7 @@ fn take_step(edit state: State, step: Step) -> Int? {
     :undo(pick) => return try_undo(edit state, state.regroupings.size() - pick % 3)
   }
 
-  opinions.submit(edit state, sent, by_curator: true)
+  opinions.submit(edit state, regrouping, by_curator: true)
 }
 
 // Begins with three species of two specimens each.
@@ -76,8 +64,8 @@ fn play(history: History) -> (State, List<Merge>) {
 
   for step in history {
     before = copy state
-    id = take_step(edit state, step) else continue
-    if state.status(id) == "merged" { merges.push(Merge { id, before, after: copy state }) }
+    id = act_as_curator(edit state, step) else continue
+    if is_merged(state, id) { merges.push(Merge { id, before, after: copy state }) }
   }
 
   (state, merges)
@@ -91,22 +79,22 @@ test "an undo brings back just what was superseded, and nothing that was done si
     var undone = copy state
     undo = try_undo(edit undone, id) else continue
     expect undone.regroupings.get(id) == state.regroupings.get(id)
-    if undone.status(undo) == "rival" {
+    if undone.regroupings.get(undo)?.status == some(:rival) {
       expect at < merges.size - 1
-      expect state.barcodes().all(it => undone.species_around(it) == state.species_around(it))
+      expect barcodes(state).all(it => species_around(undone, it) == species_around(state, it))
       continue
     }
 
-    for barcode in before.barcodes() {
+    for barcode in barcodes(before) {
       was_superseded = not after.species.has(before.specimen(barcode).species)
-      expected = (if was_superseded { before } else { state }).species_around(barcode)
-      expect undone.species_around(barcode).filter(it => before.specimens.has(it))
+      expected = species_around(if was_superseded { before } else { state }, barcode)
+      expect species_around(undone, barcode).filter(it => before.specimens.has(it))
         == expected.filter(it => before.specimens.has(it))
     }
 
     for later in merges[at + 1..] {
       regrouping = state.regroupings.get(later.id) else panic("it was saved")
-      expect regrouping.listed().all(it => undone.species_around(it) == state.species_around(it))
+      expect regrouping.listed().all(it => species_around(undone, it) == species_around(state, it))
     }
   }
 }
@@ -120,7 +108,7 @@ fn answer_to_undo(state: State, id: Int) -> (Regrouping?, Text) {
 
 fn State.has_mark_of(self, id: Int) -> Bool {
   @species.all().values().any(it => it.drawn?.regrouping == id or it.grouped?.regrouping == id)
-    or @barcodes().any(it => {
+    or barcodes(self).any(it => {
       @last_listed.get(it)?.regrouping == id or @last_moved.get(it)?.regrouping == id
     })
 }
