@@ -11,7 +11,7 @@ folder, with TOP set to the project's:
 """
 from concurrent.futures import ThreadPoolExecutor
 
-from client import LARGEST_SPECIES, call, file_species, log_in, move, regroup, restart, start, undo
+from client import LARGEST_SPECIES, call, file_species, log_in, move, regroup, restart, serving, undo
 
 WAITING_RIVALS = 50
 barcodes = [f"{n:064}" for n in range(2 * LARGEST_SPECIES)]
@@ -35,8 +35,7 @@ def check_species(outcome, size):
         assert species["name"] in names[at * size:(at + 1) * size]
 
 
-server = start()
-try:
+with serving():
     log_in()
     file_species(barcodes[:LARGEST_SPECIES])
     file_species(barcodes[LARGEST_SPECIES:])
@@ -65,7 +64,7 @@ try:
     check_species(undone["outcome"], 1)
     check_species(undo(undone["id"], 201)["outcome"], LARGEST_SPECIES)
 
-    server = restart(server)
+    restart()
     check_species(call("GET", "/species")["species"], LARGEST_SPECIES)
     check_species(regroup(groups_of(1), 201)["outcome"], 1)
 
@@ -77,5 +76,3 @@ try:
 
     halves = [(barcodes[at + 1:at + LARGEST_SPECIES], barcodes[at]) for at in (0, LARGEST_SPECIES)]
     check_species(move(halves, 201)["outcome"], LARGEST_SPECIES)
-finally:
-    server.kill()

@@ -1,26 +1,45 @@
-"""What the scripts share: starting the built server, and calling it as whoever logged in last."""
+"""What the scripts share: running the built server, and calling it as whoever logged in last."""
 import json
 import os
 import subprocess
 import time
 import urllib.error
 import urllib.request
+from contextlib import contextmanager
 
 BATCH, LARGEST_SPECIES = 1_000, 20_000
-token = ""
+server, token = None, ""
 
 
-def start(curator="cora"):
+@contextmanager
+def serving():
+    """Runs the server for the length of a `with`, and then checks that it stops cleanly."""
+    try:
+        _start("cora")
+        yield
+        server.terminate()
+        assert server.wait(timeout=30) == 0
+    finally:
+        _kill()
+
+
+def restart(curator="cora"):
+    """Kills the server, as a crash would, and starts it again."""
+    _kill()
+    _start(curator)
+
+
+def _start(curator):
+    global server
     settings = dict(os.environ, CURATOR_NAME=curator, CURATOR_PASSWORD=f"{curator} password")
     server = subprocess.Popen([os.environ["PROGRAM"]], env=settings, stdout=subprocess.PIPE)
     assert server.stdout.readline(), "the server didn't start"
-    return server
 
 
-def restart(server, curator="cora"):
-    server.kill()
-    server.wait()
-    return start(curator)
+def _kill():
+    if server:
+        server.kill()
+        server.wait()
 
 
 def log_in(name="cora"):

@@ -1,6 +1,6 @@
 #!/usr/bin/env python3
 """Sends the built server the largest requests that its limits allow, and kills it once."""
-from client import LARGEST_SPECIES, call, file_species, log_in, move, regroup, restart, start, undo
+from client import LARGEST_SPECIES, call, file_species, log_in, move, regroup, restart, serving, undo
 
 
 def mislabelled():
@@ -13,8 +13,7 @@ def mislabelled():
     return found
 
 
-server = start()
-try:
+with serving():
     log_in()
     barcodes = [f"{n:064}" for n in range(2 * LARGEST_SPECIES)]
     first = file_species(barcodes[:LARGEST_SPECIES])
@@ -50,7 +49,7 @@ try:
     seen = call("PUT", f"/names/{newer}/exception", {"reason": "usage"})["revision"]
     call("POST", f"/regroupings/{rival['id']}/accept", {"base": seen})
 
-    server = restart(server)
+    restart()
     assert len(call("GET", f"/species/{first}")["successors"]) == LARGEST_SPECIES
     assert len(call("GET", f"/names/{older}")["successors"]) == len(barcodes)
     assert mislabelled() == barcodes
@@ -93,8 +92,3 @@ try:
         refusal = undo(made["id"], 409)
         assert refusal["error"] == "too_large" and refusal["message"].startswith(limit)
         assert call("GET", "/species?limit=1")["revision"] == revision
-
-    server.terminate()
-    assert server.wait(timeout=30) == 0
-finally:
-    server.kill()

@@ -1,6 +1,6 @@
 #!/usr/bin/env python3
 """A specimen that was filed since can take groups past the limit on a species' size."""
-from client import LARGEST_SPECIES, call, file_species, log_in, regroup, set_up_grasses, start, undo
+from client import LARGEST_SPECIES, call, file_species, log_in, regroup, serving, set_up_grasses, undo
 
 
 def file_beside(other, barcode):
@@ -8,8 +8,7 @@ def file_beside(other, barcode):
     call("POST", f"/species/{species}/specimens", {"specimens": [{"barcode": barcode}]}, 201)
 
 
-server = start()
-try:
+with serving():
     set_up_grasses()
     full = file_species([f"X{n}" for n in range(LARGEST_SPECIES)])
     log_in("ann")
@@ -33,6 +32,3 @@ try:
     file_beside("X1", "Y2")
     assert call("GET", f"{path}/preview", status=409)["error"] == "too_large"
     assert call("GET", path)["status"] == "rival" and call("GET", f"/species/{bobs}")["disputed"]
-finally:
-    server.kill()
-    server.wait()

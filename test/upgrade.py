@@ -4,7 +4,7 @@ import shutil
 from pathlib import Path
 from urllib.parse import quote
 
-from client import call, log_in, move, regroup, restart, start, undo
+from client import call, log_in, move, regroup, restart, serving, undo
 
 
 def disputed():
@@ -16,14 +16,13 @@ def disputed():
 
 def check_disputes():
     """The saved disputes last until both saved rivals are settled, and no later rival extends them."""
-    global server
     log_in("ann")
     assert disputed() == ["A2", "A3", "B2", "B3", "C2", "C3"]
     later = regroup([{"specimens": ["B2"]}], 202)["id"]
 
     log_in("cora")
     call("POST", "/regroupings/2/accept", {"base": call("GET", "/species")["revision"]})
-    server = restart(server)
+    restart()
     assert disputed() == ["A2", "A3", "B2", "B3", "C2", "C3"]
     call("POST", "/regroupings/4/reject", {})
     assert disputed() == ["B2", "B3"]
@@ -73,13 +72,12 @@ def check_names():
 
 def check_curators():
     """The two saved curators count as added together, and before any new one."""
-    global server
     ids = {account["name"]: account["id"] for account in call("GET", "/botanists")["botanists"]}
     for one, other in [("cora", "cleo"), ("cleo", "cora")]:
         log_in(one)
         call("DELETE", f"/botanists/{ids[other]}", status=403)
 
-    server = restart(server, "dora")
+    restart("dora")
     log_in("dora")
     for name in ["cora", "cleo"]:
         call("DELETE", f"/botanists/{ids[name]}", status=204)
@@ -176,7 +174,6 @@ def check_respelling():
 
 def check_refused_names():
     """A saved name that couldn't be registered today is a label for just its own species."""
-    global server
     log_in("ann")
     listed = {it["barcode"]: it["accepted_name"] for it in call("GET", "/relabelling")["folders"]}
     assert listed == {"K1": "Quercus ro\u00adbur", "K2": "Poa alba;.."}
@@ -185,7 +182,7 @@ def check_refused_names():
         for other, label in [("A1", name), ("Z9", name), (barcode, name.upper())]:
             assert call("PUT", f"/specimens/{other}/label", {"label": label}, 400)["field"] == "label"
     assert call("GET", "/relabelling")["folders"] == []
-    server = restart(server)
+    restart()
     assert call("GET", "/relabelling")["folders"] == []
 
     # It can still be corrected, though its own spelling can't be sent as a new one.
@@ -205,11 +202,7 @@ for version, checks in [
     ("refused-names", [check_refused_names]),
 ]:
     shutil.copytree(Path(__file__).parent / version, "data", ignore=shutil.ignore_patterns("*.py"))
-    server = start()
-    try:
+    with serving():
         for check in checks:
             check()
-    finally:
-        server.kill()
-        server.wait()
     shutil.rmtree("data")

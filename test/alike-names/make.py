@@ -3,13 +3,9 @@
 PROGRAM was a build of commit 7f1e1fe, the first version, and test/ was on PYTHONPATH. The files are
 those of its data folder, without state.room, which is only reserved space.
 """
-from client import register, set_up_grasses, start
+from client import register, serving, set_up_grasses
 
-server = start()
-try:
+with serving():
     set_up_grasses()
     register("Poa dura Hook. f.", "1900", "A2")
     register("Poa dura Hook.f.", "1900", "B2")
-finally:
-    server.terminate()
-    server.wait()

@@ -3,10 +3,9 @@
 PROGRAM was a build of commit 99bcf57, the last without undo, and test/ was on PYTHONPATH. The files
 are those of its data folder, without state.room, which is only reserved space.
 """
-from client import file, log_in, regroup, set_up_grasses, start
+from client import file, log_in, regroup, serving, set_up_grasses
 
-server = start()
-try:
+with serving():
     set_up_grasses()
     log_in("cyd")
     regroup([{"specimens": ["C2"]}], 201)
@@ -18,6 +17,3 @@ try:
     log_in("bob")
     regroup([{"specimens": "A1 A2 B1 B2 B3".split()}], 201)
     regroup([{"specimens": group.split()} for group in ["A1 A2", "B1 B2 H1 H2", "B3"]], 201)
-finally:
-    server.terminate()
-    server.wait()

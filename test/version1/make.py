@@ -3,7 +3,7 @@
 PROGRAM was a build of commit c4c58ea, and test/ was on PYTHONPATH. The files are those of its data
 folder, without state.room, which is only reserved space.
 """
-from client import call, log_in, regroup, restart, start
+from client import call, log_in, regroup, restart, serving
 
 
 def file_species(*barcodes):
@@ -14,9 +14,8 @@ def register(name, published, reference):
     call("POST", "/names", {"name": name, "published": published, "reference": reference}, 201)
 
 
-server = start("cora")
-try:
-    server = restart(server, "cleo")
+with serving():
+    restart("cleo")
     log_in("cora")
     call("POST", "/botanists", {"name": "ann", "password": "ann password"}, 201)
 
@@ -40,6 +39,3 @@ try:
         file_species(f"{letter}1", f"{letter}2")
         register(name, published, f"{letter}1")
     regroup([{"specimens": ["K2"]}, {"specimens": ["L2"]}], 201)
-finally:
-    server.terminate()
-    server.wait()

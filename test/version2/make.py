@@ -3,10 +3,9 @@
 PROGRAM was a build of commit 29801b5, the last without moves, and test/ was on PYTHONPATH. The
 files are those of its data folder, without state.room, which is only reserved space.
 """
-from client import call, log_in, regroup, start
+from client import call, log_in, regroup, serving
 
-server = start()
-try:
+with serving():
     log_in()
     for name in ["ann", "bob"]:
         call("POST", "/botanists", {"name": name, "password": f"{name} password"}, 201)
@@ -20,6 +19,3 @@ try:
 
     log_in("ann")
     regroup([{"specimens": ["B1", "B2"]}], 201, base=6)
-finally:
-    server.terminate()
-    server.wait()

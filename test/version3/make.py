@@ -3,7 +3,7 @@
 PROGRAM was a build of commit 99bcf57, the last without undo, and test/ was on PYTHONPATH. The files
 are those of its data folder, without state.room, which is only reserved space.
 """
-from client import call, log_in, move, regroup, start
+from client import call, log_in, move, regroup, serving
 
 
 def add_botanist(name):
@@ -20,8 +20,7 @@ def register(name, published, reference):
     call("POST", "/names", {"name": name, "published": published, "reference": reference}, 201)
 
 
-server = start()
-try:
+with serving():
     ids = {name: add_botanist(name) for name in ["ann", "bob", "cyd"]}
     grasses = [("A1 A2", "Poa alba", "1800"), ("B1 B2 B3", "Poa bella", "1810"), ("C1 C2", "Poa cana", "1820")]
     for barcodes, name, _ in grasses:
@@ -59,6 +58,3 @@ try:
     log_in("cyd")
     file("I1 I2")
     regroup([{"specimens": ["I2"]}], 201)
-finally:
-    server.terminate()
-    server.wait()
