@@ -11,7 +11,7 @@ folder, with TOP set to the project's:
 """
 from concurrent.futures import ThreadPoolExecutor
 
-from client import LARGEST_SPECIES, call, file_species, log_in, move, regroup, restart, serving, undo
+from client import LARGEST_SPECIES, call, file_bulky, log_in, move, regroup, restart, serving, undo
 
 WAITING_RIVALS = 50
 barcodes = [f"{n:064}" for n in range(2 * LARGEST_SPECIES)]
@@ -37,8 +37,8 @@ def check_species(outcome, size):
 
 with serving():
     log_in()
-    file_species(barcodes[:LARGEST_SPECIES])
-    file_species(barcodes[LARGEST_SPECIES:])
+    file_bulky(barcodes[:LARGEST_SPECIES])
+    file_bulky(barcodes[LARGEST_SPECIES:])
 
     # Every species that comes of those two has all of these disputes in its row.
     regroup(groups_of(LARGEST_SPECIES), 201)

@@ -68,7 +68,8 @@ def call(method, path, body=None, status=200, key=None):
     return json.loads(text) if text else None
 
 
-def file_species(barcodes):
+def file_bulky(barcodes):
+    """Files one species in batches, with the longest details and labels, and returns its id."""
     path = "/species"
     for at in range(0, len(barcodes), BATCH):
         batch = [
@@ -80,24 +81,37 @@ def file_species(barcodes):
     return species
 
 
-def file(barcodes, label=None):
-    call("POST", "/species", {"specimens": [{"barcode": it, "label": label} for it in barcodes.split()]}, 201)
+def file(barcodes, label=None, beside=None):
+    """Files barcodes such as "A1 A2" as a new species, or in that of the specimen `beside`."""
+    path = f"/species/{species_of(beside)}/specimens" if beside else "/species"
+    call("POST", path, {"specimens": [{"barcode": it, "label": label} for it in barcodes.split()]}, 201)
+
+
+def species_of(barcode):
+    return call("GET", f"/specimens/{barcode}")["species"]
 
 
 def register(name, published, reference):
     call("POST", "/names", {"name": name, "published": published, "reference": reference}, 201)
 
 
-def set_up_grasses():
-    """Adds three botanists, and three named and labelled species, which makes revision 6."""
+def add_botanist(name):
+    return call("POST", "/botanists", {"name": name, "password": f"{name} password"}, 201)["id"]
+
+
+def set_up_grasses(botanists=("ann", "bob", "cyd")):
+    """Adds botanists, and three named and labelled species, which makes revision 6.
+
+    Returns each botanist's id by their name.
+    """
     log_in()
-    for name in ["ann", "bob", "cyd"]:
-        call("POST", "/botanists", {"name": name, "password": f"{name} password"}, 201)
+    ids = {name: add_botanist(name) for name in botanists}
     grasses = [("A1 A2", "Poa alba", "1800"), ("B1 B2 B3", "Poa bella", "1810"), ("C1 C2", "Poa cana", "1820")]
     for barcodes, name, _ in grasses:
         file(barcodes, name)
     for barcodes, name, year in grasses:
         register(name, year, barcodes[:2])
+    return ids
 
 
 def regroup(groups, status, base=None):

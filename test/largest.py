@@ -1,6 +1,6 @@
 #!/usr/bin/env python3
 """Sends the built server the largest requests that its limits allow, and kills it once."""
-from client import LARGEST_SPECIES, call, file_species, log_in, move, regroup, restart, serving, undo
+from client import LARGEST_SPECIES, call, file_bulky, log_in, move, regroup, restart, serving, undo
 
 
 def mislabelled():
@@ -16,8 +16,8 @@ def mislabelled():
 with serving():
     log_in()
     barcodes = [f"{n:064}" for n in range(2 * LARGEST_SPECIES)]
-    first = file_species(barcodes[:LARGEST_SPECIES])
-    second = file_species(barcodes[LARGEST_SPECIES:])
+    first = file_bulky(barcodes[:LARGEST_SPECIES])
+    second = file_bulky(barcodes[LARGEST_SPECIES:])
     older, newer = "A" * 200, "B" * 200
     for name, year, reference in [(older, "1753", barcodes[0]), (newer, "1800", barcodes[-1])]:
         named = call("POST", "/names", {"name": name, "published": year, "reference": reference}, 201)

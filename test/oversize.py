@@ -1,19 +1,13 @@
 #!/usr/bin/env python3
 """A specimen that was filed since can take groups past the limit on a species' size."""
-from client import LARGEST_SPECIES, call, file_species, log_in, regroup, serving, set_up_grasses, undo
-
-
-def file_beside(other, barcode):
-    species = call("GET", f"/specimens/{other}")["species"]
-    call("POST", f"/species/{species}/specimens", {"specimens": [{"barcode": barcode}]}, 201)
-
+from client import LARGEST_SPECIES, call, file, file_bulky, log_in, regroup, serving, set_up_grasses, undo
 
 with serving():
     set_up_grasses()
-    full = file_species([f"X{n}" for n in range(LARGEST_SPECIES)])
+    full = file_bulky([f"X{n}" for n in range(LARGEST_SPECIES)])
     log_in("ann")
     made = regroup([{"specimens": ["X0"]}], 201)["revision"]
-    file_beside("X0", "Y1")
+    file("Y1", beside="X0")
     log_in("bob")
     bobs = regroup([{"specimens": ["X0", "Y1"]}], 201)["outcome"][0]["id"]
 
@@ -29,6 +23,6 @@ with serving():
     assert [len(it["specimens"]) for it in call("GET", f"{path}/preview")["species"]] == [LARGEST_SPECIES, 1]
 
     # A rival that becomes too large later goes on waiting.
-    file_beside("X1", "Y2")
+    file("Y2", beside="X1")
     assert call("GET", f"{path}/preview", status=409)["error"] == "too_large"
     assert call("GET", path)["status"] == "rival" and call("GET", f"/species/{bobs}")["disputed"]

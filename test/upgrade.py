@@ -4,7 +4,7 @@ import shutil
 from pathlib import Path
 from urllib.parse import quote
 
-from client import call, log_in, move, regroup, restart, serving, undo
+from client import call, log_in, move, regroup, restart, serving, species_of, undo
 
 
 def disputed():
@@ -12,6 +12,23 @@ def disputed():
     ids = [species["id"] for species in call("GET", "/species")["species"]]
     shown = [call("GET", f"/species/{id}") for id in ids]
     return sorted(barcode for it in shown if it["disputed"] for barcode in it["specimens"])
+
+
+def path_of(name):
+    return f"/names/{quote(name)}"
+
+
+def species_with(barcode):
+    return call("GET", f"/species/{species_of(barcode)}")
+
+
+def check_version1():
+    """These share one server, so each meets what the earlier ones left, and their order matters."""
+    check_disputes()  # needs the disputes just as they were saved
+    check_first_undo()  # meets the dispute over C2 and C3 that the last check raised
+    check_names()  # needs Cora
+    check_curators()  # replaces her with Dora
+    check_first_groups()  # needs Dora
 
 
 def check_disputes():
@@ -35,8 +52,11 @@ def check_disputes():
     regroup([{"specimens": ["A2", "A3"]}], 201)
 
 
-def path_of(name):
-    return f"/names/{quote(name)}"
+def check_first_undo():
+    """What the first version merged is undone by its author."""
+    log_in("ann")
+    assert undo(5, 202)["groups"] == [["C1", "C2", "C3"]]
+    undo(7, 403)
 
 
 def check_names():
@@ -72,6 +92,7 @@ def check_names():
 
 def check_curators():
     """The two saved curators count as added together, and before any new one."""
+    log_in("cora")
     ids = {account["name"]: account["id"] for account in call("GET", "/botanists")["botanists"]}
     for one, other in [("cora", "cleo"), ("cleo", "cora")]:
         log_in(one)
@@ -86,6 +107,7 @@ def check_curators():
 
 def check_first_groups():
     """What the first version drew is protected against moves too."""
+    log_in("dora")
     assert [it["drawn_by"] for it in move([(["B1"], "B2")], 202, base=0)["conflicts"]] == [3]
 
 
@@ -99,17 +121,6 @@ def check_moves():
     call("POST", f"/regroupings/{rival['id']}/reject", {})
     log_in("bob")
     move([(["A2"], "B1")], 201, base=7)
-
-
-def species_with(barcode):
-    return call("GET", f"/species/{call('GET', f'/specimens/{barcode}')['species']}")
-
-
-def check_first_undo():
-    """What the first version merged is undone by its author."""
-    log_in("ann")
-    assert undo(5, 202)["groups"] == [["C1", "C2", "C3"]]
-    undo(7, 403)
 
 
 def check_undo():
@@ -192,17 +203,17 @@ def check_refused_names():
         call("PATCH", path, {"name": listed[barcode]}, 400)
 
 
-for version, checks in [
-    ("version1", [check_disputes, check_first_undo, check_names, check_curators, check_first_groups]),
-    ("version2", [check_moves]),
-    ("version3", [check_undo]),
-    ("regrouped-once", [check_too_old]),
-    ("regrouped-twice", [check_too_old]),
-    ("alike-names", [check_respelling]),
-    ("refused-names", [check_refused_names]),
+# Each of these has a server of its own, on a fresh copy of the data.
+for version, check in [
+    ("version1", check_version1),
+    ("version2", check_moves),
+    ("version3", check_undo),
+    ("regrouped-once", check_too_old),
+    ("regrouped-twice", check_too_old),
+    ("alike-names", check_respelling),
+    ("refused-names", check_refused_names),
 ]:
     shutil.copytree(Path(__file__).parent / version, "data", ignore=shutil.ignore_patterns("*.py"))
     with serving():
-        for check in checks:
-            check()
+        check()
     shutil.rmtree("data")

@@ -3,26 +3,17 @@
 PROGRAM was a build of commit c4c58ea, and test/ was on PYTHONPATH. The files are those of its data
 folder, without state.room, which is only reserved space.
 """
-from client import call, log_in, regroup, restart, serving
-
-
-def file_species(*barcodes):
-    call("POST", "/species", {"specimens": [{"barcode": barcode} for barcode in barcodes]}, 201)
-
-
-def register(name, published, reference):
-    call("POST", "/names", {"name": name, "published": published, "reference": reference}, 201)
-
+from client import add_botanist, call, file, log_in, register, regroup, restart, serving
 
 with serving():
     restart("cleo")
     log_in("cora")
-    call("POST", "/botanists", {"name": "ann", "password": "ann password"}, 201)
+    add_botanist("ann")
 
     # Regroupings 2, 4 and 6 are rivals over {A2, A3}, {B2, B3} and {C2, C3}. The last is rejected.
     log_in("ann")
     for letter in "ABC":
-        file_species(f"{letter}1", f"{letter}2", f"{letter}3")
+        file(f"{letter}1 {letter}2 {letter}3")
         regroup([{"specimens": [f"{letter}2", f"{letter}3"]}], 201)
         regroup([{"specimens": [f"{letter}3"]}], 202, base=0)
     log_in("cora")
@@ -36,6 +27,6 @@ with serving():
         ("M", "Mentha ×piperita", "1753"),
         ("N", "Mentha × piperita", "1753"),
     ]:
-        file_species(f"{letter}1", f"{letter}2")
+        file(f"{letter}1 {letter}2")
         register(name, published, f"{letter}1")
     regroup([{"specimens": ["K2"]}, {"specimens": ["L2"]}], 201)

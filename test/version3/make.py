@@ -3,31 +3,10 @@
 PROGRAM was a build of commit 99bcf57, the last without undo, and test/ was on PYTHONPATH. The files
 are those of its data folder, without state.room, which is only reserved space.
 """
-from client import call, log_in, move, regroup, serving
-
-
-def add_botanist(name):
-    log_in()
-    return call("POST", "/botanists", {"name": name, "password": f"{name} password"}, 201)["id"]
-
-
-def file(barcodes, label=None, beside=None):
-    path = f"/species/{call('GET', f'/specimens/{beside}')['species']}/specimens" if beside else "/species"
-    call("POST", path, {"specimens": [{"barcode": it, "label": label} for it in barcodes.split()]}, 201)
-
-
-def register(name, published, reference):
-    call("POST", "/names", {"name": name, "published": published, "reference": reference}, 201)
-
+from client import add_botanist, call, file, log_in, move, register, regroup, serving, set_up_grasses
 
 with serving():
-    ids = {name: add_botanist(name) for name in ["ann", "bob", "cyd"]}
-    grasses = [("A1 A2", "Poa alba", "1800"), ("B1 B2 B3", "Poa bella", "1810"), ("C1 C2", "Poa cana", "1820")]
-    for barcodes, name, _ in grasses:
-        file(barcodes, name)
-    for barcodes, name, year in grasses:
-        register(name, year, barcodes[:2])
-
+    ids = set_up_grasses()
     log_in("ann")
     regroup([{"species": [1, 2]}], 201, base=6)
     register("Poa dura", "1805", "B2")
