@@ -4,10 +4,10 @@ part checklist_specs
 
 import error
 import json { Json }
-import ./priority { key_of, Name, NewSpelling, plain_form }
+import ./priority { Name }
 import ./state {
-  Barcode, keys_stay_right, max_species_size, Remark, same_names_same_winner, Species, Specimen,
-  State, stays_named,
+  Barcode, keys_stay_right, max_species_size, NewSpelling, plain_form, Remark,
+  same_names_same_winner, spaced_form, Species, Specimen, State, stays_named,
 }
 
 pub data NewSpecimen is Json { barcode: Barcode, details: Remark = "", label: NewSpelling? = none }
@@ -89,7 +89,7 @@ pub fn register_name(edit state: State, take name: Name) {
   claim if succeeds and (old state).is_valid() { state.follows(old state) }
 
   claim if succeeds {
-    key = key_of((old name).spelling)
+    key = spaced_form((old name).spelling)
     not (old state).has_name(plain_form((old name).spelling))
       and (old state).names.row(key) is none
       and state.names.row(key) == some(old name)
@@ -104,9 +104,9 @@ pub fn register_name(edit state: State, take name: Name) {
 
   state.revision += 1
   id = state.specimen(name.reference).species
-  state.names.insert(key_of(name.spelling), name)
+  state.names.insert(spaced_form(name.spelling), name)
   proof if (old state).has_right_keys() {
-    keys_stay_right(old state, state, key_of((old name).spelling), old name)
+    keys_stay_right(old state, state, spaced_form((old name).spelling), old name)
   }
 
   proof stays_named(old state, state)

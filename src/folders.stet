@@ -5,8 +5,9 @@ import json { Json }
 import server/http { Request, Response, SignedIn }
 import server/verbs { Verbs }
 import ./paging { Paging }
-import ./priority { NewSpelling, plain_form, Spelling }
-import ./state { database, Specimen, State, stays_named }
+import ./state {
+  check_new_spelling, database, NewSpelling, plain_form, Specimen, Spelling, State, stays_named,
+}
 
 pub fn add_routes(edit router: http.Router<Text>) {
   router.read("GET /relabelling", list)
@@ -133,7 +134,7 @@ fn relabel(edit state: State, barcode: Text, label: Spelling?) -> Folder {
 
   // The accepted name may have been saved before today's checks on a spelling.
   accepted_name = state.specimens.get(barcode).map(it => state.accepted_species(it.species))?.name
-  if label is some(text) and label != accepted_name { priority.check_new("label", text) }
+  if label is some(text) and label != accepted_name { check_new_spelling("label", text) }
 
   specimen = Specimen { ..error.found(state.specimens.get(barcode)), label }
   state.specimens.put(barcode, specimen)

@@ -24,49 +24,6 @@ pub spec fn State.has_every_reference(self) -> Bool {
   }
 }
 
-// Each name's spelling reaches it, even where older data has several names with one plain form.
-pub spec fn State.has_right_keys(self) -> Bool {
-  every key: Text {
-    if @names.row(key) is some(name) {
-      plain_form(name.spelling) returns _
-        and if key_of(name.spelling) returns own and plain_form(name.spelling) returns form {
-          has_form(key, form) and every other_key: Text {
-            if other_key != key
-                and @names.row(other_key) is some(other)
-                and is_spelled(other, form) {
-              name.registered != other.registered
-                and own != other_key
-                and (own == key or name.registered < other.registered)
-            }
-          }
-        }
-    }
-  }
-}
-
-// Every spelling with this key has that plain form.
-spec fn has_form(key: Text, form: Text) -> Bool {
-  every spelling: Text {
-    if key_of(spelling) returns own and own == key {
-      plain_form(spelling) returns _ and if plain_form(spelling) returns its { its == form }
-    }
-  }
-}
-
-// A name may be stored if its spelling is new, or else in place of the one that its spelling
-// reaches.
-pub proof fn keys_stay_right(before: State, after: State, key: Text, name: Name) {
-  require before.has_right_keys()
-  require if before.names.row(key) is some(was) {
-    before.find_name(name.spelling) == some(key) and name.registered == was.registered
-  } else {
-    before.find_name(name.spelling) is none and key == key_of(name.spelling)
-  }
-
-  require after.names.differs_only_at(before.names, key), after.names.row(key) == some(name)
-  claim after.has_right_keys()
-}
-
 pub spec fn State.has_consistent_opinions(self) -> Bool {
   every id: Int {
     if @regroupings.row(id) is some(regrouping) { regrouping.is_consistent() }

@@ -5,8 +5,8 @@ import server/http { Request, Response, SignedIn, Staff }
 import server/verbs { Verbs }
 import ./accounts
 import ./checklist
-import ./priority { Exception, Name, NewSpelling, Published }
-import ./state { Barcode, database, Reason, Remark, State }
+import ./priority { Exception, Name, Published }
+import ./state { Barcode, database, NewSpelling, Reason, Remark, State }
 import ./successors { Successor }
 
 pub fn add_routes(edit router: http.Router<Text>) {

@@ -1,73 +1,6 @@
 // Names, and the rule that says which of a species' names is the accepted one.
-import error
 import time
-import unicode
-import ./state { Barcode, Remark }
-
-// A name is used in paths, so it has no slash and can't be "." or "..".
-pub type Spelling = Text
-  where it.size <= 200 and is_spelling(it),
-    "must be up to 200 bytes, have a letter, and have no slash or control character"
-
-fn is_spelling(text: Str) -> Bool {
-  text.chars.any(c => unicode.is_letter(c))
-    and text.chars.all(c => c != '/' and not c.is_unsafe_to_print())
-}
-
-// What a request may give as a name or a label. This is apart from Spelling so that it can be
-// narrowed without making saved rows unreadable.
-pub type NewSpelling = Spelling
-  where it.chars.all(c => not unicode.is_default_ignorable(c)),
-    "can't have an invisible character, such as a soft hyphen or a zero-width space",
-    fits_in_path(it), "can't have just . or .. before or after a semicolon or a backslash"
-
-// Fails just as reading `field` as a NewSpelling would.
-pub fn check_new(field: Str, spelling: Spelling) {
-  claim succeeds == (NewSpelling.of(spelling) is not none)
-
-  if NewSpelling.of(spelling) is not none { return }
-  refusal = if spelling.chars.any(c => unicode.is_default_ignorable(c)) {
-    error.bad_request(
-      "can't have an invisible character, such as a soft hyphen or a zero-width space"
-    )
-  } else {
-    error.bad_request("can't have just . or .. before or after a semicolon or a backslash")
-  }
-
-  fail error.with_field(refusal, field)
-}
-
-const segment_ends = ascii_set(`;\`)
-
-// The server refuses a path that has . or .. as a segment, and takes these to end one too.
-fn fits_in_path(text: Str) -> Bool {
-  text.split_in(segment_ends).all(segment => segment != "." and segment != "..")
-}
-
-// Two spellings are the same name if this is the same for both. It ignores all that `key_of` does,
-// and any space beside a full stop or a hybrid sign.
-pub fn plain_form(spelling: Str) -> Text {
-  var plain = ""
-  for word in key_of(spelling).words() {
-    is_beside_sign = [".", "×"].any(sign => plain.ends_with(sign) or word.starts_with(sign))
-    if not plain.is_empty() and not is_beside_sign { plain.push(' ') }
-    plain.add(word)
-  }
-
-  plain
-}
-
-// The key that a new name is stored under, and keeps if it's respelled. It ignores case, how much
-// space is between words and how an accent was typed. It isn't `plain_form`, since older data may
-// have several names with one of those.
-pub fn key_of(spelling: Str) -> Text {
-  var spaced = ""
-  for c in spelling.chars {
-    spaced.push_char(if c.is_space() { ' ' } else { c })
-  }
-
-  unicode.name_key(spaced.words().list().join(" "))
-}
+import ./state { Barcode, Remark, Spelling }
 
 // When a name was published. For many old works, only the year or the month is known.
 pub type Published = year(Year) | month(time.YearMonth) | day(time.Date)

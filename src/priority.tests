@@ -45,14 +45,3 @@ test "a date reads back as it was written" (published: Published) {
 test "what isn't a date is refused" {
   expect Published.read(each("", "175", "+753", "17530", "1753-13", "1753-5", "1753-02-30")) is none
 }
-
-expect key_of(" Quercus\u{a0} ROBUR ") == "quercus robur"
-expect key_of("Isoe\u{308}tes") == key_of("Isoëtes")
-
-// A Greek sigma's lower case can depend on what follows it.
-expect plain_form("Aus ΟΣ.Α") == plain_form("Aus ΟΣ. Α")
-expect Spelling.of("Mentha × piperita L.") is not none
-
-test "what can't be a path segment isn't a name" {
-  expect Spelling.of(each("", " ", "..", "a/b", "a\nb")) is none
-}

@@ -1,10 +1,12 @@
 // The stored data. rules.stet has the rules that every change to it has to follow.
-part invariants, rules
+part invariants, rules, spellings
 
+import error
 import json { Json }
+import unicode
 import server/saved_state { Tx }
 import server/store
-import ./priority { key_of, Name, plain_form, Spelling }
+import ./priority { Name }
 
 pub const curator_role = 1  // or any higher one
 
@@ -244,9 +246,10 @@ pub type State {
   pub former_species: store.Table<Int, FormerSpecies, store.InMemory, FormerSpeciesIndexes> =
     store.Table(),
   pub last_species_id: Int = 0,
-  // by `key_of` the spelling that each was registered with
+  // by the `spaced_form` of the spelling that each was registered with
   pub names: store.Table<Text, Name, store.InMemory, NameIndexes> = store.Table(),
-  // Has (a name's key, a barcode) if the specimen's species has ever gone by that name.
+  // Has (a name's key, a barcode) if the specimen's species has gone by that name, since the name
+  // was last called mistaken.
   pub name_uses: store.Table<(Text, Text), ()> = store.Table(),
   pub regroupings: store.Table<Int, Regrouping, store.InMemory, RegroupingIndexes> = store.Table(),
   // By barcode, the latest move that had it in its `specimens` or as its anchor.
@@ -413,47 +416,6 @@ pub fn State.specimens_once_in(self, id: Int) -> List<Text>? {
 pub spec fn State.once_held(self, id: Int, barcode: Text) -> Bool {
   if @species.row(id) is not none { return @holds(id, barcode) }
   @former_species.row(id) is some(former) and former.specimens.has(barcode)
-}
-
-// Returns the key of the name that a spelling reaches. Where older data has several names that are
-// now the same, that's the one with the spelling's own key, or else the first to be registered.
-pub fn State.find_name(self, spelling: Str) -> Text? {
-  claim if result is some(key) { @names.row(key) is not none }
-  claim if @names.row(key_of(spelling)) is not none {
-    result == some(key_of(spelling))
-  } else if result is some(found) {
-    @names.row(found) is some(first)
-      and is_spelled(first, plain_form(spelling))
-      and every key: Text {
-        if @names.row(key) is some(name) and is_spelled(name, plain_form(spelling)) {
-          first.registered <= name.registered
-        }
-      }
-  } else {
-    not @has_name(plain_form(spelling))
-  }
-
-  key = key_of(spelling)
-  if @names.has(key) { return key }
-  same = @names.all_with_key(it => it.plain_form, plain_form(spelling)).to_list()
-  same.min_by(((_, name)) => name.registered)?.0
-}
-
-// Returns the key of the name that's shown just like this.
-fn State.key_spelled(self, spelling: Spelling) -> Text? {
-  claim every key: Text { (result == some(key)) == (@spelling_of(key) == spelling) }
-
-  @names.find(it => it.spelling, spelling)?.0
-}
-
-pub spec fn State.spelling_of(self, key: Text) -> Spelling? { @names.row(key)?.spelling }
-
-pub spec fn State.has_name(self, form: Text) -> Bool {
-  any key: Text { @names.row(key) is some(name) and is_spelled(name, form) }
-}
-
-spec fn is_spelled(name: Name, form: Text) -> Bool {
-  if plain_form(name.spelling) returns own { own == form }
 }
 
 // Returns the names whose reference specimen is one of these.

@@ -69,7 +69,7 @@ test "a name isn't registered again in another spelling" {
   hybrid = Name { ..rosa("a"), spelling: "Rosa ×alba", is_eligible: false }
   expect broken_after(
     state => checklist.register_name(edit state, hybrid),
-    state => state.names.insert(key_of(spelling), Name { ..hybrid, spelling }),
+    state => state.names.insert(spaced_form(spelling), Name { ..hybrid, spelling }),
   ) == broken
 }
 
@@ -79,7 +79,7 @@ test "a name only takes a spelling that already reached it" {
   hybrid = Name { ..rosa("a"), spelling: "Rosa ×alba", is_eligible: false }
   expect broken_after(
     state => checklist.register_name(edit state, hybrid),
-    state => state.names.put(key_of(hybrid.spelling), Name { ..hybrid, spelling }),
+    state => state.names.put(spaced_form(hybrid.spelling), Name { ..hybrid, spelling }),
   ) == broken
 }
 

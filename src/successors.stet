@@ -46,7 +46,8 @@ pub fn of_specimens(state: State, barcodes: [Text]) -> List<Successor> {
     .sorted_by(successor => successor.id)
 }
 
-// Returns the name's reference specimen, and every other that ever went by the name.
+// Returns the name's reference specimen, and every other that has gone by the name since it was
+// last called mistaken.
 pub fn covered_by(state: State, key: Text, name: Name) -> List<Text> {
   claim result.all_distinct(barcode => barcode)
   claim every barcode: Text {
