@@ -89,6 +89,9 @@ pub fn name_of_caller(tx: Tx) -> Text {
 
 // Returns when an account was made, in whole milliseconds as `tx.now` is. The library's id for it
 // is a letter, and then that time in microseconds as 14 hex digits.
+//
+// This only serves to find the author of a regrouping from before there was undo, since later ones
+// record their author's account.
 pub fn made_at(id: Str) -> Moment {
   micros = id.slice(1, 15)?.parse_digits(16) else panic("an account's id shows when it was made")
   Moment.from_ms(Int(micros) / 1_000)

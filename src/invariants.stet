@@ -11,7 +11,7 @@ pub spec fn State.is_valid(self) -> Bool {
     and @has_consistent_opinions()
     and @names_every_species()
     and @has_fresh_ids()
-    and @has_past_marks()
+    and @has_past_protection()
     and @has_own_disputes()
     and @has_drawn_listings()
 }
@@ -96,9 +96,9 @@ pub spec fn State.is_in_use(self, use: (Text, Text)) -> Bool {
 
 pub spec fn State.name_over(self, barcode: Text) -> Spelling? { @species_with(barcode)?.name }
 
-// No species is marked with a revision or a dispute that's still to come, so a new rival never
+// No species has a mark or a dispute that's still to come, so a new rival never
 // brings back a dispute that has ended.
-pub spec fn State.has_past_marks(self) -> Bool {
+pub spec fn State.has_past_protection(self) -> Bool {
   every id: Int {
     if @species.row(id) is some(species) {
       (if species.drawn is some(drawn) { drawn.revision <= @revision })
@@ -142,7 +142,7 @@ pub spec fn State.has_move_marks_of(self, earlier: State) -> Bool {
 
 // Whichever species a specimen goes to, it keeps each dispute for as long as that has a rival
 // waiting, and stays drawn at least as recently.
-pub spec fn State.keeps_marks_of(self, earlier: State) -> Bool {
+pub spec fn State.keeps_protection_of(self, earlier: State) -> Bool {
   every barcode: Text {
     (every dispute: Int {
       if earlier.is_under(barcode, dispute) and @has_waiting_rival(dispute) {
@@ -180,10 +180,6 @@ pub spec fn was_seen(species: Species, by: Regrouping) -> Bool {
   not is_after(species.mark_against(by.moves), seen)
 }
 
-pub spec fn Species.mark_against(self, moves: [Move]) -> Drawing? {
-  if moves.is_empty() { @drawn } else { @grouped }
-}
-
 // What every change does to a valid state.
 pub spec fn State.follows(self, earlier: State) -> Bool {
   opaque
@@ -191,7 +187,7 @@ pub spec fn State.follows(self, earlier: State) -> Bool {
   @is_valid()
     and @keeps_history_of(earlier)
     and @notes_true_uses(earlier)
-    and @keeps_marks_of(earlier)
+    and @keeps_protection_of(earlier)
 }
 
 pub spec fn State.names_every_species(self) -> Bool {

@@ -95,12 +95,12 @@ pub spec fn is_noted(before: State, after: State, moves: [Move], by: Drawing) ->
 
 // Regrouping `by` has made these moves, and set their marks.
 pub spec fn are_made(before: State, after: State, moves: [Move], by: Int) -> Bool {
-  is_refiled(before, after, moves) and is_marked(before, after, moves, by)
+  is_refiled(before, after, moves) and protects_moves(before, after, moves, by)
 }
 
 // The species of each anchor is marked as drawn. Only a specimen that moves can have a new mark
 // from groups, and a species has just the disputes that its specimens brought.
-spec fn is_marked(before: State, after: State, moves: [Move], by: Int) -> Bool {
+spec fn protects_moves(before: State, after: State, moves: [Move], by: Int) -> Bool {
   drawn = Drawing { regrouping: by, revision: after.revision }
   is_noted(before, after, moves, drawn)
     and (every move in moves { after.drawing_of(move.anchor) == some(drawn) })
@@ -163,9 +163,9 @@ pub proof fn regrouping_marks(
     come_of(before, moves, ids, groups),
     before.places_every_specimen()
   require regroup.is_regrouped(before, after, groups),
-    regroup.is_marked(before, after, groups, ids, by)
+    regroup.protects_groups(before, after, groups, ids, by)
   require is_noted(before, after, moves, Drawing { regrouping: by, revision: after.revision })
-  claim is_marked(before, after, moves, by)
+  claim protects_moves(before, after, moves, by)
 
   prove every group in groups {
     every barcode in group {

@@ -137,9 +137,9 @@ pub fn submit(edit state: State, take regrouping: Regrouping, by_curator: Bool) 
   claim if succeeds and is_well_formed(old state, old regrouping) {
     whole = groups_for(old state, old regrouping)
     if state.regroupings.row(result)?.status == some(:merged) {
-      is_marked(old state, state, whole, (old regrouping).moves, result)
+      protects_work(old state, state, whole, (old regrouping).moves, result)
     } else {
-      marks_contested(
+      disputes_contested(
         old state,
         state,
         whole,
@@ -183,8 +183,8 @@ pub fn submit(edit state: State, take regrouping: Regrouping, by_curator: Bool) 
   }
 
   // So a new rival doesn't bring back a dispute that had ended.
-  claim if succeeds and (old state).has_past_marks() {
-    every id: Int { not (old state).is_marked_with(id, result) }
+  claim if succeeds and (old state).has_past_protection() {
+    every id: Int { not (old state).has_dispute(id, result) }
   }
 
   claim if succeeds and are_independent((old regrouping).moves) {
@@ -206,11 +206,11 @@ pub fn submit(edit state: State, take regrouping: Regrouping, by_curator: Bool) 
     state.regroupings.insert(id, Regrouping { ..regrouping, status: :rival })
     proof stays_named(old state, state)
     prove state.regroupings.size() == id
-    prove if (old state).is_valid() { state.has_past_marks() }
+    prove if (old state).is_valid() { state.has_past_protection() }
     prove if is_valid { state.is_valid() }
-    mark_disputed(edit state, contested, id)
+    raise_dispute(edit state, contested, id)
     prove if is_valid { state.is_valid() }
-    prove if is_valid { state.keeps_marks_of(old state) }
+    prove if is_valid { state.keeps_protection_of(old state) }
     return id
   }
 
@@ -244,7 +244,7 @@ pub fn submit(edit state: State, take regrouping: Regrouping, by_curator: Bool) 
   id
 }
 
-fn mark_disputed(edit state: State, ids: [Int], dispute: Int) {
+fn raise_dispute(edit state: State, ids: [Int], dispute: Int) {
   claim identical(state, State { ..old state, species: state.species })
   claim every id: Int {
     if ids.has(id) {
@@ -314,7 +314,7 @@ spec fn is_contested(
 
 // The species that were contested now have this dispute, and no species has changed in any other
 // way.
-spec fn marks_contested(
+spec fn disputes_contested(
   before: State,
   after: State,
   groups: [List<Text>],
@@ -375,7 +375,7 @@ proof fn unseen_moves_stand(
 }
 
 // The groups have their marks, and so do the specimens of the moves that they came of.
-spec fn is_marked(
+spec fn protects_work(
   before: State,
   after: State,
   groups: [List<Text>],
@@ -383,7 +383,7 @@ spec fn is_marked(
   by: Int,
 ) -> Bool {
   (if moves.targets(before, sent) returns targets {
-    regroup.is_marked(before, after, groups, targets, by)
+    regroup.protects_groups(before, after, groups, targets, by)
   }) and moves.is_noted(before, after, sent, Drawing { regrouping: by, revision: after.revision })
 }
 
@@ -395,7 +395,8 @@ fn apply(edit state: State, groups: [List<Text>], sent: [Move], by: Int) -> List
     and identical(state.regroupings, old state.regroupings)
   claim regroup.spares_others(old state, state, regroup.species_ended_by(old state, groups))
   claim if succeeds and are_apart(groups) and (old state).places_every_specimen() {
-    regroup.is_regrouped(old state, state, groups) and is_marked(old state, state, groups, sent, by)
+    regroup.is_regrouped(old state, state, groups)
+      and protects_work(old state, state, groups, sent, by)
   }
 
   claim if succeeds
@@ -463,7 +464,7 @@ pub fn accept(edit state: State, id: Int, take decision: Decision) -> List<Speci
       and if is_well_formed(old state, sent) {
         whole = groups_for(old state, sent)
         regroup.is_regrouped(old state, state, whole)
-          and is_marked(old state, state, whole, sent.moves, id)
+          and protects_work(old state, state, whole, sent.moves, id)
       }
   }
 
@@ -516,7 +517,7 @@ pub fn accept(edit state: State, id: Int, take decision: Decision) -> List<Speci
     if state.has_waiting_rival(dispute) { applied.has_waiting_rival(dispute) }
   }
 
-  prove if is_sound { is_marked(old state, state, groups, sent, id) }
+  prove if is_sound { protects_work(old state, state, groups, sent, id) }
   proof if (old state).is_valid() {
     unseen_moves_stand(old state, state, groups, sent, (old decision).seen, true)
   }

@@ -45,7 +45,7 @@ pub fn redraw(edit state: State, groups: [List<Text>], by: Int, targets: [Int] =
   }
 
   claim if succeeds and are_apart(groups) and (old state).places_every_specimen() {
-    is_marked(old state, state, groups, targets, by)
+    protects_groups(old state, state, groups, targets, by)
   }
 
   claim if succeeds and are_apart(groups) and (old state).is_valid() { state.follows(old state) }
@@ -95,7 +95,7 @@ pub fn redraw(edit state: State, groups: [List<Text>], by: Int, targets: [Int] =
 
   // Without this step, the same at the end needs a much longer search.
   prove if are_apart(groups) and (old state).places_every_specimen() {
-    is_marked(old state, state, groups, targets, by)
+    protects_groups(old state, state, groups, targets, by)
   }
 
   spec with_groups = state
@@ -106,8 +106,8 @@ pub fn redraw(edit state: State, groups: [List<Text>], by: Int, targets: [Int] =
 
   prove if is_valid { spares_later(with_groups, state, ready.last_species_id) }
   prove if is_valid { state.has_fresh_ids() }
-  prove if is_valid { is_marked(old state, state, groups, targets, by) }
-  prove if is_valid { state.keeps_marks_of(old state) }
+  prove if is_valid { protects_groups(old state, state, groups, targets, by) }
+  prove if is_valid { state.keeps_protection_of(old state) }
   outcome
 }
 
@@ -152,7 +152,7 @@ fn draw_groups(
   }
 
   claim if succeeds and is_ready(old state, groups, unchanged) {
-    has_marked(old state, state, groups, targets, groups.size, drawn)
+    protects_first_groups(old state, state, groups, targets, groups.size, drawn)
   }
 
   claim if succeeds
@@ -168,8 +168,8 @@ fn draw_groups(
     notes_uses_in_new(old state, state)
   }
 
-  claim if (old state).has_past_marks() and drawn.revision <= state.revision {
-    state.has_past_marks()
+  claim if (old state).has_past_protection() and drawn.revision <= state.revision {
+    state.has_past_protection()
   }
 
   claim if groups.all(group => group.size <= max_species_size) { succeeds }
@@ -205,7 +205,10 @@ fn draw_groups(
       }
     }
 
-    invariant if is_sound { has_marked(old state, state, groups, targets, at, drawn) }
+    invariant if is_sound {
+      protects_first_groups(old state, state, groups, targets, at, drawn)
+    }
+
     invariant if is_sound {
       every later in at..groups.size {
         if unchanged[later] is some(id) { state.is_species(id, groups[later]) }
@@ -228,10 +231,12 @@ fn draw_groups(
 
     prove if is_sound and (old state).has_no_later_ids() { notes_uses_in_new(old state, state) }
 
-    prove if is_sound { has_marks(was, state, group, drawn, grouped[at]) }
-    prove if is_sound { has_marks(old state, state, group, drawn, grouped[at]) }
+    prove if is_sound { has_protection(was, state, group, drawn, grouped[at]) }
+    prove if is_sound { has_protection(old state, state, group, drawn, grouped[at]) }
     prove if is_sound {
-      every barcode: Text { group.has(barcode) or has_same_marks(was, state, barcode) }
+      every barcode: Text {
+        group.has(barcode) or has_same_protection(was, state, barcode)
+      }
     }
   }
 
@@ -247,7 +252,7 @@ fn end_species(edit state: State, ending: [Int]) -> List<Int> {
   claim spares_others(old state, state, ending)
   claim state.revision == old state.revision
   claim if (old state).places_every_specimen() {
-    every barcode: Text { has_same_marks(old state, state, barcode) }
+    every barcode: Text { has_same_protection(old state, state, barcode) }
   }
 
   claim if (old state).places_every_specimen()
@@ -270,7 +275,7 @@ fn end_species(edit state: State, ending: [Int]) -> List<Int> {
     }
   }
 
-  claim if (old state).has_past_marks() { state.has_past_marks() }
+  claim if (old state).has_past_protection() { state.has_past_protection() }
   claim if succeeds and is_named_but(old state, ending) { state.names_every_species() }
 
   var formed = List<Int>()
@@ -292,7 +297,7 @@ fn end_species(edit state: State, ending: [Int]) -> List<Int> {
 
     invariant if is_ready_to_end(old state, ending) { notes_uses_in_new(old state, state) }
     invariant if (old state).places_every_specimen() {
-      every barcode: Text { has_same_marks(old state, state, barcode) }
+      every barcode: Text { has_same_protection(old state, state, barcode) }
     }
 
     invariant if (old state).places_every_specimen() {

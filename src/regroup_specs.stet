@@ -28,7 +28,7 @@ spec fn keeps_the_rest(before: State, after: State, groups: [List<Text>]) -> Boo
 // Each group is marked as drawn by regrouping `by`, at a new revision, and has just the disputes
 // of its specimens that still last. It's marked as grouped by the same, unless it keeps the mark of
 // one of `targets`. The other specimens keep their marks.
-pub spec fn is_marked(
+pub spec fn protects_groups(
   before: State,
   after: State,
   groups: [List<Text>],
@@ -36,14 +36,14 @@ pub spec fn is_marked(
   by: Int,
 ) -> Bool {
   after.revision > before.revision
-    and has_marked(before, after, groups, targets, groups.size, Drawing {
+    and protects_first_groups(before, after, groups, targets, groups.size, Drawing {
       regrouping: by,
       revision: after.revision,
     })
 }
 
 // The same, for the first `count` groups.
-spec fn has_marked(
+spec fn protects_first_groups(
   before: State,
   after: State,
   groups: [List<Text>],
@@ -53,15 +53,15 @@ spec fn has_marked(
 ) -> Bool {
   (every at, group in groups {
     grouped = if at < targets.size { before.species.row(targets[at])?.grouped } else { some(drawn) }
-    if at < count { has_marks(before, after, group, drawn, grouped) }
+    if at < count { has_protection(before, after, group, drawn, grouped) }
   })
     and every barcode: Text {
       (any at, group in groups { at < count and group.has(barcode) })
-        or has_same_marks(before, after, barcode)
+        or has_same_protection(before, after, barcode)
     }
 }
 
-spec fn has_marks(
+spec fn has_protection(
   before: State,
   after: State,
   group: [Text],
@@ -79,7 +79,7 @@ spec fn has_marks(
   }
 }
 
-spec fn has_same_marks(before: State, after: State, barcode: Text) -> Bool {
+spec fn has_same_protection(before: State, after: State, barcode: Text) -> Bool {
   after.drawing_of(barcode) == before.drawing_of(barcode)
     and after.grouping_of(barcode) == before.grouping_of(barcode)
     and every dispute: Int {

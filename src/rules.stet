@@ -191,7 +191,7 @@ pub State is saved_state.Stored {
     kept_revision = tx.keeps_rule("the revision never goes back", revision >= before.revision)
     proved require kept_revision
 
-    marks_are_set = regroupings.all_changes(before.regroupings, (id, _, new_row) => {
+    work_is_protected = regroupings.all_changes(before.regroupings, (id, _, new_row) => {
       regrouping = new_row else return true
       drawing = Drawing { regrouping: id, revision }
       match regrouping.status {
@@ -204,21 +204,24 @@ pub State is saved_state.Stored {
       }
     })
 
-    tx.guard_rule("a regrouping marks what it draws or disputes", marks_are_set)
+    tx.guard_rule("a regrouping marks what it draws or disputes", work_is_protected)
 
-    marks_are_kept = species.all_changes(before.species, (_, old_row, new_row) => {
-      keeps_marks(after, old_row, new_row)
+    protection_is_kept = species.all_changes(before.species, (_, old_row, new_row) => {
+      keeps_protection(after, old_row, new_row)
     })
 
-    marks_are_handed_on = transfers.all(transfer => {
-      keeps_marks(
+    protection_is_handed_on = transfers.all(transfer => {
+      keeps_protection(
         after,
         before.species.get(transfer.source else return true),
         species.get(transfer.target),
       )
     })
 
-    tx.guard_rule("a specimen stays as protected as it was", marks_are_kept and marks_are_handed_on)
+    tx.guard_rule(
+      "a specimen stays as protected as it was",
+      protection_is_kept and protection_is_handed_on,
+    )
 
     // A specimen that a move takes elsewhere leaves this mark behind. Any other keeps it.
     groupings_are_kept = species.all_changes(before.species, (id, old_row, new_row) => {
@@ -292,7 +295,7 @@ fn is_as_recent(later: Drawing?, earlier: Drawing?) -> Bool {
   later is some(second) and second.revision >= first.revision
 }
 
-fn keeps_marks(after: State, earlier: Species?, later: Species?) -> Bool {
+fn keeps_protection(after: State, earlier: Species?, later: Species?) -> Bool {
   (some(was), some(now)) = (earlier, later) else return true
   is_as_recent(now.drawn, was.drawn)
     and was.disputes.all(dispute => now.disputes.has(dispute) or not after.lasts(dispute))

@@ -1,5 +1,5 @@
 // The stored data. rules.stet has the rules that every change to it has to follow.
-part invariants, rules, spellings
+part invariants, marks, rules, spellings
 
 import error
 import json { Json }
@@ -37,10 +37,11 @@ pub SpecimenIndexes is store.Indexes<Text, Specimen> {
 // kept here so that a list doesn't have to visit them all. It's none if no name is eligible.
 // `disputes` are those that rival opinions have raised over its specimens. Settling a rival edits
 // no species, however many its dispute has spread to, so some of these may have ended.
+// `drawn` and `grouped` are marks, which marks.stet explains.
 pub data Species {
   name: Spelling? = none,
-  drawn: Drawing? = none,    // by groups or by a move, which protects it against groups
-  grouped: Drawing? = none,  // by groups, which protects it against moves
+  drawn: Drawing? = none,
+  grouped: Drawing? = none,
   disputes: List<Int> = [],
 }
 
@@ -71,23 +72,6 @@ pub SpeciesV1 is store.Row
 // disputes count as this one, which belongs to every rival that it saved.
 pub const unattributed_dispute = 0
 
-// The latest regrouping that put some specimens together, and the revision that it made.
-pub data Drawing { regrouping: Int, revision: Int }
-
-// Returns whether a regrouping may break up or enlarge this species, if it comes from someone who
-// has seen the checklist up to revision `seen`. `mark` is what protects it against that regrouping.
-pub fn State.may_change(
-  self,
-  species: Species,
-  mark: Drawing?,
-  seen: Int,
-  by_curator: Bool,
-) -> Bool {
-  not is_unseen(mark, seen) and (by_curator or not @is_disputed(species))
-}
-
-fn is_unseen(mark: Drawing?, seen: Int) -> Bool { mark is some(drawn) and drawn.revision > seen }
-
 pub fn State.is_disputed(self, species: Species) -> Bool {
   claim result == @awaits_curator(species)
 
@@ -104,13 +88,13 @@ pub fn State.lasts(self, dispute: Int) -> Bool {
 pub fn State.disputes_of(self, ids: [Int]) -> List<Int> {
   claim every dispute: Int {
     result.has(dispute)
-      == (@has_waiting_rival(dispute) and ids.any(id => @is_marked_with(id, dispute)))
+      == (@has_waiting_rival(dispute) and ids.any(id => @has_dispute(id, dispute)))
   }
 
   var disputes = Set<Int>()
   for done, id in ids {
     invariant every dispute: Int {
-      disputes.has(dispute) == ids[..done].any(earlier => @is_marked_with(earlier, dispute))
+      disputes.has(dispute) == ids[..done].any(earlier => @has_dispute(earlier, dispute))
     }
 
     disputes.extend(@accepted_species(id).disputes)
@@ -119,7 +103,7 @@ pub fn State.disputes_of(self, ids: [Int]) -> List<Int> {
   disputes.keys().filter(dispute => @lasts(dispute))
 }
 
-pub spec fn State.is_marked_with(self, id: Int, dispute: Int) -> Bool {
+pub spec fn State.has_dispute(self, id: Int, dispute: Int) -> Bool {
   @species.row(id) is some(species) and species.disputes.has(dispute)
 }
 
@@ -252,9 +236,9 @@ pub type State {
   // was last called mistaken.
   pub name_uses: store.Table<(Text, Text), ()> = store.Table(),
   pub regroupings: store.Table<Int, Regrouping, store.InMemory, RegroupingIndexes> = store.Table(),
-  // By barcode, the latest move that had it in its `specimens` or as its anchor.
+  // By barcode, the marks that moves have left (see marks.stet).
   pub last_listed: store.Table<Text, Drawing> = store.Table(),
-  pub last_moved: store.Table<Text, Drawing> = store.Table(),  // the same, for `specimens` alone
+  pub last_moved: store.Table<Text, Drawing> = store.Table(),
 }
 
 pub State is store.Tables
@@ -300,14 +284,6 @@ pub spec fn State.species_with(self, barcode: Text) -> Species? {
   if barcode.size > Size.max_items() { return none }
   specimen = @specimens.row(barcode) else return none
   @species.row(specimen.species)
-}
-
-pub spec fn State.drawing_of(self, barcode: Text) -> Drawing? { @species_with(barcode)?.drawn }
-
-pub spec fn State.grouping_of(self, barcode: Text) -> Drawing? { @species_with(barcode)?.grouped }
-
-pub spec fn is_after(mark: Drawing?, seen: Int) -> Bool {
-  mark is some(drawn) and drawn.revision > seen
 }
 
 pub spec fn State.has_specimens_of(self, moves: [Move]) -> Bool {

@@ -93,11 +93,12 @@ pub fn submit(edit state: State, id: Int, request: Request) -> Int {
 fn is_from_author(request: Request, regrouping: Regrouping) -> Bool {
   if regrouping.author_id is some(account) { return request.account == account }
 
-  // Only one account has a name at a time, and none is renamed.
+  // It's from before there was undo. Only one account has a name at a time, and none is renamed.
   request.name == regrouping.author and accounts.made_at(request.account) <= regrouping.submitted_at
 }
 
 // Returns the revision that regrouping `id` made, unless later work has replaced all of its marks.
+// This only serves regroupings from before there was undo, since later ones record their revision.
 fn recover_revision(state: State, id: Int, merged: Regrouping) -> Int? {
   claim if result is some(revision) {
     has_mark(state, Drawing { regrouping: id, revision })
@@ -105,13 +106,15 @@ fn recover_revision(state: State, id: Int, merged: Regrouping) -> Int? {
     every mark: Drawing { mark.regrouping != id or not has_mark(state, mark) }
   }
 
+  // The full search below would find these marks too. But it reads the whole checklist while other
+  // writers wait, and this one, which is usually enough, only reads what the regrouping listed.
   listed = merged.listed()
   species = state.species_of(listed).map(it => state.accepted_species(it))
   marks = species.filter_map(it => it.grouped) + listed.filter_map(it => state.last_listed.get(it))
   if marks.first_where(mark => mark.regrouping == id) is some(own) { return own.revision }
 
-  // Those are the usual places. But a mark can also outlast them, as on what's left of a species
-  // after all the listed specimens have gone.
+  // A mark can also be left elsewhere, as on a species that all the listed specimens have gone
+  // from.
   for row in state.species.all() {
     Species { drawn, grouped, .. } = row.value()
     if drawn is some(mark) and mark.regrouping == id { return mark.revision }
