@@ -282,6 +282,7 @@ test "a regrouping marks what it draws or disputes" {
   expect broken_by(state => {
     split_and_edit(edit state, 3, it => it.drawn = Drawing { regrouping: 2, revision: 3 })
     state.revision = 3
+    expect state.regroupings.update(2, it => it.merged_revision = 3)
   }).contains("marks")
 
   // The group that's recorded wasn't put together.
