@@ -163,7 +163,7 @@ pub proof fn regrouping_marks(
     come_of(before, moves, ids, groups),
     before.places_every_specimen()
   require regroup.is_regrouped(before, after, groups),
-    regroup.protects_groups(before, after, groups, ids, by)
+    regroup.protects_groups(before, after, groups, :kept_from(ids), by)
   require is_noted(before, after, moves, Drawing { regrouping: by, revision: after.revision })
   claim protects_moves(before, after, moves, by)
 

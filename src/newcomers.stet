@@ -5,11 +5,11 @@ part of opinions
 // filed after `base`.
 pub spec fn adds_only_newcomers(
   state: State,
-  sent: [List<Text>],
+  listed: [List<Text>],
   whole: [List<Text>],
   base: Int,
 ) -> Bool {
-  whole.size == sent.size and every at, group in sent {
+  whole.size == listed.size and every at, group in listed {
     every barcode: Text {
       if group.has(barcode) {
         whole[at].has(barcode)
@@ -29,10 +29,10 @@ fn with_newcomers(state: State, regrouping: Regrouping) -> List<List<Text>> {
   }
 
   claim if are_apart(regrouping.groups) {
-    every at, sent in regrouping.groups {
+    every at, listed in regrouping.groups {
       every barcode: Text {
         result[at].has(barcode)
-          == (sent.has(barcode)
+          == (listed.has(barcode)
             or state.specimens.row(barcode) is some(specimen)
               and goes_whole(state, regrouping, specimen.species, at))
       }
@@ -55,10 +55,10 @@ fn with_newcomers(state: State, regrouping: Regrouping) -> List<List<Text>> {
     }
 
     invariant if are_apart(regrouping.groups) {
-      every at, sent in regrouping.groups {
+      every at, listed in regrouping.groups {
         every barcode: Text {
           groups[at].has(barcode)
-            == (sent.has(barcode)
+            == (listed.has(barcode)
               or state.specimens.row(barcode) is some(specimen)
                 and sources[..done].has(specimen.species)
                 and goes_whole(state, regrouping, specimen.species, at))

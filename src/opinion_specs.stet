@@ -6,42 +6,42 @@ spec fn is_well_formed(state: State, regrouping: Regrouping) -> Bool {
   regrouping.is_consistent() and state.places_every_specimen()
 }
 
-// If there are any moves, these groups are what they would make of their anchors' species.
-spec fn stand_for(state: State, groups: [List<Text>], sent: [Move]) -> Bool {
-  sent.is_empty()
-    or (are_apart(groups)
-      and moves.are_within(sent, groups)
-      and (if moves.targets(state, sent) returns ids { moves.come_of(state, sent, ids, groups) })
-      and every id: Int {
-        regroup.would_end(state, groups, id) == moves.would_change(state, sent, id)
+// A stored regrouping has either groups or moves, and the other list is empty.
+spec fn origin_of(regrouping: Regrouping) -> Origin {
+  if regrouping.moves.is_empty() { :groups } else { :moves(regrouping.moves) }
+}
+
+// If the plan comes of moves, its groups are what those would make of their anchors' species.
+spec fn is_faithful(state: State, plan: Plan) -> Bool {
+  if plan.origin is :moves(requested) {
+    are_apart(plan.groups)
+      and moves.are_within(requested, plan.groups)
+      and (if moves.targets(state, requested) returns ids {
+        moves.come_of(state, requested, ids, plan.groups)
       })
+      and every id: Int {
+        regroup.would_end(state, plan.groups, id) == moves.would_change(state, requested, id)
+      }
+  }
 }
 
-spec fn is_compatible(
-  state: State,
-  groups: [List<Text>],
-  sent: [Move],
-  seen: Int,
-  by_curator: Bool,
-) -> Bool {
-  every id: Int { not is_contested(state, groups, sent, id, seen, by_curator) }
+// No specimen is in two of its groups, and they have every specimen that its moves list.
+spec fn is_drawable(plan: Plan) -> Bool {
+  are_apart(plan.groups)
+    and if plan.origin is :moves(requested) { moves.are_within(requested, plan.groups) }
 }
 
-spec fn is_contested(
-  state: State,
-  groups: [List<Text>],
-  sent: [Move],
-  id: Int,
-  seen: Int,
-  by_curator: Bool,
-) -> Bool {
+spec fn is_compatible(state: State, plan: Plan, seen: Int, by_curator: Bool) -> Bool {
+  every id: Int { not is_contested(state, plan, id, seen, by_curator) }
+}
+
+spec fn is_contested(state: State, plan: Plan, id: Int, seen: Int, by_curator: Bool) -> Bool {
   state.species.row(id) is some(species)
-    and regroup.would_end(state, groups, id)
-    and ((if sent.is_empty() {
-      is_after(species.drawn, seen)
-    } else {
-      moves.would_clash(state, sent, id, seen)
-    }) or (state.awaits_curator(species) and not by_curator))
+    and regroup.would_end(state, plan.groups, id)
+    and ((state.awaits_curator(species) and not by_curator) or match plan.origin {
+      :groups => is_after(species.drawn, seen)
+      :moves(requested) => moves.would_clash(state, requested, id, seen)
+    })
 }
 
 // The species that were contested now have this dispute, and no species has changed in any other
@@ -49,14 +49,13 @@ spec fn is_contested(
 spec fn disputes_contested(
   before: State,
   after: State,
-  groups: [List<Text>],
-  sent: [Move],
+  plan: Plan,
   seen: Int,
   by_curator: Bool,
   dispute: Int,
 ) -> Bool {
   every id: Int {
-    if is_contested(before, groups, sent, id, seen, by_curator) {
+    if is_contested(before, plan, id, seen, by_curator) {
       gains_dispute(before, after, id, dispute)
     } else {
       after.species.row(id) == before.species.row(id)
@@ -92,51 +91,46 @@ spec fn ends_dispute(before: State, after: State, id: Int) -> Bool {
 spec fn spares_protected(
   before: State,
   after: State,
-  sent: [Move],
+  origin: Origin,
   seen: Int,
   by_curator: Bool,
 ) -> Bool {
   every id: Int {
-    if is_protected(before, id, sent, seen, by_curator) { after.keeps_whole(id, before) }
+    if is_protected(before, id, origin, seen, by_curator) { after.keeps_whole(id, before) }
   }
 }
 
-spec fn is_protected(state: State, id: Int, sent: [Move], seen: Int, by_curator: Bool) -> Bool {
+spec fn is_protected(state: State, id: Int, origin: Origin, seen: Int, by_curator: Bool) -> Bool {
   state.species.row(id) is some(species)
-    and (is_after(species.mark_against(sent), seen)
+    and (is_after(if origin is :groups { species.drawn } else { species.grouped }, seen)
       or (state.awaits_curator(species) and not by_curator))
 }
 
-// The groups have their marks, and so do the specimens of the moves that they came of.
-spec fn protects_work(
-  before: State,
-  after: State,
-  groups: [List<Text>],
-  sent: [Move],
-  by: Int,
-) -> Bool {
-  (if moves.targets(before, sent) returns targets {
-    regroup.protects_groups(before, after, groups, targets, by)
-  }) and moves.is_noted(before, after, sent, Drawing { regrouping: by, revision: after.revision })
+// The plan's groups have their marks and disputes. Just the specimens that its moves list, if it
+// has any, get marks of their own.
+spec fn protects_work(before: State, after: State, plan: Plan, by: Int) -> Bool {
+  mark = Drawing { regrouping: by, revision: after.revision }
+  match plan.origin {
+    :groups => regroup.protects_groups(before, after, plan.groups, :fresh, by)
+      and moves.is_noted(before, after, [], mark)
+    :moves(requested) => (if moves.targets(before, requested) returns targets {
+      regroup.protects_groups(before, after, plan.groups, :kept_from(targets), by)
+    }) and moves.is_noted(before, after, requested, mark)
+  }
 }
 
-proof fn unseen_moves_stand(
-  before: State,
-  after: State,
-  groups: [List<Text>],
-  sent: [Move],
-  seen: Int,
-  by_curator: Bool,
-) {
-  require before.is_valid(), are_independent(sent), stand_for(before, groups, sent)
-  require is_compatible(before, groups, sent, seen, by_curator)
-  require if sent.is_empty() {
-    spares_protected(before, after, sent, seen, by_curator)
-  } else {
-    moves.is_refiled(before, after, sent)
+proof fn unseen_moves_stand(before: State, after: State, plan: Plan, seen: Int, by_curator: Bool) {
+  require before.is_valid(),
+    is_faithful(before, plan),
+    is_compatible(before, plan, seen, by_curator)
+  require match plan.origin {
+    :groups => spares_protected(before, after, :groups, seen, by_curator)
+    :moves(requested) => are_independent(requested) and moves.is_refiled(before, after, requested)
   }
 
   claim after.spares_unseen_moves(before, seen)
 
-  if not sent.is_empty() { moves.refiling_spares_unseen(before, after, sent, seen) }
+  if plan.origin is :moves(requested) {
+    moves.refiling_spares_unseen(before, after, requested, seen)
+  }
 }

@@ -15,7 +15,7 @@ import ./state {
 // Merges a regrouping into the checklist, or keeps it as a rival opinion. Returns its id.
 pub fn submit(edit state: State, take regrouping: Regrouping, by_curator: Bool) -> Int {
   claim if are_independent((old regrouping).moves) {
-    spares_protected(old state, state, (old regrouping).moves, (old regrouping).base, by_curator)
+    spares_protected(old state, state, origin_of(old regrouping), (old regrouping).base, by_curator)
   }
 
   claim if succeeds and state.regroupings.row(result)?.status != some(:merged) {
@@ -43,41 +43,28 @@ pub fn submit(edit state: State, take regrouping: Regrouping, by_curator: Bool) 
 
   // It's merged just if nothing contradicts it, and the species are then as it asked.
   claim if succeeds and is_well_formed(old state, old regrouping) {
-    whole = groups_for(old state, old regrouping)
+    plan = plan_for(old state, old regrouping)
     is_merged = state.regroupings.row(result)?.status == some(:merged)
-    is_merged == is_compatible(
-      old state,
-      whole,
-      (old regrouping).moves,
-      (old regrouping).base,
-      by_curator,
-    ) and if is_merged { regroup.is_regrouped(old state, state, whole) }
+    is_merged == is_compatible(old state, plan, (old regrouping).base, by_curator)
+      and if is_merged { regroup.is_regrouped(old state, state, plan.groups) }
   }
 
   claim if succeeds and is_well_formed(old state, old regrouping) {
-    whole = groups_for(old state, old regrouping)
+    plan = plan_for(old state, old regrouping)
     if state.regroupings.row(result)?.status == some(:merged) {
-      protects_work(old state, state, whole, (old regrouping).moves, result)
+      protects_work(old state, state, plan, result)
     } else {
-      disputes_contested(
-        old state,
-        state,
-        whole,
-        (old regrouping).moves,
-        (old regrouping).base,
-        by_curator,
-        result,
-      )
+      disputes_contested(old state, state, plan, (old regrouping).base, by_curator, result)
     }
   }
 
   claim if succeeds
       and is_well_formed(old state, old regrouping)
       and not (old regrouping).moves.is_empty() {
-    Regrouping { moves: sent, base, .. } = old regrouping
+    Regrouping { moves: requested, base, .. } = old regrouping
     is_merged = state.regroupings.row(result)?.status == some(:merged)
-    (by_curator or is_merged == moves.would_merge(old state, sent, base))
-      and if is_merged { moves.are_made(old state, state, sent, result) }
+    (by_curator or is_merged == moves.would_merge(old state, requested, base))
+      and if is_merged { moves.are_made(old state, state, requested, result) }
   }
 
   claim if succeeds and (old regrouping).is_consistent() and (old state).is_valid() {
@@ -86,14 +73,14 @@ pub fn submit(edit state: State, take regrouping: Regrouping, by_curator: Bool) 
 
   // Not even a rival is kept if it would make a species that's too large.
   claim if succeeds {
-    every group in groups_for(old state, old regrouping) { group.size <= max_species_size }
+    every group in plan_for(old state, old regrouping).groups { group.size <= max_species_size }
   }
 
-  claim if groups_for(old state, old regrouping) returns whole {
+  claim if plan_for(old state, old regrouping) returns plan {
     if 0 <= (old regrouping).base <= (old state).revision
         and is_well_formed(old state, old regrouping)
         and regroup.reach(old state, old regrouping) <= max_regrouped
-        and regroup.fits(old state, whole) {
+        and regroup.fits(old state, plan.groups) {
       succeeds
     }
   }
@@ -117,10 +104,10 @@ pub fn submit(edit state: State, take regrouping: Regrouping, by_curator: Bool) 
   regroup.check_reach(state, regrouping)
   id = state.regroupings.size() + 1
   regrouping.dispute = id
-  groups = groups_for(state, regrouping)
-  for group in groups { checklist.check_species_size(group.size) }
+  plan = plan_for(state, regrouping)
+  for group in plan.groups { checklist.check_species_size(group.size) }
 
-  contested = conflicts(state, groups, regrouping.moves, regrouping.base, by_curator)
+  contested = conflicts(state, plan, regrouping.base, by_curator).map(conflict => conflict.id)
   spec is_valid = regrouping.is_consistent() and state.is_valid()
   if not contested.is_empty() {
     state.regroupings.insert(id, Regrouping { ..regrouping, status: :rival })
@@ -134,9 +121,10 @@ pub fn submit(edit state: State, take regrouping: Regrouping, by_curator: Bool) 
     return id
   }
 
-  outcome = apply(edit state, groups, regrouping.moves, by: id)
+  outcome = apply(edit state, plan, by: id)
   prove if is_valid { state.is_valid() }
   spec applied = state
+  spec planned = plan
   merged_revision = state.revision
   state.regroupings.insert(id, Regrouping {
     ..regrouping,
@@ -151,14 +139,7 @@ pub fn submit(edit state: State, take regrouping: Regrouping, by_curator: Bool) 
   }
 
   proof if is_valid {
-    unseen_moves_stand(
-      old state,
-      state,
-      groups,
-      (old regrouping).moves,
-      (old regrouping).base,
-      by_curator,
-    )
+    unseen_moves_stand(old state, state, planned, (old regrouping).base, by_curator)
   }
 
   id
@@ -187,32 +168,27 @@ fn raise_dispute(edit state: State, ids: [Int], dispute: Int) {
   prove every id: Int { state.leaves_alone(old state, id) }
 }
 
-// `groups` come from `groups_for`, and `sent` is the moves that they came of, if any.
-fn apply(edit state: State, groups: [List<Text>], sent: [Move], by: Int) -> List<SpeciesSummary> {
+// Carries out a plan, on behalf of regrouping `by`.
+fn apply(edit state: State, plan: Plan, by: Int) -> List<SpeciesSummary> {
   claim state.keeps_specimens_of(old state) and regroup.keeps_folders(old state, state)
   claim if (old state).places_every_specimen() { state.places_every_specimen() }
   claim identical(state.names, old state.names)
     and identical(state.regroupings, old state.regroupings)
-  claim regroup.spares_others(old state, state, regroup.species_ended_by(old state, groups))
-  claim if succeeds and are_apart(groups) and (old state).places_every_specimen() {
-    regroup.is_regrouped(old state, state, groups)
-      and protects_work(old state, state, groups, sent, by)
+  claim regroup.spares_others(old state, state, regroup.species_ended_by(old state, plan.groups))
+  claim if succeeds and are_apart(plan.groups) and (old state).places_every_specimen() {
+    regroup.is_regrouped(old state, state, plan.groups)
+      and protects_work(old state, state, plan, by)
   }
 
   claim if succeeds
-      and not sent.is_empty()
-      and are_independent(sent)
-      and stand_for(old state, groups, sent)
+      and plan.origin is :moves(requested)
+      and are_independent(requested)
+      and is_faithful(old state, plan)
       and (old state).places_every_specimen() {
-    moves.are_made(old state, state, sent, by)
+    moves.are_made(old state, state, requested, by)
   }
 
-  claim if succeeds
-      and are_apart(groups)
-      and (old state).is_valid()
-      and moves.are_within(sent, groups) {
-    state.follows(old state)
-  }
+  claim if succeeds and is_drawable(plan) and (old state).is_valid() { state.follows(old state) }
 
   claim if succeeds {
     every id: Int {
@@ -222,26 +198,31 @@ fn apply(edit state: State, groups: [List<Text>], sent: [Move], by: Int) -> List
     }
   }
 
-  claim if are_apart(groups)
+  claim if are_apart(plan.groups)
       and (old state).places_every_specimen()
-      and regroup.fits(old state, groups) {
+      and regroup.fits(old state, plan.groups) {
     succeeds
   }
 
-  targets = moves.targets(state, sent)
-  outcome = regroup.redraw(edit state, groups, by, targets)
-  spec redrawn = state
-  moves.note_made(edit state, sent, Drawing { regrouping: by, revision: state.revision })
-  proof stays_named(redrawn, state)
-  spec is_valid = are_apart(groups) and (old state).is_valid() and moves.are_within(sent, groups)
-  prove if is_valid { state.has_drawn_listings() }
-  prove every id: Int { state.leaves_alone(redrawn, id) }
-  proof if not sent.is_empty()
-      and are_independent(sent)
-      and stand_for(old state, groups, sent)
-      and (old state).places_every_specimen() {
-    moves.regrouping_refiles(old state, state, sent, targets, groups)
-    moves.regrouping_marks(old state, state, sent, targets, groups, by)
+  outcome = match plan.origin {
+    :groups => regroup.redraw(edit state, plan.groups, by)
+    :moves(requested) => {
+      targets = moves.targets(state, requested)
+      drawn = regroup.redraw(edit state, plan.groups, by, :kept_from(targets))
+      spec redrawn = state
+      moves.note_made(edit state, requested, Drawing { regrouping: by, revision: state.revision })
+      proof stays_named(redrawn, state)
+      prove if is_drawable(plan) and (old state).is_valid() { state.has_drawn_listings() }
+      prove every id: Int { state.leaves_alone(redrawn, id) }
+      proof if are_independent(requested)
+          and is_faithful(old state, plan)
+          and (old state).places_every_specimen() {
+        moves.regrouping_refiles(old state, state, requested, targets, plan.groups)
+        moves.regrouping_marks(old state, state, requested, targets, plan.groups, by)
+      }
+
+      drawn
+    }
   }
 
   outcome.map(species => state.summary(species))
@@ -249,40 +230,39 @@ fn apply(edit state: State, groups: [List<Text>], sent: [Move], by: Int) -> List
 
 // Applies a rival opinion, over whatever contradicts it that the curator has seen.
 pub fn accept(edit state: State, id: Int, take decision: Decision) -> List<SpeciesSummary> {
-  claim if (old state).regroupings.row(id) is some(sent) {
-    if are_independent(sent.moves) {
-      spares_protected(old state, state, sent.moves, (old decision).seen, by_curator: true)
+  claim if (old state).regroupings.row(id) is some(rival) {
+    if are_independent(rival.moves) {
+      spares_protected(old state, state, origin_of(rival), (old decision).seen, by_curator: true)
     }
   } else {
     identical(state, old state)
   }
 
   claim if succeeds {
-    (old state).regroupings.row(id) is some(sent)
-      and sent.status is :rival
+    (old state).regroupings.row(id) is some(rival)
+      and rival.status is :rival
       and state.regroupings.row(id)?.status == some(:accepted)
-      and if is_well_formed(old state, sent) {
-        whole = groups_for(old state, sent)
-        regroup.is_regrouped(old state, state, whole)
-          and protects_work(old state, state, whole, sent.moves, id)
+      and if is_well_formed(old state, rival) {
+        plan = plan_for(old state, rival)
+        regroup.is_regrouped(old state, state, plan.groups)
+          and protects_work(old state, state, plan, id)
       }
   }
 
-  claim if (old state).regroupings.row(id) is some(sent) and sent.status is :rival {
-    if groups_for(old state, sent) returns whole {
+  claim if (old state).regroupings.row(id) is some(rival) and rival.status is :rival {
+    if plan_for(old state, rival) returns plan {
       if 0 <= (old decision).seen <= (old state).revision
-          and is_well_formed(old state, sent)
-          and regroup.reach(old state, sent) <= max_regrouped
-          and regroup.fits(old state, whole) {
-        succeeds
-          == is_compatible(old state, whole, sent.moves, (old decision).seen, by_curator: true)
+          and is_well_formed(old state, rival)
+          and regroup.reach(old state, rival) <= max_regrouped
+          and regroup.fits(old state, plan.groups) {
+        succeeds == is_compatible(old state, plan, (old decision).seen, by_curator: true)
       }
     }
   }
 
-  claim if succeeds and (old state).regroupings.row(id) is some(sent) {
-    if is_well_formed(old state, sent) and not sent.moves.is_empty() {
-      moves.are_made(old state, state, sent.moves, id)
+  claim if succeeds and (old state).regroupings.row(id) is some(rival) {
+    if is_well_formed(old state, rival) and not rival.moves.is_empty() {
+      moves.are_made(old state, state, rival.moves, id)
     }
   }
 
@@ -301,25 +281,25 @@ pub fn accept(edit state: State, id: Int, take decision: Decision) -> List<Speci
   rival = open_rival(state, id)
   check_base(state, decision.seen)
   regroup.check_reach(state, rival)
-  groups = groups_for(state, rival)
-  if not conflicts(state, groups, rival.moves, decision.seen, by_curator: true).is_empty() {
+  plan = plan_for(state, rival)
+  if not conflicts(state, plan, decision.seen, by_curator: true).is_empty() {
     fail error.conflict("Its specimens have been regrouped since that base.", code: "out_of_date")
   }
 
   spec is_sound = is_well_formed(state, rival)
-  spec sent = rival.moves
-  outcome = apply(edit state, groups, rival.moves, by: id)
+  outcome = apply(edit state, plan, by: id)
   prove if (old state).is_valid() { state.is_valid() }
   spec applied = state
+  spec planned = plan
   state.regroupings.put(id, Regrouping { ..rival, status: :accepted, decision, outcome })
   proof stays_named(applied, state)
   prove every dispute: Int {
     if state.has_waiting_rival(dispute) { applied.has_waiting_rival(dispute) }
   }
 
-  prove if is_sound { protects_work(old state, state, groups, sent, id) }
+  prove if is_sound { protects_work(old state, state, planned, id) }
   proof if (old state).is_valid() {
-    unseen_moves_stand(old state, state, groups, sent, (old decision).seen, true)
+    unseen_moves_stand(old state, state, planned, (old decision).seen, true)
   }
 
   outcome

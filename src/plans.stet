@@ -1,48 +1,72 @@
 // What a regrouping would do to the checklist as it is now, and what stands in its way.
 part of opinions
 
-// Returns the whole species that a regrouping would draw, if it were applied now.
-pub fn groups_for(state: State, regrouping: Regrouping) -> List<List<Text>> {
-  claim if regrouping.moves.is_empty() { result == with_newcomers(state, regrouping) }
+// `groups` are the whole species that a regrouping would draw. However it was sent, it's applied
+// by drawing those, but its `origin` decides which marks it clashes with and which it leaves.
+pub data Plan { groups: List<List<Text>>, origin: Origin }
+pub type Origin = groups | moves([Move])
+
+pub fn plan_for(state: State, regrouping: Regrouping) -> Plan {
+  from regrouping
+  claim result.origin == origin_of(regrouping)
+  claim if regrouping.moves.is_empty() { result.groups == with_newcomers(state, regrouping) }
   claim if regrouping.moves.is_empty() and are_apart(regrouping.groups) {
-    adds_only_newcomers(state, regrouping.groups, result, regrouping.base)
+    adds_only_newcomers(state, regrouping.groups, result.groups, regrouping.base)
   }
 
-  claim if regrouping.is_consistent() { are_apart(result) }
-  claim if are_independent(regrouping.moves) { stand_for(state, result, regrouping.moves) }
+  claim if regrouping.is_consistent() { are_apart(result.groups) }
+  claim if are_independent(regrouping.moves) { is_faithful(state, result) }
 
   if regrouping.moves.is_empty() {
-    with_newcomers(state, regrouping)
+    Plan { groups: with_newcomers(state, regrouping), origin: :groups }
   } else {
-    moves.groups_after(state, regrouping.moves)
+    Plan { groups: moves.groups_after(state, regrouping.moves), origin: :moves(regrouping.moves) }
   }
 }
 
-// Returns the species that `groups` would end, and that their sender may not change. `sent` is the
-// moves that they came of, if any.
-pub fn conflicts(
+// An accepted species that a plan may not change. `drawn_by` is the latest regrouping that the plan
+// clashes with there, or else the one that drew it.
+pub data Conflict { id: Int, name: Text?, drawn_by: Int? }
+pub Conflict is Json { writes_null = true }
+
+// Returns the species that a plan would end, and that its sender may not change, having seen the
+// checklist up to revision `seen`.
+pub fn conflicts(state: State, plan: Plan, seen: Int, by_curator: Bool) -> List<Conflict> {
+  claim if are_apart(plan.groups) {
+    every id: Int {
+      result.any(conflict => conflict.id == id) == is_contested(state, plan, id, seen, by_curator)
+    }
+  }
+
+  claim if is_faithful(state, plan) {
+    every id in regroup.species_ended_by(state, plan.groups) {
+      result.any(conflict => conflict.id == id)
+        or not is_protected(state, id, plan.origin, seen, by_curator)
+    }
+  }
+
+  ending = regroup.species_ended_by(state, plan.groups)
+  match plan.origin {
+    :groups => conflicts_among(state, ending, seen, by_curator, (_, species) => species.drawn)
+    :moves(requested) => {
+      clashes = moves.clashes(state, requested, seen)
+      conflicts_among(state, ending, seen, by_curator, (id, _) => clashes.get(id))
+    }
+  }
+}
+
+// `mark_on` gives the mark that protects a species against the plan.
+fn conflicts_among(
   state: State,
-  groups: [List<Text>],
-  sent: [Move],
+  ids: [Int],
   seen: Int,
   by_curator: Bool,
-) -> List<Int> {
-  claim if are_apart(groups) {
-    every id: Int {
-      result.has(id) == is_contested(state, groups, sent, id, seen, by_curator)
-    }
-  }
-
-  claim if stand_for(state, groups, sent) {
-    every id in regroup.species_ended_by(state, groups) {
-      result.has(id) or not is_protected(state, id, sent, seen, by_curator)
-    }
-  }
-
-  clashes = moves.clashes(state, sent, seen)
-  regroup.species_ended_by(state, groups).filter(id => {
+  mark_on: fn(Int, Species) -> Drawing?,
+) -> List<Conflict> {
+  ids.filter_map(id => {
     species = state.accepted_species(id)
-    mark = if sent.is_empty() { species.drawn } else { clashes.get(id) }
-    not state.may_change(species, mark, seen, by_curator)
+    mark = mark_on(id, species)
+    if state.may_change(species, mark, seen, by_curator) { return none }
+    Conflict { id, name: species.name, drawn_by: (mark else species.drawn)?.regrouping }
   })
 }

@@ -29,11 +29,19 @@ pub fn species_ended_by(state: State, groups: [List<Text>]) -> List<Int> {
   state.species_of(changing.flat_map(group => group))
 }
 
+// Which `grouped` mark each group's species gets. Groups that come of moves keep the mark of their
+// anchors' species, so `targets` has one for each group.
+pub type GroupedMarks = fresh | kept_from(targets: [Int])
+
 // Makes each of `groups` a species, on behalf of regrouping `by`. They mustn't share a specimen.
 // Returns the groups' species, followed by those of the specimens that were left behind.
-// If the groups come of moves, `targets` has the species whose `grouped` mark each one keeps.
-pub fn redraw(edit state: State, groups: [List<Text>], by: Int, targets: [Int] = []) -> List<Int> {
-  require targets.is_empty() or targets.size == groups.size
+pub fn redraw(
+  edit state: State,
+  groups: [List<Text>],
+  by: Int,
+  marks: GroupedMarks = :fresh,
+) -> List<Int> {
+  require if marks is :kept_from(targets) { targets.size == groups.size }
   claim state.keeps_specimens_of(old state) and keeps_folders(old state, state)
   claim if (old state).places_every_specimen() { state.places_every_specimen() }
   claim identical(state.names, old state.names)
@@ -45,7 +53,7 @@ pub fn redraw(edit state: State, groups: [List<Text>], by: Int, targets: [Int] =
   }
 
   claim if succeeds and are_apart(groups) and (old state).places_every_specimen() {
-    protects_groups(old state, state, groups, targets, by)
+    protects_groups(old state, state, groups, marks, by)
   }
 
   claim if succeeds and are_apart(groups) and (old state).is_valid() { state.follows(old state) }
@@ -73,7 +81,7 @@ pub fn redraw(edit state: State, groups: [List<Text>], by: Int, targets: [Int] =
 
   proof stays_named(old state, state)
   spec ready = state
-  var outcome = draw_groups(edit state, groups, unchanged, drawn, targets)
+  var outcome = draw_groups(edit state, groups, unchanged, drawn, marks)
   prove if are_apart(groups) and (old state).places_every_specimen() {
     (every id in outcome { not ending.has(id) }) and keeps_the_rest(old state, state, groups)
   }
@@ -95,7 +103,7 @@ pub fn redraw(edit state: State, groups: [List<Text>], by: Int, targets: [Int] =
 
   // Without this step, the same at the end needs a much longer search.
   prove if are_apart(groups) and (old state).places_every_specimen() {
-    protects_groups(old state, state, groups, targets, by)
+    protects_groups(old state, state, groups, marks, by)
   }
 
   spec with_groups = state
@@ -106,7 +114,7 @@ pub fn redraw(edit state: State, groups: [List<Text>], by: Int, targets: [Int] =
 
   prove if is_valid { spares_later(with_groups, state, ready.last_species_id) }
   prove if is_valid { state.has_fresh_ids() }
-  prove if is_valid { protects_groups(old state, state, groups, targets, by) }
+  prove if is_valid { protects_groups(old state, state, groups, marks, by) }
   prove if is_valid { state.keeps_protection_of(old state) }
   outcome
 }
@@ -140,9 +148,10 @@ fn draw_groups(
   groups: [List<Text>],
   unchanged: [Int?],
   drawn: Drawing,
-  targets: [Int],
+  marks: GroupedMarks,
 ) -> List<Int> {
-  require unchanged.size == groups.size, targets.is_empty() or targets.size == groups.size
+  require unchanged.size == groups.size
+  require if marks is :kept_from(targets) { targets.size == groups.size }
   claim state.keeps_specimens_of(old state) and keeps_folders(old state, state)
   claim if (old state).places_every_specimen() { state.places_every_specimen() }
   claim identical(state.names, old state.names)
@@ -152,7 +161,7 @@ fn draw_groups(
   }
 
   claim if succeeds and is_ready(old state, groups, unchanged) {
-    protects_first_groups(old state, state, groups, targets, groups.size, drawn)
+    protects_first_groups(old state, state, groups, marks, groups.size, drawn)
   }
 
   claim if succeeds
@@ -175,10 +184,9 @@ fn draw_groups(
   claim if groups.all(group => group.size <= max_species_size) { succeeds }
   claim state.revision == old state.revision
 
-  grouped: List<Drawing?> = if targets.is_empty() {
-    List.filled(groups.size, some(drawn))
-  } else {
-    targets.map(id => state.accepted_species(id).grouped)
+  grouped: List<Drawing?> = match marks {
+    :fresh => List.filled(groups.size, some(drawn))
+    :kept_from(targets) => targets.map(id => state.accepted_species(id).grouped)
   }
 
   spec is_sound = is_ready(state, groups, unchanged)
@@ -206,7 +214,7 @@ fn draw_groups(
     }
 
     invariant if is_sound {
-      protects_first_groups(old state, state, groups, targets, at, drawn)
+      protects_first_groups(old state, state, groups, marks, at, drawn)
     }
 
     invariant if is_sound {

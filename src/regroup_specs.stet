@@ -26,17 +26,17 @@ spec fn keeps_the_rest(before: State, after: State, groups: [List<Text>]) -> Boo
 }
 
 // Each group is marked as drawn by regrouping `by`, at a new revision, and has just the disputes
-// of its specimens that still last. It's marked as grouped by the same, unless it keeps the mark of
-// one of `targets`. The other specimens keep their marks.
+// of its specimens that still last. Its `grouped` mark is as `marks` says. The other specimens keep
+// their protection.
 pub spec fn protects_groups(
   before: State,
   after: State,
   groups: [List<Text>],
-  targets: [Int],
+  marks: GroupedMarks,
   by: Int,
 ) -> Bool {
   after.revision > before.revision
-    and protects_first_groups(before, after, groups, targets, groups.size, Drawing {
+    and protects_first_groups(before, after, groups, marks, groups.size, Drawing {
       regrouping: by,
       revision: after.revision,
     })
@@ -47,12 +47,20 @@ spec fn protects_first_groups(
   before: State,
   after: State,
   groups: [List<Text>],
-  targets: [Int],
+  marks: GroupedMarks,
   count: Int,
   drawn: Drawing,
 ) -> Bool {
   (every at, group in groups {
-    grouped = if at < targets.size { before.species.row(targets[at])?.grouped } else { some(drawn) }
+    grouped = match marks {
+      :fresh => some(drawn)
+      :kept_from(targets) => if at < targets.size {
+        before.species.row(targets[at])?.grouped
+      } else {
+        none
+      }
+    }
+
     if at < count { has_protection(before, after, group, drawn, grouped) }
   })
     and every barcode: Text {

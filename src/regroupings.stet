@@ -6,7 +6,7 @@ import server/saved_state { Tx }
 import server/verbs { Verbs }
 import ./accounts
 import ./moves
-import ./opinions { Group }
+import ./opinions { Conflict, Group }
 import ./paging { default_page_size, PageSize }
 import ./state {
   curator_role, database, Decision, Move, Regrouping, Remark, SpeciesSummary, State, Status,
@@ -66,11 +66,6 @@ data RegroupingView {
 RegroupingView is Json { writes_null = true }
 data DecisionView { curator: Text, decided_at: Moment, reason: Text }
 
-// An accepted species that a rival opinion contradicts, and the latest regrouping that its moves
-// clash with there, or else the one that drew it.
-data Conflict { id: Int, name: Text?, drawn_by: Int? }
-Conflict is Json { writes_null = true }
-
 fn regrouping_view(state: State, id: Int) -> RegroupingView {
   regrouping = error.found(state.regroupings.get(id))
   Regrouping { status, author, submitted_at, note, base, groups, decision, outcome, .. } =
@@ -95,12 +90,7 @@ fn regrouping_view(state: State, id: Int) -> RegroupingView {
 }
 
 fn conflicts_of(state: State, rival: Regrouping) -> List<Conflict> {
-  groups = opinions.groups_for(state, rival)
-  clashes = moves.clashes(state, rival.moves, rival.base)
-  opinions.conflicts(state, groups, rival.moves, rival.base, by_curator: false).map(id => {
-    species = state.accepted_species(id)
-    Conflict { id, name: species.name, drawn_by: (clashes.get(id) else species.drawn)?.regrouping }
-  })
+  opinions.conflicts(state, opinions.plan_for(state, rival), rival.base, by_curator: false)
 }
 
 fn show(_: SignedIn<Text>, request: Request, id: Int) -> RegroupingView {
@@ -121,8 +111,8 @@ fn submit(caller: SignedIn<Text>, request: Request, new: NewRegrouping) -> Respo
       submitted_at: tx.now,
       note: new.note,
       base: new.base,
-      groups: if new.groups is some(sent) { opinions.spell_out(state, sent) } else { [] },
-      moves: if new.moves is some(sent) { sent } else { [] },
+      groups: if new.groups is some(groups) { opinions.spell_out(state, groups) } else { [] },
+      moves: if new.moves is some(requested) { requested } else { [] },
     }
 
     moves.check_barcodes(state, regrouping.moves)

@@ -190,10 +190,10 @@ fn record(edit state: State, regrouping: Regrouping) {
 
 // Makes a move at revision 4, whether or not it would be merged. The anchor's is then species 3.
 fn force_move(edit state: State, barcode: Barcode, anchor: Barcode, base: Int) {
-  sent = moving(barcode, anchor, base)
-  groups = moves.groups_after(state, sent.moves)
-  _ = regroup.redraw(edit state, groups, by: 2, moves.targets(state, sent.moves))
-  record(edit state, sent)
+  regrouping = moving(barcode, anchor, base)
+  groups = moves.groups_after(state, regrouping.moves)
+  _ = regroup.redraw(edit state, groups, by: 2, :kept_from(moves.targets(state, regrouping.moves)))
+  record(edit state, regrouping)
 }
 
 test "a species is only ended by someone who has seen it, and may" {

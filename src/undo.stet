@@ -69,24 +69,30 @@ pub fn submit(edit state: State, id: Int, request: Request) -> Int {
     groups: superseded_by(state, id),
   }
 
-  // The size comes first, since `groups_for` visits every species that the groups draw on.
+  // The size comes first, since `plan_for` visits every species that the groups draw on.
   regroup.check_reach(state, undo)
-  whole = opinions.groups_for(state, undo)
+  whole = opinions.plan_for(state, undo).groups
   if regroup.species_ended_by(state, whole).is_empty() {
     fail error.conflict("There's nothing to put back.", code: "nothing_to_undo")
   }
 
-  spec sent = undo
+  spec submitted = undo
   undo_id = opinions.submit(edit state, undo, request.is_curator)
   proof if regroup.is_regrouped(old state, state, whole) {
-    regrouping_brings_back(old state, state, id, sent.groups, whole, sent.base)
+    regrouping_brings_back(old state, state, id, submitted.groups, whole, submitted.base)
   }
 
   prove if (old state).is_valid() and state.regroupings.row(undo_id)?.status != some(:merged) {
-    meets_protected(old state, whole, sent.base, request.is_curator)
+    meets_protected(old state, whole, submitted.base, request.is_curator)
   }
 
-  proof newcomers_meet_nothing(old state, sent.groups, whole, sent.base, request.is_curator)
+  proof newcomers_meet_nothing(
+    old state,
+    submitted.groups,
+    whole,
+    submitted.base,
+    request.is_curator,
+  )
   undo_id
 }
 
