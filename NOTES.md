@@ -54,8 +54,7 @@
 - What a regrouping leaves behind stays as protected as it was. A species that takes in a disputed
   specimen has all of that specimen's disputes.
 - Against `groups`, the species of each `with` counts as drawn by the move, even if it didn't change.
-  Against moves, it counts as drawn by just the `groups` that it did before, whatever joins it. Saved
-  regroupings are all `groups`.
+  Against moves, it counts as drawn by just the `groups` that it did before, whatever joins it.
 - A specimen that's already with its `with` changes no species and never conflicts, but both count as
   listed anew. A barcode may be repeated within one move's `specimens`.
 - A rival's `conflicts` are worked out from its base whenever it's shown, and alike whoever sent it.
@@ -66,35 +65,23 @@
 - An undo doesn't count the caller's own later work as seen, since that work may have been right. So
   if a regrouping was sent twice, undoing the first is a rival.
 - Accepting a rival isn't refused because names have changed, or specimens been filed, since its preview.
-- Regroupings that were saved before there was undo have no record of their revision, so it's read
-  from any mark that they left on a species or a specimen, even on a species that no longer has a
-  specimen that they listed. It's never guessed.
 - The `outcome` of moves has the species of each `with`, once and in the order sent, and then what's
   left of the others that lost specimens.
-- Disputes that were saved without their rivals belong to all the rivals that were waiting at the
-  upgrade. They end together when the last of those is settled, or at once if there were none.
 - A superseded species' id in a group means the specimens that it had. Filing into it gets 409.
 - Names and labels are compared without regard to case, to how much space is between words, or to
   space before or after a full stop or the sign ×. The letter x isn't that sign. They're shown as they
   were written. Homonyms need their authors in the name, as in "Carex alba Scop.". Barcodes are
   compared exactly. Marks that look alike, such as straight and curly apostrophes, make different names.
-- Older data may have several names that differ only in space beside a full stop or ×. Each keeps its
-  facts and history, and is reached by a spelling that has spaces just where it did when it was
-  registered. Any other spelling reaches the one that was registered first. As a label, any of them is
-  right for all.
 - A date of publication is written as 1753, 1753-05 or 1753-05-01.
 - Specimens and names are never deleted. If a misspelled name has the wrong letters, so that it can't
   be respelled, the curator makes it ineligible, and the right one is registered.
 - A removed botanist's regroupings stay, under their name. A later account with that name isn't
-  their author. For regroupings from before there was undo, that goes by when the account was made.
-- Curators who were saved before one could remove another count as added together, so only a later
-  one can remove them.
+  their author.
 - A barcode has up to 64 ASCII letters, digits, hyphens, underscores and dots, and doesn't begin with
   a dot. Other text has up to 1,000 bytes, and a body up to 4 MiB.
 - A name or a label has up to 200 bytes, and needs a letter. It can't have a slash, or a control or
   invisible character, such as a soft hyphen. Nor can it have just `.` or `..` before or after a
-  semicolon or a backslash, since no path could then reach it. The first version may have saved such
-  a name. It can be recorded as its own folders' label, but not given as a label while filing.
+  semicolon or a backslash, since no path could then reach it.
 - One request files up to 1,000 specimens, a species has up to 20,000, and one regrouping draws on
   species that have up to 40,000 in all, counting the species of each `with`. A regrouping or an undo
   that's past either of those, counting specimens filed since, gets 409, even if it would be a rival.

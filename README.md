@@ -46,8 +46,6 @@ To replace a curator, start the server with a new `CURATOR_NAME`, which no accou
 Removing yourself or a later curator gets 403, so one always remains. A login's `role` is 0 for a
 botanist, 1 for the first curator, and higher for each later one.
 
-Back up `DATA` before you start a new version on it, since an earlier one can't open it afterward.
-
 ## Regrouping
 
 A regrouping has either `moves` or `groups`, and is applied whole or not at all.
@@ -97,13 +95,9 @@ the original made. So it's kept as a `rival` (202) if it would change a species 
 that, even by you, or, unless you're the curator, one that is disputed.
 
 It's 404 for an unknown id, and 403 unless you're the regrouping's author or the curator. Then it's
-409 if the regrouping isn't `merged` (`not_merged`), if it's `too_old`, if it superseded no species or
-the undo would change none (`nothing_to_undo`), or if the undo is past the limits on size
-(`too_large`).
-
-Only a regrouping that was saved before there was undo can be `too_old`. Its revision is read from the
-marks that protect what it drew or moved, so it can't be undone once later work has replaced them all.
-You can still send the ids of the species that it superseded as `groups`.
+409 if the regrouping isn't `merged` (`not_merged`), if it's [`too_old`](#data-from-earlier-versions),
+if it superseded no species or the undo would change none (`nothing_to_undo`), or if the undo is past
+the limits on size (`too_large`).
 
 ## Routes
 
@@ -152,15 +146,37 @@ changes, unless that's valid as a new name and already reaches this same name. T
 that way, and its other spellings still reach it. Superseded species, the `outcome` of past regroupings
 and labels keep the spelling that they had.
 
-The first version took some names that can't be registered now, such as one with a soft hyphen.
-`PUT /specimens/:barcode/label` still takes such a text if it's exactly the folder's `accepted_name`.
-A path can't have just `.` or `..` beside a semicolon or a backslash, so to look up or correct an old
-name such as "Poa alba;..", put a space next to those dots: `GET /names/Poa%20alba;%20..`.
-
 The lists of species, regroupings and folders take `?limit=` (100, or up to 1,000) and `?from=`, which
 is the last page's `next`. A page may be short, so go on until `next` is null. An error has an `error`
 code, a `message` and often a `field`. A write that repeats an `Idempotency-Key` header within a day
 is made once.
+
+## Data from earlier versions
+
+Back up `DATA` before you start a new version on it, since an earlier one can't open it afterward.
+The rest of this section only matters if an earlier version saved some of your data.
+
+**Regroupings from before there was undo** have no record of the revision that they made. It's read
+from any of the marks that protect what they drew or moved, and is never guessed. So once later work
+has replaced all those marks, an undo gets 409 `too_old`. You can still send the ids of the species
+that the regrouping superseded as `groups`. Its author is the account with its author's name, unless
+that account was made after it.
+
+**Disputes that were saved without their rivals** belong to all the rivals that were waiting at the
+upgrade. They end together when the last of those is settled, or at once if there were none.
+
+**Curators from before one could remove another** count as added together, so only a later curator can
+remove them.
+
+**Names that differ only in space beside a full stop or ×** could once both be registered. Each keeps
+its facts and history, and is reached by a spelling that has spaces just where it did when it was
+registered. Any other spelling reaches the one that was registered first. As a label, any of them is
+right for all.
+
+**Names that would be refused today,** such as one with a soft hyphen, were taken by the first version.
+`PUT /specimens/:barcode/label` still takes such a text if it's exactly the folder's `accepted_name`,
+but it can't be given as a label while filing. To look up or correct a name such as "Poa alba;..",
+which no path can hold, put a space next to its dots: `GET /names/Poa%20alba;%20..`.
 
 ## What's proved, and what isn't
 
