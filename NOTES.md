@@ -62,34 +62,15 @@
 - Whoever undoes a regrouping, even the curator, counts as having seen the checklist just as that
   left it. So the undo's `base` is the revision that the regrouping made, and "filed since" means
   after that. A species that is already back keeps the id that it has.
-- An undo doesn't count the caller's own later work as seen, since that work may have been right. So
-  if a regrouping was sent twice, undoing the first is a rival.
-- Accepting a rival isn't refused because names have changed, or specimens been filed, since its preview.
 - The `outcome` of moves has the species of each `with`, once and in the order sent, and then what's
   left of the others that lost specimens.
 - A superseded species' id in a group means the specimens that it had. Filing into it gets 409.
 - Names and labels are compared without regard to case, to how much space is between words, or to
   space before or after a full stop or the sign ×. The letter x isn't that sign. They're shown as they
   were written. Homonyms need their authors in the name, as in "Carex alba Scop.". Barcodes are
-  compared exactly. Marks that look alike, such as straight and curly apostrophes, make different names.
+  compared exactly.
 - A date of publication is written as 1753, 1753-05 or 1753-05-01.
 - Specimens and names are never deleted. If a misspelled name has the wrong letters, so that it can't
   be respelled, the curator makes it ineligible, and the right one is registered.
 - A removed botanist's regroupings stay, under their name. A later account with that name isn't
   their author.
-- A barcode has up to 64 ASCII letters, digits, hyphens, underscores and dots, and doesn't begin with
-  a dot. Other text has up to 1,000 bytes, and a body up to 4 MiB.
-- A name or a label has up to 200 bytes, and needs a letter. It can't have a slash, or a control or
-  invisible character, such as a soft hyphen. Nor can it have just `.` or `..` before or after a
-  semicolon or a backslash, since no path could then reach it.
-- One request files up to 1,000 specimens, a species has up to 20,000, and one regrouping draws on
-  species that have up to 40,000 in all, counting the species of each `with`. A regrouping or an undo
-  that's past either of those, counting specimens filed since, gets 409, even if it would be a rival.
-  A rival that only becomes too large later goes on waiting, but can't be previewed or accepted while
-  it is. The largest regroupings hold up other writers for about three seconds.
-- There's no limit on waiting rivals, and each species stores its open disputes. So a regrouping that
-  would hand several hundred of them to each of tens of thousands of new species gets 413, and saves
-  nothing, until some of those rivals are settled.
-- There's no quota, and nothing is deleted. A regrouping keeps every barcode of its groups, so a
-  60-byte request that names the largest species stores 2.6 MB.
-- /healthz only says that the server is running, so it gives 200 even while nothing can be saved.

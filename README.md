@@ -4,9 +4,11 @@ An HTTP service where botanists jointly split and combine species. Every name is
 reference specimen, and a species takes the oldest eligible name whose reference specimen it holds.
 The service merges regroupings, keeps incompatible ones as rival opinions for the curator, says what
 an old name means today, and lists the folders that need new labels. [NOTES.md](NOTES.md) has the
-decisions that the spec left open.
+rules that must always hold, and the finer ones that this page leaves out.
 
 ## Running it
+
+Build the server and start it:
 
     stet build
     CURATOR_NAME=cora CURATOR_PASSWORD='a long password' tmp/main
@@ -46,6 +48,11 @@ To replace a curator, start the server with a new `CURATOR_NAME`, which no accou
 Removing yourself or a later curator gets 403, so one always remains. A login's `role` is 0 for a
 botanist, 1 for the first curator, and higher for each later one.
 
+Two things matter to whoever looks after the server:
+- **Never replace `DATA` under a running server,** as when you restore a backup. Stop it first, or it
+  may report a change as saved that is gone after a restart.
+- `GET /healthz` only says that the server is running. It gives 200 even while nothing can be saved.
+
 ## Regrouping
 
 A regrouping has either `moves` or `groups`, and is applied whole or not at all.
@@ -65,8 +72,9 @@ Whatever is left of an old species stays together.
 `base` is the `revision` of the checklist that you worked from, which species and names are sent
 with. A later regrouping is one that was merged or accepted after that. Yours is `merged` (201),
 unless it would change a species that is disputed, or that clashes with a later one:
-- For `groups`, a species clashes if any later regrouping drew it. A move draws the species of its
-  `with`.
+- For `groups`, a species clashes if any later regrouping *drew* it. Groups draw the species that they
+  become, and a move draws the species of its `with`. Filing draws nothing, so a species that has only
+  been filed never clashes.
 - For `moves`, it clashes if later `groups` drew it, if it would lose a specimen that a later move
   listed (in `specimens` or as `with`), or if it would gain one through a `with` that a later move had
   in its `specimens`. So several botanists can move different sheets into one species.
@@ -93,6 +101,11 @@ The undo is a new regrouping of yours, with those species as its `groups`, in th
 ids, and it can be undone in turn. The original stays `merged`. The undo's `base` is the revision that
 the original made. So it's kept as a `rival` (202) if it would change a species that was drawn after
 that, even by you, or, unless you're the curator, one that is disputed.
+
+So an undo suits a slip that's noticed at once. After later work on those species, it's better to move
+the sheet back, which keeps that work. Undoing a move that was sent twice needs the curator, since the
+second changed nothing that could be undone, but counts as later work against the first. An
+`Idempotency-Key` header keeps a retry from being made twice.
 
 It's 404 for an unknown id, and 403 unless you're the regrouping's author or the curator. Then it's
 409 if the regrouping isn't `merged` (`not_merged`), if it's [`too_old`](#data-from-earlier-versions),
@@ -132,6 +145,13 @@ These are for the curator alone:
 | `PATCH /names/:name` | Any of `name`, `published`, `reference`, `citation`, `eligible`, `mistaken` | Corrects a name |
 | `POST /botanists` | `name`, `password` | Adds an account. `GET` lists them, and `DELETE /botanists/:id` removes one |
 
+Accepting a rival uses the names and specimens that there are by then, so its result may differ from an
+earlier preview.
+
+Apostrophes and hyphens that look alike make different names. "Poa dura L'Hér." with a straight
+apostrophe isn't found by a curly one, both can be registered, and a label with the wrong one is
+listed for relabelling. So agree on one kind, and take care with pasted text.
+
 Register a species' oldest name first. A synonym that's registered before it is the accepted name for
 a moment, and so has every part of a later split among its successors.
 
@@ -150,6 +170,36 @@ The lists of species, regroupings and folders take `?limit=` (100, or up to 1,00
 is the last page's `next`. A page may be short, so go on until `next` is null. An error has an `error`
 code, a `message` and often a `field`. A write that repeats an `Idempotency-Key` header within a day
 is made once.
+
+## Limits
+
+| What | Limit |
+|-|-|
+| A barcode | 64 ASCII letters, digits, hyphens, underscores and dots, and no dot at the start |
+| A name or a label | 200 bytes |
+| Other text, such as a note | 1,000 bytes |
+| A request's body | 4 MiB, or 64 KiB on the routes for accounts |
+| The specimens that one request files | 1,000 |
+| The specimens of one species | 20,000 |
+| The specimens of all the species that one regrouping draws on, including that of each `with` | 40,000 |
+
+A name or a label also needs a letter. It can't have a slash, or a control or invisible character, such
+as a soft hyphen. Nor can it have just `.` or `..` before or after a semicolon or a backslash, since no
+path could then reach it.
+
+A regrouping or an undo that's past either of the last two limits, counting specimens filed since its
+base, gets 409 `too_large`, even if it would be a rival. A rival that only becomes too large later goes
+on waiting, but can't be previewed or accepted while it is. The largest regroupings hold up other
+writers for several seconds.
+
+There's no limit on waiting rivals, and each species stores its open disputes. So a regrouping that
+would hand several hundred of them to each of tens of thousands of new species gets 413, and saves
+nothing, until some of those rivals are settled.
+
+There's no quota, and nothing is deleted. **Each move in a large species uses memory for good,** since
+the species that it supersedes keep their lists of specimens. Moving one sheet between two species of
+19,000 keeps about 2 MB, and once memory runs out, such a move gets 507. A regrouping also keeps every
+barcode of its groups, so a 60-byte request that names the largest species stores 2.6 MB.
 
 ## Data from earlier versions
 

@@ -1,5 +1,5 @@
 #!/usr/bin/env python3
-"""A regrouping within the limits in NOTES.md is saved, however much it has to write.
+"""A regrouping within the limits in README.md is saved, however much it has to write.
 
 Every field is as long as it may be, and every specimen is a name's reference. So the regroupings
 here end, form and rename as many species and specimens as one can, each with the largest row.
