@@ -28,9 +28,7 @@
 
 ## Other rules
 
-- Only those whom the curator has given an account may read the checklist.
-- Whoever registers a name says whether it's eligible, and the curator can correct that. The service
-  applies no rule of the botanical code, not even its starting year.
+- The service applies no rule of the botanical code to a name's eligibility, not even its starting year.
 - Of two equally old names, the one that was registered first wins. A date with no day, or no month,
   comes after every fuller date in that month or year.
 - An exception goes with its name, and beats every other name in whichever species holds the reference
@@ -39,29 +37,18 @@
   name is reported as a synonym even there.
 - A name's successors are the species of its reference specimen and of every specimen whose species
   has gone by it here, since it was last `mistaken`. So a name that has only been a synonym has one.
-- Two groupings are incompatible when they have groups that share a specimen without being the same.
-  So if two botanists each add a different specimen to one species by `groups`, neither having seen
-  the other's work, the second is kept as a rival. By `moves`, both are merged.
-- Rule 5 protects a regrouping, and not the filing of a new species. So a regrouping from an earlier
-  base that lists a specimen of the new species divides it, and is merged.
 - An accepted species' id in a group also takes in the specimens that were filed there after the base.
   If someone has since split one of those off, the regrouping is a rival, though it would be merged if
   it listed the barcodes that its author saw.
 - A specimen that was filed after the base of some `groups`, and that they don't list, goes with its
   species if all the rest of that goes to one group. Otherwise it stays behind, perhaps alone. A move
   never takes it along. That's so even if it was filed apart, and combined with that species later.
-- A group that is already a species keeps its id and never conflicts, and counts as drawn anew.
-- What a regrouping leaves behind stays as protected as it was. A species that takes in a disputed
-  specimen has all of that specimen's disputes.
-- Against `groups`, the species of each `with` counts as drawn by the move, even if it didn't change.
-  Against moves, it counts as drawn by just the `groups` that it did before, whatever joins it.
-- A specimen that's already with its `with` changes no species and never conflicts, but both count as
-  listed anew. A barcode may be repeated within one move's `specimens`.
-- A rival's `conflicts` are worked out from its base whenever it's shown, and alike whoever sent it.
-  So the curator's own list a species that is only disputed, though they raise no dispute over it.
-- Whoever undoes a regrouping, even the curator, counts as having seen the checklist just as that
-  left it. So the undo's `base` is the revision that the regrouping made, and "filed since" means
-  after that. A species that is already back keeps the id that it has.
+- A group that is already a species, or a specimen that's already with its `with`, changes no species
+  or id and never conflicts, but counts as drawn or listed anew. That's so in an undo too.
+- A barcode may be repeated within one move's `specimens`.
+- What a regrouping leaves behind stays as protected as it was. Against moves, the species of a `with`
+  counts as drawn by just the `groups` that it did before, whatever joins it.
+- A rival's `conflicts` are worked out from its base whenever it's shown.
 - The `outcome` of moves has the species of each `with`, once and in the order sent, and then what's
   left of the others that lost specimens.
 - A superseded species' id in a group means the specimens that it had. Filing into it gets 409.
