@@ -230,114 +230,63 @@ which no path can hold, put a space next to its dots: `GET /names/Poa%20alba;%20
 
 ## What's proved, and what isn't
 
-The proofs take the store's library on trust, and are about calls that don't panic. They start from
-an empty checklist, and follow each change from there.
+`stet prove --thorough` checks the proofs, and `stet test --thorough --scripts` runs the tests. The
+proofs take the store's library on trust, and are about calls that don't panic. They start from an
+empty checklist, and follow each change from there. They cover the stored data and the functions behind
+the routes. Reading a request, passing on its values and writing the reply are only tested.
 
-Below, a regrouping *draws* the species that its groups become, or the species of each `with`. Filing
-draws nothing, so a species that has only been filed isn't protected. A regrouping has *seen* what was
-done up to its `base`, or for an accepted rival, up to the `base` of the acceptance.
+This is what's proved of each rule in [NOTES.md](NOTES.md):
 
-**Proved of every route** (src/rules.stet and src/invariants.stet):
-- No specimen is lost, or left outside an accepted species. No name is lost, or given a reference
-  specimen that doesn't exist.
-- Each species' stored name has its reference specimen in that species. It's the one with the latest
-  exception, or else the oldest eligible one, and there's none only if none is eligible.
-- A species keeps its specimens and gains only newly filed ones, or else it's superseded, and leaves
-  an exact list of them that never changes. No id is used twice.
-- A name remembers just the specimens whose species has gone by it. It can only forget them when the
-  curator marks that name as mistaken.
-- A species is only superseded by a regrouping that has seen it drawn. Moves only need to have seen the
-  last `groups` that drew it. While it's disputed, only the curator supersedes it.
-- Wherever a specimen goes, it stays as protected against `groups` as it was, and keeps each dispute
-  until the rival that raised it is settled. Each new rival raises a dispute of its own.
-- A specimen's protection against moves only changes when a regrouping is submitted or settled.
-- No regrouping is removed, or has its groups, moves, base, author, time or note rewritten. Only the
-  curator settles a rival, once, and only the curator corrects a name or records an exception.
-- A new regrouping records its sender's account and, if it's merged, the revision that it made.
+1. No specimen is lost, or left outside an accepted species.
+2. A name is shown in the species that holds its reference specimen.
+3. Each species goes by its name with the latest exception, or else by its oldest eligible one.
+4. The successors of a name or a superseded species are just the species that hold its specimens today.
+5. A regrouping is a rival exactly when [Regrouping](#regrouping) says, and then no specimen moves. One
+   that's merged or accepted protects its work as that section describes.
+6. A folder is picked for the list exactly when its label isn't its species' name, and recording that
+   exact name always takes it off. That the list's pages leave nothing out is only tested.
+7. Only the curator settles a rival, corrects a name or records an exception.
+8. A species is shown as disputed exactly while one of its disputes has a rival waiting, and meanwhile
+   only the curator supersedes it. Settling a rival ends its own dispute, and no other.
+9. No name is lost, and one only forgets specimens when it's called mistaken. After a correction, every
+   spelling reaches the same name as before. A respelling leaves each name accepted for the same
+   specimens, with the same history, supposing that no two names or exceptions are stamped as added
+   together.
+10. A move puts its `specimens` with their `with`. All others are together exactly if they were before.
+11. If two botanists' moves would each merge alone, and neither moves a specimen that the other lists,
+    then both merge, in either order and with the same grouping, unless one is refused for its size.
+12. A merged undo makes each superseded species whole again, with no other specimens but some that were
+    filed since. That accepting an undo that was a rival does so is only tested.
+13. Only the curator or the author's account undoes a regrouping, and both regroupings stay on record.
+    Telling the undo who its caller is, and whether they're the curator, is only tested.
 
-**Proved of submitting and settling a regrouping** (src/opinions.stet, src/regroup.stet,
-src/moves.stet and src/move_specs.stet):
-- Its groups have just the specimens that were asked for, and those filed since that go with them.
-- Moves are refused for their barcodes exactly if one is unknown, a specimen is in two moves, or a
-  `with` is moved.
-- It's a rival exactly when it would change a species that clashes with a later regrouping, or a
-  botanist's would change one that's disputed. Then no specimen moves, and just those species get its
-  dispute. Otherwise it's merged.
-- Once groups are merged or accepted, each is a whole species, with just the open disputes that its
-  specimens had. Once moves are, their `specimens` are with their `with`. Either way, all other
-  specimens are together exactly if they were before, and no label changes.
-- A merged or accepted regrouping protects what it drew, and the specimens that its moves listed, as
-  [Regrouping](#regrouping) describes. So no regrouping parts two specimens that unseen moves listed,
-  and no move changes a species that unseen `groups` drew.
-- If two botanists' moves would each merge alone, and neither moves a specimen that the other lists,
-  then both merge, in either order and with the same grouping, unless one is refused for its size.
-- It isn't saved, even as a rival, if one of its groups would then have over 20,000 specimens, counting
-  those filed since.
-- Accepting or rejecting a rival ends its dispute everywhere, and no other rival's.
-- The checklist's rules don't refuse valid groups or moves whose base exists, within the limits on
-  size. Nor do they refuse to accept such a rival, unless it clashes with a regrouping that the curator
-  hasn't seen. The server may still refuse a very large change, as below.
+It's also proved that merged or accepted groups become whole species, that a new regrouping isn't saved
+with a group of over 20,000 specimens, and that what it was sent with is never rewritten. Within the
+limits on size, the checklist's rules don't refuse valid groups or moves whose base exists. Nor do they
+refuse to accept such a rival, unless it clashes with a regrouping that the curator hasn't seen.
 
-**Proved of an undo** (src/undo.stet and src/undo_specs.stet):
-- Only a merged regrouping is undone, and only by the curator or from its author's account. For one
-  that was saved before there was undo, what's proved is that the caller has the author's name.
-- It's recorded as one new regrouping, with the name and note of whoever asked. The original and all
-  the others stay as they were. Its base is the revision on the original's record or, if that has
-  none, on a mark that the original left. If any such mark is left, one is found.
-- If it's merged, each species that the original superseded is whole again, with no other specimens
-  but some that were filed after that base. The older specimens of other species are together exactly
-  if they were before.
-- It changes no species that was drawn after its base, and a botanist's changes none that's disputed.
-  It's only kept as a rival if one of its specimens is in such a species, and then no specimen moves.
-  That accepting this rival brings back the original's species is only tested.
-
-**Proved of correcting a name** (src/checklist.stet):
-- No name forgets a specimen, unless it's said to be mistaken. Then that name remembers just
-  the specimens that go by it now, and the other names forget nothing.
-- No specimen or label changes, and every spelling reaches the same name as before.
-- Respelling alone leaves each name the accepted name of just the specimens that it was, with the same
-  history. That supposes that no two names, or exceptions, are stamped as added together.
-
-**Proved of the lookups** (src/state.stet, src/names.stet, src/specimens.stet and src/folders.stet):
-- Each saved name is reached by its own spelling. Another spelling of it reaches it too, and can't be
-  registered. If older data has several such names, that spelling reaches the first to be registered.
-- A name is shown in the species that holds its reference specimen, with that species' name. An
-  accepted species is shown with just its specimens and synonyms, and as `disputed` exactly if one of
-  its disputes has a rival waiting. Neither lookup is refused for a name or an id that exists.
-- The successors of a superseded species, or of a name, are just the species that hold its specimens
-  today, once each, with the right `name` and `inherited`.
-- A folder is picked for the list exactly when its label isn't its species' name, and a page shows
-  only those, as they're stored. Recording a label changes that label and nothing else.
-- Recording a folder's exact accepted name is never refused, and takes it off the list. Other text is
-  taken just if it's valid as a new name.
-
-**Where the proofs stop,** so that these are only tested:
-- Reading a request, passing its values to the functions above, and writing their answers as JSON.
-  That includes whether a path can reach every name, and telling an undo who its caller is and whether
-  they're the curator.
-- That the largest regroupings fit the server's limits on time, memory and the size of a change. With
-  hundreds of rivals waiting over their species, they may not, and get 413.
-- Who may remove an account, and that this ends its sessions.
-- Opening the data of an earlier version (test/upgrade.py).
-- That the pages of a list leave nothing out.
-- Which spellings count as the same name (`plain_form` and `key_of`), and how a date is read.
+**These are only tested as well:**
+- Which spellings count as the same name, whether a path can reach every name, and how a date is read.
 - That a specimen, a name and an exception are stamped with the right revision or order when they're
   added, which decides ties and what counts as filed since.
 - That filing specimens, correcting a name and rejecting a rival save what was sent, and that valid
   requests for those, or to register a name, are accepted.
 - That a valid undo isn't refused, which refusal another gets, and the order of an undo's groups.
-- For a regrouping that was saved before there was undo, that its marks have the revision that it
-  made, and telling its author from a later account with the same name.
-- The other limits on size, the check of the barcodes and ids in `groups`, and what a regrouping's
-  reply shows: `outcome`, `conflicts` with their `drawn_by`, and the preview.
+- The other limits on size, the check of the barcodes and ids in `groups`, the pages of the other lists,
+  and what a regrouping's reply shows: `outcome`, `conflicts` with their `drawn_by`, and the preview.
+- That the largest regroupings fit the server's limits on time, memory and the size of a change.
+- Who may remove an account, and that this ends its sessions.
+- That [data from earlier versions](#data-from-earlier-versions) opens, that the marks of a regrouping
+  from before there was undo have the revision that it made, and that its author is told from a later
+  account with the same name.
 
-The store also checks most of the rules for every route on each change, and saves nothing if one
-fails. src/state.tests breaks each of those checks on purpose. Three things are proved of today's
-routes, but for a new route would only be checked: that a regrouping protects what it drew, keeps
-specimens protected against moves, and respects an unseen move.
+The store also checks twenty rules on each change (src/rules.stet), and saves nothing if one fails.
+src/state.tests breaks each of those on purpose. Three things are proved of today's routes, but for a
+new route would only be checked: that a regrouping protects what it drew, keeps specimens protected
+against moves, and respects an unseen move.
 
 The main test takes generated steps on both the server and a plain model (src/model.tests), and
 compares species, names, successors, folders, conflicts and previews after each. Other tests cover
-generated histories of moves and undos (src/moves.tests and src/undo.tests), accounts, simultaneous
-regroupings, crashes and disk faults, and the largest requests (test/largest.py, test/oversize.py
-and slow/heaviest.py, which is run by hand).
+each subject's requests, alone and at the same time (src/api/), generated histories of moves and undos,
+crashes and disk faults, older data (test/upgrade.py), and the largest requests (test/largest.py,
+test/oversize.py and slow/heaviest.py, which is run by hand).
