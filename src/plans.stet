@@ -38,6 +38,10 @@ pub fn conflicts(state: State, plan: Plan, seen: Int, by_curator: Bool) -> List<
     }
   }
 
+  claim if are_apart(plan.groups) {
+    result.is_empty() == is_compatible(state, plan, seen, by_curator)
+  }
+
   claim if is_faithful(state, plan) {
     every id in regroup.species_ended_by(state, plan.groups) {
       result.any(conflict => conflict.id == id)

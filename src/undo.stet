@@ -119,8 +119,7 @@ fn recover_revision(state: State, id: Int, merged: Regrouping) -> Int? {
   marks = species.filter_map(it => it.grouped) + listed.filter_map(it => state.last_listed.get(it))
   if marks.first_where(mark => mark.regrouping == id) is some(own) { return own.revision }
 
-  // A mark can also be left elsewhere, as on a species that all the listed specimens have gone
-  // from.
+  // A mark can also remain elsewhere, as on a species that all the listed specimens have left.
   for row in state.species.all() {
     Species { drawn, grouped, .. } = row.value()
     if drawn is some(mark) and mark.regrouping == id { return mark.revision }
