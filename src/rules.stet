@@ -21,6 +21,20 @@ pub State is saved_state.Stored {
   keeps_members = true
 
   fn rules(before: State, after: State, edit tx: Tx) {
+    // This lists every field, so that whoever adds one is brought here to give it rules.
+    State {
+      specimens: _,
+      species: _,
+      former_species: _,
+      names: _,
+      name_uses: _,
+      regroupings,
+      last_listed: _,
+      last_moved: _,
+      revision: _,
+      last_species_id: _,
+    } = after
+
     transfers = transfers_between(before, after)
     guard_names(before, after, transfers, edit tx)
     guard_species(before, after, transfers, edit tx)
@@ -36,7 +50,7 @@ pub State is saved_state.Stored {
         after.overrules_nobody(before, tx.role >= curator_role)
       }
 
-      proved require if identical(after.regroupings, before.regroupings) {
+      proved require if identical(regroupings, before.regroupings) {
         after.has_move_marks_of(before)
       }
     }
